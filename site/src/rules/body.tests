@@ -1,0 +1,41 @@
+// Random text seldom has a link in it, so tests build their texts from these.
+pub table Scrap | text: Str {
+  open          | "["
+  close         | "]"
+  fog           | "fog"
+  bell          | "Bell"
+  fog_link      | "[Fog]"
+  bell_link     | "[ bell]"
+  cafe          | "café"
+  space         | " "
+  stop          | ". "
+  new_line      | "\n"
+}
+
+pub fn text_of(scraps: [Scrap]) -> Text { scraps.map(scrap => "{scrap.text}").join("") }
+
+fn titles_in(text: Str) -> List<Text> { Body(text).links.map(link => link.title.text) }
+
+test "a title in brackets is a link" {
+  expect titles_in("[Fog] hides the [fog bell][Fog].") == ["Fog", "fog bell", "Fog"]
+  expect titles_in("") == []
+}
+
+test "only the innermost brackets make a link" {
+  expect titles_in("[[Fog]] and [an aside on [Bell] ringing]") == ["Fog", "Bell"]
+}
+
+test "brackets that are blank, unpaired or on different lines are prose" {
+  expect titles_in(each("[]", "[ ] to do", "[Fog", "Fog]", "]Fog[", "[Fog\nbell]")) == []
+}
+
+test "the links are those that splitting at brackets finds" (scraps: List<Scrap>) {
+  text = text_of(scraps)
+  var expected = List<Text>()
+  for part in text.split('[').list()[1..] {
+    (name, some(_)) = part.cut(']') else continue
+    if not name.is_blank() and not name.has('\n') { expected.push(name) }
+  }
+
+  expect titles_in(text) == expected
+}

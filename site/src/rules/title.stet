@@ -1,0 +1,30 @@
+// A title names a note, and is what a link has between its brackets.
+import unicode
+
+pub type Title { pub readonly text: Text, pub readonly folded: Text }
+  // Every title can be written as a link.
+  claim fits_in_brackets(@text)
+  claim @folded == fold(@text)
+
+pub fn Title.of(text: Str) -> Title? {
+  claim (result is none) == not fits_in_brackets(text)
+  claim if result is some(title) { title.text == text }
+
+  if not fits_in_brackets(text) { return none }
+  Title { text, folded: fold(text) }
+}
+
+// The title that someone means by what they typed, which has no space at either end.
+pub fn Title.typed(text: Str) -> Title? { Title.of(unicode.trim(text)) }
+
+pub fn Title.matches(self, other: Title) -> Bool { @folded == other.folded }
+
+// Two spellings name the same note if they fold to the same text. A phone curls apostrophes where a
+// keyboard doesn't, so the two kinds count as one.
+pub fn fold(text: Str) -> Text { unicode.name_key(text).replace("’", "'") }
+
+pub fn fits_in_brackets(text: [u8]) -> Bool {
+  text.all(byte => not ends_title(byte)) and text.any(byte => not byte.is_space())
+}
+
+pub fn ends_title(byte: u8) -> Bool { byte is '[' | ']' | '\n' }

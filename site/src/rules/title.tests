@@ -1,0 +1,13 @@
+pub fn titled(text: Str) -> Title { Title.of(text) else panic("that isn't a title") }
+
+test "case, outer spaces and the kind of apostrophe don't tell titles apart" {
+  expect titled("Keeper's Log").matches(titled(" keeper’s log "))
+  expect titled("CAFÉ").matches(titled("cafe\u{301}"))
+}
+
+test "accents do tell titles apart" { expect not titled("Resume").matches(titled("Résumé")) }
+
+test "a title that couldn't be linked to is refused" {
+  expect Title.typed(each("", "  ", "\u{a0}", "a[b", "a]b", "a\nb")) is none
+  expect Title.typed("  Fog bell ")?.text == "Fog bell"
+}
