@@ -1,18 +1,4 @@
-// Random text seldom has a link in it, so tests build their texts from these.
-pub table Scrap | text: Str {
-  open          | "["
-  close         | "]"
-  fog           | "fog"
-  bell          | "Bell"
-  fog_link      | "[Fog]"
-  bell_link     | "[ bell]"
-  cafe          | "café"
-  space         | " "
-  stop          | ". "
-  new_line      | "\n"
-}
-
-pub fn text_of(scraps: [Scrap]) -> Text { scraps.map(scrap => "{scrap.text}").join("") }
+import ./helpers { Scrap, text_of }
 
 fn titles_in(text: Str) -> List<Text> { Body(text).links.map(link => link.title.text) }
 

@@ -1,4 +1,4 @@
-pub fn titled(text: Str) -> Title { Title.of(text) else panic("that isn't a title") }
+import ./helpers { titled }
 
 test "case, outer spaces and the kind of apostrophe don't tell titles apart" {
   expect titled("Keeper's Log").matches(titled(" keeper’s log "))
