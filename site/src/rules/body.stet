@@ -1,5 +1,9 @@
 // A note's text, read as links and the prose between them.
-import ./title { Title, ends_title, fits_in_brackets }
+import ./title { Title, can_be_title, ends_title, fits_in_brackets }
+
+part body_proofs
+
+const paragraph_break = "\n\n"
 
 // A link, with the prose that leads up to it from the link before.
 pub data Link { before: Text, title: Title }
@@ -17,7 +21,7 @@ pub spec fn is_link(text: [u8], open: Int, close: Int) -> Bool {
   0 <= open < close < text.size
     and text[open] == '['
     and text[close] == ']'
-    and fits_in_brackets(text[open + 1..close])
+    and can_be_title(text[open + 1..close])
 }
 
 pub spec fn is_prose(text: [u8]) -> Bool { has_no_link_before(text, text.size) }
@@ -67,6 +71,62 @@ fn first_link(text: [u8]) -> (Size, Size)? {
   none
 }
 
+// Says that `now` is `was` with each link to `from` written as `to`, and nothing else changed.
+pub spec fn is_relinked(was: Body, now: Body, from: Title, to: Title) -> Bool {
+  now.tail == was.tail and now.links.size == was.links.size and every index, link in was.links {
+    now.links[index].before == link.before
+      and now.links[index].title == if link.title.matches(from) { to } else { link.title }
+  }
+}
+
+pub fn Body.relinked(self, from: Title, to: Title) -> Body {
+  claim is_relinked(self, result, from, to)
+
+  links =
+    @links.map(link => if link.title.matches(from) { Link { ..link, title: to } } else { link })
+  assemble(links, @tail)
+}
+
+// Puts two texts together, with a blank line between them unless one is empty.
+pub fn Body.followed_by(self, next: Body) -> Body {
+  claim result.text
+    == if @text.is_empty() or next.text.is_empty() {
+      @text + next.text
+    } else {
+      @text + "\n\n" + next.text
+    }
+
+  // No link is made or broken where they meet.
+  claim result.links.size == @links.size + next.links.size
+  claim every index, link in @links { result.links[index].title == link.title }
+  claim every index, link in next.links { result.links[@links.size + index].title == link.title }
+
+  if @text.is_empty() { return next }
+  if next.text.is_empty() { return self }
+  first = next.links.first() else {
+    proof stays_prose(@tail, next.tail)
+    return assemble(@links, @tail + paragraph_break + next.tail)
+  }
+
+  proof stays_prose(@tail, first.before)
+  seam = Link { ..first, before: @tail + paragraph_break + first.before }
+  assemble(@links + [seam] + next.links[1..], next.tail)
+}
+
+fn assemble(take links: List<Link>, tail: Str) -> Body {
+  proved require is_prose(tail) and every link in links { is_prose(link.before) }
+  claim result.links == links and result.tail == tail
+
+  var text = ""
+  for index, link in links {
+    invariant text == spelled(links[..index])
+
+    text.add("{link.before}[{link.title.text}]")
+  }
+
+  Body { text: text + tail, links, tail }
+}
+
 // A text can be read in only one way. So whatever is proved of a body's links is still true once
 // its text has been saved and read again.
 pub proof fn reads_one_way(a: Body, b: Body) {
@@ -74,33 +134,4 @@ pub proof fn reads_one_way(a: Body, b: Body) {
   claim a.links == b.links and a.tail == b.tail
 
   same_parts(a.links, a.tail, b.links, b.tail)
-}
-
-proof fn same_parts(a: [Link], a_tail: [u8], b: [Link], b_tail: [u8]) {
-  require spelled(a) + a_tail == spelled(b) + b_tail
-  require is_prose(a_tail) and every link in a { is_prose(link.before) }
-  require is_prose(b_tail) and every link in b { is_prose(link.before) }
-  claim a == b and a_tail == b_tail
-
-  if a.size > 0 { begins_with_first_link(a, a_tail) }
-  if b.size > 0 { begins_with_first_link(b, b_tail) }
-  if a.size > 0 and b.size > 0 {
-    prove a[0].before.size + a[0].title.text.size == b[0].before.size + b[0].title.text.size
-    prove a[0].before.size == b[0].before.size
-    prove a[0] == b[0]
-    same_parts(a[1..], a_tail, b[1..], b_tail)
-  }
-}
-
-proof fn begins_with_first_link(links: [Link], tail: [u8]) {
-  require links.size > 0 and is_prose(links[0].before)
-
-  spec text = spelled(links) + tail
-  spec open = links[0].before.size
-  spec close = open + 1 + links[0].title.text.size
-  claim is_link(text, open, close) and has_no_link_before(text, close)
-  claim text[..open] == links[0].before and text[open + 1..close] == links[0].title.text
-  claim text[close + 1..] == spelled(links[1..]) + tail
-
-  prove text == "{links[0].before}[{links[0].title.text}]".bytes + spelled(links[1..]) + tail
 }

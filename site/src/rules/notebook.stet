@@ -1,10 +1,17 @@
 // The notes, and every change that can be made to them.
-import ./body { Body }
+import ./body { Body, is_relinked }
 import ./title { Title }
 
-pub data Note { key id: Int, title: Title, body: Body, edited: Moment }
+pub data Note {
+  key id: Int,
+  title: Title,
+  body: Body,
+  edited: Moment,
+  // The notes that were merged into this one, so that trails and bookmarks can follow them here.
+  absorbed: List<Int> = [],
+}
 
-pub type Refusal = title_taken | id_taken | no_such_note
+pub type Refusal = title_taken | id_taken | no_such_note | same_note
 
 pub type Notebook { pub readonly notes: Map<Int, Note> }
   claim every id, note in @notes { note.id == id }
@@ -56,4 +63,100 @@ pub fn Notebook.remove(edit self, id: Int) {
   claim every other: Int { other == id or @notes.get(other) == (old @notes).get(other) }
 
   _ = @notes.swap_remove(id)
+}
+
+pub fn Notebook.rename(edit self, id: Int, title: Title) {
+  spec was = old self
+  claim succeeds == (was.notes.has(id) and (was.find(title) is none or was.find(title) == id))
+  claim if fails { identical(self, was) }
+  claim every other: Int { @notes.has(other) == was.notes.has(other) }
+
+  // Every link to the note is updated, and no other text changes.
+  claim if succeeds {
+    every other, note in was.notes {
+      is_relinked(note.body, @notes[other].body, was.notes[id].title, title)
+        and @notes[other].title == if other == id { title } else { note.title }
+    }
+  }
+
+  // No link breaks, or comes to lead somewhere else.
+  claim if succeeds {
+    every source, note in was.notes {
+      every index, link in note.body.links {
+        every target, cited in was.notes {
+          if link.title.matches(cited.title) { @leads_to(source, index, target) }
+        }
+      }
+    }
+  }
+
+  former = copy (@notes.get(id) else fail Refusal.no_such_note).title
+  if @find(title) is some(holder) and holder != id { fail Refusal.title_taken }
+  @relink(former, title)
+  @notes[id].title = title
+}
+
+// Moves the text of the note `from` to the end of the note `into`, and its links along with it.
+pub fn Notebook.merge(edit self, from: Int, into: Int, now: Moment) {
+  spec was = old self
+  claim succeeds == (from != into and was.notes.has(from) and was.notes.has(into))
+  claim if fails { identical(self, was) }
+  claim if succeeds {
+    every id: Int { @notes.has(id) == (was.notes.has(id) and id != from) }
+  }
+
+  // Every link to the note that goes is updated, and no other text changes.
+  claim if succeeds {
+    every id, note in @notes {
+      note.title == was.notes[id].title
+        and is_relinked(
+          was.body_once_joined(id, from, into),
+          note.body,
+          was.notes[from].title,
+          was.notes[into].title,
+        )
+    }
+  }
+
+  // No link is left naming the note that has gone.
+  claim if succeeds {
+    every _, note in @notes {
+      every link in note.body.links { not link.title.matches(was.notes[from].title) }
+    }
+  }
+
+  if from == into { fail Refusal.same_note }
+  gone = copy (@notes.get(from) else fail Refusal.no_such_note)
+  kept = copy (@notes.get(into) else fail Refusal.no_such_note)
+  @remove(from)
+  @notes[into] = Note {
+    ..kept,
+    body: kept.body.followed_by(gone.body),
+    edited: now,
+    absorbed: kept.absorbed + gone.absorbed + [from],
+  }
+
+  @relink(gone.title, kept.title)
+}
+
+pub spec fn Notebook.leads_to(self, source: Int, link: Int, target: Int) -> Bool {
+  @notes.has(source)
+    and @notes.has(target)
+    and 0 <= link < @notes[source].body.links.size
+    and @notes[source].body.links[link].title.matches(@notes[target].title)
+}
+
+pub spec fn Notebook.body_once_joined(self, id: Int, from: Int, into: Int) -> Body {
+  require @notes.has(id) and @notes.has(from)
+
+  if id == into { @notes[id].body.followed_by(@notes[from].body) } else { @notes[id].body }
+}
+
+fn Notebook.relink(edit self, from: Title, to: Title) {
+  claim every id: Int { @notes.has(id) == (old @notes).has(id) }
+  claim every id, note in old @notes {
+    @notes[id].title == note.title and is_relinked(note.body, @notes[id].body, from, to)
+  }
+
+  for _, edit note in @notes { note.body = note.body.relinked(from, to) }
 }

@@ -3,11 +3,17 @@ import unicode
 
 pub type Title { pub readonly text: Text, pub readonly folded: Text }
   // Every title can be written as a link.
-  claim fits_in_brackets(@text)
+  claim can_be_title(@text)
   claim @folded == fold(@text)
 
+// A title is anything that isn't blank, and has no bracket or line break.
+pub spec fn can_be_title(text: [u8]) -> Bool {
+  (every byte in text { byte != '[' and byte != ']' and byte != '\n' })
+    and any byte in text { not byte.is_space() }
+}
+
 pub fn Title.of(text: Str) -> Title? {
-  claim (result is none) == not fits_in_brackets(text)
+  claim (result is none) == not can_be_title(text)
   claim if result is some(title) { title.text == text }
 
   if not fits_in_brackets(text) { return none }
@@ -24,6 +30,8 @@ pub fn Title.matches(self, other: Title) -> Bool { @folded == other.folded }
 pub fn fold(text: Str) -> Text { unicode.name_key(text).replace("’", "'") }
 
 pub fn fits_in_brackets(text: [u8]) -> Bool {
+  claim result == can_be_title(text)
+
   text.all(byte => not ends_title(byte)) and text.any(byte => not byte.is_space())
 }
 
