@@ -9,6 +9,8 @@ pub data Note {
   edited: Moment,
   // The notes that were merged into this one, so that trails and bookmarks can follow them here.
   absorbed: List<Int> = [],
+  // The notes that the writer doesn't want suggested in this one.
+  dismissed: List<Int> = [],
 }
 
 pub type Refusal = title_taken | id_taken | no_such_note | same_note
@@ -55,6 +57,11 @@ pub fn Notebook.write(edit self, id: Int, text: Str, now: Moment) {
   edit note = @notes.get(id) else fail Refusal.no_such_note
   note.body = Body(text)
   note.edited = now
+}
+
+pub fn Notebook.set_dismissed(edit self, id: Int, dismissed: [Int]) {
+  edit note = @notes.get(id) else fail Refusal.no_such_note
+  note.dismissed = dismissed
 }
 
 // Links to the note stay as they were written, and lead to a note that's yet to be written.

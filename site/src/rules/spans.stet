@@ -1,0 +1,64 @@
+// Where the links and the words are in a text. Positions count bytes.
+import unicode
+import ./body { Body }
+
+pub data Span { start: Size, end: Size }
+
+pub fn Span.has(self, at: Int) -> Bool { @start <= at < @end }
+
+// Where each link is, with its brackets. People who come from other notebooks write [[Title]], so a
+// second pair counts as part of the link.
+pub fn link_spans(body: Body) -> List<Span> {
+  var spans = List<Span>(), at = 0
+  for link in body.links {
+    start = at + link.before.size
+    at = start + link.title.text.size + 2
+    is_doubled = body.text.get(start - 1) == '[' and body.text.get(at) == ']'
+    spans.push(
+      if is_doubled { Span { start: start - 1, end: at + 1 } } else { Span { start, end: at } }
+    )
+  }
+
+  spans
+}
+
+// The stretches of text before, between and after the links.
+pub fn prose_spans(body: Body) -> List<Span> {
+  var spans = List<Span>(), start = 0
+  for link in link_spans(body) {
+    spans.push(Span { start, end: link.start })
+    start = link.end
+  }
+
+  spans + [Span { start, end: body.text.size }]
+}
+
+// Splits text into the smallest parts that a title could begin or end with. Each is a word, a web
+// address or a mark of punctuation.
+pub fn tokens(text: Str) -> List<Span> {
+  var spans = List<Span>(), is_in_word = false, is_in_address = false
+  for (start, char) in unicode.char_indices(text) {
+    end = start + char.utf8_size()
+    is_letter = joins_word(char)
+    if char.is_space() {
+      is_in_address = false
+    } else if is_in_address or (is_in_word and is_letter) {
+      spans[spans.size - 1].end = end
+    } else {
+      spans.push(Span { start, end })
+      is_in_address = char == 'h' and begins_address(text[start..])
+    }
+
+    is_in_word = is_letter
+  }
+
+  spans
+}
+
+fn begins_address(text: Str) -> Bool { text.starts_with("http://") or text.starts_with("https://") }
+
+// Thai, Japanese and Chinese have no spaces between words, so each character stands by itself.
+fn joins_word(char: Char) -> Bool {
+  unicode.is_word_char(char)
+    and char is not '\u{e00}'..='\u{e7f}' | '\u{3040}'..='\u{30ff}' | '\u{3400}'..='\u{9fff}'
+}
