@@ -1,0 +1,57 @@
+import ./helpers { Scrap, notebook_of, text_of, titled }
+import ./suggestions { Titles, suggestions }
+
+fn quoted(text: Str, link: Size = 0) -> Text {
+  sentence = sentence_of_link(Body(text), link)
+  "{sentence.before}<{sentence.focus}>{sentence.after}"
+}
+
+test "a link is quoted with its own sentence, and no other" {
+  expect quoted("It rose. The [fog] came! It left.") == "The <fog> came!"
+  expect quoted("A list\n- [fog]\n- bell") == "- <fog>"
+  expect quoted("“Go.” [Fog] came. \"Stay.\"") == "<Fog> came."
+  expect quoted("霧だ。[灯台]が光る。朝だ。") == "<灯台>が光る。"
+}
+
+test "two links in a sentence each get their own quotation" {
+  expect quoted("[Fog] on [[Bell]].", link: 0) == "<Fog> on Bell."
+  expect quoted("[Fog] on [[Bell]].", link: 1) == "Fog on <Bell>."
+}
+
+test "not every stop ends a sentence" {
+  expect quoted("No. Mr. J. Rae paid 2.5 for [oil], i.e. too much. Yes.")
+    == "Mr. J. Rae paid 2.5 for <oil>, i.e. too much."
+  expect quoted("“Why?” she asked [Ada]. So did I. Then he left.") == "“Why?” she asked <Ada>."
+  expect quoted("In [Vol. Two] is a [map].", link: 1) == "In Vol. Two is a <map>."
+}
+
+test "a note's first sentence has no brackets" {
+  expect first_sentence(Body("\n Rung in [fog]. Cast in 1840.")) == "Rung in fog."
+  expect first_sentence(Body("")) == ""
+}
+
+test "passages mark the links and the suggestions" {
+  mention = Mention { start: 2, end: 6, target: 1, length: 4 }
+  expect passages(Body("A bell in [[Fog]]."), [mention]) == [
+    :words("A "),
+    :suggestion("bell", mention),
+    :words(" in "),
+    :link(0, titled("Fog")),
+    :words("."),
+  ]
+}
+
+test "a reader sees all of the text, apart from brackets" (scraps: List<Scrap>) {
+  notebook = notebook_of([("Draft", text_of(scraps)), ("Fog", ""), ("Fog bell", ""), ("Café", "")])
+  note = notebook.notes[1]
+  var shown = ""
+  for passage in passages(note.body, suggestions(note, Titles(notebook))) {
+    match passage {
+      :words(text) => shown.add(text)
+      :suggestion(_, mention) => shown.add(sentence_of_mention(note.body, mention).focus)
+      :link(index, _) => shown.add(sentence_of_link(note.body, index).focus)
+    }
+  }
+
+  expect shown.replace("[", "").replace("]", "") == note.body.text.replace("[", "").replace("]", "")
+}
