@@ -1,0 +1,91 @@
+// The notes that a reader has passed through, and which of them she's at.
+import json { Json }
+import ./notebook { Note, Notebook }
+import ./title { Title, fits_in_brackets }
+
+// A note as it was when it was visited. It has no id if it hadn't been written. A place is looked
+// up afresh each time that it's shown, so it follows its note through renames, merges and undoing.
+pub data Place is Json { id: Int?, title: Text } where fits_in_brackets(title)
+
+pub fn place_of(note: Note) -> Place { Place { id: note.id, title: note.title.text } }
+
+// Where a link with this title leads.
+pub fn place_titled(notebook: Notebook, title: Title) -> Place {
+  if notebook.find(title) is some(id) { return place_of(notebook.notes[id]) }
+  Place { id: none, title: (Title.typed(title.text) else title).text }
+}
+
+// The note that's at this place now.
+pub fn Place.find(self, notebook: Notebook) -> Int? {
+  claim if result is some(found) { notebook.notes.has(found) }
+
+  if @id is some(id) {
+    if notebook.notes.has(id) { return id }
+    for heir, note in notebook.notes {
+      if note.absorbed.has(id) { return heir }
+    }
+  }
+
+  notebook.find(@first_title())
+}
+
+pub fn Place.title_in(self, notebook: Notebook) -> Title {
+  if @find(notebook) is some(id) { notebook.notes[id].title } else { @first_title() }
+}
+
+pub fn Place.is_same(self, other: Place, notebook: Notebook) -> Bool {
+  @title_in(notebook).matches(other.title_in(notebook))
+}
+
+fn Place.first_title(self) -> Title { Title.of(@title) else panic("a place has a title") }
+
+pub type Trail { pub readonly steps: List<Place>, pub readonly position: Size }
+  claim @position < max(@steps.size, 1)
+
+pub Trail is Json
+
+pub fn Trail.new() -> Trail { Trail { steps: [], position: 0 } }
+
+pub fn Trail.here(self) -> Place? { @steps.get(@position) }
+
+// Goes on from the present step. If she has retraced some steps, they're kept for as long as she
+// goes the same way again.
+pub fn Trail.extend(edit self, place: Place) {
+  claim @here() == place
+
+  // The way back is never lost.
+  claim if old @steps.size > 0 {
+    @position == old @position + 1 and @steps[..@position] == (old @steps)[..@position]
+  }
+
+  next = min(@position + 1, @steps.size)
+  if @steps.get(next) != place {
+    @steps.truncate(next)
+    @steps.push(place)
+  }
+
+  @position = next
+}
+
+pub fn Trail.retrace(edit self, position: Size) {
+  require position < @steps.size
+  claim @position == position and @steps == old @steps
+
+  @position = position
+}
+
+// Follows an address, which has a `step` if it was made for one of this trail's.
+pub fn Trail.arrive(edit self, notebook: Notebook, place: Place, step: Size?) {
+  if step is some(at) and at < @steps.size and @steps[at].is_same(place, notebook) {
+    @retrace(at)
+  } else if not (@here()?.is_same(place, notebook) else false) {
+    @extend(place)
+  }
+}
+
+// Ties a new note to the steps that were waiting for it, so that they'll follow it if it's renamed.
+pub fn Trail.adopt(edit self, notebook: Notebook, id: Int) {
+  for edit step in @steps {
+    if step.find(notebook) == id { step.id = id }
+  }
+}
