@@ -25,6 +25,10 @@ pub fn Title.typed(text: Str) -> Title? { Title.of(unicode.trim(text)) }
 
 pub fn Title.matches(self, other: Title) -> Bool { @folded == other.folded }
 
+pub fn Title.numbered(self, number: Int) -> Title {
+  Title.of("{@text} ({number})") else panic("a title with a number is a title")
+}
+
 // Two spellings name the same note if they fold to the same text. A phone curls apostrophes where a
 // keyboard doesn't, so the two kinds count as one.
 pub fn fold(text: Str) -> Text { unicode.name_key(text).replace("’", "'") }

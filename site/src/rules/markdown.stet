@@ -1,0 +1,63 @@
+// A notebook as one file that any editor can open, in which each note begins with "# Title".
+import ./body { Body }
+import ./notebook { Note, Notebook }
+import ./title { Title }
+
+pub data Section { title: Title, text: Text }
+
+pub fn write(notes: [Note]) -> Text {
+  notes.map(note => "# {note.title.text}\n\n{escape(note.body.text)}\n\n").join("")
+}
+
+// Any text before the first heading becomes a note that's named after the file.
+pub fn read_sections(file_name: Str, contents: Str) -> List<Section> {
+  var sections: List<Section> = [Section { title: title_of_file(file_name), text: "" }]
+  for line in contents.lines() {
+    if heading(line) is some(title) {
+      sections.push(Section { title, text: "" })
+    } else {
+      sections[sections.size - 1].text.add("{unescape(line)}\n")
+    }
+  }
+
+  if sections[0].text.is_blank() { _ = sections.remove(0) }
+  sections.map(section => Section { ..section, text: without_margins(section.text) })
+}
+
+// Adds a section as a note, unless the notebook has it already. Nothing is ever overwritten, so a
+// different note with the same title gets a number.
+pub fn add_section(edit notebook: Notebook, section: Section, id: Int, now: Moment) {
+  claim every kept, note in old notebook.notes { notebook.notes.get(kept) == note }
+
+  var title = copy section.title, number = 1
+  while notebook.find(title) is some(holder) {
+    if notebook.notes[holder].body.text == section.text { return }
+    number += 1
+    title = section.title.numbered(number)
+  }
+
+  notebook.add(Note { id, title, body: Body(section.text), edited: now })
+}
+
+fn heading(line: Str) -> Title? { Title.typed(try line.strip_prefix("# ")) }
+
+fn title_of_file(name: Str) -> Title {
+  stem = name.cut_last('.').0.replace("[", "(").replace("]", ")")
+  Title.typed(stem) else Title.of("Untitled") else panic("that's a title")
+}
+
+fn without_margins(text: Str) -> Str { text.trim_prefix("\n").trim_suffix("\n").trim_suffix("\n") }
+
+// A line of a note that looks like a heading gets a backslash, so that it doesn't begin a new note.
+fn escape(text: Str) -> Text {
+  text.split('\n')
+    .list()
+    .map(line => if needs_escape(line) { "\\{line}" } else { "{line}" })
+    .join("\n")
+}
+
+fn unescape(line: Str) -> Str {
+  if needs_escape(line) { line.trim_prefix("\\") } else { line }
+}
+
+fn needs_escape(line: Str) -> Bool { line.trim_start_chars(ascii_set("\\")).starts_with("# ") }

@@ -1,0 +1,15 @@
+import ./helpers { notebook_of, today }
+
+test "a notebook comes back as it was saved" {
+  var notebook = notebook_of([("Fog", "See [Haar]."), ("Haar", "Cold."), ("Bell", "fog")])
+  notebook.merge(2, 1, today)
+  notebook.set_dismissed(3, [1])
+  text = json.encode(notebook.notes.values().map(to_saved))
+  expect from_saved(json.decode<List<SavedNote>>(text)) == notebook
+}
+
+test "two saved notes with one title are both kept" {
+  first = SavedNote { id: 1, title: "Fog", text: "Thick.", edited: today }
+  notebook = from_saved([SavedNote { ..first, id: 2, title: "fog" }, first])
+  expect notebook.notes.values().map(note => note.title.text) == ["Fog", "fog (2)"]
+}
