@@ -1,0 +1,31 @@
+// What the page's tests share.
+import json
+import test_tabs { BrowserTab, css, open_blank_tab, wait }
+import ./rules/saved { SavedNote }
+
+// A notebook that's small enough to work out by hand. It opens at Fog.
+const notes: List<(Text, Text)> = [
+  ("Fog", "It hides the [Reef] and the [Tower]. Ring the fog bell, or the [reef] wins."),
+  ("Fog bell", "Cast in bronze. It's rung in [fog], and only in [Fog]. It hangs in the tower."),
+  ("Tower", "It has 112 steps. From the top, [Fog] looks solid. So does [Haar]."),
+  ("Haar", "A cold wind. It brings fog from the sea. No fog bell carries in it."),
+  ("Words", "Skerry and smirr."),
+]
+
+pub fn open_notebook() -> BrowserTab {
+  tab = open_blank_tab()
+  tab.store(:local, "has-begun", "true")
+  tab.visit("/")
+  for index, (title, text) in notes {
+    note = SavedNote { id: index + 1, title, text, edited: Moment.from_ms(1_000_000 - index) }
+    tab.store_file("notes/{note.id}", json.encode(note))
+  }
+
+  tab.reload()
+  wait(1s)
+  tab
+}
+
+pub fn heading(tab: BrowserTab) -> Text { tab.texts(css("h1")).join("|") }
+
+pub fn follow(tab: BrowserTab, link: Str) { tab.click(css(".prose a", text: link)) }

@@ -1,0 +1,38 @@
+.desk {
+  position: relative;
+  display: grid;
+  grid-template: "incoming sheet outgoing" / minmax(13rem, 1fr) minmax(0, 2.1fr) minmax(13rem, 1fr);
+  gap: 1.5rem 4rem;
+  align-items: start;
+  max-width: 90rem;
+  margin: 0 auto;
+  padding: 1rem 2rem 4rem;
+}
+
+.sheet {
+  grid-area: sheet;
+  display: flex;
+  flex-direction: column;
+  gap: 1.25rem;
+  min-height: 30rem;
+  padding: 2.25rem clamp(1.25rem, 3.2vw, 3rem) 1.25rem;
+  border-radius: 4px;
+  background: var(--paper);
+  box-shadow: var(--lift);
+}
+
+.sheet :global(h1) { margin: 0; font: 700 2.3rem/1.15 var(--font-serif); overflow-wrap: anywhere; }
+
+aside { display: grid; grid-template-columns: minmax(0, 1fr); gap: 1.75rem; }
+.incoming { grid-area: incoming; --ink: var(--ink-in); }
+.outgoing { grid-area: outgoing; --ink: var(--ink-out); }
+
+@media (width < 62rem) {
+  .desk { grid-template: "sheet sheet" "incoming outgoing" / 1fr 1fr; gap: 1.5rem; }
+  .sheet { min-height: 16rem; }
+}
+
+@media (width < 40rem) {
+  .desk { grid-template: "sheet" "incoming" "outgoing" / minmax(0, 1fr); padding: 0.25rem 0.75rem 3rem; }
+  .sheet { padding-top: 1.5rem; }
+}

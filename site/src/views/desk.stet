@@ -1,0 +1,23 @@
+// The main screen: one note, between its backlinks and the notes that it cites.
+import ../rules/trail { Place }
+import ../state/library
+import ./margins { Backlinks, Citations }
+import ./sheet { Sheet }
+
+pub view Desk(place: Place) {
+  live title = place.title_in(library.notebook)
+  live note = place.find(library.notebook).map(id => library.notebook.notes[id])
+
+  <title>"{@title.text} · Notes That Link Back"</title>
+  <main class="desk">
+    <article class="sheet">
+      if @note is some(note) { <Sheet note={note}/> }
+    </article>
+    <aside class="incoming" aria-label="Notes that mention this one">
+      <Backlinks title={@title}/>
+    </aside>
+    <aside class="outgoing" aria-label="Notes that this one mentions">
+      if @note is some(note) { <Citations body={note.body}/> }
+    </aside>
+  </main>
+}

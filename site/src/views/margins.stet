@@ -1,0 +1,42 @@
+// The cards on each side of a note.
+import ../rules/body { Body }
+import ../rules/connections
+import ../rules/title { Title }
+import ../state/library
+import ./parts { NoteLink, Quote }
+
+pub view Backlinks(title: Title) {
+  live sources = connections.citing(library.notebook, title)
+
+  <section class="slips backlinks">
+    <h2>"Backlinks " <span class="count">{@sources.sum(source => source.sentences.size)}</span></h2>
+    for source in @sources {
+      <div class="slip">
+        <h3><NoteLink place={source.place}/></h3>
+        for index, sentence in source.sentences key index { <Quote sentence={sentence}/> }
+      </div>
+    }
+    if @sources.is_empty() {
+      <p class="hint">"Nothing links here yet. Type [{title.text}] in another note."</p>
+    }
+  </section>
+}
+
+pub view Citations(body: Body) {
+  live targets = connections.cited(library.notebook, body)
+
+  <section class="slips citations">
+    <h2>"Links to " <span class="count">{@targets.size}</span></h2>
+    for target in @targets {
+      <div class="slip">
+        <h3><NoteLink place={target.place}/></h3>
+        <p class="quote">
+          if target.place.id is none { "Not written yet." } else { {target.opening} }
+        </p>
+      </div>
+    }
+    if @targets.is_empty() {
+      <p class="hint">"Put a title in [brackets] to link to it."</p>
+    }
+  </section>
+}
