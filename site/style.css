@@ -5,6 +5,7 @@
 /* Each kind of connection has its own ink, wherever it's shown. */
 :root {
   --radius: 8px;
+  --gutter: clamp(0.75rem, 2.5vw, 2rem);
   --font-serif: "Iowan Old Style", Charter, "Palatino Linotype", Georgia, "Liberation Serif", serif;
   --font-heading: var(--font-serif);
   --desk: light-dark(#f1ebdf, #191715);

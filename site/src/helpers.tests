@@ -29,3 +29,5 @@ pub fn open_notebook() -> BrowserTab {
 pub fn heading(tab: BrowserTab) -> Text { tab.texts(css("h1")).join("|") }
 
 pub fn follow(tab: BrowserTab, link: Str) { tab.click(css(".prose a", text: link)) }
+
+pub fn trail(tab: BrowserTab) -> List<Text> { tab.texts(css(".trail a")) }

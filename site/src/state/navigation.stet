@@ -21,6 +21,12 @@ task follow_address {
   }
 }
 
+pub fn clear_trail() {
+  place = copy (@trail.here() else return)
+  @kept.set(Trail())
+  arrive(place, none)
+}
+
 fn arrive(place: Place, step: Size?) {
   var next = copy @trail
   next.arrive(library.notebook, place, step)

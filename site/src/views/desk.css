@@ -6,7 +6,7 @@
   align-items: start;
   max-width: 90rem;
   margin: 0 auto;
-  padding: 1rem 2rem 4rem;
+  padding: 0.5rem var(--gutter) 4rem;
 }
 
 .sheet {
@@ -33,6 +33,6 @@ aside { display: grid; grid-template-columns: minmax(0, 1fr); gap: 1.75rem; }
 }
 
 @media (width < 40rem) {
-  .desk { grid-template: "sheet" "incoming" "outgoing" / minmax(0, 1fr); padding: 0.25rem 0.75rem 3rem; }
+  .desk { grid-template: "sheet" "incoming" "outgoing" / minmax(0, 1fr); }
   .sheet { padding-top: 1.5rem; }
 }
