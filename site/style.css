@@ -84,3 +84,5 @@ html, body { background: var(--desk); }
 }
 
 .hint { margin: 0; color: var(--muted-foreground); font-size: 0.85rem; overflow-wrap: anywhere; }
+
+[role=option][aria-selected=true] { background: color-mix(in srgb, var(--ink-out) 14%, transparent); }

@@ -31,3 +31,17 @@ pub fn heading(tab: BrowserTab) -> Text { tab.texts(css("h1")).join("|") }
 pub fn follow(tab: BrowserTab, link: Str) { tab.click(css(".prose a", text: link)) }
 
 pub fn trail(tab: BrowserTab) -> List<Text> { tab.texts(css(".trail a")) }
+
+pub fn open_note(tab: BrowserTab, title: Str) {
+  tab.visit("/#note/-/-/{title.percent_encode()}")
+  wait(1s)
+}
+
+// A note's text as the editor has it, brackets and all.
+pub fn text_of(tab: BrowserTab, title: Str) -> Text {
+  open_note(tab, title)
+  tab.click("Edit")
+  text = tab.value("Text")
+  tab.click("Done")
+  text
+}

@@ -1,8 +1,10 @@
 // The notebook that's open, which is saved in the browser as it changes.
 import storage
+import ../rules/body { Body }
 import ../rules/markdown
-import ../rules/notebook { Notebook }
+import ../rules/notebook { Note, Notebook }
 import ../rules/saved { SavedNote, from_saved, to_saved }
+import ../rules/title { Title }
 
 const sample: Str = embed "sample.md"
 
@@ -25,6 +27,23 @@ task open {
   @has_begun.set(true)
   @is_ready = true
 }
+
+// Returns the new note's id, which is random so that two tabs don't choose the same one.
+pub fn create(title: Title) -> Int {
+  note = Note { id: new_id(), title, body: Body(""), edited: Clock.now() }
+  change((edit next) => next.add(note))
+  note.id
+}
+
+pub fn write(id: Int, text: Str) { change((edit next) => next.write(id, text, Clock.now())) }
+
+fn change<E>(make_change: fn(edit Notebook) fails E) {
+  var next = copy @notebook
+  make_change(edit next)
+  save(next)
+}
+
+fn new_id() -> Int { Random.below(1_000_000_000_000) }
 
 fn load() { @notebook = from_saved(@records.all.values()) }
 

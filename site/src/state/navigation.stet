@@ -2,6 +2,7 @@
 import router
 import storage
 import ../rules/address
+import ../rules/title { Title }
 import ../rules/trail { Place, Trail, place_of }
 import ./library
 
@@ -10,6 +11,9 @@ live kept = storage.slot("trail", Trail(), area: :session)
 
 pub live trail = @kept.value
 pub live screen = address.parse(router.fragment())
+
+// The note whose text is open for writing.
+pub var editing: Int? = none
 
 task follow_address {
   run while library.is_ready
@@ -21,6 +25,25 @@ task follow_address {
   }
 }
 
+pub fn go_to(place: Place) {
+  is_there = @screen is :note(shown, _) and shown.is_same(place, library.notebook)
+  if is_there { router.replace(address.href(place)) } else { router.push(address.href(place)) }
+}
+
+pub fn start_editing(id: Int) { @editing = id }
+
+pub fn stop_editing() { @editing = none }
+
+// Opens the note that has this title for writing, and first creates it if there's none.
+pub fn write_note(title: Title) {
+  id = library.notebook.find(title) else library.create(title)
+  var next = copy @trail
+  next.adopt(library.notebook, id)
+  @kept.set(next)
+  start_editing(id)
+  go_to(place_of(library.notebook.notes[id]))
+}
+
 pub fn clear_trail() {
   place = copy (@trail.here() else return)
   @kept.set(Trail())
@@ -30,6 +53,7 @@ pub fn clear_trail() {
 fn arrive(place: Place, step: Size?) {
   var next = copy @trail
   next.arrive(library.notebook, place, step)
+  if place.find(library.notebook) != @editing { stop_editing() }
   if next != @trail { Window.scroll("html", 0, 0) }
   @kept.set(next)
   router.replace(address.href(place, step: next.position))

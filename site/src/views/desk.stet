@@ -2,7 +2,7 @@
 import ../rules/trail { Place }
 import ../state/library
 import ./margins { Backlinks, Citations }
-import ./sheet { Sheet }
+import ./sheet { BlankSheet, Sheet }
 
 pub view Desk(place: Place) {
   live title = place.title_in(library.notebook)
@@ -11,7 +11,11 @@ pub view Desk(place: Place) {
   <title>"{@title.text} · Notes That Link Back"</title>
   <main class="desk">
     <article class="sheet">
-      if @note is some(note) { <Sheet note={note}/> }
+      if @note is some(note) {
+        <Sheet key={note.id} note={note}/>
+      } else {
+        <BlankSheet title={@title}/>
+      }
     </article>
     <aside class="incoming" aria-label="Notes that mention this one">
       <Backlinks title={@title}/>

@@ -8,3 +8,5 @@ header p { margin: 0.35rem 0 0; font-size: 0.8rem; }
 }
 
 .prose a.unwritten { font-style: italic; text-decoration-style: dashed; }
+
+footer { margin-top: auto; padding-top: 1rem; border-top: 1px solid var(--rule); }

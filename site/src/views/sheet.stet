@@ -1,21 +1,56 @@
 // The note in the middle of the desk.
+import icons { Icon }
 import widgets/relative_time { RelativeTime }
 import ../rules/address
 import ../rules/notebook { Note }
 import ../rules/reading { passages }
+import ../rules/title { Title }
 import ../rules/trail { place_titled }
 import ../state/library
+import ../state/navigation
+import ./editor { Editor }
 
 pub view Sheet(note: Note) {
+  live is_editing = navigation.editing == note.id
+
+  fn finish_editing() {
+    navigation.stop_editing()
+    Window.focus("edit")
+  }
+
   <header>
     <h1>{note.title.text}</h1>
     <p class="muted">"Edited " <RelativeTime at={note.edited} is_past={true}/></p>
   </header>
-  <Prose note={note}/>
+  if @is_editing { <Editor note={note} on.done={finish_editing()}/> } else { <Prose note={note}/> }
+  <footer class="row">
+    if @is_editing {
+      <button class="primary" on.click={finish_editing()}><Icon name={icons.check}/>"Done"</button>
+      <p class="hint">"Type [ to link. It's saved as you write."</p>
+    } else {
+      <button id="edit" on.click={navigation.start_editing(note.id)}>
+        <Icon name={icons.pencil}/>"Edit"
+      </button>
+    }
+  </footer>
+}
+
+// A title that has no note yet still has a page, where its backlinks are.
+pub view BlankSheet(title: Title) {
+  <header><h1><i>{title.text}</i></h1></header>
+  <p class="prose muted">
+    "This note isn't written yet. Any links to it will be ready when it is."
+  </p>
+  <footer class="row">
+    <button class="primary" on.click={navigation.write_note(title)}>
+      <Icon name={icons.pencil}/>"Write this note"
+    </button>
+  </footer>
 }
 
 view Prose(note: Note) {
   <div class="prose">
+    if note.body.text.is_blank() { <i class="muted">"This note is empty."</i> }
     for position, passage in passages(note.body, []) key position {
       match passage {
         :words(text) | :suggestion(text, _) => "{text}"

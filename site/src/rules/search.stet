@@ -1,0 +1,25 @@
+// Finds notes by what someone has typed, ignoring case and accents.
+import text_search
+import ./notebook { Notebook }
+import ./title { Title, fold }
+import ./trail { Place, place_of }
+
+// A title that's just what was typed comes first, then those that begin that way, and then the
+// others that contain it. Among equals, the latest to be edited is first.
+pub fn by_title(notebook: Notebook, typed: Str) -> List<Place> {
+  exact = fold(typed)
+  wanted = text_search.fold(exact)
+  var found = List<((Bool, Bool, Int), Place)>()
+  for _, note in notebook.notes {
+    at = text_search.fold(note.title.folded).find_bytes(wanted) else continue
+    found.push(((note.title.folded != exact, at > 0, -note.edited.ms()), place_of(note)))
+  }
+
+  found.sorted_by(((rank, _)) => rank).map(((_, place)) => place)
+}
+
+// What was typed as the title of a note to come, if it could be one and no note has it.
+pub fn as_new_title(notebook: Notebook, typed: Str) -> Place? {
+  title = try Title.typed(typed)
+  if notebook.find(title) is none { Place { id: none, title: title.text } } else { none }
+}

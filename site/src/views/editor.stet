@@ -1,0 +1,79 @@
+// A note's text as a field, which saves at each keystroke and offers titles after a bracket.
+import widgets/combobox
+import ../rules/completion { open_link }
+import ../rules/notebook { Note }
+import ../rules/search
+import ../rules/trail { Place }
+import ../state/library
+
+const most_offered = 7
+
+pub view Editor(note: Note, on.done) {
+  var caret = 0
+  live link = open_link(note.body.text, @caret)
+  live offered = if @link is some(link) { titles_for(link.typed) } else { [] }
+  live list = combobox.choices(@offered, mode: :in_text, on.pick: finish_link(value))
+
+  task begin_at_the_end { Window.place_caret("editor", note.body.text) }
+
+  fn finish_link(place: Place) {
+    unfinished = copy (@link else return)
+    head = unfinished.finished_with(place.title)
+    library.write(note.id, head + unfinished.after)
+    @caret = head.size
+    Window.place_caret("editor", head)
+  }
+
+  fn press(key: KeyEvent) {
+    if @list.is_showing and @list.press(key) { return }
+    match key.key {
+      "Escape" => on.done()
+      "ArrowLeft" | "ArrowRight" | "Home" | "End" => @list.close()
+      else => {}
+    }
+  }
+
+  <div class="editor prose">
+    // A textarea can't style its text or say where its caret is, so two copies lie under it. One
+    // tints the links, and the other marks where the list of titles goes.
+    <div aria-hidden="true">
+      for index, written in note.body.links key index {
+        {written.before} <mark>"[{written.title.text}]"</mark>
+      }
+      "{note.body.tail}\n"
+    </div>
+    <div aria-hidden="true">
+      {@link?.before else ""} <span id="open-bracket">{@link?.typed else ""}</span>
+    </div>
+    <textarea
+      id="editor"
+      aria-label="Text"
+      placeholder="Write here. Type [ to link to another note."
+      autofocus
+      value={note.body.text}
+      aria-autocomplete="list"
+      aria-controls={@list.id}
+      aria-activedescendant={@list.active_id}
+      on.input={
+        library.write(note.id, value)
+        @caret = event.selection?.1 else 0
+        @list.start_over()
+      }
+      on.keydown={press(event)}
+      on.click={@list.close()}
+      on.blur={@list.close()}
+    ></textarea>
+  </div>
+  <combobox.Listbox list={@list} anchor={:element("#open-bracket")} popup_label="Titles">
+    view row(place) {
+      <span>{place.title}</span>
+      if place.id is none { <small class="muted">" (not written yet)"</small> }
+    }
+  </combobox.Listbox>
+}
+
+fn titles_for(typed: Str) -> List<Place> {
+  var places = search.by_title(library.notebook, typed).first_items(most_offered).list()
+  if search.as_new_title(library.notebook, typed) is some(place) { places.push(place) }
+  places
+}

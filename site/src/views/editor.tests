@@ -1,0 +1,70 @@
+import test_tabs { css, open_tab, role, wait }
+import ../helpers { follow, heading, open_note, open_notebook, text_of, trail }
+
+with test_tabs
+
+test "a link that's typed gets a backlink, and loses it when it's deleted" {
+  tab = open_notebook()
+  tab.click("Edit")
+  tab.type("Text", "Thick. It needs better [words]. Later.")
+  tab.click("Done")
+  follow(tab, "words")
+  expect tab.texts(css(".backlinks .quote")) == ["It needs better words."]
+  open_note(tab, "Tower")
+  expect tab.texts(css(".backlinks h2")) == ["Backlinks 0"]
+}
+
+test "a bracket offers titles, and Enter finishes the link" {
+  tab = open_notebook()
+  tab.click("Edit")
+  tab.type("Text", "Écoute [fog b")
+  expect tab.texts(role(:option)) == ["Fog bell", "fog b (not written yet)"]
+  tab.press("enter")
+  expect tab.value("Text") == "Écoute [Fog bell]" and tab.count(role(:option)) == 0
+}
+
+test "Escape closes the titles first, and then the editor" {
+  tab = open_notebook()
+  tab.click("Edit")
+  tab.type("Text", "[to")
+  tab.press("escape")
+  expect tab.is_visible("Done") and tab.count(role(:option)) == 0
+  tab.press("escape")
+  expect tab.is_focused("Edit") and tab.texts(css(".prose")) == ["[to"]
+}
+
+test "writing is kept if she leaves or reloads in the middle of it" {
+  tab = open_notebook()
+  tab.click("Edit")
+  tab.type("Text", "Half a thou")
+  tab.click(css(".backlinks a", text: "Tower"))
+  tab.back()
+  expect tab.is_visible("Edit")
+  tab.reload()
+  wait(1s)
+  expect text_of(tab, "Fog") == "Half a thou"
+}
+
+test "a note that was only a link can be written" {
+  tab = open_notebook()
+  tab.click(css(".citations a", text: "Reef"))
+  tab.click("Write this note")
+  expect tab.is_focused("Text")
+  tab.type("Text", "Sharp. Dry at low tide.")
+  expect trail(tab) == ["Fog", "Reef"]
+  tab.back()
+  expect heading(tab) == "Fog" and tab.texts(css(".citations p")) == ["Sharp.", "It has 112 steps."]
+}
+
+test "two tabs that write at once keep each other's work" {
+  first = open_notebook()
+  second = open_tab("/#note/-/-/Words")
+  wait(1s)
+  first.click("Edit")
+  second.click("Edit")
+  first.type("Text", "From the first.")
+  second.type("Text", "From the second, on [Fog].")
+  wait(1s)
+  expect first.has_text(css(".backlinks"), "From the second, on Fog.")
+  expect second.texts(css(".citations p")) == ["From the first."]
+}
