@@ -1,4 +1,5 @@
 import site
+import widgets/tooltips
 import ./state/library
 import ./state/navigation
 import ./views/desk { Desk }
@@ -12,5 +13,6 @@ view Page() {
       <TrailBar/>
       <Desk key={(navigation.trail.position, place.title)} place={place}/>
     }
+    <tooltips.Tooltips/>
   </div>
 }

@@ -3,8 +3,10 @@ import extra/text_order
 import ./backlinks { backlinks }
 import ./body { Body }
 import ./notebook { Note, Notebook }
-import ./reading { Sentence, first_sentence, sentence_of_link }
-import ./title { Title }
+import ./overlaps { Mention }
+import ./reading { Sentence, first_sentence, sentence_of_link, sentence_of_mention }
+import ./suggestions { Titles, suggestions }
+import ./title { Title, fold }
 import ./trail { Place, place_of, place_titled }
 
 // A note that cites this one, with a sentence for each of its links here.
@@ -12,6 +14,15 @@ pub data Citing { key id: Int, place: Place, sentences: List<Sentence> }
 
 // A note that this one cites. `links` has the position of each link to it.
 pub data Cited { key folded: Text, place: Place, opening: Text, links: List<Int> }
+
+// A sentence in `source` that has the title of `target` without brackets.
+pub data Suggestion {
+  source_id: Int,
+  source: Place,
+  target: Place,
+  mention: Mention,
+  sentence: Sentence,
+}
 
 pub fn citing(notebook: Notebook, title: Title) -> List<Citing> {
   var sources = backlinks(notebook, title)
@@ -34,4 +45,32 @@ pub fn cited(notebook: Notebook, body: Body) -> List<Cited> {
     opening = place.id.map(id => first_sentence(notebook.notes[id].body)) else ""
     Cited { folded, place, opening, links }
   })
+}
+
+pub fn suggested_in(notebook: Notebook, titles: Titles, source: Note) -> List<Suggestion> {
+  suggestions(source, titles).map(mention => describe(notebook, source, mention))
+}
+
+pub fn suggested_for(notebook: Notebook, titles: Titles, target: Note) -> List<Suggestion> {
+  var found = List<Suggestion>()
+  for _, source in notebook.notes {
+    // Most notes can be ruled out without splitting them into words.
+    if not fold(source.body.text).contains(target.title.folded) { continue }
+    for mention in suggestions(source, titles) {
+      if mention.target == target.id { found.push(describe(notebook, source, mention)) }
+    }
+  }
+
+  text_order.sort_by(edit found, suggestion => suggestion.source.title)
+  found
+}
+
+fn describe(notebook: Notebook, source: Note, mention: Mention) -> Suggestion {
+  Suggestion {
+    source_id: source.id,
+    source: place_of(source),
+    target: place_of(notebook.notes[mention.target]),
+    mention,
+    sentence: sentence_of_mention(source.body, mention),
+  }
 }

@@ -3,13 +3,16 @@ import storage
 import ../rules/body { Body }
 import ../rules/markdown
 import ../rules/notebook { Note, Notebook }
+import ../rules/overlaps { Mention }
 import ../rules/saved { SavedNote, from_saved, to_saved }
+import ../rules/suggestions { Titles, suggestions, with_link }
 import ../rules/title { Title }
 
 const sample: Str = embed "sample.md"
 
 pub var notebook = Notebook()
 pub var is_ready = false
+pub live titles = Titles(@notebook)
 
 live records = storage.records<SavedNote>("notes", on.outside_change: load())
 
@@ -36,6 +39,20 @@ pub fn create(title: Title) -> Int {
 }
 
 pub fn write(id: Int, text: Str) { change((edit next) => next.write(id, text, Clock.now())) }
+
+pub fn accept(id: Int, mention: Mention) {
+  note = copy (@notebook.notes.get(id) else return)
+
+  // Another tab may have changed the text since the suggestion was drawn.
+  if not suggestions(note, @titles).has(mention) { return }
+  change((edit next) => next.write(id, with_link(note.body.text, mention), Clock.now()))
+}
+
+pub fn dismiss(id: Int, target: Int) {
+  change((edit next) => next.set_dismissed(id, next.notes[id].dismissed + [target]))
+}
+
+pub fn restore_dismissed(id: Int) { change((edit next) => next.set_dismissed(id, [])) }
 
 fn change<E>(make_change: fn(edit Notebook) fails E) {
   var next = copy @notebook

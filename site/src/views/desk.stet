@@ -3,6 +3,7 @@ import ../rules/trail { Place }
 import ../state/library
 import ./margins { Backlinks, Citations }
 import ./sheet { BlankSheet, Sheet }
+import ./suggested { SuggestedLinks, UnlinkedMentions }
 
 pub view Desk(place: Place) {
   live title = place.title_in(library.notebook)
@@ -19,9 +20,13 @@ pub view Desk(place: Place) {
     </article>
     <aside class="incoming" aria-label="Notes that mention this one">
       <Backlinks title={@title}/>
+      if @note is some(note) { <UnlinkedMentions note={note}/> }
     </aside>
     <aside class="outgoing" aria-label="Notes that this one mentions">
-      if @note is some(note) { <Citations body={note.body}/> }
+      if @note is some(note) {
+        <Citations body={note.body}/>
+        <SuggestedLinks note={note}/>
+      }
     </aside>
   </main>
 }

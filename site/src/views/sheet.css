@@ -10,3 +10,15 @@ header p { margin: 0.35rem 0 0; font-size: 0.8rem; }
 .prose a.unwritten { font-style: italic; text-decoration-style: dashed; }
 
 footer { margin-top: auto; padding-top: 1rem; border-top: 1px solid var(--rule); }
+
+.prose button {
+  display: inline;
+  width: auto;
+  padding: 0;
+  border-radius: 0;
+  background: linear-gradient(#e3b52d4d 0 0) 0 75% / 100% 0.5em no-repeat;
+  font: inherit;
+  user-select: text;
+}
+
+.prose button:hover { background-size: 100% 1.3em; }

@@ -4,6 +4,7 @@ import widgets/relative_time { RelativeTime }
 import ../rules/address
 import ../rules/notebook { Note }
 import ../rules/reading { passages }
+import ../rules/suggestions { suggestions }
 import ../rules/title { Title }
 import ../rules/trail { place_titled }
 import ../state/library
@@ -51,9 +52,18 @@ pub view BlankSheet(title: Title) {
 view Prose(note: Note) {
   <div class="prose">
     if note.body.text.is_blank() { <i class="muted">"This note is empty."</i> }
-    for position, passage in passages(note.body, []) key position {
+    for position, passage in passages(note.body, suggestions(note, library.titles)) key position {
       match passage {
-        :words(text) | :suggestion(text, _) => "{text}"
+        :words(text) => "{text}"
+        :suggestion(text, mention) => {
+          <button
+            class="plain"
+            data-tip="Make this a link"
+            on.click={library.accept(note.id, mention)}
+          >
+            {text}
+          </button>
+        }
         :link(_, title) => {
           place = place_titled(library.notebook, title)
           <a href={address.href(place)} class.unwritten={place.id is none}>{title.text}</a>

@@ -1,0 +1,39 @@
+import test_tabs { css }
+import ../helpers { open_note, open_notebook, text_of }
+
+with test_tabs
+
+test "a note's unlinked mentions leave out those inside a longer title" {
+  tab = open_notebook()
+  expect tab.texts(css(".incoming .suggested :is(h2, h3, p)"))
+    == ["Mentioned without a link 1", "Haar", "It brings fog from the sea."]
+  expect tab.texts(css(".outgoing .suggested :is(h2, h3, p)"))
+    == ["Could link to 1", "Fog bell", "Ring the fog bell, or the reef wins."]
+  open_note(tab, "Fog bell")
+  expect tab.texts(css(".incoming .suggested p"))
+    == ["Ring the fog bell, or the reef wins.", "No fog bell carries in it."]
+}
+
+test "linking a mention turns it into a backlink, and adds only the brackets" {
+  tab = open_notebook()
+  tab.click("Link Fog in Haar")
+  expect tab.texts(css(".backlinks h3")) == ["Fog bell", "Haar", "Tower"]
+  expect tab.count(css(".incoming .suggested")) == 0
+  expect text_of(tab, "Haar")
+    == "A cold wind. It brings [fog] from the sea. No fog bell carries in it."
+}
+
+test "a suggestion can be taken from the text itself" {
+  tab = open_notebook()
+  tab.click(css(".prose button", text: "fog bell"))
+  expect tab.texts(css(".citations h3")) == ["Reef", "Tower", "Fog bell"]
+}
+
+test "a dismissed suggestion stays away until it's brought back" {
+  tab = open_notebook()
+  tab.click("Dismiss Fog in Haar")
+  open_note(tab, "Haar")
+  expect tab.texts(css(".outgoing .suggested h3")) == ["Fog bell"]
+  tab.click("Bring back dismissed suggestions")
+  expect tab.texts(css(".outgoing .suggested h3")) == ["Fog", "Fog bell"]
+}
