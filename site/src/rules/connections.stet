@@ -24,6 +24,8 @@ pub data Suggestion {
   sentence: Sentence,
 }
 
+pub data ChangedLine { source: Text, before: Text, after: Text }
+
 pub fn citing(notebook: Notebook, title: Title) -> List<Citing> {
   var sources = backlinks(notebook, title)
     .group_by(backlink => backlink.source)
@@ -63,6 +65,22 @@ pub fn suggested_for(notebook: Notebook, titles: Titles, target: Note) -> List<S
 
   text_order.sort_by(edit found, suggestion => suggestion.source.title)
   found
+}
+
+// The lines that would change if the links to `from` were written as `to`.
+pub fn relinked_lines(notebook: Notebook, from: Title, to: Title) -> List<ChangedLine> {
+  var changed = List<ChangedLine>()
+  for source in citing(notebook, from) {
+    body = notebook.notes[source.id].body
+    relinked = body.relinked(from, to)
+    lines = relinked.text.lines()
+    for index, before in body.text.lines() {
+      if before == lines[index] { continue }
+      changed.push(ChangedLine { source: source.place.title, before, after: lines[index] })
+    }
+  }
+
+  changed
 }
 
 fn describe(notebook: Notebook, source: Note, mention: Mention) -> Suggestion {

@@ -83,9 +83,12 @@ pub fn Trail.arrive(edit self, notebook: Notebook, place: Place, step: Size?) {
   }
 }
 
-// Ties a new note to the steps that were waiting for it, so that they'll follow it if it's renamed.
-pub fn Trail.adopt(edit self, notebook: Notebook, id: Int) {
+// Has the steps that lead to a note remember it as it is now. They need its id to follow it through
+// a rename, and its latest title to find its backlinks once it's deleted.
+pub fn Trail.refresh(edit self, notebook: Notebook, note: Note) {
   for edit step in @steps {
-    if step.find(notebook) == id { step.id = id }
+    if step.find(notebook) != note.id { continue }
+    was_merged = step.id is some(id) and note.absorbed.has(id)
+    step = Place { id: if was_merged { step.id } else { note.id }, title: note.title.text }
   }
 }

@@ -49,7 +49,7 @@ test "a step follows its note through a rename and two merges" {
 test "a step follows a note that was written after the visit" {
   var trail = walk(notebook_of([]), ["Reef"])
   var notebook = notebook_of([("Reef", "")])
-  trail.adopt(notebook, 1)
+  trail.refresh(notebook, notebook.notes[1])
   notebook.rename(1, titled("Skerry"))
   expect shown(trail, notebook) == ["Skerry"]
 }

@@ -31,21 +31,29 @@ task open {
   @is_ready = true
 }
 
+pub fn note(id: Int) -> Note? { @notebook.notes.get(id) }
+
 // Returns the new note's id, which is random so that two tabs don't choose the same one.
 pub fn create(title: Title) -> Int {
-  note = Note { id: new_id(), title, body: Body(""), edited: Clock.now() }
-  change((edit next) => next.add(note))
-  note.id
+  id = new_id()
+  change((edit next) => next.add(Note { id, title, body: Body(""), edited: Clock.now() }))
+  id
 }
 
 pub fn write(id: Int, text: Str) { change((edit next) => next.write(id, text, Clock.now())) }
 
+pub fn rename(id: Int, title: Title) { change((edit next) => next.rename(id, title)) }
+
+pub fn merge(from: Int, into: Int) { change((edit next) => next.merge(from, into, Clock.now())) }
+
+pub fn remove(id: Int) { change((edit next) => next.remove(id)) }
+
 pub fn accept(id: Int, mention: Mention) {
-  note = copy (@notebook.notes.get(id) else return)
+  source = note(id) else return
 
   // Another tab may have changed the text since the suggestion was drawn.
-  if not suggestions(note, @titles).has(mention) { return }
-  change((edit next) => next.write(id, with_link(note.body.text, mention), Clock.now()))
+  if not suggestions(source, @titles).has(mention) { return }
+  change((edit next) => next.write(id, with_link(source.body.text, mention), Clock.now()))
 }
 
 pub fn dismiss(id: Int, target: Int) {

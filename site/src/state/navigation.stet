@@ -37,11 +37,15 @@ pub fn stop_editing() { @editing = none }
 // Opens the note that has this title for writing, and first creates it if there's none.
 pub fn write_note(title: Title) {
   id = library.notebook.find(title) else library.create(title)
-  var next = copy @trail
-  next.adopt(library.notebook, id)
-  @kept.set(next)
+  refresh_trail(id)
   start_editing(id)
   go_to(place_of(library.notebook.notes[id]))
+}
+
+pub fn delete_note(id: Int) {
+  refresh_trail(id)
+  if @trail.here() is some(place) { arrive(copy place, none) }
+  library.remove(id)
 }
 
 pub fn clear_trail() {
@@ -57,6 +61,12 @@ fn arrive(place: Place, step: Size?) {
   if next != @trail { Window.scroll("html", 0, 0) }
   @kept.set(next)
   router.replace(address.href(place, step: next.position))
+}
+
+fn refresh_trail(id: Int) {
+  var next = copy @trail
+  next.refresh(library.notebook, library.note(id) else return)
+  @kept.set(next)
 }
 
 fn starting_place() -> Place? {

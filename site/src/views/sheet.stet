@@ -7,9 +7,11 @@ import ../rules/reading { passages }
 import ../rules/suggestions { suggestions }
 import ../rules/title { Title }
 import ../rules/trail { place_titled }
+import ../state/dialogs
 import ../state/library
 import ../state/navigation
 import ./editor { Editor }
+import ./reshape
 
 pub view Sheet(note: Note) {
   live is_editing = navigation.editing == note.id
@@ -31,6 +33,22 @@ pub view Sheet(note: Note) {
     } else {
       <button id="edit" on.click={navigation.start_editing(note.id)}>
         <Icon name={icons.pencil}/>"Edit"
+      </button>
+      <button class="ghost" on.click={dialogs.open(:rename(note.id))}>"Rename"</button>
+      <button
+        class="ghost"
+        disabled={library.notebook.notes.size < 2}
+        on.click={dialogs.open(:merge(note.id, none))}
+      >
+        "Merge"
+      </button>
+      <button
+        class="ghost icon end"
+        aria-label="Delete"
+        data-tip="Delete"
+        on.click={reshape.ask_to_delete(note)}
+      >
+        <Icon name={icons.trash_2}/>
       </button>
     }
   </footer>

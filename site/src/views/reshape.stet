@@ -1,0 +1,156 @@
+// Renaming, merging and deleting a note. Each shows what it will do before it does it.
+import extra/diff_view
+import extra/prose_diff { Paragraph, Span }
+import widgets/combobox
+import widgets/dialog
+import widgets/toasts
+import ../rules/backlinks { backlinks }
+import ../rules/connections
+import ../rules/notebook { Note }
+import ../rules/search
+import ../rules/title { Title }
+import ../state/dialogs
+import ../state/library
+import ../state/navigation
+
+pub view RenameDialog(note: Note) {
+  var typed = note.title.text
+  live title = Title.typed(@typed)
+  live rival = if @title is some(title)
+      and library.notebook.find(title) is some(id)
+      and id != note.id {
+    library.note(id)
+  } else {
+    none
+  }
+
+  live new_title = if @rival is none and @title != note.title { @title } else { none }
+
+  fn rename() {
+    chosen = copy (@new_title else return)
+    links = link_count(note)
+    library.rename(note.id, chosen)
+    dialogs.close()
+    toasts.show("Renamed to “{chosen.text}”, with {links} updated.", kind: :success)
+  }
+
+  <dialog.Dialog class="reshape" aria-label="Rename note" on.close={dialogs.close()}>
+    <form on.submit={rename()}>
+      <h2>"Rename “{note.title.text}”"</h2>
+      <label>"New title" <input autofocus autocomplete="off" value={edit @typed}/></label>
+      if @rival is some(rival) {
+        <p role="alert">
+          "There's already a note called “{rival.title.text}”. "
+          <button type="button" class="link" on.click={dialogs.open(:merge(note.id, rival.id))}>
+            "Merge with it"
+          </button>
+        </p>
+      } else if @title is none {
+        <p role="alert" class="danger">
+          "A title needs some text, and can't have square brackets."
+        </p>
+      } else if @new_title is some(title) {
+        <Changes note={note} title={title}/>
+      } else {
+        <p class="muted">"It has {link_count(note)} to keep working."</p>
+      }
+      <footer>
+        <button type="button" on.click={dialogs.close()}>"Cancel"</button>
+        <button class="primary" disabled={@new_title is none}>"Rename note"</button>
+      </footer>
+    </form>
+  </dialog.Dialog>
+}
+
+pub view MergeDialog(note: Note, into: Note?) {
+  fn merge(kept: Note) {
+    notice = "Merged into “{kept.title.text}”, with {link_count(note)} updated."
+    library.merge(note.id, kept.id)
+    dialogs.close()
+    toasts.show(notice, kind: :success)
+  }
+
+  <dialog.Dialog class="reshape" aria-label="Merge note" on.close={dialogs.close()}>
+    <form on.submit={if into is some(kept) { merge(kept) }}>
+      if into is some(kept) {
+        <h2>"Merge “{note.title.text}” into “{kept.title.text}”"</h2>
+        <p>
+          "Its text moves to the end of “{kept.title.text}”. "
+          <button type="button" class="link" on.click={dialogs.open(:merge(kept.id, note.id))}>
+            "Swap them"
+          </button>
+        </p>
+        <Changes note={note} title={kept.title}/>
+      } else {
+        <h2>"Merge “{note.title.text}” into…"</h2>
+        <OtherNotes id={note.id} on.pick={dialogs.open(:merge(note.id, value))}/>
+      }
+      <footer>
+        <button type="button" on.click={dialogs.close()}>"Cancel"</button>
+        if into is not none { <button class="primary" autofocus>"Merge notes"</button> }
+      </footer>
+    </form>
+  </dialog.Dialog>
+}
+
+pub action ask_to_delete(note: Note) {
+  skip if running
+
+  detail = "It has {link_count(note)} to it. Links stay as they are, and lead to a blank page."
+  if await dialog.confirm(
+    "Delete “{note.title.text}”?",
+    detail: detail,
+    accept: "Delete note",
+    is_destructive: true,
+  ) {
+    navigation.delete_note(note.id)
+  }
+}
+
+view OtherNotes(id: Int, on.pick: Int?) {
+  var typed = ""
+  live others = search.by_title(library.notebook, @typed).filter(place => place.id != id)
+
+  <combobox.Combobox
+    aria-label="Note to keep"
+    placeholder="Find the note to keep"
+    autofocus
+    mode={:always_open}
+    text={@typed}
+    options={@others.first_items(8)}
+    on.input={@typed = value}
+    on.pick={on.pick(value.id)}
+  >
+    view row(place) { {place.title} }
+  </combobox.Combobox>
+}
+
+// The lines that will change once the links to the note are written with this title.
+view Changes(note: Note, title: Title) {
+  live lines = connections.relinked_lines(library.notebook, note.title, title)
+  live unlinked = connections.suggested_for(library.notebook, library.titles, note).size
+
+  <p>
+    <b>"{link_count(note)} will be updated. No other text changes."</b>
+    if @unlinked > 0 {
+      <span class="muted">
+        " The old title stays in {@unlinked.with_noun("mention", "mentions")} without a link."
+      </span>
+    }
+  </p>
+  if not @lines.is_empty() {
+    <diff_view.Prose
+      class="changes"
+      before={@lines.map(line => paragraph(line.source, line.before))}
+      after={@lines.map(line => paragraph(line.source, line.after))}
+    />
+  }
+}
+
+fn paragraph(source: Str, text: Str) -> Paragraph {
+  Paragraph { spans: [Span { text: "{source}: ", marks: [:bold] }, Span { text }] }
+}
+
+fn link_count(note: Note) -> Text {
+  backlinks(library.notebook, note.title).size.with_noun("link", "links")
+}

@@ -1,0 +1,99 @@
+import test_tabs { css, open_tab, role, wait }
+import ../helpers { follow, heading, open_note, open_notebook, text_of, trail }
+
+with test_tabs
+
+test "a rename updates the links and the trail, and no other text" {
+  tab = open_notebook()
+  tab.click("Rename")
+  tab.type("New title", " Mist ")
+  expect tab.is_visible("3 links will be updated. No other text changes.")
+  expect tab.is_visible("The old title stays in 1 mention without a link.")
+  expect tab.texts(css(".changes del")) == ["fog", "Fog", "Fog"]
+  expect tab.texts(css(".changes ins")) == ["Mist", "Mist", "Mist"]
+  tab.press("enter")
+  expect tab.is_visible("Renamed to “Mist”, with 3 links updated.")
+  expect trail(tab) == ["Mist"] and tab.texts(css(".backlinks mark")) == ["Mist", "Mist", "Mist"]
+  expect text_of(tab, "Fog bell")
+    == "Cast in bronze. It's rung in [Mist], and only in [Mist]. It hangs in the tower."
+  expect text_of(tab, "Haar")
+    == "A cold wind. It brings fog from the sea. No fog bell carries in it."
+}
+
+test "a title that can't be used is explained, and Enter doesn't force it" {
+  tab = open_notebook()
+  tab.click("Rename")
+  for title in [" ", "Fog [2]", "tower"] {
+    tab.type("New title", title)
+    tab.press("enter")
+    expect tab.is_disabled(role(:button, "Rename note"))
+      and tab.count(css("form [role=alert]")) == 1
+  }
+
+  tab.click("Merge with it")
+  expect tab.is_visible("Merge “Fog” into “Tower”")
+  tab.click("Cancel")
+  tab.click("Rename")
+  expect tab.value("New title") == "Fog"
+}
+
+test "a merge keeps both texts, and the links and the trail follow it" {
+  tab = open_notebook()
+  follow(tab, "Tower")
+  follow(tab, "Haar")
+  tab.click("Merge")
+  expect tab.texts(role(:option)) == ["Fog", "Fog bell", "Tower", "Words"]
+  tab.click(role(:option, "Words"))
+  tab.click("Merge notes")
+  expect tab.is_visible("Merged into “Words”, with 1 link updated.")
+  expect trail(tab) == ["Fog", "Tower", "Words"]
+  expect tab.texts(css(".backlinks p")) == ["So does Words."]
+  expect text_of(tab, "Words")
+    == "Skerry and smirr.\n\nA cold wind. It brings fog from the sea. No fog bell carries in it."
+  open_note(tab, "Haar")
+  expect tab.is_visible("Write this note")
+}
+
+test "a merge can be turned round" {
+  tab = open_notebook()
+  tab.click("Merge")
+  tab.type("Note to keep", "haa")
+  tab.press("enter")
+  tab.click("Swap them")
+  tab.click("Merge notes")
+  expect heading(tab) == "Fog" and tab.texts(css(".backlinks h2")) == ["Backlinks 4"]
+}
+
+test "a tab that's writing in a note takes in another tab's rename" {
+  writer = open_notebook()
+  writer.click("Edit")
+  writer.type("Text", "By the [tower].")
+  renamer = open_tab("/#note/-/-/Tower")
+  wait(1s)
+  renamer.click("Rename")
+  renamer.type("New title", "Lighthouse")
+  renamer.press("enter")
+  wait(1s)
+  expect writer.value("Text") == "By the [Lighthouse]."
+}
+
+test "a note is deleted only after a yes, and its backlinks stay" {
+  tab = open_notebook()
+  tab.click("Delete")
+  tab.click("Cancel")
+  tab.click("Delete")
+  tab.click("Delete note")
+  expect tab.is_visible("Write this note") and tab.texts(css(".backlinks h2")) == ["Backlinks 3"]
+}
+
+test "a note that's renamed and then deleted leaves a page under its last title" {
+  tab = open_notebook()
+  tab.click("Rename")
+  tab.type("New title", "Mist")
+  tab.press("enter")
+  tab.click("Delete")
+  tab.click("Delete note")
+  tab.reload()
+  wait(1s)
+  expect trail(tab) == ["Mist"] and tab.texts(css(".backlinks h2")) == ["Backlinks 3"]
+}
