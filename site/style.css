@@ -18,7 +18,7 @@
   --lift: 0 1px 2px #2a1a0014, 0 12px 32px -12px #2a1a0033;
 }
 
-html, body { background: var(--desk); }
+html, body, .shell { background: var(--desk); outline: none; }
 
 /* A note's text, whether it's being read or written. */
 .prose {

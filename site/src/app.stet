@@ -6,16 +6,17 @@ import ./state/dialogs
 import ./state/library
 import ./state/navigation
 import ./views/desk { Desk }
+import ./views/new_note { NewNoteDialog, Welcome }
 import ./views/reshape { MergeDialog, RenameDialog }
-import ./views/trail_bar { TrailBar }
+import ./views/top_bar { TopBar }
 
 const config = site.Config { base: "./" }
 
 view Page() {
-  <div class="app">
-    if library.is_ready and navigation.trail.here() is some(place) {
-      <TrailBar/>
-      <Desk key={(navigation.trail.position, place.title)} place={place}/>
+  <div id="app" class="shell" tabindex="-1">
+    if library.is_ready {
+      <TopBar/>
+      <Screen/>
     }
     <OpenDialog/>
     <dialog.ConfirmDialog/>
@@ -24,10 +25,19 @@ view Page() {
   </div>
 }
 
+view Screen() {
+  if navigation.trail.here() is some(place) {
+    <Desk place={place}/>
+  } else {
+    <Welcome/>
+  }
+}
+
 view OpenDialog() {
   shown = dialogs.shown else return
 
   match shown {
+    :new_note => <NewNoteDialog/>
     :rename(id) => if library.note(id) is some(note) { <RenameDialog key={id} note={note}/> }
     :merge(from, into) => if library.note(from) is some(note) {
       <MergeDialog note={note} into={if into is some(id) { library.note(id) } else { none }}/>

@@ -41,6 +41,14 @@ pub fn sentence_of_mention(body: Body, mention: Mention) -> Sentence {
   sentence_round(body, Span { start: mention.start, end: mention.end })
 }
 
+// A match that begins or ends inside a link is widened to the whole link.
+pub fn sentence_of_match(body: Body, found: Span) -> Sentence {
+  links = link_spans(body)
+  start = links.first_where(link => link.has(found.start))?.start else found.start
+  end = links.first_where(link => link.has(found.end - 1))?.end else found.end
+  sentence_round(body, Span { start, end })
+}
+
 pub fn first_sentence(body: Body) -> Text {
   end = sentence_starts(body.text, link_spans(body)).first() else body.text.size
   without_brackets(unicode.trim(body.text[..end]))

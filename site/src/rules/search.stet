@@ -1,8 +1,27 @@
 // Finds notes by what someone has typed, ignoring case and accents.
 import text_search
 import ./notebook { Notebook }
+import ./reading { Sentence, sentence_of_match }
+import ./spans { Span }
 import ./title { Title, fold }
 import ./trail { Place, place_of }
+
+// It has a sentence if the words were found in the note's text, and not in its title.
+pub data Hit { place: Place, sentence: Sentence? = none }
+
+pub fn hits(notebook: Notebook, typed: Str, most: Size) -> List<Hit> {
+  var found = by_title(notebook, typed).first_items(most).map(place => Hit { place })
+  for note in notebook.notes.values().sorted_by(note => -note.edited.ms()) {
+    if found.size == most { break }
+    if found.any(hit => hit.place.id == note.id) { continue }
+    matches = text_search.find_all(note.body.text, typed.trim())
+    first = matches.first() else continue
+    sentence = sentence_of_match(note.body, Span { start: first.start, end: first.end })
+    found.push(Hit { place: place_of(note), sentence })
+  }
+
+  found
+}
 
 // A title that's just what was typed comes first, then those that begin that way, and then the
 // others that contain it. Among equals, the latest to be edited is first.

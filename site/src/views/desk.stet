@@ -1,16 +1,25 @@
 // The main screen: one note, between its backlinks and the notes that it cites.
 import ../rules/trail { Place }
 import ../state/library
+import ../state/navigation
 import ./margins { Backlinks, Citations }
 import ./sheet { BlankSheet, Sheet }
 import ./suggested { SuggestedLinks, UnlinkedMentions }
+import ./trail_bar { TrailBar }
 
 pub view Desk(place: Place) {
+  <main>
+    <TrailBar/>
+    <Spread key={(navigation.trail.position, place.title)} place={place}/>
+  </main>
+}
+
+view Spread(place: Place) {
   live title = place.title_in(library.notebook)
   live note = place.find(library.notebook).map(id => library.notebook.notes[id])
 
   <title>"{@title.text} · Notes That Link Back"</title>
-  <main class="desk">
+  <div class="desk">
     <article class="sheet">
       if @note is some(note) {
         <Sheet key={note.id} note={note}/>
@@ -28,5 +37,5 @@ pub view Desk(place: Place) {
         <SuggestedLinks note={note}/>
       }
     </aside>
-  </main>
+  </div>
 }

@@ -1,0 +1,48 @@
+// Beginning a note.
+import icons { Icon }
+import widgets/dialog
+import ../rules/title { Title }
+import ../state/dialogs
+import ../state/library
+import ../state/navigation
+
+pub view NewNoteDialog() {
+  var typed = ""
+  live title = Title.typed(@typed)
+  live exists = @title is some(title) and library.notebook.find(title) is not none
+
+  fn begin() {
+    chosen = copy (@title else return)
+    dialogs.close()
+    navigation.write_note(chosen)
+  }
+
+  <dialog.Dialog aria-label="Begin a note" on.close={dialogs.close()}>
+    <form on.submit={begin()}>
+      <h2>"Begin a note"</h2>
+      <label>"Title" <input autofocus autocomplete="off" value={edit @typed}/></label>
+      if @exists {
+        <p role="alert">"You already have a note with this title."</p>
+      } else if @title is none and not @typed.is_blank() {
+        <p role="alert" class="danger">"A title can't have square brackets."</p>
+      }
+      <footer>
+        <button type="button" on.click={dialogs.close()}>"Cancel"</button>
+        <button class="primary" disabled={@title is none}>
+          if @exists { "Open it" } else { "Start writing" }
+        </button>
+      </footer>
+    </form>
+  </dialog.Dialog>
+}
+
+pub view Welcome() {
+  <main class="flow narrow">
+    <div class="empty">
+      <Icon name={icons.notebook_pen}/>
+      <h1>"An empty notebook"</h1>
+      <p>"Write a note, and put another note's title in [brackets]. That note will link back."</p>
+      <button on.click={dialogs.open(:new_note)}>"Write the first note"</button>
+    </div>
+  </main>
+}

@@ -1,0 +1,52 @@
+// The bar above every screen.
+import icons { Icon }
+import widgets/combobox
+import ../rules/search
+import ../state/dialogs
+import ../state/library
+import ../state/navigation
+import ./parts { Quote }
+
+const most_hits = 8
+
+pub view TopBar() {
+  <header class="top">
+    <a class="brand wide-only" href="#desk"><Icon name={icons.brackets}/>"Notes That Link Back"</a>
+    <div class="row tools">
+      <Finder/>
+      <button class="primary" aria-label="New note" on.click={dialogs.open(:new_note)}>
+        <Icon name={icons.plus}/><span class="wide-only">"New note"</span>
+      </button>
+    </div>
+  </header>
+}
+
+view Finder() {
+  var typed = ""
+  live hits = search.hits(library.notebook, @typed, most_hits)
+
+  fn open(hit: search.Hit) {
+    @typed = ""
+    navigation.go_to(hit.place)
+    Window.focus("app")
+  }
+
+  <combobox.Combobox
+    id="finder"
+    class="finder"
+    aria-label="Search"
+    placeholder="Search {library.notebook.notes.size.with_noun("note", "notes")}"
+    mode={:auto_highlight}
+    text={@typed}
+    options={@hits}
+    on.input={@typed = value}
+    on.pick={open(value)}
+  >
+    view row(hit) {
+      <div class="hit">
+        <b>{hit.place.title}</b>
+        if hit.sentence is some(sentence) { <Quote sentence={sentence}/> }
+      </div>
+    }
+  </combobox.Combobox>
+}

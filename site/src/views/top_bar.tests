@@ -1,0 +1,32 @@
+import test_tabs { css }
+import ../helpers { heading, open_notebook, trail }
+
+with test_tabs
+
+test "a search lists titles first, and then the sentences that match" {
+  tab = open_notebook()
+  tab.type("Search", "TOWER")
+  expect tab.texts(css(".hit :is(b, p)"))
+    == ["Tower", "Fog", "It hides the Reef and the Tower.", "Fog bell", "It hangs in the tower."]
+  tab.press("enter")
+  expect trail(tab) == ["Fog", "Tower"] and tab.value("Search") == ""
+}
+
+test "a new note opens for writing, with any backlinks that were waiting for it" {
+  tab = open_notebook()
+  tab.click("New note")
+  tab.type("Title", "[REEF]")
+  expect tab.is_disabled("Start writing")
+  tab.type("Title", "REEF")
+  tab.press("enter")
+  expect heading(tab) == "REEF" and tab.is_focused("Text")
+  expect tab.texts(css(".backlinks h2")) == ["Backlinks 2"]
+}
+
+test "a new note never replaces one that has its title" {
+  tab = open_notebook()
+  tab.click("New note")
+  tab.type("Title", "words")
+  tab.click("Open it")
+  expect tab.value("Text") == "Skerry and smirr."
+}
