@@ -1,11 +1,14 @@
 import site
 import widgets/dialog
+import widgets/shortcuts
 import widgets/toasts
 import widgets/tooltips
+import ./state/commands
 import ./state/dialogs
 import ./state/library
 import ./state/navigation
 import ./views/desk { Desk }
+import ./views/help { HelpDialog }
 import ./views/new_note { NewNoteDialog, Welcome }
 import ./views/reshape { MergeDialog, RenameDialog }
 import ./views/top_bar { TopBar }
@@ -13,7 +16,18 @@ import ./views/top_bar { TopBar }
 const config = site.Config { base: "./" }
 
 view Page() {
-  <div id="app" class="shell" tabindex="-1">
+  var listener = shortcuts.Listener()
+
+  <div
+    id="app"
+    class="shell"
+    tabindex="-1"
+    on.keydown={
+      if library.is_ready and @listener.press(event, commands.all) is some(command) {
+        commands.run(command)
+      }
+    }
+  >
     if library.is_ready {
       <TopBar/>
       <Screen/>
@@ -37,6 +51,7 @@ view OpenDialog() {
   shown = dialogs.shown else return
 
   match shown {
+    :help => <HelpDialog/>
     :new_note => <NewNoteDialog/>
     :rename(id) => if library.note(id) is some(note) { <RenameDialog key={id} note={note}/> }
     :merge(from, into) => if library.note(from) is some(note) {

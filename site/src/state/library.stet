@@ -1,5 +1,6 @@
 // The notebook that's open, which is saved in the browser as it changes.
 import storage
+import extra/undo { History }
 import ../rules/body { Body }
 import ../rules/markdown
 import ../rules/notebook { Note, Notebook }
@@ -10,9 +11,20 @@ import ../rules/title { Title }
 
 const sample: Str = embed "sample.md"
 
-pub var notebook = Notebook()
+// `made_by` names the change that led to this version, as in "renaming “Fog”".
+data Version { notebook: Notebook, made_by: Text = "" }
+
+var present = Version { notebook: Notebook() }
+var history = History<Version>.new(max_steps: 50)
+
+// The note that's being typed in. All of one spell of typing is undone together.
+var typing_in: Int? = none
+
 pub var is_ready = false
+pub live notebook = @present.notebook
 pub live titles = Titles(@notebook)
+pub live can_undo = @history.can_undo()
+pub live can_redo = @history.can_redo()
 
 live records = storage.records<SavedNote>("notes", on.outside_change: load())
 
@@ -24,7 +36,7 @@ task open {
   load()
   is_blank = @notebook.notes.is_empty() and @records.unreadable.is_empty()
   if is_blank and not @has_begun.value and not @records.is_unavailable {
-    save(sample_notebook(Clock.now()))
+    save(Version { notebook: sample_notebook(Clock.now()) })
   }
 
   @has_begun.set(true)
@@ -35,54 +47,99 @@ pub fn note(id: Int) -> Note? { @notebook.notes.get(id) }
 
 // Returns the new note's id, which is random so that two tabs don't choose the same one.
 pub fn create(title: Title) -> Int {
-  id = new_id()
-  change((edit next) => next.add(Note { id, title, body: Body(""), edited: Clock.now() }))
-  id
+  blank = Note { id: new_id(), title, body: Body(""), edited: Clock.now() }
+  change("creating “{title.text}”", (edit next) => next.add(blank))
+  blank.id
 }
 
-pub fn write(id: Int, text: Str) { change((edit next) => next.write(id, text, Clock.now())) }
+pub fn write(id: Int, text: Str) {
+  var next = copy @notebook
+  next.write(id, text, Clock.now())
+  if @typing_in != id { @history.record(@present) }
+  save(Version { notebook: next, made_by: "writing in {quoted(id)}" })
+  @typing_in = id
+}
 
-pub fn rename(id: Int, title: Title) { change((edit next) => next.rename(id, title)) }
+pub fn finish_typing() { @typing_in = none }
 
-pub fn merge(from: Int, into: Int) { change((edit next) => next.merge(from, into, Clock.now())) }
+pub fn rename(id: Int, title: Title) {
+  change("renaming {quoted(id)}", (edit next) => next.rename(id, title))
+}
 
-pub fn remove(id: Int) { change((edit next) => next.remove(id)) }
+pub fn merge(from: Int, into: Int) {
+  change("merging {quoted(from)}", (edit next) => next.merge(from, into, Clock.now()))
+}
+
+pub fn remove(id: Int) {
+  change("deleting {quoted(id)}", (edit next) => next.remove(id))
+}
 
 pub fn accept(id: Int, mention: Mention) {
   source = note(id) else return
 
   // Another tab may have changed the text since the suggestion was drawn.
   if not suggestions(source, @titles).has(mention) { return }
-  change((edit next) => next.write(id, with_link(source.body.text, mention), Clock.now()))
+  text = with_link(source.body.text, mention)
+  change("linking to {quoted(mention.target)}", (edit next) => next.write(id, text, Clock.now()))
 }
 
 pub fn dismiss(id: Int, target: Int) {
-  change((edit next) => next.set_dismissed(id, next.notes[id].dismissed + [target]))
+  dismissed = @notebook.notes[id].dismissed + [target]
+  change("dismissing {quoted(target)}", (edit next) => next.set_dismissed(id, dismissed))
 }
 
-pub fn restore_dismissed(id: Int) { change((edit next) => next.set_dismissed(id, [])) }
+pub fn restore_dismissed(id: Int) {
+  change("bringing back suggestions", (edit next) => next.set_dismissed(id, []))
+}
 
-fn change<E>(make_change: fn(edit Notebook) fails E) {
+// Returns the name of the change that was undone.
+pub fn step_back() -> Text? {
+  var version = copy @present
+  undone = copy version.made_by
+  if not @history.undo(edit version) { return none }
+  save(version)
+  undone
+}
+
+// Returns the name of the change that was made again.
+pub fn step_forward() -> Text? {
+  var version = copy @present
+  if not @history.redo(edit version) { return none }
+  save(version)
+  @present.made_by
+}
+
+fn change<E>(made_by: Str, make_change: fn(edit Notebook) fails E) {
   var next = copy @notebook
   make_change(edit next)
-  save(next)
+  if next == @notebook { return }
+  @history.record(@present)
+  save(Version { notebook: next, made_by })
 }
+
+fn quoted(id: Int) -> Text { "“{@notebook.notes[id].title.text}”" }
 
 fn new_id() -> Int { Random.below(1_000_000_000_000) }
 
-fn load() { @notebook = from_saved(@records.all.values()) }
+// The history goes, since undoing would erase another tab's work.
+fn load() {
+  @present = Version { notebook: from_saved(@records.all.values()) }
+  @history.clear()
+  finish_typing()
+}
 
 // Only the notes that differ are written, and the browser stores all of them or none.
-fn save(take next: Notebook) {
+fn save(take next: Version) {
   for id, _ in @notebook.notes {
-    if not next.notes.has(id) { @records.remove("{id}") }
+    if not next.notebook.notes.has(id) { @records.remove("{id}") }
   }
 
-  for id, note in next.notes {
+  for id, note in next.notebook.notes {
     if @notebook.notes.get(id) != note { @records.set("{id}", to_saved(note)) }
   }
 
-  @notebook = next
+  @present = next
+  finish_typing()
 }
 
 // Its ids are fixed, so two tabs that open at once don't each add a copy.

@@ -12,6 +12,13 @@ live kept = storage.slot("trail", Trail(), area: :session)
 pub live trail = @kept.value
 pub live screen = address.parse(router.fragment())
 
+// The note in the middle of the desk, if the desk is showing and that note is written.
+pub live open_note = if @screen is :note(_, _) {
+  @trail.here()?.find(library.notebook)
+} else {
+  none
+}
+
 // The note whose text is open for writing.
 pub var editing: Int? = none
 
@@ -30,9 +37,17 @@ pub fn go_to(place: Place) {
   if is_there { router.replace(address.href(place)) } else { router.push(address.href(place)) }
 }
 
+pub fn move_along_trail(distance: Int) {
+  step = Size.of(@trail.position + distance) else return
+  if @trail.steps.get(step) is some(place) { router.push(address.href(place, step: step)) }
+}
+
 pub fn start_editing(id: Int) { @editing = id }
 
-pub fn stop_editing() { @editing = none }
+pub fn stop_editing() {
+  @editing = none
+  library.finish_typing()
+}
 
 // Opens the note that has this title for writing, and first creates it if there's none.
 pub fn write_note(title: Title) {

@@ -2,6 +2,7 @@
 import icons { Icon }
 import widgets/combobox
 import ../rules/search
+import ../state/commands
 import ../state/dialogs
 import ../state/library
 import ../state/navigation
@@ -14,6 +15,24 @@ pub view TopBar() {
     <a class="brand wide-only" href="#desk"><Icon name={icons.brackets}/>"Notes That Link Back"</a>
     <div class="row tools">
       <Finder/>
+      <button
+        class="ghost icon"
+        aria-label="Undo"
+        data-tip="Undo"
+        disabled={not library.can_undo}
+        on.click={commands.run(:undo)}
+      >
+        <Icon name={icons.undo_2}/>
+      </button>
+      <button
+        class="ghost icon"
+        aria-label="Redo"
+        data-tip="Redo"
+        disabled={not library.can_redo}
+        on.click={commands.run(:redo)}
+      >
+        <Icon name={icons.redo_2}/>
+      </button>
       <button class="primary" aria-label="New note" on.click={dialogs.open(:new_note)}>
         <Icon name={icons.plus}/><span class="wide-only">"New note"</span>
       </button>

@@ -1,0 +1,36 @@
+// What the keyboard's shortcuts and the top bar's buttons do.
+import widgets/shortcuts
+import widgets/toasts
+import ./dialogs
+import ./library
+import ./navigation
+
+pub type Command = search | new_note | write | rename | merge | retrace | go_on | undo | redo | help
+
+pub live all = [
+  shortcuts.Command { id: Command.search, label: "Search", keys: "/" },
+  shortcuts.Command { id: Command.new_note, label: "Begin a note", keys: "n" },
+  shortcuts.Command { id: Command.write, label: "Edit this note", keys: "e" },
+  shortcuts.Command { id: Command.rename, label: "Rename it", keys: "r" },
+  shortcuts.Command { id: Command.merge, label: "Merge it", keys: "m" },
+  shortcuts.Command { id: Command.retrace, label: "Step back along the trail", keys: "," },
+  shortcuts.Command { id: Command.go_on, label: "Step forward again", keys: "." },
+  shortcuts.Command { id: Command.undo, label: "Undo", keys: "mod+z" },
+  shortcuts.Command { id: Command.redo, label: "Redo", keys: "mod+shift+z" },
+  shortcuts.Command { id: Command.help, label: "Help", keys: "?" },
+]
+
+pub fn run(command: Command) {
+  match command {
+    :search => Window.focus("finder")
+    :new_note => dialogs.open(:new_note)
+    :write => navigation.start_editing(navigation.open_note else return)
+    :rename => dialogs.open(:rename(navigation.open_note else return))
+    :merge => dialogs.open(:merge(navigation.open_note else return, none))
+    :retrace => navigation.move_along_trail(-1)
+    :go_on => navigation.move_along_trail(1)
+    :undo => if library.step_back() is some(change) { toasts.show("Undid {change}.") }
+    :redo => if library.step_forward() is some(change) { toasts.show("Redid {change}.") }
+    :help => dialogs.open(:help)
+  }
+}

@@ -1,0 +1,62 @@
+import test_tabs { css, open_tab, wait }
+import ../helpers { follow, heading, open_notebook, text_of, trail }
+
+with test_tabs
+
+test "undoing a merge brings back the note, its links and its step on the trail" {
+  tab = open_notebook()
+  follow(tab, "Tower")
+  tab.press("r")
+  tab.type("New title", "Words")
+  tab.click("Merge with it")
+  tab.click("Merge notes")
+  tab.click("Undo")
+  expect tab.is_visible("Undid merging “Tower”.") and trail(tab) == ["Fog", "Tower"]
+  tab.click("Redo")
+  expect trail(tab) == ["Fog", "Words"]
+  tab.press("ctrl+z")
+  expect tab.is_disabled("Undo")
+  expect text_of(tab, "Words") == "Skerry and smirr."
+  expect text_of(tab, "Fog").contains("[Tower]")
+}
+
+test "each spell of typing is undone as one step" {
+  tab = open_notebook()
+  for spell in ["One", "Two"] {
+    tab.press("e")
+    tab.type("Text", spell)
+    tab.type("Text", "{spell}, at more length.")
+    tab.press("escape")
+  }
+
+  tab.click("Undo")
+  expect tab.texts(css(".prose")) == ["One, at more length."]
+  tab.click("Undo")
+  expect tab.has_text(css(".prose"), "It hides the Reef") and tab.is_disabled("Undo")
+}
+
+test "Undo can't erase what another tab has written" {
+  first = open_notebook()
+  first.click("Link Fog in Haar")
+  expect first.is_enabled("Undo")
+  second = open_tab("/")
+  wait(1s)
+  second.click("Edit")
+  second.type("Text", "Newer.")
+  wait(1s)
+  expect first.is_disabled("Undo")
+}
+
+test "keys move along the trail, and reach the search and the help" {
+  tab = open_notebook()
+  follow(tab, "Tower")
+  tab.press(",")
+  tab.press(",")
+  expect heading(tab) == "Fog"
+  tab.press(".")
+  expect heading(tab) == "Tower"
+  tab.press("?")
+  tab.click("Close")
+  tab.press("/")
+  expect tab.is_focused("Search")
+}
