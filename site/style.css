@@ -86,3 +86,17 @@ html, body, .shell { background: var(--desk); outline: none; }
 .hint { margin: 0; color: var(--muted-foreground); font-size: 0.85rem; overflow-wrap: anywhere; }
 
 [role=option][aria-selected=true] { background: color-mix(in srgb, var(--ink-out) 14%, transparent); }
+
+/* The frame of each screen but the desk. */
+.screen {
+  display: flex;
+  flex-direction: column;
+  gap: 1.25rem;
+  width: 100%;
+  max-width: 90rem;
+  margin: 0 auto;
+  padding: 1.5rem var(--gutter) 2rem;
+}
+
+.screen > header { display: flex; flex-wrap: wrap; gap: 1rem; align-items: end; justify-content: space-between; }
+.screen h1 { margin: 0; font: 700 1.9rem/1.2 var(--font-serif); }

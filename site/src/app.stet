@@ -7,8 +7,10 @@ import ./state/commands
 import ./state/dialogs
 import ./state/library
 import ./state/navigation
+import ./views/all_notes { AllNotes }
 import ./views/desk { Desk }
 import ./views/help { HelpDialog }
+import ./views/loose_ends { LooseEnds }
 import ./views/new_note { NewNoteDialog, Welcome }
 import ./views/reshape { MergeDialog, RenameDialog }
 import ./views/top_bar { TopBar }
@@ -40,10 +42,14 @@ view Page() {
 }
 
 view Screen() {
-  if navigation.trail.here() is some(place) {
-    <Desk place={place}/>
-  } else {
-    <Welcome/>
+  match navigation.screen {
+    :all_notes => <AllNotes/>
+    :loose_ends => <LooseEnds/>
+    :start | :note(_, _) => if navigation.trail.here() is some(place) {
+      <Desk place={place}/>
+    } else {
+      <Welcome/>
+    }
   }
 }
 

@@ -29,6 +29,7 @@ task follow_address {
   match copy @screen {
     :note(place, step) => arrive(place, step)
     :start => if starting_place() is some(place) { arrive(place, none) }
+    else => stop_editing()
   }
 }
 

@@ -13,6 +13,17 @@ const most_hits = 8
 pub view TopBar() {
   <header class="top">
     <a class="brand wide-only" href="#desk"><Icon name={icons.brackets}/>"Notes That Link Back"</a>
+    <nav aria-label="Screens">
+      <a href="#desk" aria-current={if navigation.screen is :start | :note(_, _) { "page" }}>
+        <Icon name={icons.notebook_pen}/>"Desk"
+      </a>
+      <a href="#all" aria-current={if navigation.screen == :all_notes { "page" }}>
+        <Icon name={icons.list}/>"All notes"
+      </a>
+      <a href="#loose-ends" aria-current={if navigation.screen == :loose_ends { "page" }}>
+        <Icon name={icons.unlink}/>"Loose ends"
+      </a>
+    </nav>
     <div class="row tools">
       <Finder/>
       <button
