@@ -14,6 +14,7 @@ import ./views/loose_ends { LooseEnds }
 import ./views/new_note { NewNoteDialog, Welcome }
 import ./views/reshape { MergeDialog, RenameDialog }
 import ./views/top_bar { TopBar }
+import ./views/transfer { ImportDialog, Notices }
 
 const config = site.Config { base: "./" }
 
@@ -32,7 +33,10 @@ view Page() {
   >
     if library.is_ready {
       <TopBar/>
-      <Screen/>
+      <main>
+        <Notices/>
+        <Screen/>
+      </main>
     }
     <OpenDialog/>
     <dialog.ConfirmDialog/>
@@ -58,6 +62,7 @@ view OpenDialog() {
 
   match shown {
     :help => <HelpDialog/>
+    :import_notes => <ImportDialog/>
     :new_note => <NewNoteDialog/>
     :rename(id) => if library.note(id) is some(note) { <RenameDialog key={id} note={note}/> }
     :merge(from, into) => if library.note(from) is some(note) {

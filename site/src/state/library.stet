@@ -2,7 +2,7 @@
 import storage
 import extra/undo { History }
 import ../rules/body { Body }
-import ../rules/markdown
+import ../rules/markdown { Section }
 import ../rules/notebook { Note, Notebook }
 import ../rules/overlaps { Mention }
 import ../rules/saved { SavedNote, from_saved, to_saved }
@@ -10,6 +10,9 @@ import ../rules/suggestions { Titles, suggestions, with_link }
 import ../rules/title { Title }
 
 const sample: Str = embed "sample.md"
+
+// The ids below this are the sample's.
+const first_own_id = 1000
 
 // `made_by` names the change that led to this version, as in "renaming “Fog”".
 data Version { notebook: Notebook, made_by: Text = "" }
@@ -23,6 +26,11 @@ var typing_in: Int? = none
 pub var is_ready = false
 pub live notebook = @present.notebook
 pub live titles = Titles(@notebook)
+
+pub live is_sample =
+  not @notebook.notes.is_empty() and @notebook.notes.all((id, _) => id < first_own_id)
+
+pub live is_incomplete = @records.is_unavailable or not @records.unreadable.is_empty()
 pub live can_undo = @history.can_undo()
 pub live can_redo = @history.can_redo()
 
@@ -34,8 +42,7 @@ live has_begun = storage.slot("has-begun", false)
 task open {
   await until not @records.is_loading
   load()
-  is_blank = @notebook.notes.is_empty() and @records.unreadable.is_empty()
-  if is_blank and not @has_begun.value and not @records.is_unavailable {
+  if @notebook.notes.is_empty() and not @has_begun.value and not @is_incomplete {
     save(Version { notebook: sample_notebook(Clock.now()) })
   }
 
@@ -72,6 +79,20 @@ pub fn merge(from: Int, into: Int) {
 
 pub fn remove(id: Int) {
   change("deleting {quoted(id)}", (edit next) => next.remove(id))
+}
+
+pub fn remove_all() {
+  change("deleting every note", (edit next) => next = Notebook())
+}
+
+// Returns the number of notes that were new.
+pub fn add_sections(sections: [Section]) -> Int {
+  (count, now) = (@notebook.notes.size, Clock.now())
+  change("importing", (edit next) => {
+    for section in sections { markdown.add_section(edit next, section, new_id(), now) }
+  })
+
+  @notebook.notes.size - count
 }
 
 pub fn accept(id: Int, mention: Mention) {
@@ -119,7 +140,7 @@ fn change<E>(made_by: Str, make_change: fn(edit Notebook) fails E) {
 
 fn quoted(id: Int) -> Text { "“{@notebook.notes[id].title.text}”" }
 
-fn new_id() -> Int { Random.below(1_000_000_000_000) }
+fn new_id() -> Int { first_own_id + Random.below(1_000_000_000_000) }
 
 // The history goes, since undoing would erase another tab's work.
 fn load() {

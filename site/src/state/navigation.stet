@@ -24,7 +24,7 @@ pub var editing: Int? = none
 
 task follow_address {
   run while library.is_ready
-  restart on @screen
+  restart on @screen, library.notebook.notes.is_empty()
 
   match copy @screen {
     :note(place, step) => arrive(place, step)
@@ -68,6 +68,12 @@ pub fn clear_trail() {
   place = copy (@trail.here() else return)
   @kept.set(Trail())
   arrive(place, none)
+}
+
+pub fn start_over() {
+  stop_editing()
+  @kept.set(Trail())
+  router.replace("#desk")
 }
 
 fn arrive(place: Place, step: Size?) {

@@ -18,7 +18,7 @@ pub view AllNotes() {
   live table = data_table.table(@rows, row => "{row.id}", @columns, default_sort: "title")
 
   <title>"All notes · Notes That Link Back"</title>
-  <main class="screen">
+  <div class="screen">
     <header>
       <hgroup>
         <h1>"All notes"</h1><p>"Sort by backlinks to see what the notebook turns on."</p>
@@ -43,5 +43,5 @@ pub view AllNotes() {
       </data_table.Table>
     </div>
     <data_table.Footer table={@table}/>
-  </main>
+  </div>
 }

@@ -8,10 +8,8 @@ import ./suggested { SuggestedLinks, UnlinkedMentions }
 import ./trail_bar { TrailBar }
 
 pub view Desk(place: Place) {
-  <main>
-    <TrailBar/>
-    <Spread key={(navigation.trail.position, place.title)} place={place}/>
-  </main>
+  <TrailBar/>
+  <Spread key={(navigation.trail.position, place.title)} place={place}/>
 }
 
 view Spread(place: Place) {

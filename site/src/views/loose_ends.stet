@@ -11,7 +11,7 @@ const shown_at_a_time = 40
 
 pub view LooseEnds() {
   <title>"Loose ends · Notes That Link Back"</title>
-  <main class="screen">
+  <div class="screen">
     <header>
       <hgroup>
         <h1>"Loose ends"</h1><p>"Connections that you've half made, or haven't made yet."</p>
@@ -22,7 +22,7 @@ pub view LooseEnds() {
       <UnwrittenNotes/>
       <UnconnectedNotes/>
     </div>
-  </main>
+  </div>
 }
 
 view MissingLinks() {

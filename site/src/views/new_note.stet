@@ -37,12 +37,12 @@ pub view NewNoteDialog() {
 }
 
 pub view Welcome() {
-  <main class="flow narrow">
+  <div class="screen">
     <div class="empty">
       <Icon name={icons.notebook_pen}/>
       <h1>"An empty notebook"</h1>
       <p>"Write a note, and put another note's title in [brackets]. That note will link back."</p>
       <button on.click={dialogs.open(:new_note)}>"Write the first note"</button>
     </div>
-  </main>
+  </div>
 }

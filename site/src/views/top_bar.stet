@@ -1,12 +1,14 @@
 // The bar above every screen.
 import icons { Icon }
 import widgets/combobox
+import widgets/menus
 import ../rules/search
 import ../state/commands
 import ../state/dialogs
 import ../state/library
 import ../state/navigation
 import ./parts { Quote }
+import ./transfer
 
 const most_hits = 8
 
@@ -47,8 +49,19 @@ pub view TopBar() {
       <button class="primary" aria-label="New note" on.click={dialogs.open(:new_note)}>
         <Icon name={icons.plus}/><span class="wide-only">"New note"</span>
       </button>
+      <MoreMenu/>
     </div>
   </header>
+}
+
+view MoreMenu() {
+  <menus.Menu class="ghost icon" aria-label="More">
+    view label() { <Icon name={icons.ellipsis}/> }
+    <menus.MenuItem on.click={dialogs.open(:help)}>"Help and keys"</menus.MenuItem>
+    <menus.MenuItem on.click={dialogs.open(:import_notes)}>"Import…"</menus.MenuItem>
+    <menus.MenuItem on.click={transfer.export_notes()}>"Export as Markdown"</menus.MenuItem>
+    <menus.MenuItem on.click={transfer.ask_to_empty()}>"Start an empty notebook…"</menus.MenuItem>
+  </menus.Menu>
 }
 
 view Finder() {

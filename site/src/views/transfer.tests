@@ -1,0 +1,57 @@
+import test_tabs { BrowserTab, css, open_tab, wait }
+import ../helpers { heading, open_notebook, text_of }
+
+with test_tabs
+
+fn import_file(tab: BrowserTab, name: Str, contents: [u8]) {
+  tab.add_file(name, "text/plain", contents)
+  tab.click("More")
+  tab.click("Import…")
+  tab.drop_files(css(".drop-zone"), [name])
+  wait(1s)
+}
+
+test "an export restores a notebook that has been emptied" {
+  tab = open_notebook()
+  tab.click("More")
+  tab.click("Export as Markdown")
+  exported = tab.downloads()[0].body
+  tab.click("More")
+  tab.click("Start an empty notebook…")
+  tab.click("Delete all notes")
+  expect heading(tab) == "An empty notebook"
+  import_file(tab, "notes.md", exported)
+  expect tab.is_visible("Imported 5 new notes.") and heading(tab) == "Fog"
+  expect tab.texts(css(".backlinks h2")) == ["Backlinks 3"]
+}
+
+test "an import overwrites nothing, and says what it couldn't read" {
+  tab = open_notebook()
+  import_file(tab, "photo.txt", [0xff, 0xfe, 0xff])
+  expect tab.is_visible("photo.txt couldn't be read as text.")
+  import_file(tab, "Words.txt", "Gloaming.")
+  expect text_of(tab, "Words") == "Skerry and smirr." and text_of(tab, "Words (2)") == "Gloaming."
+}
+
+test "the sample comes back by Undo, and not by a reload" {
+  tab = open_tab("/")
+  wait(1s)
+  tab.click("Start your own notebook")
+  tab.click("Delete all notes")
+  tab.click("Undo")
+  expect heading(tab) == "Ada Rae"
+  tab.click("Start your own notebook")
+  tab.click("Delete all notes")
+  tab.reload()
+  wait(1s)
+  expect heading(tab) == "An empty notebook"
+}
+
+test "a saved note that's damaged is reported, and the rest still open" {
+  tab = open_notebook()
+  tab.store_file("notes/5", "not a note")
+  tab.reload()
+  wait(1s)
+  expect tab.is_visible("Some saved notes couldn't be read, and aren't shown.")
+  expect heading(tab) == "Fog"
+}
