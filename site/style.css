@@ -62,7 +62,7 @@ html, body, .shell { background: var(--desk); outline: none; }
   transition: border-color 0.15s, background 0.15s;
 }
 
-.slip:hover { border-color: var(--ink); background: var(--paper); }
+.slip:hover, .lit > .slip { border-color: var(--ink); background: var(--paper); }
 .slip:has(h3 .unwritten) { border-style: dashed; background: none; }
 .slip h3 { margin: 0; font: 700 1.05rem/1.3 var(--font-serif); }
 .slip h3 a::after { content: ""; position: absolute; inset: 0; }

@@ -1,8 +1,9 @@
 .desk {
+  --aisle: clamp(2.5rem, 4.5vw, 4.5rem);
   position: relative;
   display: grid;
   grid-template: "incoming sheet outgoing" / minmax(13rem, 1fr) minmax(0, 2.1fr) minmax(13rem, 1fr);
-  gap: 1.5rem 4rem;
+  gap: 1.5rem var(--aisle);
   align-items: start;
   max-width: 90rem;
   margin: 0 auto;
@@ -10,6 +11,7 @@
 }
 
 .sheet {
+  anchor-name: --sheet;
   grid-area: sheet;
   display: flex;
   flex-direction: column;
@@ -21,7 +23,12 @@
   box-shadow: var(--lift);
 }
 
-.sheet :global(h1) { margin: 0; font: 700 2.3rem/1.15 var(--font-serif); overflow-wrap: anywhere; }
+.sheet :global(h1) {
+  anchor-name: --title;
+  margin: 0;
+  font: 700 2.3rem/1.15 var(--font-serif);
+  overflow-wrap: anywhere;
+}
 
 aside { display: grid; grid-template-columns: minmax(0, 1fr); gap: 1.75rem; }
 .incoming { grid-area: incoming; --ink: var(--ink-in); }
@@ -36,3 +43,9 @@ aside { display: grid; grid-template-columns: minmax(0, 1fr); gap: 1.75rem; }
   .desk { grid-template: "sheet" "incoming" "outgoing" / minmax(0, 1fr); }
   .sheet { padding-top: 1.5rem; }
 }
+
+@media (prefers-reduced-motion: no-preference) {
+  .desk { animation: arrive 0.25s ease-out; }
+}
+
+@keyframes arrive { from { opacity: 0.3; translate: 0 0.4rem; } }

@@ -5,6 +5,7 @@ import ../state/navigation
 import ./margins { Backlinks, Citations }
 import ./sheet { BlankSheet, Sheet }
 import ./suggested { SuggestedLinks, UnlinkedMentions }
+import ./threads
 import ./trail_bar { TrailBar }
 
 pub view Desk(place: Place) {
@@ -15,6 +16,9 @@ pub view Desk(place: Place) {
 view Spread(place: Place) {
   live title = place.title_in(library.notebook)
   live note = place.find(library.notebook).map(id => library.notebook.notes[id])
+
+  // A link that's clicked goes before it hears the pointer leave.
+  task start_unlit { threads.light([]) }
 
   <title>"{@title.text} · Notes That Link Back"</title>
   <div class="desk">

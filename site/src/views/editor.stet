@@ -38,7 +38,7 @@ pub view Editor(note: Note, on.done) {
     // tints the links, and the other marks where the list of titles goes.
     <div aria-hidden="true">
       for index, written in note.body.links key index {
-        {written.before} <mark>"[{written.title.text}]"</mark>
+        {written.before} <mark style.anchor-name="--link-{index}">"[{written.title.text}]"</mark>
       }
       "{note.body.tail}\n"
     </div>

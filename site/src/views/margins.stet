@@ -4,6 +4,7 @@ import ../rules/connections
 import ../rules/title { Title }
 import ../state/library
 import ./parts { NoteLink, Quote }
+import ./threads { Thread }
 
 pub view Backlinks(title: Title) {
   live sources = connections.citing(library.notebook, title)
@@ -11,9 +12,12 @@ pub view Backlinks(title: Title) {
   <section class="slips backlinks">
     <h2>"Backlinks " <span class="count">{@sources.sum(source => source.sentences.size)}</span></h2>
     for source in @sources {
-      <div class="slip">
-        <h3><NoteLink place={source.place}/></h3>
-        for index, sentence in source.sentences key index { <Quote sentence={sentence}/> }
+      <div class="tied" style.--from="--citing-{source.id}" style.--to="--title">
+        <div class="slip" style.anchor-name="--citing-{source.id}">
+          <h3><NoteLink place={source.place}/></h3>
+          for index, sentence in source.sentences key index { <Quote sentence={sentence}/> }
+        </div>
+        <Thread/>
       </div>
     }
     if @sources.is_empty() {
@@ -27,16 +31,33 @@ pub view Citations(body: Body) {
 
   <section class="slips citations">
     <h2>"Links to " <span class="count">{@targets.size}</span></h2>
-    for target in @targets {
-      <div class="slip">
-        <h3><NoteLink place={target.place}/></h3>
-        <p class="quote">
-          if target.place.id is none { "Not written yet." } else { {target.opening} }
-        </p>
-      </div>
-    }
+    for target in @targets { <CitedSlip target={target}/> }
     if @targets.is_empty() {
       <p class="hint">"Put a title in [brackets] to link to it."</p>
     }
   </section>
+}
+
+view CitedSlip(target: connections.Cited) {
+  first = target.links[0]
+
+  <div
+    class="tied"
+    class.lit={target.links.any(link => threads.lit.has(link))}
+    style.--from="--link-{first}"
+    style.--to="--cited-{first}"
+  >
+    <div
+      class="slip"
+      style.anchor-name="--cited-{first}"
+      on.pointerenter={threads.light(target.links)}
+      on.pointerleave={threads.light([])}
+    >
+      <h3><NoteLink place={target.place}/></h3>
+      <p class="quote">
+        if target.place.id is none { "Not written yet." } else { {target.opening} }
+      </p>
+    </div>
+    <Thread/>
+  </div>
 }

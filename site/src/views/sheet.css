@@ -7,6 +7,7 @@ header p { margin: 0.35rem 0 0; font-size: 0.8rem; }
   text-underline-offset: 0.2em;
 }
 
+.prose a.lit { background: color-mix(in srgb, currentColor 15%, transparent); }
 .prose a.unwritten { font-style: italic; text-decoration-style: dashed; }
 
 footer { margin-top: auto; padding-top: 1rem; border-top: 1px solid var(--rule); }

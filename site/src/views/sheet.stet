@@ -12,6 +12,7 @@ import ../state/library
 import ../state/navigation
 import ./editor { Editor }
 import ./reshape
+import ./threads
 
 pub view Sheet(note: Note) {
   live is_editing = navigation.editing == note.id
@@ -82,9 +83,18 @@ view Prose(note: Note) {
             {text}
           </button>
         }
-        :link(_, title) => {
+        :link(index, title) => {
           place = place_titled(library.notebook, title)
-          <a href={address.href(place)} class.unwritten={place.id is none}>{title.text}</a>
+          <a
+            href={address.href(place)}
+            class.unwritten={place.id is none}
+            class.lit={threads.lit.has(index)}
+            style.anchor-name="--link-{index}"
+            on.pointerenter={threads.light([index])}
+            on.pointerleave={threads.light([])}
+          >
+            {title.text}
+          </a>
         }
       }
     }
