@@ -12,6 +12,7 @@ import ./views/desk { Desk }
 import ./views/help { HelpDialog }
 import ./views/loose_ends { LooseEnds }
 import ./views/new_note { NewNoteDialog, Welcome }
+import ./views/note_map { NoteMap }
 import ./views/reshape { MergeDialog, RenameDialog }
 import ./views/top_bar { TopBar }
 import ./views/transfer { ImportDialog, Notices }
@@ -49,6 +50,7 @@ view Screen() {
   match navigation.screen {
     :all_notes => <AllNotes/>
     :loose_ends => <LooseEnds/>
+    :map => <NoteMap/>
     :start | :note(_, _) => if navigation.trail.here() is some(place) {
       <Desk place={place}/>
     } else {

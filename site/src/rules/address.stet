@@ -4,7 +4,7 @@ import ./title { fits_in_brackets }
 import ./trail { Place }
 
 // A note's address may say which step of the trail it is, so that Back retraces the trail.
-pub type Address = start | note(Place, step: Size?) | all_notes | loose_ends
+pub type Address = start | note(Place, step: Size?) | all_notes | loose_ends | map
 
 pub fn href(place: Place, step: Size? = none) -> Href {
   "#note/{number_or_dash(place.id)}/{number_or_dash(step.map(at => Int(at)))}/{place.title}"
@@ -16,6 +16,7 @@ pub fn parse(fragment: Str) -> Address {
       :note(Place { id: id.to_int(), title }, to_size(step))
     ["all"] => :all_notes
     ["loose-ends"] => :loose_ends
+    ["map"] => :map
     else => :start
   }
 }

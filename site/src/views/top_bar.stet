@@ -19,6 +19,9 @@ pub view TopBar() {
       <a href="#desk" aria-current={if navigation.screen is :start | :note(_, _) { "page" }}>
         <Icon name={icons.notebook_pen}/>"Desk"
       </a>
+      <a href="#map" aria-current={if navigation.screen == :map { "page" }}>
+        <Icon name={icons.waypoints}/>"Map"
+      </a>
       <a href="#all" aria-current={if navigation.screen == :all_notes { "page" }}>
         <Icon name={icons.list}/>"All notes"
       </a>
