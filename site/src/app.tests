@@ -1,5 +1,5 @@
 import test_tabs { css, open_tab, role, wait }
-import ./helpers { follow, heading, open_notebook }
+import ./helpers { follow, heading, import_file, open_notebook }
 
 with test_tabs
 
@@ -59,4 +59,41 @@ test "loose ends lists what's unlinked, unwritten and unconnected" {
   expect tab.texts(css(".missing h3")) == ["Fog", "Fog bell"]
   tab.click("Desk")
   expect heading(tab) == "Fog" and tab.texts(css(".backlinks h2")) == ["Backlinks 4"]
+}
+
+// Each note links to the next and to a distant one. Every tenth links to Fog, and every twentieth
+// mentions it.
+fn many_notes(count: Int) -> Text {
+  filler = "The keeper’s daughter wound the clockwork, and trimmed the wick again before dawn. "
+  List
+    .filled_by(count, n => {
+      ending = if n % 10 == 0 { "More [fog]." } else if n % 20 == 1 { "More fog." } else { "" }
+      "# Day {n}\n{filler.repeat(5)}See [Day {(n + 1) % count}] and [Day {n * 7 % count}]. {ending}\n"
+    })
+    .join("")
+}
+
+test "a notebook of 800 notes can be written in, searched, surveyed and renamed" {
+  set_time_limit(3m)
+  tab = open_notebook()
+  import_file(tab, "days.md", many_notes(800))
+  expect tab.texts(css(".incoming .count")) == ["83", "41"]
+  tab.click("Edit")
+  tab.type("Text", "Thick.")
+  expect tab.value("Text") == "Thick."
+  tab.type("Text", "Thick on [Day 799].")
+  tab.click("Done")
+  tab.click("Rename")
+  tab.type("New title", "Mist")
+  tab.press("enter")
+  expect tab.is_visible("Renamed to “Mist”, with 83 links updated.")
+  tab.click("All notes")
+  expect tab.texts(css("td a"))[..3] == ["Day 0", "Day 1", "Day 2"]
+  tab.click("Loose ends")
+  expect tab.texts(css(".count")) == ["2", "0", "1"]
+  tab.click("Map")
+  expect tab.count(css(".node")) == 805
+  tab.type("Search", "smirr")
+  tab.press("enter")
+  expect heading(tab) == "Words"
 }

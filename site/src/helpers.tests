@@ -45,3 +45,11 @@ pub fn text_of(tab: BrowserTab, title: Str) -> Text {
   tab.click("Done")
   text
 }
+
+pub fn import_file(tab: BrowserTab, name: Str, contents: [u8]) {
+  tab.add_file(name, "text/plain", contents)
+  tab.click("More")
+  tab.click("Import…")
+  tab.drop_files(css(".drop-zone"), [name])
+  wait(1s)
+}

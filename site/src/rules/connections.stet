@@ -50,16 +50,19 @@ pub fn cited(notebook: Notebook, body: Body) -> List<Cited> {
 }
 
 pub fn suggested_in(notebook: Notebook, titles: Titles, source: Note) -> List<Suggestion> {
-  suggestions(source, titles).map(mention => describe(notebook, source, mention))
+  suggestions(source, titles)
+    .map(mention => describe(source, place_of(notebook.notes[mention.target]), mention))
 }
 
-pub fn suggested_for(notebook: Notebook, titles: Titles, target: Note) -> List<Suggestion> {
+// The suggestions in `sources` for the note that has this id and title.
+pub fn suggested_for(sources: [Note], titles: Titles, id: Int, title: Title) -> List<Suggestion> {
+  target = Place { id, title: title.text }
   var found = List<Suggestion>()
-  for _, source in notebook.notes {
+  for source in sources {
     // Most notes can be ruled out without splitting them into words.
-    if not fold(source.body.text).contains(target.title.folded) { continue }
+    if not fold(source.body.text).contains(title.folded) { continue }
     for mention in suggestions(source, titles) {
-      if mention.target == target.id { found.push(describe(notebook, source, mention)) }
+      if mention.target == id { found.push(describe(source, target, mention)) }
     }
   }
 
@@ -83,11 +86,11 @@ pub fn relinked_lines(notebook: Notebook, from: Title, to: Title) -> List<Change
   changed
 }
 
-fn describe(notebook: Notebook, source: Note, mention: Mention) -> Suggestion {
+fn describe(source: Note, target: Place, mention: Mention) -> Suggestion {
   Suggestion {
     source_id: source.id,
     source: place_of(source),
-    target: place_of(notebook.notes[mention.target]),
+    target,
     mention,
     sentence: sentence_of_mention(source.body, mention),
   }

@@ -60,7 +60,7 @@ pub view Editor(note: Note, on.done) {
         @list.start_over()
       }
       on.keydown={press(event)}
-      on.click={@list.close()}
+      on.pointerup={@list.close()}
       on.blur={@list.close()}
     ></textarea>
   </div>

@@ -128,7 +128,8 @@ view OtherNotes(id: Int, on.pick: Int?) {
 // The lines that will change once the links to the note are written with this title.
 view Changes(note: Note, title: Title) {
   live lines = connections.relinked_lines(library.notebook, note.title, title)
-  live unlinked = connections.suggested_for(library.notebook, library.titles, note).size
+  live notes = library.notebook.notes.values()
+  live unlinked = connections.suggested_for(@notes, library.titles, note.id, note.title).size
 
   <p>
     <b>"{link_count(note)} will be updated. No other text changes."</b>

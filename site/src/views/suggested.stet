@@ -27,7 +27,11 @@ pub view SuggestedLinks(note: Note) {
 
 // The sentences elsewhere that mention this note's title.
 pub view UnlinkedMentions(note: Note) {
-  live found = connections.suggested_for(library.notebook, library.titles, note)
+  // Typing in this note changes none of these, so the search isn't run again at each keystroke.
+  live id = note.id
+  live title = note.title
+  live others = library.notebook.notes.values().filter(other => other.id != @id)
+  live found = connections.suggested_for(@others, library.titles, @id, @title)
 
   if not @found.is_empty() {
     <section class="slips suggested" tabindex="-1">

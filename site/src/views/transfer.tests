@@ -1,15 +1,7 @@
-import test_tabs { BrowserTab, css, open_tab, wait }
-import ../helpers { heading, open_notebook, text_of }
+import test_tabs { css, open_tab, wait }
+import ../helpers { heading, import_file, open_notebook, text_of }
 
 with test_tabs
-
-fn import_file(tab: BrowserTab, name: Str, contents: [u8]) {
-  tab.add_file(name, "text/plain", contents)
-  tab.click("More")
-  tab.click("Import…")
-  tab.drop_files(css(".drop-zone"), [name])
-  wait(1s)
-}
 
 test "an export restores a notebook that has been emptied" {
   tab = open_notebook()
