@@ -97,3 +97,15 @@ test "a notebook of 800 notes can be written in, searched, surveyed and renamed"
   tab.press("enter")
   expect heading(tab) == "Words"
 }
+
+test "every screen fits a phone and a tablet" {
+  tab = open_notebook()
+  for width in [360, 780] {
+    tab.resize(width, 800)
+    expect tab.bounding_box("Search").width > 120.0
+    for screen in ["Map", "All notes", "Loose ends", "Desk"] {
+      tab.click(role(:link, screen))
+      expect not tab.overflows_horizontally(css("html"))
+    }
+  }
+}

@@ -29,7 +29,10 @@ task follow_address {
   match copy @screen {
     :note(place, step) => arrive(place, step)
     :start => if starting_place() is some(place) { arrive(place, none) }
-    else => stop_editing()
+    else => {
+      stop_editing()
+      Window.scroll("html", 0, 0)
+    }
   }
 }
 

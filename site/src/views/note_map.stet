@@ -1,6 +1,6 @@
 // The map of the notebook, with the trail drawn across it.
 import unicode
-import extra/zoomable { Zoomable }
+import extra/zoomable { Zoom, Zoomable }
 import ../rules/address
 import ../rules/chart { Chart }
 import ../rules/layout { Point }
@@ -8,10 +8,12 @@ import ../state/library
 import ../state/navigation
 
 const label_columns = 22
+const readable_scale = 0.7
 const bend = 0.13
 
 pub view NoteMap() {
   live chart = Chart(library.notebook)
+  var zoom = first_zoom(@chart)
 
   <title>"Map · Notes That Link Back"</title>
   <div class="screen">
@@ -25,11 +27,27 @@ pub view NoteMap() {
       </hgroup>
     </header>
     <div class="frame">
-      <Zoomable label="Map of the notes" fills={true} wheel_zooms={true} most={24.0}>
+      <Zoomable
+        label="Map of the notes"
+        fills={true}
+        wheel_zooms={true}
+        most={40.0}
+        zoom={edit @zoom}
+      >
         <Drawing chart={@chart}/>
       </Zoomable>
     </div>
   </div>
+}
+
+// A map that's too large to read whole opens close up, on the note that she's at.
+fn first_zoom(chart: Chart) -> Zoom {
+  layout = chart.layout
+  here = chart.route(library.notebook, navigation.trail).last() else return Zoom.new()
+  scale = readable_scale * layout.width / F64(Window.size().0)
+  point = layout.points[here]
+  if scale <= 1.0 { return Zoom.new() }
+  Zoom.new(scale: scale, x: point.x / layout.width, y: point.y / layout.height)
 }
 
 view Drawing(chart: Chart) {

@@ -14,7 +14,7 @@ const most_hits = 8
 
 pub view TopBar() {
   <header class="top">
-    <a class="brand wide-only" href="#desk"><Icon name={icons.brackets}/>"Notes That Link Back"</a>
+    <a class="brand" href="#desk"><Icon name={icons.brackets}/>"Notes That Link Back"</a>
     <nav aria-label="Screens">
       <a href="#desk" aria-current={if navigation.screen is :start | :note(_, _) { "page" }}>
         <Icon name={icons.notebook_pen}/>"Desk"
