@@ -109,3 +109,8 @@ test "every screen fits a phone and a tablet" {
     }
   }
 }
+
+test "nothing that's clicked or typed at random breaks the page" {
+  set_time_limit(3m)
+  open_notebook().run_random_steps(150)
+}

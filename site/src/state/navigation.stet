@@ -19,12 +19,14 @@ pub live open_note = if @screen is :note(_, _) {
   none
 }
 
+live open_title = @open_note.map(id => library.notebook.notes[id].title)
+
 // The note whose text is open for writing.
 pub var editing: Int? = none
 
 task follow_address {
   run while library.is_ready
-  restart on @screen, library.notebook.notes.is_empty()
+  restart on @screen, @open_title, library.notebook.notes.is_empty()
 
   match copy @screen {
     :note(place, step) => arrive(place, step)
@@ -56,15 +58,8 @@ pub fn stop_editing() {
 // Opens the note that has this title for writing, and first creates it if there's none.
 pub fn write_note(title: Title) {
   id = library.notebook.find(title) else library.create(title)
-  refresh_trail(id)
   start_editing(id)
   go_to(place_of(library.notebook.notes[id]))
-}
-
-pub fn delete_note(id: Int) {
-  refresh_trail(id)
-  if @trail.here() is some(place) { arrive(copy place, none) }
-  library.remove(id)
 }
 
 pub fn clear_trail() {
@@ -79,19 +74,20 @@ pub fn start_over() {
   router.replace("#desk")
 }
 
+// The trail and the address are also brought up to date with the note's id and its latest title.
 fn arrive(place: Place, step: Size?) {
+  id = place.find(library.notebook)
+  if id != @editing { stop_editing() }
+
   var next = copy @trail
   next.arrive(library.notebook, place, step)
-  if place.find(library.notebook) != @editing { stop_editing() }
   if next != @trail { Window.scroll("html", 0, 0) }
-  @kept.set(next)
-  router.replace(address.href(place, step: next.position))
-}
+  if id is some(found) {
+    next.refresh(library.notebook, library.notebook.notes[found])
+  }
 
-fn refresh_trail(id: Int) {
-  var next = copy @trail
-  next.refresh(library.notebook, library.note(id) else return)
   @kept.set(next)
+  router.replace(address.href(next.steps[next.position], step: next.position))
 }
 
 fn starting_place() -> Place? {

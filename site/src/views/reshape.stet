@@ -11,7 +11,6 @@ import ../rules/search
 import ../rules/title { Title }
 import ../state/dialogs
 import ../state/library
-import ../state/navigation
 
 pub view RenameDialog(note: Note) {
   var typed = note.title.text
@@ -103,7 +102,7 @@ pub action ask_to_delete(note: Note) {
     accept: "Delete note",
     is_destructive: true,
   ) {
-    navigation.delete_note(note.id)
+    library.remove(note.id)
   }
 }
 

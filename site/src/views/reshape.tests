@@ -97,3 +97,15 @@ test "a note that's renamed and then deleted leaves a page under its last title"
   wait(1s)
   expect trail(tab) == ["Mist"] and tab.texts(css(".backlinks h2")) == ["Backlinks 3"]
 }
+
+test "a note that was reached by its title alone stays open through a rename" {
+  tab = open_notebook()
+  open_note(tab, "Tower")
+  tab.click("Rename")
+  tab.type("New title", "100% light/dark? #2")
+  tab.press("enter")
+  expect heading(tab) == "100% light/dark? #2"
+  tab.reload()
+  wait(1s)
+  expect trail(tab) == ["Fog", "100% light/dark? #2"]
+}

@@ -47,3 +47,20 @@ test "a saved note that's damaged is reported, and the rest still open" {
   expect tab.is_visible("Some saved notes couldn't be read, and aren't shown.")
   expect heading(tab) == "Fog"
 }
+
+test "an empty notebook has every screen, and a way to begin" {
+  tab = open_notebook()
+  tab.click("Start your own notebook")
+  tab.click("Delete all notes")
+  for screen in ["Map", "All notes", "Loose ends"] {
+    tab.click(screen)
+    expect heading(tab) == screen
+  }
+
+  expect tab.texts(css(".count")) == ["0", "0", "0"]
+  tab.click("Desk")
+  tab.click("Write the first note")
+  tab.type("Title", "Beginning")
+  tab.press("enter")
+  expect heading(tab) == "Beginning" and tab.is_focused("Text")
+}
