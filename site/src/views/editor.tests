@@ -68,3 +68,12 @@ test "two tabs that write at once keep each other's work" {
   expect first.has_text(css(".backlinks"), "From the second, on Fog.")
   expect second.texts(css(".citations p")) == ["From the first."]
 }
+
+test "she's told if the browser won't save her writing, and it stays on the screen" {
+  tab = open_notebook()
+  tab.click("Edit")
+  tab.set_storage_full(true)
+  tab.type("Text", "Too much.")
+  wait(2s)
+  expect tab.has_text(role(:alert), "couldn't be saved") and tab.value("Text") == "Too much."
+}

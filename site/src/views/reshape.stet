@@ -1,4 +1,5 @@
 // Renaming, merging and deleting a note. Each shows what it will do before it does it.
+import browser
 import extra/diff_view
 import extra/prose_diff { Paragraph, Span }
 import widgets/combobox
@@ -36,7 +37,10 @@ pub view RenameDialog(note: Note) {
   <dialog.Dialog class="reshape" aria-label="Rename note" on.close={dialogs.close()}>
     <form on.submit={rename()}>
       <h2>"Rename “{note.title.text}”"</h2>
-      <label>"New title" <input autofocus autocomplete="off" value={edit @typed}/></label>
+      <label>
+        "New title"
+        <input autofocus autocomplete="off" value={edit @typed} on.mount={element.select()}/>
+      </label>
       if @rival is some(rival) {
         <p role="alert">
           "There's already a note called “{rival.title.text}”. "

@@ -109,3 +109,10 @@ test "a note that was reached by its title alone stays open through a rename" {
   wait(1s)
   expect trail(tab) == ["Fog", "100% light/dark? #2"]
 }
+
+test "typing in the rename dialog replaces the old title" {
+  tab = open_notebook()
+  tab.press("r")
+  tab.press("x")
+  expect tab.value("New title") == "x"
+}
