@@ -125,6 +125,19 @@ pub fn Notebook.merge(edit self, from: Int, into: Int, now: Moment) {
     }
   }
 
+  // A link in a note that stays still leads to the text that it did, wherever that is now.
+  claim if succeeds {
+    every source, note in was.notes {
+      every index, link in note.body.links {
+        every target, cited in was.notes {
+          if source != from and link.title.matches(cited.title) {
+            @leads_to(source, index, if target == from { into } else { target })
+          }
+        }
+      }
+    }
+  }
+
   // No link is left naming the note that has gone.
   claim if succeeds {
     every _, note in @notes {
