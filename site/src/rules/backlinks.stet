@@ -6,27 +6,29 @@ import ./title { Title }
 // Names one link, by the note that it's in and its position among that note's links.
 pub data Backlink { source: Int, link: Size }
 
+pub spec fn cites(note: Note, link: Size, title: Title) -> Bool {
+  link < note.body.links.size and note.body.links[link].title.matches(title)
+}
+
 pub spec fn links_to(notebook: Notebook, backlink: Backlink, title: Title) -> Bool {
-  notebook.notes.get(backlink.source) is some(note)
-    and note.body.links.get(backlink.link) is some(link)
-    and link.title.matches(title)
+  notebook.notes.get(backlink.source) is some(note) and cites(note, backlink.link, title)
+}
+
+pub spec fn once_if(condition: Bool) -> Int {
+  if condition { 1 } else { 0 }
 }
 
 pub fn backlinks(notebook: Notebook, title: Title) -> List<Backlink> {
   // Every link to the title has exactly one backlink, and there are no others.
   claim every backlink: Backlink {
-    result.count_of(backlink) == if links_to(notebook, backlink, title) { 1 } else { 0 }
+    result.count_of(backlink) == once_if(links_to(notebook, backlink, title))
   }
 
   var found = List<Backlink>()
   for _, note in notebook.notes {
     invariant every backlink: Backlink {
       found.count_of(backlink)
-        == if links_to(notebook, backlink, title) and not _rest.has(backlink.source) {
-          1
-        } else {
-          0
-        }
+        == once_if(links_to(notebook, backlink, title) and not _rest.has(backlink.source))
     }
 
     found.append(backlinks_from(note, title))
@@ -38,28 +40,11 @@ pub fn backlinks(notebook: Notebook, title: Title) -> List<Backlink> {
 fn backlinks_from(note: Note, title: Title) -> List<Backlink> {
   claim every backlink: Backlink {
     result.count_of(backlink)
-      == if backlink.source == note.id
-          and backlink.link < note.body.links.size
-          and note.body.links[backlink.link].title.matches(title) {
-            1
-          } else {
-            0
-          }
+      == once_if(backlink.source == note.id and cites(note, backlink.link, title))
   }
 
   var found = List<Backlink>()
   for index, link in note.body.links {
-    invariant every backlink: Backlink {
-      found.count_of(backlink)
-        == if backlink.source == note.id
-            and backlink.link < index
-            and note.body.links[backlink.link].title.matches(title) {
-              1
-            } else {
-              0
-            }
-    }
-
     if link.title.matches(title) { found.push(Backlink { source: note.id, link: index }) }
   }
 
@@ -71,5 +56,5 @@ pub proof fn only_on_its_target(notebook: Notebook, backlink: Backlink, link: Li
   require notebook.notes.has(backlink.source) and notebook.notes.has(id)
   require notebook.notes[backlink.source].body.links.get(backlink.link) == link
   claim backlinks(notebook, notebook.notes[id].title).count_of(backlink)
-    == if notebook.find(link.title) == id { 1 } else { 0 }
+    == once_if(notebook.find(link.title) == id)
 }

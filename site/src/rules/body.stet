@@ -41,8 +41,8 @@ pub fn Body.new(text: Str) -> Body {
 
   var links = List<Link>(), rest = text
   while first_link(rest) is some((open, close)) {
+    // Whatever leaves `rest` goes into a link.
     invariant text == spelled(links) + rest
-    invariant every link in links { is_prose(link.before) }
 
     title = Title.of(rest[open + 1..close]) else panic("a link holds a title")
     links.push(Link { before: rest[..open], title })
@@ -61,8 +61,6 @@ fn first_link(text: [u8]) -> (Size, Size)? {
   }
 
   for close, byte in text {
-    invariant has_no_link_before(text, close)
-
     if byte != ']' { continue }
     open = text[..close].find_last_where(ends_title) else continue
     if text[open] == '[' and fits_in_brackets(text[open + 1..close]) { return (open, close) }
@@ -103,10 +101,7 @@ pub fn Body.followed_by(self, next: Body) -> Body {
 
   if @text.is_empty() { return next }
   if next.text.is_empty() { return self }
-  first = next.links.first() else {
-    proof stays_prose(@tail, next.tail)
-    return assemble(@links, @tail + paragraph_break + next.tail)
-  }
+  first = next.links.first() else return assemble(@links, @tail + paragraph_break + next.tail)
 
   proof stays_prose(@tail, first.before)
   seam = Link { ..first, before: @tail + paragraph_break + first.before }
@@ -118,11 +113,7 @@ fn assemble(take links: List<Link>, tail: Str) -> Body {
   claim result.links == links and result.tail == tail
 
   var text = ""
-  for index, link in links {
-    invariant text == spelled(links[..index])
-
-    text.add("{link.before}[{link.title.text}]")
-  }
+  for link in links { text.add("{link.before}[{link.title.text}]") }
 
   Body { text: text + tail, links, tail }
 }

@@ -9,12 +9,7 @@ proof fn same_parts(a: [Link], a_tail: [u8], b: [Link], b_tail: [u8]) {
 
   if a.size > 0 { begins_with_first_link(a, a_tail) }
   if b.size > 0 { begins_with_first_link(b, b_tail) }
-  if a.size > 0 and b.size > 0 {
-    prove a[0].before.size + a[0].title.text.size == b[0].before.size + b[0].title.text.size
-    prove a[0].before.size == b[0].before.size
-    prove a[0] == b[0]
-    same_parts(a[1..], a_tail, b[1..], b_tail)
-  }
+  if a.size > 0 and b.size > 0 { same_parts(a[1..], a_tail, b[1..], b_tail) }
 }
 
 proof fn begins_with_first_link(links: [Link], tail: [u8]) {
@@ -34,13 +29,4 @@ proof fn begins_with_first_link(links: [Link], tail: [u8]) {
 proof fn stays_prose(first: [u8], second: [u8]) {
   require is_prose(first) and is_prose(second)
   claim is_prose(first + paragraph_break + second)
-
-  spec text = first + paragraph_break + second
-  spec start = first.size + 2
-  prove every close in 0..text.size {
-    every open in 0..close { not is_link(text, open, close) }
-  } by {
-    prove not is_link(first, open, close) and not is_link(second, open - start, close - start)
-    prove text[first.size] == '\n' and text[first.size + 1] == '\n'
-  }
 }
