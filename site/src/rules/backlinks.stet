@@ -45,6 +45,12 @@ fn backlinks_from(note: Note, title: Title) -> List<Backlink> {
 
   var found = List<Backlink>()
   for index, link in note.body.links {
+    invariant every backlink: Backlink {
+      found.count_of(backlink) == once_if(
+        backlink.source == note.id and backlink.link < index and cites(note, backlink.link, title)
+      )
+    }
+
     if link.title.matches(title) { found.push(Backlink { source: note.id, link: index }) }
   }
 
