@@ -15,8 +15,8 @@
   --ink-out: light-dark(#a33f26, #f09c80);
   --ink-in: light-dark(#1d6670, #7cc7cf);
   --ink-suggested: light-dark(#7f5c00, #e3bd58);
-  --secondary: light-dark(#f2eadb, #38332d);
-  --accent: light-dark(#ece3d1, #38332d);
+  --secondary: light-dark(#f2eadb, #302c27);
+  --accent: light-dark(#f2eadb, #302c27);
   --input: light-dark(#80756a, #918779);
   --lift: 0 1px 2px #2a1a0014, 0 12px 32px -12px #2a1a0033;
 }
