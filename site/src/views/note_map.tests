@@ -27,3 +27,11 @@ test "the map joins each linked pair once, and draws the trail over them" {
   tab.click(css("text", text: "Words"))
   expect heading(tab) == "Words"
 }
+
+test "the map leaves out the steps that have been retraced" {
+  tab = open_notebook()
+  tab.click(css(".citations a", text: "Tower"))
+  tab.back()
+  tab.click("Map")
+  expect tab.count(css(".route")) == 0 and tab.texts(css(".visited")) == ["Fog"]
+}

@@ -116,3 +116,16 @@ test "typing in the rename dialog replaces the old title" {
   tab.press("x")
   expect tab.value("New title") == "x"
 }
+
+test "a merge is still whole after a reload" {
+  tab = open_notebook()
+  tab.click("Merge")
+  tab.click(role(:option, "Haar"))
+  tab.click("Merge notes")
+  wait(1s)
+  tab.reload()
+  wait(1s)
+  expect heading(tab) == "Haar" and tab.texts(css(".backlinks h2")) == ["Backlinks 4"]
+  tab.click("All notes")
+  expect tab.texts(css("td a")) == ["Fog bell", "Haar", "Tower", "Words"]
+}

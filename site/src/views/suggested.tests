@@ -37,3 +37,20 @@ test "a dismissed suggestion stays away until it's brought back" {
   tab.click("Bring back dismissed suggestions")
   expect tab.texts(css(".outgoing .suggested h3")) == ["Fog", "Fog bell"]
 }
+
+test "a mention in capitals is found from the note that it names" {
+  tab = open_notebook()
+  tab.click("Edit")
+  tab.type("Text", "WORDS fail.")
+  open_note(tab, "Words")
+  expect tab.texts(css(".incoming .suggested mark")) == ["WORDS"]
+}
+
+test "a double click takes one suggestion, and not the next one too" {
+  tab = open_notebook()
+  tab.click("Loose ends")
+  spot = tab.bounding_box("Link Fog bell in Fog")
+  tab.double_click("Link Fog bell in Fog")
+  expect tab.bounding_box("Link Tower in Fog bell").overlaps(spot)
+  expect tab.texts(css(".missing h3")) == ["Fog bell", "Haar", "Haar"]
+}

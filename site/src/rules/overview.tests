@@ -1,0 +1,11 @@
+import ./helpers { notebook_of }
+
+test "a link to itself doesn't connect a note, and one in either direction does" {
+  notebook = notebook_of([("Echo", "[Echo]"), ("Fog", "[Bell]"), ("Bell", ""), ("Alone", "fog")])
+  expect unconnected(notebook).map(note => note.title.text) == ["Alone", "Echo"]
+}
+
+test "the unwritten title that most notes cite comes first, and only once" {
+  notebook = notebook_of([("A", "[Gull] [Gull] [Gull] [Reef] [B]"), ("B", "[reef]")])
+  expect unwritten(notebook).map(title => title.place.title) == ["Reef", "Gull"]
+}
