@@ -46,16 +46,13 @@ pub view UnlinkedMentions(note: Note) {
 pub view SuggestionSlip(suggestion: Suggestion, heading: Place) {
   live subject = "{suggestion.target.title} in {suggestion.source.title}"
 
-  // The next card moves up under the pointer, so the second click of a double click is ignored.
   <div class="slip">
     <header>
       <h3><NoteLink place={heading}/></h3>
       <button
         class="small"
         aria-label="Link {@subject}"
-        on.click={
-          if event.click_count < 2 { library.accept(suggestion.source_id, suggestion.mention) }
-        }
+        on.click={library.accept(suggestion.source_id, suggestion.mention)}
       >
         <Icon name={icons.brackets}/>"Link"
       </button>
@@ -63,11 +60,7 @@ pub view SuggestionSlip(suggestion: Suggestion, heading: Place) {
         class="small ghost icon"
         aria-label="Dismiss {@subject}"
         data-tip="Stop suggesting {@subject}"
-        on.click={
-          if event.click_count < 2 {
-            library.dismiss(suggestion.source_id, suggestion.mention.target)
-          }
-        }
+        on.click={library.dismiss(suggestion.source_id, suggestion.mention.target)}
       >
         <Icon name={icons.x}/>
       </button>
