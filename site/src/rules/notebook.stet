@@ -51,7 +51,13 @@ pub fn Notebook.add(edit self, note: Note) {
 
 pub fn Notebook.write(edit self, id: Int, text: Str, now: Moment) {
   claim succeeds == (old @notes).has(id)
-  claim if succeeds { @notes[id].body.text == text }
+  claim if fails { identical(self, old self) } else { @notes[id].body.text == text }
+
+  // The note keeps its title, so the links to it keep working.
+  claim if succeeds {
+    @notes[id] == Note { ..(old @notes)[id], body: @notes[id].body, edited: now }
+  }
+
   claim every other: Int { other == id or @notes.get(other) == (old @notes).get(other) }
 
   edit note = @notes.get(id) else fail Refusal.no_such_note
@@ -60,6 +66,11 @@ pub fn Notebook.write(edit self, id: Int, text: Str, now: Moment) {
 }
 
 pub fn Notebook.set_dismissed(edit self, id: Int, dismissed: [Int]) {
+  claim succeeds == (old @notes).has(id)
+  claim if fails { identical(self, old self) }
+  claim if succeeds { @notes[id] == Note { ..(old @notes)[id], dismissed } }
+  claim every other: Int { other == id or @notes.get(other) == (old @notes).get(other) }
+
   edit note = @notes.get(id) else fail Refusal.no_such_note
   note.dismissed = dismissed
 }
@@ -83,6 +94,13 @@ pub fn Notebook.rename(edit self, id: Int, title: Title) {
     every other, note in was.notes {
       is_relinked(note.body, @notes[other].body, was.notes[id].title, title)
         and @notes[other].title == if other == id { title } else { note.title }
+    }
+  }
+
+  // Every note keeps its date, its dismissals and the notes that it has absorbed.
+  claim if succeeds {
+    every other, note in was.notes {
+      @notes[other] == Note { ..note, title: @notes[other].title, body: @notes[other].body }
     }
   }
 
@@ -175,7 +193,8 @@ pub spec fn Notebook.body_once_joined(self, id: Int, from: Int, into: Int) -> Bo
 fn Notebook.relink(edit self, from: Title, to: Title) {
   claim every id: Int { @notes.has(id) == (old @notes).has(id) }
   claim every id, note in old @notes {
-    @notes[id].title == note.title and is_relinked(note.body, @notes[id].body, from, to)
+    @notes[id] == Note { ..note, body: @notes[id].body }
+      and is_relinked(note.body, @notes[id].body, from, to)
   }
 
   for _, edit note in @notes { note.body = note.body.relinked(from, to) }
