@@ -156,6 +156,35 @@ pub fn Notebook.merge(edit self, from: Int, into: Int, now: Moment) {
     }
   }
 
+  // So does a link in the text that moves, which comes after those that its new note had.
+  claim if succeeds {
+    every index, link in was.notes[from].body.links {
+      every target, cited in was.notes {
+        if link.title.matches(cited.title) {
+          @leads_to(
+            into,
+            was.notes[into].body.links.size + index,
+            if target == from { into } else { target },
+          )
+        }
+      }
+    }
+  }
+
+  // The note that stays answers for the one that goes, and keeps just its own dismissals.
+  claim if succeeds {
+    @notes[into].absorbed == was.notes[into].absorbed + was.notes[from].absorbed + [from]
+      and @notes[into].dismissed == was.notes[into].dismissed
+      and @notes[into].edited == now
+  }
+
+  // In the other notes, nothing changes but the links.
+  claim if succeeds {
+    every id, note in @notes {
+      id == into or note == Note { ..was.notes[id], body: note.body }
+    }
+  }
+
   // No link is left naming the note that has gone.
   claim if succeeds {
     every _, note in @notes {

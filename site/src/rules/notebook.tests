@@ -57,6 +57,12 @@ test "a merge keeps both texts, and moves every link to the note that stays" {
   ]
 }
 
+test "the links in the text that moves still lead to their notes" {
+  var notebook = notebook_of([("Fog", "[Bell]"), ("Haar", "[haar] [bell] [Reef]"), ("Bell", "")])
+  notebook.merge(2, 1, today)
+  expect notebook.notes[1].body.links.map(link => notebook.find(link.title)) == [3, 1, 3, none]
+}
+
 test "a rename does what replacing the bracketed title does" (scraps: List<Scrap>) {
   text = text_of(scraps.filter(scrap => scrap != :space))
   var notebook = notebook_of([("Fog", ""), ("Other", text)])
