@@ -27,16 +27,50 @@ pub fn read_sections(file_name: Str, contents: Str) -> List<Section> {
 // Adds a section as a note, unless the notebook has it already. Nothing is ever overwritten, so a
 // different note with the same title gets a number.
 pub fn add_section(edit notebook: Notebook, section: Section, id: Int, now: Moment) {
-  claim every kept, note in old notebook.notes { notebook.notes.get(kept) == note }
+  spec was = old notebook
+  claim if fails { was.notes.has(id) and identical(notebook, was) }
+  claim every kept, note in was.notes { notebook.notes.get(kept) == note }
+  claim every other, _ in notebook.notes { other == id or was.notes.has(other) }
+
+  // All of the section is in the notebook afterward.
+  claim if succeeds {
+    any _, note in notebook.notes { holds(note, section) }
+  }
+
+  // If its title is free, it gets that title, so that the links to it work.
+  claim if succeeds and was.find(section.title) is none {
+    notebook.notes.get(id) is some(note) and note.title == section.title and holds(note, section)
+  }
+
+  // A note that has this title and text already isn't added again.
+  claim if was.find(section.title) is some(holder) and was.notes[holder].body.text == section.text {
+    identical(notebook, was)
+  }
 
   var title = copy section.title, number = 1
   while notebook.find(title) is some(holder) {
-    if notebook.notes[holder].body.text == section.text { return }
+    invariant title == section.title or title == section.title.numbered(number)
+    invariant title == section.title
+      or (was.find(section.title) is some(first) and was.notes[first].body.text != section.text)
+
+    if notebook.notes[holder].body.text == section.text {
+      prove holds(notebook.notes[holder], section)
+      return
+    }
+
     number += 1
     title = section.title.numbered(number)
   }
 
   notebook.add(Note { id, title, body: Body(section.text), edited: now })
+  prove holds(notebook.notes[id], section)
+}
+
+// Says that the note has the section's whole text, and its title, perhaps with a number.
+pub spec fn holds(note: Note, section: Section) -> Bool {
+  note.body.text == section.text
+    and (note.title.matches(section.title)
+      or any number: Int { note.title.matches(section.title.numbered(number)) })
 }
 
 fn heading(line: Str) -> Title? { Title.typed(try line.strip_prefix("# ")) }

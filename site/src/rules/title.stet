@@ -26,6 +26,8 @@ pub fn Title.typed(text: Str) -> Title? { Title.of(unicode.trim(text)) }
 pub fn Title.matches(self, other: Title) -> Bool { @folded == other.folded }
 
 pub fn Title.numbered(self, number: Int) -> Title {
+  claim result.text == "{@text} ({number})"
+
   Title.of("{@text} ({number})") else panic("a title with a number is a title")
 }
 
