@@ -1,6 +1,6 @@
 // What goes on each side of a note.
 import extra/text_order
-import ./backlinks { backlinks }
+import ./backlinks { Backlink, backlinks, cites, links_to, once_if }
 import ./body { Body }
 import ./notebook { Note, Notebook }
 import ./overlaps { Mention }
@@ -9,8 +9,9 @@ import ./suggestions { Titles, suggestions }
 import ./title { Title, fold }
 import ./trail { Place, place_of, place_titled }
 
-// A note that cites this one, with a sentence for each of its links here.
-pub data Citing { key id: Int, place: Place, sentences: List<Sentence> }
+// A note that cites this one, with a sentence for each of its links here. `links` has their
+// positions.
+pub data Citing { key id: Int, place: Place, links: List<Size>, sentences: List<Sentence> }
 
 // A note that this one cites. `links` has the position of each link to it.
 pub data Cited { key folded: Text, place: Place, opening: Text, links: List<Int> }
@@ -27,16 +28,85 @@ pub data Suggestion {
 pub data ChangedLine { source: Text, before: Text, after: Text }
 
 pub fn citing(notebook: Notebook, title: Title) -> List<Citing> {
-  var sources = backlinks(notebook, title)
-    .group_by(backlink => backlink.source)
-    .map((id, group) => {
-      note = notebook.notes[id]
-      sentences = group.map(backlink => sentence_of_link(note.body, backlink.link))
-      Citing { id, place: place_of(note), sentences }
-    })
+  // Every note that links to the title has one card, and that card has each such link once.
+  claim every backlink: Backlink {
+    if links_to(notebook, backlink, title) {
+      any card in result { card.id == backlink.source }
+    }
+  }
 
-  text_order.sort_by(edit sources, source => source.place.title)
-  sources
+  claim result.all_distinct(card => card.id)
+  claim every card in result { has_each_link_once(card, notebook, title) }
+  claim every card in result { quotes_its_links(card, notebook) }
+
+  found = backlinks(notebook, title)
+  groups = found.group_by(backlink => backlink.source)
+  prove every backlink: Backlink { found.has(backlink) == links_to(notebook, backlink, title) } by {
+    count_of_positive(found, backlink)
+  }
+
+  prove every backlink: Backlink {
+    if links_to(notebook, backlink, title) { groups.has(backlink.source) }
+  }
+
+  var cards = List<Citing>()
+  for id, group in groups {
+    invariant every card in cards { not _rest.has(card.id) }
+    invariant cards.all_distinct(card => card.id)
+    invariant every done, _ in groups {
+      _rest.has(done) or any card in cards { card.id == done }
+    }
+
+    invariant every card in cards { has_each_link_once(card, notebook, title) }
+    invariant every card in cards { quotes_its_links(card, notebook) }
+
+    prove group.size > 0 and group == found.filter(backlink => backlink.source == id)
+    next = card_of(notebook, id, group)
+    proof grouping_keeps_counts(found, id)
+    prove every link: Size {
+      next.links.count_of(link) == found.count_of(Backlink { source: id, link })
+    }
+
+    prove has_each_link_once(next, notebook, title)
+    cards.push(next)
+  }
+
+  cards.sort_by(card => text_order.sort_key(card.place.title))
+  cards
+}
+
+pub spec fn has_each_link_once(card: Citing, notebook: Notebook, title: Title) -> Bool {
+  notebook.notes.get(card.id) is some(note) and card.links.size > 0 and every link: Size {
+    card.links.count_of(link) == once_if(cites(note, link, title))
+  }
+}
+
+// Says that the card is headed by its note's title, and has the sentence of each of its links.
+pub spec fn quotes_its_links(card: Citing, notebook: Notebook) -> Bool {
+  notebook.notes.get(card.id) is some(note)
+    and card.place.id == card.id
+    and card.place.title == note.title.text
+    and card.sentences.size == card.links.size
+    and every index, link in card.links {
+      card.sentences[index] == sentence_of_link(note.body, link)
+    }
+}
+
+fn card_of(notebook: Notebook, id: Int, group: [Backlink]) -> Citing {
+  claim result.id == id and result.links == group.map(backlink => backlink.link)
+  claim quotes_its_links(result, notebook)
+
+  note = notebook.notes[id]
+  links = group.map(backlink => backlink.link)
+  sentences = links.map(link => sentence_of_link(note.body, link))
+  Citing { id, place: place_of(note), links, sentences }
+}
+
+proof fn grouping_keeps_counts(found: [Backlink], id: Int) {
+  spec links = found.filter(backlink => backlink.source == id).map(backlink => backlink.link)
+  claim every link: Size {
+    links.count_of(link) == found.count(backlink => backlink.source == id and backlink.link == link)
+  }
 }
 
 // In the order that they're first cited.
