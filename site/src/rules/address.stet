@@ -1,6 +1,6 @@
 // What follows the # in the page's address. Keeping it there lets any host serve the page, and
 // keeps titles out of that host's logs.
-import ./title { fits_in_brackets }
+import ./title { is_title }
 import ./trail { Place }
 
 // A note's address may say which step of the trail it is, so that Back retraces the trail.
@@ -12,7 +12,7 @@ pub fn href(place: Place, step: Size? = none) -> Href {
 
 pub fn parse(fragment: Str) -> Address {
   match fragment.split_n('/', 4) {
-    ["note", id, step, title] if fits_in_brackets(title) =>
+    ["note", id, step, title] if is_title(title) =>
       :note(Place { id: id.to_int(), title }, to_size(step))
     ["all"] => :all_notes
     ["loose-ends"] => :loose_ends

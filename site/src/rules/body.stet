@@ -1,5 +1,5 @@
 // A note's text, read as links and the prose between them.
-import ./title { Title, can_be_title, ends_title, fits_in_brackets }
+import ./title { Title, can_be_title, ends_title, is_title }
 
 part body_proofs
 
@@ -53,17 +53,17 @@ pub fn Body.new(text: Str) -> Body {
 }
 
 // Returns the positions of the first link's brackets.
-fn first_link(text: [u8]) -> (Size, Size)? {
+fn first_link(text: Str) -> (Size, Size)? {
   claim if result is some((open, close)) {
     is_link(text, open, close) and has_no_link_before(text, close)
   } else {
     is_prose(text)
   }
 
-  for close, byte in text {
+  for close, byte in text.bytes {
     if byte != ']' { continue }
-    open = text[..close].find_last_where(ends_title) else continue
-    if text[open] == '[' and fits_in_brackets(text[open + 1..close]) { return (open, close) }
+    open = text.bytes[..close].find_last_where(ends_title) else continue
+    if text[open] == '[' and is_title(text[open + 1..close]) { return (open, close) }
   }
 
   none

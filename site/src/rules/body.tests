@@ -15,6 +15,10 @@ test "brackets that are blank, unpaired or on different lines are prose" {
   expect titles_in(each("[]", "[ ] to do", "[Fog", "Fog]", "]Fog[", "[Fog\nbell]")) == []
 }
 
+test "brackets round any kind of space are blank" {
+  expect titles_in(each("[\u{a0}]", "[\u{3000}] 灯台", "[\u{feff} \u{200b}]")) == []
+}
+
 test "the links are those that splitting at brackets finds" (scraps: List<Scrap>) {
   text = text_of(scraps)
   var expected = List<Text>()

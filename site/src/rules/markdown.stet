@@ -1,4 +1,5 @@
 // A notebook as one file that any editor can open, in which each note begins with "# Title".
+import unicode
 import ./body { Body }
 import ./notebook { Note, Notebook }
 import ./title { Title }
@@ -77,7 +78,7 @@ fn heading(line: Str) -> Title? { Title.typed(try line.strip_prefix("# ")) }
 
 fn title_of_file(name: Str) -> Title {
   stem = name.cut_last('.').0.replace("[", "(").replace("]", ")")
-  Title.typed(stem) else Title.of("Untitled") else panic("that's a title")
+  Title.or_untitled(unicode.trim(stem))
 }
 
 fn without_margins(text: Str) -> Str { text.trim_prefix("\n").trim_suffix("\n").trim_suffix("\n") }

@@ -23,8 +23,7 @@ pub fn from_saved(notes: [SavedNote]) -> Notebook {
   var notebook = Notebook()
   for saved in notes.sorted_by(saved => saved.id) {
     SavedNote { id, edited, absorbed, dismissed, .. } = saved
-    wanted = Title.of(saved.title) else panic("a saved note has a title")
-    title = free_title(notebook, wanted)
+    title = free_title(notebook, Title.or_untitled(saved.title))
     notebook.add(Note { id, title, body: Body(saved.text), edited, absorbed, dismissed })
   }
 

@@ -13,3 +13,9 @@ test "two saved notes with one title are both kept" {
   notebook = from_saved([SavedNote { ..first, id: 2, title: "fog" }, first])
   expect notebook.notes.values().map(note => note.title.text) == ["Fog", "fog (2)"]
 }
+
+test "a note that an earlier version saved with a blank title still opens" {
+  saved = json.encode(SavedNote { id: 1, title: "\u{a0}", text: "Thick.", edited: today })
+  note = from_saved([json.decode<SavedNote>(saved)]).notes[1]
+  expect note.title.text == "Untitled" and note.body.text == "Thick."
+}

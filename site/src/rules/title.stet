@@ -9,19 +9,26 @@ pub type Title { pub readonly text: Text, pub readonly folded: Text }
 // A title is anything that isn't blank, and has no bracket or line break.
 pub spec fn can_be_title(text: [u8]) -> Bool {
   (every byte in text { byte != '[' and byte != ']' and byte != '\n' })
-    and any byte in text { not byte.is_space() }
+    and any char in utf8_chars(text) { not is_blank_char(char) }
 }
 
 pub fn Title.of(text: Str) -> Title? {
   claim (result is none) == not can_be_title(text)
   claim if result is some(title) { title.text == text }
 
-  if not fits_in_brackets(text) { return none }
+  if not is_title(text) { return none }
   Title { text, folded: fold(text) }
 }
 
 // The title that someone means by what they typed, which has no space at either end.
 pub fn Title.typed(text: Str) -> Title? { Title.of(unicode.trim(text)) }
+
+// For a text that has to name a note, even if it's blank.
+pub fn Title.or_untitled(text: Str) -> Title {
+  claim if can_be_title(text) { result.text == text }
+
+  Title.of(text) else Title.of("Untitled") else panic("that's a title")
+}
 
 pub fn Title.matches(self, other: Title) -> Bool { @folded == other.folded }
 
@@ -35,9 +42,14 @@ pub fn Title.numbered(self, number: Int) -> Title {
 // keyboard doesn't, so the two kinds count as one.
 pub fn fold(text: Str) -> Text { unicode.name_key(text).replace("’", "'") }
 
-pub fn fits_in_brackets(text: [u8]) -> Bool {
+pub fn is_title(text: Str) -> Bool {
   claim result == can_be_title(text)
 
+  text.bytes.all(byte => not ends_title(byte)) and not text.is_blank()
+}
+
+// What a saved title may be. Earlier versions could save one that had only spaces outside ASCII.
+pub fn fits_in_brackets(text: [u8]) -> Bool {
   text.all(byte => not ends_title(byte)) and text.any(byte => not byte.is_space())
 }
 

@@ -11,3 +11,11 @@ test "a title that couldn't be linked to is refused" {
   expect Title.typed(each("", "  ", "\u{a0}", "a[b", "a]b", "a\nb")) is none
   expect Title.typed("  Fog bell ")?.text == "Fog bell"
 }
+
+test "every title of one character can be saved, and folds to something" {
+  for code in 0..=0xffff {
+    char = Char.of(u32(code)) else continue
+    title = Title.of("{char}") else continue
+    expect fits_in_brackets(title.text) and not title.folded.is_empty()
+  }
+}

@@ -37,7 +37,7 @@ pub fn Place.is_same(self, other: Place, notebook: Notebook) -> Bool {
   @title_in(notebook).matches(other.title_in(notebook))
 }
 
-fn Place.first_title(self) -> Title { Title.of(@title) else panic("a place has a title") }
+fn Place.first_title(self) -> Title { Title.or_untitled(@title) }
 
 pub type Trail { pub readonly steps: List<Place>, pub readonly position: Size }
   claim @position < max(@steps.size, 1)
