@@ -34,19 +34,22 @@ pub fn prose_spans(body: Body) -> List<Span> {
 }
 
 // Splits text into the smallest parts that a title could begin or end with. Each is a word, a web
-// address or a mark of punctuation.
+// address or a mark of punctuation. An accent always stays with the character that it's on.
 pub fn tokens(text: Str) -> List<Span> {
   var spans = List<Span>(), is_in_word = false, is_in_address = false
   for (start, char) in unicode.char_indices(text) {
     end = start + char.utf8_size()
-    is_letter = joins_word(char)
+    is_accent = unicode.mark_category(char) is not none
+    is_letter = if is_accent { is_in_word } else { joins_word(char) }
     if char.is_space() {
       is_in_address = false
-    } else if is_in_address or (is_in_word and is_letter) {
+    } else if is_in_address
+        or (is_in_word and is_letter)
+        or (is_accent and spans.last()?.end == start) {
       spans[spans.size - 1].end = end
     } else {
       spans.push(Span { start, end })
-      is_in_address = char == 'h' and begins_address(text[start..])
+      is_in_address = char is 'h' | 'H' and begins_address(text[start..])
     }
 
     is_in_word = is_letter
@@ -55,10 +58,15 @@ pub fn tokens(text: Str) -> List<Span> {
   spans
 }
 
-fn begins_address(text: Str) -> Bool { text.starts_with("http://") or text.starts_with("https://") }
+// A phone gives an address a capital if it begins a sentence.
+fn begins_address(text: Str) -> Bool {
+  opening = text.first_bytes("https://".size).lower_ascii()
+  opening.starts_with("http://") or opening.starts_with("https://")
+}
 
 // Thai, Japanese and Chinese have no spaces between words, so each character stands by itself.
 fn joins_word(char: Char) -> Bool {
   unicode.is_word_char(char)
     and char is not '\u{e00}'..='\u{e7f}' | '\u{3040}'..='\u{30ff}' | '\u{3400}'..='\u{9fff}'
+    and char is not '\u{f900}'..='\u{faff}' | '\u{20000}'..='\u{3ffff}'
 }

@@ -17,11 +17,23 @@ test "a title is found as whole words, in any case" {
   expect linked("The keeper’s log.", ["Keeper's log"]) == "The [keeper’s log]."
   expect linked("To St. Kilda. Why not?", ["St. Kilda", "Why not?"]) == "To [St. Kilda]. [Why not?]"
   expect linked("古い灯台です", ["灯台"]) == "古い[灯台]です"
+  expect linked("\u{f900}𠮷𩸽", ["\u{8c48}", "𩸽"]) == "[\u{f900}]𠮷[𩸽]"
 }
 
 test "nothing is suggested inside a link or a web address, or across one" {
   text = "[fog bell] https://example.com/fog sea [x] fret sea\nfret"
   expect linked(text, ["Fog", "Sea fret"]) == text
+}
+
+test "a web address may have capitals" {
+  expect linked("Https://example.com/fog HTTP://fog.org fog", ["Fog"])
+    == "Https://example.com/fog HTTP://fog.org [fog]"
+}
+
+test "an accent stays with its character, and doesn't join the next word" {
+  expect linked("か\u{3099}か", ["か"]) == "か\u{3099}[か]"
+  expect linked("か\u{3099}か", ["が"]) == "[か\u{3099}]か"
+  expect linked("❤\u{fe0f}fog", ["Fog"]) == "❤\u{fe0f}[fog]"
 }
 
 test "the longer of two overlapping titles is suggested, wherever it begins" {
