@@ -16,26 +16,30 @@ pub fn longest(mentions: [Mention]) -> List<Mention> {
     }
   }
 
-  // A title is only passed over for one that's longer, or as long and earlier.
+  // A title is only passed over for one that's longer, or as long and earlier, or as long and
+  // covering more.
   claim every mention in mentions {
-    result.has(mention) or any other in mentions {
-      overlap(mention, other)
-        and (other.length > mention.length
-          or (other.length == mention.length and other.start < mention.start))
-    }
+    result.has(mention) or any other in mentions { outranks(other, mention) }
   }
 
-  // No suggestion begins inside another.
+  // No suggestion covers a part of another.
   claim every a in result {
     every b in result {
-      if overlap(a, b) { a.start == b.start }
+      if overlap(a, b) { a.start == b.start and a.end == b.end }
     }
   }
 
   mentions.filter(mention => not mentions.any(other => beats(other, mention)))
 }
 
+pub spec fn outranks(a: Mention, b: Mention) -> Bool {
+  overlap(a, b)
+    and (a.length > b.length
+      or (a.length == b.length and (a.start < b.start or (a.start == b.start and a.end > b.end))))
+}
+
 fn beats(a: Mention, b: Mention) -> Bool {
   if a.end <= b.start or b.end <= a.start { return false }
-  if a.length == b.length { a.start < b.start } else { a.length > b.length }
+  if a.length != b.length { return a.length > b.length }
+  if a.start != b.start { a.start < b.start } else { a.end > b.end }
 }

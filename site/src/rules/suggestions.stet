@@ -16,7 +16,7 @@ pub fn Titles.new(notebook: Notebook) -> Titles {
     (text, folded) = (note.title.text, note.title.folded)
     words = tokens(text)
     first = words.first() else continue
-    entry = Entry { target, folded, token_count: words.size, length: text.char_count() }
+    entry = Entry { target, folded, token_count: words.size, length: note.title.length() }
     by_first_word.get_or_insert(fold(text[first.start..first.end]), []).push(entry)
   }
 

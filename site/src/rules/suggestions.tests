@@ -47,6 +47,14 @@ test "length counts characters, and a tie goes to the earlier title" {
   expect linked("sea fog gun", ["Fog gun", "Sea fog"]) == "[sea fog] gun"
 }
 
+test "an accent that was typed by itself doesn't make a title longer" {
+  expect linked("Résumé!", ["re\u{301}sume\u{301}", "Résumé!"]) == "[Résumé!]"
+}
+
+test "of two titles that are as long and begin together, just one is suggested" {
+  expect linked("Große Straße 1", ["Grosse Strasse", "Große Straße 1"]) == "[Große Straße 1]"
+}
+
 test "in a chain of overlaps, no title is suggested over a longer one" {
   expect linked("a bb ccc dddd", ["a bb", "bb ccc", "ccc dddd"]) == "a bb [ccc dddd]"
 }

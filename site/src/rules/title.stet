@@ -32,6 +32,9 @@ pub fn Title.or_untitled(text: Str) -> Title {
 
 pub fn Title.matches(self, other: Title) -> Bool { @folded == other.folded }
 
+// An accented letter counts once, however it was typed.
+pub fn Title.length(self) -> Int { unicode.nfc(@text).char_count() }
+
 pub fn Title.numbered(self, number: Int) -> Title {
   claim result.text == "{@text} ({number})"
 

@@ -1,5 +1,5 @@
 import test_tabs { css }
-import ../helpers { open_note, open_notebook, text_of }
+import ../helpers { import_file, open_note, open_notebook, text_of }
 
 with test_tabs
 
@@ -53,4 +53,12 @@ test "a double click takes one suggestion, and not the next one too" {
   tab.double_click("Link Fog bell in Fog")
   expect tab.bounding_box("Link Tower in Fog bell").overlaps(spot)
   expect tab.texts(css(".missing h3")) == ["Fog bell", "Haar", "Haar"]
+}
+
+test "a note is still drawn when two titles tie for the same words" {
+  tab = open_notebook()
+  import_file(tab, "streets.md", "# Grosse Strasse\n# Große Straße 1\n# Home\nAt Große Straße 1.")
+  open_note(tab, "Home")
+  expect tab.texts(css(".prose")) == ["At Große Straße 1."]
+  expect tab.texts(css(".outgoing .suggested h3")) == ["Große Straße 1"]
 }
