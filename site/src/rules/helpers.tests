@@ -29,6 +29,48 @@ pub table Scrap | text: Str {
   space         | " "
   stop          | ". "
   new_line      | "\n"
+  fog_bell      | "Fog bell"
+  doubled_link  | "[[Fog]]"
+  cafe_link     | "[CAFÉ]"
+  split_cafe    | "Cafe\u{301}"
+  accent        | "\u{301}"
+  sharp_s       | "Straße"
+  apostrophe    | "’s"
+  lighthouse    | "灯台"
+  kana          | "か"
+  split_kana    | "か\u{3099}"
+  wide_stop     | "。"
+  emoji         | "❤\u{fe0f}"
+  wave          | "🌊"
+  hard_space    | "\u{a0}"
+  order_mark    | "\u{feff}"
+  windows_line  | "\r\n"
+  address       | " Https://"
 }
 
 pub fn text_of(scraps: [Scrap]) -> Text { scraps.map(scrap => "{scrap.text}").join("") }
+
+// Titles that scraps can spell, often in another way, and often so that they overlap.
+pub const scrap_titles: List<Text> = [
+  "Bell",
+  "Fog",
+  "Fog bell",
+  "Bell. fog",
+  "Bell's",
+  "Café",
+  "cafe\u{301}'s",
+  "STRASSE",
+  "Straße.",
+  "灯台",
+  "台か",
+  "か",
+  "が",
+  "🌊",
+]
+
+// Note 1 has this text and the first of those titles, and the others are empty.
+pub fn notebook_with(text: Str) -> Notebook {
+  var notebook = notebook_of(scrap_titles.map(title => (title[..], "")))
+  notebook.write(1, text, today)
+  notebook
+}

@@ -1,4 +1,5 @@
 import ./helpers { Scrap, notebook_of, text_of, titled, today }
+import ./plain
 
 test "a link finds its note, whatever its case" {
   notebook = notebook_of([("Fog", ""), ("Fog bell", "")])
@@ -64,9 +65,9 @@ test "the links in the text that moves still lead to their notes" {
 }
 
 test "a rename does what replacing the bracketed title does" (scraps: List<Scrap>) {
-  text = text_of(scraps.filter(scrap => scrap != :space))
-  var notebook = notebook_of([("Fog", ""), ("Other", text)])
+  text = text_of(scraps)
+  title = each("Fog", "Café")
+  var notebook = notebook_of([(title, ""), ("Other", text)])
   notebook.rename(1, titled("Sea fret"))
-  expect notebook.notes[2].body
-    == Body(text.replace("[Fog]", "[Sea fret]").replace("[fog]", "[Sea fret]"))
+  expect notebook.notes[2].body == Body(plain.relinked(text, title, "Sea fret"))
 }

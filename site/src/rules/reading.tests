@@ -1,4 +1,4 @@
-import ./helpers { Scrap, notebook_of, text_of, titled }
+import ./helpers { Scrap, notebook_of, notebook_with, text_of, titled }
 import ./suggestions { Titles, suggestions }
 
 fn quoted(text: Str, link: Size = 0) -> Text {
@@ -42,7 +42,7 @@ test "passages mark the links and the suggestions" {
 }
 
 test "a reader sees all of the text, apart from brackets" (scraps: List<Scrap>) {
-  notebook = notebook_of([("Draft", text_of(scraps)), ("Fog", ""), ("Fog bell", ""), ("Café", "")])
+  notebook = notebook_with(text_of(scraps))
   note = notebook.notes[1]
   var shown = ""
   for passage in passages(note.body, suggestions(note, Titles(notebook))) {

@@ -1,4 +1,5 @@
-import ./helpers { Scrap, notebook_of, text_of }
+import ./helpers { Scrap, notebook_of, notebook_with, scrap_titles, text_of }
+import ./plain { Found }
 
 // The text with every suggestion accepted, in a notebook that has these other titles.
 fn linked(text: Str, titles: [Str], own_title: Str = "Draft") -> Text {
@@ -71,31 +72,31 @@ test "a dismissed title stays quiet until it's restored" {
   expect suggestions(notebook.notes[1], Titles(notebook)).map(mention => mention.target) == [2]
 }
 
-test "the index finds what trying every title at every position does" (scraps: List<Scrap>) {
-  text = text_of(scraps.filter(scrap => scrap != :cafe))
-  notebook = notebook_of([("Fog", text), ("Bell", ""), ("Fog bell", ""), ("Bell. fog", "")])
-  body = notebook.notes[1].body
-  var expected = List<(Int, Int)>()
-  for start in 0..text.size {
-    if spans.link_spans(body).any(link => link.has(start)) { continue }
-    for id, note in notebook.notes {
-      is_whole = [start - 1, start + note.title.text.size].all(
-        at => text.get(at) is not some('a'..='z' | 'A'..='Z')
-      )
-      if is_whole and text[start..].lower_ascii().starts_with(note.title.text.lower_ascii()) {
-        expected.push((start, id))
-      }
-    }
-  }
+fn as_found(mentions: [Mention], notebook: Notebook) -> List<Found> {
+  mentions.map(it => Found {
+    start: it.start,
+    end: it.end,
+    title: notebook.notes[it.target].title.text,
+  })
+}
 
-  expect mentions(body, Titles(notebook)).map(mention => (Int(mention.start), mention.target))
-    == expected
+test "the index finds what trying every title at every position does" (scraps: List<Scrap>) {
+  notebook = notebook_with(text_of(scraps))
+  expect as_found(mentions(notebook.notes[1].body, Titles(notebook)), notebook)
+      .sorted_by(found => (found.start, found.end))
+    == plain.mentions(text_of(scraps), scrap_titles)
+}
+
+test "the suggestions are those that the plain rules give, in reading order" (scraps: List<Scrap>) {
+  notebook = notebook_with(text_of(scraps))
+  expect as_found(suggestions(notebook.notes[1], Titles(notebook)), notebook)
+    == plain.suggestions(text_of(scraps), "Bell", scrap_titles)
 }
 
 test "accepting a suggestion adds one link to its note, and keeps the others" (
   scraps: List<Scrap>,
 ) {
-  notebook = notebook_of([("Draft", text_of(scraps)), ("Fog", ""), ("Fog bell", ""), ("Café", "")])
+  notebook = notebook_with(text_of(scraps))
   body = notebook.notes[1].body
   for mention in suggestions(notebook.notes[1], Titles(notebook)) {
     expected =

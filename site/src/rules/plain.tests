@@ -1,0 +1,99 @@
+// The README's rules, worked out slowly on bare texts. This imports none of the program, so that a
+// slip there can't be here too.
+import unicode
+
+// From `start` up to `end`, a text has this title.
+pub data Found { start: Int, end: Int, title: Text }
+
+pub fn is_same_title(a: Str, b: Str) -> Bool { spelling(a) == spelling(b) }
+
+fn spelling(title: Str) -> Text {
+  unicode.nfd(unicode.fold_full(unicode.nfd(unicode.trim(title)))).replace("’", "'")
+}
+
+// Each link's place includes one pair of brackets.
+pub fn links(text: Str) -> List<Found> {
+  var found = List<Found>()
+  for start, byte in text.bytes {
+    if byte != '[' { continue }
+    (title, some(_)) = text[start + 1..].cut(']') else continue
+    if title.is_blank() or title.has('[') or title.has('\n') { continue }
+    found.push(Found { start, end: start + title.size + 2, title })
+  }
+
+  found
+}
+
+pub fn relinked(text: Str, from: Str, to: Str) -> Text {
+  var changed: Text = text
+  for link in reverse links(text) {
+    if is_same_title(link.title, from) {
+      changed = "{changed[..link.start]}[{to}]{changed[link.end..]}"
+    }
+  }
+
+  changed
+}
+
+// A mention is suggested if it ranks first among those that it touches.
+pub fn suggestions(text: Str, own_title: Str, titles: [Text]) -> List<Found> {
+  all = mentions(text, titles)
+  all.filter(found => {
+    touching = all.filter(other => max(found.start, other.start) < min(found.end, other.end))
+    first =
+      touching.max_by(other => (unicode.nfc(other.title).char_count(), -other.start, other.end))
+    first == found and found.title != own_title
+  })
+}
+
+// Tries every title on every stretch of whole words.
+pub fn mentions(text: Str, titles: [Text]) -> List<Found> {
+  edges = List.filled_by(text.size + 1, at => Int(at)).filter(at => is_between_words(text, at))
+  spellings = Map.of(titles, title => (spelling(title), title))
+  var found = List<Found>()
+  for index, start in edges {
+    for end in edges[index + 1..] {
+      words = text[start..end]
+      if unicode.trim(words) == words and spellings.get(spelling(words)) is some(title) {
+        found.push(Found { start, end, title })
+      }
+    }
+  }
+
+  found
+}
+
+fn is_between_words(text: Str, at: Int) -> Bool {
+  if not text.is_boundary(at) or links(text).any(link => link.start < at < link.end) {
+    return false
+  }
+
+  prose_start = links(text).last_where(link => link.end <= at)?.end else 0
+  (_, before) = unicode.split_suffix_where(text[prose_start..at], char => not char.is_space())
+  (after, _) = unicode.split_prefix_where(text[at..], char => not char.is_space())
+  if after.is_empty() or links(text).any(link => link.start == at) { return true }
+  not splits_word(before, after) and not is_in_address(before, after)
+}
+
+fn splits_word(before: Str, after: Str) -> Bool {
+  next = after.char_list()[0]
+  if is_mark(next) { return not before.is_empty() }
+  last = before.char_list().last_where(char => not is_mark(char)) else return false
+  is_spaced_letter(last) and is_spaced_letter(next)
+}
+
+fn is_in_address(before: Str, after: Str) -> Bool {
+  for (start, _) in unicode.char_indices(before) {
+    rest = (before[start..] + after).lower_ascii()
+    has_scheme = rest.starts_with("http://") or rest.starts_with("https://")
+    if has_scheme and not splits_word(before[..start], rest) { return true }
+  }
+
+  false
+}
+
+fn is_mark(char: Char) -> Bool { unicode.mark_category(char) is not none }
+
+fn is_spaced_letter(char: Char) -> Bool {
+  unicode.is_word_char(char) and unicode.script(char) is not :han | :hiragana | :katakana | :thai
+}
