@@ -1,8 +1,8 @@
 // Finds the titles that a note mentions without brackets.
 import ./body { Body }
 import ./notebook { Note, Notebook }
-import ./overlaps { Mention, longest }
-import ./spans { prose_spans, tokens }
+import ./overlaps { Mention, longest, outranks, overlap }
+import ./spans { Span, prose_spans, tokens }
 import ./title { fold }
 
 type Entry { target: Int, folded: Text, token_count: Size, length: Int }
@@ -11,8 +11,14 @@ type Entry { target: Int, folded: Text, token_count: Size, length: Int }
 pub type Titles { by_first_word: Map<Text, List<Entry>> }
 
 pub fn Titles.new(notebook: Notebook) -> Titles {
+  claim result.are_from(notebook)
+
   var by_first_word = Map<Text, List<Entry>>()
   for target, note in notebook.notes {
+    invariant every _, entries in by_first_word {
+      every listed in entries { listed.is_from(notebook) }
+    }
+
     (text, folded) = (note.title.text, note.title.folded)
     words = tokens(text)
     first = words.first() else continue
@@ -23,11 +29,69 @@ pub fn Titles.new(notebook: Notebook) -> Titles {
   Titles { by_first_word }
 }
 
+// Says that each title here is that of one of the notebook's notes, and has the right length.
+pub spec fn Titles.are_from(self, notebook: Notebook) -> Bool {
+  every _, entries in @by_first_word {
+    every entry in entries { entry.is_from(notebook) }
+  }
+}
+
+spec fn Entry.is_from(self, notebook: Notebook) -> Bool {
+  notebook.notes.get(@target) is some(note)
+    and @folded == note.title.folded
+    and @length == note.title.length()
+}
+
+// Says that the mention's words spell the title of its target, and that it has that title's length.
+pub spec fn spells_its_target(text: Str, mention: Mention, notebook: Notebook) -> Bool {
+  notebook.notes.get(mention.target) is some(target)
+    and text.slice(mention.start, mention.end) is some(words)
+    and fold(words) == target.title.folded
+    and mention.length == target.title.length()
+}
+
+// Says that of each mention, for whichever notebook the titles came from.
+pub spec fn spell_their_targets(text: Str, found: [Mention], titles: Titles) -> Bool {
+  every notebook: Notebook {
+    every mention in found {
+      if titles.are_from(notebook) { spells_its_target(text, mention, notebook) }
+    }
+  }
+}
+
 // The links that the note may be missing, in reading order. Its own title and those that have been
 // dismissed aren't suggested, but they still keep shorter titles inside them from being so.
 pub fn suggestions(note: Note, titles: Titles) -> List<Mention> {
+  spec found = mentions(note.body, titles)
+  claim spell_their_targets(note.body.text, result, titles)
+  claim every kept in result { found.has(kept) and is_wanted(kept, note) }
+
+  // No suggestion is overlapped by a longer title, or covers a part of another suggestion.
+  claim every kept in result {
+    every other in found {
+      if overlap(kept, other) { kept.length >= other.length }
+    }
+  }
+
+  claim every a in result {
+    every b in result {
+      if overlap(a, b) { a.start == b.start and a.end == b.end }
+    }
+  }
+
+  // Nothing else keeps a title from being suggested.
+  claim every mention in found {
+    if is_wanted(mention, note) {
+      result.has(mention) or any other in found { outranks(other, mention) }
+    }
+  }
+
   longest(mentions(note.body, titles))
     .filter(mention => mention.target != note.id and not note.dismissed.has(mention.target))
+}
+
+pub spec fn is_wanted(mention: Mention, note: Note) -> Bool {
+  mention.target != note.id and not note.dismissed.has(mention.target)
 }
 
 // The text with brackets round a mention, which keeps its own spelling.
@@ -42,20 +106,27 @@ pub fn with_link(text: Str, mention: Mention) -> Text {
 }
 
 fn mentions(body: Body, titles: Titles) -> List<Mention> {
-  prose_spans(body)
-    .flat_map(span => mentions_in(body.text[span.start..span.end], span.start, titles))
+  claim spell_their_targets(body.text, result, titles)
+
+  prose_spans(body).flat_map(span => mentions_in(body.text, span, titles))
 }
 
-// `offset` is where the prose begins in its note.
-fn mentions_in(prose: Str, offset: Size, titles: Titles) -> List<Mention> {
-  words = tokens(prose)
+fn mentions_in(text: Str, prose: Span, titles: Titles) -> List<Mention> {
+  claim spell_their_targets(text, result, titles)
+
+  words = tokens(text[prose.start..prose.end])
   var found = List<Mention>()
   for index, first in words {
-    entries = titles.by_first_word.get(fold(prose[first.start..first.end])) else continue
+    invariant spell_their_targets(text, found, titles)
+
+    start = prose.start + first.start
+    entries = titles.by_first_word.get(fold(text[start..prose.start + first.end])) else continue
     for entry in entries {
+      invariant spell_their_targets(text, found, titles)
+
       last = words.get(index + entry.token_count - 1) else continue
-      if fold(prose[first.start..last.end]) != entry.folded { continue }
-      (start, end) = (offset + first.start, offset + last.end)
+      end = prose.start + last.end
+      if fold(text[start..end]) != entry.folded { continue }
       found.push(Mention { start, end, target: entry.target, length: entry.length })
     }
   }
