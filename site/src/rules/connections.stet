@@ -5,7 +5,7 @@ import ./body { Body }
 import ./notebook { Note, Notebook }
 import ./overlaps { Mention }
 import ./reading { Sentence, first_sentence, sentence_of_link, sentence_of_mention }
-import ./suggestions { Titles, suggestions }
+import ./suggestions { Titles, spells_its_target, suggestions }
 import ./title { Title, fold }
 import ./trail { Place, place_of, place_titled }
 
@@ -84,8 +84,7 @@ pub spec fn has_each_link_once(card: Citing, notebook: Notebook, title: Title) -
 // Says that the card is headed by its note's title, and has the sentence of each of its links.
 pub spec fn quotes_its_links(card: Citing, notebook: Notebook) -> Bool {
   notebook.notes.get(card.id) is some(note)
-    and card.place.id == card.id
-    and card.place.title == note.title.text
+    and card.place.is_of(card.id, note.title)
     and card.sentences.size == card.links.size
     and every index, link in card.links {
       card.sentences[index] == sentence_of_link(note.body, link)
@@ -120,24 +119,85 @@ pub fn cited(notebook: Notebook, body: Body) -> List<Cited> {
 }
 
 pub fn suggested_in(notebook: Notebook, titles: Titles, source: Note) -> List<Suggestion> {
+  claim result.map(card => card.mention) == suggestions(source, titles)
+  claim every card in result {
+    notebook.notes.get(card.mention.target) is some(target) and presents(card, source, target.title)
+  }
+
+  // The words that a card offers to link are the title that it shows.
+  claim if titles.are_from(notebook) {
+    every card in result { spells_its_target(source.body.text, card.mention, notebook) }
+  }
+
   suggestions(source, titles)
-    .map(mention => describe(source, place_of(notebook.notes[mention.target]), mention))
+    .map(mention => describe(source, notebook.notes[mention.target].title, mention))
 }
 
 // The suggestions in `sources` for the note that has this id and title.
 pub fn suggested_for(sources: [Note], titles: Titles, id: Int, title: Title) -> List<Suggestion> {
-  target = Place { id, title: title.text }
-  var found = List<Suggestion>()
-  for source in sources {
-    // Most notes can be ruled out without splitting them into words.
-    if not fold(source.body.text).contains(title.folded) { continue }
-    for mention in suggestions(source, titles) {
-      if mention.target == id { found.push(describe(source, target, mention)) }
+  // Each is a suggestion that its own note has too.
+  claim every card in result { card.mention.target == id }
+  claim every card in result {
+    any source in sources {
+      suggestions(source, titles).has(card.mention) and presents(card, source, title)
     }
   }
 
-  text_order.sort_by(edit found, suggestion => suggestion.source.title)
+  // None is left out, unless `may_mention` rules out its note by mistake.
+  claim every source in sources {
+    if may_mention(source, title) {
+      every mention in suggestions(source, titles) {
+        mention.target != id
+          or any card in result { card.source_id == source.id and card.mention == mention }
+      }
+    }
+  }
+
+  var found = List<Suggestion>()
+  for done, source in sources {
+    invariant every card in found { card.mention.target == id }
+    invariant every card in found {
+      any earlier in sources {
+        suggestions(earlier, titles).has(card.mention) and presents(card, earlier, title)
+      }
+    }
+
+    invariant every earlier in sources[..done] {
+      if may_mention(earlier, title) {
+        every mention in suggestions(earlier, titles) {
+          mention.target != id
+            or any card in found { card.source_id == earlier.id and card.mention == mention }
+        }
+      }
+    }
+
+    if not may_mention(source, title) { continue }
+    found.append(cards_for(source, titles, id, title))
+  }
+
+  found.sort_by(card => text_order.sort_key(card.source.title))
   found
+}
+
+fn cards_for(source: Note, titles: Titles, id: Int, title: Title) -> List<Suggestion> {
+  claim result.map(card => card.mention)
+    == suggestions(source, titles).filter(mention => mention.target == id)
+  claim every card in result { presents(card, source, title) }
+
+  suggestions(source, titles)
+    .filter(mention => mention.target == id)
+    .map(mention => describe(source, title, mention))
+}
+
+// Most notes can be ruled out without splitting them into words.
+fn may_mention(source: Note, title: Title) -> Bool { fold(source.body.text).contains(title.folded) }
+
+// Says that the card names the notes at both ends of its mention, and quotes its sentence.
+pub spec fn presents(card: Suggestion, source: Note, target: Title) -> Bool {
+  card.source_id == source.id
+    and card.source.is_of(source.id, source.title)
+    and card.target.is_of(card.mention.target, target)
+    and card.sentence == sentence_of_mention(source.body, card.mention)
 }
 
 // The lines that would change if the links to `from` were written as `to`.
@@ -156,11 +216,13 @@ pub fn relinked_lines(notebook: Notebook, from: Title, to: Title) -> List<Change
   changed
 }
 
-fn describe(source: Note, target: Place, mention: Mention) -> Suggestion {
+fn describe(source: Note, target: Title, mention: Mention) -> Suggestion {
+  claim result.mention == mention and presents(result, source, target)
+
   Suggestion {
     source_id: source.id,
     source: place_of(source),
-    target,
+    target: Place { id: mention.target, title: target.text },
     mention,
     sentence: sentence_of_mention(source.body, mention),
   }

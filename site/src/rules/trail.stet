@@ -9,6 +9,8 @@ pub data Place is Json { id: Int?, title: Text } where fits_in_brackets(title)
 
 pub fn place_of(note: Note) -> Place { Place { id: note.id, title: note.title.text } }
 
+pub spec fn Place.is_of(self, id: Int, title: Title) -> Bool { @id == id and @title == title.text }
+
 // Where a link with this title leads.
 pub fn place_titled(notebook: Notebook, title: Title) -> Place {
   if notebook.find(title) is some(id) { return place_of(notebook.notes[id]) }
