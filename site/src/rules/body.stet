@@ -77,8 +77,23 @@ pub spec fn is_relinked(was: Body, now: Body, from: Title, to: Title) -> Bool {
   }
 }
 
+// The text that results from that.
+pub spec fn relinked_text(body: Body, from: Title, to: Title) -> [u8] {
+  body.links.flat_map(link => respelled(link, from, to)) + body.tail
+}
+
+spec fn respelled(link: Link, from: Title, to: Title) -> [u8] {
+  title = if link.title.matches(from) { to } else { link.title }
+  "{link.before}[{title.text}]".bytes
+}
+
+pub spec fn joined(first: [u8], second: [u8]) -> [u8] {
+  if first.is_empty() or second.is_empty() { first + second } else { first + "\n\n" + second }
+}
+
 pub fn Body.relinked(self, from: Title, to: Title) -> Body {
   claim is_relinked(self, result, from, to)
+  claim result.text == relinked_text(self, from, to) by { relinks_one_way(self, result, from, to) }
 
   links =
     @links.map(link => if link.title.matches(from) { Link { ..link, title: to } } else { link })
@@ -87,17 +102,23 @@ pub fn Body.relinked(self, from: Title, to: Title) -> Body {
 
 // Puts two texts together, with a blank line between them unless one is empty.
 pub fn Body.followed_by(self, next: Body) -> Body {
-  claim result.text
-    == if @text.is_empty() or next.text.is_empty() {
-      @text + next.text
-    } else {
-      @text + "\n\n" + next.text
-    }
+  claim result.text == joined(@text, next.text)
 
   // No link is made or broken where they meet.
   claim result.links.size == @links.size + next.links.size
   claim every index, link in @links { result.links[index].title == link.title }
   claim every index, link in next.links { result.links[@links.size + index].title == link.title }
+
+  // It makes no difference whether they're relinked before or after.
+  claim every from: Title {
+    every to: Title {
+      relinked_text(result, from, to)
+        == joined(relinked_text(self, from, to), relinked_text(next, from, to))
+    }
+  } by {
+    empty_alike(self, from, to)
+    empty_alike(next, from, to)
+  }
 
   if @text.is_empty() { return next }
   if next.text.is_empty() { return self }
@@ -105,7 +126,17 @@ pub fn Body.followed_by(self, next: Body) -> Body {
 
   proof stays_prose(@tail, first.before)
   seam = Link { ..first, before: @tail + paragraph_break + first.before }
-  assemble(@links + [seam] + next.links[1..], next.tail)
+  both = assemble(@links + [seam] + next.links[1..], next.tail)
+  prove every from: Title {
+    every to: Title {
+      relinked_text(both, from, to)
+        == relinked_text(self, from, to) + "\n\n" + relinked_text(next, from, to)
+    }
+  } by {
+    relinks_across_seam(self, next, both, from, to)
+  }
+
+  both
 }
 
 fn assemble(take links: List<Link>, tail: Str) -> Body {
@@ -125,4 +156,21 @@ pub proof fn reads_one_way(a: Body, b: Body) {
   claim a.links == b.links and a.tail == b.tail
 
   same_parts(a.links, a.tail, b.links, b.tail)
+}
+
+// There's only one way to relink a text, and it leaves each line where it was.
+pub proof fn relinks_one_way(was: Body, now: Body, from: Title, to: Title) {
+  require is_relinked(was, now, from, to)
+  claim now.text == relinked_text(was, from, to)
+  claim now.text.parts('\n').size == was.text.parts('\n').size
+
+  flat_map_same(
+    now.links,
+    link => "{link.before}[{link.title.text}]".bytes,
+    was.links,
+    link => respelled(link, from, to),
+  )
+  same_line_breaks(was.links, now.links)
+  counts_lines(was.text)
+  counts_lines(now.text)
 }

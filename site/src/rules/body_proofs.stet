@@ -30,3 +30,50 @@ proof fn stays_prose(first: [u8], second: [u8]) {
   require is_prose(first) and is_prose(second)
   claim is_prose(first + paragraph_break + second)
 }
+
+proof fn same_line_breaks(a: [Link], b: [Link]) {
+  require a.size == b.size and every index, link in a { b[index].before == link.before }
+  claim spelled(a).count_of('\n') == spelled(b).count_of('\n')
+
+  if a.size > 0 {
+    same_line_breaks(a[1..], b[1..])
+    first_link_adds_no_break(a)
+    first_link_adds_no_break(b)
+  }
+}
+
+proof fn counts_lines(text: [u8]) { claim text.parts('\n').size == text.count_of('\n') + 1 }
+
+proof fn first_link_adds_no_break(links: [Link]) {
+  require links.size > 0
+  claim spelled(links).count_of('\n')
+    == links[0].before.bytes.count_of('\n') + spelled(links[1..]).count_of('\n')
+
+  prove spelled(links) == "{links[0].before}[{links[0].title.text}]".bytes + spelled(links[1..])
+
+  count_of_positive(links[0].title.text.bytes, '\n')
+  prove links[0].title.text.bytes.count_of('\n') == 0
+}
+
+proof fn empty_alike(body: Body, from: Title, to: Title) {
+  claim (relinked_text(body, from, to).size == 0) == (body.text.size == 0)
+}
+
+proof fn relinks_across_seam(first: Body, second: Body, both: Body, from: Title, to: Title) {
+  require second.links.size > 0 and both.links.size > first.links.size and both.tail == second.tail
+
+  spec seam = both.links[first.links.size]
+
+  require both.links == first.links + [seam] + second.links[1..]
+  require seam.title == second.links[0].title
+  require seam.before == first.tail + paragraph_break + second.links[0].before
+
+  claim relinked_text(both, from, to)
+    == relinked_text(first, from, to) + "\n\n" + relinked_text(second, from, to)
+
+  spec rest = second.links[1..].flat_map(link => respelled(link, from, to)) + second.tail
+  prove respelled(seam, from, to) == first.tail + "\n\n" + respelled(second.links[0], from, to)
+  prove relinked_text(second, from, to) == respelled(second.links[0], from, to) + rest
+  prove relinked_text(both, from, to)
+    == first.links.flat_map(link => respelled(link, from, to)) + respelled(seam, from, to) + rest
+}

@@ -25,8 +25,6 @@ pub data Suggestion {
   sentence: Sentence,
 }
 
-pub data ChangedLine { source: Text, before: Text, after: Text }
-
 pub fn citing(notebook: Notebook, title: Title) -> List<Citing> {
   // Every note that links to the title has one card, and that card has each such link once.
   claim every backlink: Backlink {
@@ -198,22 +196,6 @@ pub spec fn presents(card: Suggestion, source: Note, target: Title) -> Bool {
     and card.source.is_of(source.id, source.title)
     and card.target.is_of(card.mention.target, target)
     and card.sentence == sentence_of_mention(source.body, card.mention)
-}
-
-// The lines that would change if the links to `from` were written as `to`.
-pub fn relinked_lines(notebook: Notebook, from: Title, to: Title) -> List<ChangedLine> {
-  var changed = List<ChangedLine>()
-  for source in citing(notebook, from) {
-    body = notebook.notes[source.id].body
-    relinked = body.relinked(from, to)
-    lines = relinked.text.lines()
-    for index, before in body.text.lines() {
-      if before == lines[index] { continue }
-      changed.push(ChangedLine { source: source.place.title, before, after: lines[index] })
-    }
-  }
-
-  changed
 }
 
 fn describe(source: Note, target: Title, mention: Mention) -> Suggestion {

@@ -1,5 +1,5 @@
 // The notes, and every change that can be made to them.
-import ./body { Body, is_relinked }
+import ./body { Body, is_relinked, joined, relinked_text }
 import ./title { Title }
 
 pub data Note {
@@ -97,6 +97,13 @@ pub fn Notebook.rename(edit self, id: Int, title: Title) {
     }
   }
 
+  // Each text is the one that the preview was proved to show (preview.stet).
+  claim if succeeds {
+    every other, note in was.notes {
+      @notes[other].body.text == relinked_text(note.body, was.notes[id].title, title)
+    }
+  }
+
   // Every note keeps its date, its dismissals and the notes that it has absorbed.
   claim if succeeds {
     every other, note in was.notes {
@@ -141,6 +148,18 @@ pub fn Notebook.merge(edit self, from: Int, into: Int, now: Moment) {
           was.notes[into].title,
         )
     }
+  }
+
+  // Each text is the one that the preview was proved to show (preview.stet), with the two joined.
+  claim if succeeds {
+    every id, note in @notes {
+      id == into or note.body.text == was.text_once_relinked(id, from, into)
+    }
+  }
+
+  claim if succeeds {
+    @notes[into].body.text
+      == joined(was.text_once_relinked(into, from, into), was.text_once_relinked(from, from, into))
   }
 
   // A link in a note that stays still leads to the text that it did, wherever that is now.
@@ -219,11 +238,18 @@ pub spec fn Notebook.body_once_joined(self, id: Int, from: Int, into: Int) -> Bo
   if id == into { @notes[id].body.followed_by(@notes[from].body) } else { @notes[id].body }
 }
 
+pub spec fn Notebook.text_once_relinked(self, id: Int, from: Int, into: Int) -> [u8] {
+  require @notes.has(id) and @notes.has(from) and @notes.has(into)
+
+  relinked_text(@notes[id].body, @notes[from].title, @notes[into].title)
+}
+
 fn Notebook.relink(edit self, from: Title, to: Title) {
   claim every id: Int { @notes.has(id) == (old @notes).has(id) }
   claim every id, note in old @notes {
     @notes[id] == Note { ..note, body: @notes[id].body }
       and is_relinked(note.body, @notes[id].body, from, to)
+      and @notes[id].body.text == relinked_text(note.body, from, to)
   }
 
   for _, edit note in @notes { note.body = note.body.relinked(from, to) }

@@ -8,6 +8,7 @@ import widgets/toasts
 import ../rules/backlinks { backlinks }
 import ../rules/connections
 import ../rules/notebook { Note }
+import ../rules/preview
 import ../rules/search
 import ../rules/title { Title }
 import ../state/dialogs
@@ -130,7 +131,7 @@ view OtherNotes(id: Int, on.pick: Int?) {
 
 // The lines that will change once the links to the note are written with this title.
 view Changes(note: Note, title: Title) {
-  live lines = connections.relinked_lines(library.notebook, note.title, title)
+  live lines = preview.relinked_lines(library.notebook, note.title, title)
   live notes = library.notebook.notes.values()
   live unlinked = connections.suggested_for(@notes, library.titles, note.id, note.title).size
 
