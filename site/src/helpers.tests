@@ -16,14 +16,17 @@ pub fn open_notebook() -> BrowserTab {
   tab = open_blank_tab()
   tab.store(:local, "has-begun", "true")
   tab.visit("/")
-  for index, (title, text) in notes {
-    note = SavedNote { id: index + 1, title, text, edited: Moment.from_ms(1_000_000 - index) }
-    tab.store_file("notes/{note.id}", json.encode(note))
-  }
+  for index, (title, text) in notes { store_note(tab, index + 1, title, text) }
 
   tab.reload()
   wait(1s)
   tab
+}
+
+// Saves a note as another tab would. Those with lower ids were edited later.
+pub fn store_note(tab: BrowserTab, id: Int, title: Str, text: Str) {
+  note = SavedNote { id, title, text, edited: Moment.from_ms(1_000_000 - id) }
+  tab.store_file("notes/{id}", json.encode(note))
 }
 
 pub fn heading(tab: BrowserTab) -> Text { tab.texts(css("h1")).join("|") }

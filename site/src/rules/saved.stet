@@ -13,21 +13,87 @@ pub data SavedNote is Json {
   dismissed: List<Int> = [],
 } where fits_in_brackets(title)
 
+// Says that the two agree in everything but the title.
+pub spec fn is_saved_as(note: Note, saved: SavedNote) -> Bool {
+  note.id == saved.id
+    and note.body.text == saved.text
+    and note.edited == saved.edited
+    and note.absorbed == saved.absorbed
+    and note.dismissed == saved.dismissed
+}
+
+pub spec fn has_namesake(saved: SavedNote, notes: [SavedNote]) -> Bool {
+  any other in notes {
+    other.id != saved.id and Title.or_untitled(other.title).matches(Title.or_untitled(saved.title))
+  }
+}
+
 pub fn to_saved(note: Note) -> SavedNote {
+  claim is_saved_as(note, result) and result.title == note.title.text
+
   Note { id, title, body, edited, absorbed, dismissed } = note
   SavedNote { id, title: title.text, text: body.text, edited, absorbed, dismissed }
 }
 
 // Two tabs can each give a note the same title at the same moment. Both notes are then kept.
 pub fn from_saved(notes: [SavedNote]) -> Notebook {
-  var notebook = Notebook()
-  for saved in notes.sorted_by(saved => saved.id) {
-    SavedNote { id, edited, absorbed, dismissed, .. } = saved
-    title = free_title(notebook, Title.or_untitled(saved.title))
-    notebook.add(Note { id, title, body: Body(saved.text), edited, absorbed, dismissed })
+  claim if succeeds {
+    every saved in notes { is_restored(saved, notes, result) }
+  }
+
+  var notebook = Notebook(), namesakes = List<SavedNote>()
+  by_id = notes.sorted_by(saved => saved.id)
+  for done, next in by_id {
+    invariant every saved in by_id[..done] {
+      namesakes.has(saved) or is_restored(saved, notes, notebook)
+    }
+
+    invariant every saved in namesakes {
+      notebook.notes.has(saved.id) or has_namesake(saved, notes)
+    }
+
+    invariant every id, note in notebook.notes {
+      any saved in notes {
+        saved.id == id and note.title == Title.or_untitled(saved.title)
+      }
+    }
+
+    title = Title.or_untitled(next.title)
+    if notebook.find(title) is none {
+      notebook.add(to_note(next, title))
+    } else {
+      namesakes.push(next)
+    }
+  }
+
+  // These go last, so that a numbered title can't take another note's, and its links with it.
+  for done, next in namesakes {
+    invariant every saved in notes {
+      namesakes[done..].has(saved) or is_restored(saved, notes, notebook)
+    }
+
+    invariant every saved in namesakes {
+      notebook.notes.has(saved.id) or has_namesake(saved, notes)
+    }
+
+    notebook.add(to_note(next, free_title(notebook, Title.or_untitled(next.title))))
   }
 
   notebook
+}
+
+// Says that the note is back as it was saved. Its title may differ only if another note has it too.
+pub spec fn is_restored(saved: SavedNote, notes: [SavedNote], notebook: Notebook) -> Bool {
+  notebook.notes.get(saved.id) is some(note)
+    and is_saved_as(note, saved)
+    and (note.title == Title.or_untitled(saved.title) or has_namesake(saved, notes))
+}
+
+fn to_note(saved: SavedNote, title: Title) -> Note {
+  claim is_saved_as(result, saved) and result.title == title
+
+  SavedNote { id, edited, absorbed, dismissed, .. } = saved
+  Note { id, title, body: Body(saved.text), edited, absorbed, dismissed }
 }
 
 fn free_title(notebook: Notebook, wanted: Title) -> Title {

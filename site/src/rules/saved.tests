@@ -14,6 +14,16 @@ test "two saved notes with one title are both kept" {
   expect notebook.notes.values().map(note => note.title.text) == ["Fog", "fog (2)"]
 }
 
+test "a note that gets a number doesn't take another's title, and its links" {
+  first = SavedNote { id: 1, title: "Fog", text: "", edited: today }
+  notebook = from_saved([
+    first,
+    SavedNote { ..first, id: 2 },
+    SavedNote { ..first, id: 3, title: "Fog (2)" },
+  ])
+  expect [1, 2, 3].map(id => notebook.notes[id].title.text) == ["Fog", "Fog (3)", "Fog (2)"]
+}
+
 test "a note that an earlier version saved with a blank title still opens" {
   saved = json.encode(SavedNote { id: 1, title: "\u{a0}", text: "Thick.", edited: today })
   note = from_saved([json.decode<SavedNote>(saved)]).notes[1]

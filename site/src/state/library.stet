@@ -156,7 +156,9 @@ fn save(take next: Version) {
   }
 
   for id, note in next.notebook.notes {
-    if @notebook.notes.get(id) != note { @records.set("{id}", to_saved(note)) }
+    // A title that got a number as it was loaded has to last, since links to it may be saved now.
+    is_retitled = @records.all.get("{id}") is some(saved) and saved.title != note.title.text
+    if is_retitled or @notebook.notes.get(id) != note { @records.set("{id}", to_saved(note)) }
   }
 
   @present = next

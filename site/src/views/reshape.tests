@@ -1,5 +1,5 @@
 import test_tabs { css, open_tab, role, wait }
-import ../helpers { follow, heading, open_note, open_notebook, text_of, trail }
+import ../helpers { follow, heading, open_note, open_notebook, store_note, text_of, trail }
 
 with test_tabs
 
@@ -128,4 +128,20 @@ test "a merge is still whole after a reload" {
   expect heading(tab) == "Haar" and tab.texts(css(".backlinks h2")) == ["Backlinks 4"]
   tab.click("All notes")
   expect tab.texts(css("td a")) == ["Fog bell", "Haar", "Tower", "Words"]
+}
+
+test "a note that got a number in a clash between tabs keeps it, and so its links" {
+  tab = open_notebook()
+  store_note(tab, 6, "Fog", "From another tab.")
+  wait(1s)
+  tab.click("Edit")
+  tab.type("Text", "See [Fog (2)].")
+  tab.click("Done")
+  tab.click("Rename")
+  tab.type("New title", "Mist")
+  tab.press("enter")
+  wait(1s)
+  tab.reload()
+  open_note(tab, "Fog (2)")
+  expect tab.texts(css(".prose")) == ["From another tab."]
 }
