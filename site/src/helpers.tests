@@ -4,7 +4,7 @@ import test_tabs { BrowserTab, css, open_blank_tab, wait }
 import ./rules/saved { SavedNote }
 
 // A notebook that's small enough to work out by hand. It opens at Fog.
-const notes: List<(Text, Text)> = [
+const small_notebook: List<(Text, Text)> = [
   ("Fog", "It hides the [Reef] and the [Tower]. Ring the fog bell, or the [reef] wins."),
   ("Fog bell", "Cast in bronze. It's rung in [fog], and only in [Fog]. It hangs in the tower."),
   ("Tower", "It has 112 steps. From the top, [Fog] looks solid. So does [Haar]."),
@@ -12,7 +12,10 @@ const notes: List<(Text, Text)> = [
   ("Words", "Skerry and smirr."),
 ]
 
-pub fn open_notebook() -> BrowserTab {
+pub fn open_notebook() -> BrowserTab { open_with(small_notebook) }
+
+// Takes each note's title and text, and opens at the first.
+pub fn open_with(notes: [(Text, Text)]) -> BrowserTab {
   tab = open_blank_tab()
   tab.store(:local, "has-begun", "true")
   tab.visit("/")
