@@ -1,4 +1,5 @@
-import ./helpers { Scrap, notebook_of, notebook_with, text_of, titled }
+import ./helpers { Scrap, notebook_of, notebook_with, scrap_titles, text_of, titled }
+import ./plain
 
 test "cards are in the order of their titles, and a card's sentences in reading order" {
   notebook = notebook_of([
@@ -11,6 +12,26 @@ test "cards are in the order of their titles, and a card's sentences in reading 
   cards = citing(notebook, titled("Fog"))
   expect cards.map(card => card.place.title) == ["day 9", "Day 10", "Écueil", "Fog"]
   expect cards[0].sentences.map(sentence => sentence.focus) == ["FOG", "fog"]
+}
+
+test "each link is on one card in each margin, and both name the right notes" (
+  scraps: List<Scrap>,
+) {
+  notebook = notebook_with(text_of(scraps))
+  links = plain.links(text_of(scraps))
+  targets = cited(notebook, notebook.notes[1].body)
+  expect targets.sum(target => target.links.size) == links.size
+  for index, link in links {
+    alike = links.filter(other => plain.is_same_title(other.title, link.title))
+    [target] = targets.filter(it => it.links.has(index)) else panic("a link has one card")
+    expect plain.is_same_title(target.place.title, link.title) and target.links.size == alike.size
+    expect target.place.id
+      == scrap_titles.find_where(title => plain.is_same_title(title, link.title)).map(at => at + 1)
+
+    [source] = citing(notebook, titled(target.place.title)) else panic("one note has links")
+    expect source.id == 1
+    expect source.sentences.map(sentence => sentence.focus) == alike.map(other => other.title)
+  }
 }
 
 test "a note is mentioned without a link just where another could link to it" (

@@ -57,3 +57,8 @@ pub fn fits_in_brackets(text: [u8]) -> Bool {
 }
 
 pub fn ends_title(byte: u8) -> Bool { byte is '[' | ']' | '\n' }
+
+// Nearly every claim about links uses `matches`, as the code does, so this says what it means.
+pub proof fn matches_by_folding(a: Title, b: Title) {
+  claim a.matches(b) == (fold(a.text) == fold(b.text))
+}

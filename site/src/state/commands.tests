@@ -35,6 +35,21 @@ test "each spell of typing is undone as one step" {
   expect tab.has_text(css(".prose"), "It hides the Reef") and tab.is_disabled("Undo")
 }
 
+test "Undo takes back the last 50 changes, and no more" {
+  set_time_limit(2m)
+  tab = open_notebook()
+  for number in 1..=51 {
+    tab.press("r")
+    tab.type("New title", "Fog {number}")
+    tab.press("enter")
+  }
+
+  for _ in 0..50 { tab.press("ctrl+z") }
+
+  expect heading(tab) == "Fog 1" and tab.is_disabled("Undo")
+  expect tab.texts(css(".backlinks mark")) == ["Fog 1", "Fog 1", "Fog 1"]
+}
+
 test "Undo can't erase what another tab has written" {
   first = open_notebook()
   first.click("Link Fog in Haar")
