@@ -172,5 +172,5 @@ pub proof fn relinks_one_way(was: Body, now: Body, from: Title, to: Title) {
   )
   same_line_breaks(was.links, now.links)
   counts_lines(was.text)
-  counts_lines(now.text)
+  counts_lines(now.text)  // With as many line breaks, the two have as many lines.
 }

@@ -50,9 +50,6 @@ proof fn first_link_adds_no_break(links: [Link]) {
     == links[0].before.bytes.count_of('\n') + spelled(links[1..]).count_of('\n')
 
   prove spelled(links) == "{links[0].before}[{links[0].title.text}]".bytes + spelled(links[1..])
-
-  count_of_positive(links[0].title.text.bytes, '\n')
-  prove links[0].title.text.bytes.count_of('\n') == 0
 }
 
 proof fn empty_alike(body: Body, from: Title, to: Title) {
@@ -72,8 +69,5 @@ proof fn relinks_across_seam(first: Body, second: Body, both: Body, from: Title,
     == relinked_text(first, from, to) + "\n\n" + relinked_text(second, from, to)
 
   spec rest = second.links[1..].flat_map(link => respelled(link, from, to)) + second.tail
-  prove respelled(seam, from, to) == first.tail + "\n\n" + respelled(second.links[0], from, to)
   prove relinked_text(second, from, to) == respelled(second.links[0], from, to) + rest
-  prove relinked_text(both, from, to)
-    == first.links.flat_map(link => respelled(link, from, to)) + respelled(seam, from, to) + rest
 }

@@ -55,6 +55,7 @@ pub fn citing(notebook: Notebook, title: Title) -> List<Citing> {
       _rest.has(done) or any card in cards { card.id == done }
     }
 
+    // A group has all of its note's backlinks, so a card is complete as soon as it's made.
     invariant every card in cards { has_each_link_once(card, notebook, title) }
     invariant every card in cards { quotes_its_links(card, notebook) }
 

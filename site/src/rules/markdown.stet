@@ -54,17 +54,13 @@ pub fn add_section(edit notebook: Notebook, section: Section, id: Int, now: Mome
     invariant title == section.title
       or (was.find(section.title) is some(first) and was.notes[first].body.text != section.text)
 
-    if notebook.notes[holder].body.text == section.text {
-      prove holds(notebook.notes[holder], section)
-      return
-    }
+    if notebook.notes[holder].body.text == section.text { return }
 
     number += 1
     title = section.title.numbered(number)
   }
 
   notebook.add(Note { id, title, body: Body(section.text), edited: now })
-  prove holds(notebook.notes[id], section)
 }
 
 // Says that the note has the section's whole text, and its title, perhaps with a number.

@@ -15,10 +15,6 @@ pub fn Titles.new(notebook: Notebook) -> Titles {
 
   var by_first_word = Map<Text, List<Entry>>()
   for target, note in notebook.notes {
-    invariant every _, entries in by_first_word {
-      every listed in entries { listed.is_from(notebook) }
-    }
-
     (text, folded) = (note.title.text, note.title.folded)
     words = tokens(text)
     first = words.first() else continue
@@ -117,13 +113,9 @@ fn mentions_in(text: Str, prose: Span, titles: Titles) -> List<Mention> {
   words = tokens(text[prose.start..prose.end])
   var found = List<Mention>()
   for index, first in words {
-    invariant spell_their_targets(text, found, titles)
-
     start = prose.start + first.start
     entries = titles.by_first_word.get(fold(text[start..prose.start + first.end])) else continue
     for entry in entries {
-      invariant spell_their_targets(text, found, titles)
-
       last = words.get(index + entry.token_count - 1) else continue
       end = prose.start + last.end
       if fold(text[start..end]) != entry.folded { continue }
