@@ -2,6 +2,9 @@
 import unicode
 import ./body { Body }
 
+// Testing for this first saves looking up most characters.
+const first_accent: Char = '\u{300}'
+
 pub data Span { start: Size, end: Size }
 
 pub fn Span.has(self, at: Int) -> Bool { @start <= at < @end }
@@ -39,7 +42,7 @@ pub fn tokens(text: Str) -> List<Span> {
   var spans = List<Span>(), is_in_word = false, is_in_address = false
   for (start, char) in unicode.char_indices(text) {
     end = start + char.utf8_size()
-    is_accent = unicode.mark_category(char) is not none
+    is_accent = char >= first_accent and unicode.mark_category(char) is not none
     is_letter = if is_accent { is_in_word } else { joins_word(char) }
     if char.is_space() {
       is_in_address = false
