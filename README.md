@@ -29,30 +29,71 @@ A first visit opens a sample notebook. **Start your own notebook** clears it.
 The rules are in site/src/rules, which has no vars or views. site/src/state holds and saves the
 notebook, and site/src/views draws it.
 
-**Renaming or merging a note updates every link to it, and changes no other text.** This is proved
-(notebook.stet and body.stet). A rename is refused only if another note has the title, and any two
-notes can be merged. A merge keeps both texts whole, with a blank line between them, and no link is
-made or broken where they meet. A link that led to a note still leads to it, or to the note that it
-was merged into.
+The proofs cover calls that return. They all rely on `fold` in title.stet to say which spellings are
+one title, and that's only tested.
 
-**Every link has exactly one matching backlink.** It's proved that every title in brackets is read
-as a link, that no two notes share a title, and that each link is once among the backlinks of the
-note that it leads to, and among no other's (backlinks.stet). Picking out the sentence to quote, and
-drawing it, are only tested.
+### Renaming or merging a note updates every link to it, and changes no other text
 
-**Where two titles overlap in a sentence, the longer one is suggested.** Among the mentions that
-were found, it's proved that none is chosen over a longer one that overlaps it, and that one loses
-only to a longer one, or to an earlier one of the same length (overlaps.stet). Taking a suggestion
-is proved to add two brackets and nothing else. Finding the mentions, measuring their titles, and
-then leaving out the note's own title and the dismissed ones, are only tested.
+This is proved (notebook.stet, body.stet and preview.stet), and so are these:
 
-It's also proved that extending the trail keeps the way back, and that importing a note leaves the
-others as they were.
+- A rename is refused only if another note has the title, and any two notes can be merged.
+- A merge keeps both texts whole, with a blank line between them unless one is empty. No link is
+  made or broken where they meet.
+- A link that led to a note still leads to it, or to the note that it was merged into. That includes
+  the links in the text that moves.
+- The preview has every line whose links will be rewritten, as it is and as it will be, and no other.
 
-The proofs cover calls that return. They rely on `fold` in title.stet to say which spellings are one
-title, and that's only tested. So is all the rest: that the buttons call these rules, what each
-screen shows, saving, two tabs at once, undo, search, export and the map. The largest notebook
-that's tested has 805 notes.
+The order of the preview's lines, and that none is repeated, are only tested.
+
+### Every link has exactly one matching backlink
+
+These are proved (body.stet, backlinks.stet and connections.stet):
+
+- Every title in brackets is read as a link, and no two notes share a title.
+- Each link is once among the backlinks of the note that it leads to, and among no other's.
+- The left margin is given one card for each note that links here, under that note's title, and the
+  card has one quotation for each of those links.
+
+Cutting out the sentence to quote, the order of cards and quotations, and the right margin's "Links
+to" cards are only tested.
+
+### Where two titles overlap in a sentence, the longer one is suggested
+
+These are proved of the mentions that were found (overlaps.stet, suggestions.stet and
+connections.stet):
+
+- A suggestion's words spell the title of the note that it offers to link to.
+- No title is suggested where a longer one overlaps it, and no suggestion covers part of another.
+- The note's own title and the dismissed ones are never suggested. Any other mention is passed over
+  only for an overlapping one that's longer, or that wins a tie.
+- Whatever a note lists under "Mentioned without a link" is under "Could link to" in the other note.
+  The reverse is proved for the notes that a shortcut, `may_mention`, doesn't skip.
+- Taking a suggestion adds two brackets and nothing else.
+
+It's only tested that every mention is found, once, as whole words and outside links, that a title's
+length is counted rightly, and that the shortcut skips no note that has a mention.
+
+### The rest
+
+These are proved too:
+
+- Writing in a note changes only its text and its date. Dismissing changes only its dismissals.
+- Importing a note leaves the others as they were. Unless its random id is in use, the notebook then
+  has its whole text, under its title or that title with a number. Cutting a file into notes, and
+  importing each in turn, are only tested.
+- If the saved notes load, each is back as it was saved. Its title differs only if it was blank or
+  another saved note has it too.
+- Extending the trail keeps the way back.
+
+Everything else is only tested: that the buttons call these rules with the right notes, what each
+screen shows, the browser's storage, two tabs at once, undo, search, export and the map. One thing is
+checked at run time, which is that a suggestion is still there when it's taken.
+
+rules/plain.tests has slow versions of the three rules that share no code with the page. The rules
+are compared with them on drawn texts, which have accents, Japanese, emoji and odd spaces.
+state/library.tests takes the page through twelve drawn runs of 24 steps, such as renames, merges,
+undos and reloads, and then reads back every text and backlink. The largest notebook that's tested
+has 805 notes.
 
 ## Where the brief was silent
 
@@ -62,13 +103,18 @@ that's tested has 805 notes.
   title, the link leads to a blank page that has its backlinks. Deleting a note leaves such a page.
 - A rename or a merge writes each link just as the new title is spelled, so `[fog]` becomes `[Mist]`.
   Links between two merged notes become links from the note to itself, and have backlinks too.
-- A title's length is its number of characters. A title that loses an overlap still hides a shorter
-  one that it overlaps, and so does the note's own title or a dismissed one.
-- Mentions are whole words outside links and web addresses. In Chinese, Japanese and Thai, they may
-  begin at any character. Dismissing one dismisses that title throughout that note.
+- A title's length is its number of characters, and é is one however it was typed. A tie goes to the
+  mention that begins first, and then to the one that covers more. A title that loses an overlap
+  still hides a shorter one that it overlaps, and so does the note's own title or a dismissed one.
+- Mentions are whole words outside links and web addresses, and an address ends at a space or a
+  link. In Chinese, Japanese and Thai they may begin at any character, but never part one from its
+  accents.
+- Dismissing a mention dismisses that title throughout that note. After a merge, only the dismissals
+  in the note that stays, and those of it, still count.
 - Going another way from a step that you've retraced drops the steps after it, as a browser does.
 - An export has titles and texts, but no dates or dismissals. Markdown's formatting isn't drawn.
 - Tabs share one notebook. If two change the same note at the same moment, the later save wins.
+  If they give two notes one title, one of those gets a number.
 
 ## Stet's parts
 
