@@ -145,3 +145,16 @@ test "a note that got a number in a clash between tabs keeps it, and so its link
   open_note(tab, "Fog (2)")
   expect tab.texts(css(".prose")) == ["From another tab."]
 }
+
+test "a note isn't deleted if another tab has written in it since she was asked" {
+  tab = open_notebook()
+  tab.click("Delete")
+  store_note(tab, 1, "Fog", "From another tab.")
+  wait(1s)
+  tab.click("Delete note")
+  expect tab.texts(css(".prose")) == ["From another tab."]
+  expect tab.is_visible("Another tab has changed “Fog”, so nothing was deleted here.")
+  tab.click("Delete")
+  tab.click("Delete note")
+  expect tab.is_visible("Write this note")
+}

@@ -1,5 +1,5 @@
 import test_tabs { css, open_tab, wait }
-import ../helpers { heading, import_file, open_notebook, text_of }
+import ../helpers { heading, import_file, open_notebook, store_note, text_of }
 
 with test_tabs
 
@@ -63,4 +63,14 @@ test "an empty notebook has every screen, and a way to begin" {
   tab.type("Title", "Beginning")
   tab.press("enter")
   expect heading(tab) == "Beginning" and tab.is_focused("Text")
+}
+
+test "emptying the notebook doesn't delete a note that arrived after she was asked" {
+  tab = open_notebook()
+  tab.click("Start your own notebook")
+  store_note(tab, 5000, "Chapter one", "From another tab.")
+  wait(1s)
+  tab.click("Delete all notes")
+  expect tab.is_visible("Another tab has changed the notes, so nothing was deleted.")
+  expect text_of(tab, "Chapter one") == "From another tab."
 }
