@@ -114,7 +114,8 @@ has 805 notes.
 - Going another way from a step that you've retraced drops the steps after it, as a browser does.
 - An export has titles and texts, but no dates or dismissals. Markdown's formatting isn't drawn.
 - Tabs share one notebook. If two change the same note at the same moment, the later save wins.
-  If they give two notes one title, one of those gets a number.
+  If they give two notes one title, one of those gets a number. A delete is called off if another
+  tab changes what it would delete while the question is open.
 
 ## Stet's parts
 

@@ -77,12 +77,19 @@ pub fn merge(from: Int, into: Int) {
   change("merging {quoted(from)}", (edit next) => next.merge(from, into, Clock.now()))
 }
 
-pub fn remove(id: Int) {
-  change("deleting {quoted(id)}", (edit next) => next.remove(id))
+// Takes the note as it was when she was asked. If another tab has changed it since, this deletes
+// nothing and returns false.
+pub fn remove(seen: Note) -> Bool {
+  if note(seen.id) != seen { return false }
+  change("deleting {quoted(seen.id)}", (edit next) => next.remove(seen.id))
+  true
 }
 
-pub fn remove_all() {
+// The same, for the whole notebook.
+pub fn remove_all(seen: Notebook) -> Bool {
+  if @notebook != seen { return false }
   change("deleting every note", (edit next) => next = Notebook())
+  true
 }
 
 // Returns the number of notes that were new.

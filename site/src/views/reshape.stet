@@ -107,7 +107,9 @@ pub action ask_to_delete(note: Note) {
     accept: "Delete note",
     is_destructive: true,
   ) {
-    library.remove(note.id)
+    if not library.remove(note) {
+      toasts.show("Another tab has changed “{note.title.text}”, so nothing was deleted here.")
+    }
   }
 }
 

@@ -16,7 +16,8 @@ pub fn export_notes() {
 pub action ask_to_empty() {
   skip if running
 
-  count = library.notebook.notes.size.with_noun("note", "notes")
+  seen = copy library.notebook
+  count = seen.notes.size.with_noun("note", "notes")
   detail = "This deletes the {count} in this one. To keep a copy, export first."
   if await dialog.confirm(
     "Start an empty notebook?",
@@ -24,8 +25,11 @@ pub action ask_to_empty() {
     accept: "Delete all notes",
     is_destructive: true,
   ) {
-    library.remove_all()
-    navigation.start_over()
+    if library.remove_all(seen) {
+      navigation.start_over()
+    } else {
+      toasts.show("Another tab has changed the notes, so nothing was deleted.")
+    }
   }
 }
 
