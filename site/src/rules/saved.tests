@@ -29,3 +29,9 @@ test "a note that an earlier version saved with a blank title still opens" {
   note = from_saved([json.decode<SavedNote>(saved)]).notes[1]
   expect note.title.text == "Untitled" and note.body.text == "Thick."
 }
+
+test "a blank title doesn't take the title of a note that's called Untitled" {
+  blank = SavedNote { id: 1, title: "\u{a0}", text: "", edited: today }
+  notebook = from_saved([blank, SavedNote { ..blank, id: 2, title: "Untitled" }])
+  expect [1, 2].map(id => notebook.notes[id].title.text) == ["Untitled (2)", "Untitled"]
+}

@@ -74,3 +74,15 @@ test "emptying the notebook doesn't delete a note that arrived after she was ask
   expect tab.is_visible("Another tab has changed the notes, so nothing was deleted.")
   expect text_of(tab, "Chapter one") == "From another tab."
 }
+
+test "an imported note that gets a number doesn't take the title of a later one" {
+  tab = open_notebook()
+  import_file(tab, "notes.md", "# Fog\nThin.\n# Fog (2)\nThick.")
+  expect text_of(tab, "Fog (2)") == "Thick." and text_of(tab, "Fog (3)") == "Thin."
+}
+
+test "the lines above a heading don't take its title, and the links to it" {
+  tab = open_notebook()
+  import_file(tab, "Reef.md", "---\ntags: sea\n---\n# Reef\nSharp.")
+  expect text_of(tab, "Reef") == "Sharp." and text_of(tab, "Reef (2)") == "---\ntags: sea\n---"
+}
