@@ -4,7 +4,8 @@ import ./body { Body }
 import ./notebook { Note, Notebook }
 import ./title { Title }
 
-pub data Section { title: Title, text: Text }
+// One that has no heading is named after its file.
+pub data Section { title: Title, text: Text, has_heading: Bool = true }
 
 pub fn write(notes: [Note]) -> Text {
   notes.map(note => "# {note.title.text}\n\n{escape(note.body.text)}\n\n").join("")
@@ -12,7 +13,9 @@ pub fn write(notes: [Note]) -> Text {
 
 // Any text before the first heading becomes a note that's named after the file.
 pub fn read_sections(file_name: Str, contents: Str) -> List<Section> {
-  var sections: List<Section> = [Section { title: title_of_file(file_name), text: "" }]
+  var sections: List<Section> = [
+    Section { title: title_of_file(file_name), text: "", has_heading: false },
+  ]
   for line in contents.lines() {
     if heading(line) is some(title) {
       sections.push(Section { title, text: "" })
@@ -25,6 +28,40 @@ pub fn read_sections(file_name: Str, contents: Str) -> List<Section> {
   sections.map(section => Section { ..section, text: without_margins(section.text) })
 }
 
+// The new notes' ids count up from `first_id`.
+pub fn add_sections(edit notebook: Notebook, sections: [Section], first_id: Int, now: Moment) {
+  spec was = old notebook
+  claim every kept, note in was.notes { notebook.notes.get(kept) == note }
+  claim if succeeds {
+    every section in sections { is_in(section, notebook) }
+  }
+
+  // A link to a heading that's new leads to a text that came under that heading.
+  claim if succeeds {
+    every section in sections {
+      if section.has_heading and was.find(section.title) is none {
+        leads_to_heading(section.title, sections, notebook)
+      }
+    }
+  }
+
+  for index, section in sections { add_section(edit notebook, section, first_id + index, now) }
+}
+
+pub spec fn is_in(section: Section, notebook: Notebook) -> Bool {
+  any _, note in notebook.notes { holds(note, section) }
+}
+
+pub spec fn leads_to_heading(title: Title, sections: [Section], notebook: Notebook) -> Bool {
+  any _, note in notebook.notes { note.title.matches(title) and is_as_headed(note, sections) }
+}
+
+pub spec fn is_as_headed(note: Note, sections: [Section]) -> Bool {
+  any section in sections {
+    section.has_heading and note.title == section.title and note.body.text == section.text
+  }
+}
+
 // Adds a section as a note, unless the notebook has it already. Nothing is ever overwritten, so a
 // different note with the same title gets a number.
 pub fn add_section(edit notebook: Notebook, section: Section, id: Int, now: Moment) {
@@ -34,9 +71,7 @@ pub fn add_section(edit notebook: Notebook, section: Section, id: Int, now: Mome
   claim every other, _ in notebook.notes { other == id or was.notes.has(other) }
 
   // All of the section is in the notebook afterward.
-  claim if succeeds {
-    any _, note in notebook.notes { holds(note, section) }
-  }
+  claim if succeeds { is_in(section, notebook) }
 
   // If its title is free, it gets that title, so that the links to it work.
   claim if succeeds and was.find(section.title) is none {

@@ -29,7 +29,7 @@ test "every word of a file is imported, once and in order" (bits: List<Bit>) {
 
 test "a file with no heading is one note, named after the file" {
   expect read_sections("Fog [draft].v2.txt", "Thick.\r\nCold.")
-    == [Section { title: titled("Fog (draft).v2"), text: "Thick.\nCold." }]
+    == [Section { title: titled("Fog (draft).v2"), text: "Thick.\nCold.", has_heading: false }]
   expect read_sections("empty.md", "\n") == []
 }
 

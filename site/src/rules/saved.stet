@@ -2,7 +2,7 @@
 import json { Json }
 import ./body { Body }
 import ./notebook { Note, Notebook }
-import ./title { Title, fits_in_brackets }
+import ./title { Title, can_be_title, fits_in_brackets }
 
 pub data SavedNote is Json {
   id: Int,
@@ -22,9 +22,12 @@ pub spec fn is_saved_as(note: Note, saved: SavedNote) -> Bool {
     and note.dismissed == saved.dismissed
 }
 
-pub spec fn has_namesake(saved: SavedNote, notes: [SavedNote]) -> Bool {
-  any other in notes {
-    other.id != saved.id and Title.or_untitled(other.title).matches(Title.or_untitled(saved.title))
+// Says that the note's title is blank, or that another note was saved with it too.
+pub spec fn may_be_retitled(saved: SavedNote, notes: [SavedNote]) -> Bool {
+  not can_be_title(saved.title) or any other in notes {
+    other.id != saved.id
+      and can_be_title(other.title)
+      and Title.or_untitled(other.title).matches(Title.or_untitled(saved.title))
   }
 }
 
@@ -49,7 +52,7 @@ pub fn from_saved(notes: [SavedNote]) -> Notebook {
     }
 
     invariant every saved in namesakes {
-      notebook.notes.has(saved.id) or has_namesake(saved, notes)
+      notebook.notes.has(saved.id) or may_be_retitled(saved, notes)
     }
 
     invariant every id, note in notebook.notes {
@@ -73,7 +76,7 @@ pub fn from_saved(notes: [SavedNote]) -> Notebook {
     }
 
     invariant every saved in namesakes {
-      notebook.notes.has(saved.id) or has_namesake(saved, notes)
+      notebook.notes.has(saved.id) or may_be_retitled(saved, notes)
     }
 
     notebook.add(to_note(next, free_title(notebook, Title.or_untitled(next.title))))
@@ -82,11 +85,11 @@ pub fn from_saved(notes: [SavedNote]) -> Notebook {
   notebook
 }
 
-// Says that the note is back as it was saved. Its title may differ only if another note has it too.
+// Says that the note is back as it was saved. Its title differs only if it has to.
 pub spec fn is_restored(saved: SavedNote, notes: [SavedNote], notebook: Notebook) -> Bool {
   notebook.notes.get(saved.id) is some(note)
     and is_saved_as(note, saved)
-    and (note.title == Title.or_untitled(saved.title) or has_namesake(saved, notes))
+    and (note.title == Title.or_untitled(saved.title) or may_be_retitled(saved, notes))
 }
 
 fn to_note(saved: SavedNote, title: Title) -> Note {

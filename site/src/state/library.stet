@@ -95,9 +95,7 @@ pub fn remove_all(seen: Notebook) -> Bool {
 // Returns the number of notes that were new.
 pub fn add_sections(sections: [Section]) -> Int {
   (count, now) = (@notebook.notes.size, Clock.now())
-  change("importing", (edit next) => {
-    for section in sections { markdown.add_section(edit next, section, new_id(), now) }
-  })
+  change("importing", (edit next) => markdown.add_sections(edit next, sections, new_id(), now))
 
   @notebook.notes.size - count
 }
