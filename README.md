@@ -78,9 +78,10 @@ length is counted rightly, and that the shortcut skips no note that has a mentio
 These are proved too:
 
 - Writing in a note changes only its text and its date. Dismissing changes only its dismissals.
-- Importing a note leaves the others as they were. Unless its random id is in use, the notebook then
-  has its whole text, under its title or that title with a number. Cutting a file into notes, and
-  importing each in turn, are only tested.
+- An import leaves the notes that were there as they were. If it succeeds, the notebook has each
+  text whole, under its title or that title with a number, and a link to a heading that's new leads
+  to a text that came under that heading. A note is refused only if its random id is in use. Cutting
+  a file into notes is only tested.
 - If the saved notes load, each is back as it was saved. Its title differs only if it was blank or
   another saved note has it too.
 - Extending the trail keeps the way back.
@@ -112,6 +113,8 @@ has 805 notes.
 - Dismissing a mention dismisses that title throughout that note. After a merge, only the dismissals
   in the note that stays, and those of it, still count.
 - Going another way from a step that you've retraced drops the steps after it, as a browser does.
+- Text above a file's first heading is a note that's named after the file. It gets a number if a
+  heading has that title too.
 - An export has titles and texts, but no dates or dismissals. Markdown's formatting isn't drawn.
 - Tabs share one notebook. If two change the same note at the same moment, the later save wins.
   If they give two notes one title, one of those gets a number. A delete is called off if another

@@ -45,7 +45,31 @@ pub fn add_sections(edit notebook: Notebook, sections: [Section], first_id: Int,
     }
   }
 
-  for index, section in sections { add_section(edit notebook, section, first_id + index, now) }
+  // New headings go first, so that a title that's made up can't take one, and its links with it.
+  for index, section in sections {
+    invariant every id, note in notebook.notes {
+      was.notes.get(id) == note or is_as_headed(note, sections)
+    }
+
+    invariant every done in sections[..index] {
+      if done.has_heading and was.find(done.title) is none {
+        leads_to_heading(done.title, sections, notebook)
+      }
+    }
+
+    if section.has_heading and notebook.find(section.title) is none {
+      add_section(edit notebook, section, first_id + index, now)
+    }
+  }
+
+  // This skips those, since the notebook has them now.
+  spec headed = notebook
+  for index, section in sections {
+    invariant every id, note in headed.notes { notebook.notes.get(id) == note }
+    invariant every done in sections[..index] { is_in(done, notebook) }
+
+    add_section(edit notebook, section, first_id + index, now)
+  }
 }
 
 pub spec fn is_in(section: Section, notebook: Notebook) -> Bool {

@@ -44,38 +44,39 @@ pub fn from_saved(notes: [SavedNote]) -> Notebook {
     every saved in notes { is_restored(saved, notes, result) }
   }
 
-  var notebook = Notebook(), namesakes = List<SavedNote>()
+  var notebook = Notebook(), unnamed = List<SavedNote>()
   by_id = notes.sorted_by(saved => saved.id)
   for done, next in by_id {
     invariant every saved in by_id[..done] {
-      namesakes.has(saved) or is_restored(saved, notes, notebook)
+      unnamed.has(saved) or is_restored(saved, notes, notebook)
     }
 
-    invariant every saved in namesakes {
+    invariant every saved in unnamed {
       notebook.notes.has(saved.id) or may_be_retitled(saved, notes)
     }
 
     invariant every id, note in notebook.notes {
       any saved in notes {
-        saved.id == id and note.title == Title.or_untitled(saved.title)
+        saved.id == id
+          and can_be_title(saved.title)
+          and note.title == Title.or_untitled(saved.title)
       }
     }
 
-    title = Title.or_untitled(next.title)
-    if notebook.find(title) is none {
+    if Title.of(next.title) is some(title) and notebook.find(title) is none {
       notebook.add(to_note(next, title))
     } else {
-      namesakes.push(next)
+      unnamed.push(next)
     }
   }
 
-  // These go last, so that a numbered title can't take another note's, and its links with it.
-  for done, next in namesakes {
+  // These go last, so that a made-up title can't take another note's, and its links with it.
+  for done, next in unnamed {
     invariant every saved in notes {
-      namesakes[done..].has(saved) or is_restored(saved, notes, notebook)
+      unnamed[done..].has(saved) or is_restored(saved, notes, notebook)
     }
 
-    invariant every saved in namesakes {
+    invariant every saved in unnamed {
       notebook.notes.has(saved.id) or may_be_retitled(saved, notes)
     }
 
