@@ -62,3 +62,14 @@ test "a note is still drawn when two titles tie for the same words" {
   expect tab.texts(css(".prose")) == ["At Große Straße 1."]
   expect tab.texts(css(".outgoing .suggested h3")) == ["Große Straße 1"]
 }
+
+test "dismissing a title doesn't hide the mentions of the note's next one" {
+  tab = open_notebook()
+  tab.click("Dismiss Fog in Haar")
+  tab.click("Rename")
+  tab.type("New title", "Cold wind")
+  tab.press("enter")
+  expect tab.texts(css(".incoming .suggested mark")) == ["cold wind"]
+  tab.click("Undo")
+  expect tab.count(css(".incoming .suggested")) == 0
+}
