@@ -104,10 +104,21 @@ pub fn Notebook.rename(edit self, id: Int, title: Title) {
     }
   }
 
-  // Every note keeps its date, its dismissals and the notes that it has absorbed.
+  // Every note keeps its date and the notes that it has absorbed.
   claim if succeeds {
     every other, note in was.notes {
-      @notes[other] == Note { ..note, title: @notes[other].title, body: @notes[other].body }
+      now = @notes[other]
+      now == Note { ..note, title: now.title, body: now.body, dismissed: now.dismissed }
+    }
+  }
+
+  // The titles that are hidden in a note are just those that she dismissed there.
+  claim if succeeds {
+    every source, note in was.notes {
+      every target, cited in was.notes {
+        @notes[source].dismissed.has(target)
+          == (note.dismissed.has(target) and @notes[target].title.matches(cited.title))
+      }
     }
   }
 
