@@ -37,6 +37,7 @@ one title, and that's only tested.
 This is proved (notebook.stet, body.stet and preview.stet), and so are these:
 
 - A rename is refused only if another note has the title, and any two notes can be merged.
+- A new title isn't dismissed anywhere, and a rename leaves the other titles' dismissals as they were.
 - A merge keeps both texts whole, with a blank line between them unless one is empty. No link is
   made or broken where they meet.
 - A link that led to a note still leads to it, or to the note that it was merged into. That includes
@@ -110,8 +111,9 @@ has 805 notes.
 - Mentions are whole words outside links and web addresses, and an address ends at a space or a
   link. In Chinese, Japanese and Thai they may begin at any character, but never part one from its
   accents.
-- Dismissing a mention dismisses that title throughout that note. After a merge, only the dismissals
-  in the note that stays, and those of it, still count.
+- Dismissing a mention dismisses that title throughout that note, so a note that gets a new title is
+  suggested everywhere again. After a merge, only the dismissals in the note that stays, and those of
+  it, still count.
 - Going another way from a step that you've retraced drops the steps after it, as a browser does.
 - Text above a file's first heading is a note that's named after the file. It gets a number if a
   heading has that title too.

@@ -9,7 +9,7 @@ pub data Note {
   edited: Moment,
   // The notes that were merged into this one, so that trails and bookmarks can follow them here.
   absorbed: List<Int> = [],
-  // The notes that the writer doesn't want suggested in this one.
+  // The notes whose present titles the writer doesn't want suggested in this one.
   dismissed: List<Int> = [],
 }
 
@@ -137,6 +137,7 @@ pub fn Notebook.rename(edit self, id: Int, title: Title) {
   if @find(title) is some(holder) and holder != id { fail Refusal.title_taken }
   @relink(former, title)
   @notes[id].title = title
+  if not title.matches(former) { @suggest_again(id) }
 }
 
 // Moves the text of the note `from` to the end of the note `into`, and its links along with it.
@@ -264,4 +265,13 @@ fn Notebook.relink(edit self, from: Title, to: Title) {
   }
 
   for _, edit note in @notes { note.body = note.body.relinked(from, to) }
+}
+
+fn Notebook.suggest_again(edit self, target: Int) {
+  claim every id: Int { @notes.has(id) == (old @notes).has(id) }
+  claim every id, note in old @notes {
+    @notes[id] == Note { ..note, dismissed: note.dismissed.filter(other => other != target) }
+  }
+
+  for _, edit note in @notes { note.dismissed.retain(other => other != target) }
 }
