@@ -1,4 +1,4 @@
-import test_tabs { css, wait }
+import test_tabs { css, role, wait }
 import ../helpers { follow, heading, open_notebook, trail }
 
 with test_tabs
@@ -35,4 +35,16 @@ test "the trail outlasts a reload, and can be cleared" {
   expect trail(tab) == ["Fog", "Tower"]
   tab.click("Clear trail")
   expect trail(tab) == ["Tower"] and heading(tab) == "Tower"
+}
+
+test "going the same way again keeps the steps ahead, even through a note that was merged" {
+  tab = open_notebook()
+  follow(tab, "Tower")
+  tab.click("Merge")
+  tab.click(role(:option, "Words"))
+  tab.click("Merge notes")
+  follow(tab, "Haar")
+  tab.click(css(".trail a", text: "Fog"))
+  follow(tab, "Words")
+  expect trail(tab) == ["Fog", "Words", "Haar"] and heading(tab) == "Words"
 }
