@@ -78,6 +78,17 @@ pub fn Trail.retrace(edit self, position: Size) {
 
 // Follows an address, which has a `step` if it was made for one of this trail's.
 pub fn Trail.arrive(edit self, notebook: Notebook, place: Place, step: Size?) {
+  spec was = old self
+  claim @here() is some(here) and here.is_same(place, notebook)
+
+  // The way back is never lost.
+  claim every at, earlier in was.steps { at > was.position or @steps.get(at) == earlier }
+
+  // Nor is the way ahead, unless she goes somewhere else.
+  claim if was.steps.get(was.position + 1) is some(ahead) and ahead.is_same(place, notebook) {
+    @steps == was.steps
+  }
+
   if step is some(at) and at < @steps.size and @steps[at].is_same(place, notebook) {
     @retrace(at)
   } else if not (@here()?.is_same(place, notebook) else false) {
