@@ -85,7 +85,9 @@ These are proved too:
   a file into notes is only tested.
 - If the saved notes load, each is back as it was saved. Its title differs only if it was blank or
   another saved note has it too.
-- Extending the trail keeps the way back.
+- A move ends on a step for the note that was asked for, and keeps the way back. Going the same way
+  again keeps the steps ahead too. That a step follows its note through a rename or a merge is only
+  tested.
 
 Everything else is only tested: that the buttons call these rules with the right notes, what each
 screen shows, the browser's storage, two tabs at once, undo, search, export and the map. One thing is

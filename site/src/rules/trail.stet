@@ -50,9 +50,8 @@ pub fn Trail.new() -> Trail { Trail { steps: [], position: 0 } }
 
 pub fn Trail.here(self) -> Place? { @steps.get(@position) }
 
-// Goes on from the present step. If she has retraced some steps, they're kept for as long as she
-// goes the same way again.
-pub fn Trail.extend(edit self, place: Place) {
+// Goes on from the present step, and drops any that she has retraced.
+fn Trail.extend(edit self, place: Place) {
   claim @here() == place
 
   // The way back is never lost.
@@ -61,11 +60,8 @@ pub fn Trail.extend(edit self, place: Place) {
   }
 
   next = min(@position + 1, @steps.size)
-  if @steps.get(next) != place {
-    @steps.truncate(next)
-    @steps.push(place)
-  }
-
+  @steps.truncate(next)
+  @steps.push(place)
   @position = next
 }
 
@@ -89,11 +85,13 @@ pub fn Trail.arrive(edit self, notebook: Notebook, place: Place, step: Size?) {
     @steps == was.steps
   }
 
-  if step is some(at) and at < @steps.size and @steps[at].is_same(place, notebook) {
-    @retrace(at)
-  } else if not (@here()?.is_same(place, notebook) else false) {
-    @extend(place)
-  }
+  if step is some(at) and @leads_to(at, place, notebook) { return @retrace(at) }
+  if @leads_to(@position, place, notebook) { return }
+  if @leads_to(@position + 1, place, notebook) { @retrace(@position + 1) } else { @extend(place) }
+}
+
+fn Trail.leads_to(self, step: Int, place: Place, notebook: Notebook) -> Bool {
+  @steps.get(step) is some(visited) and visited.is_same(place, notebook)
 }
 
 // Has the steps that lead to a note remember it as it is now. They need its id to follow it through

@@ -23,9 +23,9 @@ test "retraced steps stay until she goes another way" {
   notebook = notebook_of([])
   var trail = walk(notebook, ["A", "B", "C"])
   trail.arrive(notebook, Place { id: none, title: "A" }, 0)
-  trail.extend(Place { id: none, title: "B" })
+  trail.arrive(notebook, Place { id: none, title: each("B", "b") }, none)
   expect shown(trail, notebook) == ["A", "B", "C"] and trail.position == 1
-  trail.extend(Place { id: none, title: "D" })
+  trail.arrive(notebook, Place { id: none, title: "D" }, none)
   expect shown(trail, notebook) == ["A", "B", "D"] and trail.position == 2
 }
 
