@@ -86,3 +86,10 @@ test "the lines above a heading don't take its title, and the links to it" {
   import_file(tab, "Reef.md", "---\ntags: sea\n---\n# Reef\nSharp.")
   expect text_of(tab, "Reef") == "Sharp." and text_of(tab, "Reef (2)") == "---\ntags: sea\n---"
 }
+
+test "a file whose lines end in carriage returns isn't read as one long title" {
+  tab = open_notebook()
+  import_file(tab, "old.txt", "# Reef\rSharp.\rDry at low tide.")
+  tab.click(css(".citations a", text: "Reef"))
+  expect tab.texts(css(".prose")) == ["Sharp. Dry at low tide."]
+}
