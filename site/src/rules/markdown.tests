@@ -27,6 +27,12 @@ test "every word of a file is imported, once and in order" (bits: List<Bit>) {
     == words_of(contents)
 }
 
+test "a file gives the same notes however its lines end" (bits: List<Bit>) {
+  contents = bits.map(bit => "{bit.text}").join("")
+  expect read_sections("notes.md", contents.replace("\n", each("\r\n", "\r")))
+    == read_sections("notes.md", contents)
+}
+
 test "a file with no heading is one note, named after the file" {
   expect read_sections("Fog [draft].v2.txt", "Thick.\r\nCold.")
     == [Section { title: titled("Fog (draft).v2"), text: "Thick.\nCold.", has_heading: false }]
