@@ -16,7 +16,7 @@ pub fn read_sections(file_name: Str, contents: Str) -> List<Section> {
   var sections: List<Section> = [
     Section { title: title_of_file(file_name), text: "", has_heading: false },
   ]
-  for line in contents.lines() {
+  for line in contents.replace("\r\n", "\n").replace("\r", "\n").lines() {
     if heading(line) is some(title) {
       sections.push(Section { title, text: "" })
     } else {
