@@ -21,6 +21,12 @@ test "a title is found as whole words, in any case" {
   expect linked("\u{f900}𠮷𩸽", ["\u{8c48}", "𩸽"]) == "[\u{f900}]𠮷[𩸽]"
 }
 
+test "neither n't nor a soft hyphen ends a word" {
+  expect linked("Don's sure. I don't, and HAVEN’T.", ["Don", "Haven"])
+    == "[Don]'s sure. I don't, and HAVEN’T."
+  expect linked("The light\u{ad}house.", ["Light", "House"]) == "The light\u{ad}house."
+}
+
 test "nothing is suggested inside a link or a web address, or across one" {
   text = "[fog bell] https://example.com/fog sea [x] fret sea\nfret"
   expect linked(text, ["Fog", "Sea fret"]) == text
