@@ -36,6 +36,9 @@ pub table Scrap | text: Str {
   accent        | "\u{301}"
   sharp_s       | "Straße"
   apostrophe    | "’s"
+  don           | "Don"
+  contraction   | " don’t"
+  soft_hyphen   | "\u{ad}"
   lighthouse    | "灯台"
   kana          | "か"
   split_kana    | "か\u{3099}"
@@ -57,6 +60,8 @@ pub const scrap_titles: List<Text> = [
   "Fog bell",
   "Bell. fog",
   "Bell's",
+  "Don",
+  "Don't fog",
   "Café",
   "cafe\u{301}'s",
   "STRASSE",

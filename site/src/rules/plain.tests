@@ -76,6 +76,10 @@ fn is_between_words(text: Str, at: Int) -> Bool {
 }
 
 fn splits_word(before: Str, after: Str) -> Bool {
+  (head, rest) = (before.lower_ascii().replace("’", "'"), after.lower_ascii().replace("’", "'"))
+  if head.ends_with("n") and rest.starts_with("'t") { return true }
+  if head.ends_with("n'") and rest.starts_with("t") { return true }
+
   next = after.char_list()[0]
   if is_mark(next) { return not before.is_empty() }
   last = before.char_list().last_where(char => not is_mark(char)) else return false
@@ -92,7 +96,7 @@ fn is_in_address(before: Str, after: Str) -> Bool {
   false
 }
 
-fn is_mark(char: Char) -> Bool { unicode.mark_category(char) is not none }
+fn is_mark(char: Char) -> Bool { char == '\u{ad}' or unicode.mark_category(char) is not none }
 
 fn is_spaced_letter(char: Char) -> Bool {
   unicode.is_word_char(char) and unicode.script(char) is not :han | :hiragana | :katakana | :thai
