@@ -112,7 +112,7 @@ has 805 notes.
   still hides a shorter one that it overlaps, and so does the note's own title or a dismissed one.
 - Mentions are whole words outside links and web addresses, and an address ends at a space or a
   link. In Chinese, Japanese and Thai they may begin at any character, but never part one from its
-  accents.
+  accents. "Don's" mentions Don, but "don't" doesn't.
 - Dismissing a mention dismisses that title throughout that note, so a note that gets a new title is
   suggested everywhere again. After a merge, only the dismissals in the note that stays, and those of
   it, still count.

@@ -28,6 +28,8 @@ test "each link is on one card in each margin, and both name the right notes" (
     expect target.place.id
       == scrap_titles.find_where(title => plain.is_same_title(title, link.title)).map(at => at + 1)
 
+    // The links on a card share their backlinks, so those are worked out once.
+    if link != alike[0] { continue }
     [source] = citing(notebook, titled(target.place.title)) else panic("one note has links")
     expect source.id == 1
     expect source.sentences.map(sentence => sentence.focus) == alike.map(other => other.title)

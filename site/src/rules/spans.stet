@@ -5,6 +5,9 @@ import ./body { Body }
 // Testing for this first saves looking up most characters.
 const first_accent: Char = '\u{300}'
 
+// It's invisible, and marks where a word may be hyphenated, so it counts as an accent.
+const soft_hyphen: Char = '\u{ad}'
+
 pub data Span { start: Size, end: Size }
 
 pub fn Span.has(self, at: Int) -> Bool { @start <= at < @end }
@@ -42,8 +45,10 @@ pub fn tokens(text: Str) -> List<Span> {
   var spans = List<Span>(), is_in_word = false, is_in_address = false
   for (start, char) in unicode.char_indices(text) {
     end = start + char.utf8_size()
-    is_accent = char >= first_accent and unicode.mark_category(char) is not none
-    is_letter = if is_accent { is_in_word } else { joins_word(char) }
+    is_accent =
+      char == soft_hyphen or (char >= first_accent and unicode.mark_category(char) is not none)
+    is_contraction = char is '\'' | '’' and spells_not(text[..start], text[end..])
+    is_letter = if is_accent or is_contraction { is_in_word } else { joins_word(char) }
     if char.is_space() {
       is_in_address = false
     } else if is_in_address
@@ -59,6 +64,11 @@ pub fn tokens(text: Str) -> List<Span> {
   }
 
   spans
+}
+
+// An apostrophe usually parts two words, as in "Don's" and "l'eau", but "don't" has no Don in it.
+fn spells_not(before: Str, after: Str) -> Bool {
+  before.bytes.last() is some('n' | 'N') and after.bytes.first() is some('t' | 'T')
 }
 
 // A phone gives an address a capital if it begins a sentence.
