@@ -30,3 +30,9 @@ test "a new note never replaces one that has its title" {
   tab.click("Open it")
   expect tab.value("Text") == "Skerry and smirr."
 }
+
+test "a phrase is found as it reads, though a link is in it" {
+  tab = open_notebook()
+  tab.type("Search", "hides the reef and")
+  expect tab.texts(css(".hit :is(b, mark)")) == ["Fog", "hides the Reef and"]
+}
