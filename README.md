@@ -117,6 +117,7 @@ has 805 notes.
   suggested everywhere again. After a merge, only the dismissals in the note that stays, and those of
   it, still count.
 - Going another way from a step that you've retraced drops the steps after it, as a browser does.
+- A search ignores brackets, unless it has one.
 - Text above a file's first heading is a note that's named after the file. It gets a number if a
   heading has that title too.
 - An export has titles and texts, but no dates or dismissals. Markdown's formatting isn't drawn.

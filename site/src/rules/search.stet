@@ -14,14 +14,30 @@ pub fn hits(notebook: Notebook, typed: Str, most: Size) -> List<Hit> {
   for note in notebook.notes.values().sorted_by(note => -note.edited.ms()) {
     if found.size == most { break }
     if found.any(hit => hit.place.id == note.id) { continue }
-    matches = text_search.find_all(note.body.text, typed.trim())
-    first = matches.first() else continue
-    sentence = sentence_of_match(note.body, Span { start: first.start, end: first.end })
-    found.push(Hit { place: place_of(note), sentence })
+    first = first_match(note.body.text, typed.trim()) else continue
+    found.push(Hit { place: place_of(note), sentence: sentence_of_match(note.body, first) })
   }
 
   found
 }
+
+// A reader doesn't see a link's brackets, so they only count if she has typed one.
+fn first_match(text: Str, typed: Str) -> Span? {
+  skips_brackets = not typed.bytes.any(is_bracket)
+  searched: Text = if skips_brackets { text.replace("[", "").replace("]", "") } else { text }
+  matches = text_search.find_all(searched, typed)
+  first = try matches.first()
+
+  // This has where each byte of `searched` is in `text`.
+  var positions = List<Size>()
+  for at, byte in text.bytes {
+    if not (skips_brackets and is_bracket(byte)) { positions.push(at) }
+  }
+
+  Span { start: positions[first.start], end: positions[first.end - 1] + 1 }
+}
+
+fn is_bracket(byte: u8) -> Bool { byte is '[' | ']' }
 
 // A title that's just what was typed comes first, then those that begin that way, and then the
 // others that contain it. Among equals, the latest to be edited is first.
