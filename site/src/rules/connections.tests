@@ -49,3 +49,17 @@ test "a note is mentioned without a link just where another could link to it" (
       == could_link.filter(suggestion => suggestion.target.id == id)
   }
 }
+
+// This runs out of time if each quotation reads the whole note.
+test "an index of 3,000 lines is quoted in every margin" {
+  index = "The [fog] hid the bell. Nobody rang it.\n".repeat(3000)
+  notebook = notebook_of([("Index", index), ("Fog", ""), ("Bell", "")])
+  (titles, notes) = (Titles(notebook), notebook.notes.values())
+  link = Sentence { before: "The ", focus: "fog", after: " hid the bell." }
+  expect citing(notebook, titled("Fog"))[0].sentences == List.filled(3000, link)
+
+  mention = Sentence { before: "The fog hid the ", focus: "bell", after: "." }
+  could_link = suggested_in(notebook, titles, notes[0])
+  expect could_link.map(card => card.sentence) == List.filled(3000, mention)
+  expect suggested_for(notes, titles, 3, titled("Bell")) == could_link
+}
