@@ -6,6 +6,11 @@ fn quoted(text: Str, link: Size = 0) -> Text {
   "{sentence.before}<{sentence.focus}>{sentence.after}"
 }
 
+fn quotations(text: Str) -> List<Sentence> {
+  body = Body(text)
+  List.filled_by(body.links.size, link => sentence_of_link(body, link))
+}
+
 test "a link is quoted with its own sentence, and no other" {
   expect quoted("It rose. The [fog] came! It left.") == "The <fog> came!"
   expect quoted("A list\n- [fog]\n- bell") == "- <fog>"
@@ -23,6 +28,11 @@ test "not every stop ends a sentence" {
     == "Mr. J. Rae paid 2.5 for <oil>, i.e. too much."
   expect quoted("“Why?” she asked [Ada]. So did I. Then he left.") == "“Why?” she asked <Ada>."
   expect quoted("In [Vol. Two] is a [map].", link: 1) == "In Vol. Two is a <map>."
+}
+
+test "a link's quotation depends on no line but its own" (scraps: List<Scrap>) {
+  text = text_of(scraps)
+  expect quotations(text) == text.split('\n').list().flat_map(line => quotations(line))
 }
 
 test "a note's first sentence has no brackets" {
