@@ -54,7 +54,20 @@ pub fn first_sentence(body: Body) -> Text {
   without_brackets(unicode.trim(body.text[..end]))
 }
 
+// No sentence or link goes past the end of a line, so the rest of a long note needn't be read.
 fn sentence_round(body: Body, focus: Span) -> Sentence {
+  line_start = (body.text[..focus.start].find_last('\n') else -1) + 1
+  (indent, _) =
+    unicode.split_prefix_where(body.text[line_start..focus.start], char => char.is_space())
+  start = line_start + indent.size
+  end = focus.end + body.text[focus.end..].cut('\n').0.size
+  sentence_in_line(Body(body.text[start..end]), Span {
+    start: focus.start - start,
+    end: focus.end - start,
+  })
+}
+
+fn sentence_in_line(body: Body, focus: Span) -> Sentence {
   starts = sentence_starts(body.text, link_spans(body) + [focus])
   start = starts.last_where(at => at <= focus.start) else 0
   end = starts.first_where(at => at >= focus.end) else body.text.size
