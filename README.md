@@ -11,6 +11,31 @@ It's written in Stet, whose pages are experimental. It has only been tried in Ch
     stet prove
     stet release        # writes site/dist, which works in any folder of any static host
 
+## Questions for the owner
+
+The brief doesn't settle these. Each says what the page does today, which the proofs allow.
+
+1. **Should an import's links follow a note that gets a number?** If she has a Fog and imports
+   another, it becomes "Fog (2)", and the file's `[Fog]` links lead to the old one. That suits an
+   old backup, but not a different notebook, or her own restored on top of the sample.
+2. **Should a rename warn that the new title already has links?** Renaming Tower to the unwritten
+   Reef silently takes in the `[Reef]` links. Renaming it back rewrites those too, and only Undo
+   tells them apart.
+3. **Should a merge keep the dismissals of the note that goes?** They're dropped, so those
+   suggestions come back. Keeping them would also hide mentions in the text that stays.
+4. **Should Markdown be understood?** Renaming Fog rewrites the label in `[fog](https://…)`, and a
+   `[fog]` inside a web address, but not `[[Fog|mist]]`. In an import, a `# ` line in a block of code
+   begins a note, and a heading that has brackets doesn't.
+5. **Should all spaces inside a title count as one?** With two spaces, a no-break space or a line
+   break, "fog bell" isn't the title Fog bell, so Fog is suggested. Likewise the Turkish "IŞIK" isn't
+   "Işık". A change could give two saved notes one title.
+6. **Should only one tab write at a time?** If one tab renames a note while another has writing
+   that isn't saved yet, as when storage is full, that writing keeps the old link.
+7. **Should the sample's notice go once she has written in those notes?** It stays until she has a
+   note of her own, and its button deletes what she wrote, after asking.
+8. **Should Back keep to the trail?** It follows the browser's history, so it can reach a note that
+   has left the trail. That counts as going another way, and drops the steps ahead.
+
 ## Using it
 
 A first visit opens a sample notebook. **Start your own notebook** clears it.
@@ -37,7 +62,8 @@ one title, and that's only tested.
 This is proved (notebook.stet, body.stet and preview.stet), and so are these:
 
 - A rename is refused only if another note has the title, and any two notes can be merged.
-- A new title isn't dismissed anywhere, and a rename leaves the other titles' dismissals as they were.
+- After a rename, the new title isn't dismissed anywhere, unless it's the old one spelled another
+  way. The other titles' dismissals stay.
 - A merge keeps both texts whole, with a blank line between them unless one is empty. No link is
   made or broken where they meet.
 - A link that led to a note still leads to it, or to the note that it was merged into. That includes
@@ -84,7 +110,8 @@ These are proved too:
   to a text that came under that heading. A note is refused only if its random id is in use. Cutting
   a file into notes is only tested.
 - If the saved notes load, each is back as it was saved. Its title differs only if it was blank or
-  another saved note has it too.
+  another saved note has it too. That they do load, and that one of two such notes keeps the title,
+  are only tested.
 - A move ends on a step for the note that was asked for, and keeps the way back. Going the same way
   again keeps the steps ahead too. That a step follows its note through a rename or a merge is only
   tested.
@@ -96,8 +123,9 @@ checked at run time, which is that a suggestion is still there when it's taken.
 rules/plain.tests has slow versions of the three rules that share no code with the page. The rules
 are compared with them on drawn texts, which have accents, Japanese, emoji and odd spaces.
 state/library.tests takes the page through twelve drawn runs of 24 steps, such as renames, merges,
-undos and reloads, and then reads back every text and backlink. The largest notebook that's tested
-has 805 notes.
+undos and reloads, and then reads back every text and backlink. state/dialogs.tests leaves each
+dialog that creates, renames, merges or deletes open while another tab makes a change. The largest
+notebook that's tested has 805 notes, and the longest note has 3,000 lines.
 
 ## Where the brief was silent
 
