@@ -49,6 +49,7 @@ pub fn citing(notebook: Notebook, title: Title) -> List<Citing> {
 
   var cards = List<Citing>()
   for id, group in groups {
+    // No note that's still to come has a card, so none gets two.
     invariant every card in cards { not _rest.has(card.id) }
     invariant cards.all_distinct(card => card.id)
     invariant every done, _ in groups {
