@@ -107,8 +107,8 @@ These are proved too:
 - Writing in a note changes only its text and its date. Dismissing changes only its dismissals.
 - An import leaves the notes that were there as they were. If it succeeds, the notebook has each
   text whole, under its title or that title with a number, and a link to a heading that's new leads
-  to a text that came under that heading. A note is refused only if its random id is in use. Cutting
-  a file into notes is only tested.
+  to a text that came under that heading. Adding one note fails only if its random id is in use.
+  That a whole import succeeds, and cutting a file into notes, are only tested.
 - If the saved notes load, each is back as it was saved. Its title differs only if it was blank or
   another saved note has it too. That they do load, and that one of two such notes keeps the title,
   are only tested.

@@ -2,7 +2,7 @@
 import json { Json }
 import ./body { Body }
 import ./notebook { Note, Notebook }
-import ./title { Title, can_be_title, fits_in_brackets }
+import ./title { Title, can_be_title, fits_in_brackets, fold }
 
 pub data SavedNote is Json {
   id: Int,
@@ -25,9 +25,7 @@ pub spec fn is_saved_as(note: Note, saved: SavedNote) -> Bool {
 // Says that the note's title is blank, or that another note was saved with it too.
 pub spec fn may_be_retitled(saved: SavedNote, notes: [SavedNote]) -> Bool {
   not can_be_title(saved.title) or any other in notes {
-    other.id != saved.id
-      and can_be_title(other.title)
-      and Title.or_untitled(other.title).matches(Title.or_untitled(saved.title))
+    other.id != saved.id and can_be_title(other.title) and fold(other.title) == fold(saved.title)
   }
 }
 
@@ -56,11 +54,7 @@ pub fn from_saved(notes: [SavedNote]) -> Notebook {
     }
 
     invariant every id, note in notebook.notes {
-      any saved in notes {
-        saved.id == id
-          and can_be_title(saved.title)
-          and note.title == Title.or_untitled(saved.title)
-      }
+      any saved in notes { saved.id == id and note.title.text == saved.title }
     }
 
     if Title.of(next.title) is some(title) and notebook.find(title) is none {
@@ -86,11 +80,11 @@ pub fn from_saved(notes: [SavedNote]) -> Notebook {
   notebook
 }
 
-// Says that the note is back as it was saved. Its title differs only if it has to.
+// Says that the note is back as it was saved, apart from a title that's blank or shared.
 pub spec fn is_restored(saved: SavedNote, notes: [SavedNote], notebook: Notebook) -> Bool {
   notebook.notes.get(saved.id) is some(note)
     and is_saved_as(note, saved)
-    and (note.title == Title.or_untitled(saved.title) or may_be_retitled(saved, notes))
+    and (note.title.text == saved.title or may_be_retitled(saved, notes))
 }
 
 fn to_note(saved: SavedNote, title: Title) -> Note {

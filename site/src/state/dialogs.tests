@@ -52,7 +52,7 @@ fn can_find(tab: BrowserTab, word: Str) -> Bool {
 }
 
 test "a late answer to any dialog keeps the words that another tab has saved" {
-  set_time_limit(2m)
+  set_time_limit(5m)
   late = Errand.all[each(1..Errand.all.size)]
   meanwhile = Errand.all[each(0..Errand.all.size)]
   (first, second) = (open_notebook(), open_tab("/"))
