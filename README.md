@@ -11,30 +11,24 @@ It's written in Stet, whose pages are experimental. It has only been tried in Ch
     stet prove
     stet release        # writes site/dist, which works in any folder of any static host
 
-## Questions for the owner
+## Limits
 
-The brief doesn't settle these. Each says what the page does today, which the proofs allow.
+The owner has settled these.
 
-1. **Should an import's links follow a note that gets a number?** If she has a Fog and imports
-   another, it becomes "Fog (2)", and the file's `[Fog]` links lead to the old one. That suits an
-   old backup, but not a different notebook, or her own restored on top of the sample.
-2. **Should a rename warn that the new title already has links?** Renaming Tower to the unwritten
-   Reef silently takes in the `[Reef]` links. Renaming it back rewrites those too, and only Undo
-   tells them apart.
-3. **Should a merge keep the dismissals of the note that goes?** They're dropped, so those
-   suggestions come back. Keeping them would also hide mentions in the text that stays.
-4. **Should Markdown be understood?** Renaming Fog rewrites the label in `[fog](https://…)`, and a
-   `[fog]` inside a web address, but not `[[Fog|mist]]`. In an import, a `# ` line in a block of code
-   begins a note, and a heading that has brackets doesn't.
-5. **Should all spaces inside a title count as one?** With two spaces, a no-break space or a line
-   break, "fog bell" isn't the title Fog bell, so Fog is suggested. Likewise the Turkish "IŞIK" isn't
-   "Işık". A change could give two saved notes one title.
-6. **Should only one tab write at a time?** If one tab renames a note while another has writing
-   that isn't saved yet, as when storage is full, that writing keeps the old link.
-7. **Should the sample's notice go once she has written in those notes?** It stays until she has a
-   note of her own, and its button deletes what she wrote, after asking.
-8. **Should Back keep to the trail?** It follows the browser's history, so it can reach a note that
-   has left the trail. That counts as going another way, and drops the steps ahead.
+- **Markdown isn't understood.** Renaming Fog rewrites the label in `[fog](https://…)`, and a `[fog]`
+  inside a web address, but not `[[Fog|mist]]`. In an import, a `# ` line in a block of code begins a
+  note, and a heading that has brackets doesn't.
+- **Turkish capitals have no rule of their own,** so "IŞIK" isn't "Işık".
+- **Several tabs may write.** If one renames a note while another has writing that isn't saved yet,
+  as when storage is full, that writing keeps the old link.
+- **The sample's notice stays** until she has a note of her own, even if she has written in the
+  sample. Its button deletes what she wrote, after asking.
+- **Back follows the browser's history,** so it can reach a note that has left the trail. That counts
+  as going another way, and drops the steps ahead.
+- **Anything in brackets on one line is a link** unless it's blank, even `[sic]`.
+- **A rewritten link is spelled just as the new title is,** so `[fog]` becomes `[Mist]`.
+- **A tie between overlapping titles** goes to the mention that begins first, and then to the one
+  that covers more.
 
 ## Using it
 
@@ -131,13 +125,12 @@ notebook that's tested has 805 notes, and the longest note has 3,000 lines.
 
 - Titles ignore case, outer spaces and the kind of apostrophe, but not accents. A title can't hold a
   bracket or a line break.
-- Anything in brackets on one line is a link unless it's blank, even `[sic]`. If no note has that
-  title, the link leads to a blank page that has its backlinks. Deleting a note leaves such a page.
-- A rename or a merge writes each link just as the new title is spelled, so `[fog]` becomes `[Mist]`.
-  Links between two merged notes become links from the note to itself, and have backlinks too.
-- A title's length is its number of characters, and é is one however it was typed. A tie goes to the
-  mention that begins first, and then to the one that covers more. A title that loses an overlap
-  still hides a shorter one that it overlaps, and so does the note's own title or a dismissed one.
+- If no note has a link's title, the link leads to a blank page that has its backlinks. Deleting a
+  note leaves such a page.
+- Links between two merged notes become links from the note to itself, and have backlinks too.
+- A title's length is its number of characters, and é is one however it was typed. A title that loses
+  an overlap still hides a shorter one that it overlaps, and so does the note's own title or a
+  dismissed one.
 - Mentions are whole words outside links and web addresses, and an address ends at a space or a
   link. In Chinese, Japanese and Thai they may begin at any character, but never part one from its
   accents. "Don's" mentions Don, but "don't" doesn't.
