@@ -54,8 +54,13 @@ pub fn text_of(tab: BrowserTab, title: Str) -> Text {
 
 pub fn import_file(tab: BrowserTab, name: Str, contents: [u8]) {
   tab.add_file(name, "text/plain", contents)
+  import_together(tab, [name])
+}
+
+// Takes the names of files that have been added to the tab.
+pub fn import_together(tab: BrowserTab, names: [Str]) {
   tab.click("More")
   tab.click("Import…")
-  tab.drop_files(css(".drop-zone"), [name])
+  tab.drop_files(css(".drop-zone"), names)
   wait(1s)
 }

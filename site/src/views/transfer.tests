@@ -1,5 +1,7 @@
 import test_tabs { css, open_tab, wait }
-import ../helpers { heading, import_file, open_notebook, store_note, text_of }
+import ../helpers {
+  heading, import_file, import_together, open_notebook, open_with, store_note, text_of,
+}
 
 with test_tabs
 
@@ -92,4 +94,41 @@ test "a file whose lines end in carriage returns isn't read as one long title" {
   import_file(tab, "old.txt", "# Reef\rSharp.\rDry at low tide.")
   tab.click(css(".citations a", text: "Reef"))
   expect tab.texts(css(".prose")) == ["Sharp. Dry at low tide."]
+}
+
+test "an import's links follow the notes that get numbers, and repeating it adds nothing" {
+  tab = open_with([("Fog", "Mine."), ("Bell", "My bell."), ("Log", "In [Fog].")])
+  file = "# Fog\nHear the [Bell].\n# Bell\nRung in [fog].\n"
+    + "# Boat\nLost in [[Fog]], says the [Log]. Thick fog."
+  import_file(tab, "theirs.md", file)
+  expect tab.is_visible("Imported 3 new notes.")
+  expect tab.texts(css(".backlinks :is(h2, h3)")) == ["Backlinks 1", "Log"]
+  expect text_of(tab, "Fog (2)") == "Hear the [Bell (2)]."
+  expect tab.texts(css(".backlinks :is(h2, h3)")) == ["Backlinks 2", "Bell (2)", "Boat"]
+  expect text_of(tab, "Bell (2)") == "Rung in [Fog (2)]."
+  expect text_of(tab, "Boat") == "Lost in [[Fog (2)]], says the [Log]. Thick fog."
+  import_file(tab, "again.md", file)
+  expect tab.is_visible("Imported 0 new notes.")
+  tab.reload()
+  wait(1s)
+  import_file(tab, "once more.md", file)
+  expect tab.is_visible("Imported 0 new notes.")
+}
+
+test "an old backup adds only the note that has changed since" {
+  tab = open_with([("Fog", "New."), ("Log", "In [Fog].")])
+  import_file(tab, "backup.md", "# Fog\nOld.\n# Log\nIn [Fog].")
+  expect tab.is_visible("Imported 1 new note.") and tab.texts(css(".backlinks h3")) == ["Log"]
+  expect text_of(tab, "Fog (2)") == "Old." and text_of(tab, "Log") == "In [Fog]."
+}
+
+test "files that are chosen together are one import" {
+  tab = open_with([("Fog", "Mine.")])
+  tab.add_file("Fog.md", "text/plain", "Theirs.")
+  tab.add_file("Boat.md", "text/plain", "In [Fog].")
+  import_together(tab, ["Fog.md", "Boat.md"])
+  expect text_of(tab, "Boat") == "In [Fog (2)]."
+  tab.click("Undo")
+  tab.click("All notes")
+  expect tab.texts(css("td a")) == ["Fog"]
 }
