@@ -1,4 +1,5 @@
 import ./helpers { notebook_of, titled, today }
+import ./plain
 
 table Bit   | text: Str {
   heading   | "# "
@@ -47,4 +48,105 @@ test "importing twice adds nothing more, and a clash gets a number" {
 
   expect notebook.notes.values().map(note => note.title.text) == ["Fog", "Fog (2)", "Fog (3)"]
   expect notebook.notes.values().map(note => note.body.text) == ["Thick.", "Thin.", "Gone."]
+}
+
+// There are few titles and wordings, so that notes often clash, and are often there already.
+table Name  | text: Str {
+  fog       | "Fog"
+  small_fog | "fog"
+  fog_2     | "Fog (2)"
+  fog_3     | "Fog (3)"
+  bell      | "Bell"
+}
+
+data Draft { name: Name, has_heading: Bool, is_revised: Bool, links: List<Name> }
+  where links.size <= 3
+
+type Import = List<Draft> where it.size <= 6
+
+fn Draft.text_with(self, links: [Text]) -> Text {
+  (if @is_revised { "New" } else { "Old" }) + links.map(link => " fog [{link}].").join("")
+}
+
+fn Draft.section(self) -> Section {
+  text = @text_with(@links.map(name => "{name.text}"))
+  Section { title: titled(@name.text), text, has_heading: @has_heading }
+}
+
+fn has_number(title: Str, name: Name) -> Bool {
+  (stem, some(number)) = title.cut_last(' ') else return false
+  plain.is_same_title(stem, name.text) and number.starts_with("(")
+}
+
+// The note that a link leads to in the files themselves.
+fn meant_by(link: Name, drafts: [Draft]) -> Draft? {
+  namesakes = drafts.filter(draft => plain.is_same_title(draft.name.text, link.text))
+  namesakes.sorted_by(draft => not draft.has_heading).first()
+}
+
+fn links_of(note: Note) -> List<Text> { plain.links(note.body.text).map(link => link.title) }
+
+fn reads_as(note: Note, draft: Draft, drafts: [Draft]) -> Bool {
+  links = links_of(note)
+  if links.size != draft.links.size or note.body.text != draft.text_with(links) { return false }
+  for index, name in draft.links {
+    is_renumbered = has_number(links[index], name) and meant_by(name, drafts) is not none
+    if links[index] != name.text and not is_renumbered { return false }
+  }
+
+  true
+}
+
+// A note that's the files' Fog (2) isn't their Fog as well.
+fn origins(note: Note, drafts: [Draft]) -> List<Draft> {
+  alike = drafts.filter(draft => reads_as(note, draft, drafts))
+  namesakes = alike.filter(draft => plain.is_same_title(note.title.text, draft.name.text))
+  if not namesakes.is_empty() { return namesakes }
+  alike.filter(draft => has_number(note.title.text, draft.name))
+}
+
+fn keeps_its_links(note: Note, draft: Draft, drafts: [Draft], notebook: Notebook) -> Bool {
+  for index, link in links_of(note) {
+    meant = meant_by(draft.links[index], drafts) else continue
+    id = notebook.find(titled(link)) else return false
+    if not origins(notebook.notes[id], drafts).has(meant) { return false }
+  }
+
+  true
+}
+
+fn check_import(edit notebook: Notebook, drafts: [Draft], first_id: Int) {
+  was = copy notebook
+  there = was.notes.values().flat_map(note => origins(note, drafts))
+  sections = drafts.map(draft => draft.section())
+  add_sections(edit notebook, sections, first_id, today)
+  expect was.notes.all((id, note) => notebook.notes.get(id) == note)
+  for draft in drafts {
+    expect notebook.notes.any((_, note) => origins(note, drafts).has(draft))
+  }
+
+  missing = drafts.filter(draft => not there.has(draft))
+  added = notebook.notes.values().filter(note => not was.notes.has(note.id))
+  expect added.size
+    == Set.of(missing.map(draft => (draft.name.text.lower_ascii(), draft.section().text))).size
+  for note in added {
+    expect origins(note, drafts).any(draft => keeps_its_links(note, draft, drafts, notebook))
+  }
+
+  once = copy notebook
+  add_sections(edit notebook, sections, first_id + 50, today)
+  expect notebook == once
+}
+
+test "drawn imports keep their links, add just what's missing, and can be repeated" (
+  first: Import,
+  second: Import,
+  third: Import,
+  deleted: Name,
+) {
+  var notebook = Notebook()
+  check_import(edit notebook, first, 100)
+  check_import(edit notebook, second, 200)
+  if notebook.find(titled(deleted.text)) is some(id) { notebook.remove(id) }
+  check_import(edit notebook, second + third, 300)
 }
