@@ -99,10 +99,13 @@ length is counted rightly, and that the shortcut skips no note that has a mentio
 These are proved too:
 
 - Writing in a note changes only its text and its date. Dismissing changes only its dismissals.
-- An import leaves the notes that were there as they were. If it succeeds, the notebook has each
-  text whole, under its title or that title with a number, and a link to a heading that's new leads
-  to a text that came under that heading. Adding one note fails only if its random id is in use.
-  That a whole import succeeds, and cutting a file into notes, are only tested.
+- An import leaves the notes that were there as they were, and repeating it adds nothing. Afterward
+  the notebook has each of its notes, exactly or but for numbers on the title and links. It fails
+  only if one of its random ids is in use.
+- In a note that an import adds, a link to one of the import's titles leads to the note that came
+  under that title. It's rewritten only if that note has a number, and no other text changes. Cutting
+  files into notes, which number a note gets, and that no other ending is taken for such a number are
+  only tested.
 - If the saved notes load, each is back as it was saved. Its title differs only if it was blank or
   another saved note has it too. That they do load, and that one of two such notes keeps the title,
   are only tested.
@@ -141,6 +144,12 @@ notebook that's tested has 805 notes, and the longest note has 3,000 lines.
 - A search ignores brackets, unless it has one.
 - Text above a file's first heading is a note that's named after the file. It gets a number if a
   heading has that title too.
+- Files that are chosen together are one import. A note whose title is taken gets the first number
+  that's free in both the notebook and the files, and the new notes' links follow it: `[Fog (2)]`. If
+  the files have a title twice, links follow the first heading, or else the first file with that name.
+- A note that's there already, exactly or but for such numbers, isn't added again, and its links stay
+  as they are. Any number from 2 up counts, on its title or on a link to one of this import's titles.
+  But a note that's the files' "Fog (2)" isn't taken for their "Fog" too.
 - An export has titles and texts, but no dates or dismissals. Markdown's formatting isn't drawn.
 - Tabs share one notebook. If two change the same note at the same moment, the later save wins.
   If they give two notes one title, one of those gets a number. A delete is called off if another

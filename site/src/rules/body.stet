@@ -100,6 +100,18 @@ pub fn Body.relinked(self, from: Title, to: Title) -> Body {
   assemble(links, @tail)
 }
 
+// Gives each link a title of its own. Relinking one title after another could move a link twice.
+pub fn Body.retitled(self, titles: [Title]) -> Body {
+  require titles.size == @links.size
+  claim result.tail == @tail and result.links.size == @links.size
+  claim every index, link in @links { result.links[index] == Link { ..link, title: titles[index] } }
+
+  assemble(
+    List.filled_by(@links.size, index => Link { ..@links[index], title: titles[index] }),
+    @tail,
+  )
+}
+
 // Puts two texts together, with a blank line between them unless one is empty.
 pub fn Body.followed_by(self, next: Body) -> Body {
   claim result.text == joined(@text, next.text)

@@ -4,8 +4,10 @@ import ./body { Body }
 import ./notebook { Note, Notebook }
 import ./title { Title }
 
+part markdown_proofs
+
 // One that has no heading is named after its file.
-pub data Section { title: Title, text: Text, has_heading: Bool = true }
+pub data Section { title: Title, body: Body, has_heading: Bool = true }
 
 pub fn write(notes: [Note]) -> Text {
   notes.map(note => "# {note.title.text}\n\n{escape(note.body.text)}\n\n").join("")
@@ -13,120 +15,260 @@ pub fn write(notes: [Note]) -> Text {
 
 // Any text before the first heading becomes a note that's named after the file.
 pub fn read_sections(file_name: Str, contents: Str) -> List<Section> {
-  var sections: List<Section> = [
-    Section { title: title_of_file(file_name), text: "", has_heading: false },
-  ]
+  var parts: List<(Title?, Text)> = [(none, "")]
   for line in contents.replace("\r\n", "\n").replace("\r", "\n").lines() {
     if heading(line) is some(title) {
-      sections.push(Section { title, text: "" })
+      parts.push((title, ""))
     } else {
-      sections[sections.size - 1].text.add("{unescape(line)}\n")
+      parts[parts.size - 1].1.add("{unescape(line)}\n")
     }
   }
 
-  if sections[0].text.is_blank() { _ = sections.remove(0) }
-  sections.map(section => Section { ..section, text: without_margins(section.text) })
+  if parts[0].1.is_blank() { _ = parts.remove(0) }
+  parts.map(((title, text)) => Section {
+    title: title else title_of_file(file_name),
+    body: Body(without_margins(text)),
+    has_heading: title is not none,
+  })
 }
 
-// The new notes' ids count up from `first_id`.
+// Adds each section that the notebook doesn't have yet. The new notes' ids count up from
+// `first_id`.
 pub fn add_sections(edit notebook: Notebook, sections: [Section], first_id: Int, now: Moment) {
   spec was = old notebook
   claim every kept, note in was.notes { notebook.notes.get(kept) == note }
-  claim if succeeds {
-    every section in sections { is_in(section, notebook) }
+  claim if fails {
+    any index in 0..sections.size { was.notes.has(first_id + index) }
   }
 
-  // A link to a heading that's new leads to a text that came under that heading.
+  // Together, these say that repeating an import adds nothing.
+  claim if succeeds { has_all(notebook, sections) }
+  claim if has_all(was, sections) { identical(notebook, was) }
+
+  // A new note is a section that wasn't there, and its links lead where they did in the files.
+  claim if succeeds {
+    every id, note in notebook.notes {
+      was.notes.has(id) or any section in sections {
+        not is_in(section, sections, was)
+          and holds(note, section, sections)
+          and keeps_links(section.body, note.body, sections, notebook)
+      }
+    }
+  }
+
+  // A new note gets its own title if that's free, so the links that were waiting for it work.
   claim if succeeds {
     every section in sections {
-      if section.has_heading and was.find(section.title) is none {
-        leads_to_heading(section.title, sections, notebook)
+      if keeps_its_title(section, sections, was) and not is_in(section, sections, was) {
+        is_under(section.title, section, sections, notebook)
       }
     }
   }
 
-  // New headings go first, so that a title that's made up can't take one, and its links with it.
+  titles = titles_for(sections, notebook)
   for index, section in sections {
+    invariant every id, note in was.notes { notebook.notes.get(id) == note }
+    invariant if has_all(was, sections) { identical(notebook, was) }
+    invariant every done in 0..index { is_under(titles[done], sections[done], sections, notebook) }
     invariant every id, note in notebook.notes {
-      was.notes.get(id) == note or is_as_headed(note, sections)
+      from = id - first_id
+      was.notes.has(id)
+        or (0 <= from < index
+          and not is_in(sections[from], sections, was)
+          and holds(note, sections[from], sections)
+          and note.title == titles[from]
+          and follows_titles(sections[from].body, note.body, sections, titles))
     }
 
-    invariant every done in sections[..index] {
-      if done.has_heading and was.find(done.title) is none {
-        leads_to_heading(done.title, sections, notebook)
+    if notebook.find(titles[index]) is some(holder) {
+      prove notebook.notes[holder].title == titles[index]
+        and holds(notebook.notes[holder], section, sections)
+      continue
+    }
+
+    note = Note {
+      id: first_id + index,
+      title: titles[index],
+      body: body_for(section, sections, titles),
+      edited: now,
+    }
+
+    prove not is_in(section, sections, was)
+    prove holds(note, section, sections)
+    notebook.add(note)
+  }
+
+  prove every id, note in notebook.notes {
+    was.notes.has(id) or keeps_links(sections[id - first_id].body, note.body, sections, notebook)
+  }
+}
+
+pub spec fn has_all(notebook: Notebook, sections: [Section]) -> Bool {
+  every section in sections { is_in(section, sections, notebook) }
+}
+
+pub spec fn is_in(section: Section, sections: [Section], notebook: Notebook) -> Bool {
+  any _, note in notebook.notes { holds(note, section, sections) }
+}
+
+pub spec fn keeps_its_title(section: Section, sections: [Section], notebook: Notebook) -> Bool {
+  notebook.find(section.title) is none
+    and section_titled(section.title, sections) is some(meant)
+    and sections[meant] == section
+}
+
+pub spec fn is_under(
+  title: Title,
+  section: Section,
+  sections: [Section],
+  notebook: Notebook,
+) -> Bool {
+  any _, note in notebook.notes { note.title == title and holds(note, section, sections) }
+}
+
+// Says that each link that led to a section leads to a note that holds it. It's only rewritten if
+// it has to be, and then just as that note's title is spelled.
+pub spec fn keeps_links(was: Body, now: Body, sections: [Section], notebook: Notebook) -> Bool {
+  now.links.size == was.links.size and every index, link in was.links {
+    written = now.links[index].title
+    if section_titled(link.title, sections) is some(meant) {
+      any _, target in notebook.notes {
+        holds(target, sections[meant], sections)
+          and written == if target.title.matches(link.title) { link.title } else { target.title }
+      }
+    } else {
+      written == link.title
+    }
+  }
+}
+
+// The section that a link leads to in the files themselves.
+pub fn section_titled(link: Title, sections: [Section]) -> Size? {
+  claim if result is some(index) {
+    index < sections.size and sections[index].title.matches(link)
+  } else {
+    every section in sections { not section.title.matches(link) }
+  }
+
+  // A heading outranks a file's name, and among equals the first one wins.
+  claim if result is some(index) {
+    every at, rival in sections {
+      if rival.title.matches(link) {
+        if rival.has_heading == sections[index].has_heading {
+          index <= at
+        } else {
+          not rival.has_heading
+        }
       }
     }
+  }
 
-    if section.has_heading and notebook.find(section.title) is none {
-      add_section(edit notebook, section, first_id + index, now)
+  sections.find_where(section => section.has_heading and section.title.matches(link))
+    else sections.find_where(section => section.title.matches(link))
+}
+
+// Says that the note is the section, exactly or but for numbers on its title and its links.
+pub fn holds(note: Note, section: Section, sections: [Section]) -> Bool {
+  if note.title.matches(section.title) { return has_text(note.body, section.body, sections) }
+
+  // A note that's the files' Fog (2) isn't their Fog as well, even if those two read alike.
+  note.title.stem == section.title.folded
+    and has_text(note.body, section.body, sections)
+    and not sections.any(
+      it => note.title.matches(it.title) and has_text(note.body, it.body, sections)
+    )
+}
+
+fn has_text(body: Body, original: Body, sections: [Section]) -> Bool {
+  claim result == is_renumbered(original, body, sections)
+
+  if body.tail != original.tail or body.links.size != original.links.size { return false }
+  for index, link in original.links {
+    if body.links[index].before != link.before { return false }
+    if not may_stand_for(body.links[index].title, link.title, sections) { return false }
+  }
+
+  true
+}
+
+spec fn is_renumbered(was: Body, now: Body, sections: [Section]) -> Bool {
+  now.tail == was.tail and now.links.size == was.links.size and every index, link in was.links {
+    now.links[index].before == link.before
+      and may_stand_for(now.links[index].title, link.title, sections)
+  }
+}
+
+// An import only numbers the links to its own titles, so any other number is the writer's.
+fn may_stand_for(written: Title, link: Title, sections: [Section]) -> Bool {
+  written == link or (written.stem == link.folded and section_titled(link, sections) is not none)
+}
+
+// The title of each section's note, whether that's there already or has yet to be added.
+fn titles_for(sections: [Section], notebook: Notebook) -> List<Title> {
+  claim result.size == sections.size and are_titles_for(result, sections, notebook)
+
+  notes = notebook.notes.values()
+  var titles = List<Title>()
+  for index, section in sections {
+    invariant titles.size == index and are_titles_for(titles, sections, notebook)
+
+    if notebook.find(section.title) is some(id) and holds(notebook.notes[id], section, sections) {
+      titles.push(notebook.notes[id].title)
+    } else if notes.first_where(note => holds(note, section, sections)) is some(holder) {
+      titles.push(holder.title)
+    } else {
+      titles.push(new_title(sections, notebook, titles))
     }
   }
 
-  // This skips those, since the notebook has them now.
-  spec headed = notebook
-  for index, section in sections {
-    invariant every id, note in headed.notes { notebook.notes.get(id) == note }
-    invariant every done in sections[..index] { is_in(done, notebook) }
-
-    add_section(edit notebook, section, first_id + index, now)
-  }
+  titles
 }
 
-pub spec fn is_in(section: Section, notebook: Notebook) -> Bool {
-  any _, note in notebook.notes { holds(note, section) }
-}
+// Returns the title for the next section, after those that have been `given` theirs.
+fn new_title(sections: [Section], notebook: Notebook, given: [Title]) -> Title {
+  proved require given.size < sections.size and are_titles_for(given, sections, notebook)
+  proved require not is_in(sections[given.size], sections, notebook)
+  claim is_new_title(result, sections[given.size], sections, notebook)
+  claim is_only_shared_by_twins(result, sections[given.size], sections, given)
 
-pub spec fn leads_to_heading(title: Title, sections: [Section], notebook: Notebook) -> Bool {
-  any _, note in notebook.notes { note.title.matches(title) and is_as_headed(note, sections) }
-}
-
-pub spec fn is_as_headed(note: Note, sections: [Section]) -> Bool {
-  any section in sections {
-    section.has_heading and note.title == section.title and note.body.text == section.text
-  }
-}
-
-// Adds a section as a note, unless the notebook has it already. Nothing is ever overwritten, so a
-// different note with the same title gets a number.
-pub fn add_section(edit notebook: Notebook, section: Section, id: Int, now: Moment) {
-  spec was = old notebook
-  claim if fails { was.notes.has(id) and identical(notebook, was) }
-  claim every kept, note in was.notes { notebook.notes.get(kept) == note }
-  claim every other, _ in notebook.notes { other == id or was.notes.has(other) }
-
-  // All of the section is in the notebook afterward.
-  claim if succeeds { is_in(section, notebook) }
-
-  // If its title is free, it gets that title, so that the links to it work.
-  claim if succeeds and was.find(section.title) is none {
-    notebook.notes.get(id) is some(note) and note.title == section.title and holds(note, section)
+  section = sections[given.size]
+  meant = sections[section_titled(section.title, sections) else panic("a section has this title")]
+  if notebook.find(section.title) is none and are_twins(meant, section) { return meant.title }
+  if sections[..given.size].find_where(other => are_twins(other, section)) is some(twin) {
+    return given[twin]
   }
 
-  // A note that has this title and text already isn't added again.
-  claim if was.find(section.title) is some(holder) and was.notes[holder].body.text == section.text {
-    identical(notebook, was)
-  }
-
-  var title = copy section.title, number = 1
-  while notebook.find(title) is some(holder) {
-    invariant title == section.title or title == section.title.numbered(number)
-    invariant title == section.title
-      or (was.find(section.title) is some(first) and was.notes[first].body.text != section.text)
-
-    if notebook.notes[holder].body.text == section.text { return }
-
-    number += 1
+  // A number passes over the files' own titles too, so that it can't take one, and its links with
+  // it.
+  var number = 2
+  loop {
     title = section.title.numbered(number)
+    is_taken = notebook.find(title) is not none
+      or given.any(other => other.matches(title))
+      or section_titled(title, sections) is not none
+    if not is_taken { return title }
+    number += 1
   }
-
-  notebook.add(Note { id, title, body: Body(section.text), edited: now })
 }
 
-// Says that the note has the section's whole text, and its title, perhaps with a number.
-pub spec fn holds(note: Note, section: Section) -> Bool {
-  note.body.text == section.text
-    and (note.title.matches(section.title)
-      or any number: Int { note.title.matches(section.title.numbered(number)) })
+// A note that the files have twice is only added once.
+fn are_twins(a: Section, b: Section) -> Bool { a.title.matches(b.title) and a.body == b.body }
+
+fn body_for(section: Section, sections: [Section], titles: [Title]) -> Body {
+  proved require titles.size == sections.size and every index, title in titles {
+    title.matches(sections[index].title) or title.stem == sections[index].title.folded
+  }
+
+  claim is_renumbered(section.body, result, sections)
+  claim follows_titles(section.body, result, sections, titles)
+
+  body = section.body
+  body.retitled(body.links.map(link => link_for(link.title, sections, titles)))
+}
+
+fn link_for(link: Title, sections: [Section], titles: [Title]) -> Title {
+  meant = section_titled(link, sections) else return link
+  if titles[meant].matches(link) { link } else { titles[meant] }
 }
 
 fn heading(line: Str) -> Title? { Title.typed(try line.strip_prefix("# ")) }

@@ -12,8 +12,10 @@ table Bit   | text: Str {
 test "what's exported is imported unchanged" (bits: List<Bit>) {
   text = bits.map(bit => "{bit.text}").join("")
   notebook = notebook_of([("Fog", text), ("# Bell", text)])
-  expect read_sections("notes.md", write(notebook.notes.values()))
-    == [Section { title: titled("Fog"), text }, Section { title: titled("# Bell"), text }]
+  expect read_sections("notes.md", write(notebook.notes.values())) == [
+    Section { title: titled("Fog"), body: Body(text) },
+    Section { title: titled("# Bell"), body: Body(text) },
+  ]
 }
 
 // Leaves out the marks that Markdown uses to begin a note and to set it apart.
@@ -24,7 +26,7 @@ fn words_of(text: Str) -> List<u8> {
 test "every word of a file is imported, once and in order" (bits: List<Bit>) {
   contents = bits.map(bit => "{bit.text}").join("")
   sections = read_sections("#.md", contents)
-  expect sections.flat_map(section => words_of(section.title.text + section.text))
+  expect sections.flat_map(section => words_of(section.title.text + section.body.text))
     == words_of(contents)
 }
 
@@ -35,19 +37,64 @@ test "a file gives the same notes however its lines end" (bits: List<Bit>) {
 }
 
 test "a file with no heading is one note, named after the file" {
-  expect read_sections("Fog [draft].v2.txt", "Thick.\r\nCold.")
-    == [Section { title: titled("Fog (draft).v2"), text: "Thick.\nCold.", has_heading: false }]
+  expect read_sections("Fog [draft].v2.txt", "Thick.\r\nCold.") == [
+    Section { title: titled("Fog (draft).v2"), body: Body("Thick.\nCold."), has_heading: false },
+  ]
   expect read_sections("empty.md", "\n") == []
 }
 
 test "importing twice adds nothing more, and a clash gets a number" {
   var notebook = notebook_of([("Fog", "Thick.")])
   for index, text in ["Thick.", "Thin.", "Thin.", "Gone."] {
-    add_section(edit notebook, Section { title: titled("Fog"), text }, 10 + index, today)
+    add_sections(
+      edit notebook,
+      [Section { title: titled("Fog"), body: Body(text) }],
+      10 + index,
+      today,
+    )
   }
 
   expect notebook.notes.values().map(note => note.title.text) == ["Fog", "Fog (2)", "Fog (3)"]
   expect notebook.notes.values().map(note => note.body.text) == ["Thick.", "Thin.", "Gone."]
+}
+
+// The notes that these files add to a notebook. Each file has a name and its contents.
+fn added(notes: [(Str, Str)], files: [(Str, Str)]) -> List<Text> {
+  var notebook = notebook_of(notes)
+  sections = files.flat_map(((name, contents)) => read_sections(name, contents))
+  add_sections(edit notebook, sections, 100, today)
+  notebook.notes.values()[notes.size..].map(note => "{note.title.text}: {note.body.text}")
+}
+
+test "links to a title that comes twice follow the first heading" {
+  files = [("Fog.md", "Tags.\n# Fog\nFirst.\n# Fog\nSecond."), ("Boat.md", "[fog]")]
+  expect added([], files) == ["Fog (2): Tags.", "Fog: First.", "Fog (3): Second.", "Boat: [fog]"]
+  expect added([("Fog", "Mine.")], files)
+    == ["Fog (2): Tags.", "Fog (3): First.", "Fog (4): Second.", "Boat: [Fog (3)]"]
+  expect added([("Fog", "Second.")], files)
+    == ["Fog (2): Tags.", "Fog (3): First.", "Boat: [Fog (3)]"]
+}
+
+test "a link that gets a number isn't then taken for a link to that title" {
+  file = "# Fog\nThin.\n# Fog (2)\nThick.\n# Boat\n[Fog] [Fog (2)]"
+  expect added([("Fog", "Mine."), ("Fog (2)", "Thin.")], [("notes.md", file)])
+    == ["Fog (2) (2): Thick.", "Boat: [Fog (2)] [Fog (2) (2)]"]
+}
+
+test "a note that has a number is there already, even once its title is free" {
+  expect added([("Fog (3)", "Thin.")], [("Fog.md", "Thin."), ("Boat.md", "[fog]")])
+    == ["Boat: [Fog (3)]"]
+}
+
+test "two notes that read alike stay two, though one's title is the other's with a number" {
+  expect added([("Fog (2)", "")], [("notes.md", "# Fog\n# Fog (2)\n# Boat\n[Fog]")])
+    == ["Fog: ", "Boat: [Fog]"]
+}
+
+test "a number that this import wouldn't write makes a different note" {
+  expect added([("Log", "[Act (2)]")], [("Log.md", "[Act]")]) == ["Log (2): [Act]"]
+  expect added([(each("Fog (1)", "Fog (02)", "Fog (b)", "Fog(2)"), "Thin.")], [("Fog.md", "Thin.")])
+    == ["Fog: Thin."]
 }
 
 // There are few titles and wordings, so that notes often clash, and are often there already.
@@ -70,7 +117,7 @@ fn Draft.text_with(self, links: [Text]) -> Text {
 
 fn Draft.section(self) -> Section {
   text = @text_with(@links.map(name => "{name.text}"))
-  Section { title: titled(@name.text), text, has_heading: @has_heading }
+  Section { title: titled(@name.text), body: Body(text), has_heading: @has_heading }
 }
 
 fn has_number(title: Str, name: Name) -> Bool {
@@ -126,10 +173,10 @@ fn check_import(edit notebook: Notebook, drafts: [Draft], first_id: Int) {
   }
 
   missing = drafts.filter(draft => not there.has(draft))
-  added = notebook.notes.values().filter(note => not was.notes.has(note.id))
-  expect added.size
-    == Set.of(missing.map(draft => (draft.name.text.lower_ascii(), draft.section().text))).size
-  for note in added {
+  new_notes = notebook.notes.values().filter(note => not was.notes.has(note.id))
+  expect new_notes.size
+    == Set.of(missing.map(draft => (draft.name.text.lower_ascii(), draft.section().body.text))).size
+  for note in new_notes {
     expect origins(note, drafts).any(draft => keeps_its_links(note, draft, drafts, notebook))
   }
 

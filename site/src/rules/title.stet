@@ -1,10 +1,11 @@
 // A title names a note, and is what a link has between its brackets.
 import unicode
 
-pub type Title { pub readonly text: Text, pub readonly folded: Text }
+pub type Title { pub readonly text: Text, pub readonly folded: Text, pub readonly stem: Text? }
   // Every title can be written as a link.
   claim can_be_title(@text)
   claim @folded == fold(@text)
+  claim @stem == stem_of(@text)
 
 // A title is anything that isn't blank, and has no bracket or line break.
 pub spec fn can_be_title(text: [u8]) -> Bool {
@@ -17,7 +18,7 @@ pub fn Title.of(text: Str) -> Title? {
   claim if result is some(title) { title.text == text }
 
   if not is_title(text) { return none }
-  Title { text, folded: fold(text) }
+  Title { text, folded: fold(text), stem: stem_of(text) }
 }
 
 // The title that someone means by what they typed, which has no space at either end.
@@ -37,8 +38,17 @@ pub fn Title.length(self) -> Int { unicode.nfc(@text).char_count() }
 
 pub fn Title.numbered(self, number: Int) -> Title {
   claim result.text == "{@text} ({number})"
+  claim if number >= 2 { result.stem == @folded }
 
   Title.of("{@text} ({number})") else panic("a title with a number is a title")
+}
+
+// If a title ends in a number such as a clash gives, its stem is the rest of it, folded.
+pub fn stem_of(text: Str) -> Text? {
+  (stem, some(ending)) = text.cut_last(' ') else return none
+  digits = try (try ending.strip_prefix("(")).strip_suffix(")")
+  number = try digits.to_int()
+  if number >= 2 and digits == "{number}" { fold(stem) } else { none }
 }
 
 // Two spellings name the same note if they fold to the same text. A phone curls apostrophes where a

@@ -174,7 +174,8 @@ fn save(take next: Version) {
 fn sample_notebook(now: Moment) -> Notebook {
   var filled = Notebook()
   for index, section in markdown.read_sections("sample.md", sample) {
-    markdown.add_section(edit filled, section, index + 1, now - 7h * index)
+    Section { title, body, .. } = section
+    filled.add(Note { id: index + 1, title, body, edited: now - 7h * index })
   }
 
   filled
