@@ -1,5 +1,7 @@
 import test_tabs { css, open_tab, role, wait }
-import ../helpers { follow, heading, open_note, open_notebook, store_note, text_of, trail }
+import ../helpers {
+  follow, heading, open_note, open_notebook, open_with, store_note, text_of, trail,
+}
 
 with test_tabs
 
@@ -157,4 +159,22 @@ test "a note isn't deleted if another tab has written in it since she was asked"
   tab.click("Delete")
   tab.click("Delete note")
   expect tab.is_visible("Write this note")
+}
+
+test "a rename says which links to an unwritten title it will take over" {
+  tab = open_with([("Tower", ""), ("Log", "[Tower] above [Reef], a bad [reef]. [Cove].")])
+  updated = "1 link will be updated. No other text changes."
+  tab.click("Rename")
+  for title in ["Spire", "TOWER"] {
+    tab.type("New title", title)
+    expect tab.texts(css("form > p")) == [updated]
+  }
+
+  tab.type("New title", "Cove")
+  expect tab.is_visible("1 link to the unwritten “Cove” will now lead to this note.")
+  tab.type("New title", "Reef")
+  expect tab.texts(css("form > p"))
+    == [updated, "2 links to the unwritten “Reef” will now lead to this note."]
+  tab.press("enter")
+  expect heading(tab) == "Reef" and tab.texts(css(".backlinks h2")) == ["Backlinks 3"]
 }
