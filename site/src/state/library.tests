@@ -169,6 +169,16 @@ fn check_preview(tab: BrowserTab, notes: [PlainNote], from: Str, to: Str) {
   expect tab.is_visible("{links} will be updated. No other text changes.")
   lines = notes.sum(note => note.text.lines().count(line => plain.relinked(line, from, to) != line))
   expect tab.count(css(".changes p")) == lines
+
+  // Each link that led nowhere, and will now lead to a note, is announced.
+  broken = notes
+    .flat_map(note => plain.links(note.text))
+    .filter(link => not notes.any(note => plain.is_same_title(note.title, link.title)))
+  mended = broken.count(link => plain.is_same_title(link.title, to))
+  warning =
+    "{mended.with_noun("link", "links")} to the unwritten “{to}” will now lead to this note."
+  expect tab.texts(css("form > p")).filter(text => text.contains("unwritten"))
+    == if mended > 0 { [warning] } else { [] }
 }
 
 fn read_back(tab: BrowserTab, notes: [PlainNote]) {
