@@ -63,6 +63,7 @@ This is proved (notebook.stet, body.stet and preview.stet), and so are these:
 - A link that led to a note still leads to it, or to the note that it was merged into. That includes
   the links in the text that moves.
 - The preview has every line whose links will be rewritten, as it is and as it will be, and no other.
+- A note that takes an unwritten title gains just the links to that title, which the preview counts.
 
 The order of the preview's lines, and that none is repeated, are only tested.
 

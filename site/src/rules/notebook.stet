@@ -133,6 +133,16 @@ pub fn Notebook.rename(edit self, id: Int, title: Title) {
     }
   }
 
+  // The only links that the note gains are those that the preview warns of (preview.stet).
+  claim if succeeds {
+    every source, note in was.notes {
+      every index, link in note.body.links {
+        (@leads_to(source, index, id) and not was.leads_to(source, index, id))
+          == (was.find(title) is none and link.title.matches(title))
+      }
+    }
+  }
+
   former = copy (@notes.get(id) else fail Refusal.no_such_note).title
   if @find(title) is some(holder) and holder != id { fail Refusal.title_taken }
   @relink(former, title)

@@ -1,5 +1,6 @@
 // What a rename or a merge is about to change.
 import extra/text_order
+import ./backlinks { Backlink, backlinks, links_to, once_if }
 import ./body { relinked_text, relinks_one_way }
 import ./notebook { Note, Notebook }
 import ./title { Title }
@@ -83,4 +84,14 @@ fn lines_in(note: Note, from: Title, to: Title) -> List<ChangedLine> {
   }
 
   changed
+}
+
+// The links that lead nowhere yet, and will lead to whichever note takes this title.
+pub fn waiting_links(notebook: Notebook, title: Title) -> List<Backlink> {
+  spec is_unwritten = every _, note in notebook.notes { not note.title.matches(title) }
+  claim every link: Backlink {
+    result.count_of(link) == once_if(is_unwritten and links_to(notebook, link, title))
+  }
+
+  if notebook.find(title) is none { backlinks(notebook, title) } else { [] }
 }

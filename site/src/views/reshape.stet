@@ -134,6 +134,7 @@ view OtherNotes(id: Int, on.pick: Int?) {
 // The lines that will change once the links to the note are written with this title.
 view Changes(note: Note, title: Title) {
   live lines = preview.relinked_lines(library.notebook, note.title, title)
+  live waiting = preview.waiting_links(library.notebook, title).size
   live notes = library.notebook.notes.values()
   live unlinked = connections.suggested_for(@notes, library.titles, note.id, note.title).size
 
@@ -145,6 +146,12 @@ view Changes(note: Note, title: Title) {
       </span>
     }
   </p>
+  if @waiting > 0 {
+    links = @waiting.with_noun("link", "links")
+    <p class="alert warning">
+      "{links} to the unwritten “{title.text}” will now lead to this note."
+    </p>
+  }
   if not @lines.is_empty() {
     <diff_view.Prose
       class="changes"
