@@ -1,5 +1,5 @@
 import test_tabs { css }
-import ../helpers { import_file, open_note, open_notebook, text_of }
+import ../helpers { import_file, open_note, open_notebook, open_with, text_of }
 
 with test_tabs
 
@@ -72,4 +72,24 @@ test "dismissing a title doesn't hide the mentions of the note's next one" {
   expect tab.texts(css(".incoming .suggested mark")) == ["cold wind"]
   tab.click("Undo")
   expect tab.count(css(".incoming .suggested")) == 0
+}
+
+test "the longer title is suggested, linked and renamed, however its words are spaced" {
+  words = each("fog  bell", "fog\u{a0}bell")
+  tab = open_with([("Log", "Ring the {words}."), ("Fog", ""), ("Fog bell", "")])
+  expect tab.texts(css(".outgoing .suggested h3")) == ["Fog bell"]
+  open_note(tab, "Fog bell")
+  tab.click("Link Fog bell in Log")
+  expect tab.texts(css(".backlinks h2")) == ["Backlinks 1"]
+  expect text_of(tab, "Log") == "Ring the [{words}]."
+  open_note(tab, "Fog bell")
+  tab.click("Rename")
+  tab.type("New title", "Gong")
+  tab.press("enter")
+  expect text_of(tab, "Log") == "Ring the [Gong]."
+}
+
+test "a line break still parts a title's words" {
+  tab = open_with([("Log", "Ring the fog\nbell."), ("Fog", ""), ("Fog bell", "")])
+  expect tab.texts(css(".outgoing .suggested h3")) == ["Fog"]
 }
