@@ -66,7 +66,7 @@ test "the links in the text that moves still lead to their notes" {
 
 test "a rename does what replacing the bracketed title does" (scraps: List<Scrap>) {
   text = text_of(scraps)
-  title = each("Fog", "Café")
+  title = each("Fog", "Café", "Fog bell")
   var notebook = notebook_of([(title, ""), ("Other", text)])
   notebook.rename(1, titled("Sea fret"))
   expect notebook.notes[2].body == Body(plain.relinked(text, title, "Sea fret"))

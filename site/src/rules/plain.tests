@@ -8,7 +8,18 @@ pub data Found { start: Int, end: Int, title: Text }
 pub fn is_same_title(a: Str, b: Str) -> Bool { spelling(a) == spelling(b) }
 
 fn spelling(title: Str) -> Text {
-  unicode.nfd(unicode.fold_full(unicode.nfd(unicode.trim(title)))).replace("’", "'")
+  unicode.nfd(unicode.fold_full(unicode.nfd(evenly_spaced(title)))).replace("’", "'")
+}
+
+fn length(title: Str) -> Int { unicode.nfc(evenly_spaced(title)).char_count() }
+
+fn evenly_spaced(title: Str) -> Text {
+  var text: Text = unicode.trim(title)
+  for gap in ["\t", "\u{a0}", "\u{2007}", "\u{202f}", "  "] {
+    while text.contains(gap) { text = text.replace(gap, " ") }
+  }
+
+  text
 }
 
 // Each link's place includes one pair of brackets.
@@ -41,7 +52,7 @@ pub fn suggestions(text: Str, own_title: Str, titles: [Text]) -> List<Found> {
   all.filter(found => {
     touching = all.filter(other => max(found.start, other.start) < min(found.end, other.end))
     first =
-      touching.max_by(other => (unicode.nfc(other.title).char_count(), -other.start, other.end))
+      touching.max_by(other => (length(other.title), -other.start, other.end))
     first == found and found.title != own_title
   })
 }
