@@ -129,6 +129,9 @@ notebook that's tested has 805 notes, and the longest note has 3,000 lines.
 
 - Titles ignore case, outer spaces and the kind of apostrophe, but not accents. A title can't hold a
   bracket or a line break.
+- Inside a title, any run of spaces, tabs or no-break spaces (U+00A0, U+2007 and U+202F) counts as one
+  space: in links, in mentions, in whether it's taken, and in its length. If two saved notes thereby
+  share a title, one gets a number, and links with either spacing lead to the other.
 - If no note has a link's title, the link leads to a blank page that has its backlinks. Deleting a
   note leaves such a page.
 - Links between two merged notes become links from the note to itself, and have backlinks too.

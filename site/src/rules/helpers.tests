@@ -49,11 +49,11 @@ pub table Scrap | text: Str {
   order_mark    | "\u{feff}"
   windows_line  | "\r\n"
   address       | " Https://"
-  tab | "\t"
-  wide_space | "\u{3000}"
-  spaced_bell | " \u{202f}bell"
-  spaced_link | "[fog\t\u{2007}bell]"
-  spaced_chain | "bell.\u{a0}fog  Don"
+  tab           | "\t"
+  wide_space    | "\u{3000}"
+  spaced_bell   | " \u{202f}bell"
+  spaced_link   | "[fog\t\u{2007}bell]"
+  spaced_chain  | "bell.\u{a0}fog  Don"
 }
 
 pub fn text_of(scraps: [Scrap]) -> Text { scraps.map(scrap => "{scrap.text}").join("") }

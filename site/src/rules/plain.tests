@@ -51,8 +51,7 @@ pub fn suggestions(text: Str, own_title: Str, titles: [Text]) -> List<Found> {
   all = mentions(text, titles)
   all.filter(found => {
     touching = all.filter(other => max(found.start, other.start) < min(found.end, other.end))
-    first =
-      touching.max_by(other => (length(other.title), -other.start, other.end))
+    first = touching.max_by(other => (length(other.title), -other.start, other.end))
     first == found and found.title != own_title
   })
 }

@@ -14,6 +14,12 @@ test "two saved notes with one title are both kept" {
   expect notebook.notes.values().map(note => note.title.text) == ["Fog", "fog (2)"]
 }
 
+test "two notes that an earlier version told apart by their spaces are both kept" {
+  first = SavedNote { id: 1, title: "Fog bell", text: "Bronze.", edited: today }
+  notebook = from_saved([first, SavedNote { ..first, id: 2, title: "Fog  bell" }])
+  expect [1, 2].map(id => notebook.notes[id].title.text) == ["Fog bell", "Fog  bell (2)"]
+}
+
 test "a note that gets a number doesn't take another's title, and its links" {
   first = SavedNote { id: 1, title: "Fog", text: "", edited: today }
   notebook = from_saved([

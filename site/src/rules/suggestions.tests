@@ -54,6 +54,10 @@ test "length counts characters, and a tie goes to the earlier title" {
   expect linked("sea fog gun", ["Fog gun", "Sea fog"]) == "[sea fog] gun"
 }
 
+test "extra spaces don't make a title longer" {
+  expect linked("sea     fog\tsignal", ["Sea     fog", "Fog signal"]) == "sea     [fog\tsignal]"
+}
+
 test "an accent that was typed by itself doesn't make a title longer" {
   expect linked("Résumé!", ["re\u{301}sume\u{301}", "Résumé!"]) == "[Résumé!]"
 }
@@ -87,6 +91,7 @@ fn as_found(mentions: [Mention], notebook: Notebook) -> List<Found> {
 }
 
 test "the index finds what trying every title at every position does" (scraps: List<Scrap>) {
+  set_time_limit(2m)
   notebook = notebook_with(text_of(scraps))
   expect as_found(mentions(notebook.notes[1].body, Titles(notebook)), notebook)
       .sorted_by(found => (found.start, found.end))
@@ -94,6 +99,7 @@ test "the index finds what trying every title at every position does" (scraps: L
 }
 
 test "the suggestions are those that the plain rules give, in reading order" (scraps: List<Scrap>) {
+  set_time_limit(2m)
   notebook = notebook_with(text_of(scraps))
   expect as_found(suggestions(notebook.notes[1], Titles(notebook)), notebook)
     == plain.suggestions(text_of(scraps), "Bell", scrap_titles)

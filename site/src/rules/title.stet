@@ -1,6 +1,9 @@
 // A title names a note, and is what a link has between its brackets.
 import unicode
 
+// A tab, and the no-break spaces.
+const odd_spaces: List<Text> = ["\t", "\u{a0}", "\u{2007}", "\u{202f}"]
+
 pub type Title { pub readonly text: Text, pub readonly folded: Text, pub readonly stem: Text? }
   // Every title can be written as a link.
   claim can_be_title(@text)
@@ -33,8 +36,8 @@ pub fn Title.or_untitled(text: Str) -> Title {
 
 pub fn Title.matches(self, other: Title) -> Bool { @folded == other.folded }
 
-// An accented letter counts once, however it was typed.
-pub fn Title.length(self) -> Int { unicode.nfc(@text).char_count() }
+// An accented letter counts once, however it was typed, and so does a run of spaces.
+pub fn Title.length(self) -> Int { unicode.nfc(single_spaced(@text)).char_count() }
 
 pub fn Title.numbered(self, number: Int) -> Title {
   claim result.text == "{@text} ({number})"
@@ -53,7 +56,18 @@ pub fn stem_of(text: Str) -> Text? {
 
 // Two spellings name the same note if they fold to the same text. A phone curls apostrophes where a
 // keyboard doesn't, so the two kinds count as one.
-pub fn fold(text: Str) -> Text { unicode.name_key(text).replace("’", "'") }
+pub fn fold(text: Str) -> Text { unicode.name_key(single_spaced(text)).replace("’", "'") }
+
+// Any run of spaces, tabs and no-break spaces between two words becomes one space.
+fn single_spaced(text: Str) -> Text {
+  // Whole notes are folded too, and most have nothing to change.
+  if not text.contains("  ") and not odd_spaces.any(space => text.contains(space)) { return text }
+
+  var spaced: Text = text
+  for space in odd_spaces { spaced = spaced.replace(space, " ") }
+
+  spaced.split(' ').list().filter(word => not word.is_empty()).join(" ")
+}
 
 pub fn is_title(text: Str) -> Bool {
   claim result == can_be_title(text)

@@ -5,6 +5,12 @@ test "case, outer spaces and the kind of apostrophe don't tell titles apart" {
   expect titled("CAFÉ").matches(titled("cafe\u{301}"))
 }
 
+test "a run of spaces, tabs or no-break spaces is one space" {
+  title = titled("fog{each("   ", "\t", "\u{a0}", "\u{2007}", "\u{202f}", " \t\u{a0} ")}bell")
+  expect title.matches(titled("Fog bell")) and title.length() == 8
+  expect not title.matches(titled("Fogbell"))
+}
+
 test "accents do tell titles apart" { expect not titled("Resume").matches(titled("Résumé")) }
 
 test "a title that couldn't be linked to is refused" {
