@@ -1,4 +1,4 @@
-import test_tabs { css, open_tab, role, wait }
+import test_tabs { BrowserTab, css, open_tab, role, wait }
 import ../helpers {
   follow, heading, open_note, open_notebook, open_with, store_note, text_of, trail,
 }
@@ -177,4 +177,30 @@ test "a rename says which links to an unwritten title it will take over" {
     == [updated, "2 links to the unwritten “Reef” will now lead to this note."]
   tab.press("enter")
   expect heading(tab) == "Reef" and tab.texts(css(".backlinks h2")) == ["Backlinks 3"]
+}
+
+fn merge(tab: BrowserTab, from: Str, into: Str) {
+  open_note(tab, from)
+  tab.click("Merge")
+  tab.click(role(:option, into))
+  tab.click("Merge notes")
+  wait(1s)
+}
+
+test "a merge keeps what was dismissed in the note that goes, and dismisses no other title" {
+  tab = open_with([
+    ("Draft", "He will go."),
+    ("Plan", "She will stay. Bill agrees."),
+    ("Will", ""),
+    ("Bill", ""),
+  ])
+  tab.click("Dismiss Will in Draft")
+  merge(tab, "Draft", "Plan")
+  expect tab.texts(css(".outgoing .suggested h3")) == ["Bill"]
+  tab.reload()
+  wait(1s)
+  expect heading(tab) == "Plan" and tab.texts(css(".outgoing .suggested h3")) == ["Bill"]
+  merge(tab, "Will", "Bill")
+  open_note(tab, "Plan")
+  expect tab.texts(css(".outgoing .suggested h3")) == ["Bill"]
 }
