@@ -212,11 +212,19 @@ pub fn Notebook.merge(edit self, from: Int, into: Int, now: Moment) {
     }
   }
 
-  // The note that stays answers for the one that goes, and keeps just its own dismissals.
+  // The note that stays answers for the one that goes.
   claim if succeeds {
     @notes[into].absorbed == was.notes[into].absorbed + was.notes[from].absorbed + [from]
-      and @notes[into].dismissed == was.notes[into].dismissed
       and @notes[into].edited == now
+  }
+
+  // The other titles that are hidden in it are just those that she dismissed in either note.
+  claim if succeeds {
+    every target: Int {
+      @notes[into].dismissed.has(target)
+        == (was.notes[into].dismissed.has(target)
+          or (target != into and was.notes[from].dismissed.has(target)))
+    }
   }
 
   // In the other notes, nothing changes but the links.
