@@ -60,6 +60,8 @@ This is proved (notebook.stet, body.stet and preview.stet), and so are these:
   way. The other titles' dismissals stay.
 - A merge keeps both texts whole, with a blank line between them unless one is empty. No link is
   made or broken where they meet.
+- The titles that are dismissed in a merged note are just those that were dismissed in either note,
+  apart from its own. A dismissal of the title that goes doesn't pass to the one that stays.
 - A link that led to a note still leads to it, or to the note that it was merged into. That includes
   the links in the text that moves.
 - The preview has every line whose links will be rewritten, as it is and as it will be, and no other.
@@ -142,8 +144,7 @@ notebook that's tested has 805 notes, and the longest note has 3,000 lines.
   link. In Chinese, Japanese and Thai they may begin at any character, but never part one from its
   accents. "Don's" mentions Don, but "don't" doesn't.
 - Dismissing a mention dismisses that title throughout that note, so a note that gets a new title is
-  suggested everywhere again. After a merge, only the dismissals in the note that stays, and those of
-  it, still count.
+  suggested everywhere again.
 - Going another way from a step that you've retraced drops the steps after it, as a browser does.
 - A search ignores brackets, unless it has one.
 - Text above a file's first heading is a note that's named after the file. It gets a number if a
