@@ -204,3 +204,21 @@ test "a merge keeps what was dismissed in the note that goes, and dismisses no o
   open_note(tab, "Plan")
   expect tab.texts(css(".outgoing .suggested h3")) == ["Bill"]
 }
+
+test "a preview counts the old title in the note's own text, and where it was dismissed" {
+  tab = open_with([
+    ("Fog", "Fog comes at dawn."), ("Fog bell", ""), ("Log", "The fog lay."),
+    ("Boat", "More fog. [Fog]."), ("Tower", "The fog bell rang."),
+  ])
+  tab.click("Dismiss Fog in Log")
+  if each(true, false) {
+    tab.click("Rename")
+    tab.type("New title", "Mist")
+  } else {
+    tab.click("Merge")
+    tab.click(role(:option, "Tower"))
+  }
+
+  expect tab.is_visible("1 link will be updated. No other text changes.")
+  expect tab.is_visible("The old title stays in 3 mentions without a link.")
+}
