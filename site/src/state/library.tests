@@ -170,6 +170,12 @@ fn check_preview(tab: BrowserTab, notes: [PlainNote], from: Str, to: Str) {
   lines = notes.sum(note => note.text.lines().count(line => plain.relinked(line, from, to) != line))
   expect tab.count(css(".changes p")) == lines
 
+  // What's left to reword doesn't depend on which note it's in.
+  written = notes.map(note => note.title)
+  left = notes.sum(note => plain.suggestions(note.text, "", written).count(it => it.title == from))
+  reminder = "The old title stays in {left.with_noun("mention", "mentions")} without a link."
+  expect tab.texts(css("form > p > .muted")) == if left > 0 { [reminder] } else { [] }
+
   // Each link that led nowhere, and will now lead to a note, is announced.
   broken = notes
     .flat_map(note => plain.links(note.text))
@@ -202,7 +208,7 @@ fn read_back(tab: BrowserTab, notes: [PlainNote]) {
 
 fn run(endings: [Text], steps: [Step]) {
   openings = [
-    ("Fog", "[fog] [Bell] [Reef]\ncafé "),
+    ("Fog", "[fog] [Bell] [Reef]\ncafé in fog, "),
     ("Bell", "[[FOG]] [café] fog "),
     ("Café", "[Fog bell] [灯台] bell "),
     ("Fog bell", ""),
