@@ -69,6 +69,10 @@ This is proved (notebook.stet, body.stet and preview.stet), and so are these:
 
 The order of the preview's lines, and that none is repeated, are only tested.
 
+The preview also counts the old title's mentions, which are left for her to reword. Those in the
+note's own text count, and so do dismissed ones, but not those that lose to an overlapping title.
+That's proved of the mentions that were found in one text. Adding up the notes is only tested.
+
 ### Every link has exactly one matching backlink
 
 These are proved (body.stet, backlinks.stet and connections.stet):

@@ -5,7 +5,7 @@ import ./body { Body }
 import ./notebook { Note, Notebook }
 import ./overlaps { Mention }
 import ./reading { Sentence, first_sentence, sentence_of_link, sentence_of_mention }
-import ./suggestions { Titles, spells_its_target, suggestions }
+import ./suggestions { Titles, mention_count, spells_its_target, suggestions }
 import ./title { Title, fold }
 import ./trail { Place, place_of, place_titled }
 
@@ -187,6 +187,11 @@ fn cards_for(source: Note, titles: Titles, id: Int, title: Title) -> List<Sugges
   suggestions(source, titles)
     .filter(mention => mention.target == id)
     .map(mention => describe(source, title, mention))
+}
+
+// How often the note's title appears without brackets, whether or not it's suggested there.
+pub fn times_mentioned(notebook: Notebook, titles: Titles, note: Note) -> Int {
+  notebook.notes.values().filter(source => may_mention(source, note.title)).sum(source => mention_count(source.body, titles, note.id))
 }
 
 // Most notes can be ruled out without splitting them into words.

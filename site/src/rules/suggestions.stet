@@ -90,6 +90,15 @@ pub spec fn is_wanted(mention: Mention, note: Note) -> Bool {
   mention.target != note.id and not note.dismissed.has(mention.target)
 }
 
+// How often a text mentions a note, apart from where another title outranks it. This isn't told
+// whose text it is, so it can't leave out a note's own title or a dismissed one.
+pub fn mention_count(body: Body, titles: Titles, target: Int) -> Int {
+  spec found = mentions(body, titles)
+  claim result == found.count(mention => mention.target == target and not any other in found { outranks(other, mention) })
+
+  longest(mentions(body, titles)).count(mention => mention.target == target)
+}
+
 // The text with brackets round a mention, which keeps its own spelling.
 pub fn with_link(text: Str, mention: Mention) -> Text {
   require mention.start <= mention.end <= text.size

@@ -135,8 +135,7 @@ view OtherNotes(id: Int, on.pick: Int?) {
 view Changes(note: Note, title: Title) {
   live lines = preview.relinked_lines(library.notebook, note.title, title)
   live waiting = preview.waiting_links(library.notebook, title).size
-  live notes = library.notebook.notes.values()
-  live unlinked = connections.suggested_for(@notes, library.titles, note.id, note.title).size
+  live unlinked = connections.times_mentioned(library.notebook, library.titles, note)
 
   <p>
     <b>"{link_count(note)} will be updated. No other text changes."</b>
