@@ -93,3 +93,15 @@ test "a line break still parts a title's words" {
   tab = open_with([("Log", "Ring the fog\nbell."), ("Fog", ""), ("Fog bell", "")])
   expect tab.texts(css(".outgoing .suggested h3")) == ["Fog"]
 }
+
+test "a whole emoji is suggested, and a part of one isn't" {
+  tab = open_with([
+    ("Parts", "👩\u{200d}🚀 and 👩🏽 and 🇺🇸🇪🇸"),
+    ("Wholes", "👩 and 🇸🇪"),
+    ("👩", ""),
+    ("🇸🇪", ""),
+  ])
+  expect tab.texts(css(".outgoing .suggested h3")) == []
+  open_note(tab, "Wholes")
+  expect tab.texts(css(".outgoing .suggested h3")) == ["👩", "🇸🇪"]
+}
