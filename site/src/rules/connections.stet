@@ -191,7 +191,9 @@ fn cards_for(source: Note, titles: Titles, id: Int, title: Title) -> List<Sugges
 
 // How often the note's title appears without brackets, whether or not it's suggested there.
 pub fn times_mentioned(notebook: Notebook, titles: Titles, note: Note) -> Int {
-  notebook.notes.values().filter(source => may_mention(source, note.title)).sum(source => mention_count(source.body, titles, note.id))
+  notebook.notes.values()
+    .filter(source => may_mention(source, note.title))
+    .sum(source => mention_count(source.body, titles, note.id))
 }
 
 // Most notes can be ruled out without splitting them into words.

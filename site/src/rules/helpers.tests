@@ -54,6 +54,13 @@ pub table Scrap | text: Str {
   spaced_bell   | " \u{202f}bell"
   spaced_link   | "[fog\t\u{2007}bell]"
   spaced_chain  | "bell.\u{a0}fog  Don"
+  woman         | "👩"
+  astronaut     | "👩\u{200d}🚀"
+  joiner        | "\u{200d}"
+  skin_tone     | "🏽"
+  flag_letter   | "🇸"
+  spain         | "🇪🇸"
+  wales         | "🏴\u{e0067}\u{e0062}\u{e0077}\u{e006c}\u{e0073}\u{e007f}"
 }
 
 pub fn text_of(scraps: [Scrap]) -> Text { scraps.map(scrap => "{scrap.text}").join("") }
@@ -77,6 +84,11 @@ pub const scrap_titles: List<Text> = [
   "が",
   "🌊",
   "Fog     Don",
+  "👩",
+  "👩🏽",
+  "🚀",
+  "🇸🇪",
+  "🏴",
 ]
 
 // Note 1 has this text and the first of those titles, and the others are empty.

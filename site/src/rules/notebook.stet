@@ -251,7 +251,8 @@ pub fn Notebook.merge(edit self, from: Int, into: Int, now: Moment) {
     edited: now,
     absorbed: kept.absorbed + gone.absorbed + [from],
     // A note's own title is never suggested, so there would be nothing to bring back.
-    dismissed: kept.dismissed + gone.dismissed.filter(id => id != into and not kept.dismissed.has(id)),
+    dismissed: kept.dismissed
+      + gone.dismissed.filter(id => id != into and not kept.dismissed.has(id)),
   }
 
   @relink(gone.title, kept.title)

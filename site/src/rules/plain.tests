@@ -82,7 +82,14 @@ fn is_between_words(text: Str, at: Int) -> Bool {
   (_, before) = unicode.split_suffix_where(text[prose_start..at], char => not char.is_space())
   (after, _) = unicode.split_prefix_where(text[at..], char => not char.is_space())
   if after.is_empty() or links(text).any(link => link.start == at) { return true }
-  not splits_word(before, after) and not is_in_address(before, after)
+  not splits_word(before, after)
+    and not splits_emoji(before, after)
+    and not is_in_address(before, after)
+}
+
+fn splits_emoji(before: Str, after: Str) -> Bool {
+  start = unicode.grapheme_start(before + after, before.size)
+  before[start..].char_list().first() is some(first) and unicode.category(first) == :other_symbol
 }
 
 fn splits_word(before: Str, after: Str) -> Bool {

@@ -94,7 +94,9 @@ pub spec fn is_wanted(mention: Mention, note: Note) -> Bool {
 // whose text it is, so it can't leave out a note's own title or a dismissed one.
 pub fn mention_count(body: Body, titles: Titles, target: Int) -> Int {
   spec found = mentions(body, titles)
-  claim result == found.count(mention => mention.target == target and not any other in found { outranks(other, mention) })
+  claim result == found.count(
+    mention => mention.target == target and not any other in found { outranks(other, mention) }
+  )
 
   longest(mentions(body, titles)).count(mention => mention.target == target)
 }
