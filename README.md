@@ -146,7 +146,8 @@ notebook that's tested has 805 notes, and the longest note has 3,000 lines.
   dismissed one.
 - Mentions are whole words outside links and web addresses, and an address ends at a space or a
   link. In Chinese, Japanese and Thai they may begin at any character, but never part one from its
-  accents. "Don's" mentions Don, but "don't" doesn't.
+  accents. "Don's" mentions Don, but "don't" doesn't. A mention never parts a joined emoji, an emoji
+  from its skin tone, or a flag.
 - Dismissing a mention dismisses that title throughout that note, so a note that gets a new title is
   suggested everywhere again.
 - Going another way from a step that you've retraced drops the steps after it, as a browser does.

@@ -40,9 +40,9 @@ pub fn prose_spans(body: Body) -> List<Span> {
 }
 
 // Splits text into the smallest parts that a title could begin or end with. Each is a word, a web
-// address or a mark of punctuation. An accent always stays with the character that it's on.
+// address, an emoji or a mark of punctuation. An accent always stays with the character it's on.
 pub fn tokens(text: Str) -> List<Span> {
-  var spans = List<Span>(), is_in_word = false, is_in_address = false
+  var spans = List<Span>(), is_in_word = false, is_in_address = false, emoji_end = 0
   for (start, char) in unicode.char_indices(text) {
     end = start + char.utf8_size()
     is_accent =
@@ -52,12 +52,16 @@ pub fn tokens(text: Str) -> List<Span> {
     if char.is_space() {
       is_in_address = false
     } else if is_in_address
+        or start < emoji_end
         or (is_in_word and is_letter)
         or (is_accent and spans.last()?.end == start) {
       spans[spans.size - 1].end = end
     } else {
       spans.push(Span { start, end })
       is_in_address = char is 'h' | 'H' and begins_address(text[start..])
+      if begins_emoji(char) {
+        emoji_end = start + unicode.first_graphemes(text[start..], 1).size
+      }
     }
 
     is_in_word = is_letter
@@ -76,6 +80,10 @@ fn begins_address(text: Str) -> Bool {
   opening = text.first_bytes("https://".size).lower_ascii()
   opening.starts_with("http://") or opening.starts_with("https://")
 }
+
+// Each flag, joined emoji and emoji with a skin tone begins with such a symbol, unless it's newer
+// than Stet's tables.
+fn begins_emoji(char: Char) -> Bool { unicode.category(char) is :other_symbol | :unassigned }
 
 // Thai, Japanese and Chinese have no spaces between words, so each character stands by itself.
 fn joins_word(char: Char) -> Bool {

@@ -43,6 +43,14 @@ test "an accent stays with its character, and doesn't join the next word" {
   expect linked("❤\u{fe0f}fog", ["Fog"]) == "❤\u{fe0f}[fog]"
 }
 
+test "emoji that touch are each found whole" {
+  expect linked("🇺🇸🇸🇪🇪🇸👩👩🏽fog", ["🇸🇪", "👩", "🏽", "Fog"]) == "🇺🇸[🇸🇪]🇪🇸[👩]👩🏽[fog]"
+  expect linked("👩🏽\u{200d}🚀👩\u{200d}🚀🚀", ["👩🏽", "👩\u{200d}🚀", "🚀"])
+    == "👩🏽\u{200d}🚀[👩\u{200d}🚀][🚀]"
+  whole = each("❤\u{fe0f}\u{200d}🔥", "🙂\u{200d}↔\u{fe0f}", "1\u{fe0f}\u{20e3}", "\u{1fc00}🏽")
+  expect linked(whole, ["❤\u{fe0f}", "🔥", "↔\u{fe0f}", "1", "🏽"]) == whole
+}
+
 test "the longer of two overlapping titles is suggested, wherever it begins" {
   expect linked("The fog bell in fog", ["Fog", "Bell", "Fog bell"]) == "The [fog bell] in [fog]"
   expect linked("sea fog signal", ["Sea fog", "Fog signal"]) == "sea [fog signal]"
