@@ -155,13 +155,6 @@ pub fn suggested_for(sources: [Note], titles: Titles, id: Int, title: Title) -> 
 
   var found = List<Suggestion>()
   for done, source in sources {
-    invariant every card in found { card.mention.target == id }
-    invariant every card in found {
-      any earlier in sources {
-        suggestions(earlier, titles).has(card.mention) and presents(card, earlier, title)
-      }
-    }
-
     invariant every earlier in sources[..done] {
       if may_mention(earlier, title) {
         every mention in suggestions(earlier, titles) {

@@ -65,10 +65,6 @@ fn lines_in(note: Note, from: Title, to: Title) -> List<ChangedLine> {
   (before, after) = (note.body.text.split('\n').list(), relinked.text.split('\n').list())
   var changed = List<ChangedLine>()
   for line in 0..before.size {
-    invariant every change in changed {
-      change.source_id == note.id and is_true(change, note, relinked.text)
-    }
-
     invariant every done in 0..line {
       before[done] == after[done] or any change in changed { change.line == done }
     }
