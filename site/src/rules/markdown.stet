@@ -32,8 +32,7 @@ pub fn read_sections(file_name: Str, contents: Str) -> List<Section> {
   })
 }
 
-// Adds each section that the notebook doesn't have yet. The new notes' ids count up from
-// `first_id`.
+// Adds each section that the notebook lacks. The new notes' ids count up from `first_id`.
 pub fn add_sections(edit notebook: Notebook, sections: [Section], first_id: Int, now: Moment) {
   spec was = old notebook
   claim every kept, note in was.notes { notebook.notes.get(kept) == note }
@@ -103,6 +102,28 @@ pub fn add_sections(edit notebook: Notebook, sections: [Section], first_id: Int,
   }
 }
 
+// Says that the note is the section, exactly or but for numbers on its title and its links. A note
+// that's the files' Fog (2) isn't their Fog as well, even if those two read alike.
+pub spec fn holds(note: Note, section: Section, sections: [Section]) -> Bool {
+  is_spoken_for = any other in sections {
+    note.title.matches(other.title) and is_renumbered(other.body, note.body, sections)
+  }
+
+  is_renumbered(section.body, note.body, sections)
+    and (note.title.matches(section.title)
+      or (note.title.stem == section.title.folded and not is_spoken_for))
+}
+
+// An import only numbers the links to its own titles, so any other number is the writer's.
+pub spec fn is_renumbered(was: Body, now: Body, sections: [Section]) -> Bool {
+  now.tail == was.tail and now.links.size == was.links.size and every index, link in was.links {
+    written = now.links[index]
+    is_imported = any section in sections { section.title.matches(link.title) }
+    written.before == link.before
+      and (written.title == link.title or (is_imported and written.title.stem == link.title.folded))
+  }
+}
+
 pub spec fn has_all(notebook: Notebook, sections: [Section]) -> Bool {
   every section in sections { is_in(section, sections, notebook) }
 }
@@ -167,40 +188,30 @@ pub fn section_titled(link: Title, sections: [Section]) -> Size? {
     else sections.find_where(section => section.title.matches(link))
 }
 
-// Says that the note is the section, exactly or but for numbers on its title and its links.
-pub fn holds(note: Note, section: Section, sections: [Section]) -> Bool {
-  if note.title.matches(section.title) { return has_text(note.body, section.body, sections) }
+fn is_copy(note: Note, section: Section, sections: [Section]) -> Bool {
+  claim result == holds(note, section, sections)
 
-  // A note that's the files' Fog (2) isn't their Fog as well, even if those two read alike.
+  if note.title.matches(section.title) { return has_text(note, section, sections) }
   note.title.stem == section.title.folded
-    and has_text(note.body, section.body, sections)
-    and not sections.any(
-      it => note.title.matches(it.title) and has_text(note.body, it.body, sections)
-    )
+    and has_text(note, section, sections)
+    and not sections.any(it => note.title.matches(it.title) and has_text(note, it, sections))
 }
 
-fn has_text(body: Body, original: Body, sections: [Section]) -> Bool {
-  claim result == is_renumbered(original, body, sections)
+fn has_text(note: Note, section: Section, sections: [Section]) -> Bool {
+  claim result == is_renumbered(section.body, note.body, sections)
 
-  if body.tail != original.tail or body.links.size != original.links.size { return false }
-  for index, link in original.links {
-    if body.links[index].before != link.before { return false }
-    if not may_stand_for(body.links[index].title, link.title, sections) { return false }
+  if note.body.tail != section.body.tail or note.body.links.size != section.body.links.size {
+    return false
+  }
+
+  for index, link in section.body.links {
+    written = note.body.links[index]
+    if written == link { continue }
+    if written.before != link.before or written.title.stem != link.title.folded { return false }
+    if section_titled(link.title, sections) is none { return false }
   }
 
   true
-}
-
-spec fn is_renumbered(was: Body, now: Body, sections: [Section]) -> Bool {
-  now.tail == was.tail and now.links.size == was.links.size and every index, link in was.links {
-    now.links[index].before == link.before
-      and may_stand_for(now.links[index].title, link.title, sections)
-  }
-}
-
-// An import only numbers the links to its own titles, so any other number is the writer's.
-fn may_stand_for(written: Title, link: Title, sections: [Section]) -> Bool {
-  written == link or (written.stem == link.folded and section_titled(link, sections) is not none)
 }
 
 // The title of each section's note, whether that's there already or has yet to be added.
@@ -212,9 +223,9 @@ fn titles_for(sections: [Section], notebook: Notebook) -> List<Title> {
   for index, section in sections {
     invariant titles.size == index and are_titles_for(titles, sections, notebook)
 
-    if notebook.find(section.title) is some(id) and holds(notebook.notes[id], section, sections) {
+    if notebook.find(section.title) is some(id) and is_copy(notebook.notes[id], section, sections) {
       titles.push(notebook.notes[id].title)
-    } else if notes.first_where(note => holds(note, section, sections)) is some(holder) {
+    } else if notes.first_where(note => is_copy(note, section, sections)) is some(holder) {
       titles.push(holder.title)
     } else {
       titles.push(new_title(sections, notebook, titles))
@@ -238,8 +249,7 @@ fn new_title(sections: [Section], notebook: Notebook, given: [Title]) -> Title {
     return given[twin]
   }
 
-  // A number passes over the files' own titles too, so that it can't take one, and its links with
-  // it.
+  // This passes over the files' own titles too, since their notes may be still to come.
   var number = 2
   loop {
     title = section.title.numbered(number)
