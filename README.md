@@ -11,6 +11,13 @@ It's written in Stet, whose pages are experimental. It has only been tried in Ch
     stet prove
     stet release        # writes site/dist, which works in any folder of any static host
 
+## A question for the owner
+
+**Which numbers make an imported note one that's there already?** The page can't tell a number that it
+gave from one that she typed. So "Dune" isn't added if she has a "Dune (1984)" with the same text, and
+the new notes' links follow it there. On a link, a number only counts if that title is in the import.
+So importing Boat.md again without Fog.md adds a second Boat, if the first now says `[Fog (2)]`.
+
 ## Limits
 
 The owner has settled these.
@@ -98,8 +105,9 @@ connections.stet):
   The reverse is proved for the notes that a shortcut, `may_mention`, doesn't skip.
 - Taking a suggestion adds two brackets and nothing else.
 
-It's only tested that every mention is found, once, as whole words and outside links, that a title's
-length is counted rightly, and that the shortcut skips no note that has a mention.
+It's only tested that every mention is found, once, as whole words or emoji and outside links,
+however it's spaced, that a title's length is counted rightly, and that the shortcut skips no note
+that has a mention.
 
 ### The rest
 
@@ -110,9 +118,10 @@ These are proved too:
   the notebook has each of its notes, exactly or but for numbers on the title and links. It fails
   only if one of its random ids is in use.
 - In a note that an import adds, a link to one of the import's titles leads to the note that came
-  under that title. It's rewritten only if that note has a number, and no other text changes. Cutting
-  files into notes, which number a note gets, and that no other ending is taken for such a number are
-  only tested.
+  under that title, or to one that's the same but for such numbers. It's rewritten only if that note
+  has a number, and no other text changes. Cutting files into notes, which number a note gets, that no
+  other ending is taken for one, and that a note which the files have twice is added once are only
+  tested.
 - If the saved notes load, each is back as it was saved. Its title differs only if it was blank or
   another saved note has it too. That they do load, and that one of two such notes keeps the title,
   are only tested.
@@ -126,6 +135,7 @@ checked at run time, which is that a suggestion is still there when it's taken.
 
 rules/plain.tests has slow versions of the three rules that share no code with the page. The rules
 are compared with them on drawn texts, which have accents, Japanese, emoji and odd spaces.
+rules/markdown.tests checks drawn imports whose titles clash.
 state/library.tests takes the page through twelve drawn runs of 24 steps, such as renames, merges,
 undos and reloads, and then reads back every text and backlink. state/dialogs.tests leaves each
 dialog that creates, renames, merges or deletes open while another tab makes a change. The largest
