@@ -11,17 +11,14 @@ It's written in Stet, whose pages are experimental. It has only been tried in Ch
     stet prove
     stet release        # writes site/dist, which works in any folder of any static host
 
-## A question for the owner
-
-**Which numbers make an imported note one that's there already?** The page can't tell a number that it
-gave from one that she typed. So "Dune" isn't added if she has a "Dune (1984)" with the same text, and
-the new notes' links follow it there. On a link, a number only counts if that title is in the import.
-So importing Boat.md again without Fog.md adds a second Boat, if the first now says `[Fog (2)]`.
-
 ## Limits
 
 The owner has settled these.
 
+- **Any number from 2 up makes an imported note one that's there already.** So "Dune" isn't added if
+  she has a "Dune (1984)" with the same text, and the new notes' links follow it there. On a link, a
+  number only counts if that title is in the import. So importing Boat.md again without Fog.md adds a
+  second Boat, if the first now says `[Fog (2)]`.
 - **Markdown isn't understood.** Renaming Fog rewrites the label in `[fog](https://…)`, and a `[fog]`
   inside a web address, but not `[[Fog|mist]]`. In an import, a `# ` line in a block of code begins a
   note, and a heading that has brackets doesn't.
@@ -43,12 +40,32 @@ A first visit opens a sample notebook. **Start your own notebook** clears it.
 
 - **Link** by typing a title in `[brackets]`. Titles are offered as you type. `[[Two pairs]]` work too.
 - **Follow** a link or a card, and the trail grows. Click a step, or press Back, to retrace it.
-- **A title without brackets** is marked in yellow. Link it with a click, or dismiss it.
+- **Also called**, under a note's title, is where to add and remove its other names.
+- **A name without brackets** is marked in yellow. Link it with a click, or dismiss it.
 - **Rename** or **Merge** a note. Each first shows the lines whose links will change.
 - **Map** draws the whole notebook with your trail across it, **All notes** is a table, and
   **Loose ends** gathers what's unlinked, unwritten or unconnected.
 - **Undo** takes back the last 50 changes, until you reload or another tab changes the notes.
 - The **⋯** menu imports and exports Markdown, and `?` lists the keys.
+
+## Other names
+
+A title is a name too, and every name follows the rules for titles. No name belongs to two notes.
+
+- **Adding or removing one** is one Undo step that changes no text. Each first says how many links it
+  affects. If two tabs give out one name, a title keeps it, or else one of the two notes does.
+- **A link by any name** leads to the note, reads as it was typed and has one backlink. Cards, the
+  trail, the map and the lists show the note by its title. Search and `[` offer other names too.
+- **Every name is found without brackets,** and an overlap goes by the names in the sentence. A
+  dismissal hides one name in one note, and stays with it through a rename or merge that keeps it.
+- **A rename or merge** rewrites and counts the links by the old title. Links by other names keep
+  their words and follow the note. Either can keep the old title as another name, unless it's only
+  respelled. A merged note has the other names of both, and a name that becomes the title leaves the list.
+- **In a file,** they're on the line straight after the heading: `Also called: [Ada] [Miss Rae]`. There
+  a name belongs to the note that has it as its title, or else to the first that lists it.
+- **An import** numbers a title that's another note's name. It leaves off an other name that another
+  note has, here or in the files, and says how many. A note that's there already gains no names. A
+  new link by a name that its note ends up without is written as that note's title.
 
 ## The rules that it keeps
 
@@ -158,19 +175,24 @@ notebook that's tested has 805 notes, and the longest note has 3,000 lines.
   link. In Chinese, Japanese and Thai they may begin at any character, but never part one from its
   accents. "Don's" mentions Don, but "don't" doesn't. A mention never parts a joined emoji, an emoji
   from its skin tone, or a flag.
-- Dismissing a mention dismisses that title throughout that note, so a note that gets a new title is
-  suggested everywhere again.
+- A dismissal ends when its name leaves the notebook, so a name that comes back is suggested again.
+- Adding or removing a name doesn't change a note's date.
+- Only the first eight backlink cards have a thread, and any other has one while it's pointed at.
 - Going another way from a step that you've retraced drops the steps after it, as a browser does.
-- A search ignores brackets, unless it has one.
+- A search ignores brackets, unless it has one. It shows a note once, with the name that matches best.
+  After `[`, each name is a choice of its own. A title comes before another name that matches as well.
 - Text above a file's first heading is a note that's named after the file. It gets a number if a
   heading has that title too.
 - Files that are chosen together are one import. A note whose title is taken gets the first number
   that's free in both the notebook and the files, and the new notes' links follow it: `[Fog (2)]`. If
   the files have a title twice, links follow the first heading, or else the first file with that name.
-- A note that's there already, exactly or but for such numbers, isn't added again, and its links stay
-  as they are. Any number from 2 up counts, on its title or on a link to one of this import's titles.
-  But a note that's the files' "Fog (2)" isn't taken for their "Fog" too.
-- An export has titles and texts, but no dates or dismissals. Markdown's formatting isn't drawn.
+- A note that's there already, exactly or but for such numbers and for links that are written as
+  their notes' titles, isn't added again, and its links stay as they are. But a note that's the
+  files' "Fog (2)" isn't taken for their "Fog" too.
+- An "Also called:" line that has anything but names in brackets is text. A note that the files have
+  twice gets the names of both copies. Only the notes that are added count toward the names that were
+  left off, and a name that a note repeats, or that's its own title, isn't one.
+- An export has names and texts, but no dates or dismissals. Markdown's formatting isn't drawn.
 - Tabs share one notebook. If two change the same note at the same moment, the later save wins.
   If they give two notes one title, one of those gets a number. A delete is called off if another
   tab changes what it would delete while the question is open.
