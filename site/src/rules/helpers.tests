@@ -7,15 +7,21 @@ pub const today = Moment.from_ms(1_800_000_000_000)
 
 pub fn titled(text: Str) -> Title { Title.of(text) else panic("that isn't a title") }
 
-// Takes each note's title and text, and numbers the notes from 1.
+// Takes each note's names and text, and numbers the notes from 1. The names are written as
+// "Title|Other name|Another".
 pub fn notebook_of(notes: [(Str, Str)]) -> Notebook {
   var notebook = Notebook()
-  for index, (title, text) in notes {
-    notebook.add(Note { id: index + 1, title: titled(title), body: Body(text), edited: today })
+  for index, (written, text) in notes {
+    names = written.split('|').list().map(name => titled(name))
+    notebook.add(Note { id: index + 1, title: names[0], body: Body(text), edited: today })
+    for name in names[1..] { notebook.add_name(index + 1, name) }
   }
 
   notebook
 }
+
+// The note's names, written that way.
+pub fn names_of(note: Note) -> Text { note.names().map(name => name.text).join("|") }
 
 // Random text seldom has a link in it, so tests build their texts from these.
 pub table Scrap | text: Str {

@@ -5,6 +5,7 @@ import ./title { Title }
 pub data Note {
   key id: Int,
   title: Title,
+  other_names: List<Title> = [],
   body: Body,
   edited: Moment,
   // The notes that were merged into this one, so that trails and bookmarks can follow them here.
@@ -13,47 +14,98 @@ pub data Note {
   dismissed: List<Int> = [],
 }
 
-pub type Refusal = title_taken | id_taken | no_such_note | same_note
+// Its title comes first.
+pub fn Note.names(self) -> List<Title> {
+  claim every name: Title { name.is_among(result) == @is_called(name) }
+
+  [@title] + @other_names
+}
+
+pub fn Note.is_called(self, name: Title) -> Bool {
+  @title.matches(name) or name.is_among(@other_names)
+}
+
+pub spec fn Note.has_each_name_once(self) -> Bool {
+  not @title.is_among(@other_names) and @other_names.all_distinct(name => name.folded)
+}
+
+pub type Refusal = name_taken | id_taken | no_such_note | same_note
 
 pub type Notebook { pub readonly notes: Map<Int, Note> }
-  claim every id, note in @notes { note.id == id }
-  // A link never has two notes that it could lead to.
+  claim every id, note in @notes { note.id == id and note.has_each_name_once() }
+  // No name belongs to two notes, so a link never has two that it could lead to.
   claim every id, note in @notes {
-    every other_id, other in @notes { id == other_id or not note.title.matches(other.title) }
+    every other_id, other in @notes {
+      id == other_id or every name: Title { not (note.is_called(name) and other.is_called(name)) }
+    }
   }
 
 pub fn Notebook.new() -> Notebook { Notebook { notes: Map() } }
 
-// The note that a link with this title leads to.
-pub fn Notebook.find(self, title: Title) -> Int? {
+// The note that a link by this name leads to.
+pub fn Notebook.find(self, name: Title) -> Int? {
   claim if result is some(id) {
-    @notes.has(id) and @notes[id].title.matches(title)
+    @notes.has(id) and @notes[id].is_called(name)
   } else {
-    every _, note in @notes { not note.title.matches(title) }
+    every _, note in @notes { not note.is_called(name) }
   }
 
   for id, note in @notes {
-    if note.title.matches(title) { return id }
+    if note.is_called(name) { return id }
   }
 
   none
 }
 
 pub fn Notebook.add(edit self, note: Note) {
-  claim succeeds == (not (old @notes).has(note.id) and (old self).find(note.title) is none)
+  proved require note.has_each_name_once()
+  spec are_free = every name: Title { not note.is_called(name) or (old self).find(name) is none }
+  claim succeeds == (not (old @notes).has(note.id) and are_free)
   claim if fails { identical(self, old self) } else { @notes.get(note.id) == note }
   claim every id: Int { id == note.id or @notes.get(id) == (old @notes).get(id) }
 
-  if @find(note.title) is not none { fail Refusal.title_taken }
+  if note.names().any(name => @find(name) is not none) { fail Refusal.name_taken }
   if @notes.has(note.id) { fail Refusal.id_taken }
   @notes[note.id] = note
+}
+
+pub fn Notebook.add_name(edit self, id: Int, name: Title) {
+  spec was = old self
+  claim succeeds == (was.notes.has(id) and was.find(name) is none)
+  claim if fails { identical(self, was) }
+  claim if succeeds {
+    @notes[id] == Note { ..was.notes[id], other_names: was.notes[id].other_names + [name] }
+  }
+
+  claim every other: Int { other == id or @notes.get(other) == was.notes.get(other) }
+
+  if @find(name) is not none { fail Refusal.name_taken }
+  edit note = @notes.get(id) else fail Refusal.no_such_note
+  note.other_names.push(name)
+}
+
+// Links by the name stay as they were written, and lead to a note that's yet to be written.
+pub fn Notebook.remove_name(edit self, id: Int, name: Title) {
+  spec was = old self
+  claim succeeds == was.notes.has(id)
+  claim if fails { identical(self, was) }
+  claim every other: Int { other == id or @notes.get(other) == was.notes.get(other) }
+  claim if succeeds {
+    @notes[id] == Note {
+      ..was.notes[id],
+      other_names: was.notes[id].other_names.filter(other => not other.matches(name)),
+    }
+  }
+
+  edit note = @notes.get(id) else fail Refusal.no_such_note
+  note.other_names.retain(other => not other.matches(name))
 }
 
 pub fn Notebook.write(edit self, id: Int, text: Str, now: Moment) {
   claim succeeds == (old @notes).has(id)
   claim if fails { identical(self, old self) } else { @notes[id].body.text == text }
 
-  // The note keeps its title, so the links to it keep working.
+  // The note keeps its names, so the links to it keep working.
   claim if succeeds {
     @notes[id] == Note { ..(old @notes)[id], body: @notes[id].body, edited: now }
   }
@@ -104,11 +156,22 @@ pub fn Notebook.rename(edit self, id: Int, title: Title) {
     }
   }
 
-  // Every note keeps its date and the notes that it has absorbed.
+  // The note keeps its other names, apart from one that's now its title.
+  claim if succeeds {
+    @notes[id].other_names == was.notes[id].other_names.filter(name => not name.matches(title))
+  }
+
+  // Every note keeps its date and the notes that it has absorbed, and the others keep their names.
   claim if succeeds {
     every other, note in was.notes {
       now = @notes[other]
-      now == Note { ..note, title: now.title, body: now.body, dismissed: now.dismissed }
+      now == Note {
+        ..note,
+        title: now.title,
+        other_names: if other == id { now.other_names } else { note.other_names },
+        body: now.body,
+        dismissed: now.dismissed,
+      }
     }
   }
 
@@ -122,12 +185,12 @@ pub fn Notebook.rename(edit self, id: Int, title: Title) {
     }
   }
 
-  // No link breaks, or comes to lead somewhere else.
+  // No link breaks, or comes to lead somewhere else, whichever name it uses.
   claim if succeeds {
     every source, note in was.notes {
       every index, link in note.body.links {
         every target, cited in was.notes {
-          if link.title.matches(cited.title) { @leads_to(source, index, target) }
+          if cited.is_called(link.title) { @leads_to(source, index, target) }
         }
       }
     }
@@ -144,9 +207,11 @@ pub fn Notebook.rename(edit self, id: Int, title: Title) {
   }
 
   former = copy (@notes.get(id) else fail Refusal.no_such_note).title
-  if @find(title) is some(holder) and holder != id { fail Refusal.title_taken }
+  if @find(title) is some(holder) and holder != id { fail Refusal.name_taken }
   @relink(former, title)
-  @notes[id].title = title
+  edit renamed = @notes[id]
+  renamed.title = title
+  renamed.other_names.retain(name => not name.matches(title))
   if not title.matches(former) { @suggest_again(id) }
 }
 
@@ -189,7 +254,7 @@ pub fn Notebook.merge(edit self, from: Int, into: Int, now: Moment) {
     every source, note in was.notes {
       every index, link in note.body.links {
         every target, cited in was.notes {
-          if source != from and link.title.matches(cited.title) {
+          if source != from and cited.is_called(link.title) {
             @leads_to(source, index, if target == from { into } else { target })
           }
         }
@@ -201,7 +266,7 @@ pub fn Notebook.merge(edit self, from: Int, into: Int, now: Moment) {
   claim if succeeds {
     every index, link in was.notes[from].body.links {
       every target, cited in was.notes {
-        if link.title.matches(cited.title) {
+        if cited.is_called(link.title) {
           @leads_to(
             into,
             was.notes[into].body.links.size + index,
@@ -216,6 +281,11 @@ pub fn Notebook.merge(edit self, from: Int, into: Int, now: Moment) {
   claim if succeeds {
     @notes[into].absorbed == was.notes[into].absorbed + was.notes[from].absorbed + [from]
       and @notes[into].edited == now
+  }
+
+  // It has the other names of both.
+  claim if succeeds {
+    @notes[into].other_names == was.notes[into].other_names + was.notes[from].other_names
   }
 
   // The other titles that are hidden in it are just those that she dismissed in either note.
@@ -247,6 +317,7 @@ pub fn Notebook.merge(edit self, from: Int, into: Int, now: Moment) {
   @remove(from)
   @notes[into] = Note {
     ..kept,
+    other_names: kept.other_names + gone.other_names,
     body: kept.body.followed_by(gone.body),
     edited: now,
     absorbed: kept.absorbed + gone.absorbed + [from],
@@ -262,7 +333,7 @@ pub spec fn Notebook.leads_to(self, source: Int, link: Int, target: Int) -> Bool
   @notes.has(source)
     and @notes.has(target)
     and 0 <= link < @notes[source].body.links.size
-    and @notes[source].body.links[link].title.matches(@notes[target].title)
+    and @notes[target].is_called(@notes[source].body.links[link].title)
 }
 
 pub spec fn Notebook.body_once_joined(self, id: Int, from: Int, into: Int) -> Body {

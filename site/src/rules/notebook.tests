@@ -1,4 +1,4 @@
-import ./helpers { Scrap, notebook_of, text_of, titled, today }
+import ./helpers { Scrap, names_of, notebook_of, text_of, titled, today }
 import ./plain
 
 test "a link finds its note, whatever its case" {
@@ -10,7 +10,7 @@ test "a link finds its note, whatever its case" {
 test "a title or an id that's in use is refused" {
   var notebook = notebook_of([("Fog", "")])
   note = Note { id: 2, title: titled("Bell"), body: Body(""), edited: today }
-  expect notebook.add(Note { ..note, title: titled("FOG") }) fails Refusal.title_taken
+  expect notebook.add(Note { ..note, title: titled("FOG") }) fails Refusal.name_taken
   expect notebook.add(Note { ..note, id: 1 }) fails Refusal.id_taken
 }
 
@@ -24,7 +24,7 @@ test "a note that has been removed can't be written in, and links to it stay" {
 fn texts(notebook: Notebook) -> List<Text> {
   notebook.notes.values()
     .sorted_by(note => note.id)
-    .map(note => "{note.title.text}: {note.body.text}")
+    .map(note => "{names_of(note)}: {note.body.text}")
 }
 
 test "a rename rewrites the links, and leaves words and look-alikes alone" {
@@ -39,7 +39,7 @@ test "a rename rewrites the links, and leaves words and look-alikes alone" {
 
 test "a note can change the case of its title, but can't take another's" {
   var notebook = notebook_of([("fog", ""), ("Bell", "[fog]")])
-  expect notebook.rename(1, titled("bell")) fails Refusal.title_taken
+  expect notebook.rename(1, titled("bell")) fails Refusal.name_taken
   notebook.rename(1, titled("Fog"))
   expect texts(notebook) == ["Fog: ", "Bell: [Fog]"]
 }
@@ -70,4 +70,35 @@ test "a rename does what replacing the bracketed title does" (scraps: List<Scrap
   var notebook = notebook_of([(title, ""), ("Other", text)])
   notebook.rename(1, titled("Sea fret"))
   expect notebook.notes[2].body == Body(plain.relinked(text, title, "Sea fret"))
+}
+
+test "a name that any note has can't be given out again, as a title or as another name" {
+  var notebook = notebook_of([("Ada Rae|Ada", ""), ("Tam Rae|Tam", "")])
+  taken = titled(each("ADA", "ada  rae"))
+  expect notebook.find(taken) == 1
+  expect notebook.add_name(each(1, 2), taken) fails Refusal.name_taken
+  expect notebook.rename(2, taken) fails Refusal.name_taken
+
+  note = Note { id: 3, title: titled("Bell"), body: Body(""), edited: today }
+  expect notebook.add(Note { ..note, title: taken }) fails Refusal.name_taken
+  expect notebook.add(Note { ..note, other_names: [taken] }) fails Refusal.name_taken
+}
+
+test "a name that's removed is free again, and the links by it stay" {
+  var notebook = notebook_of([("Ada Rae|Ada|Miss Rae", ""), ("Log", "[Ada]")])
+  notebook.remove_name(1, titled("Ada"))
+  notebook.add_name(2, titled("ada"))
+  expect texts(notebook) == ["Ada Rae|Miss Rae: ", "Log|ada: [Ada]"]
+}
+
+test "a rename leaves the links by other names alone, even by the one that becomes the title" {
+  var notebook = notebook_of([("Ada Rae|Ada|Miss Rae", "[ada] [ada rae] [miss rae]")])
+  notebook.rename(1, titled("ADA"))
+  expect texts(notebook) == ["ADA|Miss Rae: [ada] [ADA] [miss rae]"]
+}
+
+test "a merged note has the other names of both" {
+  var notebook = notebook_of([("Fog|Mist", "[mist]"), ("Haar|Sea fret", "[sea fret] [haar]")])
+  notebook.merge(2, 1, today)
+  expect texts(notebook) == ["Fog|Mist|Sea fret: [mist]\n\n[sea fret] [Fog]"]
 }

@@ -7,13 +7,14 @@ import ./title { Title, can_be_title, fits_in_brackets, fold }
 pub data SavedNote is Json {
   id: Int,
   title: Text,
+  other_names: List<Text> = [],
   text: Text,
   edited: Moment,
   absorbed: List<Int> = [],
   dismissed: List<Int> = [],
 } where fits_in_brackets(title)
 
-// Says that the two agree in everything but the title.
+// Says that the two agree in everything but their names.
 pub spec fn is_saved_as(note: Note, saved: SavedNote) -> Bool {
   note.id == saved.id
     and note.body.text == saved.text
@@ -29,15 +30,56 @@ pub spec fn may_be_retitled(saved: SavedNote, notes: [SavedNote]) -> Bool {
   }
 }
 
-pub fn to_saved(note: Note) -> SavedNote {
-  claim is_saved_as(note, result) and result.title == note.title.text
-
-  Note { id, title, body, edited, absorbed, dismissed } = note
-  SavedNote { id, title: title.text, text: body.text, edited, absorbed, dismissed }
+// Says that the note was saved with this name, as its title or as another.
+pub spec fn SavedNote.is_called(self, name: Title) -> Bool {
+  fold(@title) == name.folded or any listed in @other_names { fold(listed) == name.folded }
 }
 
-// Two tabs can each give a note the same title at the same moment. Both notes are then kept.
+pub fn to_saved(note: Note) -> SavedNote {
+  claim is_saved_as(note, result) and result.title == note.title.text
+  claim result.other_names == note.other_names.map(name => name.text)
+
+  Note { id, title, other_names, body, edited, absorbed, dismissed } = note
+  SavedNote {
+    id,
+    title: title.text,
+    other_names: other_names.map(name => name.text),
+    text: body.text,
+    edited,
+    absorbed,
+    dismissed,
+  }
+}
+
+// Two tabs can give out one name at the same moment. A title then comes before an other name, and
+// among equals the note with the lower id keeps it.
 pub fn from_saved(notes: [SavedNote]) -> Notebook {
+  claim if succeeds {
+    every saved in notes {
+      is_restored(saved, notes, result) and has_its_names(saved, result)
+    }
+  }
+
+  var notebook = with_titles(notes)
+  for saved in notes.sorted_by(saved => saved.id) {
+    for text in saved.other_names {
+      name = Title.of(text) else continue
+      if notebook.find(name) is none { notebook.add_name(saved.id, name) }
+    }
+  }
+
+  notebook
+}
+
+// Says that each of the note's other names is back, on it or on a note that was saved with it too.
+pub spec fn has_its_names(saved: SavedNote, notebook: Notebook) -> Bool {
+  every text in saved.other_names {
+    if Title.of(text) is some(name) { notebook.find(name) is not none }
+  }
+}
+
+// The notes without their other names. If two have the same title, both are kept.
+fn with_titles(notes: [SavedNote]) -> Notebook {
   claim if succeeds {
     every saved in notes { is_restored(saved, notes, result) }
   }
@@ -64,7 +106,7 @@ pub fn from_saved(notes: [SavedNote]) -> Notebook {
     }
   }
 
-  // These go last, so that a made-up title can't take another note's, and its links with it.
+  // These go last, so that a made-up title can't take another note's name, and its links with it.
   for done, next in unnamed {
     invariant every saved in notes {
       unnamed[done..].has(saved) or is_restored(saved, notes, notebook)
@@ -74,7 +116,7 @@ pub fn from_saved(notes: [SavedNote]) -> Notebook {
       notebook.notes.has(saved.id) or may_be_retitled(saved, notes)
     }
 
-    notebook.add(to_note(next, free_title(notebook, Title.or_untitled(next.title))))
+    notebook.add(to_note(next, free_title(Title.or_untitled(next.title), notebook, notes)))
   }
 
   notebook
@@ -94,9 +136,10 @@ fn to_note(saved: SavedNote, title: Title) -> Note {
   Note { id, title, body: Body(saved.text), edited, absorbed, dismissed }
 }
 
-fn free_title(notebook: Notebook, wanted: Title) -> Title {
+fn free_title(wanted: Title, notebook: Notebook, notes: [SavedNote]) -> Title {
+  listed = notes.flat_map(saved => saved.other_names).map(name => fold(name))
   var title = wanted, number = 1
-  while notebook.find(title) is not none {
+  while notebook.find(title) is not none or listed.has(title.folded) {
     number += 1
     title = wanted.numbered(number)
   }

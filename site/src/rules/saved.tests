@@ -1,7 +1,7 @@
-import ./helpers { notebook_of, today }
+import ./helpers { names_of, notebook_of, today }
 
 test "a notebook comes back as it was saved" {
-  var notebook = notebook_of([("Fog", "See [Haar]."), ("Haar", "Cold."), ("Bell", "fog")])
+  var notebook = notebook_of([("Fog|Mist", "See [Haar]."), ("Haar|Fret", "Cold."), ("Bell", "fog")])
   notebook.merge(2, 1, today)
   notebook.set_dismissed(3, [1])
   text = json.encode(notebook.notes.values().map(to_saved))
@@ -40,4 +40,22 @@ test "a blank title doesn't take the title of a note that's called Untitled" {
   blank = SavedNote { id: 1, title: "\u{a0}", text: "", edited: today }
   notebook = from_saved([blank, SavedNote { ..blank, id: 2, title: "Untitled" }])
   expect [1, 2].map(id => notebook.notes[id].title.text) == ["Untitled (2)", "Untitled"]
+}
+
+test "of two notes that were given one name, the one that has it as its title or the first keeps it" {
+  first = SavedNote { id: 1, title: "Fog", other_names: ["haar", "Mist"], text: "", edited: today }
+  notebook =
+    from_saved([SavedNote { ..first, id: 2, title: "Haar", other_names: ["MIST", "Fret"] }, first])
+  expect [1, 2].map(id => names_of(notebook.notes[id])) == ["Fog|Mist", "Haar|Fret"]
+}
+
+test "a note that gets a number keeps its other names, and doesn't take another note's" {
+  first = SavedNote { id: 1, title: "Fog", text: "", edited: today }
+  notebook = from_saved([
+    first,
+    SavedNote { ..first, id: 2, other_names: ["Mist"] },
+    SavedNote { ..first, id: 3, other_names: ["Fog (2)"] },
+  ])
+  expect [1, 2, 3].map(id => names_of(notebook.notes[id]))
+    == ["Fog", "Fog (3)|Mist", "Fog (4)|Fog (2)"]
 }

@@ -1,4 +1,5 @@
-// A title names a note, and is what a link has between its brackets.
+// A title names a note, and is what a link has between its brackets. A note's other names follow
+// the same rules, so they're Titles too.
 import unicode
 
 // A tab, and the no-break spaces.
@@ -35,6 +36,8 @@ pub fn Title.or_untitled(text: Str) -> Title {
 }
 
 pub fn Title.matches(self, other: Title) -> Bool { @folded == other.folded }
+
+pub fn Title.is_among(self, names: [Title]) -> Bool { names.any(name => name.folded == @folded) }
 
 // An accented letter counts once, however it was typed, and so does a run of spaces.
 pub fn Title.length(self) -> Int { unicode.nfc(single_spaced(@text)).char_count() }
@@ -85,4 +88,8 @@ pub fn ends_title(byte: u8) -> Bool { byte is '[' | ']' | '\n' }
 // Nearly every claim about links uses `matches`, as the code does, so this says what it means.
 pub proof fn matches_by_folding(a: Title, b: Title) {
   claim a.matches(b) == (fold(a.text) == fold(b.text))
+}
+
+pub proof fn is_among_by_matching(name: Title, names: [Title]) {
+  claim name.is_among(names) == any other in names { other.matches(name) }
 }
