@@ -1,5 +1,5 @@
 import test_tabs { css, open_tab, role, wait }
-import ./helpers { follow, heading, import_file, open_notebook }
+import ./helpers { follow, heading, import_file, open_notebook, open_with, trail }
 
 with test_tabs
 
@@ -35,6 +35,26 @@ test "a link leads to a page that links back, even if that note isn't written" {
   tab.click(css(".citations a", text: "Reef"))
   expect tab.texts(css(".backlinks p"))
     == ["It hides the Reef and the Tower.", "Ring the fog bell, or the reef wins."]
+}
+
+test "a link by another name reads as it was typed, and every screen shows its note once" {
+  tab = open_with([
+    ("Log", "[ada] woke. [Ada Rae] rose. [Tam] slept."),
+    ("Ada Rae|Ada", ""),
+    ("Tam Rae|Tam", ""),
+  ])
+  expect tab.texts(css(".prose a")) == ["ada", "Ada Rae", "Tam"]
+  expect tab.texts(css(".citations :is(h2, h3)")) == ["Links to 2", "Ada Rae", "Tam Rae"]
+  follow(tab, "Tam")
+  tab.back()
+  tab.click(css(".prose a:first-of-type"))
+  expect heading(tab) == "Ada Rae" and trail(tab) == ["Log", "Ada Rae"]
+  expect tab.texts(css(".backlinks :is(h2, h3, mark)")) == ["Backlinks 2", "Log", "ada", "Ada Rae"]
+  tab.click("Delete")
+  expect tab.screen().contains("It has 2 links to it.")
+  tab.click("Cancel")
+  tab.click("Map")
+  expect tab.count(css(".node")) == 3 and tab.count(css(".edge")) == 2
 }
 
 test "the table counts each note's backlinks and the notes that it cites" {

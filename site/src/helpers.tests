@@ -14,12 +14,13 @@ const small_notebook: List<(Text, Text)> = [
 
 pub fn open_notebook() -> BrowserTab { open_with(small_notebook) }
 
-// Takes each note's title and text, and opens at the first.
+// Takes each note's names and text, and opens at the first. The names are written as
+// "Title|Other name|Another".
 pub fn open_with(notes: [(Text, Text)]) -> BrowserTab {
   tab = open_blank_tab()
   tab.store(:local, "has-begun", "true")
   tab.visit("/")
-  for index, (title, text) in notes { store_note(tab, index + 1, title, text) }
+  for index, (names, text) in notes { store_note(tab, index + 1, names, text) }
 
   tab.reload()
   wait(1s)
@@ -27,8 +28,9 @@ pub fn open_with(notes: [(Text, Text)]) -> BrowserTab {
 }
 
 // Saves a note as another tab would. Those with lower ids were edited later.
-pub fn store_note(tab: BrowserTab, id: Int, title: Str, text: Str) {
-  note = SavedNote { id, title, text, edited: Moment.from_ms(1_000_000 - id) }
+pub fn store_note(tab: BrowserTab, id: Int, names: Str, text: Str) {
+  written = names.split('|').list().map(name => "{name}")
+  note = SavedNote { id, title: written[0], other_names: written[1..], text, edited: Moment.from_ms(1_000_000 - id) }
   tab.store_file("notes/{id}", json.encode(note))
 }
 

@@ -14,7 +14,9 @@ pub data Chart {
 pub fn Chart.new(notebook: Notebook) -> Chart {
   notes = notebook.notes.values().sorted_by(note => note.id)
   var nodes = Map<Text, Size>()
-  for node, note in notes { nodes[note.title.folded] = node }
+  for node, note in notes {
+    for name in note.names() { nodes[name.folded] = node }
+  }
 
   var edges = List<Edge>(), neighbors = List.filled(notes.size, List<Size>())
   for from, note in notes {

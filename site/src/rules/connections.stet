@@ -13,7 +13,7 @@ import ./trail { Place, place_of, place_titled }
 // positions.
 pub data Citing { key id: Int, place: Place, links: List<Size>, sentences: List<Sentence> }
 
-// A note that this one cites. `links` has the position of each link to it.
+// A note that this one cites. `links` has the position of each link to it, by any name.
 pub data Cited { key folded: Text, place: Place, opening: Text, links: List<Int> }
 
 // A sentence in `source` that has the title of `target` without brackets.
@@ -25,26 +25,26 @@ pub data Suggestion {
   sentence: Sentence,
 }
 
-pub fn citing(notebook: Notebook, title: Title) -> List<Citing> {
-  // Every note that links to the title has one card, and that card has each such link once.
+pub fn citing(notebook: Notebook, names: [Title]) -> List<Citing> {
+  // Every note that links to any of the names has one card, and that card has each such link once.
   claim every backlink: Backlink {
-    if links_to(notebook, backlink, title) {
+    if links_to(notebook, backlink, names) {
       any card in result { card.id == backlink.source }
     }
   }
 
   claim result.all_distinct(card => card.id)
-  claim every card in result { has_each_link_once(card, notebook, title) }
+  claim every card in result { has_each_link_once(card, notebook, names) }
   claim every card in result { quotes_its_links(card, notebook) }
 
-  found = backlinks(notebook, title)
+  found = backlinks(notebook, names)
   groups = found.group_by(backlink => backlink.source)
-  prove every backlink: Backlink { found.has(backlink) == links_to(notebook, backlink, title) } by {
+  prove every backlink: Backlink { found.has(backlink) == links_to(notebook, backlink, names) } by {
     count_of_positive(found, backlink)
   }
 
   prove every backlink: Backlink {
-    if links_to(notebook, backlink, title) { groups.has(backlink.source) }
+    if links_to(notebook, backlink, names) { groups.has(backlink.source) }
   }
 
   var cards = List<Citing>()
@@ -57,7 +57,7 @@ pub fn citing(notebook: Notebook, title: Title) -> List<Citing> {
     }
 
     // A group has all of its note's backlinks, so a card is complete as soon as it's made.
-    invariant every card in cards { has_each_link_once(card, notebook, title) }
+    invariant every card in cards { has_each_link_once(card, notebook, names) }
     invariant every card in cards { quotes_its_links(card, notebook) }
 
     prove group.size > 0 and group == found.filter(backlink => backlink.source == id)
@@ -67,7 +67,7 @@ pub fn citing(notebook: Notebook, title: Title) -> List<Citing> {
       next.links.count_of(link) == found.count_of(Backlink { source: id, link })
     }
 
-    prove has_each_link_once(next, notebook, title)
+    prove has_each_link_once(next, notebook, names)
     cards.push(next)
   }
 
@@ -75,9 +75,9 @@ pub fn citing(notebook: Notebook, title: Title) -> List<Citing> {
   cards
 }
 
-pub spec fn has_each_link_once(card: Citing, notebook: Notebook, title: Title) -> Bool {
+pub spec fn has_each_link_once(card: Citing, notebook: Notebook, names: [Title]) -> Bool {
   notebook.notes.get(card.id) is some(note) and card.links.size > 0 and every link: Size {
-    card.links.count_of(link) == once_if(cites(note, link, title))
+    card.links.count_of(link) == once_if(cites(note, link, names))
   }
 }
 
@@ -110,12 +110,18 @@ proof fn grouping_keeps_counts(found: [Backlink], id: Int) {
 
 // In the order that they're first cited.
 pub fn cited(notebook: Notebook, body: Body) -> List<Cited> {
+  pages = pages_cited(body, notebook.titles_by_other_name())
   positions = List.filled_by(body.links.size, index => Int(index))
-  positions.group_by(index => body.links[index].title.folded).map((folded, links) => {
+  positions.group_by(index => pages[index]).map((folded, links) => {
     place = place_titled(notebook, body.links[links[0]].title)
     opening = place.id.map(id => first_sentence(notebook.notes[id].body)) else ""
     Cited { folded, place, opening, links }
   })
+}
+
+// The folded title of the page that each link leads to, whether or not it's written.
+pub fn pages_cited(body: Body, titles_by_other_name: Map<Text, Text>) -> List<Text> {
+  body.links.map(link => titles_by_other_name.get(link.title.folded) else link.title.folded)
 }
 
 pub fn suggested_in(notebook: Notebook, titles: Titles, source: Note) -> List<Suggestion> {

@@ -9,7 +9,7 @@ test "cards are in the order of their titles, and a card's sentences in reading 
     ("day 9", "[FOG]. [Bell]. [fog]."),
     ("Bell", "fog"),
   ])
-  cards = citing(notebook, titled("Fog"))
+  cards = citing(notebook, [titled("Fog")])
   expect cards.map(card => card.place.title) == ["day 9", "Day 10", "Écueil", "Fog"]
   expect cards[0].sentences.map(sentence => sentence.focus) == ["FOG", "fog"]
 }
@@ -30,7 +30,7 @@ test "each link is on one card in each margin, and both name the right notes" (
 
     // The links on a card share their backlinks, so those are worked out once.
     if link != alike[0] { continue }
-    [source] = citing(notebook, titled(target.place.title)) else panic("one note has links")
+    [source] = citing(notebook, [titled(target.place.title)]) else panic("one note has links")
     expect source.id == 1
     expect source.sentences.map(sentence => sentence.focus) == alike.map(other => other.title)
   }
@@ -56,7 +56,7 @@ test "an index of 3,000 lines is quoted in every margin" {
   notebook = notebook_of([("Index", index), ("Fog", ""), ("Bell", "")])
   (titles, notes) = (Titles(notebook), notebook.notes.values())
   link = Sentence { before: "The ", focus: "fog", after: " hid the bell." }
-  expect citing(notebook, titled("Fog"))[0].sentences == List.filled(3000, link)
+  expect citing(notebook, [titled("Fog")])[0].sentences == List.filled(3000, link)
 
   mention = Sentence { before: "The fog hid the ", focus: "bell", after: "." }
   could_link = suggested_in(notebook, titles, notes[0])

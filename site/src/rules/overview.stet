@@ -2,7 +2,7 @@
 import fields
 import extra/text_order
 import ./backlinks { backlinks }
-import ./connections { Citing, Suggestion, citing, suggested_in }
+import ./connections { Citing, Suggestion, citing, pages_cited, suggested_in }
 import ./notebook { Note, Notebook }
 import ./reading { first_sentence }
 import ./suggestions { Titles }
@@ -21,12 +21,13 @@ pub fn alphabetical(notebook: Notebook) -> List<Note> {
 }
 
 pub fn rows(notebook: Notebook) -> List<Row> {
+  titles = notebook.titles_by_other_name()
   notebook.notes.map((id, note) => Row {
     id,
     title: note.title.text,
     opening: first_sentence(note.body),
-    backlinks: backlinks(notebook, note.title).size,
-    cites: Set.of(note.body.links.map(link => link.title.folded)).size,
+    backlinks: backlinks(notebook, note.names()).size,
+    cites: Set.of(pages_cited(note.body, titles)).size,
     edited: note.edited,
   })
 }
@@ -37,14 +38,15 @@ pub fn missing_links(notebook: Notebook, titles: Titles) -> List<Suggestion> {
 
 // Those that the most notes are waiting for come first.
 pub fn unwritten(notebook: Notebook) -> List<Unwritten> {
-  var seen = Set.of(notebook.notes.map((_, note) => note.title.folded))
+  var seen =
+    Set.of(notebook.notes.map((_, note) => note.names()).flatten().map(name => name.folded))
   var found = List<Unwritten>()
   for note in alphabetical(notebook) {
     for link in note.body.links {
       if not seen.add(link.title.folded) { continue }
       found.push(Unwritten {
         place: place_titled(notebook, link.title),
-        sources: citing(notebook, link.title),
+        sources: citing(notebook, [link.title]),
       })
     }
   }
@@ -55,7 +57,7 @@ pub fn unwritten(notebook: Notebook) -> List<Unwritten> {
 // The notes that have no link to or from anything but themselves.
 pub fn unconnected(notebook: Notebook) -> List<Note> {
   alphabetical(notebook).filter(note => {
-    note.body.links.all(link => link.title.matches(note.title))
-      and backlinks(notebook, note.title).all(backlink => backlink.source == note.id)
+    note.body.links.all(link => note.is_called(link.title))
+      and backlinks(notebook, note.names()).all(backlink => backlink.source == note.id)
   })
 }

@@ -82,12 +82,12 @@ fn lines_in(note: Note, from: Title, to: Title) -> List<ChangedLine> {
   changed
 }
 
-// The links that lead nowhere yet, and will lead to whichever note takes this title.
-pub fn waiting_links(notebook: Notebook, title: Title) -> List<Backlink> {
-  spec is_unwritten = every _, note in notebook.notes { not note.title.matches(title) }
+// The links that lead nowhere yet, and will lead to whichever note takes this name.
+pub fn waiting_links(notebook: Notebook, name: Title) -> List<Backlink> {
+  spec is_unwritten = every _, note in notebook.notes { not note.is_called(name) }
   claim every link: Backlink {
-    result.count_of(link) == once_if(is_unwritten and links_to(notebook, link, title))
+    result.count_of(link) == once_if(is_unwritten and links_to(notebook, link, [name]))
   }
 
-  if notebook.find(title) is none { backlinks(notebook, title) } else { [] }
+  if notebook.find(name) is none { backlinks(notebook, [name]) } else { [] }
 }

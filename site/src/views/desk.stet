@@ -16,6 +16,7 @@ pub view Desk(place: Place) {
 view Spread(place: Place) {
   live title = place.title_in(library.notebook)
   live note = place.find(library.notebook).map(id => library.notebook.notes[id])
+  live names = @note?.names() else [@title]
 
   // A link that's clicked goes before it hears the pointer leave.
   task start_unlit { threads.light([]) }
@@ -30,7 +31,7 @@ view Spread(place: Place) {
       }
     </article>
     <aside class="incoming" aria-label="Notes that mention this one">
-      <Backlinks title={@title}/>
+      <Backlinks names={@names}/>
       if @note is some(note) { <UnlinkedMentions note={note}/> }
     </aside>
     <aside class="outgoing" aria-label="Notes that this one mentions">

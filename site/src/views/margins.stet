@@ -6,8 +6,9 @@ import ../state/library
 import ./parts { NoteLink, Quote }
 import ./threads { Thread }
 
-pub view Backlinks(title: Title) {
-  live sources = connections.citing(library.notebook, title)
+// The first of the names is the page's title.
+pub view Backlinks(names: [Title]) {
+  live sources = connections.citing(library.notebook, names)
 
   <section class="slips backlinks">
     <h2>"Backlinks " <span class="count">{@sources.sum(source => source.sentences.size)}</span></h2>
@@ -21,7 +22,7 @@ pub view Backlinks(title: Title) {
       </div>
     }
     if @sources.is_empty() {
-      <p class="hint">"Nothing links here yet. Type [{title.text}] in another note."</p>
+      <p class="hint">"Nothing links here yet. Type [{names[0].text}] in another note."</p>
     }
   </section>
 }

@@ -29,7 +29,7 @@ pub view RenameDialog(note: Note) {
 
   fn rename() {
     chosen = copy (@new_title else return)
-    links = link_count(note)
+    links = link_count([note.title])
     library.rename(note.id, chosen)
     dialogs.close()
     toasts.show("Renamed to “{chosen.text}”, with {links} updated.", kind: :success)
@@ -56,7 +56,7 @@ pub view RenameDialog(note: Note) {
       } else if @new_title is some(title) {
         <Changes note={note} title={title}/>
       } else {
-        <p class="muted">"It has {link_count(note)} to keep working."</p>
+        <p class="muted">"It has {link_count(note.names())} to keep working."</p>
       }
       <footer>
         <button type="button" on.click={dialogs.close()}>"Cancel"</button>
@@ -68,7 +68,7 @@ pub view RenameDialog(note: Note) {
 
 pub view MergeDialog(note: Note, into: Note?) {
   fn merge(kept: Note) {
-    notice = "Merged into “{kept.title.text}”, with {link_count(note)} updated."
+    notice = "Merged into “{kept.title.text}”, with {link_count([note.title])} updated."
     library.merge(note.id, kept.id)
     dialogs.close()
     toasts.show(notice, kind: :success)
@@ -100,7 +100,7 @@ pub view MergeDialog(note: Note, into: Note?) {
 pub action ask_to_delete(note: Note) {
   skip if running
 
-  detail = "It has {link_count(note)} to it. Links stay as they are, and lead to a blank page."
+  detail = "It has {link_count(note.names())} to it. Links stay as they are, and lead to a blank page."
   if await dialog.confirm(
     "Delete “{note.title.text}”?",
     detail: detail,
@@ -138,7 +138,7 @@ view Changes(note: Note, title: Title) {
   live unlinked = connections.times_mentioned(library.notebook, library.titles, note)
 
   <p>
-    <b>"{link_count(note)} will be updated. No other text changes."</b>
+    <b>"{link_count([note.title])} will be updated. No other text changes."</b>
     if @unlinked > 0 {
       <span class="muted">
         " The old title stays in {@unlinked.with_noun("mention", "mentions")} without a link."
@@ -164,6 +164,6 @@ fn paragraph(source: Str, text: Str) -> Paragraph {
   Paragraph { spans: [Span { text: "{source}: ", marks: [:bold] }, Span { text }] }
 }
 
-fn link_count(note: Note) -> Text {
-  backlinks(library.notebook, note.title).size.with_noun("link", "links")
+fn link_count(names: [Title]) -> Text {
+  backlinks(library.notebook, names).size.with_noun("link", "links")
 }
