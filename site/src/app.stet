@@ -11,6 +11,7 @@ import ./views/all_notes { AllNotes }
 import ./views/desk { Desk }
 import ./views/help { HelpDialog }
 import ./views/loose_ends { LooseEnds }
+import ./views/names { AddNameDialog, RemoveNameDialog }
 import ./views/new_note { NewNoteDialog, Welcome }
 import ./views/note_map { NoteMap }
 import ./views/reshape { MergeDialog, RenameDialog }
@@ -66,6 +67,11 @@ view OpenDialog() {
     :help => <HelpDialog/>
     :import_notes => <ImportDialog/>
     :new_note => <NewNoteDialog/>
+    :add_name(id) => if library.note(id) is some(note) { <AddNameDialog key={id} note={note}/> }
+    :remove_name(id, name) => if library.note(id) is some(note)
+        and name.is_among(note.other_names) {
+      <RemoveNameDialog note={note} name={name}/>
+    }
     :rename(id) => if library.note(id) is some(note) { <RenameDialog key={id} note={note}/> }
     :merge(from, into) => if library.note(from) is some(note) {
       <MergeDialog note={note} into={if into is some(id) { library.note(id) } else { none }}/>

@@ -30,11 +30,26 @@ pub fn open_with(notes: [(Text, Text)]) -> BrowserTab {
 // Saves a note as another tab would. Those with lower ids were edited later.
 pub fn store_note(tab: BrowserTab, id: Int, names: Str, text: Str) {
   written = names.split('|').list().map(name => "{name}")
-  note = SavedNote { id, title: written[0], other_names: written[1..], text, edited: Moment.from_ms(1_000_000 - id) }
+  note = SavedNote {
+    id,
+    title: written[0],
+    other_names: written[1..],
+    text,
+    edited: Moment.from_ms(1_000_000 - id),
+  }
+
   tab.store_file("notes/{id}", json.encode(note))
 }
 
 pub fn heading(tab: BrowserTab) -> Text { tab.texts(css("h1")).join("|") }
+
+pub fn other_names(tab: BrowserTab) -> List<Text> { tab.texts(css(".also-called .name > span")) }
+
+pub fn add_name(tab: BrowserTab, name: Str) {
+  tab.click("Add another name")
+  tab.type("Other name", name)
+  tab.press("enter")
+}
 
 pub fn follow(tab: BrowserTab, link: Str) { tab.click(css(".prose a", text: link)) }
 

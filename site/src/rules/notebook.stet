@@ -1,4 +1,5 @@
 // The notes, and every change that can be made to them.
+import extra/text_order
 import ./body { Body, is_relinked, joined, relinked_text }
 import ./title { Title }
 
@@ -19,6 +20,13 @@ pub fn Note.names(self) -> List<Title> {
   claim every name: Title { name.is_among(result) == @is_called(name) }
 
   [@title] + @other_names
+}
+
+// Its other names, as they're listed for a reader.
+pub fn Note.also_called(self) -> List<Title> {
+  claim is_permutation(result, @other_names)
+
+  @other_names.sorted_by(name => text_order.sort_key(name.text))
 }
 
 pub fn Note.is_called(self, name: Title) -> Bool {

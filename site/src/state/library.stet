@@ -52,6 +52,8 @@ task open {
 
 pub fn note(id: Int) -> Note? { @notebook.notes.get(id) }
 
+pub fn holder_of(name: Title) -> Note? { note(try @notebook.find(name)) }
+
 // Returns the new note's id, which is random so that two tabs don't choose the same one.
 pub fn create(title: Title) -> Int {
   blank = Note { id: new_id(), title, body: Body(""), edited: Clock.now() }
@@ -68,6 +70,14 @@ pub fn write(id: Int, text: Str) {
 }
 
 pub fn finish_typing() { @typing_in = none }
+
+pub fn add_name(id: Int, name: Title) {
+  change("adding the name “{name.text}”", (edit next) => next.add_name(id, name))
+}
+
+pub fn remove_name(id: Int, name: Title) {
+  change("removing the name “{name.text}”", (edit next) => next.remove_name(id, name))
+}
 
 pub fn rename(id: Int, title: Title) {
   change("renaming {quoted(id)}", (edit next) => next.rename(id, title))
@@ -161,9 +171,10 @@ fn save(take next: Version) {
   }
 
   for id, note in next.notebook.notes {
-    // A title that got a number as it was loaded has to last, since links to it may be saved now.
-    is_retitled = @records.all.get("{id}") is some(saved) and saved.title != note.title.text
-    if is_retitled or @notebook.notes.get(id) != note { @records.set("{id}", to_saved(note)) }
+    // A clash of names that was settled on loading has to last, since links may now rely on it.
+    is_outdated = @records.all.get("{id}") is some(saved)
+      and (saved.title != note.title.text or saved.other_names.size != note.other_names.size)
+    if is_outdated or @notebook.notes.get(id) != note { @records.set("{id}", to_saved(note)) }
   }
 
   @present = next

@@ -5,11 +5,12 @@ import ../rules/title { Title }
 import ../state/dialogs
 import ../state/library
 import ../state/navigation
+import ./parts { who_has }
 
 pub view NewNoteDialog() {
   var typed = ""
   live title = Title.typed(@typed)
-  live exists = @title is some(title) and library.notebook.find(title) is not none
+  live holder = if @title is some(title) { library.holder_of(title) } else { none }
 
   fn begin() {
     chosen = copy (@title else return)
@@ -21,15 +22,21 @@ pub view NewNoteDialog() {
     <form on.submit={begin()}>
       <h2>"Begin a note"</h2>
       <label>"Title" <input autofocus autocomplete="off" value={edit @typed}/></label>
-      if @exists {
-        <p role="alert">"You already have a note with this title."</p>
+      if @title is some(title) and @holder is some(holder) {
+        <p role="alert">
+          if holder.title.matches(title) {
+            "You already have a note with this title."
+          } else {
+            {who_has(title, holder)}
+          }
+        </p>
       } else if @title is none and not @typed.is_blank() {
         <p role="alert" class="danger">"A title can't have square brackets."</p>
       }
       <footer>
         <button type="button" on.click={dialogs.close()}>"Cancel"</button>
         <button class="primary" disabled={@title is none}>
-          if @exists { "Open it" } else { "Start writing" }
+          if @holder is not none { "Open it" } else { "Start writing" }
         </button>
       </footer>
     </form>

@@ -5,7 +5,6 @@ import extra/prose_diff { Paragraph, Span }
 import widgets/combobox
 import widgets/dialog
 import widgets/toasts
-import ../rules/backlinks { backlinks }
 import ../rules/connections
 import ../rules/notebook { Note }
 import ../rules/preview
@@ -13,6 +12,7 @@ import ../rules/search
 import ../rules/title { Title }
 import ../state/dialogs
 import ../state/library
+import ./parts { WaitingLinks, link_count, who_has }
 
 pub view RenameDialog(note: Note) {
   var typed = note.title.text
@@ -42,9 +42,9 @@ pub view RenameDialog(note: Note) {
         "New title"
         <input autofocus autocomplete="off" value={edit @typed} on.mount={element.select()}/>
       </label>
-      if @rival is some(rival) {
+      if @title is some(title) and @rival is some(rival) {
         <p role="alert">
-          "There's already a note called “{rival.title.text}”. "
+          "{who_has(title, rival)} "
           <button type="button" class="link" on.click={dialogs.open(:merge(note.id, rival.id))}>
             "Merge with it"
           </button>
@@ -100,7 +100,8 @@ pub view MergeDialog(note: Note, into: Note?) {
 pub action ask_to_delete(note: Note) {
   skip if running
 
-  detail = "It has {link_count(note.names())} to it. Links stay as they are, and lead to a blank page."
+  detail =
+    "It has {link_count(note.names())} to it. Links stay as they are, and lead to a blank page."
   if await dialog.confirm(
     "Delete “{note.title.text}”?",
     detail: detail,
@@ -134,7 +135,6 @@ view OtherNotes(id: Int, on.pick: Int?) {
 // The lines that will change once the links to the note are written with this title.
 view Changes(note: Note, title: Title) {
   live lines = preview.relinked_lines(library.notebook, note.title, title)
-  live waiting = preview.waiting_links(library.notebook, title).size
   live unlinked = connections.times_mentioned(library.notebook, library.titles, note)
 
   <p>
@@ -145,12 +145,7 @@ view Changes(note: Note, title: Title) {
       </span>
     }
   </p>
-  if @waiting > 0 {
-    links = @waiting.with_noun("link", "links")
-    <p class="alert warning">
-      "{links} to the unwritten “{title.text}” will now lead to this note."
-    </p>
-  }
+  <WaitingLinks name={title}/>
   if not @lines.is_empty() {
     <diff_view.Prose
       class="changes"
@@ -162,8 +157,4 @@ view Changes(note: Note, title: Title) {
 
 fn paragraph(source: Str, text: Str) -> Paragraph {
   Paragraph { spans: [Span { text: "{source}: ", marks: [:bold] }, Span { text }] }
-}
-
-fn link_count(names: [Title]) -> Text {
-  backlinks(library.notebook, names).size.with_noun("link", "links")
 }

@@ -11,6 +11,7 @@ import ../state/dialogs
 import ../state/library
 import ../state/navigation
 import ./editor { Editor }
+import ./names { OtherNames }
 import ./reshape
 import ./threads
 
@@ -24,6 +25,7 @@ pub view Sheet(note: Note) {
 
   <header>
     <h1>{note.title.text}</h1>
+    <OtherNames note={note}/>
     <p class="muted">"Edited " <RelativeTime at={note.edited} is_past={true}/></p>
   </header>
   if @is_editing { <Editor note={note} on.done={finish_editing()}/> } else { <Prose note={note}/> }
