@@ -41,7 +41,10 @@ test "a note is mentioned without a link just where another could link to it" (
   is_dismissed: Bool,
 ) {
   var notebook = notebook_with(text_of(scraps))
-  if is_dismissed { notebook.set_dismissed(1, [3, 6]) }
+  if is_dismissed {
+    notebook.set_dismissed(1, [titled("Fog bell"), titled("Don")])
+  }
+
   (titles, notes) = (Titles(notebook), notebook.notes.values())
   could_link = suggested_in(notebook, titles, notebook.notes[1])
   for id, note in notebook.notes {

@@ -11,8 +11,8 @@ pub data Note {
   edited: Moment,
   // The notes that were merged into this one, so that trails and bookmarks can follow them here.
   absorbed: List<Int> = [],
-  // The notes whose present titles the writer doesn't want suggested in this one.
-  dismissed: List<Int> = [],
+  // The names that the writer doesn't want suggested in this note.
+  dismissed: List<Title> = [],
 }
 
 // Its title comes first.
@@ -37,7 +37,12 @@ pub spec fn Note.has_each_name_once(self) -> Bool {
   not @title.is_among(@other_names) and @other_names.all_distinct(name => name.folded)
 }
 
-pub type Refusal = name_taken | id_taken | no_such_note | same_note
+// What's left of the note once these names have gone from the notebook, and their dismissals too.
+pub spec fn Note.forgetting(self, names: [Title]) -> Note {
+  Note { ..self, dismissed: @dismissed.filter(name => not name.is_among(names)) }
+}
+
+pub type Refusal = name_taken | id_taken | no_such_note | no_such_name | same_note
 
 pub type Notebook { pub readonly notes: Map<Int, Note> }
   claim every id, note in @notes { note.id == id and note.has_each_name_once() }
@@ -105,18 +110,28 @@ pub fn Notebook.add_name(edit self, id: Int, name: Title) {
 // Links by the name stay as they were written, and lead to a note that's yet to be written.
 pub fn Notebook.remove_name(edit self, id: Int, name: Title) {
   spec was = old self
-  claim succeeds == was.notes.has(id)
+  claim succeeds == (was.notes.has(id) and name.is_among(was.notes[id].other_names))
   claim if fails { identical(self, was) }
-  claim every other: Int { other == id or @notes.get(other) == was.notes.get(other) }
+  claim every other: Int { @notes.has(other) == was.notes.has(other) }
+
+  // The note loses just that name, and nothing else changes but the name's dismissals.
   claim if succeeds {
-    @notes[id] == Note {
-      ..was.notes[id],
-      other_names: was.notes[id].other_names.filter(other => not other.matches(name)),
+    every other, note in was.notes {
+      @notes[other] == Note {
+        ..note.forgetting([name]),
+        other_names: if other == id {
+          note.other_names.filter(kept => not kept.matches(name))
+        } else {
+          note.other_names
+        },
+      }
     }
   }
 
   edit note = @notes.get(id) else fail Refusal.no_such_note
-  note.other_names.retain(other => not other.matches(name))
+  if not name.is_among(note.other_names) { fail Refusal.no_such_name }
+  note.other_names.retain(kept => not kept.matches(name))
+  @suggest_again([name])
 }
 
 pub fn Notebook.write(edit self, id: Int, text: Str, now: Moment) {
@@ -135,7 +150,7 @@ pub fn Notebook.write(edit self, id: Int, text: Str, now: Moment) {
   note.edited = now
 }
 
-pub fn Notebook.set_dismissed(edit self, id: Int, dismissed: [Int]) {
+pub fn Notebook.set_dismissed(edit self, id: Int, dismissed: [Title]) {
   claim succeeds == (old @notes).has(id)
   claim if fails { identical(self, old self) }
   claim if succeeds { @notes[id] == Note { ..(old @notes)[id], dismissed } }
@@ -147,10 +162,16 @@ pub fn Notebook.set_dismissed(edit self, id: Int, dismissed: [Int]) {
 
 // Links to the note stay as they were written, and lead to a note that's yet to be written.
 pub fn Notebook.remove(edit self, id: Int) {
-  claim not @notes.has(id)
-  claim every other: Int { other == id or @notes.get(other) == (old @notes).get(other) }
+  spec was = old self
+  claim every other: Int { @notes.has(other) == (was.notes.has(other) and other != id) }
+  claim if was.notes.get(id) is some(gone) {
+    every other, note in @notes { note == was.notes[other].forgetting(gone.names()) }
+  } else {
+    self == was
+  }
 
-  _ = @notes.swap_remove(id)
+  gone = @notes.swap_remove(id) else return
+  @suggest_again(gone.names())
 }
 
 pub fn Notebook.rename(edit self, id: Int, title: Title) {
@@ -193,12 +214,13 @@ pub fn Notebook.rename(edit self, id: Int, title: Title) {
     }
   }
 
-  // The titles that are hidden in a note are just those that she dismissed there.
+  // A dismissal stays with its name, unless the note gains or loses that name.
   claim if succeeds {
     every source, note in was.notes {
-      every target, cited in was.notes {
-        @notes[source].dismissed.has(target)
-          == (note.dismissed.has(target) and @notes[target].title.matches(cited.title))
+      every name: Title {
+        name.is_among(@notes[source].dismissed)
+          == (name.is_among(note.dismissed)
+            and @notes[id].is_called(name) == was.notes[id].is_called(name))
       }
     }
   }
@@ -224,13 +246,15 @@ pub fn Notebook.rename(edit self, id: Int, title: Title) {
     }
   }
 
-  former = copy (@notes.get(id) else fail Refusal.no_such_note).title
+  former = copy (@notes.get(id) else fail Refusal.no_such_note)
   if @find(title) is some(holder) and holder != id { fail Refusal.name_taken }
-  @relink(former, title)
+  @relink(former.title, title)
   edit renamed = @notes[id]
   renamed.title = title
   renamed.other_names.retain(name => not name.matches(title))
-  if not title.matches(former) { @suggest_again(id) }
+  @suggest_again(
+    [former.title, title].filter(name => renamed.is_called(name) != former.is_called(name))
+  )
 }
 
 // Moves the text of the note `from` to the end of the note `into`, and its links along with it.
@@ -306,19 +330,22 @@ pub fn Notebook.merge(edit self, from: Int, into: Int, now: Moment) {
     @notes[into].other_names == was.notes[into].other_names + was.notes[from].other_names
   }
 
-  // The other titles that are hidden in it are just those that she dismissed in either note.
+  // The names that are hidden in it are just those that she dismissed in either note, apart from
+  // the names of the two.
   claim if succeeds {
-    every target: Int {
-      @notes[into].dismissed.has(target)
-        == (was.notes[into].dismissed.has(target)
-          or (target != into and was.notes[from].dismissed.has(target)))
+    every name: Title {
+      name.is_among(@notes[into].dismissed)
+        == ((name.is_among(was.notes[into].dismissed) or name.is_among(was.notes[from].dismissed))
+          and not was.notes[into].is_called(name)
+          and not was.notes[from].is_called(name))
     }
   }
 
-  // In the other notes, nothing changes but the links.
+  // In the other notes, nothing changes but the links and the dismissals of the title that goes.
   claim if succeeds {
     every id, note in @notes {
-      id == into or note == Note { ..was.notes[id], body: note.body }
+      id == into
+        or note == Note { ..was.notes[id].forgetting([was.notes[from].title]), body: note.body }
     }
   }
 
@@ -332,19 +359,20 @@ pub fn Notebook.merge(edit self, from: Int, into: Int, now: Moment) {
   if from == into { fail Refusal.same_note }
   gone = copy (@notes.get(from) else fail Refusal.no_such_note)
   kept = copy (@notes.get(into) else fail Refusal.no_such_note)
-  @remove(from)
+  dismissed = kept.dismissed + gone.dismissed.filter(name => not name.is_among(kept.dismissed))
+  _ = @notes.swap_remove(from)
   @notes[into] = Note {
     ..kept,
     other_names: kept.other_names + gone.other_names,
     body: kept.body.followed_by(gone.body),
     edited: now,
     absorbed: kept.absorbed + gone.absorbed + [from],
-    // A note's own title is never suggested, so there would be nothing to bring back.
-    dismissed: kept.dismissed
-      + gone.dismissed.filter(id => id != into and not kept.dismissed.has(id)),
+    // A note's own names are never suggested, so there would be nothing to bring back.
+    dismissed: dismissed.filter(name => not kept.is_called(name) and not gone.is_called(name)),
   }
 
   @relink(gone.title, kept.title)
+  @suggest_again([gone.title])
 }
 
 pub spec fn Notebook.leads_to(self, source: Int, link: Int, target: Int) -> Bool {
@@ -377,11 +405,9 @@ fn Notebook.relink(edit self, from: Title, to: Title) {
   for _, edit note in @notes { note.body = note.body.relinked(from, to) }
 }
 
-fn Notebook.suggest_again(edit self, target: Int) {
+fn Notebook.suggest_again(edit self, names: [Title]) {
   claim every id: Int { @notes.has(id) == (old @notes).has(id) }
-  claim every id, note in old @notes {
-    @notes[id] == Note { ..note, dismissed: note.dismissed.filter(other => other != target) }
-  }
+  claim every id, note in old @notes { @notes[id] == note.forgetting(names) }
 
-  for _, edit note in @notes { note.dismissed.retain(other => other != target) }
+  for _, edit note in @notes { note.dismissed.retain(name => not name.is_among(names)) }
 }

@@ -102,3 +102,17 @@ test "a merged note has the other names of both" {
   notebook.merge(2, 1, today)
   expect texts(notebook) == ["Fog|Mist|Sea fret: [mist]\n\n[sea fret] [Fog]"]
 }
+
+fn dismissed_in(note: Note) -> List<Text> { note.dismissed.map(name => name.text) }
+
+test "a dismissal stays with its name, and ends when the name leaves the notebook" {
+  var notebook =
+    notebook_of([("Log", ""), ("Will Gunn|Will|Bill", ""), ("Fog|Mist", ""), ("Haar|Fret", "")])
+  notebook.set_dismissed(1, [2, 3, 4].flat_map(id => notebook.notes[id].names()))
+  notebook.rename(2, titled("WILL"))
+  notebook.merge(4, 3, today)
+  expect dismissed_in(notebook.notes[1]) == ["Will", "Bill", "Fog", "Mist", "Fret"]
+  notebook.remove_name(2, titled("Bill"))
+  notebook.remove(3)
+  expect dismissed_in(notebook.notes[1]) == ["Will"]
+}

@@ -1,22 +1,23 @@
-// Which title is suggested, where several cover the same words.
+// Which name is suggested, where several cover the same words.
+import ./title { Title }
 
-// A title that appears without brackets, from `start` up to `end` in a note's text. `target` is the
-// note that has the title, and `length` is the number of characters in it.
-pub data Mention { start: Size, end: Size, target: Int, length: Int }
+// A name that appears without brackets, from `start` up to `end` in a note's text. `target` is the
+// note that has the name, and `length` is the number of characters in it.
+pub data Mention { start: Size, end: Size, target: Int, name: Title, length: Int }
 
 pub spec fn overlap(a: Mention, b: Mention) -> Bool { a.start < b.end and b.start < a.end }
 
 pub fn longest(mentions: [Mention]) -> List<Mention> {
   claim every kept in result { mentions.has(kept) }
 
-  // A title is never suggested where a longer one overlaps it.
+  // A name is never suggested where a longer one overlaps it.
   claim every kept in result {
     every other in mentions {
       if overlap(kept, other) { kept.length >= other.length }
     }
   }
 
-  // A title is only passed over for one that's longer, or as long and earlier, or as long and
+  // A name is only passed over for one that's longer, or as long and earlier, or as long and
   // covering more.
   claim every mention in mentions {
     result.has(mention) or any other in mentions { outranks(other, mention) }

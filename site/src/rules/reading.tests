@@ -41,7 +41,7 @@ test "a note's first sentence has no brackets" {
 }
 
 test "passages mark the links and the suggestions" {
-  mention = Mention { start: 2, end: 6, target: 1, length: 4 }
+  mention = Mention { start: 2, end: 6, target: 1, name: titled("Bell"), length: 4 }
   expect passages(Body("A bell in [[Fog]]."), [mention]) == [
     :words("A "),
     :suggestion("bell", mention),

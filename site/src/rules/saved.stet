@@ -11,16 +11,17 @@ pub data SavedNote is Json {
   text: Text,
   edited: Moment,
   absorbed: List<Int> = [],
+  dismissed_names: List<Text> = [],
+  // Earlier versions dismissed a title by its note's id. This is read, and is saved empty.
   dismissed: List<Int> = [],
 } where fits_in_brackets(title)
 
-// Says that the two agree in everything but their names.
+// Says that the two agree in everything but their names and dismissals.
 pub spec fn is_saved_as(note: Note, saved: SavedNote) -> Bool {
   note.id == saved.id
     and note.body.text == saved.text
     and note.edited == saved.edited
     and note.absorbed == saved.absorbed
-    and note.dismissed == saved.dismissed
 }
 
 // Says that the note's title is blank, or that another note was saved with it too.
@@ -38,6 +39,7 @@ pub spec fn SavedNote.is_called(self, name: Title) -> Bool {
 pub fn to_saved(note: Note) -> SavedNote {
   claim is_saved_as(note, result) and result.title == note.title.text
   claim result.other_names == note.other_names.map(name => name.text)
+  claim result.dismissed_names == note.dismissed.map(name => name.text) and result.dismissed == []
 
   Note { id, title, other_names, body, edited, absorbed, dismissed } = note
   SavedNote {
@@ -47,7 +49,7 @@ pub fn to_saved(note: Note) -> SavedNote {
     text: body.text,
     edited,
     absorbed,
-    dismissed,
+    dismissed_names: dismissed.map(name => name.text),
   }
 }
 
@@ -66,9 +68,16 @@ pub fn from_saved(notes: [SavedNote]) -> Notebook {
       name = Title.of(text) else continue
       if notebook.find(name) is none { notebook.add_name(saved.id, name) }
     }
+
+    notebook.set_dismissed(saved.id, dismissed_in(saved, notebook))
   }
 
   notebook
+}
+
+fn dismissed_in(saved: SavedNote, notebook: Notebook) -> List<Title> {
+  saved.dismissed_names.filter_map(text => Title.of(text))
+    + saved.dismissed.filter_map(id => notebook.notes.get(id)?.title)
 }
 
 // Says that each of the note's other names is back, on it or on a note that was saved with it too.
@@ -78,7 +87,7 @@ pub spec fn has_its_names(saved: SavedNote, notebook: Notebook) -> Bool {
   }
 }
 
-// The notes without their other names. If two have the same title, both are kept.
+// The notes without their other names and dismissals. If two have the same title, both are kept.
 fn with_titles(notes: [SavedNote]) -> Notebook {
   claim if succeeds {
     every saved in notes { is_restored(saved, notes, result) }
@@ -132,8 +141,8 @@ pub spec fn is_restored(saved: SavedNote, notes: [SavedNote], notebook: Notebook
 fn to_note(saved: SavedNote, title: Title) -> Note {
   claim is_saved_as(result, saved) and result.title == title
 
-  SavedNote { id, edited, absorbed, dismissed, .. } = saved
-  Note { id, title, body: Body(saved.text), edited, absorbed, dismissed }
+  SavedNote { id, edited, absorbed, .. } = saved
+  Note { id, title, body: Body(saved.text), edited, absorbed }
 }
 
 fn free_title(wanted: Title, notebook: Notebook, notes: [SavedNote]) -> Title {

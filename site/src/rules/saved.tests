@@ -1,9 +1,9 @@
-import ./helpers { names_of, notebook_of, today }
+import ./helpers { names_of, notebook_of, titled, today }
 
 test "a notebook comes back as it was saved" {
   var notebook = notebook_of([("Fog|Mist", "See [Haar]."), ("Haar|Fret", "Cold."), ("Bell", "fog")])
   notebook.merge(2, 1, today)
-  notebook.set_dismissed(3, [1])
+  notebook.set_dismissed(3, [titled("Fog"), titled("Fret")])
   text = json.encode(notebook.notes.values().map(to_saved))
   expect from_saved(json.decode<List<SavedNote>>(text)) == notebook
 }
@@ -58,4 +58,13 @@ test "a note that gets a number keeps its other names, and doesn't take another 
   ])
   expect [1, 2, 3].map(id => names_of(notebook.notes[id]))
     == ["Fog", "Fog (3)|Mist", "Fog (4)|Fog (2)"]
+}
+
+test "an earlier version's dismissals are of the titles that those notes have" {
+  first = SavedNote { id: 1, title: "Log", text: "", edited: today }
+  notebook = from_saved([
+    SavedNote { ..first, dismissed: [2, 7] },
+    SavedNote { ..first, id: 2, title: "Haar", other_names: ["Fret"] },
+  ])
+  expect notebook.notes[1].dismissed == [titled("Haar")]
 }

@@ -3,9 +3,9 @@ import ./body { Body }
 import ./notebook { Note, Notebook }
 import ./overlaps { Mention, longest, outranks, overlap }
 import ./spans { Span, prose_spans, tokens }
-import ./title { fold }
+import ./title { Title, fold }
 
-type Entry { target: Int, folded: Text, token_count: Size, length: Int }
+type Entry { target: Int, name: Title, token_count: Size, length: Int }
 
 // The notebook's titles by their first word, so that a search doesn't try each title at each word.
 pub type Titles { by_first_word: Map<Text, List<Entry>> }
@@ -15,10 +15,10 @@ pub fn Titles.new(notebook: Notebook) -> Titles {
 
   var by_first_word = Map<Text, List<Entry>>()
   for target, note in notebook.notes {
-    (text, folded) = (note.title.text, note.title.folded)
+    text = note.title.text
     words = tokens(text)
     first = words.first() else continue
-    entry = Entry { target, folded, token_count: words.size, length: note.title.length() }
+    entry = Entry { target, name: note.title, token_count: words.size, length: note.title.length() }
     by_first_word.get_or_insert(fold(text[first.start..first.end]), []).push(entry)
   }
 
@@ -34,7 +34,7 @@ pub spec fn Titles.are_from(self, notebook: Notebook) -> Bool {
 
 spec fn Entry.is_from(self, notebook: Notebook) -> Bool {
   notebook.notes.get(@target) is some(note)
-    and @folded == note.title.folded
+    and @name == note.title
     and @length == note.title.length()
 }
 
@@ -42,6 +42,7 @@ spec fn Entry.is_from(self, notebook: Notebook) -> Bool {
 pub spec fn spells_its_target(text: Str, mention: Mention, notebook: Notebook) -> Bool {
   notebook.notes.get(mention.target) is some(target)
     and text.slice(mention.start, mention.end) is some(words)
+    and mention.name == target.title
     and fold(words) == target.title.folded
     and mention.length == target.title.length()
 }
@@ -83,11 +84,11 @@ pub fn suggestions(note: Note, titles: Titles) -> List<Mention> {
   }
 
   longest(mentions(note.body, titles))
-    .filter(mention => mention.target != note.id and not note.dismissed.has(mention.target))
+    .filter(mention => mention.target != note.id and not mention.name.is_among(note.dismissed))
 }
 
 pub spec fn is_wanted(mention: Mention, note: Note) -> Bool {
-  mention.target != note.id and not note.dismissed.has(mention.target)
+  mention.target != note.id and not mention.name.is_among(note.dismissed)
 }
 
 // How often a text mentions a note, apart from where another title outranks it. This isn't told
@@ -129,8 +130,14 @@ fn mentions_in(text: Str, prose: Span, titles: Titles) -> List<Mention> {
     for entry in entries {
       last = words.get(index + entry.token_count - 1) else continue
       end = prose.start + last.end
-      if fold(text[start..end]) != entry.folded { continue }
-      found.push(Mention { start, end, target: entry.target, length: entry.length })
+      if fold(text[start..end]) != entry.name.folded { continue }
+      found.push(Mention {
+        start,
+        end,
+        target: entry.target,
+        name: entry.name,
+        length: entry.length,
+      })
     }
   }
 

@@ -1,4 +1,4 @@
-import ./helpers { Scrap, notebook_of, notebook_with, scrap_titles, text_of }
+import ./helpers { Scrap, notebook_of, notebook_with, scrap_titles, text_of, titled }
 import ./plain { Found }
 
 // The text with every suggestion accepted, in a notebook that has these other titles.
@@ -84,7 +84,7 @@ test "a note's own title isn't suggested, and nor is a shorter one inside it" {
 
 test "a dismissed title stays quiet until it's restored" {
   var notebook = notebook_of([("Draft", "fog bell"), ("Fog bell", ""), ("Fog", "")])
-  notebook.set_dismissed(1, [2])
+  notebook.set_dismissed(1, [titled("Fog bell")])
   expect suggestions(notebook.notes[1], Titles(notebook)) == []
   notebook.set_dismissed(1, [])
   expect suggestions(notebook.notes[1], Titles(notebook)).map(mention => mention.target) == [2]

@@ -119,9 +119,9 @@ pub fn accept(id: Int, mention: Mention) {
   change("linking to {quoted(mention.target)}", (edit next) => next.write(id, text, Clock.now()))
 }
 
-pub fn dismiss(id: Int, target: Int) {
-  dismissed = @notebook.notes[id].dismissed + [target]
-  change("dismissing {quoted(target)}", (edit next) => next.set_dismissed(id, dismissed))
+pub fn dismiss(id: Int, name: Title) {
+  dismissed = @notebook.notes[id].dismissed + [name]
+  change("dismissing “{name.text}”", (edit next) => next.set_dismissed(id, dismissed))
 }
 
 pub fn restore_dismissed(id: Int) {
@@ -171,14 +171,21 @@ fn save(take next: Version) {
   }
 
   for id, note in next.notebook.notes {
-    // A clash of names that was settled on loading has to last, since links may now rely on it.
-    is_outdated = @records.all.get("{id}") is some(saved)
-      and (saved.title != note.title.text or saved.other_names.size != note.other_names.size)
+    is_outdated = @records.all.get("{id}") is some(saved) and would_misread(saved, note, next.notebook)
     if is_outdated or @notebook.notes.get(id) != note { @records.set("{id}", to_saved(note)) }
   }
 
   @present = next
   finish_typing()
+}
+
+// Whether a note that hasn't changed has to be saved anyway. A clash of names that was settled on
+// loading has to last, since links may now rely on it. And a title that was dismissed by its note's
+// id has to be written out before that note loses it.
+fn would_misread(saved: SavedNote, note: Note, next: Notebook) -> Bool {
+  saved.title != note.title.text
+    or saved.other_names.size != note.other_names.size
+    or saved.dismissed.any(id => next.notes.get(id)?.title != @notebook.notes.get(id)?.title)
 }
 
 // Its ids are fixed, so two tabs that open at once don't each add a copy.

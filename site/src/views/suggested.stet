@@ -44,7 +44,7 @@ pub view UnlinkedMentions(note: Note) {
 }
 
 pub view SuggestionSlip(suggestion: Suggestion, heading: Place) {
-  live subject = "{suggestion.target.title} in {suggestion.source.title}"
+  live subject = "{suggestion.mention.name.text} in {suggestion.source.title}"
 
   <div class="slip">
     <header>
@@ -60,7 +60,7 @@ pub view SuggestionSlip(suggestion: Suggestion, heading: Place) {
         class="small ghost icon"
         aria-label="Dismiss {@subject}"
         data-tip="Stop suggesting {@subject}"
-        on.click={library.dismiss(suggestion.source_id, suggestion.mention.target)}
+        on.click={library.dismiss(suggestion.source_id, suggestion.mention.name)}
       >
         <Icon name={icons.x}/>
       </button>

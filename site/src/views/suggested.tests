@@ -1,4 +1,4 @@
-import test_tabs { css }
+import test_tabs { BrowserTab, css, wait }
 import ../helpers { import_file, open_note, open_notebook, open_with, text_of }
 
 with test_tabs
@@ -104,4 +104,31 @@ test "a whole emoji is suggested, and a part of one isn't" {
   expect tab.texts(css(".outgoing .suggested h3")) == []
   open_note(tab, "Wholes")
   expect tab.texts(css(".outgoing .suggested h3")) == ["👩", "🇸🇪"]
+}
+
+fn suggested_words(tab: BrowserTab) -> List<Text> { tab.texts(css(".prose button")) }
+
+// Log has Haar dismissed, and is stored as the page stored it before notes had other names.
+fn open_earlier_notebook() -> BrowserTab {
+  tab = open_with([("Log", ""), ("Fog", ""), ("Haar", "")])
+  tab.store_file(
+    "notes/1",
+    `{"id":1,"title":"Log","text":"The haar and the fog.","edited":"2026-12-01T00:00:00Z","absorbed":[],"dismissed":[3]}`,
+  )
+  tab.reload()
+  wait(1s)
+  tab
+}
+
+test "a dismissal that an earlier version saved holds, and doesn't pass to the note's next title" {
+  tab = open_earlier_notebook()
+  expect suggested_words(tab) == ["fog"]
+  open_note(tab, "Haar")
+  tab.click("Rename")
+  tab.type("New title", "The haar")
+  tab.press("enter")
+  wait(1s)
+  tab.reload()
+  open_note(tab, "Log")
+  expect suggested_words(tab) == ["The haar", "fog"]
 }
