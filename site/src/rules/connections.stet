@@ -16,7 +16,7 @@ pub data Citing { key id: Int, place: Place, links: List<Size>, sentences: List<
 // A note that this one cites. `links` has the position of each link to it, by any name.
 pub data Cited { key folded: Text, place: Place, opening: Text, links: List<Int> }
 
-// A sentence in `source` that has the title of `target` without brackets.
+// A sentence in `source` that has a name of `target` without brackets.
 pub data Suggestion {
   source_id: Int,
   source: Place,
@@ -130,7 +130,7 @@ pub fn suggested_in(notebook: Notebook, titles: Titles, source: Note) -> List<Su
     notebook.notes.get(card.mention.target) is some(target) and presents(card, source, target.title)
   }
 
-  // The words that a card offers to link are the title that it shows.
+  // The words that a card offers to link are a name of the note that it shows.
   claim if titles.are_from(notebook) {
     every card in result { spells_its_target(source.body.text, card.mention, notebook) }
   }
@@ -139,19 +139,21 @@ pub fn suggested_in(notebook: Notebook, titles: Titles, source: Note) -> List<Su
     .map(mention => describe(source, notebook.notes[mention.target].title, mention))
 }
 
-// The suggestions in `sources` for the note that has this id and title.
-pub fn suggested_for(sources: [Note], titles: Titles, id: Int, title: Title) -> List<Suggestion> {
+// The suggestions in `sources` for the note that has this id and these names, its title first.
+pub fn suggested_for(sources: [Note], titles: Titles, id: Int, names: [Title]) -> List<Suggestion> {
+  require names.size > 0
+
   // Each is a suggestion that its own note has too.
   claim every card in result { card.mention.target == id }
   claim every card in result {
     any source in sources {
-      suggestions(source, titles).has(card.mention) and presents(card, source, title)
+      suggestions(source, titles).has(card.mention) and presents(card, source, names[0])
     }
   }
 
   // None is left out, unless `may_mention` rules out its note by mistake.
   claim every source in sources {
-    if may_mention(source, title) {
+    if may_mention(source, names) {
       every mention in suggestions(source, titles) {
         mention.target != id
           or any card in result { card.source_id == source.id and card.mention == mention }
@@ -162,7 +164,7 @@ pub fn suggested_for(sources: [Note], titles: Titles, id: Int, title: Title) -> 
   var found = List<Suggestion>()
   for done, source in sources {
     invariant every earlier in sources[..done] {
-      if may_mention(earlier, title) {
+      if may_mention(earlier, names) {
         every mention in suggestions(earlier, titles) {
           mention.target != id
             or any card in found { card.source_id == earlier.id and card.mention == mention }
@@ -170,8 +172,8 @@ pub fn suggested_for(sources: [Note], titles: Titles, id: Int, title: Title) -> 
       }
     }
 
-    if not may_mention(source, title) { continue }
-    found.append(cards_for(source, titles, id, title))
+    if not may_mention(source, names) { continue }
+    found.append(cards_for(source, titles, id, names[0]))
   }
 
   found.sort_by(card => text_order.sort_key(card.source.title))
@@ -191,12 +193,15 @@ fn cards_for(source: Note, titles: Titles, id: Int, title: Title) -> List<Sugges
 // How often the note's title appears without brackets, whether or not it's suggested there.
 pub fn times_mentioned(notebook: Notebook, titles: Titles, note: Note) -> Int {
   notebook.notes.values()
-    .filter(source => may_mention(source, note.title))
-    .sum(source => mention_count(source.body, titles, note.id))
+    .filter(source => may_mention(source, [note.title]))
+    .sum(source => mention_count(source.body, titles, note.title))
 }
 
 // Most notes can be ruled out without splitting them into words.
-fn may_mention(source: Note, title: Title) -> Bool { fold(source.body.text).contains(title.folded) }
+fn may_mention(source: Note, names: [Title]) -> Bool {
+  text = fold(source.body.text)
+  names.any(name => text.contains(name.folded))
+}
 
 // Says that the card names the notes at both ends of its mention, and quotes its sentence.
 pub spec fn presents(card: Suggestion, source: Note, target: Title) -> Bool {

@@ -1,4 +1,6 @@
-import ./helpers { Scrap, notebook_of, notebook_with, scrap_titles, text_of, titled }
+import ./helpers {
+  Scrap, dealt_to, notebook_of, notebook_with, scrap_note_counts, scrap_titles, text_of, titled,
+}
 import ./plain
 
 test "cards are in the order of their titles, and a card's sentences in reading order" {
@@ -17,20 +19,28 @@ test "cards are in the order of their titles, and a card's sentences in reading 
 test "each link is on one card in each margin, and both name the right notes" (
   scraps: List<Scrap>,
 ) {
-  notebook = notebook_with(text_of(scraps))
+  count = each(scrap_note_counts[0], scrap_note_counts[1])
+  notebook = notebook_with(text_of(scraps), count: count)
   links = plain.links(text_of(scraps))
   targets = cited(notebook, notebook.notes[1].body)
   expect targets.sum(target => target.links.size) == links.size
   for index, link in links {
-    alike = links.filter(other => plain.is_same_title(other.title, link.title))
+    id = dealt_to(link.title, count)
+    alike = links.filter(
+      other => plain.is_same_title(other.title, link.title)
+        or (id is not none and dealt_to(other.title, count) == id)
+    )
     [target] = targets.filter(it => it.links.has(index)) else panic("a link has one card")
-    expect plain.is_same_title(target.place.title, link.title) and target.links.size == alike.size
-    expect target.place.id
-      == scrap_titles.find_where(title => plain.is_same_title(title, link.title)).map(at => at + 1)
+    expect target.place.id == id and target.links.size == alike.size
+    expect plain.is_same_title(
+      target.place.title,
+      id.map(it => scrap_titles[it - 1]) else link.title,
+    )
 
     // The links on a card share their backlinks, so those are worked out once.
     if link != alike[0] { continue }
-    [source] = citing(notebook, [titled(target.place.title)]) else panic("one note has links")
+    names = id.map(it => notebook.notes[it].names()) else [titled(target.place.title)]
+    [source] = citing(notebook, names) else panic("one note has links")
     expect source.id == 1
     expect source.sentences.map(sentence => sentence.focus) == alike.map(other => other.title)
   }
@@ -40,7 +50,8 @@ test "a note is mentioned without a link just where another could link to it" (
   scraps: List<Scrap>,
   is_dismissed: Bool,
 ) {
-  var notebook = notebook_with(text_of(scraps))
+  count = each(scrap_note_counts[0], scrap_note_counts[1])
+  var notebook = notebook_with(text_of(scraps), count: count)
   if is_dismissed {
     notebook.set_dismissed(1, [titled("Fog bell"), titled("Don")])
   }
@@ -48,7 +59,7 @@ test "a note is mentioned without a link just where another could link to it" (
   (titles, notes) = (Titles(notebook), notebook.notes.values())
   could_link = suggested_in(notebook, titles, notebook.notes[1])
   for id, note in notebook.notes {
-    expect suggested_for(notes, titles, id, note.title)
+    expect suggested_for(notes, titles, id, note.names())
       == could_link.filter(suggestion => suggestion.target.id == id)
   }
 }
@@ -64,5 +75,5 @@ test "an index of 3,000 lines is quoted in every margin" {
   mention = Sentence { before: "The fog hid the ", focus: "bell", after: "." }
   could_link = suggested_in(notebook, titles, notes[0])
   expect could_link.map(card => card.sentence) == List.filled(3000, mention)
-  expect suggested_for(notes, titles, 3, titled("Bell")) == could_link
+  expect suggested_for(notes, titles, 3, [titled("Bell")]) == could_link
 }

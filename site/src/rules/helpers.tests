@@ -1,6 +1,7 @@
 // What the rules' tests share.
 import ./body { Body }
 import ./notebook { Note, Notebook }
+import ./plain
 import ./title { Title }
 
 pub const today = Moment.from_ms(1_800_000_000_000)
@@ -97,9 +98,19 @@ pub const scrap_titles: List<Text> = [
   "🏴",
 ]
 
-// Note 1 has this text and the first of those titles, and the others are empty.
-pub fn notebook_with(text: Str) -> Notebook {
-  var notebook = notebook_of(scrap_titles.map(title => (title[..], "")))
+// Those titles are dealt out in turn among this many notes, so with fewer some are other names.
+pub const scrap_note_counts: List<Int> = [scrap_titles.size, 7]
+
+// The id of the note that's dealt this title.
+pub fn dealt_to(title: Str, count: Int) -> Int? {
+  scrap_titles.find_where(other => plain.is_same_title(other, title)).map(at => Int(at) % count + 1)
+}
+
+// Note 1 has this text, and the others are empty.
+pub fn notebook_with(text: Str, count: Int = scrap_titles.size) -> Notebook {
+  var notebook = notebook_of(scrap_titles[..count].map(title => (title[..], "")))
+  for at in count..scrap_titles.size { notebook.add_name(at % count + 1, titled(scrap_titles[at])) }
+
   notebook.write(1, text, today)
   notebook
 }

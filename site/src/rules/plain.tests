@@ -47,12 +47,12 @@ pub fn relinked(text: Str, from: Str, to: Str) -> Text {
 }
 
 // A mention is suggested if it ranks first among those that it touches.
-pub fn suggestions(text: Str, own_title: Str, titles: [Text]) -> List<Found> {
+pub fn suggestions(text: Str, own_names: [Text], titles: [Text]) -> List<Found> {
   all = mentions(text, titles)
   all.filter(found => {
     touching = all.filter(other => max(found.start, other.start) < min(found.end, other.end))
     first = touching.max_by(other => (length(other.title), -other.start, other.end))
-    first == found and found.title != own_title
+    first == found and not own_names.has(found.title)
   })
 }
 

@@ -1,4 +1,4 @@
-// Finds the titles that a note mentions without brackets.
+// Finds the names that a note mentions without brackets.
 import ./body { Body }
 import ./notebook { Note, Notebook }
 import ./overlaps { Mention, longest, outranks, overlap }
@@ -7,7 +7,8 @@ import ./title { Title, fold }
 
 type Entry { target: Int, name: Title, token_count: Size, length: Int }
 
-// The notebook's titles by their first word, so that a search doesn't try each title at each word.
+// The notebook's titles and other names by their first word, so that a search doesn't try each one
+// at each word.
 pub type Titles { by_first_word: Map<Text, List<Entry>> }
 
 pub fn Titles.new(notebook: Notebook) -> Titles {
@@ -15,17 +16,18 @@ pub fn Titles.new(notebook: Notebook) -> Titles {
 
   var by_first_word = Map<Text, List<Entry>>()
   for target, note in notebook.notes {
-    text = note.title.text
-    words = tokens(text)
-    first = words.first() else continue
-    entry = Entry { target, name: note.title, token_count: words.size, length: note.title.length() }
-    by_first_word.get_or_insert(fold(text[first.start..first.end]), []).push(entry)
+    for name in note.names() {
+      words = tokens(name.text)
+      first = words.first() else continue
+      entry = Entry { target, name, token_count: words.size, length: name.length() }
+      by_first_word.get_or_insert(fold(name.text[first.start..first.end]), []).push(entry)
+    }
   }
 
   Titles { by_first_word }
 }
 
-// Says that each title here is that of one of the notebook's notes, and has the right length.
+// Says that each name here is that of one of the notebook's notes, and has the right length.
 pub spec fn Titles.are_from(self, notebook: Notebook) -> Bool {
   every _, entries in @by_first_word {
     every entry in entries { entry.is_from(notebook) }
@@ -34,17 +36,17 @@ pub spec fn Titles.are_from(self, notebook: Notebook) -> Bool {
 
 spec fn Entry.is_from(self, notebook: Notebook) -> Bool {
   notebook.notes.get(@target) is some(note)
-    and @name == note.title
-    and @length == note.title.length()
+    and note.names().has(@name)
+    and @length == @name.length()
 }
 
-// Says that the mention's words spell the title of its target, and that it has that title's length.
+// Says that the mention's words spell a name of its target, and that it has that name's length.
 pub spec fn spells_its_target(text: Str, mention: Mention, notebook: Notebook) -> Bool {
   notebook.notes.get(mention.target) is some(target)
+    and target.names().has(mention.name)
     and text.slice(mention.start, mention.end) is some(words)
-    and mention.name == target.title
-    and fold(words) == target.title.folded
-    and mention.length == target.title.length()
+    and fold(words) == mention.name.folded
+    and mention.length == mention.name.length()
 }
 
 // Says that of each mention, for whichever notebook the titles came from.
@@ -56,14 +58,14 @@ pub spec fn spell_their_targets(text: Str, found: [Mention], titles: Titles) -> 
   }
 }
 
-// The links that the note may be missing, in reading order. Its own title and those that have been
-// dismissed aren't suggested, but they still keep shorter titles inside them from being so.
+// The links that the note may be missing, in reading order. Its own names and those that have been
+// dismissed aren't suggested, but they still keep shorter names inside them from being so.
 pub fn suggestions(note: Note, titles: Titles) -> List<Mention> {
   spec found = mentions(note.body, titles)
   claim spell_their_targets(note.body.text, result, titles)
   claim every kept in result { found.has(kept) and is_wanted(kept, note) }
 
-  // No suggestion is overlapped by a longer title, or covers a part of another suggestion.
+  // No suggestion is overlapped by a longer name, or covers a part of another suggestion.
   claim every kept in result {
     every other in found {
       if overlap(kept, other) { kept.length >= other.length }
@@ -76,7 +78,7 @@ pub fn suggestions(note: Note, titles: Titles) -> List<Mention> {
     }
   }
 
-  // Nothing else keeps a title from being suggested.
+  // Nothing else keeps a name from being suggested.
   claim every mention in found {
     if is_wanted(mention, note) {
       result.has(mention) or any other in found { outranks(other, mention) }
@@ -91,15 +93,15 @@ pub spec fn is_wanted(mention: Mention, note: Note) -> Bool {
   mention.target != note.id and not mention.name.is_among(note.dismissed)
 }
 
-// How often a text mentions a note, apart from where another title outranks it. This isn't told
-// whose text it is, so it can't leave out a note's own title or a dismissed one.
-pub fn mention_count(body: Body, titles: Titles, target: Int) -> Int {
+// How often a text mentions a name, apart from where another name outranks it. This isn't told
+// whose text it is, so it can't leave out a note's own name or a dismissed one.
+pub fn mention_count(body: Body, titles: Titles, name: Title) -> Int {
   spec found = mentions(body, titles)
   claim result == found.count(
-    mention => mention.target == target and not any other in found { outranks(other, mention) }
+    mention => mention.name.matches(name) and not any other in found { outranks(other, mention) }
   )
 
-  longest(mentions(body, titles)).count(mention => mention.target == target)
+  longest(mentions(body, titles)).count(mention => mention.name.matches(name))
 }
 
 // The text with brackets round a mention, which keeps its own spelling.

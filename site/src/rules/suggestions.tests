@@ -1,4 +1,6 @@
-import ./helpers { Scrap, notebook_of, notebook_with, scrap_titles, text_of, titled }
+import ./helpers {
+  Scrap, dealt_to, notebook_of, notebook_with, scrap_note_counts, scrap_titles, text_of, titled,
+}
 import ./plain { Found }
 
 // The text with every suggestion accepted, in a notebook that has these other titles.
@@ -90,38 +92,51 @@ test "a dismissed title stays quiet until it's restored" {
   expect suggestions(notebook.notes[1], Titles(notebook)).map(mention => mention.target) == [2]
 }
 
-fn as_found(mentions: [Mention], notebook: Notebook) -> List<Found> {
-  mentions.map(it => Found {
-    start: it.start,
-    end: it.end,
-    title: notebook.notes[it.target].title.text,
-  })
+test "an overlap goes by the names in the sentence, and a note's own names are never suggested" {
+  names = ["Inspector Crane|Crane", "Crane fly", "Bell|Fog bell", "Fog"]
+  text = "A crane fly sat on the fog bell. Crane swatted it."
+  expect linked(text, names) == "A [crane fly] sat on the [fog bell]. [Crane] swatted it."
+  expect linked(text, names[1..], own_title: names[0])
+    == "A [crane fly] sat on the [fog bell]. Crane swatted it."
+}
+
+fn as_found(mentions: [Mention], count: Int) -> List<Found> {
+  for it in mentions { expect it.target == dealt_to(it.name.text, count) }
+
+  mentions.map(it => Found { start: it.start, end: it.end, title: it.name.text })
 }
 
 test "the index finds what trying every title at every position does" (scraps: List<Scrap>) {
   set_time_limit(2m)
-  notebook = notebook_with(text_of(scraps))
-  expect as_found(mentions(notebook.notes[1].body, Titles(notebook)), notebook)
-      .sorted_by(found => (found.start, found.end))
-    == plain.mentions(text_of(scraps), scrap_titles)
+  expected = plain.mentions(text_of(scraps), scrap_titles)
+  for count in scrap_note_counts {
+    notebook = notebook_with(text_of(scraps), count: count)
+    found = as_found(mentions(notebook.notes[1].body, Titles(notebook)), count)
+    expect found.sorted_by(it => (it.start, it.end)) == expected
+  }
 }
 
 test "the suggestions are those that the plain rules give, in reading order" (scraps: List<Scrap>) {
   set_time_limit(2m)
-  notebook = notebook_with(text_of(scraps))
-  expect as_found(suggestions(notebook.notes[1], Titles(notebook)), notebook)
-    == plain.suggestions(text_of(scraps), "Bell", scrap_titles)
+  for count in scrap_note_counts {
+    notebook = notebook_with(text_of(scraps), count: count)
+    own_names = scrap_titles.filter(title => dealt_to(title, count) == 1)
+    expect as_found(suggestions(notebook.notes[1], Titles(notebook)), count)
+      == plain.suggestions(text_of(scraps), own_names, scrap_titles)
+  }
 }
 
 test "accepting a suggestion adds one link to its note, and keeps the others" (
   scraps: List<Scrap>,
 ) {
-  notebook = notebook_with(text_of(scraps))
-  body = notebook.notes[1].body
-  for mention in suggestions(notebook.notes[1], Titles(notebook)) {
-    expected =
-      body.links.map(link => link.title.folded) + [notebook.notes[mention.target].title.folded]
-    found = Body(with_link(body.text, mention)).links.map(link => link.title.folded)
-    expect found.sorted() == expected.sorted()
+  for count in scrap_note_counts {
+    notebook = notebook_with(text_of(scraps), count: count)
+    body = notebook.notes[1].body
+    for mention in suggestions(notebook.notes[1], Titles(notebook)) {
+      expect notebook.find(mention.name) == mention.target
+      expected = body.links.map(link => link.title.folded) + [mention.name.folded]
+      found = Body(with_link(body.text, mention)).links.map(link => link.title.folded)
+      expect found.sorted() == expected.sorted()
+    }
   }
 }

@@ -171,7 +171,8 @@ fn save(take next: Version) {
   }
 
   for id, note in next.notebook.notes {
-    is_outdated = @records.all.get("{id}") is some(saved) and would_misread(saved, note, next.notebook)
+    is_outdated =
+      @records.all.get("{id}") is some(saved) and would_misread(saved, note, next.notebook)
     if is_outdated or @notebook.notes.get(id) != note { @records.set("{id}", to_saved(note)) }
   }
 

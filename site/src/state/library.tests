@@ -99,7 +99,7 @@ fn write_in(tab: BrowserTab, edit model: Model, note: PlainNote, typed: Str) {
 }
 
 fn take_first_suggestion(tab: BrowserTab, edit model: Model, note: PlainNote) {
-  found = plain.suggestions(note.text, note.title, model.notes.map(other => other.title))
+  found = plain.suggestions(note.text, [note.title], model.notes.map(other => other.title))
   plain.Found { start, end, .. } = found.first() else return
   open_note(tab, note.title)
   tab.click(css(".prose button:first-of-type"))
@@ -172,7 +172,7 @@ fn check_preview(tab: BrowserTab, notes: [PlainNote], from: Str, to: Str) {
 
   // What's left to reword doesn't depend on which note it's in.
   written = notes.map(note => note.title)
-  left = notes.sum(note => plain.suggestions(note.text, "", written).count(it => it.title == from))
+  left = notes.sum(note => plain.suggestions(note.text, [], written).count(it => it.title == from))
   reminder = "The old title stays in {left.with_noun("mention", "mentions")} without a link."
   expect tab.texts(css("form > p > .muted")) == if left > 0 { [reminder] } else { [] }
 

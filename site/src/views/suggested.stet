@@ -1,4 +1,4 @@
-// Cards for titles that are mentioned without brackets.
+// Cards for names that are mentioned without brackets.
 import icons { Icon }
 import ../rules/connections { Suggestion }
 import ../rules/notebook { Note }
@@ -6,7 +6,7 @@ import ../rules/trail { Place }
 import ../state/library
 import ./parts { NoteLink, Quote }
 
-// The titles that this note mentions.
+// The names that this note mentions.
 pub view SuggestedLinks(note: Note) {
   live found = connections.suggested_in(library.notebook, library.titles, note)
 
@@ -25,13 +25,13 @@ pub view SuggestedLinks(note: Note) {
   }
 }
 
-// The sentences elsewhere that mention this note's title.
+// The sentences elsewhere that mention any of this note's names.
 pub view UnlinkedMentions(note: Note) {
   // Typing in this note changes none of these, so the search isn't run again at each keystroke.
   live id = note.id
-  live title = note.title
+  live names = note.names()
   live others = library.notebook.notes.values().filter(other => other.id != @id)
-  live found = connections.suggested_for(@others, library.titles, @id, @title)
+  live found = connections.suggested_for(@others, library.titles, @id, @names)
 
   if not @found.is_empty() {
     <section class="slips suggested" tabindex="-1">

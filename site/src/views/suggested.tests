@@ -108,6 +108,52 @@ test "a whole emoji is suggested, and a part of one isn't" {
 
 fn suggested_words(tab: BrowserTab) -> List<Text> { tab.texts(css(".prose button")) }
 
+test "a mention by another name is taken with its own words, and stays a backlink" {
+  tab = open_with([
+    ("Log", "[Ada] woke. [Ada Rae] rose. Miss Rae wrote."),
+    ("Ada Rae|Ada|Miss Rae", ""),
+  ])
+  expect tab.texts(css(".outgoing .suggested :is(h3, mark)")) == ["Ada Rae", "Miss Rae"]
+  tab.click("Link Miss Rae in Log")
+  wait(1s)
+  tab.reload()
+  expect text_of(tab, "Log") == "[Ada] woke. [Ada Rae] rose. [Miss Rae] wrote."
+  open_note(tab, "Ada Rae")
+  expect tab.texts(css(".backlinks :is(h2, h3)")) == ["Backlinks 3", "Log"]
+}
+
+test "the longer name is suggested, whatever the titles are, and is found from its note" {
+  tab = open_with([
+    ("Log", "A crane fly sat on the fog bell. Crane swatted it."),
+    ("Inspector Crane|Crane", ""),
+    ("Crane fly", ""),
+    ("Bell|Fog bell", ""),
+    ("Fog", ""),
+  ])
+  expect tab.texts(css(".outgoing .suggested :is(h3, mark)"))
+    == ["Crane fly", "crane fly", "Bell", "fog bell", "Inspector Crane", "Crane"]
+  for (title, words) in [
+    ("Crane fly", "crane fly"), ("Bell", "fog bell"), ("Inspector Crane", "Crane"),
+  ] {
+    open_note(tab, title)
+    expect tab.texts(css(".incoming .suggested :is(h3, mark)")) == ["Log", words]
+  }
+
+  open_note(tab, "Fog")
+  expect tab.count(css(".incoming .suggested")) == 0
+}
+
+test "a dismissal hides just that one name" {
+  tab = open_with([("Log", "She will ask Will Gunn. He will know."), ("Will Gunn|Will", "")])
+  expect suggested_words(tab) == ["will", "Will Gunn", "will"]
+  tab.click(css(".suggested .slip:first-of-type [aria-label='Dismiss Will in Log']"))
+  expect suggested_words(tab) == ["Will Gunn"]
+  wait(1s)
+  tab.reload()
+  wait(1s)
+  expect suggested_words(tab) == ["Will Gunn"]
+}
+
 // Log has Haar dismissed, and is stored as the page stored it before notes had other names.
 fn open_earlier_notebook() -> BrowserTab {
   tab = open_with([("Log", ""), ("Fog", ""), ("Haar", "")])
