@@ -174,13 +174,13 @@ pub fn Notebook.remove(edit self, id: Int) {
   @suggest_again(gone.names())
 }
 
-pub fn Notebook.rename(edit self, id: Int, title: Title) {
+pub fn Notebook.rename(edit self, id: Int, title: Title, keeps_old_title: Bool = false) {
   spec was = old self
   claim succeeds == (was.notes.has(id) and (was.find(title) is none or was.find(title) == id))
   claim if fails { identical(self, was) }
   claim every other: Int { @notes.has(other) == was.notes.has(other) }
 
-  // Every link to the note is updated, and no other text changes.
+  // Every link by the old title is updated, and no other text changes.
   claim if succeeds {
     every other, note in was.notes {
       is_relinked(note.body, @notes[other].body, was.notes[id].title, title)
@@ -195,9 +195,14 @@ pub fn Notebook.rename(edit self, id: Int, title: Title) {
     }
   }
 
-  // The note keeps its other names, apart from one that's now its title.
+  // The note has its new title, the other names that it had, and its old title if she keeps that.
   claim if succeeds {
-    @notes[id].other_names == was.notes[id].other_names.filter(name => not name.matches(title))
+    every name: Title {
+      @notes[id].is_called(name)
+        == (title.matches(name)
+          or name.is_among(was.notes[id].other_names)
+          or (keeps_old_title and was.notes[id].title.matches(name)))
+    }
   }
 
   // Every note keeps its date and the notes that it has absorbed, and the others keep their names.
@@ -251,6 +256,7 @@ pub fn Notebook.rename(edit self, id: Int, title: Title) {
   @relink(former.title, title)
   edit renamed = @notes[id]
   renamed.title = title
+  if keeps_old_title { renamed.other_names.push(former.title) }
   renamed.other_names.retain(name => not name.matches(title))
   @suggest_again(
     [former.title, title].filter(name => renamed.is_called(name) != former.is_called(name))
@@ -258,7 +264,7 @@ pub fn Notebook.rename(edit self, id: Int, title: Title) {
 }
 
 // Moves the text of the note `from` to the end of the note `into`, and its links along with it.
-pub fn Notebook.merge(edit self, from: Int, into: Int, now: Moment) {
+pub fn Notebook.merge(edit self, from: Int, into: Int, now: Moment, keeps_old_title: Bool = false) {
   spec was = old self
   claim succeeds == (from != into and was.notes.has(from) and was.notes.has(into))
   claim if fails { identical(self, was) }
@@ -266,7 +272,7 @@ pub fn Notebook.merge(edit self, from: Int, into: Int, now: Moment) {
     every id: Int { @notes.has(id) == (was.notes.has(id) and id != from) }
   }
 
-  // Every link to the note that goes is updated, and no other text changes.
+  // Every link by the title that goes is updated, and no other text changes.
   claim if succeeds {
     every id, note in @notes {
       note.title == was.notes[id].title
@@ -325,9 +331,11 @@ pub fn Notebook.merge(edit self, from: Int, into: Int, now: Moment) {
       and @notes[into].edited == now
   }
 
-  // It has the other names of both.
+  // It has the other names of both, and the title that goes if she keeps that.
   claim if succeeds {
-    @notes[into].other_names == was.notes[into].other_names + was.notes[from].other_names
+    @notes[into].other_names
+      == was.notes[into].other_names
+        + if keeps_old_title { was.notes[from].names() } else { was.notes[from].other_names }
   }
 
   // The names that are hidden in it are just those that she dismissed in either note, apart from
@@ -341,15 +349,17 @@ pub fn Notebook.merge(edit self, from: Int, into: Int, now: Moment) {
     }
   }
 
-  // In the other notes, nothing changes but the links and the dismissals of the title that goes.
+  // In the other notes, nothing changes but the links, and the dismissals of a title that isn't
+  // kept.
   claim if succeeds {
     every id, note in @notes {
-      id == into
-        or note == Note { ..was.notes[id].forgetting([was.notes[from].title]), body: note.body }
+      before = was.notes[id]
+      left = if keeps_old_title { before } else { before.forgetting([was.notes[from].title]) }
+      id == into or note == Note { ..left, body: note.body }
     }
   }
 
-  // No link is left naming the note that has gone.
+  // No link is left with the title of the note that has gone.
   claim if succeeds {
     every _, note in @notes {
       every link in note.body.links { not link.title.matches(was.notes[from].title) }
@@ -363,7 +373,7 @@ pub fn Notebook.merge(edit self, from: Int, into: Int, now: Moment) {
   _ = @notes.swap_remove(from)
   @notes[into] = Note {
     ..kept,
-    other_names: kept.other_names + gone.other_names,
+    other_names: kept.other_names + if keeps_old_title { gone.names() } else { gone.other_names },
     body: kept.body.followed_by(gone.body),
     edited: now,
     absorbed: kept.absorbed + gone.absorbed + [from],
@@ -372,7 +382,7 @@ pub fn Notebook.merge(edit self, from: Int, into: Int, now: Moment) {
   }
 
   @relink(gone.title, kept.title)
-  @suggest_again([gone.title])
+  if not keeps_old_title { @suggest_again([gone.title]) }
 }
 
 pub spec fn Notebook.leads_to(self, source: Int, link: Int, target: Int) -> Bool {

@@ -116,3 +116,15 @@ test "a dismissal stays with its name, and ends when the name leaves the noteboo
   notebook.remove(3)
   expect dismissed_in(notebook.notes[1]) == ["Will"]
 }
+
+test "a title that's kept as another name stays dismissed, and a respelling keeps nothing" {
+  var notebook =
+    notebook_of([("Log", "[haar] [will]"), ("Will|Bill", ""), ("Fog", ""), ("Haar", "")])
+  notebook.set_dismissed(1, [titled("Will"), titled("Haar")])
+  notebook.set_dismissed(3, [titled("Haar")])
+  notebook.rename(2, titled("Bill"), keeps_old_title: true)
+  notebook.merge(4, 3, today, keeps_old_title: true)
+  notebook.rename(3, titled("FOG"), keeps_old_title: true)
+  expect texts(notebook) == ["Log: [FOG] [Bill]", "Bill|Will: ", "FOG|Haar: "]
+  expect [1, 3].map(id => dismissed_in(notebook.notes[id])) == [["Will", "Haar"], []]
+}

@@ -79,12 +79,19 @@ pub fn remove_name(id: Int, name: Title) {
   change("removing the name “{name.text}”", (edit next) => next.remove_name(id, name))
 }
 
-pub fn rename(id: Int, title: Title) {
-  change("renaming {quoted(id)}", (edit next) => next.rename(id, title))
+pub fn rename(id: Int, title: Title, keeps_old_title: Bool) {
+  change(
+    "renaming {quoted(id)}",
+    (edit next) => next.rename(id, title, keeps_old_title: keeps_old_title),
+  )
 }
 
-pub fn merge(from: Int, into: Int) {
-  change("merging {quoted(from)}", (edit next) => next.merge(from, into, Clock.now()))
+pub fn merge(from: Int, into: Int, keeps_old_title: Bool) {
+  now = Clock.now()
+  change(
+    "merging {quoted(from)}",
+    (edit next) => next.merge(from, into, now, keeps_old_title: keeps_old_title),
+  )
 }
 
 // Takes the note as it was when she was asked. If another tab has changed it since, this deletes

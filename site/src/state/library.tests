@@ -80,6 +80,7 @@ fn merge_notes(tab: BrowserTab, edit model: Model, gone: PlainNote, kept: PlainN
   tab.click("Merge")
   tab.click(role(:option, kept.title))
   check_preview(tab, model.notes, gone.title, kept.title)
+  tab.click("Keep “{gone.title}” as another name")
   tab.click("Merge notes")
   text = [kept.text, gone.text].filter(half => not half.is_empty()).join("\n\n")
   model.change(

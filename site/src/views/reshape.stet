@@ -16,6 +16,7 @@ import ./parts { WaitingLinks, link_count, who_has }
 
 pub view RenameDialog(note: Note) {
   var typed = note.title.text
+  var keeps_old_title = false
   live title = Title.typed(@typed)
   live rival = if @title is some(title)
       and library.notebook.find(title) is some(id)
@@ -30,7 +31,7 @@ pub view RenameDialog(note: Note) {
   fn rename() {
     chosen = copy (@new_title else return)
     links = link_count([note.title])
-    library.rename(note.id, chosen)
+    library.rename(note.id, chosen, @keeps_old_title)
     dialogs.close()
     toasts.show("Renamed to “{chosen.text}”, with {links} updated.", kind: :success)
   }
@@ -54,6 +55,9 @@ pub view RenameDialog(note: Note) {
           "A title needs some text, and can't have square brackets."
         </p>
       } else if @new_title is some(title) {
+        if not title.matches(note.title) {
+          <KeepTitle title={note.title} is_kept={edit @keeps_old_title}/>
+        }
         <Changes note={note} title={title}/>
       } else {
         <p class="muted">"It has {link_count(note.names())} to keep working."</p>
@@ -67,9 +71,11 @@ pub view RenameDialog(note: Note) {
 }
 
 pub view MergeDialog(note: Note, into: Note?) {
+  var keeps_old_title = true
+
   fn merge(kept: Note) {
     notice = "Merged into “{kept.title.text}”, with {link_count([note.title])} updated."
-    library.merge(note.id, kept.id)
+    library.merge(note.id, kept.id, @keeps_old_title)
     dialogs.close()
     toasts.show(notice, kind: :success)
   }
@@ -84,6 +90,7 @@ pub view MergeDialog(note: Note, into: Note?) {
             "Swap them"
           </button>
         </p>
+        <KeepTitle title={note.title} is_kept={edit @keeps_old_title}/>
         <Changes note={note} title={kept.title}/>
       } else {
         <h2>"Merge “{note.title.text}” into…"</h2>
@@ -132,7 +139,13 @@ view OtherNotes(id: Int, on.pick: Int?) {
   </combobox.Combobox>
 }
 
-// The lines that will change once the links to the note are written with this title.
+view KeepTitle(title: Title, edit is_kept: Bool) {
+  <label>
+    <input type="checkbox" checked={edit @is_kept}/>"Keep “{title.text}” as another name"
+  </label>
+}
+
+// The lines that will change once the links by the note's title are written with this one.
 view Changes(note: Note, title: Title) {
   live lines = preview.relinked_lines(library.notebook, note.title, title)
   live unlinked = connections.times_mentioned(library.notebook, library.titles, note)

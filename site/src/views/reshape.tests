@@ -1,6 +1,6 @@
 import test_tabs { BrowserTab, css, open_tab, role, wait }
 import ../helpers {
-  follow, heading, open_note, open_notebook, open_with, store_note, text_of, trail,
+  follow, heading, open_note, open_notebook, open_with, other_names, store_note, text_of, trail,
 }
 
 with test_tabs
@@ -46,6 +46,7 @@ test "a merge keeps both texts, and the links and the trail follow it" {
   tab.click("Merge")
   expect tab.texts(role(:option)) == ["Fog", "Fog bell", "Tower", "Words"]
   tab.click(role(:option, "Words"))
+  tab.click("Keep “Haar” as another name")
   tab.click("Merge notes")
   expect tab.is_visible("Merged into “Words”, with 1 link updated.")
   expect trail(tab) == ["Fog", "Tower", "Words"]
@@ -179,10 +180,11 @@ test "a rename says which links to an unwritten title it will take over" {
   expect heading(tab) == "Reef" and tab.texts(css(".backlinks h2")) == ["Backlinks 3"]
 }
 
-fn merge(tab: BrowserTab, from: Str, into: Str) {
+fn merge(tab: BrowserTab, from: Str, into: Str, keeps_old_title: Bool = true) {
   open_note(tab, from)
   tab.click("Merge")
   tab.click(role(:option, into))
+  if not keeps_old_title { tab.click("Keep “{from}” as another name") }
   tab.click("Merge notes")
   wait(1s)
 }
@@ -200,7 +202,7 @@ test "a merge keeps what was dismissed in the note that goes, and dismisses no o
   tab.reload()
   wait(1s)
   expect heading(tab) == "Plan" and tab.texts(css(".outgoing .suggested h3")) == ["Bill"]
-  merge(tab, "Will", "Bill")
+  merge(tab, "Will", "Bill", keeps_old_title: each(true, false))
   open_note(tab, "Plan")
   expect tab.texts(css(".outgoing .suggested h3")) == ["Bill"]
 }
@@ -221,4 +223,66 @@ test "a preview counts the old title in the note's own text, and where it was di
 
   expect tab.is_visible("1 link will be updated. No other text changes.")
   expect tab.is_visible("The old title stays in 3 mentions without a link.")
+}
+
+const ada_and_log: List<(Text, Text)> = [
+  ("Ada Rae|Ada", ""),
+  ("Log", "[Ada] is [ada rae]. Ask Ada Rae."),
+]
+
+test "a rename rewrites just the links by the old title, which she may keep as another name" {
+  (tab, is_kept) = (open_with(ada_and_log), each(false, true))
+  tab.click("Rename")
+  expect tab.is_visible("It has 2 links to keep working.")
+  tab.type("New title", "Ada Muir")
+  expect tab.is_visible("1 link will be updated. No other text changes.")
+  expect tab.is_visible("The old title stays in 1 mention without a link.")
+  expect not tab.is_checked("Keep “Ada Rae” as another name")
+  if is_kept { tab.click("Keep “Ada Rae” as another name") }
+  tab.click(role(:button, "Rename note"))
+  expect tab.is_visible("Renamed to “Ada Muir”, with 1 link updated.")
+  expect other_names(tab) == if is_kept { ["Ada", "Ada Rae"] } else { ["Ada"] }
+  expect tab.texts(css(".backlinks h2")) == ["Backlinks 2"]
+  expect text_of(tab, "Log") == "[Ada] is [Ada Muir]. Ask Ada Rae."
+  expect tab.texts(css(".prose button")) == [if is_kept { "Ada Rae" } else { "Ada" }]
+}
+
+test "a note can be renamed to one of its other names, which leaves the list" {
+  tab = open_with(ada_and_log)
+  tab.click("Rename")
+  tab.type("New title", "Ada")
+  expect tab.count(css("form .warning, form [role=alert]")) == 0
+  tab.press("enter")
+  expect heading(tab) == "Ada" and other_names(tab) == []
+  expect text_of(tab, "Log") == "[Ada] is [Ada]. Ask Ada Rae."
+}
+
+test "a respelling doesn't offer to keep the old title, or keep it" {
+  tab = open_with(ada_and_log)
+  tab.click("Rename")
+  tab.type("New title", "Ada Muir")
+  tab.click("Keep “Ada Rae” as another name")
+  tab.type("New title", "ADA RAE")
+  expect tab.count(role(:checkbox)) == 0
+  tab.click(role(:button, "Rename note"))
+  expect heading(tab) == "ADA RAE" and other_names(tab) == ["Ada"]
+}
+
+test "a merge keeps the title that goes unless she unticks it, and one Undo brings back both notes" {
+  log = "[Haar], or [sea fret]. The haar came."
+  tab = open_with([("Haar|Sea fret", "Cold."), ("Fog", "Thick."), ("Log", log)])
+  is_kept = each(true, false)
+  tab.click("Merge")
+  tab.click(role(:option, "Fog"))
+  expect tab.is_visible("1 link will be updated. No other text changes.")
+  expect tab.is_checked("Keep “Haar” as another name")
+  if not is_kept { tab.click("Keep “Haar” as another name") }
+  tab.click("Merge notes")
+  expect other_names(tab) == if is_kept { ["Haar", "Sea fret"] } else { ["Sea fret"] }
+  expect tab.texts(css(".incoming .count")) == if is_kept { ["2", "1"] } else { ["2"] }
+  expect text_of(tab, "Log") == "[Fog], or [sea fret]. The haar came."
+  tab.click("Undo")
+  expect text_of(tab, "Log") == log
+  expect text_of(tab, "Fog") == "Thick." and other_names(tab) == []
+  expect text_of(tab, "Haar") == "Cold." and other_names(tab) == ["Sea fret"]
 }

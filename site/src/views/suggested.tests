@@ -1,4 +1,4 @@
-import test_tabs { BrowserTab, css, wait }
+import test_tabs { BrowserTab, css, role, wait }
 import ../helpers { import_file, open_note, open_notebook, open_with, text_of }
 
 with test_tabs
@@ -177,4 +177,19 @@ test "a dismissal that an earlier version saved holds, and doesn't pass to the n
   tab.reload()
   open_note(tab, "Log")
   expect suggested_words(tab) == ["The haar", "fog"]
+}
+
+test "a dismissal that an earlier version saved stays with a title that a merge keeps" {
+  tab = open_earlier_notebook()
+  open_note(tab, "Haar")
+  tab.click("Merge")
+  tab.click(role(:option, "Fog"))
+  tab.click("Merge notes")
+  open_note(tab, "Log")
+  expect suggested_words(tab) == ["fog"]
+  tab.reload()
+  wait(1s)
+  expect suggested_words(tab) == ["fog"]
+  tab.click("Bring back dismissed suggestions")
+  expect suggested_words(tab) == ["haar", "fog"]
 }
