@@ -6,11 +6,15 @@ import ./spans { Span }
 import ./title { Title, fold }
 import ./trail { Place, place_of }
 
-// It has a sentence if the words were found in the note's text, and not in its title.
-pub data Hit { place: Place, sentence: Sentence? = none }
+// It has `other_name` if the words were found in that, and a sentence if they were found in the
+// note's text and not in a name.
+pub data Hit { place: Place, other_name: Text? = none, sentence: Sentence? = none }
+
+// The name that was found.
+pub fn Hit.name(self) -> Text { @other_name else @place.title }
 
 pub fn hits(notebook: Notebook, typed: Str, most: Size) -> List<Hit> {
-  var found = by_title(notebook, typed).first_items(most).map(place => Hit { place })
+  var found = notes_by_name(notebook, typed).first_items(most).list()
   for note in notebook.notes.values().sorted_by(note => -note.edited.ms()) {
     if found.size == most { break }
     if found.any(hit => hit.place.id == note.id) { continue }
@@ -39,18 +43,26 @@ fn first_match(text: Str, typed: Str) -> Span? {
 
 fn is_bracket(byte: u8) -> Bool { byte is '[' | ']' }
 
-// A title that's just what was typed comes first, then those that begin that way, and then the
-// others that contain it. Among equals, the latest to be edited is first.
-pub fn by_title(notebook: Notebook, typed: Str) -> List<Place> {
+// A name that's just what was typed comes first, then those that begin that way, and then the
+// others that contain it. Among equals, titles are first, and then the latest to be edited.
+pub fn by_name(notebook: Notebook, typed: Str) -> List<Hit> {
   exact = fold(typed)
   wanted = text_search.fold(exact)
-  var found = List<((Bool, Bool, Int), Place)>()
+  var found = List<((Bool, Bool, Bool, Int), Hit)>()
   for _, note in notebook.notes {
-    at = text_search.fold(note.title.folded).find_bytes(wanted) else continue
-    found.push(((note.title.folded != exact, at > 0, -note.edited.ms()), place_of(note)))
+    for index, name in note.names() {
+      at = text_search.fold(name.folded).find_bytes(wanted) else continue
+      hit = Hit { place: place_of(note), other_name: if index > 0 { name.text } else { none } }
+      found.push(((name.folded != exact, at > 0, index > 0, -note.edited.ms()), hit))
+    }
   }
 
-  found.sorted_by(((rank, _)) => rank).map(((_, place)) => place)
+  found.sorted_by(((rank, _)) => rank).map(((_, hit)) => hit)
+}
+
+// Each note once, by the name of its that comes first.
+pub fn notes_by_name(notebook: Notebook, typed: Str) -> List<Hit> {
+  by_name(notebook, typed).group_by(hit => hit.place.id).map((_, group) => group[0])
 }
 
 // What was typed as the title of a note to come, if it could be one and no note has it.

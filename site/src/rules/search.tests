@@ -3,8 +3,16 @@ import ./reading { passages }
 
 test "the closest title comes first" {
   notebook = notebook_of([("Sea fog", ""), ("Fög bell", ""), ("Tower", "fog"), ("Fog", "")])
-  expect by_title(notebook, " FOG").map(place => place.title) == ["Fog", "Fög bell", "Sea fog"]
-  expect by_title(notebook, "").size == 4
+  expect by_name(notebook, " FOG").map(hit => hit.name()) == ["Fog", "Fög bell", "Sea fog"]
+  expect by_name(notebook, "").size == 4
+}
+
+test "each name is offered, but a search shows a note once" {
+  notebook = notebook_of([("Ada Rae|Adie|Miss Ada|Ada", "Ada."), ("Adam", ""), ("Tam|Nomad", "")])
+  expect by_name(notebook, "ad").map(hit => hit.name())
+    == ["Ada Rae", "Adam", "Adie", "Ada", "Miss Ada", "Nomad"]
+  expect hits(notebook, "ada", 8).map(hit => (hit.place.title, hit.other_name))
+    == [("Ada Rae", some("Ada")), ("Adam", none)]
 }
 
 test "each line that a reader sees can be searched for, and so can what was typed" (

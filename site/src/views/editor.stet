@@ -1,9 +1,8 @@
-// A note's text as a field, which saves at each keystroke and offers titles after a bracket.
+// A note's text as a field, which saves at each keystroke and offers names after a bracket.
 import widgets/combobox
 import ../rules/completion { open_link }
 import ../rules/notebook { Note }
-import ../rules/search
-import ../rules/trail { Place }
+import ../rules/search { Hit }
 import ../state/library
 
 const most_offered = 7
@@ -11,14 +10,14 @@ const most_offered = 7
 pub view Editor(note: Note, on.done) {
   var caret = 0
   live link = open_link(note.body.text, @caret)
-  live offered = if @link is some(link) { titles_for(link.typed) } else { [] }
+  live offered = if @link is some(link) { names_for(link.typed) } else { [] }
   live list = combobox.choices(@offered, mode: :in_text, on.pick: finish_link(value))
 
   task begin_at_the_end { Window.place_caret("editor", note.body.text) }
 
-  fn finish_link(place: Place) {
+  fn finish_link(hit: Hit) {
     unfinished = copy (@link else return)
-    head = unfinished.finished_with(place.title)
+    head = unfinished.finished_with(hit.name())
     library.write(note.id, head + unfinished.after)
     @caret = head.size
     Window.place_caret("editor", head)
@@ -65,15 +64,18 @@ pub view Editor(note: Note, on.done) {
     ></textarea>
   </div>
   <combobox.Listbox list={@list} anchor={:element("#open-bracket")} popup_label="Titles">
-    view row(place) {
-      <span>{place.title}</span>
-      if place.id is none { <small class="muted">" (not written yet)"</small> }
+    view row(hit) {
+      <span>{hit.name()}</span>
+      if hit.place.id is none { <small class="muted">" (not written yet)"</small> }
+      if hit.other_name is not none {
+        <small class="muted">" (another name for {hit.place.title})"</small>
+      }
     }
   </combobox.Listbox>
 }
 
-fn titles_for(typed: Str) -> List<Place> {
-  var places = search.by_title(library.notebook, typed).first_items(most_offered).list()
-  if search.as_new_title(library.notebook, typed) is some(place) { places.push(place) }
-  places
+fn names_for(typed: Str) -> List<Hit> {
+  var hits = search.by_name(library.notebook, typed).first_items(most_offered).list()
+  if search.as_new_title(library.notebook, typed) is some(place) { hits.push(Hit { place }) }
+  hits
 }

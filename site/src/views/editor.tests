@@ -1,5 +1,5 @@
 import test_tabs { css, open_tab, role, wait }
-import ../helpers { follow, heading, open_note, open_notebook, text_of, trail }
+import ../helpers { follow, heading, open_note, open_notebook, open_with, text_of, trail }
 
 with test_tabs
 
@@ -21,6 +21,19 @@ test "a bracket offers titles, and Enter finishes the link" {
   expect tab.texts(role(:option)) == ["Fog bell", "fog b (not written yet)"]
   tab.press("enter")
   expect tab.value("Text") == "Écoute [Fog bell]" and tab.count(role(:option)) == 0
+}
+
+test "a bracket offers other names too, and the link gets the one that she picks" {
+  tab = open_with([("Tam Rae", ""), ("Ada Rae|Ada|Miss Rae", "")])
+  tab.click("Edit")
+  tab.type("Text", "[ada")
+  expect tab.texts(role(:option)) == ["Ada (another name for Ada Rae)", "Ada Rae"]
+  tab.type("Text", "[miss")
+  tab.click(role(:option, "Miss Rae (another name for Ada Rae)"))
+  expect tab.value("Text") == "[Miss Rae]"
+  tab.click("Done")
+  follow(tab, "Miss Rae")
+  expect trail(tab) == ["Tam Rae", "Ada Rae"]
 }
 
 test "Escape closes the titles first, and then the editor" {

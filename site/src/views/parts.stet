@@ -4,6 +4,7 @@ import ../rules/backlinks { backlinks }
 import ../rules/notebook { Note }
 import ../rules/preview
 import ../rules/reading { Sentence }
+import ../rules/search { Hit }
 import ../rules/title { Title }
 import ../rules/trail { Place }
 import ../state/library
@@ -16,6 +17,11 @@ pub view NoteLink(place: Place) {
 
 pub view Quote(sentence: Sentence) {
   <p class="quote">{sentence.before} <mark>{sentence.focus}</mark> {sentence.after}</p>
+}
+
+// Follows the title of a note that was found by another name.
+pub view FoundAs(hit: Hit) {
+  if hit.other_name is some(name) { <small class="muted">" (also called {name})"</small> }
 }
 
 // Warns of the links that a note will gain by taking this name.

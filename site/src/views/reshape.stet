@@ -12,7 +12,7 @@ import ../rules/search
 import ../rules/title { Title }
 import ../state/dialogs
 import ../state/library
-import ./parts { WaitingLinks, link_count, who_has }
+import ./parts { FoundAs, WaitingLinks, link_count, who_has }
 
 pub view RenameDialog(note: Note) {
   var typed = note.title.text
@@ -123,7 +123,7 @@ pub action ask_to_delete(note: Note) {
 
 view OtherNotes(id: Int, on.pick: Int?) {
   var typed = ""
-  live others = search.by_title(library.notebook, @typed).filter(place => place.id != id)
+  live others = search.notes_by_name(library.notebook, @typed).filter(hit => hit.place.id != id)
 
   <combobox.Combobox
     aria-label="Note to keep"
@@ -133,9 +133,9 @@ view OtherNotes(id: Int, on.pick: Int?) {
     text={@typed}
     options={@others.first_items(8)}
     on.input={@typed = value}
-    on.pick={on.pick(value.id)}
+    on.pick={on.pick(value.place.id)}
   >
-    view row(place) { {place.title} }
+    view row(hit) { {hit.place.title} <FoundAs hit={hit}/> }
   </combobox.Combobox>
 }
 

@@ -57,6 +57,14 @@ test "a merge keeps both texts, and the links and the trail follow it" {
   expect tab.is_visible("Write this note")
 }
 
+test "the note to keep is listed once, and can be found by another name" {
+  tab = open_with([("Haar|Cold mist", ""), ("Fog|Mist|Sea mist", "")])
+  tab.click("Merge")
+  expect tab.texts(role(:option)) == ["Fog"]
+  tab.type("Note to keep", "mis")
+  expect tab.texts(role(:option)) == ["Fog (also called Mist)"]
+}
+
 test "a merge can be turned round" {
   tab = open_notebook()
   tab.click("Merge")

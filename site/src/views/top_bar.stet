@@ -7,7 +7,7 @@ import ../state/commands
 import ../state/dialogs
 import ../state/library
 import ../state/navigation
-import ./parts { Quote }
+import ./parts { FoundAs, Quote }
 import ./transfer
 
 const most_hits = 8
@@ -91,6 +91,7 @@ view Finder() {
     view row(hit) {
       <div class="hit">
         <b>{hit.place.title}</b>
+        <FoundAs hit={hit}/>
         if hit.sentence is some(sentence) { <Quote sentence={sentence}/> }
       </div>
     }

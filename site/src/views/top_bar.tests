@@ -1,5 +1,5 @@
 import test_tabs { css }
-import ../helpers { heading, open_notebook, trail }
+import ../helpers { heading, open_notebook, open_with, trail }
 
 with test_tabs
 
@@ -10,6 +10,14 @@ test "a search lists titles first, and then the sentences that match" {
     == ["Tower", "Fog", "It hides the Reef and the Tower.", "Fog bell", "It hangs in the tower."]
   tab.press("enter")
   expect trail(tab) == ["Fog", "Tower"] and tab.value("Search") == ""
+}
+
+test "a search finds a note by another name, and says which" {
+  tab = open_with([("Tam Rae", ""), ("Ada Rae|Ada|Miss Rae", "")])
+  tab.type("Search", "miss")
+  expect tab.texts(css(".hit")) == ["Ada Rae (also called Miss Rae)"]
+  tab.press("enter")
+  expect trail(tab) == ["Tam Rae", "Ada Rae"]
 }
 
 test "a new note opens for writing, with any backlinks that were waiting for it" {
