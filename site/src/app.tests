@@ -1,13 +1,14 @@
 import test_tabs { css, open_tab, role, wait }
-import ./helpers { follow, heading, import_file, open_notebook, open_with, trail }
+import ./helpers { follow, heading, import_file, open_notebook, open_with, other_names, trail }
 
 with test_tabs
 
 test "a first visit opens the sample notebook" {
   tab = open_tab("/")
   wait(1s)
-  expect heading(tab) == "Ada Rae"
+  expect heading(tab) == "Ada Rae" and other_names(tab) == ["Ada", "Miss Rae"]
   expect tab.texts(css(".backlinks h2")) == ["Backlinks 5"]
+  expect tab.texts(css(".incoming .suggested mark")) == ["Ada Rae", "Miss Rae"]
 }
 
 test "a note lies between the sentences that cite it and the notes that it cites" {

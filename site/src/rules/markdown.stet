@@ -6,11 +6,22 @@ import ./title { Title }
 
 part markdown_proofs
 
-// One that has no heading is named after its file.
-pub data Section { title: Title, body: Body, has_heading: Bool = true }
+// This begins the line straight after a heading, if that note has other names.
+const names_label = "Also called:"
 
+// One that has no heading is named after its file. `other_names` are just as the file lists them.
+pub data Section {
+  title: Title,
+  other_names: List<Title> = [],
+  body: Body,
+  has_heading: Bool = true,
+}
+
+// A blank line always comes before a text, so its first line is never taken for a list of names.
 pub fn write(notes: [Note]) -> Text {
-  notes.map(note => "# {note.title.text}\n\n{escape(note.body.text)}\n\n").join("")
+  notes
+    .map(note => "# {note.title.text}\n{names_line(note)}\n{escape(note.body.text)}\n\n")
+    .join("")
 }
 
 // Any text before the first heading becomes a note that's named after the file.
@@ -25,10 +36,15 @@ pub fn read_sections(file_name: Str, contents: Str) -> List<Section> {
   }
 
   if parts[0].1.is_blank() { _ = parts.remove(0) }
-  parts.map(((title, text)) => Section {
-    title: title else title_of_file(file_name),
-    body: Body(without_margins(text)),
-    has_heading: title is not none,
+  parts.map(((title, text)) => {
+    (first_line, rest) = text.cut('\n')
+    other_names = if title is none { [] } else { listed_names(first_line) }
+    Section {
+      title: title else title_of_file(file_name),
+      other_names,
+      body: Body(without_margins(if other_names.is_empty() { text[..] } else { rest else "" })),
+      has_heading: title is not none,
+    }
   })
 }
 
@@ -282,6 +298,18 @@ fn link_for(link: Title, sections: [Section], titles: [Title]) -> Title {
 }
 
 fn heading(line: Str) -> Title? { Title.typed(try line.strip_prefix("# ")) }
+
+fn names_line(note: Note) -> Text {
+  if note.other_names.is_empty() { return "" }
+  names_label + note.also_called().map(name => " [{name.text}]").join("") + "\n"
+}
+
+// A line that has anything else in it lists no names, so that it stays as text.
+fn listed_names(line: Str) -> List<Title> {
+  list = Body(line.strip_prefix(names_label) else return [])
+  if not list.tail.is_blank() or list.links.any(link => not link.before.is_blank()) { return [] }
+  list.links.map(link => Title.typed(link.title.text) else link.title)
+}
 
 fn title_of_file(name: Str) -> Title {
   stem = name.cut_last('.').0.replace("[", "(").replace("]", ")")

@@ -200,8 +200,9 @@ fn would_misread(saved: SavedNote, note: Note, next: Notebook) -> Bool {
 fn sample_notebook(now: Moment) -> Notebook {
   var filled = Notebook()
   for index, section in markdown.read_sections("sample.md", sample) {
-    Section { title, body, .. } = section
+    Section { title, other_names, body, .. } = section
     filled.add(Note { id: index + 1, title, body, edited: now - 7h * index })
+    for name in other_names { filled.add_name(index + 1, name) }
   }
 
   filled

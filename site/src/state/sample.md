@@ -1,4 +1,5 @@
 # Ada Rae
+Also called: [Ada] [Miss Rae]
 
 Nineteen in the winter of 1884, and the only person on [Skarra] who can keep [the light] turning. She has done it in secret since her father's eyes began to fail, and each dawn she writes up the [keeper's log] in his hand.
 
@@ -8,13 +9,14 @@ What does she want? Not to leave, whatever Isobel Muir believes. She wants [Insp
 
 # Magnus Rae
 
-Principal keeper for twenty-six years. He is going blind, and has learned the tower by touch so that nobody will notice. He calls [Ada Rae] his assistant only when they're alone.
+Principal keeper for twenty-six years. He is going blind, and has learned the tower by touch so that nobody will notice. He calls [Ada] his assistant only when they're alone.
 
 He still climbs to the lantern room at dusk, and stands facing the wrong way.
 
 # Inspector Crane
+Also called: [Crane]
 
-Sent by the [Lighthouse Board] after the [wreck of the Marigold]. He's a fair man, which is the trouble. He notices that [Ada Rae] has paraffin burns on her left hand, and says nothing for three chapters.
+Sent by the [Lighthouse Board] after the [wreck of the Marigold]. He's a fair man, which is the trouble. He notices that [Miss Rae] has paraffin burns on her left hand, and says nothing for three chapters.
 
 He is seasick on the mail boat, both ways.
 
@@ -77,6 +79,7 @@ A hundred and twelve steps up. It smells of brass polish and paraffin, and on st
 It's landed once a year and counted by the gill. The stores are two gallons over what the keeper's log says they should be, so on some night the lamp wasn't lit. Or was it turned low?
 
 # The Teeth
+Also called: [The reef]
 
 A reef that shows at half tide, a mile north of [Skarra]. The [tides] set straight onto it for three hours in every twelve.
 
@@ -85,6 +88,7 @@ A reef that shows at half tide, a mile north of [Skarra]. The [tides] set straig
 The flood runs north at five knots. Check the almanac for January 1884, since the [wreck of the Marigold] needs a spring tide and no moon.
 
 # Wreck of the Marigold
+Also called: [The wreck]
 
 A barque with a cargo of slate, lost on [The Teeth] in thick [fog]. Fourteen aboard, and one survivor. [The mate] swears that he heard no bell.
 
@@ -110,7 +114,7 @@ Two churches, one inn and a herring fleet. Everyone there sets their evening by 
 
 # The inquiry
 
-Three days in April. [Inspector Crane] can clear the station only by proving that the bell was rung, and so by saying who rang it.
+Three days in April. [Inspector Crane] can clear the station only by proving that the bell was rung, and so by saying who rang it. Miss Rae isn't called, and Crane sees to that.
 
 # Being seen
 
