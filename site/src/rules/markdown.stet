@@ -48,8 +48,14 @@ pub fn read_sections(file_name: Str, contents: Str) -> List<Section> {
   })
 }
 
-// Adds each section that the notebook lacks. The new notes' ids count up from `first_id`.
-pub fn add_sections(edit notebook: Notebook, sections: [Section], first_id: Int, now: Moment) {
+// Adds each section that the notebook lacks. The new notes' ids count up from `first_id`. Returns
+// the number of their other names that were left off.
+pub fn add_sections(
+  edit notebook: Notebook,
+  sections: [Section],
+  first_id: Int,
+  now: Moment,
+) -> Int {
   spec was = old notebook
   claim every kept, note in was.notes { notebook.notes.get(kept) == note }
   claim if fails {
@@ -80,7 +86,30 @@ pub fn add_sections(edit notebook: Notebook, sections: [Section], first_id: Int,
     }
   }
 
+  // A new note only has other names that are its own in the files.
+  claim if succeeds {
+    every id, note in notebook.notes {
+      was.notes.has(id)
+        or every name in note.other_names { is_named_by_right(note, name, sections) }
+    }
+  }
+
+  // None of those is left off unless the notebook had it already.
+  claim if succeeds {
+    every name: Title {
+      if section_listing(name, sections) is some(owner)
+          and not is_in(sections[owner], sections, was)
+          and was.find(name) is none {
+        any _, note in notebook.notes {
+          note.is_called(name) and holds(note, sections[owner], sections)
+        }
+      }
+    }
+  }
+
   titles = titles_for(sections, notebook)
+  names = titles.map(title => other_names_for(title, sections, titles, notebook))
+  left_off = count_left_off(sections, titles, names, notebook)
   for index, section in sections {
     invariant every id, note in was.notes { notebook.notes.get(id) == note }
     invariant if has_all(was, sections) { identical(notebook, was) }
@@ -92,7 +121,8 @@ pub fn add_sections(edit notebook: Notebook, sections: [Section], first_id: Int,
           and not is_in(sections[from], sections, was)
           and holds(note, sections[from], sections)
           and note.title == titles[from]
-          and follows_titles(sections[from].body, note.body, sections, titles))
+          and note.other_names == names[from]
+          and follows_titles(sections[from].body, note.body, sections, titles, names))
     }
 
     if notebook.find(titles[index]) is some(holder) {
@@ -104,7 +134,8 @@ pub fn add_sections(edit notebook: Notebook, sections: [Section], first_id: Int,
     note = Note {
       id: first_id + index,
       title: titles[index],
-      body: body_for(section, sections, titles),
+      other_names: names[index],
+      body: body_for(section, sections, titles, names),
       edited: now,
     }
 
@@ -116,28 +147,41 @@ pub fn add_sections(edit notebook: Notebook, sections: [Section], first_id: Int,
   prove every id, note in notebook.notes {
     was.notes.has(id) or keeps_links(sections[id - first_id].body, note.body, sections, notebook)
   }
+
+  left_off
 }
 
-// Says that the note is the section, exactly or but for numbers on its title and its links. A note
-// that's the files' Fog (2) isn't their Fog as well, even if those two read alike.
+// Says that the note is the section, exactly or but for what an import does to a title and to
+// links. A note that's the files' Fog (2) isn't their Fog as well, even if those two read alike.
 pub spec fn holds(note: Note, section: Section, sections: [Section]) -> Bool {
   is_spoken_for = any other in sections {
-    note.title.matches(other.title) and is_renumbered(other.body, note.body, sections)
+    note.title.matches(other.title) and is_rewritten(other.body, note.body, sections)
   }
 
-  is_renumbered(section.body, note.body, sections)
+  is_rewritten(section.body, note.body, sections)
     and (note.title.matches(section.title)
       or (note.title.stem == section.title.folded and not is_spoken_for))
 }
 
-// An import only numbers the links to its own titles, so any other number is the writer's.
-pub spec fn is_renumbered(was: Body, now: Body, sections: [Section]) -> Bool {
+pub spec fn is_rewritten(was: Body, now: Body, sections: [Section]) -> Bool {
   now.tail == was.tail and now.links.size == was.links.size and every index, link in was.links {
     written = now.links[index]
-    is_imported = any section in sections { section.title.matches(link.title) }
-    written.before == link.before
-      and (written.title == link.title or (is_imported and written.title.stem == link.title.folded))
+    written.before == link.before and may_be_written(link.title, written.title, sections)
   }
+}
+
+// An import only rewrites a link to one of its own notes, so any other difference is the writer's.
+// It puts a number on that note's title, or the title in place of another name.
+pub spec fn may_be_written(link: Title, written: Title, sections: [Section]) -> Bool {
+  written == link
+    or (section_named(link, sections) is some(meant) and {
+      title = sections[meant].title
+      written.stem == title.folded or (written.matches(title) and not link.matches(title))
+    })
+}
+
+pub spec fn is_named_by_right(note: Note, name: Title, sections: [Section]) -> Bool {
+  section_listing(name, sections) is some(owner) and holds(note, sections[owner], sections)
 }
 
 pub spec fn has_all(notebook: Notebook, sections: [Section]) -> Bool {
@@ -164,14 +208,14 @@ pub spec fn is_under(
 }
 
 // Says that each link that led to a section leads to a note that holds it. It's only rewritten if
-// it has to be, and then just as that note's title is spelled.
+// that note lacks its name, and then just as the note's title is spelled.
 pub spec fn keeps_links(was: Body, now: Body, sections: [Section], notebook: Notebook) -> Bool {
   now.links.size == was.links.size and every index, link in was.links {
     written = now.links[index].title
-    if section_titled(link.title, sections) is some(meant) {
+    if section_named(link.title, sections) is some(meant) {
       any _, target in notebook.notes {
         holds(target, sections[meant], sections)
-          and written == if target.title.matches(link.title) { link.title } else { target.title }
+          and written == if target.is_called(link.title) { link.title } else { target.title }
       }
     } else {
       written == link.title
@@ -180,6 +224,26 @@ pub spec fn keeps_links(was: Body, now: Body, sections: [Section], notebook: Not
 }
 
 // The section that a link leads to in the files themselves.
+pub fn section_named(link: Title, sections: [Section]) -> Size? {
+  section_titled(link, sections) else section_listing(link, sections)
+}
+
+// An other name belongs to the first section that lists it, unless it's a section's title.
+pub fn section_listing(name: Title, sections: [Section]) -> Size? {
+  spec is_a_title = any section in sections { section.title.matches(name) }
+  claim if result is some(index) {
+    not is_a_title
+      and index < sections.size
+      and name.is_among(sections[index].other_names)
+      and every earlier in 0..index { not name.is_among(sections[earlier].other_names) }
+  } else {
+    is_a_title or every section in sections { not name.is_among(section.other_names) }
+  }
+
+  if section_titled(name, sections) is not none { return none }
+  sections.find_where(section => name.is_among(section.other_names))
+}
+
 pub fn section_titled(link: Title, sections: [Section]) -> Size? {
   claim if result is some(index) {
     index < sections.size and sections[index].title.matches(link)
@@ -214,7 +278,7 @@ fn is_copy(note: Note, section: Section, sections: [Section]) -> Bool {
 }
 
 fn has_text(note: Note, section: Section, sections: [Section]) -> Bool {
-  claim result == is_renumbered(section.body, note.body, sections)
+  claim result == is_rewritten(section.body, note.body, sections)
 
   if note.body.tail != section.body.tail or note.body.links.size != section.body.links.size {
     return false
@@ -223,8 +287,10 @@ fn has_text(note: Note, section: Section, sections: [Section]) -> Bool {
   for index, link in section.body.links {
     written = note.body.links[index]
     if written == link { continue }
-    if written.before != link.before or written.title.stem != link.title.folded { return false }
-    if section_titled(link.title, sections) is none { return false }
+    if written.before != link.before { return false }
+    title = sections[section_named(link.title, sections) else return false].title
+    is_retitled = written.title.matches(title) and not link.title.matches(title)
+    if written.title.stem != title.folded and not is_retitled { return false }
   }
 
   true
@@ -265,13 +331,13 @@ fn new_title(sections: [Section], notebook: Notebook, given: [Title]) -> Title {
     return given[twin]
   }
 
-  // This passes over the files' own titles too, since their notes may be still to come.
+  // This passes over the files' own names too, since their notes may be still to come.
   var number = 2
   loop {
     title = section.title.numbered(number)
     is_taken = notebook.find(title) is not none
       or given.any(other => other.matches(title))
-      or section_titled(title, sections) is not none
+      or section_named(title, sections) is not none
     if not is_taken { return title }
     number += 1
   }
@@ -280,21 +346,67 @@ fn new_title(sections: [Section], notebook: Notebook, given: [Title]) -> Title {
 // A note that the files have twice is only added once.
 fn are_twins(a: Section, b: Section) -> Bool { a.title.matches(b.title) and a.body == b.body }
 
-fn body_for(section: Section, sections: [Section], titles: [Title]) -> Body {
+// The other names of the note that has this title once the import is done. One that's there already
+// gains none, and twins pool theirs.
+fn other_names_for(
+  title: Title,
+  sections: [Section],
+  titles: [Title],
+  notebook: Notebook,
+) -> List<Title> {
+  proved require titles.size == sections.size
+  claim are_names_for(result, title, sections, titles, notebook)
+
+  if notebook.find(title) is some(id) { return notebook.notes[id].other_names }
+
+  var names = List<Title>()
+  for index, section in sections {
+    if not titles[index].matches(title) { continue }
+    for name in section.other_names {
+      if name.is_among(names) or section_listing(name, sections) != index { continue }
+      if notebook.find(name) is none { names.push(name) }
+    }
+  }
+
+  names
+}
+
+// Counts each name that a new note lists and doesn't get, unless that's its own title in the files.
+fn count_left_off(
+  sections: [Section],
+  titles: [Title],
+  names: [List<Title>],
+  notebook: Notebook,
+) -> Int {
+  var left_off = Set<(Text, Text)>()
+  for index, section in sections {
+    for name in section.other_names {
+      if name.is_among(names[index]) or name.matches(section.title) { continue }
+      if notebook.find(titles[index]) is none {
+        _ = left_off.add((titles[index].folded, name.folded))
+      }
+    }
+  }
+
+  left_off.size
+}
+
+// `titles` and `names` have the title and the other names of each section's note.
+fn body_for(section: Section, sections: [Section], titles: [Title], names: [List<Title>]) -> Body {
   proved require titles.size == sections.size and every index, title in titles {
     title.matches(sections[index].title) or title.stem == sections[index].title.folded
   }
 
-  claim is_renumbered(section.body, result, sections)
-  claim follows_titles(section.body, result, sections, titles)
+  claim is_rewritten(section.body, result, sections)
+  claim follows_titles(section.body, result, sections, titles, names)
 
   body = section.body
-  body.retitled(body.links.map(link => link_for(link.title, sections, titles)))
+  body.retitled(body.links.map(link => link_for(link.title, sections, titles, names)))
 }
 
-fn link_for(link: Title, sections: [Section], titles: [Title]) -> Title {
-  meant = section_titled(link, sections) else return link
-  if titles[meant].matches(link) { link } else { titles[meant] }
+fn link_for(link: Title, sections: [Section], titles: [Title], names: [List<Title>]) -> Title {
+  meant = section_named(link, sections) else return link
+  if titles[meant].matches(link) or link.is_among(names[meant]) { link } else { titles[meant] }
 }
 
 fn heading(line: Str) -> Title? { Title.typed(try line.strip_prefix("# ")) }

@@ -1,4 +1,4 @@
-import ./helpers { notebook_of, titled, today }
+import ./helpers { names_of, notebook_of, titled, today }
 import ./plain
 
 table Bit   | text: Str {
@@ -84,7 +84,7 @@ test "anywhere else, a list of names is text" {
 test "importing twice adds nothing more, and a clash gets a number" {
   var notebook = notebook_of([("Fog", "Thick.")])
   for index, text in ["Thick.", "Thin.", "Thin.", "Gone."] {
-    add_sections(
+    _ = add_sections(
       edit notebook,
       [Section { title: titled("Fog"), body: Body(text) }],
       10 + index,
@@ -96,12 +96,14 @@ test "importing twice adds nothing more, and a clash gets a number" {
   expect notebook.notes.values().map(note => note.body.text) == ["Thick.", "Thin.", "Gone."]
 }
 
-// The notes that these files add to a notebook. Each file has a name and its contents.
+// The notes that these files add to a notebook, and then any count of names that were left off.
+// Each file has a name and its contents.
 fn added(notes: [(Str, Str)], files: [(Str, Str)]) -> List<Text> {
   var notebook = notebook_of(notes)
   sections = files.flat_map(((name, contents)) => read_sections(name, contents))
-  add_sections(edit notebook, sections, 100, today)
-  notebook.notes.values()[notes.size..].map(note => "{note.title.text}: {note.body.text}")
+  left_off = add_sections(edit notebook, sections, 100, today)
+  notebook.notes.values()[notes.size..].map(note => "{names_of(note)}: {note.body.text}")
+    + if left_off > 0 { ["{left_off} left off"] } else { [] }
 }
 
 test "links to a title that comes twice follow the first heading" {
@@ -133,6 +135,32 @@ test "a number that this import wouldn't write makes a different note" {
   expect added([("Log", "[Act (2)]")], [("Log.md", "[Act]")]) == ["Log (2): [Act]"]
   expect added([(each("Fog (1)", "Fog (02)", "Fog (b)", "Fog(2)"), "Thin.")], [("Fog.md", "Thin.")])
     == ["Fog: Thin."]
+}
+
+test "in the files, a name goes to the note with that title, or else to the first that lists it" {
+  file =
+    "# A\nAlso called: [Fog] [Mist] [mist] [a]\n# B\nAlso called: [MIST]\n[fog] [mist]\n# Fog\n"
+  expect added([], [("a.md", file)]) == ["A|Mist: ", "B: [fog] [mist]", "Fog: ", "2 left off"]
+  expect added([("A|Fog|Mist", "Mine.")], [("a.md", file)])
+    == ["A (2): ", "B: [Fog (2)] [A (2)]", "Fog (2): ", "3 left off"]
+}
+
+test "a number doesn't take another name, here or in the files" {
+  file = "# Fog\nThin.\n# Haar\nAlso called: [Fog (3)]\n[Fog] [Fog (3)]"
+  expect added([("Mist|Fog|Fog (2)", "Thin.")], [("a.md", file)])
+    == ["Fog (4): Thin.", "Haar|Fog (3): [Fog (4)] [Fog (3)]"]
+}
+
+test "a note that's there already gains no names, and new links by one that it lacks get its title" {
+  file =
+    "# Ada Rae\nAlso called: [Ada] [Miss Rae]\n# Log\nAlso called: [Miss Rae]\n[ada] [miss rae]"
+  expect added([("ADA RAE|Ada", "")], [("a.md", file)]) == ["Log: [ada] [ADA RAE]", "1 left off"]
+  expect added([("Ada Rae (2)", ""), ("Log", "[Ada Rae] [Ada Rae (2)]")], [("a.md", file)]) == []
+}
+
+test "a note that the files have twice gets the names of both" {
+  file = "# Fog\nAlso called: [Mist] [Bell]\n# Fog\nAlso called: [Haar] [Mist] [Bell]\n"
+  expect added([("Bell", "")], [("a.md", file)]) == ["Fog|Mist|Haar: ", "1 left off"]
 }
 
 // There are few titles and wordings, so that notes often clash, and are often there already.
@@ -204,7 +232,7 @@ fn check_import(edit notebook: Notebook, drafts: [Draft], first_id: Int) {
   was = copy notebook
   there = was.notes.values().flat_map(note => origins(note, drafts))
   sections = drafts.map(draft => draft.section())
-  add_sections(edit notebook, sections, first_id, today)
+  _ = add_sections(edit notebook, sections, first_id, today)
   expect was.notes.all((id, note) => notebook.notes.get(id) == note)
   for draft in drafts {
     expect notebook.notes.any((_, note) => origins(note, drafts).has(draft))
@@ -219,7 +247,7 @@ fn check_import(edit notebook: Notebook, drafts: [Draft], first_id: Int) {
   }
 
   once = copy notebook
-  add_sections(edit notebook, sections, first_id + 50, today)
+  _ = add_sections(edit notebook, sections, first_id + 50, today)
   expect notebook == once
 }
 

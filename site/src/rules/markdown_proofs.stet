@@ -22,7 +22,7 @@ spec fn is_new_title(
 ) -> Bool {
   notebook.find(title) is none
     and (title == section.title or not keeps_its_title(section, sections, notebook))
-    and if section_titled(title, sections) is some(meant) {
+    and if section_named(title, sections) is some(meant) {
       title == sections[meant].title and are_twins(sections[meant], section)
     } else {
       title.stem == section.title.folded
@@ -42,8 +42,44 @@ spec fn is_only_shared_by_twins(
   }
 }
 
-spec fn follows_titles(was: Body, now: Body, sections: [Section], titles: [Title]) -> Bool {
+// Says that these are the other names of the note with this title, whether it's old or new.
+spec fn are_names_for(
+  names: [Title],
+  title: Title,
+  sections: [Section],
+  titles: [Title],
+  notebook: Notebook,
+) -> Bool {
+  require titles.size == sections.size
+
+  if notebook.find(title) is some(id) { return names == notebook.notes[id].other_names }
+  names.all_distinct(name => name.folded) and every name: Title {
+    name.is_among(names) == is_name_for(name, title, sections, titles, notebook)
+  }
+}
+
+spec fn is_name_for(
+  name: Title,
+  title: Title,
+  sections: [Section],
+  titles: [Title],
+  notebook: Notebook,
+) -> Bool {
+  require titles.size == sections.size
+
+  section_listing(name, sections) is some(owner)
+    and titles[owner].matches(title)
+    and notebook.find(name) is none
+}
+
+spec fn follows_titles(
+  was: Body,
+  now: Body,
+  sections: [Section],
+  titles: [Title],
+  names: [List<Title>],
+) -> Bool {
   now.links.size == was.links.size and every index, link in was.links {
-    now.links[index].title == link_for(link.title, sections, titles)
+    now.links[index].title == link_for(link.title, sections, titles, names)
   }
 }

@@ -109,12 +109,16 @@ pub fn remove_all(seen: Notebook) -> Bool {
   true
 }
 
-// Returns the number of notes that were new.
-pub fn add_sections(sections: [Section]) -> Int {
+// Returns the number of notes that were new, and of their other names that were left off.
+pub fn add_sections(sections: [Section]) -> (Int, Int) {
   (count, now) = (@notebook.notes.size, Clock.now())
-  change("importing", (edit next) => markdown.add_sections(edit next, sections, new_id(), now))
+  var left_off = 0
+  change(
+    "importing",
+    (edit next) => left_off = markdown.add_sections(edit next, sections, new_id(), now),
+  )
 
-  @notebook.notes.size - count
+  (@notebook.notes.size - count, left_off)
 }
 
 pub fn accept(id: Int, mention: Mention) {

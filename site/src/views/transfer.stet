@@ -38,6 +38,7 @@ pub view ImportDialog() {
     <h2>"Import notes"</h2>
     <p>
       "Each line like “# Title” begins a note, and a file without one is named after itself."
+      " Other names go on the line after the title, as in “Also called: [Ada] [Miss Rae]”."
       " Nothing is overwritten. If a title is taken, the new note gets a number, and you can merge the two."
     </p>
     <uploads.DropZone class="empty" on.files={import_files(value)}>
@@ -75,7 +76,11 @@ action import_files(files: List<File>) {
     }
   }
 
-  added = library.add_sections(sections)
+  (added, left_off) = library.add_sections(sections)
   dialogs.close()
   toasts.show("Imported {added.with_noun("new note", "new notes")}.")
+  if left_off > 0 {
+    names = left_off.with_noun("name was", "names were")
+    toasts.show("{names} left off, since no name can belong to two notes.")
+  }
 }

@@ -1,6 +1,7 @@
 import test_tabs { css, open_tab, wait }
 import ../helpers {
-  heading, import_file, import_together, open_notebook, open_with, store_note, text_of,
+  heading, import_file, import_together, open_note, open_notebook, open_with, other_names,
+  store_note, text_of,
 }
 
 with test_tabs
@@ -131,4 +132,38 @@ test "files that are chosen together are one import" {
   tab.click("Undo")
   tab.click("All notes")
   expect tab.texts(css("td a")) == ["Fog"]
+}
+
+test "other names are exported after the heading and come back, and a text like that line stays text" {
+  tab = open_with([("Ada Rae|Rae, Miss|Ada", ""), ("Card", "Also called: [Tam]")])
+  tab.click("More")
+  tab.click("Export as Markdown")
+  exported = tab.downloads()[0].body
+  expect exported.starts_with("# Ada Rae\nAlso called: [Ada] [Rae, Miss]\n")
+  tab.click("Start your own notebook")
+  tab.click("Delete all notes")
+  import_file(tab, "notes.md", exported)
+  expect text_of(tab, "Ada Rae") == "" and other_names(tab) == ["Ada", "Rae, Miss"]
+  expect text_of(tab, "Card") == "Also called: [Tam]" and other_names(tab) == []
+  import_file(tab, "again.md", exported)
+  expect tab.is_visible("Imported 0 new notes.")
+}
+
+test "an import leaves off a name that's taken, says so, and keeps the links by it" {
+  tab = open_with([("Ada Rae|Ada|Keeper", "")])
+  file = "# Ada Gunn\nAlso called: [Ada] [Mrs Gunn]\n# Keeper\nA job.\n"
+    + "# Boat\n[Ada], or [Mrs Gunn], is the [Keeper]."
+  import_file(tab, "theirs.md", file)
+  expect tab.is_visible("Imported 3 new notes.")
+  expect tab.is_visible("1 name was left off, since no name can belong to two notes.")
+  expect other_names(tab) == ["Ada", "Keeper"]
+    and tab.texts(css(".backlinks h2")) == ["Backlinks 0"]
+  expect text_of(tab, "Boat") == "[Ada Gunn], or [Mrs Gunn], is the [Keeper (2)]."
+  expect text_of(tab, "Keeper (2)") == "A job."
+  open_note(tab, "Ada Gunn")
+  expect other_names(tab) == ["Mrs Gunn"]
+  tab.reload()
+  wait(1s)
+  import_file(tab, "again.md", file)
+  expect tab.is_visible("Imported 0 new notes.") and not tab.screen().contains("left off")
 }
