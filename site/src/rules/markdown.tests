@@ -170,10 +170,16 @@ table Name  | text: Str {
   fog_2     | "Fog (2)"
   fog_3     | "Fog (3)"
   bell      | "Bell"
+  gong      | "Gong"
 }
 
-data Draft { name: Name, has_heading: Bool, is_revised: Bool, links: List<Name> }
-  where links.size <= 3
+data Draft {
+  name: Name,
+  other_names: List<Name>,
+  has_heading: Bool,
+  is_revised: Bool,
+  links: List<Name>,
+} where links.size <= 3 and other_names.size <= 2
 
 type Import = List<Draft> where it.size <= 6
 
@@ -183,7 +189,8 @@ fn Draft.text_with(self, links: [Text]) -> Text {
 
 fn Draft.section(self) -> Section {
   text = @text_with(@links.map(name => "{name.text}"))
-  Section { title: titled(@name.text), body: Body(text), has_heading: @has_heading }
+  other_names = @other_names.map(name => titled(name.text))
+  Section { title: titled(@name.text), other_names, body: Body(text), has_heading: @has_heading }
 }
 
 fn has_number(title: Str, name: Name) -> Bool {
@@ -194,7 +201,9 @@ fn has_number(title: Str, name: Name) -> Bool {
 // The note that a link leads to in the files themselves.
 fn meant_by(link: Name, drafts: [Draft]) -> Draft? {
   namesakes = drafts.filter(draft => plain.is_same_title(draft.name.text, link.text))
-  namesakes.sorted_by(draft => not draft.has_heading).first()
+  listers =
+    drafts.filter(draft => draft.other_names.any(name => plain.is_same_title(name.text, link.text)))
+  (namesakes.sorted_by(draft => not draft.has_heading) + listers).first()
 }
 
 fn links_of(note: Note) -> List<Text> { plain.links(note.body.text).map(link => link.title) }
@@ -203,8 +212,11 @@ fn reads_as(note: Note, draft: Draft, drafts: [Draft]) -> Bool {
   links = links_of(note)
   if links.size != draft.links.size or note.body.text != draft.text_with(links) { return false }
   for index, name in draft.links {
-    is_renumbered = has_number(links[index], name) and meant_by(name, drafts) is not none
-    if links[index] != name.text and not is_renumbered { return false }
+    if links[index] == name.text { continue }
+    title = (meant_by(name, drafts) else return false).name
+    is_retitled = plain.is_same_title(links[index], title.text)
+      and not plain.is_same_title(name.text, title.text)
+    if not has_number(links[index], title) and not is_retitled { return false }
   }
 
   true
@@ -223,16 +235,51 @@ fn keeps_its_links(note: Note, draft: Draft, drafts: [Draft], notebook: Notebook
     meant = meant_by(draft.links[index], drafts) else continue
     id = notebook.find(titled(link)) else return false
     if not origins(notebook.notes[id], drafts).has(meant) { return false }
+    if link != draft.links[index].text and notebook.find(titled(draft.links[index].text)) == id {
+      return false
+    }
   }
 
   true
+}
+
+// Drafts that agree in this are one note.
+fn Draft.identity(self) -> (Text, Text) { (@name.text.lower_ascii(), @section().body.text) }
+
+// Returns the number of names that should have been left off the `missing` drafts' notes.
+fn check_names(was: Notebook, now: Notebook, drafts: [Draft], missing: [Draft]) -> Int {
+  var given = Set<Text>(), left_off = Set<((Text, Text), Text)>()
+  for draft in missing {
+    for name in draft.other_names {
+      owner = meant_by(name, drafts) else panic("a draft lists it")
+      if plain.is_same_title(name.text, draft.name.text) { continue }
+      if owner.identity() == draft.identity() and was.find(titled(name.text)) is none {
+        expect now.find(titled(name.text)) is some(id) and origins(now.notes[id], drafts).has(draft)
+        _ = given.add(name.text.lower_ascii())
+      } else {
+        _ = left_off.add((draft.identity(), name.text.lower_ascii()))
+      }
+    }
+  }
+
+  new_notes = now.notes.values().filter(note => not was.notes.has(note.id))
+  expect new_notes.sum(note => note.other_names.size) == given.size
+  left_off.size
+}
+
+fn as_exported(notebook: Notebook) -> List<(Text, List<Text>, Text)> {
+  notebook.notes.values()
+    .map(
+      note => (note.title.text, note.other_names.map(name => name.text).sorted(), note.body.text)
+    )
+    .sorted()
 }
 
 fn check_import(edit notebook: Notebook, drafts: [Draft], first_id: Int) {
   was = copy notebook
   there = was.notes.values().flat_map(note => origins(note, drafts))
   sections = drafts.map(draft => draft.section())
-  _ = add_sections(edit notebook, sections, first_id, today)
+  left_off = add_sections(edit notebook, sections, first_id, today)
   expect was.notes.all((id, note) => notebook.notes.get(id) == note)
   for draft in drafts {
     expect notebook.notes.any((_, note) => origins(note, drafts).has(draft))
@@ -240,18 +287,22 @@ fn check_import(edit notebook: Notebook, drafts: [Draft], first_id: Int) {
 
   missing = drafts.filter(draft => not there.has(draft))
   new_notes = notebook.notes.values().filter(note => not was.notes.has(note.id))
-  expect new_notes.size
-    == Set.of(missing.map(draft => (draft.name.text.lower_ascii(), draft.section().body.text))).size
+  expect new_notes.size == Set.of(missing.map(draft => draft.identity())).size
+  expect left_off == check_names(was, notebook, drafts, missing)
   for note in new_notes {
     expect origins(note, drafts).any(draft => keeps_its_links(note, draft, drafts, notebook))
   }
 
   once = copy notebook
-  _ = add_sections(edit notebook, sections, first_id + 50, today)
-  expect notebook == once
+  expect add_sections(edit notebook, sections, first_id + 50, today) == 0 and notebook == once
+
+  var restored = Notebook()
+  exported = read_sections("notes.md", write(notebook.notes.values()))
+  expect add_sections(edit restored, exported, 1, today) == 0
+  expect as_exported(restored) == as_exported(notebook)
 }
 
-test "drawn imports keep their links, add just what's missing, and can be repeated" (
+test "drawn imports keep their links and names, add just what's missing, and can be repeated" (
   first: Import,
   second: Import,
   third: Import,
