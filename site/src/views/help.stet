@@ -11,6 +11,7 @@ pub view HelpDialog() {
       "Type a title in " <b>"[brackets]"</b>
       " to link to that note, and your sentence appears beside it as a backlink."
       " A title that you mention without brackets is marked in yellow, and a click links it."
+      " Give a note other names under its title, and they work in both ways too."
     </p>
     <p>"Your notes are kept in this browser and nowhere else, so export them now and then."</p>
     <shortcuts.Sheet commands={commands.all}/>

@@ -6,6 +6,9 @@
   }
 }
 
+/* Every backlink's thread ends at the title, so hundreds would fuse into a bar. */
+:global(.backlinks .tied:nth-of-type(n + 9):not(:hover)) .thread { display: none; }
+
 :global(.incoming) .thread { right: anchor(--sheet left); }
 :global(.outgoing) .thread { left: anchor(--sheet right); }
 .falling { top: anchor(var(--from) center); bottom: calc(anchor(var(--to) center) - 1px); }

@@ -1,5 +1,5 @@
 import test_tabs { BoundingBox, BrowserTab, css }
-import ../helpers { open_notebook }
+import ../helpers { open_notebook, open_with }
 
 with test_tabs
 
@@ -23,6 +23,17 @@ test "threads run from a backlink to the title, and from a link to its card" {
   link = tab.bounding_box(css(".prose a", text: "Tower"))
   expect is_tied(tab, citing, middle(tab.bounding_box(css(citing))), middle(title))
   expect is_tied(tab, cited, middle(link), middle(tab.bounding_box(css(cited))))
+}
+
+test "of many backlinks, only the first eight and the one that's pointed at have a thread" {
+  tab = open_with([("Ada Rae", "")] + List.filled_by(30, day => ("Day {day}", "[Ada Rae] woke.")))
+  tab.set_reduced_motion(true)
+  tab.resize(1400, 900)
+  threads = css(".backlinks .thread")
+  expect tab.count(css(".backlinks .slip")) == 30
+  expect tab.bounding_boxes(threads).count(box => box.height > 0.0) == 8
+  tab.hover(css(".backlinks a", text: "Day 29"))
+  expect tab.bounding_boxes(threads).count(box => box.height > 0.0) == 9
 }
 
 test "pointing at a card lights each link to it, and pointing at a link lights its card" {
