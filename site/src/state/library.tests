@@ -1,7 +1,7 @@
-// Runs of changes are made through the page, and to a plain list of titles and texts beside it.
+// Runs of changes are made through the page, and to a plain list of names and texts beside it.
 import random
 import test_tabs { BrowserTab, css, role, wait }
-import ../helpers { open_note, open_with, text_of }
+import ../helpers { open_note, open_with, other_names, text_of }
 import ../rules/helpers as scraps { Scrap }
 import ../rules/plain
 
@@ -18,8 +18,11 @@ table Name   | text: Str {
 
 // A number picks one of the notes that there are by then.
 type Step =
-  | rename(u8, Name)
-  | merge(u8, u8)
+  | rename(u8, Name, keeps: Bool)
+  | merge(u8, u8, keeps: Bool)
+  | add_name(u8, Name)
+  | remove_name(u8)
+  | dismiss(u8)
   | write(u8, Text)
   | link(u8)
   | create(Name)
@@ -28,7 +31,20 @@ type Step =
   | redo
   | reload
 
-data PlainNote { title: Text, text: Text }
+data PlainNote { title: Text, text: Text, others: List<Text> = [], dismissed: List<Text> = [] }
+
+fn PlainNote.names(self) -> List<Text> { [@title] + @others }
+
+fn is_one_of(name: Str, names: [Text]) -> Bool {
+  names.any(other => plain.is_same_title(other, name))
+}
+
+fn all_names(notes: [PlainNote]) -> List<Text> { notes.flat_map(note => note.names()) }
+
+fn suggested_in(note: PlainNote, notes: [PlainNote]) -> List<plain.Found> {
+  plain.suggestions(note.text, note.names(), all_names(notes))
+    .filter(found => not is_one_of(found.title, note.dismissed))
+}
 
 data Model {
   notes: List<PlainNote>,
@@ -39,7 +55,10 @@ data Model {
 fn Model.change(edit self, notes: [PlainNote]) {
   @past.push(@notes)
   @future.clear()
-  @notes = notes
+  @notes = notes.map(note => PlainNote {
+    ..note,
+    dismissed: note.dismissed.filter(name => is_one_of(name, all_names(notes))),
+  })
 }
 
 fn Model.pick(self, number: u8) -> PlainNote? {
@@ -56,11 +75,11 @@ fn relinked(notes: [PlainNote], from: Str, to: Str) -> List<PlainNote> {
   notes.map(note => PlainNote { ..note, text: plain.relinked(note.text, from, to) })
 }
 
-fn rename_note(tab: BrowserTab, edit model: Model, note: PlainNote, title: Str) {
+fn rename_note(tab: BrowserTab, edit model: Model, note: PlainNote, title: Str, keeps: Bool) {
   open_note(tab, note.title)
   tab.click("Rename")
   tab.type("New title", title)
-  is_taken = model.others(note).any(other => plain.is_same_title(other.title, title))
+  is_taken = is_one_of(title, all_names(model.others(note)))
   if is_taken or title == note.title {
     expect tab.is_disabled(role(:button, "Rename note"))
     tab.click("Cancel")
@@ -68,24 +87,69 @@ fn rename_note(tab: BrowserTab, edit model: Model, note: PlainNote, title: Str) 
   }
 
   check_preview(tab, model.notes, note.title, title)
-  tab.press("enter")
+  is_kept = keeps and not plain.is_same_title(title, note.title)
+  if is_kept { tab.click("Keep “{note.title}” as another name") }
+  tab.click(role(:button, "Rename note"))
+  others = (if is_kept { note.names() } else { note.others }).filter(
+    name => not plain.is_same_title(name, title)
+  )
   model.change(
-    relinked(replaced(model.notes, note, PlainNote { ..note, title }), note.title, title)
+    relinked(replaced(model.notes, note, PlainNote { ..note, title, others }), note.title, title)
   )
 }
 
-fn merge_notes(tab: BrowserTab, edit model: Model, gone: PlainNote, kept: PlainNote) {
+fn merge_notes(tab: BrowserTab, edit model: Model, gone: PlainNote, kept: PlainNote, keeps: Bool) {
   if gone == kept { return }
   open_note(tab, gone.title)
   tab.click("Merge")
   tab.click(role(:option, kept.title))
   check_preview(tab, model.notes, gone.title, kept.title)
-  tab.click("Keep “{gone.title}” as another name")
+  if not keeps { tab.click("Keep “{gone.title}” as another name") }
   tab.click("Merge notes")
-  text = [kept.text, gone.text].filter(half => not half.is_empty()).join("\n\n")
-  model.change(
-    relinked(replaced(model.others(gone), kept, PlainNote { ..kept, text }), gone.title, kept.title)
-  )
+  both = PlainNote {
+    title: kept.title,
+    text: [kept.text, gone.text].filter(half => not half.is_empty()).join("\n\n"),
+    others: kept.others + if keeps { gone.names() } else { gone.others },
+    dismissed: kept.dismissed + gone.dismissed,
+  }
+
+  model.change(relinked(replaced(model.others(gone), kept, both), gone.title, kept.title))
+}
+
+fn add_name_to(tab: BrowserTab, edit model: Model, note: PlainNote, name: Str) {
+  open_note(tab, note.title)
+  tab.click("Add another name")
+  tab.type("Other name", name)
+  if model.notes.first_where(other => is_one_of(name, other.names())) is some(holder) {
+    expect tab.is_disabled("Add name")
+      and tab.has_text(css("form [role=alert]"), "“{holder.title}”.")
+    tab.click("Cancel")
+    return
+  }
+
+  check_warning(tab, model.notes, name)
+  tab.press("enter")
+  model.change(replaced(model.notes, note, PlainNote { ..note, others: note.others + [name] }))
+}
+
+fn remove_first_name(tab: BrowserTab, edit model: Model, note: PlainNote) {
+  name = note.others.first() else return
+  open_note(tab, note.title)
+  tab.click("Remove the name {name}")
+  links = model.notes.sum(source => links_in(source, [name]).size).with_noun("link", "links")
+  expect tab.is_visible("{links} will lead to an unwritten page. No text changes.")
+  tab.click("Remove name")
+  model.change(replaced(model.notes, note, PlainNote { ..note, others: note.others[1..] }))
+}
+
+fn dismiss_first_suggestion(tab: BrowserTab, edit model: Model, note: PlainNote) {
+  found = suggested_in(note, model.notes).first() else return
+  open_note(tab, note.title)
+  tab.click(css(".outgoing .suggested .slip:first-of-type .icon[aria-label]"))
+  model.change(replaced(model.notes, note, PlainNote {
+    ..note,
+    dismissed: note.dismissed + [found.title],
+  }))
 }
 
 fn write_in(tab: BrowserTab, edit model: Model, note: PlainNote, typed: Str) {
@@ -100,7 +164,7 @@ fn write_in(tab: BrowserTab, edit model: Model, note: PlainNote, typed: Str) {
 }
 
 fn take_first_suggestion(tab: BrowserTab, edit model: Model, note: PlainNote) {
-  found = plain.suggestions(note.text, [note.title], model.notes.map(other => other.title))
+  found = suggested_in(note, model.notes)
   plain.Found { start, end, .. } = found.first() else return
   open_note(tab, note.title)
   tab.click(css(".prose button:first-of-type"))
@@ -109,7 +173,7 @@ fn take_first_suggestion(tab: BrowserTab, edit model: Model, note: PlainNote) {
 }
 
 fn create_note(tab: BrowserTab, edit model: Model, title: Str) {
-  if model.notes.any(note => plain.is_same_title(note.title, title)) { return }
+  if is_one_of(title, all_names(model.notes)) { return }
   tab.click("New note")
   tab.type("Title", title)
   tab.press("enter")
@@ -126,9 +190,18 @@ fn delete_note(tab: BrowserTab, edit model: Model, note: PlainNote) {
 
 fn take_step(tab: BrowserTab, edit model: Model, step: Step) {
   match step {
-    :rename(note, name) => rename_note(tab, edit model, model.pick(note) else return, name.text)
-    :merge(gone, kept) =>
-      merge_notes(tab, edit model, model.pick(gone) else return, model.pick(kept) else return)
+    :rename(note, name, keeps) =>
+      rename_note(tab, edit model, model.pick(note) else return, name.text, keeps)
+    :merge(gone, kept, keeps) => merge_notes(
+      tab,
+      edit model,
+      model.pick(gone) else return,
+      model.pick(kept) else return,
+      keeps,
+    )
+    :add_name(note, name) => add_name_to(tab, edit model, model.pick(note) else return, name.text)
+    :remove_name(note) => remove_first_name(tab, edit model, model.pick(note) else return)
+    :dismiss(note) => dismiss_first_suggestion(tab, edit model, model.pick(note) else return)
     :write(note, typed) => write_in(tab, edit model, model.pick(note) else return, typed)
     :link(note) => take_first_suggestion(tab, edit model, model.pick(note) else return)
     :create(name) => create_note(tab, edit model, name.text)
@@ -157,8 +230,8 @@ fn shown(tab: BrowserTab, selector: Str) -> List<Text> {
   tab.texts(css(selector)).map(text => squeezed(text))
 }
 
-fn links_in(note: PlainNote, title: Str) -> List<Text> {
-  plain.links(note.text).map(link => link.title).filter(cited => plain.is_same_title(cited, title))
+fn links_in(note: PlainNote, names: [Text]) -> List<Text> {
+  plain.links(note.text).map(link => link.title).filter(cited => is_one_of(cited, names))
 }
 
 fn in_order(notes: [PlainNote]) -> List<PlainNote> {
@@ -166,21 +239,24 @@ fn in_order(notes: [PlainNote]) -> List<PlainNote> {
 }
 
 fn check_preview(tab: BrowserTab, notes: [PlainNote], from: Str, to: Str) {
-  links = notes.sum(note => links_in(note, from).size).with_noun("link", "links")
+  links = notes.sum(note => links_in(note, [from]).size).with_noun("link", "links")
   expect tab.is_visible("{links} will be updated. No other text changes.")
   lines = notes.sum(note => note.text.lines().count(line => plain.relinked(line, from, to) != line))
   expect tab.count(css(".changes p")) == lines
 
   // What's left to reword doesn't depend on which note it's in.
-  written = notes.map(note => note.title)
+  written = all_names(notes)
   left = notes.sum(note => plain.suggestions(note.text, [], written).count(it => it.title == from))
   reminder = "The old title stays in {left.with_noun("mention", "mentions")} without a link."
   expect tab.texts(css("form > p > .muted")) == if left > 0 { [reminder] } else { [] }
+  check_warning(tab, notes, to)
+}
 
-  // Each link that led nowhere, and will now lead to a note, is announced.
+// Each link that led nowhere, and will now lead to a note, is announced.
+fn check_warning(tab: BrowserTab, notes: [PlainNote], to: Str) {
   broken = notes
     .flat_map(note => plain.links(note.text))
-    .filter(link => not notes.any(note => plain.is_same_title(note.title, link.title)))
+    .filter(link => not is_one_of(link.title, all_names(notes)))
   mended = broken.count(link => plain.is_same_title(link.title, to))
   warning =
     "{mended.with_noun("link", "links")} to the unwritten “{to}” will now lead to this note."
@@ -193,13 +269,18 @@ fn read_back(tab: BrowserTab, notes: [PlainNote]) {
   expect tab.texts(css("td a")) == in_order(notes).map(note => note.title)
   for note in notes {
     expect text_of(tab, note.title).replace("\r", "") == note.text.replace("\r", "")
+    expect other_names(tab) == note.others.sorted_by(name => name.lower_ascii())
+    expect shown(tab, ".prose button")
+      == suggested_in(note, notes).map(found => squeezed(note.text[found.start..found.end]))
   }
 
   for name in Name.all {
     open_note(tab, name.text)
+    names: List<Text> =
+      notes.first_where(note => is_one_of(name.text, note.names()))?.names() else [name.text]
     var expected = List<Text>()
     for source in in_order(notes) {
-      links = links_in(source, name.text)
+      links = links_in(source, names)
       if not links.is_empty() { expected.append([source.title] + links) }
     }
 
@@ -242,35 +323,46 @@ fn draw_text(edit dice: random.Rng) -> Text {
 fn draw_step(edit dice: random.Rng) -> Step {
   (note, other) = (u8(dice.below(60)), u8(dice.below(60)))
   name = Name.all[dice.below(Name.all.size)]
-  match dice.below(20) {
-    0..=3 => :rename(note, name)
-    4..=6 => :merge(note, other)
+  keeps = dice.below(2) == 0
+  match dice.below(28) {
+    0..=3 => :rename(note, name, keeps)
+    4..=6 => :merge(note, other, keeps)
     7..=10 => :undo
     11..=12 => :redo
     13..=14 => :link(note)
     15..=16 => :create(name)
     17 => :write(note, "[{name.text}] {draw_text(edit dice)}")
     18 => :delete(note)
+    19..=22 => :add_name(note, name)
+    23..=24 => :remove_name(note)
+    25..=26 => :dismiss(note)
     else => :reload
   }
 }
 
 // A run takes seconds, so these are drawn from a few seeds and not by the test's parameters.
-test "after a run of changes, every text and backlink is what the plain rules give" {
+test "after a run of changes, every name, text, backlink and suggestion is what the plain rules give" {
   set_time_limit(5m)
   var dice = random.new(each(0..12))
   endings = List.filled_by(4, _ => draw_text(edit dice))
-  run(endings, List.filled_by(24, _ => draw_step(edit dice)))
+  run(endings, List.filled_by(32, _ => draw_step(edit dice)))
 }
 
 test "a chain of renames and merges can be undone, redone and taken another way" {
   set_time_limit(3m)
-  chain: List<Step> = [:rename(0, :reef), :merge(1, 0), :rename(1, :fog), :merge(0, 2), :link(0)]
+  keeps = each(false, true)
+  chain: List<Step> = [
+    :rename(0, :reef, keeps),
+    :merge(1, 0, keeps),
+    :rename(1, :fog, keeps),
+    :merge(0, 2, keeps),
+    :link(0),
+  ]
   ending: List<Step> = each(
     [],
     [:undo, :undo, :undo, :undo, :undo],
     [:undo, :undo, :undo, :redo],
-    [:undo, :undo, :merge(1, 0), :redo, :reload, :undo],
+    [:undo, :undo, :merge(1, 0, keeps), :redo, :reload, :undo],
   )
   run(["", "", "", ""], chain + ending)
 }
