@@ -2,7 +2,7 @@
 import unicode
 import ./body { Body }
 import ./notebook { Note, Notebook }
-import ./title { Title }
+import ./title { Title, are_distinct, together }
 
 part markdown_proofs
 
@@ -110,27 +110,19 @@ pub fn add_sections(
   titles = titles_for(sections, notebook)
   names = titles.map(title => other_names_for(title, sections, titles, notebook))
   left_off = count_left_off(sections, titles, names, notebook)
+  prove is_plan(sections, titles, names, was)
   for index, section in sections {
     invariant every id, note in was.notes { notebook.notes.get(id) == note }
     invariant if has_all(was, sections) { identical(notebook, was) }
-    invariant every done in 0..index { is_under(titles[done], sections[done], sections, notebook) }
+    invariant every done in 0..index { has_arrived(done, sections, titles, names, notebook) }
     invariant every id, note in notebook.notes {
       from = id - first_id
       was.notes.has(id)
-        or (0 <= from < index
-          and not is_in(sections[from], sections, was)
-          and holds(note, sections[from], sections)
-          and note.title == titles[from]
-          and note.other_names == names[from]
-          and follows_titles(sections[from].body, note.body, sections, titles, names))
+        or (0 <= from < index and comes_from(note, from, sections, titles, names, was))
     }
 
-    if notebook.find(titles[index]) is some(holder) {
-      prove notebook.notes[holder].title == titles[index]
-        and holds(notebook.notes[holder], section, sections)
-      continue
-    }
-
+    proof is_there_or_free(index, sections, titles, names, was, notebook, first_id)
+    if notebook.find(titles[index]) is not none { continue }
     note = Note {
       id: first_id + index,
       title: titles[index],
@@ -139,15 +131,11 @@ pub fn add_sections(
       edited: now,
     }
 
-    prove not is_in(section, sections, was)
-    prove holds(note, section, sections)
+    proof holds_its_section(note, index, sections, titles, was)
     notebook.add(note)
   }
 
-  prove every id, note in notebook.notes {
-    was.notes.has(id) or keeps_links(sections[id - first_id].body, note.body, sections, notebook)
-  }
-
+  proof all_have_arrived(sections, titles, names, was, notebook, first_id)
   left_off
 }
 
@@ -354,18 +342,49 @@ fn other_names_for(
   titles: [Title],
   notebook: Notebook,
 ) -> List<Title> {
-  proved require titles.size == sections.size
+  require titles.size == sections.size
   claim are_names_for(result, title, sections, titles, notebook)
 
   if notebook.find(title) is some(id) { return notebook.notes[id].other_names }
 
   var names = List<Title>()
-  for index, section in sections {
-    if not titles[index].matches(title) { continue }
-    for name in section.other_names {
-      if name.is_among(names) or section_listing(name, sections) != index { continue }
-      if notebook.find(name) is none { names.push(name) }
+  for index, _ in sections {
+    invariant are_distinct(names) and every name: Title {
+      name.is_among(names)
+        == (is_name_for(name, title, sections, titles, notebook)
+          and section_listing(name, sections) is some(owner)
+          and owner < index)
     }
+
+    if titles[index].matches(title) {
+      names = together(names, free_names_of(index, sections, notebook))
+    }
+  }
+
+  names
+}
+
+// The other names that are this section's in the files, and that no note in the notebook has.
+fn free_names_of(index: Size, sections: [Section], notebook: Notebook) -> List<Title> {
+  proved require index < sections.size
+  claim are_distinct(result) and every name: Title {
+    name.is_among(result)
+      == (section_listing(name, sections) == index and notebook.find(name) is none)
+  }
+
+  listed = sections[index].other_names
+  var names = List<Title>()
+  for done, next in listed {
+    invariant are_distinct(names) and every name: Title {
+      name.is_among(names)
+        == (name.is_among(listed[..done])
+          and section_listing(name, sections) == index
+          and notebook.find(name) is none)
+    }
+
+    proof spelling_is_ignored(next, sections, notebook)
+    if next.is_among(names) or section_listing(next, sections) != index { continue }
+    if notebook.find(next) is none { names.push(next) }
   }
 
   names

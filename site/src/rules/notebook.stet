@@ -1,7 +1,9 @@
 // The notes, and every change that can be made to them.
 import extra/text_order
 import ./body { Body, is_relinked, joined, relinked_text }
-import ./title { Title }
+import ./title { Title, are_distinct, together, without }
+
+part notebook_proofs
 
 pub data Note {
   key id: Int,
@@ -18,6 +20,7 @@ pub data Note {
 // Its title comes first.
 pub fn Note.names(self) -> List<Title> {
   claim every name: Title { name.is_among(result) == @is_called(name) }
+  claim if @has_each_name_once() { are_distinct(result) }
 
   [@title] + @other_names
 }
@@ -34,12 +37,16 @@ pub fn Note.is_called(self, name: Title) -> Bool {
 }
 
 pub spec fn Note.has_each_name_once(self) -> Bool {
-  not @title.is_among(@other_names) and @other_names.all_distinct(name => name.folded)
+  not @title.is_among(@other_names) and are_distinct(@other_names)
+}
+
+pub spec fn Note.shares_no_name_with(self, other: Note) -> Bool {
+  not other.is_called(@title) and every name in @other_names { not other.is_called(name) }
 }
 
 // What's left of the note once these names have gone from the notebook, and their dismissals too.
 pub spec fn Note.forgetting(self, names: [Title]) -> Note {
-  Note { ..self, dismissed: @dismissed.filter(name => not name.is_among(names)) }
+  Note { ..self, dismissed: without(@dismissed, names) }
 }
 
 pub type Refusal = name_taken | id_taken | no_such_note | no_such_name | same_note
@@ -48,9 +55,7 @@ pub type Notebook { pub readonly notes: Map<Int, Note> }
   claim every id, note in @notes { note.id == id and note.has_each_name_once() }
   // No name belongs to two notes, so a link never has two that it could lead to.
   claim every id, note in @notes {
-    every other_id, other in @notes {
-      id == other_id or every name: Title { not (note.is_called(name) and other.is_called(name)) }
-    }
+    every other_id, other in @notes { id == other_id or note.shares_no_name_with(other) }
   }
 
 pub fn Notebook.new() -> Notebook { Notebook { notes: Map() } }
@@ -119,18 +124,14 @@ pub fn Notebook.remove_name(edit self, id: Int, name: Title) {
     every other, note in was.notes {
       @notes[other] == Note {
         ..note.forgetting([name]),
-        other_names: if other == id {
-          note.other_names.filter(kept => not kept.matches(name))
-        } else {
-          note.other_names
-        },
+        other_names: if other == id { without(note.other_names, [name]) } else { note.other_names },
       }
     }
   }
 
   edit note = @notes.get(id) else fail Refusal.no_such_note
   if not name.is_among(note.other_names) { fail Refusal.no_such_name }
-  note.other_names.retain(kept => not kept.matches(name))
+  note.other_names = without(note.other_names, [name])
   @suggest_again([name])
 }
 
@@ -254,13 +255,52 @@ pub fn Notebook.rename(edit self, id: Int, title: Title, keeps_old_title: Bool =
   former = copy (@notes.get(id) else fail Refusal.no_such_note)
   if @find(title) is some(holder) and holder != id { fail Refusal.name_taken }
   @relink(former.title, title)
-  edit renamed = @notes[id]
-  renamed.title = title
-  if keeps_old_title { renamed.other_names.push(former.title) }
-  renamed.other_names.retain(name => not name.matches(title))
-  @suggest_again(
-    [former.title, title].filter(name => renamed.is_called(name) != former.is_called(name))
-  )
+  renamed = @notes[id].retitled(title, keeps_old_title)
+  changed = names_changed(former, renamed)
+  @notes[id] = renamed
+  @suggest_again(changed)
+  prove every name: Title {
+    name.is_among(changed) == (@notes[id].is_called(name) != was.notes[id].is_called(name))
+  }
+
+  prove every source, note in was.notes {
+    @notes[source].dismissed == without(note.dismissed, changed)
+  }
+
+  prove every target, cited in was.notes {
+    every name: Title {
+      if cited.is_called(name) {
+        @notes[target].is_called(if name.matches(former.title) { title } else { name })
+      }
+    }
+  }
+}
+
+fn Note.retitled(self, title: Title, keeps_old_title: Bool) -> Note {
+  proved require @has_each_name_once()
+  claim result == Note { ..self, title, other_names: result.other_names }
+  claim result.has_each_name_once()
+  claim every name: Title {
+    result.is_called(name)
+      == (title.matches(name)
+        or name.is_among(@other_names)
+        or (keeps_old_title and @title.matches(name)))
+  }
+
+  Note {
+    ..self,
+    title,
+    other_names: without(if keeps_old_title { @names() } else { @other_names }, [title]),
+  }
+}
+
+// The names that one has and the other lacks.
+fn names_changed(was: Note, now: Note) -> List<Title> {
+  claim every name: Title {
+    name.is_among(result) == (was.is_called(name) != now.is_called(name))
+  }
+
+  together(without(was.names(), now.names()), without(now.names(), was.names()))
 }
 
 // Moves the text of the note `from` to the end of the note `into`, and its links along with it.
@@ -331,22 +371,12 @@ pub fn Notebook.merge(edit self, from: Int, into: Int, now: Moment, keeps_old_ti
       and @notes[into].edited == now
   }
 
-  // It has the other names of both, and the title that goes if she keeps that.
   claim if succeeds {
-    @notes[into].other_names
-      == was.notes[into].other_names
-        + if keeps_old_title { was.notes[from].names() } else { was.notes[from].other_names }
+    @notes[into].has_names_of_both(was.notes[into], was.notes[from], keeps_old_title)
   }
 
-  // The names that are hidden in it are just those that she dismissed in either note, apart from
-  // the names of the two.
   claim if succeeds {
-    every name: Title {
-      name.is_among(@notes[into].dismissed)
-        == ((name.is_among(was.notes[into].dismissed) or name.is_among(was.notes[from].dismissed))
-          and not was.notes[into].is_called(name)
-          and not was.notes[from].is_called(name))
-    }
+    @notes[into].has_dismissals_of_both(was.notes[into], was.notes[from])
   }
 
   // In the other notes, nothing changes but the links, and the dismissals of a title that isn't
@@ -367,22 +397,89 @@ pub fn Notebook.merge(edit self, from: Int, into: Int, now: Moment, keeps_old_ti
   }
 
   if from == into { fail Refusal.same_note }
-  gone = copy (@notes.get(from) else fail Refusal.no_such_note)
-  kept = copy (@notes.get(into) else fail Refusal.no_such_note)
-  dismissed = kept.dismissed + gone.dismissed.filter(name => not name.is_among(kept.dismissed))
-  _ = @notes.swap_remove(from)
-  @notes[into] = Note {
-    ..kept,
-    other_names: kept.other_names + if keeps_old_title { gone.names() } else { gone.other_names },
-    body: kept.body.followed_by(gone.body),
-    edited: now,
-    absorbed: kept.absorbed + gone.absorbed + [from],
-    // A note's own names are never suggested, so there would be nothing to bring back.
-    dismissed: dismissed.filter(name => not kept.is_called(name) and not gone.is_called(name)),
+  gone = copy (@notes.get(from) else fail Refusal.no_such_note).title
+  kept = copy (@notes.get(into) else fail Refusal.no_such_note).title
+  @join(from, into, now, keeps_old_title)
+  spec whole = self
+  @relink(gone, kept)
+  prove every id, _ in @notes {
+    whole.notes.has(id) and whole.notes[id].body == was.body_once_joined(id, from, into)
   }
 
-  @relink(gone.title, kept.title)
+  proof leaves_no_link(whole, self, was.notes[from].title, kept)
+  proof links_follow_merge(was, whole, self, from, into, keeps_old_title)
+}
+
+// Makes one note of the two, and leaves every link as it's written.
+fn Notebook.join(edit self, from: Int, into: Int, now: Moment, keeps_old_title: Bool) {
+  proved require from != into and @notes.has(from) and @notes.has(into)
+  spec was = old self
+  claim is_joined(was, self, from, into, keeps_old_title)
+  claim @notes[into].body == was.body_once_joined(into, from, into) and @notes[into].edited == now
+  claim @notes[into].absorbed == was.notes[into].absorbed + was.notes[from].absorbed + [from]
+  claim @notes[into].has_dismissals_of_both(was.notes[into], was.notes[from])
+  claim relinked_text(@notes[into].body, was.notes[from].title, was.notes[into].title)
+    == joined(was.text_once_relinked(into, from, into), was.text_once_relinked(from, from, into))
+  claim every id, note in @notes {
+    before = was.notes[id]
+    id == into
+      or note == if keeps_old_title { before } else { before.forgetting([was.notes[from].title]) }
+  }
+
+  (gone, kept) = (copy @notes[from], copy @notes[into])
+  both = kept.joined_with(gone, now, keeps_old_title)
+  prove every id, other in @notes {
+    id == from
+      or id == into
+      or every name: Title { not (both.is_called(name) and other.is_called(name)) }
+  }
+
+  prove every id, other in @notes {
+    id == from
+      or id == into
+      or (both.shares_no_name_with(other) and other.shares_no_name_with(both))
+  }
+
+  _ = @notes.swap_remove(from)
+  @notes[into] = both
   if not keeps_old_title { @suggest_again([gone.title]) }
+}
+
+fn Note.joined_with(self, gone: Note, now: Moment, keeps_old_title: Bool) -> Note {
+  claim if @has_each_name_once() and gone.has_each_name_once() { are_distinct(result.other_names) }
+  claim result.has_names_of_both(self, gone, keeps_old_title)
+  claim result.has_dismissals_of_both(self, gone)
+
+  gained = if keeps_old_title { gone.names() } else { gone.other_names }
+  Note {
+    ..self,
+    other_names: together(@other_names, gained),
+    body: @body.followed_by(gone.body),
+    edited: now,
+    absorbed: @absorbed + gone.absorbed + [gone.id],
+    // A note's own names are never suggested, so there would be nothing to bring back.
+    dismissed: without(together(@dismissed, gone.dismissed), together(@names(), gone.names())),
+  }
+}
+
+// Says that it has the other names of both, and the title that goes if she keeps that.
+pub spec fn Note.has_names_of_both(self, kept: Note, gone: Note, keeps_old_title: Bool) -> Bool {
+  every name: Title {
+    name.is_among(@other_names)
+      == (name.is_among(kept.other_names)
+        or name.is_among(gone.other_names)
+        or (keeps_old_title and gone.title.matches(name)))
+  }
+}
+
+// Says that it hides just the names that she dismissed in either note, apart from those of the two.
+pub spec fn Note.has_dismissals_of_both(self, kept: Note, gone: Note) -> Bool {
+  every name: Title {
+    name.is_among(@dismissed)
+      == ((name.is_among(kept.dismissed) or name.is_among(gone.dismissed))
+        and not kept.is_called(name)
+        and not gone.is_called(name))
+  }
 }
 
 pub spec fn Notebook.leads_to(self, source: Int, link: Int, target: Int) -> Bool {
@@ -419,5 +516,5 @@ fn Notebook.suggest_again(edit self, names: [Title]) {
   claim every id: Int { @notes.has(id) == (old @notes).has(id) }
   claim every id, note in old @notes { @notes[id] == note.forgetting(names) }
 
-  for _, edit note in @notes { note.dismissed.retain(name => not name.is_among(names)) }
+  for _, edit note in @notes { note.dismissed = without(note.dismissed, names) }
 }

@@ -31,11 +31,6 @@ pub spec fn may_be_retitled(saved: SavedNote, notes: [SavedNote]) -> Bool {
   }
 }
 
-// Says that the note was saved with this name, as its title or as another.
-pub spec fn SavedNote.is_called(self, name: Title) -> Bool {
-  fold(@title) == name.folded or any listed in @other_names { fold(listed) == name.folded }
-}
-
 pub fn to_saved(note: Note) -> SavedNote {
   claim is_saved_as(note, result) and result.title == note.title.text
   claim result.other_names == note.other_names.map(name => name.text)
@@ -57,41 +52,87 @@ pub fn to_saved(note: Note) -> SavedNote {
 // among equals the note with the lower id keeps it.
 pub fn from_saved(notes: [SavedNote]) -> Notebook {
   claim if succeeds {
-    every saved in notes {
-      is_restored(saved, notes, result) and has_its_names(saved, result)
-    }
+    every saved in notes { is_restored(saved, notes, result) }
   }
 
-  var notebook = with_titles(notes)
-  for saved in notes.sorted_by(saved => saved.id) {
-    for text in saved.other_names {
-      name = Title.of(text) else continue
-      if notebook.find(name) is none { notebook.add_name(saved.id, name) }
-    }
+  // Together, these say that each other name is back, on a note that was saved with it.
+  claim if succeeds {
+    every saved in notes { are_in_use(saved.other_names, result) }
+  }
 
-    notebook.set_dismissed(saved.id, dismissed_in(saved, notebook))
+  claim if succeeds { are_named_as_saved(result, notes) }
+
+  var notebook = with_titles(notes)
+  by_id = notes.sorted_by(saved => saved.id)
+  for done, next in by_id {
+    invariant every saved in notes { is_restored(saved, notes, notebook) }
+    invariant every saved in by_id[..done] { are_in_use(saved.other_names, notebook) }
+    invariant are_named_as_saved(notebook, notes)
+
+    restore_names(edit notebook, next)
   }
 
   notebook
 }
 
-fn dismissed_in(saved: SavedNote, notebook: Notebook) -> List<Title> {
-  saved.dismissed_names.filter_map(text => Title.of(text))
-    + saved.dismissed.filter_map(id => notebook.notes.get(id)?.title)
-}
+// Gives the note each of its other names that's still free.
+fn restore_names(edit notebook: Notebook, saved: SavedNote) {
+  proved require notebook.notes.has(saved.id)
+  claim succeeds and are_in_use(saved.other_names, notebook)
+  claim has_only_gained(old notebook, notebook, saved)
 
-// Says that each of the note's other names is back, on it or on a note that was saved with it too.
-pub spec fn has_its_names(saved: SavedNote, notebook: Notebook) -> Bool {
-  every text in saved.other_names {
-    if Title.of(text) is some(name) { notebook.find(name) is not none }
+  for done, text in saved.other_names {
+    invariant are_in_use(saved.other_names[..done], notebook)
+    invariant has_only_gained(old notebook, notebook, saved)
+
+    name = Title.of(text) else continue
+    if notebook.find(name) is none { notebook.add_name(saved.id, name) }
   }
 }
 
-// The notes without their other names and dismissals. If two have the same title, both are kept.
+// Says that nothing has changed, but that the saved note may have got some of its other names.
+spec fn has_only_gained(was: Notebook, now: Notebook, saved: SavedNote) -> Bool {
+  (every id: Int { now.notes.has(id) == was.notes.has(id) }) and every id, note in was.notes {
+    names = now.notes[id].other_names
+    now.notes[id] == Note { ..note, other_names: names }
+      and (every name in note.other_names { names.has(name) })
+      and every name in names {
+        note.other_names.has(name) or (id == saved.id and saved.other_names.has(name.text))
+      }
+  }
+}
+
+pub spec fn are_in_use(names: [Text], notebook: Notebook) -> Bool {
+  every text in names {
+    if Title.of(text) is some(name) {
+      any _, note in notebook.notes { note.is_called(name) }
+    }
+  }
+}
+
+// Says that each note only has names that it was saved with, or a made-up title that isn't any
+// note's other name.
+pub spec fn are_named_as_saved(notebook: Notebook, notes: [SavedNote]) -> Bool {
+  every id, note in notebook.notes {
+    (not is_listed(note.title, notes)
+        or any saved in notes { saved.id == id and saved.title == note.title.text })
+      and every name in note.other_names {
+        any saved in notes { saved.id == id and saved.other_names.has(name.text) }
+      }
+  }
+}
+
+pub fn is_listed(name: Title, notes: [SavedNote]) -> Bool {
+  notes.any(saved => saved.other_names.any(text => fold(text) == name.folded))
+}
+
+// The notes without their other names. If two have the same title, both are kept.
 fn with_titles(notes: [SavedNote]) -> Notebook {
   claim if succeeds {
     every saved in notes { is_restored(saved, notes, result) }
   }
+
+  claim if succeeds { are_named_as_saved(result, notes) }
 
   var notebook = Notebook(), unnamed = List<SavedNote>()
   by_id = notes.sorted_by(saved => saved.id)
@@ -105,11 +146,12 @@ fn with_titles(notes: [SavedNote]) -> Notebook {
     }
 
     invariant every id, note in notebook.notes {
-      any saved in notes { saved.id == id and note.title.text == saved.title }
+      note.other_names == []
+        and any saved in notes { saved.id == id and note.title.text == saved.title }
     }
 
     if Title.of(next.title) is some(title) and notebook.find(title) is none {
-      notebook.add(to_note(next, title))
+      notebook.add(to_note(next, title, notes))
     } else {
       unnamed.push(next)
     }
@@ -125,30 +167,69 @@ fn with_titles(notes: [SavedNote]) -> Notebook {
       notebook.notes.has(saved.id) or may_be_retitled(saved, notes)
     }
 
-    notebook.add(to_note(next, free_title(Title.or_untitled(next.title), notebook, notes)))
+    invariant are_named_as_saved(notebook, notes)
+
+    notebook.add(to_note(next, free_title(Title.or_untitled(next.title), notebook, notes), notes))
   }
 
   notebook
 }
 
-// Says that the note is back as it was saved, apart from a title that's blank or shared.
+// Says that the note is back as it was saved, apart from its other names and a title that's blank
+// or shared.
 pub spec fn is_restored(saved: SavedNote, notes: [SavedNote], notebook: Notebook) -> Bool {
   notebook.notes.get(saved.id) is some(note)
     and is_saved_as(note, saved)
+    and are_dismissed_in(note.dismissed, saved, notes)
     and (note.title.text == saved.title or may_be_retitled(saved, notes))
 }
 
-fn to_note(saved: SavedNote, title: Title) -> Note {
-  claim is_saved_as(result, saved) and result.title == title
+// Says that these are the names that the note dismissed, by their words or by their notes' ids.
+pub spec fn are_dismissed_in(names: [Title], saved: SavedNote, notes: [SavedNote]) -> Bool {
+  every name: Title {
+    names.has(name)
+      == (saved.dismissed_names.has(name.text)
+        or any other in notes { saved.dismissed.has(other.id) and other.title == name.text })
+  }
+}
+
+fn to_note(saved: SavedNote, title: Title, notes: [SavedNote]) -> Note {
+  claim is_saved_as(result, saved) and result.title == title and result.other_names == []
+  claim are_dismissed_in(result.dismissed, saved, notes)
 
   SavedNote { id, edited, absorbed, .. } = saved
-  Note { id, title, body: Body(saved.text), edited, absorbed }
+  Note {
+    id,
+    title,
+    body: Body(saved.text),
+    edited,
+    absorbed,
+    dismissed: dismissed_in(saved, notes),
+  }
+}
+
+fn dismissed_in(saved: SavedNote, notes: [SavedNote]) -> List<Title> {
+  claim are_dismissed_in(result, saved, notes)
+
+  var texts = copy saved.dismissed_names
+  if not saved.dismissed.is_empty() {
+    texts.append(notes.filter(other => saved.dismissed.has(other.id)).map(other => other.title))
+  }
+
+  prove every text: Text {
+    texts.has(text)
+      == (saved.dismissed_names.has(text)
+        or any other in notes { saved.dismissed.has(other.id) and other.title == text })
+  }
+
+  texts.filter_map(text => Title.of(text))
 }
 
 fn free_title(wanted: Title, notebook: Notebook, notes: [SavedNote]) -> Title {
-  listed = notes.flat_map(saved => saved.other_names).map(name => fold(name))
+  claim not is_listed(result, notes)
+
   var title = wanted, number = 1
-  while notebook.find(title) is not none or listed.has(title.folded) {
+  while notebook.find(title) is not none or is_listed(title, notes) {
     number += 1
     title = wanted.numbered(number)
   }

@@ -39,6 +39,30 @@ pub fn Title.matches(self, other: Title) -> Bool { @folded == other.folded }
 
 pub fn Title.is_among(self, names: [Title]) -> Bool { names.any(name => name.folded == @folded) }
 
+pub fn without(names: [Title], unwanted: [Title]) -> List<Title> {
+  claim if unwanted.is_empty() { result == names }
+  claim every name: Title {
+    name.is_among(result) == (name.is_among(names) and not name.is_among(unwanted))
+  }
+
+  claim if are_distinct(names) { are_distinct(result) }
+
+  names.filter(name => not name.is_among(unwanted))
+}
+
+// The first names, and then any of the second that aren't among them.
+pub fn together(first: [Title], second: [Title]) -> List<Title> {
+  claim every name: Title {
+    name.is_among(result) == (name.is_among(first) or name.is_among(second))
+  }
+
+  claim if are_distinct(first) and are_distinct(second) { are_distinct(result) }
+
+  first + without(second, first)
+}
+
+pub spec fn are_distinct(names: [Title]) -> Bool { names.all_distinct(name => name.folded) }
+
 // An accented letter counts once, however it was typed, and so does a run of spaces.
 pub fn Title.length(self) -> Int { unicode.nfc(single_spaced(@text)).char_count() }
 
