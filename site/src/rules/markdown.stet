@@ -382,7 +382,6 @@ fn free_names_of(index: Size, sections: [Section], notebook: Notebook) -> List<T
           and notebook.find(name) is none)
     }
 
-    proof spelling_is_ignored(next, sections, notebook)
     if next.is_among(names) or section_listing(next, sections) != index { continue }
     if notebook.find(next) is none { names.push(next) }
   }

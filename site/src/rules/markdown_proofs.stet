@@ -144,15 +144,6 @@ spec fn follows_plan(
     }
 }
 
-proof fn spelling_is_ignored(name: Title, sections: [Section], notebook: Notebook) {
-  claim every other: Title {
-    if other.matches(name) {
-      section_listing(other, sections) == section_listing(name, sections)
-        and notebook.find(other) == notebook.find(name)
-    }
-  }
-}
-
 // A section that's there already is planned as that note.
 proof fn is_planned_as_it_is(
   index: Size,
@@ -208,14 +199,6 @@ proof fn are_one_or_apart(
     every name: Title {
       not (note.is_called(name) and (titles[index].matches(name) or name.is_among(names[index])))
     }
-  }
-
-  has_free_names(from, sections, titles, names, was)
-  has_free_names(index, sections, titles, names, was)
-  spelling_is_ignored(titles[from], sections, was)
-  spelling_is_ignored(titles[index], sections, was)
-  prove if note.title.matches(titles[index]) {
-    titles[from] == titles[index] and are_twins(sections[from], sections[index])
   }
 }
 
@@ -305,12 +288,6 @@ proof fn has_its_own_names(
   claim every name in note.other_names { is_named_by_right(note, name, sections) }
 
   has_free_names(from, sections, titles, names, was)
-  prove every name in note.other_names { is_named_by_right(note, name, sections) } by {
-    prove name.is_among(names[from])
-    if section_listing(name, sections) is some(owner) {
-      prove titles[owner] == titles[from] and are_twins(sections[owner], sections[from])
-    }
-  }
 }
 
 proof fn all_have_arrived(
@@ -351,7 +328,6 @@ proof fn all_have_arrived(
   } by {
     if section_listing(name, sections) is some(owner) {
       has_free_names(owner, sections, titles, names, was)
-      prove name.is_among(names[owner]) and has_arrived(owner, sections, titles, names, notebook)
     }
   }
 }

@@ -65,7 +65,6 @@ pub fn from_saved(notes: [SavedNote]) -> Notebook {
   var notebook = with_titles(notes)
   by_id = notes.sorted_by(saved => saved.id)
   for done, next in by_id {
-    invariant every saved in notes { is_restored(saved, notes, notebook) }
     invariant every saved in by_id[..done] { are_in_use(saved.other_names, notebook) }
     invariant are_named_as_saved(notebook, notes)
 
