@@ -213,7 +213,10 @@ pub spec fn keeps_links(was: Body, now: Body, sections: [Section], notebook: Not
 
 // The section that a link leads to in the files themselves.
 pub fn section_named(link: Title, sections: [Section]) -> Size? {
-  section_titled(link, sections) else section_listing(link, sections)
+  claim result == (section_titled(link, sections) else section_listing(link, sections))
+
+  section_titled(link, sections)
+    else sections.find_where(section => link.is_among(section.other_names))
 }
 
 // An other name belongs to the first section that lists it, unless it's a section's title.
