@@ -90,3 +90,27 @@ test "if two tabs give out a name at once, one note keeps it, and the other does
   open_note(tab, "Tam Rae")
   expect other_names(tab) == ["Tam"]
 }
+
+test "two tabs that add one name at the same moment agree on whose it is" {
+  first = open_with([("Ada Rae", ""), ("Tam Rae", ""), ("Log", "[Rae]")])
+  second = open_tab("/#note/-/-/Tam%20Rae")
+  wait(1s)
+  for tab in [first, second] {
+    tab.click("Add another name")
+    tab.type("Other name", "Rae")
+  }
+
+  for tab in [first, second] { tab.press("enter") }
+
+  wait(1s)
+  expect [first, second].map(tab => (other_names(tab), backlinks_heading(tab)))
+    == [(["Rae"], "Backlinks 1"), ([], "Backlinks 0")]
+}
+
+test "the question about removing a name goes if another tab makes it the title" {
+  tab = open_with([("Ada Rae|Ada", "")])
+  tab.click("Remove the name Ada")
+  store_note(tab, 1, "Ada", "")
+  wait(1s)
+  expect tab.count(role(:button, "Remove name")) == 0 and heading(tab) == "Ada"
+}
