@@ -60,7 +60,7 @@ A title is a name too, and every name follows the rules for titles. No name belo
   dismissal hides one name in one note, and stays with it through a rename or merge that keeps it.
 - **A rename or merge** rewrites and counts the links by the old title. Links by other names keep
   their words and follow the note. Either can keep the old title as another name, unless it's only
-  respelled. A merged note has the other names of both, and a name that becomes the title leaves the list.
+  respelled. A merged note has the other names of both. A name that becomes the title leaves the list.
 - **In a file,** they're on the line straight after the heading: `Also called: [Ada] [Miss Rae]`. There
   a name belongs to the note that has it as its title, or else to the first that lists it.
 - **An import** numbers a title that's another note's name. It leaves off an other name that another
@@ -77,32 +77,36 @@ one title, and that's only tested.
 
 ### Renaming or merging a note updates every link to it, and changes no other text
 
-This is proved (notebook.stet, body.stet and preview.stet), and so are these:
+Links by the old title are rewritten, and those by other names keep their words. This is proved
+(notebook.stet, body.stet and preview.stet), and so are these:
 
-- A rename is refused only if another note has the title, and any two notes can be merged.
-- After a rename, the new title isn't dismissed anywhere, unless it's the old one spelled another
-  way. The other titles' dismissals stay.
+- A rename is refused only if another note has that name, and any two notes can be merged.
+- A renamed note has its new title, its other names and, if she keeps it, its old title. A merged
+  note has the other names of both, and the title that goes if she keeps it. Neither has any more.
+- A rename ends the dismissals of just the names that the note gains or loses.
 - A merge keeps both texts whole, with a blank line between them unless one is empty. No link is
   made or broken where they meet.
-- The titles that are dismissed in a merged note are just those that were dismissed in either note,
-  apart from its own. A dismissal of the title that goes doesn't pass to the one that stays.
-- A link that led to a note still leads to it, or to the note that it was merged into. That includes
-  the links in the text that moves.
+- The names that are dismissed in a merged note are just those that were dismissed in either note,
+  apart from the names of those two. Other notes only lose their dismissals of a title that isn't kept.
+- A link that led to a note, by any name, still leads to it, or to the note that it was merged into.
+  That includes the links in the text that moves.
 - The preview has every line whose links will be rewritten, as it is and as it will be, and no other.
 - A note that takes an unwritten title gains just the links to that title, which the preview counts.
 
-The order of the preview's lines, and that none is repeated, are only tested.
+The order of the preview's lines, that none is repeated, and that other names keep their spelling
+are only tested.
 
 The preview also counts the old title's mentions, which are left for her to reword. Those in the
-note's own text count, and so do dismissed ones, but not those that lose to an overlapping title.
+note's own text count, and so do dismissed ones, but not those that lose to an overlapping name.
 That's proved of the mentions that were found in one text. Adding up the notes is only tested.
 
 ### Every link has exactly one matching backlink
 
-These are proved (body.stet, backlinks.stet and connections.stet):
+These are proved (body.stet, notebook.stet, backlinks.stet and connections.stet):
 
-- Every title in brackets is read as a link, and no two notes share a title.
-- Each link is once among the backlinks of the note that it leads to, and among no other's.
+- Every name in brackets is read as a link. No name belongs to two notes, or to one note twice.
+- Each link, by any name, is once among the backlinks of the note that it leads to, and among no
+  other's.
 - The left margin is given one card for each note that links here, under that note's title, and the
   card has one quotation for each of those links.
 
@@ -111,19 +115,19 @@ to" cards are only tested.
 
 ### Where two titles overlap in a sentence, the longer one is suggested
 
-These are proved of the mentions that were found (overlaps.stet, suggestions.stet and
-connections.stet):
+This goes for every name. These are proved of the mentions that were found (overlaps.stet,
+suggestions.stet and connections.stet):
 
-- A suggestion's words spell the title of the note that it offers to link to.
-- No title is suggested where a longer one overlaps it, and no suggestion covers part of another.
-- The note's own title and the dismissed ones are never suggested. Any other mention is passed over
+- A suggestion's words spell a name of the note that it offers to link to.
+- No name is suggested where a longer one overlaps it, and no suggestion covers part of another.
+- The note's own names and the dismissed ones are never suggested. Any other mention is passed over
   only for an overlapping one that's longer, or that wins a tie.
 - Whatever a note lists under "Mentioned without a link" is under "Could link to" in the other note.
   The reverse is proved for the notes that a shortcut, `may_mention`, doesn't skip.
 - Taking a suggestion adds two brackets and nothing else.
 
 It's only tested that every mention is found, once, as whole words or emoji and outside links,
-however it's spaced, that a title's length is counted rightly, and that the shortcut skips no note
+however it's spaced, that a name's length is counted rightly, and that the shortcut skips no note
 that has a mention.
 
 ### The rest
@@ -131,16 +135,23 @@ that has a mention.
 These are proved too:
 
 - Writing in a note changes only its text and its date. Dismissing changes only its dismissals.
+- Adding a name is refused just when a note has it, and changes nothing else. Removing one, or
+  deleting a note, changes nothing else but the dismissals of the names that go.
 - An import leaves the notes that were there as they were, and repeating it adds nothing. Afterward
-  the notebook has each of its notes, exactly or but for numbers on the title and links. It fails
-  only if one of its random ids is in use.
-- In a note that an import adds, a link to one of the import's titles leads to the note that came
-  under that title, or to one that's the same but for such numbers. It's rewritten only if that note
-  has a number, and no other text changes. Cutting files into notes, which number a note gets, that no
-  other ending is taken for one, and that a note which the files have twice is added once are only
-  tested.
-- If the saved notes load, each is back as it was saved. Its title differs only if it was blank or
-  another saved note has it too. That they do load, and that one of two such notes keeps the title,
+  the notebook has each of its notes, exactly or but for numbers on the title and links, and for
+  links by other names that are written as titles. It fails only if one of its random ids is in use.
+- A note that an import adds has only other names that are its own in the files, and gets each of
+  those that the notebook lacks.
+- In such a note, a link by one of the import's names leads to the note that came under that name, or
+  to one that's the same but for those changes. It's rewritten only if that note lacks the name, and
+  no other text changes. Cutting files into notes and their names, which number a note gets, that no
+  other ending is taken for one, that a note which the files have twice is added once, and the count
+  of names left off are only tested. So is that an export, imported into an empty notebook, gives
+  back every title, other name and text.
+- If the saved notes load, each is back as it was saved, with its dismissals, including those that an
+  earlier version saved by a note's id. Its title differs only if it was blank or another saved note
+  has that title too. Each other name is back on a note that was saved with that name. That they do
+  load, which of two notes keeps a name, and saving an old dismissal again before its note is renamed
   are only tested.
 - A move ends on a step for the note that was asked for, and keeps the way back. Going the same way
   again keeps the steps ahead too. That a step follows its note through a rename or a merge is only
@@ -152,10 +163,11 @@ checked at run time, which is that a suggestion is still there when it's taken.
 
 rules/plain.tests has slow versions of the three rules that share no code with the page. The rules
 are compared with them on drawn texts, which have accents, Japanese, emoji and odd spaces.
-rules/markdown.tests checks drawn imports whose titles clash.
-state/library.tests takes the page through twelve drawn runs of 24 steps, such as renames, merges,
-undos and reloads, and then reads back every text and backlink. state/dialogs.tests leaves each
-dialog that creates, renames, merges or deletes open while another tab makes a change. The largest
+rules/markdown.tests checks drawn imports whose names clash, and exports each result.
+state/library.tests takes the page through twelve drawn runs of 32 steps, such as new names, renames,
+merges, undos and reloads, and then reads back every name, text, backlink and suggestion.
+state/dialogs.tests leaves each dialog that creates, renames, merges or deletes a note open while
+another tab makes a change, and views/names.tests has two tabs give out one name. The largest
 notebook that's tested has 805 notes, and the longest note has 3,000 lines.
 
 ## Where the brief was silent
@@ -165,7 +177,7 @@ notebook that's tested has 805 notes, and the longest note has 3,000 lines.
 - Inside a title, any run of spaces, tabs or no-break spaces (U+00A0, U+2007 and U+202F) counts as one
   space: in links, in mentions, in whether it's taken, and in its length. If two saved notes thereby
   share a title, one gets a number, and links with either spacing lead to the other.
-- If no note has a link's title, the link leads to a blank page that has its backlinks. Deleting a
+- If no note has a link's name, the link leads to a blank page that has its backlinks. Deleting a
   note leaves such a page.
 - Links between two merged notes become links from the note to itself, and have backlinks too.
 - A title's length is its number of characters, and é is one however it was typed. A title that loses
@@ -176,7 +188,8 @@ notebook that's tested has 805 notes, and the longest note has 3,000 lines.
   accents. "Don's" mentions Don, but "don't" doesn't. A mention never parts a joined emoji, an emoji
   from its skin tone, or a flag.
 - A dismissal ends when its name leaves the notebook, so a name that comes back is suggested again.
-- Adding or removing a name doesn't change a note's date.
+- Adding or removing a name doesn't change a note's date. Swapping the notes in a merge leaves the
+  box as she set it.
 - Only the first eight backlink cards have a thread, and any other has one while it's pointed at.
 - Going another way from a step that you've retraced drops the steps after it, as a browser does.
 - A search ignores brackets, unless it has one. It shows a note once, with the name that matches best.
@@ -202,6 +215,8 @@ notebook that's tested has 805 notes, and the longest note has 3,000 lines.
 It uses the starter's look, icons, dialog, toasts, menus, tooltips, shortcuts, combobox,
 relative_time and uploads, and extra/data_table, diff_view, zoomable and undo. These were left:
 
+- combobox's `MultiSelect` for a note's other names, since each is added or removed only after a
+  warning about its links, and there are no options to pick from.
 - tabs, since the four screens are links with addresses, which Back has to follow.
 - extra/panes, since the three columns scroll as one page with threads between them, and stack on a
   phone.
