@@ -64,10 +64,10 @@ test "a late answer to any dialog keeps the words that another tab has saved" {
   finish(second, meanwhile)
   finish(first, late)
 
-  // Renaming a note or merging it away does drop its title, which the dialog shows by then.
+  // Renaming a note does drop its title, which the dialog shows by then. A merge keeps it as a
+  // name.
   expect can_find(second, "Gloaming")
-    == (meanwhile is :write | :create
-      or (meanwhile == :rename and late is not :rename | :merge_away))
+    == (meanwhile is :write | :create or (meanwhile == :rename and late != :rename))
 
   // This is in Words, which a merge may have moved into Fog.
   expect can_find(second, "Skerry") == (meanwhile != :empty)
