@@ -11,6 +11,14 @@ It's written in Stet, whose pages are experimental. It has only been tried in Ch
     stet prove
     stet release        # writes site/dist, which works in any folder of any static host
 
+## A question for the owner
+
+**Is `[[x]]` right for a link that would otherwise turn into a tick box?** If Tam is renamed "x",
+then `- [Tam] rows` would become the ticked task `- [x] rows`, and the link would be lost. So just
+there, a link to "x" or "X" is written with two pairs of brackets, `- [[x]] rows`, which reads the
+same. That goes for a rename, a merge, an import, a suggestion that's taken and a title that's picked
+after `[`. The second pair stays if the note is renamed again.
+
 ## Limits
 
 The owner has settled these.
@@ -29,10 +37,11 @@ The owner has settled these.
   sample. Its button deletes what she wrote, after asking.
 - **Back follows the browser's history,** so it can reach a note that has left the trail. That counts
   as going another way, and drops the steps ahead.
-- **Anything in brackets on one line is a link** unless it's blank, even `[sic]`.
+- **Anything in brackets on one line is a link** unless it's blank or a task's box, even `[sic]`.
 - **A rewritten link is spelled just as the new title is,** so `[fog]` becomes `[Mist]`.
 - **A tie between overlapping titles** goes to the mention that begins first, and then to the one
   that covers more.
+- **The trail may show a note twice,** as after a merge, or once it has taken an unwritten name.
 
 ## Using it
 
@@ -42,6 +51,7 @@ A first visit opens a sample notebook. **Start your own notebook** clears it.
 - **Follow** a link or a card, and the trail grows. Click a step, or press Back, to retrace it.
 - **Also called**, under a note's title, is where to add and remove its other names.
 - **A name without brackets** is marked in yellow. Link it with a click, or dismiss it.
+- **Tick off** a line that begins `- [ ]`, with a click or with Space.
 - **Rename** or **Merge** a note. Each first shows the lines whose links will change.
 - **Map** draws the whole notebook with your trail across it, **All notes** is a table, and
   **Loose ends** gathers what's unlinked, unwritten or unconnected.
@@ -59,13 +69,27 @@ A title is a name too, and every name follows the rules for titles. No name belo
 - **Every name is found without brackets,** and an overlap goes by the names in the sentence. A
   dismissal hides one name in one note, and stays with it through a rename or merge that keeps it.
 - **A rename or merge** rewrites and counts the links by the old title. Links by other names keep
-  their words and follow the note. Either can keep the old title as another name, unless it's only
-  respelled. A merged note has the other names of both. A name that becomes the title leaves the list.
+  their words and follow the note, and it says how many there are of those, if any. Either can keep
+  the old title as another name, unless it's only respelled. A merged note has the other names of
+  both. A name that becomes the title leaves the list.
 - **In a file,** they're on the line straight after the heading: `Also called: [Ada] [Miss Rae]`. There
   a name belongs to the note that has it as its title, or else to the first that lists it.
 - **An import** numbers a title that's another note's name. It leaves off an other name that another
   note has, here or in the files, and says how many. A note that's there already gains no names. A
   new link by a name that its note ends up without is written as that note's title.
+
+## Tasks
+
+A task is a line that begins, after any spaces or tabs, with `-` or `*`, one space, and `[ ]`, `[x]`
+or `[X]`, followed by a space or the line's end.
+
+- **A tick box** stands in place of the bullet and brackets, at the same indent, and a ticked task's
+  words are dimmed. A card shows ☐ or ☑. The editor and the lines of a preview show what was typed.
+- **A box isn't a link or a mention,** and no titles are offered inside one. A search only finds one
+  if it has a bracket, as `[ ]` does. The rest of the line has links and suggestions as usual.
+- **Ticking or unticking** writes `x` or a space between the brackets, and changes no other text.
+  It's one saved Undo step, and changes the note's date.
+- **A box is ticked just when its text says so,** also after a reload, an export and an import.
 
 ## The rules that it keeps
 
@@ -191,6 +215,7 @@ notebook that's tested has 805 notes, and the longest note has 3,000 lines.
 - Adding or removing a name doesn't change a note's date. Swapping the notes in a merge leaves the
   box as she set it.
 - Only the first eight backlink cards have a thread, and any other has one while it's pointed at.
+  With more than eight, the top of the margin counts any mentions without a link, and leads to them.
 - Going another way from a step that you've retraced drops the steps after it, as a browser does.
 - A search ignores brackets, unless it has one. It shows a note once, with the name that matches best.
   After `[`, each name is a choice of its own. A title comes before another name that matches as well.
