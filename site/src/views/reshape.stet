@@ -5,6 +5,7 @@ import extra/prose_diff { Paragraph, Span }
 import widgets/combobox
 import widgets/dialog
 import widgets/toasts
+import ../rules/backlinks { backlinks }
 import ../rules/connections
 import ../rules/notebook { Note }
 import ../rules/preview
@@ -149,9 +150,15 @@ view KeepTitle(title: Title, edit is_kept: Bool) {
 view Changes(note: Note, title: Title) {
   live lines = preview.relinked_lines(library.notebook, note.title, title)
   live unlinked = connections.times_mentioned(library.notebook, library.titles, note)
+  live by_other_names = backlinks(library.notebook, note.other_names).size
 
   <p>
     <b>"{link_count([note.title])} will be updated. No other text changes."</b>
+    if @by_other_names == 1 {
+      <span>" 1 link by another name keeps its words."</span>
+    } else if @by_other_names > 1 {
+      <span>" {@by_other_names.with_commas()} links by other names keep their words."</span>
+    }
     if @unlinked > 0 {
       <span class="muted">
         " The old title stays in {@unlinked.with_noun("mention", "mentions")} without a link."

@@ -294,3 +294,30 @@ test "a merge keeps the title that goes unless she unticks it, and one Undo brin
   expect text_of(tab, "Fog") == "Thick." and other_names(tab) == []
   expect text_of(tab, "Haar") == "Cold." and other_names(tab) == ["Sea fret"]
 }
+
+// The sentences that count the links, above the lines that will change.
+fn link_counts(tab: BrowserTab) -> List<Text> {
+  tab.texts(css("form > p > :is(b, span):not(.muted)"))
+}
+
+test "a rename or a merge counts the links by other names, if there are any" {
+  (log, kept) = each(
+    ("[Ada] is [Ada Rae]. [Ada] rose.", "2 links by other names keep their words."),
+    ("[Ada] is [Ada Rae].", "1 link by another name keeps its words."),
+  )
+  tab = open_with([("Ada Rae|Ada", ""), ("Log", log)])
+  tab.click("Rename")
+  tab.type("New title", "Ada Muir")
+  expect link_counts(tab) == ["1 link will be updated. No other text changes.", kept]
+  tab.click("Cancel")
+  tab.click("Merge")
+  tab.click(role(:option, "Log"))
+  expect link_counts(tab) == ["1 link will be updated. No other text changes.", kept]
+  tab.click("Swap them")
+  expect link_counts(tab) == ["0 links will be updated. No other text changes."]
+  tab.click("Cancel")
+  open_note(tab, "Log")
+  tab.click("Rename")
+  tab.type("New title", "Diary")
+  expect link_counts(tab) == ["0 links will be updated. No other text changes."]
+}
