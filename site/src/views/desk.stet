@@ -2,9 +2,9 @@
 import ../rules/trail { Place }
 import ../state/library
 import ../state/navigation
-import ./margins { Backlinks, Citations }
+import ./margins { Citations, LeftMargin }
 import ./sheet { BlankSheet, Sheet }
-import ./suggested { SuggestedLinks, UnlinkedMentions }
+import ./suggested { SuggestedLinks }
 import ./threads
 import ./trail_bar { TrailBar }
 
@@ -31,8 +31,7 @@ view Spread(place: Place) {
       }
     </article>
     <aside class="incoming" aria-label="Notes that mention this one">
-      <Backlinks names={@names}/>
-      if @note is some(note) { <UnlinkedMentions note={note}/> }
+      <LeftMargin id={@note?.id} names={@names}/>
     </aside>
     <aside class="outgoing" aria-label="Notes that this one mentions">
       if @note is some(note) {

@@ -25,22 +25,14 @@ pub view SuggestedLinks(note: Note) {
   }
 }
 
-// The sentences elsewhere that mention any of this note's names.
-pub view UnlinkedMentions(note: Note) {
-  // Typing in this note changes none of these, so the search isn't run again at each keystroke.
-  live id = note.id
-  live names = note.names()
-  live others = library.notebook.notes.values().filter(other => other.id != @id)
-  live found = connections.suggested_for(@others, library.titles, @id, @names)
-
-  if not @found.is_empty() {
-    <section class="slips suggested" tabindex="-1">
-      <h2>"Mentioned without a link " <span class="count">{@found.size}</span></h2>
-      for suggestion in @found key (suggestion.source_id, suggestion.mention.start) {
-        <SuggestionSlip suggestion={suggestion} heading={suggestion.source}/>
-      }
-    </section>
-  }
+// The sentences elsewhere that mention any of a note's names.
+pub view UnlinkedMentions(found: [Suggestion], ...section) {
+  <section class="slips suggested" tabindex="-1" ...>
+    <h2>"Mentioned without a link " <span class="count">{found.size}</span></h2>
+    for suggestion in found key (suggestion.source_id, suggestion.mention.start) {
+      <SuggestionSlip suggestion={suggestion} heading={suggestion.source}/>
+    }
+  </section>
 }
 
 pub view SuggestionSlip(suggestion: Suggestion, heading: Place) {
