@@ -68,6 +68,14 @@ pub table Scrap | text: Str {
   flag_letter   | "🇸"
   spain         | "🇪🇸"
   wales         | "🏴\u{e0067}\u{e0062}\u{e0077}\u{e006c}\u{e0073}\u{e007f}"
+  bullet        | "\n- "
+  star          | "* "
+  ticked        | "[x] "
+  capital_tick  | "[X]"
+  unticked      | "[ ]"
+  task          | "\n- [ ] "
+  ticked_task   | "\n\t* [x] "
+  listed_link   | "\n- [Fog] "
 }
 
 pub fn text_of(scraps: [Scrap]) -> Text { scraps.map(scrap => "{scrap.text}").join("") }

@@ -22,6 +22,29 @@ fn evenly_spaced(title: Str) -> Text {
   text
 }
 
+// From `start` up to `end`, a task has its bullet and brackets. `words` is the rest of its line.
+pub data Box { start: Int, end: Int, words: Text, is_ticked: Bool }
+
+pub fn boxes(text: Str) -> List<Box> {
+  var found = List<Box>(), line_end = -1
+  for line in text.split('\n') {
+    line_end += 1 + line.size
+    rest = line.trim_start_chars(ascii_set(" \t"))
+    for form in ["- [ ]", "- [x]", "- [X]", "* [ ]", "* [x]", "* [X]"] {
+      if rest != form and not rest.starts_with("{form} ") { continue }
+      start = line_end - rest.size
+      found.push(Box {
+        start,
+        end: start + 5,
+        words: rest[5..],
+        is_ticked: not form.contains("[ ]"),
+      })
+    }
+  }
+
+  found
+}
+
 // Each link's place includes one pair of brackets.
 pub fn links(text: Str) -> List<Found> {
   var found = List<Found>()
