@@ -5,8 +5,14 @@ part body_proofs
 
 const paragraph_break = "\n\n"
 
-// A link, with the prose that leads up to it from the link before.
-pub data Link { before: Text, title: Title }
+// A link, with the prose that leads up to it from the link before. People who come from other
+// notebooks write [[Title]], so a second pair of brackets counts as part of the link.
+pub data Link { before: Text, title: Title, is_doubled: Bool }
+
+// The link as it's typed, with its brackets.
+pub fn Link.written(self) -> Text {
+  if @is_doubled { "[[{@title.text}]]" } else { "[{@title.text}]" }
+}
 
 // `tail` is the prose after the last link.
 pub type Body { pub readonly text: Text, pub readonly links: List<Link>, pub readonly tail: Text }
@@ -33,7 +39,7 @@ pub spec fn has_no_link_before(text: [u8], end: Int) -> Bool {
 }
 
 pub spec fn spelled(links: [Link]) -> [u8] {
-  links.flat_map(link => "{link.before}[{link.title.text}]".bytes)
+  links.flat_map(link => link.before.bytes + link.written().bytes)
 }
 
 pub fn Body.new(text: Str) -> Body {
@@ -45,14 +51,16 @@ pub fn Body.new(text: Str) -> Body {
     invariant text == spelled(links) + rest
 
     title = Title.of(rest[open + 1..close]) else panic("a link holds a title")
-    links.push(Link { before: rest[..open], title })
-    rest = rest[close + 1..]
+    is_doubled = rest.get(open - 1) == '[' and rest.get(close + 1) == ']'
+    extra = if is_doubled { 1 } else { 0 }
+    links.push(Link { before: rest[..open - extra], title, is_doubled })
+    rest = rest[close + 1 + extra..]
   }
 
   Body { text, links, tail: rest }
 }
 
-// Returns the positions of the first link's brackets.
+// Returns the positions of the first link's inner brackets.
 fn first_link(text: Str) -> (Size, Size)? {
   claim if result is some((open, close)) {
     is_link(text, open, close) and has_no_link_before(text, close)
@@ -73,6 +81,7 @@ fn first_link(text: Str) -> (Size, Size)? {
 pub spec fn is_relinked(was: Body, now: Body, from: Title, to: Title) -> Bool {
   now.tail == was.tail and now.links.size == was.links.size and every index, link in was.links {
     now.links[index].before == link.before
+      and now.links[index].is_doubled == link.is_doubled
       and now.links[index].title == if link.title.matches(from) { to } else { link.title }
   }
 }
@@ -84,7 +93,7 @@ pub spec fn relinked_text(body: Body, from: Title, to: Title) -> [u8] {
 
 spec fn respelled(link: Link, from: Title, to: Title) -> [u8] {
   title = if link.title.matches(from) { to } else { link.title }
-  "{link.before}[{title.text}]".bytes
+  link.before.bytes + Link { ..link, title }.written().bytes
 }
 
 pub spec fn joined(first: [u8], second: [u8]) -> [u8] {
@@ -156,7 +165,7 @@ fn assemble(take links: List<Link>, tail: Str) -> Body {
   claim result.links == links and result.tail == tail
 
   var text = ""
-  for link in links { text.add("{link.before}[{link.title.text}]") }
+  for link in links { text.add(link.before + link.written()) }
 
   Body { text: text + tail, links, tail }
 }
@@ -178,7 +187,7 @@ pub proof fn relinks_one_way(was: Body, now: Body, from: Title, to: Title) {
 
   flat_map_same(
     now.links,
-    link => "{link.before}[{link.title.text}]".bytes,
+    link => link.before.bytes + link.written().bytes,
     was.links,
     link => respelled(link, from, to),
   )

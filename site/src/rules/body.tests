@@ -11,6 +11,12 @@ test "only the innermost brackets make a link" {
   expect titles_in("[[Fog]] and [an aside on [Bell] ringing]") == ["Fog", "Bell"]
 }
 
+test "a second pair of brackets is part of its link" {
+  body = Body("[[Fog]] [[Bell] [[[Reef]]]")
+  expect body.links.map(link => link.written()) == ["[[Fog]]", "[Bell]", "[[Reef]]"]
+  expect body.links.map(link => link.before) == ["", " [", " ["] and body.tail == "]"
+}
+
 test "brackets that are blank, unpaired or on different lines are prose" {
   expect titles_in(each("[]", "[ ] to do", "[Fog", "Fog]", "]Fog[", "[Fog\nbell]")) == []
 }

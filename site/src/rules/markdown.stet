@@ -154,7 +154,9 @@ pub spec fn holds(note: Note, section: Section, sections: [Section]) -> Bool {
 pub spec fn is_rewritten(was: Body, now: Body, sections: [Section]) -> Bool {
   now.tail == was.tail and now.links.size == was.links.size and every index, link in was.links {
     written = now.links[index]
-    written.before == link.before and may_be_written(link.title, written.title, sections)
+    written.before == link.before
+      and written.is_doubled == link.is_doubled
+      and may_be_written(link.title, written.title, sections)
   }
 }
 
@@ -278,7 +280,7 @@ fn has_text(note: Note, section: Section, sections: [Section]) -> Bool {
   for index, link in section.body.links {
     written = note.body.links[index]
     if written == link { continue }
-    if written.before != link.before { return false }
+    if written.before != link.before or written.is_doubled != link.is_doubled { return false }
     title = sections[section_named(link.title, sections) else return false].title
     is_retitled = written.title.matches(title) and not link.title.matches(title)
     if written.title.stem != title.folded and not is_retitled { return false }
@@ -440,7 +442,11 @@ fn names_line(note: Note) -> Text {
 // A line that has anything else in it lists no names, so that it stays as text.
 fn listed_names(line: Str) -> List<Title> {
   list = Body(line.strip_prefix(names_label) else return [])
-  if not list.tail.is_blank() or list.links.any(link => not link.before.is_blank()) { return [] }
+  if not list.tail.is_blank()
+      or list.links.any(link => link.is_doubled or not link.before.is_blank()) {
+    return []
+  }
+
   list.links.map(link => Title.typed(link.title.text) else link.title)
 }
 

@@ -69,6 +69,7 @@ test "only a list of names in brackets, straight after a heading, gives other na
     "Also called: Ada",
     "Also called: [Ada] at home",
     "Also called: [A] or [B]",
+    "Also called: [[Ada]]",
   )
   expect read_sections("a.md", "# Card\n{line}")
     == [Section { title: titled("Card"), body: Body(line) }]
@@ -135,6 +136,11 @@ test "a number that this import wouldn't write makes a different note" {
   expect added([("Log", "[Act (2)]")], [("Log.md", "[Act]")]) == ["Log (2): [Act]"]
   expect added([(each("Fog (1)", "Fog (02)", "Fog (b)", "Fog(2)"), "Thin.")], [("Fog.md", "Thin.")])
     == ["Fog: Thin."]
+}
+
+test "a second pair of brackets that this import wouldn't write makes a different note" {
+  expect added([("Fog", "[[Fog]]")], [("Fog.md", "[Fog]")]) == ["Fog (2): [Fog (2)]"]
+  expect added([("Fog (2)", "[[Fog (2)]]")], [("Fog.md", "[Fog]")]) == ["Fog: [Fog]"]
 }
 
 test "in the files, a name goes to the note with that title, or else to the first that lists it" {

@@ -12,17 +12,13 @@ pub data Span { start: Size, end: Size }
 
 pub fn Span.has(self, at: Int) -> Bool { @start <= at < @end }
 
-// Where each link is, with its brackets. People who come from other notebooks write [[Title]], so a
-// second pair counts as part of the link.
+// Where each link is, with its brackets.
 pub fn link_spans(body: Body) -> List<Span> {
   var spans = List<Span>(), at = 0
   for link in body.links {
     start = at + link.before.size
-    at = start + link.title.text.size + 2
-    is_doubled = body.text.get(start - 1) == '[' and body.text.get(at) == ']'
-    spans.push(
-      if is_doubled { Span { start: start - 1, end: at + 1 } } else { Span { start, end: at } }
-    )
+    at = start + link.title.text.size + if link.is_doubled { 4 } else { 2 }
+    spans.push(Span { start, end: at })
   }
 
   spans

@@ -36,8 +36,8 @@ pub view Editor(note: Note, on.done) {
     // A textarea can't style its text or say where its caret is, so two copies lie under it. One
     // tints the links, and the other marks where the list of titles goes.
     <div aria-hidden="true">
-      for index, written in note.body.links key index {
-        {written.before} <mark style.anchor-name="--link-{index}">"[{written.title.text}]"</mark>
+      for index, finished in note.body.links key index {
+        {finished.before} <mark style.anchor-name="--link-{index}">{finished.written()}</mark>
       }
       "{note.body.tail}\n"
     </div>
