@@ -1,4 +1,5 @@
-// A note's text, read as links and the prose between them.
+// A note's text, read as links and the prose between them. A task's box counts as prose here.
+import ./tasks { is_box_place, is_tick }
 import ./title { Title, can_be_title, ends_title, is_title }
 
 part body_proofs
@@ -7,34 +8,87 @@ const paragraph_break = "\n\n"
 
 // A link, with the prose that leads up to it from the link before. People who come from other
 // notebooks write [[Title]], so a second pair of brackets counts as part of the link.
-pub data Link { before: Text, title: Title, is_doubled: Bool }
+pub data Link {
+  before: Text,
+  title: Title,
+  is_doubled: Bool,
+  // It stands where a task would have its box, as in "- [Tam] rows".
+  is_in_box_place: Bool,
+}
 
 // The link as it's typed, with its brackets.
 pub fn Link.written(self) -> Text {
   if @is_doubled { "[[{@title.text}]]" } else { "[{@title.text}]" }
 }
 
+// It gains a second pair of brackets if it would otherwise become a ticked box.
+pub fn Link.retitled(self, title: Title) -> Link {
+  claim result.title == title and is_respelled(self, result)
+
+  Link { ..self, title, is_doubled: @is_doubled or (@is_in_box_place and is_tick(title.text)) }
+}
+
+// Says that nothing but the title has changed, unless that needs a second pair of brackets.
+pub spec fn is_respelled(was: Link, now: Link) -> Bool {
+  now.before == was.before
+    and now.is_in_box_place == was.is_in_box_place
+    and now.is_doubled == (was.is_doubled or (was.is_in_box_place and now.title.text is "x" | "X"))
+}
+
 // `tail` is the prose after the last link.
 pub type Body { pub readonly text: Text, pub readonly links: List<Link>, pub readonly tail: Text }
-  // Nothing in the text is lost, and no link is made up.
+  // Nothing in the text is lost.
   claim @text == spelled(@links) + @tail
-  // No link is overlooked.
-  claim every link in @links { is_prose(link.before) }
-  claim is_prose(@tail)
+  claim is_reading(@links, @tail, true)
 
-// A link is a title with a bracket on each side.
-pub spec fn is_link(text: [u8], open: Int, close: Int) -> Bool {
+// Says that no link is overlooked, and none is made up. `is_at_start` says that no text comes
+// before.
+pub spec fn is_reading(links: [Link], tail: [u8], is_at_start: Bool) -> Bool {
+  is_prose(tail, is_at_start and links.is_empty(), '\n') and are_links(links, tail, is_at_start)
+}
+
+pub spec fn are_links(links: [Link], rest: [u8], is_at_start: Bool) -> Bool {
+  every index, link in links {
+    next = if index + 1 < links.size {
+      first_or(links[index + 1].before, '[')
+    } else {
+      first_or(rest, '\n')
+    }
+
+    fits(link, is_at_start and index == 0, next)
+  }
+}
+
+// Says that the link is read as it is when the byte `next` follows it.
+pub spec fn fits(link: Link, is_at_start: Bool, next: u8) -> Bool {
+  is_prose(link.before, is_at_start, '[')
+    and link.is_in_box_place == is_box_place(link.before, is_at_start, next)
+    and (link.is_doubled or not (link.is_in_box_place and is_tick(link.title.text)))
+    and (link.is_doubled or not (link.before.bytes.last() == '[' and next == ']'))
+}
+
+pub fn first_or(text: [u8], next: u8) -> u8 {
+  if text.is_empty() { next } else { text[0] }
+}
+
+// A link is a title with a bracket on each side, unless that's a ticked box. The byte `next`
+// follows this stretch of the text.
+pub spec fn is_link(text: [u8], open: Int, close: Int, is_at_start: Bool, next: u8) -> Bool {
   0 <= open < close < text.size
     and text[open] == '['
     and text[close] == ']'
     and can_be_title(text[open + 1..close])
+    and not (is_tick(text[open + 1..close])
+      and is_box_place(text[..open], is_at_start, first_or(text[close + 1..], next)))
 }
 
-pub spec fn is_prose(text: [u8]) -> Bool { has_no_link_before(text, text.size) }
+pub spec fn is_prose(text: [u8], is_at_start: Bool, next: u8) -> Bool {
+  has_no_link_before(text, text.size, is_at_start, next)
+}
 
-pub spec fn has_no_link_before(text: [u8], end: Int) -> Bool {
+pub spec fn has_no_link_before(text: [u8], end: Int, is_at_start: Bool, next: u8) -> Bool {
   every close in 0..end {
-    every open in 0..close { not is_link(text, open, close) }
+    every open in 0..close { not is_link(text, open, close, is_at_start, next) }
   }
 }
 
@@ -46,32 +100,38 @@ pub fn Body.new(text: Str) -> Body {
   claim result.text == text
 
   var links = List<Link>(), rest = text
-  while first_link(rest) is some((open, close)) {
+  while first_link(rest, links.is_empty()) is some((open, close)) {
     // Whatever leaves `rest` goes into a link.
     invariant text == spelled(links) + rest
 
     title = Title.of(rest[open + 1..close]) else panic("a link holds a title")
     is_doubled = rest.get(open - 1) == '[' and rest.get(close + 1) == ']'
     extra = if is_doubled { 1 } else { 0 }
-    links.push(Link { before: rest[..open - extra], title, is_doubled })
+    before = rest[..open - extra]
     rest = rest[close + 1 + extra..]
+    is_in_box_place = is_box_place(before, links.is_empty(), first_or(rest, '\n'))
+    links.push(Link { before, title, is_doubled, is_in_box_place })
   }
 
   Body { text, links, tail: rest }
 }
 
 // Returns the positions of the first link's inner brackets.
-fn first_link(text: Str) -> (Size, Size)? {
+fn first_link(text: Str, is_at_start: Bool) -> (Size, Size)? {
   claim if result is some((open, close)) {
-    is_link(text, open, close) and has_no_link_before(text, close)
+    is_link(text, open, close, is_at_start, '\n')
+      and has_no_link_before(text, close, is_at_start, '\n')
   } else {
-    is_prose(text)
+    is_prose(text, is_at_start, '\n')
   }
 
   for close, byte in text.bytes {
     if byte != ']' { continue }
     open = text.bytes[..close].find_last_where(ends_title) else continue
-    if text[open] == '[' and is_title(text[open + 1..close]) { return (open, close) }
+    if text[open] != '[' or not is_title(text[open + 1..close]) { continue }
+    is_box = is_tick(text.bytes[open + 1..close])
+      and is_box_place(text.bytes[..open], is_at_start, first_or(text.bytes[close + 1..], '\n'))
+    if not is_box { return (open, close) }
   }
 
   none
@@ -80,8 +140,7 @@ fn first_link(text: Str) -> (Size, Size)? {
 // Says that `now` is `was` with each link to `from` written as `to`, and nothing else changed.
 pub spec fn is_relinked(was: Body, now: Body, from: Title, to: Title) -> Bool {
   now.tail == was.tail and now.links.size == was.links.size and every index, link in was.links {
-    now.links[index].before == link.before
-      and now.links[index].is_doubled == link.is_doubled
+    is_respelled(link, now.links[index])
       and now.links[index].title == if link.title.matches(from) { to } else { link.title }
   }
 }
@@ -93,7 +152,7 @@ pub spec fn relinked_text(body: Body, from: Title, to: Title) -> [u8] {
 
 spec fn respelled(link: Link, from: Title, to: Title) -> [u8] {
   title = if link.title.matches(from) { to } else { link.title }
-  link.before.bytes + Link { ..link, title }.written().bytes
+  link.before.bytes + link.retitled(title).written().bytes
 }
 
 pub spec fn joined(first: [u8], second: [u8]) -> [u8] {
@@ -104,8 +163,7 @@ pub fn Body.relinked(self, from: Title, to: Title) -> Body {
   claim is_relinked(self, result, from, to)
   claim result.text == relinked_text(self, from, to) by { relinks_one_way(self, result, from, to) }
 
-  links =
-    @links.map(link => if link.title.matches(from) { Link { ..link, title: to } } else { link })
+  links = @links.map(link => if link.title.matches(from) { link.retitled(to) } else { link })
   assemble(links, @tail)
 }
 
@@ -113,12 +171,11 @@ pub fn Body.relinked(self, from: Title, to: Title) -> Body {
 pub fn Body.retitled(self, titles: [Title]) -> Body {
   require titles.size == @links.size
   claim result.tail == @tail and result.links.size == @links.size
-  claim every index, link in @links { result.links[index] == Link { ..link, title: titles[index] } }
+  claim every index, link in @links {
+    result.links[index].title == titles[index] and is_respelled(link, result.links[index])
+  }
 
-  assemble(
-    List.filled_by(@links.size, index => Link { ..@links[index], title: titles[index] }),
-    @tail,
-  )
+  assemble(List.filled_by(@links.size, index => @links[index].retitled(titles[index])), @tail)
 }
 
 // Puts two texts together, with a blank line between them unless one is empty.
@@ -145,7 +202,7 @@ pub fn Body.followed_by(self, next: Body) -> Body {
   if next.text.is_empty() { return self }
   first = next.links.first() else return assemble(@links, @tail + paragraph_break + next.tail)
 
-  proof stays_prose(@tail, first.before)
+  proof stays_prose(@tail, first.before, @links.is_empty(), '[')
   seam = Link { ..first, before: @tail + paragraph_break + first.before }
   both = assemble(@links + [seam] + next.links[1..], next.tail)
   prove every from: Title {
@@ -161,7 +218,7 @@ pub fn Body.followed_by(self, next: Body) -> Body {
 }
 
 fn assemble(take links: List<Link>, tail: Str) -> Body {
-  proved require is_prose(tail) and every link in links { is_prose(link.before) }
+  proved require is_reading(links, tail, true)
   claim result.links == links and result.tail == tail
 
   var text = ""
@@ -176,7 +233,7 @@ pub proof fn reads_one_way(a: Body, b: Body) {
   require a.text == b.text
   claim a.links == b.links and a.tail == b.tail
 
-  same_parts(a.links, a.tail, b.links, b.tail)
+  same_parts(a.links, a.tail, b.links, b.tail, true)
 }
 
 // There's only one way to relink a text, and it leaves each line where it was.

@@ -1,4 +1,5 @@
-import ./helpers { Scrap, text_of }
+import ./helpers { Scrap, text_of, titled }
+import ./plain
 
 fn titles_in(text: Str) -> List<Text> { Body(text).links.map(link => link.title.text) }
 
@@ -25,10 +26,27 @@ test "brackets round any kind of space are blank" {
   expect titles_in(each("[\u{a0}]", "[\u{3000}] 灯台", "[\u{feff} \u{200b}]")) == []
 }
 
-test "the links are those that splitting at brackets finds" (scraps: List<Scrap>) {
+test "a task's box isn't a link, but an x in brackets anywhere else is" {
+  expect titles_in("- [x] Ask [Tam]\n\t* [X]\n- [x]") == ["Tam"]
+  expect titles_in("[Tam]- [x] a\n- [x][X]\n- [[x]] b\n- [x]'s") == ["Tam", "x", "x", "X", "x", "x"]
+}
+
+test "a link that's rewritten stays a link, and gains brackets only where it would be a box" {
+  body = Body("- [Tam] rows\n- [Tam]'s boat\n- [x] Ask [Tam]\n- [[Tam]]\n* [Tam]")
+  expect body.relinked(titled("Tam"), titled("x"))
+    == Body("- [[x]] rows\n- [x]'s boat\n- [x] Ask [x]\n- [[x]]\n* [[x]]")
+  expect Body("- [x] [x]\n- [[x]]").relinked(titled("x"), titled("Tam"))
+    == Body("- [x] [Tam]\n- [[Tam]]")
+}
+
+test "the links are those that splitting at brackets finds, apart from boxes" (
+  scraps: List<Scrap>,
+) {
   text = text_of(scraps)
-  var expected = List<Text>()
-  for part in text.split('[').list()[1..] {
+  var expected = List<Text>(), unboxed = copy text
+  for box in reverse plain.boxes(text) { unboxed = unboxed[..box.start] + unboxed[box.end..] }
+
+  for part in unboxed.split('[').list()[1..] {
     (name, some(_)) = part.cut(']') else continue
     if not name.is_blank() and not name.has('\n') { expected.push(name) }
   }

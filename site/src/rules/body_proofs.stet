@@ -1,34 +1,36 @@
 // The lemmas that body.stet's claims rest on.
 part of body
 
-proof fn same_parts(a: [Link], a_tail: [u8], b: [Link], b_tail: [u8]) {
+proof fn same_parts(a: [Link], a_tail: [u8], b: [Link], b_tail: [u8], is_at_start: Bool) {
   require spelled(a) + a_tail == spelled(b) + b_tail
-  require is_prose(a_tail) and every link in a { is_prose(link.before) }
-  require is_prose(b_tail) and every link in b { is_prose(link.before) }
+  require is_reading(a, a_tail, is_at_start) and is_reading(b, b_tail, is_at_start)
   claim a == b and a_tail == b_tail
 
-  if a.size > 0 { begins_with_first_link(a, a_tail) }
-  if b.size > 0 { begins_with_first_link(b, b_tail) }
-  if a.size > 0 and b.size > 0 { same_parts(a[1..], a_tail, b[1..], b_tail) }
+  if a.size > 0 { begins_with_first_link(a, a_tail, is_at_start) }
+  if b.size > 0 { begins_with_first_link(b, b_tail, is_at_start) }
+  if a.size > 0 and b.size > 0 { same_parts(a[1..], a_tail, b[1..], b_tail, false) }
 }
 
-proof fn begins_with_first_link(links: [Link], tail: [u8]) {
-  require links.size > 0 and is_prose(links[0].before)
+proof fn begins_with_first_link(links: [Link], tail: [u8], is_at_start: Bool) {
+  require links.size > 0 and is_reading(links, tail, is_at_start)
 
   spec text = spelled(links) + tail
-  spec open = links[0].before.size
+  spec extra = if links[0].is_doubled { 1 } else { 0 }
+  spec open = links[0].before.size + extra
   spec close = open + 1 + links[0].title.text.size
-  claim is_link(text, open, close) and has_no_link_before(text, close)
-  claim text[..open] == links[0].before and text[open + 1..close] == links[0].title.text
-  claim text[close + 1..] == spelled(links[1..]) + tail
+  claim is_link(text, open, close, is_at_start, '\n')
+  claim has_no_link_before(text, close, is_at_start, '\n')
+  claim text[..open - extra] == links[0].before and text[open + 1..close] == links[0].title.text
+  claim text[close + 1 + extra..] == spelled(links[1..]) + tail
 
-  prove text == "{links[0].before}[{links[0].title.text}]".bytes + spelled(links[1..]) + tail
+  prove text == links[0].before.bytes + links[0].written().bytes + spelled(links[1..]) + tail
 }
 
-// A link can't span lines, so a line break between two runs of prose never completes one.
-proof fn stays_prose(first: [u8], second: [u8]) {
-  require is_prose(first) and is_prose(second)
-  claim is_prose(first + paragraph_break + second)
+// A link can't span lines, so a line break between two runs of prose never completes one. Nor does
+// it turn a box into one.
+proof fn stays_prose(first: [u8], second: [u8], is_at_start: Bool, next: u8) {
+  require is_prose(first, is_at_start, '\n') and is_prose(second, true, next)
+  claim is_prose(first + paragraph_break + second, is_at_start, next)
 }
 
 proof fn same_line_breaks(a: [Link], b: [Link]) {
@@ -49,7 +51,7 @@ proof fn first_link_adds_no_break(links: [Link]) {
   claim spelled(links).count_of('\n')
     == links[0].before.bytes.count_of('\n') + spelled(links[1..]).count_of('\n')
 
-  prove spelled(links) == "{links[0].before}[{links[0].title.text}]".bytes + spelled(links[1..])
+  prove spelled(links) == links[0].before.bytes + links[0].written().bytes + spelled(links[1..])
 }
 
 proof fn empty_alike(body: Body, from: Title, to: Title) {
@@ -62,7 +64,7 @@ proof fn relinks_across_seam(first: Body, second: Body, both: Body, from: Title,
   spec seam = both.links[first.links.size]
 
   require both.links == first.links + [seam] + second.links[1..]
-  require seam.title == second.links[0].title
+  require seam == Link { ..second.links[0], before: seam.before }
   require seam.before == first.tail + paragraph_break + second.links[0].before
 
   claim relinked_text(both, from, to)

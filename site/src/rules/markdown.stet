@@ -1,6 +1,6 @@
 // A notebook as one file that any editor can open, in which each note begins with "# Title".
 import unicode
-import ./body { Body }
+import ./body { Body, is_respelled }
 import ./notebook { Note, Notebook }
 import ./title { Title, are_distinct, together }
 
@@ -154,9 +154,7 @@ pub spec fn holds(note: Note, section: Section, sections: [Section]) -> Bool {
 pub spec fn is_rewritten(was: Body, now: Body, sections: [Section]) -> Bool {
   now.tail == was.tail and now.links.size == was.links.size and every index, link in was.links {
     written = now.links[index]
-    written.before == link.before
-      and written.is_doubled == link.is_doubled
-      and may_be_written(link.title, written.title, sections)
+    is_respelled(link, written) and may_be_written(link.title, written.title, sections)
   }
 }
 
@@ -280,7 +278,7 @@ fn has_text(note: Note, section: Section, sections: [Section]) -> Bool {
   for index, link in section.body.links {
     written = note.body.links[index]
     if written == link { continue }
-    if written.before != link.before or written.is_doubled != link.is_doubled { return false }
+    if written != link.retitled(written.title) { return false }
     title = sections[section_named(link.title, sections) else return false].title
     is_retitled = written.title.matches(title) and not link.title.matches(title)
     if written.title.stem != title.folded and not is_retitled { return false }

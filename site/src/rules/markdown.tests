@@ -8,6 +8,8 @@ table Bit   | text: Str {
   link      | "[Fog]"
   word      | "é"
   names     | "Also called: [Fog]"
+  ticked    | "- [X]"
+  unticked  | "\t* [ ] "
 }
 
 test "what's exported is imported unchanged" (bits: List<Bit>) {
@@ -162,6 +164,15 @@ test "a note that's there already gains no names, and new links by one that it l
     "# Ada Rae\nAlso called: [Ada] [Miss Rae]\n# Log\nAlso called: [Miss Rae]\n[ada] [miss rae]"
   expect added([("ADA RAE|Ada", "")], [("a.md", file)]) == ["Log: [ada] [ADA RAE]", "1 left off"]
   expect added([("Ada Rae (2)", ""), ("Log", "[Ada Rae] [Ada Rae (2)]")], [("a.md", file)]) == []
+}
+
+test "an import rewrites no box, and turns no link into one" {
+  file = "# x\nAlso called: [Tam]\n# Jobs\n- [x] Ask [x]\n- [Tam] rows"
+  expect added([("x", "Mine.")], [("a.md", file)])
+    == ["x (2)|Tam: ", "Jobs: - [x] Ask [x (2)]\n- [Tam] rows"]
+  jobs = "- [x] Ask [x]\n- [[x]] rows"
+  expect added([("x", "")], [("a.md", file)]) == ["Jobs: {jobs}"]
+  expect added([("x", ""), ("Jobs", jobs)], [("a.md", file)]) == []
 }
 
 test "a note that the files have twice gets the names of both" {

@@ -66,10 +66,25 @@ test "the links in the text that moves still lead to their notes" {
 
 test "a rename does what replacing the bracketed title does" (scraps: List<Scrap>) {
   text = text_of(scraps)
-  title = each("Fog", "Café", "Fog bell")
-  var notebook = notebook_of([(title, ""), ("Other", text)])
-  notebook.rename(1, titled("Sea fret"))
-  expect notebook.notes[2].body == Body(plain.relinked(text, title, "Sea fret"))
+  for title in ["Fog", "Café", "Fog bell", "x"] {
+    for new_title in ["Sea fret", "X"] {
+      var notebook = notebook_of([(title, ""), ("Other", text)])
+      notebook.rename(1, titled(new_title))
+      expect notebook.notes[2].body == Body(plain.relinked(text, title, new_title))
+    }
+  }
+}
+
+fn ticks(text: Str) -> List<Bool> { plain.boxes(text).map(box => box.is_ticked) }
+
+test "a merge neither makes, loses nor ticks a box" (first: List<Scrap>, second: List<Scrap>) {
+  (from, into) = each((1, 2), (2, 1))
+  halves = [text_of(first), text_of(second)]
+  var notebook = notebook_of([("Fog", halves[0]), ("x", halves[1])])
+  notebook.merge(from, into, today)
+  body = notebook.notes[into].body
+  expect body == Body(body.text)
+  expect ticks(body.text) == ticks(halves[into - 1]) + ticks(halves[from - 1])
 }
 
 test "a name that any note has can't be given out again, as a title or as another name" {

@@ -47,11 +47,13 @@ pub fn boxes(text: Str) -> List<Box> {
 
 // Each link's place includes one pair of brackets.
 pub fn links(text: Str) -> List<Found> {
+  brackets_of_boxes = boxes(text).map(box => box.start + 2)
   var found = List<Found>()
   for start, byte in text.bytes {
     if byte != '[' { continue }
     (title, some(_)) = text[start + 1..].cut(']') else continue
     if title.is_blank() or title.has('[') or title.has('\n') { continue }
+    if brackets_of_boxes.has(start) { continue }
     found.push(Found { start, end: start + title.size + 2, title })
   }
 
@@ -62,11 +64,17 @@ pub fn relinked(text: Str, from: Str, to: Str) -> Text {
   var changed: Text = text
   for link in reverse links(text) {
     if is_same_title(link.title, from) {
-      changed = "{changed[..link.start]}[{to}]{changed[link.end..]}"
+      changed = with_link(changed[..link.start], to, changed[link.end..])
     }
   }
 
   changed
+}
+
+// A link that would be read as a box gets two pairs of brackets.
+pub fn with_link(head: Str, title: Str, rest: Str) -> Text {
+  text = "{head}[{title}]{rest}"
+  if links(text).any(link => link.start == head.size) { text } else { "{head}[[{title}]]{rest}" }
 }
 
 // A mention is suggested if it ranks first among those that it touches.
@@ -81,7 +89,9 @@ pub fn suggestions(text: Str, own_names: [Text], titles: [Text]) -> List<Found> 
 
 // Tries every title on every stretch of whole words.
 pub fn mentions(text: Str, titles: [Text]) -> List<Found> {
-  edges = List.filled_by(text.size + 1, at => Int(at)).filter(at => is_between_words(text, at))
+  linked = links(text)
+  edges =
+    List.filled_by(text.size + 1, at => Int(at)).filter(at => is_between_words(text, linked, at))
   spellings = Map.of(titles, title => (spelling(title), title))
   longest = spellings.keys().map(key => key.size).max() else 0
   var found = List<Found>()
@@ -98,15 +108,13 @@ pub fn mentions(text: Str, titles: [Text]) -> List<Found> {
   found
 }
 
-fn is_between_words(text: Str, at: Int) -> Bool {
-  if not text.is_boundary(at) or links(text).any(link => link.start < at < link.end) {
-    return false
-  }
+fn is_between_words(text: Str, linked: [Found], at: Int) -> Bool {
+  if not text.is_boundary(at) or linked.any(link => link.start < at < link.end) { return false }
 
-  prose_start = links(text).last_where(link => link.end <= at)?.end else 0
+  prose_start = linked.last_where(link => link.end <= at)?.end else 0
   (_, before) = unicode.split_suffix_where(text[prose_start..at], char => not char.is_space())
   (after, _) = unicode.split_prefix_where(text[at..], char => not char.is_space())
-  if after.is_empty() or links(text).any(link => link.start == at) { return true }
+  if after.is_empty() or linked.any(link => link.start == at) { return true }
   not splits_word(before, after)
     and not splits_emoji(before, after)
     and not is_in_address(before, after)
