@@ -75,6 +75,7 @@ pub table Scrap | text: Str {
   unticked      | "[ ]"
   task          | "\n- [ ] "
   ticked_task   | "\n\t* [x] "
+  cross         | "x "
   listed_link   | "\n- [Fog] "
 }
 
@@ -104,6 +105,8 @@ pub const scrap_titles: List<Text> = [
   "🚀",
   "🇸🇪",
   "🏴",
+  "X",
+  "* fog",
 ]
 
 // Those titles are dealt out in turn among this many notes, so with fewer some are other names.

@@ -94,11 +94,13 @@ pub fn mentions(text: Str, titles: [Text]) -> List<Found> {
     List.filled_by(text.size + 1, at => Int(at)).filter(at => is_between_words(text, linked, at))
   spellings = Map.of(titles, title => (spelling(title), title))
   longest = spellings.keys().map(key => key.size).max() else 0
+  boxed = boxes(text)
   var found = List<Found>()
   for index, start in edges {
     for end in edges[index + 1..] {
       words = text[start..end]
       if spelling(words).size > longest { break }
+      if boxed.any(box => box.start < end and start < box.end) { break }
       if unicode.trim(words) == words and spellings.get(spelling(words)) is some(title) {
         found.push(Found { start, end, title })
       }

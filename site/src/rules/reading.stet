@@ -2,7 +2,8 @@
 import unicode
 import ./body { Body }
 import ./overlaps { Mention }
-import ./spans { Span, link_spans, prose_spans, tokens }
+import ./spans { Span, box_span, link_spans, marked_spans, tokens }
+import ./tasks { tasks }
 import ./title { Title }
 
 const stops: List<Text> = [".", "!", "?", "…"]
@@ -16,20 +17,34 @@ pub type Passage = words(Text) | link(Size, Title) | suggestion(Text, Mention)
 // `focus` is the link or the mention that the sentence is quoted for.
 pub data Sentence { before: Text, focus: Text, after: Text }
 
-pub fn passages(body: Body, suggestions: [Mention]) -> List<Passage> {
-  var found = List<Passage>()
-  for index, prose in prose_spans(body) {
-    var at = prose.start
-    for mention in suggestions.filter(mention => prose.has(mention.start)) {
-      found.push(:words(body.text[at..mention.start]))
-      found.push(:suggestion(body.text[mention.start..mention.end], mention))
-      at = mention.end
-    }
+// A link or a suggestion, and where it is in the text.
+data Placed { span: Span, passage: Passage }
 
-    found.push(:words(body.text[at..prose.end]))
-    if body.links.get(index) is some(link) { found.push(:link(index, link.title)) }
+pub fn passages(body: Body, suggestions: [Mention]) -> List<Passage> {
+  var placed = List<Placed>()
+  for index, span in link_spans(body) {
+    placed.push(Placed { span, passage: :link(index, body.links[index].title) })
   }
 
+  for mention in suggestions {
+    span = Span { start: mention.start, end: mention.end }
+    placed.push(Placed { span, passage: :suggestion(body.text[span.start..span.end], mention) })
+  }
+
+  placed.sort_by(it => it.span.start)
+  passages_between(body.text, placed, 0, body.text.size)
+}
+
+fn passages_between(text: Str, placed: [Placed], start: Size, end: Size) -> List<Passage> {
+  var found = List<Passage>(), at = start
+  for next in placed[placed.partition_point(it => it.span.start < start)..] {
+    if next.span.start >= end { break }
+    found.push(:words(text[at..next.span.start]))
+    found.push(next.passage)
+    at = next.span.end
+  }
+
+  found.push(:words(text[at..end]))
   found.filter(passage => passage != :words(""))
 }
 
@@ -41,25 +56,24 @@ pub fn sentence_of_mention(body: Body, mention: Mention) -> Sentence {
   sentence_round(body, Span { start: mention.start, end: mention.end })
 }
 
-// A match that begins or ends inside a link is widened to the whole link.
+// A match that begins or ends inside a link or a box is widened to the whole of that.
 pub fn sentence_of_match(body: Body, found: Span) -> Sentence {
-  links = link_spans(body)
-  start = links.first_where(link => link.has(found.start))?.start else found.start
-  end = links.first_where(link => link.has(found.end - 1))?.end else found.end
+  marked = marked_spans(body)
+  start = marked.first_where(span => span.has(found.start))?.start else found.start
+  end = marked.first_where(span => span.has(found.end - 1))?.end else found.end
   sentence_round(body, Span { start, end })
 }
 
 pub fn first_sentence(body: Body) -> Text {
   end = sentence_starts(body.text, link_spans(body)).first() else body.text.size
-  without_brackets(unicode.trim(body.text[..end]))
+  sentence = unicode.trim(body.text[..end])
+  start = body.text.find_bytes(sentence) else panic("it was cut from this text")
+  as_quoted(body, start, start + sentence.size)
 }
 
-// No sentence or link goes past the end of a line, so the rest of a long note needn't be read.
+// No sentence, link or box goes past the end of a line, so the rest of a long note needn't be read.
 fn sentence_round(body: Body, focus: Span) -> Sentence {
-  line_start = (body.text[..focus.start].find_last('\n') else -1) + 1
-  (indent, _) =
-    unicode.split_prefix_where(body.text[line_start..focus.start], char => char.is_space())
-  start = line_start + indent.size
+  start = (body.text[..focus.start].find_last('\n') else -1) + 1
   end = focus.end + body.text[focus.end..].cut('\n').0.size
   sentence_in_line(Body(body.text[start..end]), Span {
     start: focus.start - start,
@@ -68,25 +82,32 @@ fn sentence_round(body: Body, focus: Span) -> Sentence {
 }
 
 fn sentence_in_line(body: Body, focus: Span) -> Sentence {
+  (indent, _) = unicode.split_prefix_where(body.text[..focus.start], char => char.is_space())
   starts = sentence_starts(body.text, link_spans(body) + [focus])
-  start = starts.last_where(at => at <= focus.start) else 0
+  start = starts.last_where(at => at <= focus.start) else indent.size
   end = starts.first_where(at => at >= focus.end) else body.text.size
   Sentence {
-    before: without_brackets(body.text[start..focus.start].trim_start()),
-    focus: without_brackets(body.text[focus.start..focus.end]),
-    after: without_brackets(body.text[focus.end..end].trim_end()),
+    before: as_quoted(body, start, focus.start),
+    focus: as_quoted(body, focus.start, focus.end),
+    after: as_quoted(body, focus.end, focus.end + body.text[focus.end..end].trim_end().size),
   }
 }
 
-fn without_brackets(text: Str) -> Text {
-  body = Body(text)
-  var plain = ""
-  for index, prose in prose_spans(body) {
-    plain.add(text[prose.start..prose.end])
-    if body.links.get(index) is some(link) { plain.add(link.title.text) }
+// A stretch of the text, with a title for each link and a sign for each box. Only its whole line
+// says which of those a pair of brackets is, so the stretch can't be read by itself.
+fn as_quoted(body: Body, start: Size, end: Size) -> Text {
+  var stand_ins =
+    tasks(body.text).map(task => (box_span(task), if task.is_ticked { "☑" } else { "☐" }))
+  for index, span in link_spans(body) { stand_ins.push((span, body.links[index].title.text)) }
+
+  stand_ins.retain(((span, _)) => start <= span.start < end)
+  var quoted = "", at = start
+  for (span, stand_in) in stand_ins.sorted_by(((span, _)) => span.start) {
+    quoted.add(body.text[at..span.start] + stand_in)
+    at = span.end
   }
 
-  plain
+  quoted + body.text[at..end]
 }
 
 // Where each sentence after the first begins. None begins inside one of the `whole` spans.

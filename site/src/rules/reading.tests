@@ -30,6 +30,14 @@ test "not every stop ends a sentence" {
   expect quoted("In [Vol. Two] is a [map].", link: 1) == "In Vol. Two is a <map>."
 }
 
+test "a box is quoted as a sign, and brackets that only look like one aren't" {
+  expect quoted("To do:\n\t* [X] Ask [Tam]\n- [ ] Row") == "☑ Ask <Tam>"
+  expect quoted("- [ ] [Tam] - [ ] rows - [x]") == "☐ <Tam> - [ ] rows - x"
+  expect quoted("\u{a0}- [ ] [Tam]") == "- [ ] <Tam>"
+  expect quoted("- [ ][Tam]") == "- [ ]<Tam>"
+  expect first_sentence(Body("  - [x] Sweep\n- [ ] Dust")) == "☑ Sweep"
+}
+
 test "a link's quotation depends on no line but its own" (scraps: List<Scrap>) {
   text = text_of(scraps)
   expect quotations(text) == text.split('\n').list().flat_map(line => quotations(line))

@@ -1,6 +1,7 @@
-// Where the links and the words are in a text. Positions count bytes.
+// Where the links, the boxes and the words are in a text. Positions count bytes.
 import unicode
 import ./body { Body }
+import ./tasks { Task, tasks }
 
 // Testing for this first saves looking up most characters.
 const first_accent: Char = '\u{300}'
@@ -24,12 +25,20 @@ pub fn link_spans(body: Body) -> List<Span> {
   spans
 }
 
-// The stretches of text before, between and after the links.
+// Where a task's bullet and brackets are.
+pub fn box_span(task: Task) -> Span { Span { start: task.box_start(), end: task.box_end() } }
+
+// The links and the boxes, in reading order.
+pub fn marked_spans(body: Body) -> List<Span> {
+  (link_spans(body) + tasks(body.text).map(box_span)).sorted_by(span => span.start)
+}
+
+// The stretches of text before, between and after those.
 pub fn prose_spans(body: Body) -> List<Span> {
   var spans = List<Span>(), start = 0
-  for link in link_spans(body) {
-    spans.push(Span { start, end: link.start })
-    start = link.end
+  for marked in marked_spans(body) {
+    spans.push(Span { start, end: marked.start })
+    start = marked.end
   }
 
   spans + [Span { start, end: body.text.size }]

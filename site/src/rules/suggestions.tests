@@ -34,6 +34,10 @@ test "nothing is suggested inside a link or a web address, or across one" {
   expect linked(text, ["Fog", "Sea fret"]) == text
 }
 
+test "nothing is suggested in a box, but the rest of its line is as usual" {
+  expect linked("- [x] fog x\n* [ ] fog", ["X", "-", "*", "Fog"]) == "- [x] [fog] [x]\n* [ ] [fog]"
+}
+
 test "a web address may have capitals" {
   expect linked("Https://example.com/fog HTTP://fog.org fog", ["Fog"])
     == "Https://example.com/fog HTTP://fog.org [fog]"
