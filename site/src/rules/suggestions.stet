@@ -3,6 +3,7 @@ import ./body { Body }
 import ./notebook { Note, Notebook }
 import ./overlaps { Mention, longest, outranks, overlap }
 import ./spans { Span, prose_spans, tokens }
+import ./tasks { has_box_at, is_box }
 import ./title { Title, fold }
 
 type Entry { target: Int, name: Title, token_count: Size, length: Int }
@@ -107,12 +108,24 @@ pub fn mention_count(body: Body, titles: Titles, name: Title) -> Int {
 // The text with brackets round a mention, which keeps its own spelling.
 pub fn with_link(text: Str, mention: Mention) -> Text {
   require mention.start <= mention.end <= text.size
-  claim result.size == text.size + 2
-    and result[mention.start] == '['
-    and result[mention.end + 1] == ']'
-  claim result.bytes.without(mention.end + 1).without(mention.start) == text.bytes
+  spec head = text.bytes[..mention.start]
+  spec words = text.bytes[mention.start..mention.end]
+  spec rest = text.bytes[mention.end..]
 
-  "{text[..mention.start]}[{text[mention.start..mention.end]}]{text[mention.end..]}"
+  // It gets one pair, or two if one would make a box.
+  claim result.bytes
+    == if is_box(head + "[" + words + "]" + rest, mention.start) {
+      head + "[[" + words + "]]" + rest
+    } else {
+      head + "[" + words + "]" + rest
+    }
+
+  claim not is_box(result, mention.start) and not is_box(result, mention.start + 1)
+
+  (before, name, after) =
+    (text[..mention.start], text[mention.start..mention.end], text[mention.end..])
+  linked = "{before}[{name}]{after}"
+  if has_box_at(linked, mention.start) { "{before}[[{name}]]{after}" } else { linked }
 }
 
 fn mentions(body: Body, titles: Titles) -> List<Mention> {

@@ -38,6 +38,10 @@ test "nothing is suggested in a box, but the rest of its line is as usual" {
   expect linked("- [x] fog x\n* [ ] fog", ["X", "-", "*", "Fog"]) == "- [x] [fog] [x]\n* [ ] [fog]"
 }
 
+test "a suggestion gets two pairs of brackets just where one would make a box" {
+  expect linked("- x marks\n- x's\nx\n* X", ["X"]) == "- [[x]] marks\n- [x]'s\n[x]\n* [[X]]"
+}
+
 test "a web address may have capitals" {
   expect linked("Https://example.com/fog HTTP://fog.org fog", ["Fog"])
     == "Https://example.com/fog HTTP://fog.org [fog]"

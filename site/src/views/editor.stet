@@ -1,6 +1,6 @@
 // A note's text as a field, which saves at each keystroke and offers names after a bracket.
 import widgets/combobox
-import ../rules/completion { open_link }
+import ../rules/completion { OpenLink, open_link }
 import ../rules/notebook { Note }
 import ../rules/search { Hit }
 import ../state/library
@@ -10,7 +10,7 @@ const most_offered = 7
 pub view Editor(note: Note, on.done) {
   var caret = 0
   live link = open_link(note.body.text, @caret)
-  live offered = if @link is some(link) { names_for(link.typed) } else { [] }
+  live offered = if @link is some(link) { names_for(link) } else { [] }
   live list = combobox.choices(@offered, mode: :in_text, on.pick: finish_link(value))
 
   task begin_at_the_end { Window.place_caret("editor", note.body.text) }
@@ -74,8 +74,13 @@ pub view Editor(note: Note, on.done) {
   </combobox.Listbox>
 }
 
-fn names_for(typed: Str) -> List<Hit> {
-  var hits = search.by_name(library.notebook, typed).first_items(most_offered).list()
-  if search.as_new_title(library.notebook, typed) is some(place) { hits.push(Hit { place }) }
+// Someone who has typed "- [x" means a box, so that isn't offered as a note to write.
+fn names_for(link: OpenLink) -> List<Hit> {
+  var hits = search.by_name(library.notebook, link.typed).first_items(most_offered).list()
+  if search.as_new_title(library.notebook, link.typed) is some(place)
+      and not link.would_be_box(place.title) {
+    hits.push(Hit { place })
+  }
+
   hits
 }

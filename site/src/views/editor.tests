@@ -36,6 +36,17 @@ test "a bracket offers other names too, and the link gets the one that she picks
   expect trail(tab) == ["Tam Rae", "Ada Rae"]
 }
 
+test "a box isn't offered as a note to write, or tinted as a link" {
+  tab = open_notebook()
+  tab.click("Edit")
+  tab.type("Text", "Then [x")
+  expect tab.texts(role(:option)) == ["x (not written yet)"]
+  tab.type("Text", "- [x")
+  expect tab.count(role(:option)) == 0
+  tab.type("Text", "- [x] Ask [Tam]")
+  expect tab.value("Text") == "- [x] Ask [Tam]" and tab.count(css(".editor mark")) == 1
+}
+
 test "Escape closes the titles first, and then the editor" {
   tab = open_notebook()
   tab.click("Edit")
