@@ -53,6 +53,14 @@ pub fn add_name(tab: BrowserTab, name: Str) {
 
 pub fn follow(tab: BrowserTab, link: Str) { tab.click(css(".prose a", text: link)) }
 
+// The note's boxes count from 1.
+pub fn box(number: Int) -> Text { css(".prose input:nth-of-type({number})") }
+
+// Whether each of them is ticked.
+pub fn ticks(tab: BrowserTab) -> List<Bool> {
+  List.filled_by(tab.count(css(".prose input")), index => tab.is_checked(box(index + 1)))
+}
+
 pub fn trail(tab: BrowserTab) -> List<Text> { tab.texts(css(".trail a")) }
 
 pub fn open_note(tab: BrowserTab, title: Str) {

@@ -1,6 +1,7 @@
 // The notes, and every change that can be made to them.
 import extra/text_order
 import ./body { Body, is_relinked, joined, relinked_text }
+import ./tasks { has_box_at, is_box, is_ticked_as, with_tick }
 import ./title { Title, are_distinct, together, without }
 
 part notebook_proofs
@@ -49,7 +50,7 @@ pub spec fn Note.forgetting(self, names: [Title]) -> Note {
   Note { ..self, dismissed: without(@dismissed, names) }
 }
 
-pub type Refusal = name_taken | id_taken | no_such_note | no_such_name | same_note
+pub type Refusal = name_taken | id_taken | no_such_note | no_such_name | no_such_box | same_note
 
 pub type Notebook { pub readonly notes: Map<Int, Note> }
   claim every id, note in @notes { note.id == id and note.has_each_name_once() }
@@ -149,6 +150,25 @@ pub fn Notebook.write(edit self, id: Int, text: Str, now: Moment) {
   edit note = @notes.get(id) else fail Refusal.no_such_note
   note.body = Body(text)
   note.edited = now
+}
+
+// `open` is where the box's opening bracket is.
+pub fn Notebook.set_ticked(edit self, id: Int, open: Size, is_ticked: Bool, now: Moment) {
+  spec was = old self
+  claim succeeds == (was.notes.has(id) and is_box(was.notes[id].body.text, open))
+  claim if fails { identical(self, was) }
+
+  // One character changes, and the note's date.
+  claim if succeeds {
+    is_ticked_as(was.notes[id].body.text, @notes[id].body.text, open, is_ticked)
+      and @notes[id] == Note { ..was.notes[id], body: @notes[id].body, edited: now }
+  }
+
+  claim every other: Int { other == id or @notes.get(other) == was.notes.get(other) }
+
+  note = @notes.get(id) else fail Refusal.no_such_note
+  if not has_box_at(note.body.text, open) { fail Refusal.no_such_box }
+  @write(id, with_tick(note.body.text, open, is_ticked), now)
 }
 
 pub fn Notebook.set_dismissed(edit self, id: Int, dismissed: [Title]) {

@@ -143,3 +143,27 @@ test "a title that's kept as another name stays dismissed, and a respelling keep
   expect texts(notebook) == ["Log: [FOG] [Bill]", "Bill|Will: ", "FOG|Haar: "]
   expect [1, 3].map(id => dismissed_in(notebook.notes[id])) == [["Will", "Haar"], []]
 }
+
+test "a tick changes one character and the date, and leaves the links and the other boxes" (
+  scraps: List<Scrap>,
+) {
+  text = text_of(scraps)
+  for index, box in plain.boxes(text).first_items(5) {
+    var notebook = notebook_of([("Jobs", text)])
+    titles = notebook.notes[1].body.links.map(link => link.title)
+    notebook.set_ticked(1, Size(box.start + 2), not box.is_ticked, today + 1h)
+    note = notebook.notes[1]
+    mark = if box.is_ticked { " " } else { "x" }
+    expect note.body.text == text[..box.start + 3] + mark + text[box.start + 4..]
+    expect note.edited == today + 1h and note.body.links.map(link => link.title) == titles
+
+    var expected = ticks(text)
+    expected[index] = not box.is_ticked
+    expect ticks(note.body.text) == expected
+  }
+}
+
+test "only a box can be ticked" {
+  var notebook = notebook_of([("Jobs", "- [x]'s")])
+  expect notebook.set_ticked(1, each(0, 2, 99), false, today) fails Refusal.no_such_box
+}

@@ -3,7 +3,7 @@ import unicode
 import ./body { Body }
 import ./overlaps { Mention }
 import ./spans { Span, box_span, link_spans, marked_spans, tokens }
-import ./tasks { tasks }
+import ./tasks { Task, tasks }
 import ./title { Title }
 
 const stops: List<Text> = [".", "!", "?", "…"]
@@ -11,8 +11,12 @@ const wide_stops: List<Text> = ["。", "！", "？"]
 const closers: List<Text> = ["\"", "'", "”", "’", ")", "»"]
 const abbreviations: List<Text> = ["Mr", "Mrs", "Ms", "Dr", "St", "Prof", "Capt", "Rev", "vs", "cf"]
 
-// A link has its position among the note's links.
-pub type Passage = words(Text) | link(Size, Title) | suggestion(Text, Mention)
+// A link has its position among the note's links, and a task has the rest of its line.
+pub type Passage =
+  | words(Text)
+  | link(Size, Title)
+  | suggestion(Text, Mention)
+  | task(Task, List<Passage>)
 
 // `focus` is the link or the mention that the sentence is quoted for.
 pub data Sentence { before: Text, focus: Text, after: Text }
@@ -32,7 +36,28 @@ pub fn passages(body: Body, suggestions: [Mention]) -> List<Passage> {
   }
 
   placed.sort_by(it => it.span.start)
-  passages_between(body.text, placed, 0, body.text.size)
+  var found = List<Passage>(), at = 0
+  for task in tasks(body.text) {
+    found.append(passages_between(body.text, placed, at, task.box_start()))
+    found.push(:task(task, passages_between(body.text, placed, task.box_end(), task.end)))
+    at = task.end
+  }
+
+  found + passages_between(body.text, placed, at, body.text.size)
+}
+
+// What the passages say, without their boxes.
+pub fn words_of(passages: [Passage]) -> Text {
+  var words = ""
+  for passage in passages {
+    match passage {
+      :words(text) | :suggestion(text, _) => words.add(text)
+      :link(_, title) => words.add(title.text)
+      :task(_, line) => words.add(words_of(line))
+    }
+  }
+
+  words
 }
 
 fn passages_between(text: Str, placed: [Placed], start: Size, end: Size) -> List<Passage> {

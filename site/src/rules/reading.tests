@@ -59,17 +59,34 @@ test "passages mark the links and the suggestions" {
   ]
 }
 
-test "a reader sees all of the text, apart from brackets" (scraps: List<Scrap>) {
-  notebook = notebook_with(text_of(scraps))
-  note = notebook.notes[1]
-  var shown = ""
-  for passage in passages(note.body, suggestions(note, Titles(notebook))) {
+test "a task has the rest of its line, and its indent stays outside" {
+  expect passages(Body("To do:\n  - [x] Ask [Tam]\n[Fog]"), []) == [
+    :words("To do:\n  "),
+    :task(Task { open: 11, end: 24, is_ticked: true }, [:words(" Ask "), :link(0, titled("Tam"))]),
+    :words("\n"),
+    :link(1, titled("Fog")),
+  ]
+}
+
+// Links and suggestions are as they're quoted, and each box is as it was typed.
+fn as_seen(body: Body, shown: [Passage]) -> Text {
+  var seen = ""
+  for passage in shown {
     match passage {
-      :words(text) => shown.add(text)
-      :suggestion(_, mention) => shown.add(sentence_of_mention(note.body, mention).focus)
-      :link(index, _) => shown.add(sentence_of_link(note.body, index).focus)
+      :words(text) => seen.add(text)
+      :suggestion(_, mention) => seen.add(sentence_of_mention(body, mention).focus)
+      :link(index, _) => seen.add(sentence_of_link(body, index).focus)
+      :task(task, line) =>
+        seen.add(body.text[task.box_start()..task.box_end()] + as_seen(body, line))
     }
   }
 
+  seen
+}
+
+test "a reader sees all of the text, apart from brackets" (scraps: List<Scrap>) {
+  notebook = notebook_with(text_of(scraps))
+  note = notebook.notes[1]
+  shown = as_seen(note.body, passages(note.body, suggestions(note, Titles(notebook))))
   expect shown.replace("[", "").replace("]", "") == note.body.text.replace("[", "").replace("]", "")
 }

@@ -3,6 +3,7 @@ import text_search
 import ./notebook { Notebook }
 import ./reading { Sentence, sentence_of_match }
 import ./spans { Span }
+import ./tasks { tasks }
 import ./title { Title, fold }
 import ./trail { Place, place_of }
 
@@ -25,20 +26,33 @@ pub fn hits(notebook: Notebook, typed: Str, most: Size) -> List<Hit> {
   found
 }
 
-// A reader doesn't see a link's brackets, so they only count if she has typed one.
+// A reader doesn't see a link's brackets or a box's text, so they only count if she has typed a
+// bracket.
 fn first_match(text: Str, typed: Str) -> Span? {
   skips_brackets = not typed.bytes.any(is_bracket)
-  searched: Text = if skips_brackets { text.replace("[", "").replace("]", "") } else { text }
+  seen: Text = if skips_brackets { with_boxes_blanked(text) } else { text }
+  searched: Text = if skips_brackets { seen.replace("[", "").replace("]", "") } else { seen }
   matches = text_search.find_all(searched, typed)
   first = try matches.first()
 
   // This has where each byte of `searched` is in `text`.
   var positions = List<Size>()
-  for at, byte in text.bytes {
+  for at, byte in seen.bytes {
     if not (skips_brackets and is_bracket(byte)) { positions.push(at) }
   }
 
   Span { start: positions[first.start], end: positions[first.end - 1] + 1 }
+}
+
+// Everything else stays where it was.
+fn with_boxes_blanked(text: Str) -> Text {
+  var blanked = ""
+  for task in tasks(text) {
+    blanked.add(text[blanked.size..task.box_start()])
+    blanked.add(" ".repeat(task.box_end() - task.box_start()))
+  }
+
+  blanked + text[blanked.size..]
 }
 
 fn is_bracket(byte: u8) -> Bool { byte is '[' | ']' }

@@ -1,5 +1,5 @@
 import ./helpers { Scrap, notebook_of, text_of }
-import ./reading { passages }
+import ./reading { passages, words_of }
 
 test "the closest title comes first" {
   notebook = notebook_of([("Sea fog", ""), ("Fög bell", ""), ("Tower", "fog"), ("Fog", "")])
@@ -24,6 +24,7 @@ test "each line that a reader sees can be searched for, and so can what was type
     match passage {
       :words(text) | :suggestion(text, _) => shown.add(text)
       :link(_, title) => shown.add(title.text)
+      :task(_, line) => shown.add("\n{words_of(line)}")
     }
   }
 
@@ -32,4 +33,16 @@ test "each line that a reader sees can be searched for, and so can what was type
   for line in "{seen}\n{text_of(scraps)}".lines() {
     if line.bytes.any(byte => byte is 'a'..='z') { expect hits(notebook, line, 8).size == 1 }
   }
+}
+
+fn found_in(text: Str, typed: Str) -> Text? {
+  sentence = try (try hits(notebook_of([("Jobs", text)]), typed, 8).first()).sentence
+  "{sentence.before}<{sentence.focus}>{sentence.after}"
+}
+
+test "a box is only found by a search that has a bracket" {
+  expect found_in("- [x] Sweep", "x") is none
+  expect found_in("- [x] Sweep\n- [ ] Wax", "x") == "☐ Wa<x>"
+  expect found_in("* [x] x x", "x x") == "☑ <x x>"
+  expect found_in("- [x] Sweep\n- [ ] Wax", "[ ]") == "<☐> Wax"
 }

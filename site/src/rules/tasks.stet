@@ -54,6 +54,23 @@ pub fn tasks(text: Str) -> List<Task> {
   found
 }
 
+pub fn with_tick(text: Str, open: Size, is_ticked: Bool) -> Text {
+  proved require is_box(text, open)
+  claim is_ticked_as(text, result, open, is_ticked)
+
+  // No box is made or lost.
+  claim every at: Int { is_box(result, at) == is_box(text, at) }
+
+  text[..open + 1] + (if is_ticked { "x" } else { " " }) + text[open + 2..]
+}
+
+// Says that `now` is `was` with an x or a space in the box that opens here, and no other change.
+pub spec fn is_ticked_as(was: [u8], now: [u8], open: Int, is_ticked: Bool) -> Bool {
+  now.size == was.size and every at, byte in was {
+    now[at] == if at != open + 1 { byte } else if is_ticked { 'x' } else { ' ' }
+  }
+}
+
 pub fn has_box_at(text: [u8], open: Size) -> Bool {
   claim result == is_box(text, open)
 

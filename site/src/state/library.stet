@@ -130,6 +130,11 @@ pub fn accept(id: Int, mention: Mention) {
   change("linking to {quoted(mention.target)}", (edit next) => next.write(id, text, Clock.now()))
 }
 
+pub fn set_ticked(id: Int, open: Size, is_ticked: Bool) {
+  verb = if is_ticked { "ticking" } else { "unticking" }
+  change("{verb} a task in {quoted(id)}", (edit next) => next.set_ticked(id, open, is_ticked, Clock.now()))
+}
+
 pub fn dismiss(id: Int, name: Title) {
   dismissed = @notebook.notes[id].dismissed + [name]
   change("dismissing “{name.text}”", (edit next) => next.set_dismissed(id, dismissed))

@@ -23,3 +23,6 @@ footer { margin-top: auto; padding-top: 1rem; border-top: 1px solid var(--rule);
 }
 
 .prose button:hover { background-size: 100% 1.3em; }
+
+.prose input { margin: 0 0.2em 0.15em 0; font-size: 1rem; vertical-align: middle; }
+.done, .prose .done a { color: var(--muted-foreground); }

@@ -3,8 +3,9 @@ import icons { Icon }
 import widgets/relative_time { RelativeTime }
 import ../rules/address
 import ../rules/notebook { Note }
-import ../rules/reading { passages }
+import ../rules/reading { Passage, passages, words_of }
 import ../rules/suggestions { suggestions }
+import ../rules/tasks { Task }
 import ../rules/title { Title }
 import ../rules/trail { place_titled }
 import ../state/dialogs
@@ -73,32 +74,46 @@ pub view BlankSheet(title: Title) {
 view Prose(note: Note) {
   <div class="prose">
     if note.body.text.is_blank() { <i class="muted">"This note is empty."</i> }
-    for position, passage in passages(note.body, suggestions(note, library.titles)) key position {
-      match passage {
-        :words(text) => "{text}"
-        :suggestion(text, mention) => {
-          <button
-            class="plain"
-            data-tip="Make this a link"
-            on.click={library.accept(note.id, mention)}
-          >
-            {text}
-          </button>
-        }
-        :link(index, title) => {
-          place = place_titled(library.notebook, title)
-          <a
-            href={address.href(place)}
-            class.unwritten={place.id is none}
-            class.lit={threads.lit.has(index)}
-            style.anchor-name="--link-{index}"
-            on.pointerenter={threads.light([index])}
-            on.pointerleave={threads.light([])}
-          >
-            {title.text}
-          </a>
-        }
-      }
-    }
+    <Passages id={note.id} shown={passages(note.body, suggestions(note, library.titles))}/>
   </div>
+}
+
+view Passages(id: Int, shown: [Passage]) {
+  for position, passage in shown key position {
+    match passage {
+      :words(text) => "{text}"
+      :suggestion(text, mention) => {
+        <button class="plain" data-tip="Make this a link" on.click={library.accept(id, mention)}>
+          {text}
+        </button>
+      }
+      :link(index, title) => {
+        place = place_titled(library.notebook, title)
+        <a
+          href={address.href(place)}
+          class.unwritten={place.id is none}
+          class.lit={threads.lit.has(index)}
+          style.anchor-name="--link-{index}"
+          on.pointerenter={threads.light([index])}
+          on.pointerleave={threads.light([])}
+        >
+          {title.text}
+        </a>
+      }
+      :task(task, line) => <TaskLine id={id} task={task} line={line}/>
+    }
+  }
+}
+
+// The words aren't a <label>, since a click on them may be meant for a link or a suggestion.
+view TaskLine(id: Int, task: Task, line: [Passage]) {
+  live words = words_of(line)
+
+  <input
+    type="checkbox"
+    aria-label={if @words.is_blank() { "Empty task" } else { @words.trim() }}
+    checked={task.is_ticked}
+    on.change={library.set_ticked(id, task.open, checked)}
+  />
+  <span class="task" class.done={task.is_ticked}><Passages id={id} shown={line}/></span>
 }

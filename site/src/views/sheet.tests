@@ -1,0 +1,125 @@
+import test_tabs { BrowserTab, css, open_tab, role, wait }
+import ../helpers { box, import_file, open_note, open_with, text_of, ticks }
+
+with test_tabs
+
+const jobs = "- [ ] Oil the lamp\n- [ ] Oil the lamp\n- [X] Wind the clock"
+
+test "a task has a box that isn't a link, and the rest of its line is as usual" {
+  tab = open_with([
+    ("Chapter 3", "To do:\n- [x] Ask [Tam]\n- [ ] Cut the fog scene"),
+    ("Tam", ""),
+    ("Fog", ""),
+  ])
+  expect ticks(tab) == [true, false] and tab.texts(css(".prose .done")) == ["Ask Tam"]
+  expect tab.is_checked(role(:checkbox, "Ask Tam"))
+  expect not tab.is_checked(role(:checkbox, "Cut the fog scene"))
+  expect tab.texts(css(".citations h3")) == ["Tam"]
+  open_note(tab, "Tam")
+  expect tab.texts(css(".backlinks .quote")) == ["☑ Ask Tam"]
+  tab.click("Loose ends")
+  expect tab.is_visible("Every link leads to a note.")
+  expect tab.texts(css(".missing .quote")) == ["☐ Cut the fog scene"]
+  open_note(tab, "Chapter 3")
+  tab.click(css(".prose button"))
+  expect text_of(tab, "Chapter 3") == "To do:\n- [x] Ask [Tam]\n- [ ] Cut the [fog] scene"
+}
+
+test "a click ticks or unticks just that box, and is one saved Undo step" {
+  tab = open_with([("Jobs", jobs)])
+  tab.click(box(2))
+  tab.click(box(3))
+  expect ticks(tab) == [false, true, false] and tab.is_focused(box(3))
+  expect text_of(tab, "Jobs") == "- [ ] Oil the lamp\n- [x] Oil the lamp\n- [ ] Wind the clock"
+  tab.click("Undo")
+  expect tab.is_visible("Undid unticking a task in “Jobs”.") and ticks(tab) == [false, true, true]
+  tab.reload()
+  wait(1s)
+  expect ticks(tab) == [false, true, true]
+  expect text_of(tab, "Jobs") == "- [ ] Oil the lamp\n- [x] Oil the lamp\n- [X] Wind the clock"
+}
+
+test "Space ticks and unticks a box, which keeps the focus, and the keys still work there" {
+  tab = open_with([("Jobs", jobs)])
+  edited = tab.texts(css(".sheet header p"))
+  tab.focus(box(1))
+  tab.press("space")
+  expect ticks(tab) == [true, false, true] and tab.is_focused(box(1))
+  expect tab.texts(css(".sheet header p")) != edited
+  tab.press("space")
+  expect ticks(tab) == [false, false, true] and tab.is_focused(box(1))
+  tab.press("control+z")
+  expect ticks(tab) == [true, false, true]
+  tab.press("control+z")
+  expect ticks(tab) == [false, false, true] and tab.texts(css(".sheet header p")) == edited
+  expect text_of(tab, "Jobs") == jobs
+}
+
+test "only a line that begins with a bullet and a box is a task" {
+  others = "-[ ] b\n- [ ]c\n- [  ] d\nThen - [ ] e\n1. [ ] f"
+  tab = open_with([("Forms", "  * [x] a\n- [ ]\n{others}\n- [Tam] rows"), ("Tam", "")])
+  expect ticks(tab) == [true, false] and tab.is_visible(role(:checkbox, "Empty task"))
+  expect tab.bounding_box(box(1)).x > tab.bounding_box(box(2)).x + 5.0
+  expect tab.texts(css(".prose"))[0].words().list() == "a {others} - Tam rows".words().list()
+  open_note(tab, "Tam")
+  expect tab.texts(css(".backlinks .quote")) == ["- Tam rows"]
+}
+
+test "boxes last through a rename, a merge, an export and an import" {
+  tab = open_with([("Tam", ""), ("Jobs", "- [x] Ask [Tam]"), ("More", "- [ ] Pay [tam]")])
+  tab.click("Rename")
+  tab.type("New title", "Tom")
+  expect tab.is_visible("2 links will be updated. No other text changes.")
+  tab.press("enter")
+  open_note(tab, "More")
+  tab.click("Merge")
+  tab.click(role(:option, "Jobs"))
+  tab.click("Merge notes")
+  merged = "- [x] Ask [Tom]\n\n- [ ] Pay [Tom]"
+  expect text_of(tab, "Jobs") == merged and ticks(tab) == [true, false]
+  tab.click("More")
+  tab.click("Export as Markdown")
+  exported = tab.downloads()[0].body
+  tab.click("More")
+  tab.click("Start an empty notebook…")
+  tab.click("Delete all notes")
+  import_file(tab, "notes.md", exported)
+  expect text_of(tab, "Jobs") == merged and ticks(tab) == [true, false]
+  open_note(tab, "Tom")
+  expect tab.texts(css(".backlinks .quote")) == ["☑ Ask Tom", "☐ Pay Tom"]
+}
+
+test "a box adds nothing to the lists or the map" {
+  tab = open_with([("Done", "- [x] Sweep")])
+  tab.click("Loose ends")
+  expect tab.texts(css(".count")) == ["0", "0", "1"]
+  expect tab.texts(css(".alone :is(h3, p)")) == ["Done", "☑ Sweep"]
+  tab.click("Map")
+  expect tab.count(css(".node")) == 1
+}
+
+test "a link in a list still has its backlink once its note is called x" {
+  tab = open_with([("Tam", ""), ("Crew", "- [Tam] rows\n- [x] Sweep")])
+  tab.click("Rename")
+  tab.type("New title", "x")
+  tab.press("enter")
+  tab.reload()
+  wait(1s)
+  expect tab.texts(css(".backlinks .quote")) == ["- x rows"]
+  expect text_of(tab, "Crew") == "- [[x]] rows\n- [x] Sweep" and ticks(tab) == [true]
+}
+
+test "two tabs that tick and write in one list keep each other's work" {
+  first = open_with([("Jobs", "- [ ] Oil\n- [ ] Wind")])
+  second = open_tab("/")
+  wait(1s)
+  first.click("Oil")
+  wait(1s)
+  second.click("Edit")
+  second.type("Text", "- [ ] Trim\n{second.value("Text")}")
+  second.click("Done")
+  wait(1s)
+  first.click("Wind")
+  wait(1s)
+  expect ticks(first) == [false, true, true] and ticks(second) == [false, true, true]
+}
