@@ -132,7 +132,10 @@ pub fn accept(id: Int, mention: Mention) {
 
 pub fn set_ticked(id: Int, open: Size, is_ticked: Bool) {
   verb = if is_ticked { "ticking" } else { "unticking" }
-  change("{verb} a task in {quoted(id)}", (edit next) => next.set_ticked(id, open, is_ticked, Clock.now()))
+  change(
+    "{verb} a task in {quoted(id)}",
+    (edit next) => next.set_ticked(id, open, is_ticked, Clock.now()),
+  )
 }
 
 pub fn dismiss(id: Int, name: Title) {

@@ -1,7 +1,7 @@
 // Runs of changes are made through the page, and to a plain list of names and texts beside it.
 import random
 import test_tabs { BrowserTab, css, role, wait }
-import ../helpers { open_note, open_with, other_names, text_of }
+import ../helpers { box, open_note, open_with, other_names, text_of, ticks }
 import ../rules/helpers as scraps { Scrap }
 import ../rules/plain
 
@@ -14,6 +14,7 @@ table Name   | text: Str {
   cafe       | "cafe\u{301}"
   reef       | "Reef"
   lighthouse | "灯台"
+  cross      | "x"
 }
 
 // A number picks one of the notes that there are by then.
@@ -25,6 +26,7 @@ type Step =
   | dismiss(u8)
   | write(u8, Text)
   | link(u8)
+  | tick(u8, u8)
   | create(Name)
   | delete(u8)
   | undo
@@ -167,8 +169,21 @@ fn take_first_suggestion(tab: BrowserTab, edit model: Model, note: PlainNote) {
   found = suggested_in(note, model.notes)
   plain.Found { start, end, .. } = found.first() else return
   open_note(tab, note.title)
-  tab.click(css(".prose button:first-of-type"))
-  text = "{note.text[..start]}[{note.text[start..end]}]{note.text[end..]}"
+  task = plain.boxes(note.text).find_where(it => it.end <= start < it.end + it.words.size)
+  parent = task.map(index => ".task:nth-of-type({index + 1})") else ".prose"
+  tab.click(css("{parent} > button:first-of-type"))
+  text = plain.with_link(note.text[..start], note.text[start..end], note.text[end..])
+  model.change(replaced(model.notes, note, PlainNote { ..note, text }))
+}
+
+fn click_box(tab: BrowserTab, edit model: Model, note: PlainNote, number: u8) {
+  boxes = plain.boxes(note.text)
+  if boxes.is_empty() { return }
+  index = Int(number) % boxes.size
+  plain.Box { end, is_ticked, .. } = boxes[index]
+  open_note(tab, note.title)
+  tab.click(box(index + 1))
+  text = note.text[..end - 3] + (if is_ticked { "[ ]" } else { "[x]" }) + note.text[end..]
   model.change(replaced(model.notes, note, PlainNote { ..note, text }))
 }
 
@@ -204,6 +219,7 @@ fn take_step(tab: BrowserTab, edit model: Model, step: Step) {
     :dismiss(note) => dismiss_first_suggestion(tab, edit model, model.pick(note) else return)
     :write(note, typed) => write_in(tab, edit model, model.pick(note) else return, typed)
     :link(note) => take_first_suggestion(tab, edit model, model.pick(note) else return)
+    :tick(note, number) => click_box(tab, edit model, model.pick(note) else return, number)
     :create(name) => create_note(tab, edit model, name.text)
     :delete(note) => delete_note(tab, edit model, model.pick(note) else return)
     :undo => if model.past.pop() is some(notes) {
@@ -270,6 +286,7 @@ fn read_back(tab: BrowserTab, notes: [PlainNote]) {
   for note in notes {
     expect text_of(tab, note.title).replace("\r", "") == note.text.replace("\r", "")
     expect other_names(tab) == note.others.sorted_by(name => name.lower_ascii())
+    expect ticks(tab) == plain.boxes(note.text).map(it => it.is_ticked)
     expect shown(tab, ".prose button")
       == suggested_in(note, notes).map(found => squeezed(note.text[found.start..found.end]))
   }
@@ -290,9 +307,9 @@ fn read_back(tab: BrowserTab, notes: [PlainNote]) {
 
 fn run(endings: [Text], steps: [Step]) {
   openings = [
-    ("Fog", "[fog] [Bell] [Reef]\ncafé in fog, "),
-    ("Bell", "[[FOG]] [café] fog "),
-    ("Café", "[Fog bell] [灯台] bell "),
+    ("Fog", "[fog] [Bell] [Reef]\n- [X] café in fog, "),
+    ("Bell", "- x\n* [Fog]\n- [ ] [[FOG]] [café] fog "),
+    ("Café", "- [Fog bell] [灯台] bell\n\t* [x] "),
     ("Fog bell", ""),
   ]
   notes = List.filled_by(4, index => PlainNote {
@@ -324,7 +341,7 @@ fn draw_step(edit dice: random.Rng) -> Step {
   (note, other) = (u8(dice.below(60)), u8(dice.below(60)))
   name = Name.all[dice.below(Name.all.size)]
   keeps = dice.below(2) == 0
-  match dice.below(28) {
+  match dice.below(31) {
     0..=3 => :rename(note, name, keeps)
     4..=6 => :merge(note, other, keeps)
     7..=10 => :undo
@@ -336,12 +353,13 @@ fn draw_step(edit dice: random.Rng) -> Step {
     19..=22 => :add_name(note, name)
     23..=24 => :remove_name(note)
     25..=26 => :dismiss(note)
+    27..=29 => :tick(note, other)
     else => :reload
   }
 }
 
 // A run takes seconds, so these are drawn from a few seeds and not by the test's parameters.
-test "after a run of changes, every name, text, backlink and suggestion is what the plain rules give" {
+test "after a run of changes, every name, text, box, backlink and suggestion is what the plain rules give" {
   set_time_limit(5m)
   var dice = random.new(each(0..12))
   endings = List.filled_by(4, _ => draw_text(edit dice))
