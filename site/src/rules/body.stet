@@ -1,5 +1,5 @@
 // A note's text, read as links and the prose between them. A task's box counts as prose here.
-import ./tasks { is_box_place, is_tick }
+import ./tasks { could_be_box, is_box, is_box_place, is_tick }
 import ./title { Title, can_be_title, ends_title, is_title }
 
 part body_proofs
@@ -18,6 +18,8 @@ pub data Link {
 
 // The link as it's typed, with its brackets.
 pub fn Link.written(self) -> Text {
+  claim result == bracketed(@title.text, @is_doubled)
+
   if @is_doubled { "[[{@title.text}]]" } else { "[{@title.text}]" }
 }
 
@@ -25,14 +27,22 @@ pub fn Link.written(self) -> Text {
 pub fn Link.retitled(self, title: Title) -> Link {
   claim result.title == title and is_respelled(self, result)
 
-  Link { ..self, title, is_doubled: @is_doubled or (@is_in_box_place and is_tick(title.text)) }
+  Link { ..self, title, is_doubled: @is_doubled or (@is_in_box_place and title.text is "x" | "X") }
 }
 
 // Says that nothing but the title has changed, unless that needs a second pair of brackets.
 pub spec fn is_respelled(was: Link, now: Link) -> Bool {
   now.before == was.before
     and now.is_in_box_place == was.is_in_box_place
-    and now.is_doubled == (was.is_doubled or (was.is_in_box_place and now.title.text is "x" | "X"))
+    and now.is_doubled == has_two_pairs(was, now.title)
+}
+
+pub spec fn has_two_pairs(link: Link, title: Title) -> Bool {
+  link.is_doubled or (link.is_in_box_place and is_tick(title.text))
+}
+
+pub spec fn bracketed(title: [u8], is_doubled: Bool) -> [u8] {
+  if is_doubled { "[[" + title + "]]" } else { "[" + title + "]" }
 }
 
 // `tail` is the prose after the last link.
@@ -67,7 +77,7 @@ pub spec fn fits(link: Link, is_at_start: Bool, next: u8) -> Bool {
     and (link.is_doubled or not (link.before.bytes.last() == '[' and next == ']'))
 }
 
-pub fn first_or(text: [u8], next: u8) -> u8 {
+pub spec fn first_or(text: [u8], next: u8) -> u8 {
   if text.is_empty() { next } else { text[0] }
 }
 
@@ -93,7 +103,7 @@ pub spec fn has_no_link_before(text: [u8], end: Int, is_at_start: Bool, next: u8
 }
 
 pub spec fn spelled(links: [Link]) -> [u8] {
-  links.flat_map(link => link.before.bytes + link.written().bytes)
+  links.flat_map(link => link.before.bytes + bracketed(link.title.text, link.is_doubled))
 }
 
 pub fn Body.new(text: Str) -> Body {
@@ -103,13 +113,14 @@ pub fn Body.new(text: Str) -> Body {
   while first_link(rest, links.is_empty()) is some((open, close)) {
     // Whatever leaves `rest` goes into a link.
     invariant text == spelled(links) + rest
+    invariant are_links(links, rest, true)
 
     title = Title.of(rest[open + 1..close]) else panic("a link holds a title")
     is_doubled = rest.get(open - 1) == '[' and rest.get(close + 1) == ']'
     extra = if is_doubled { 1 } else { 0 }
     before = rest[..open - extra]
     rest = rest[close + 1 + extra..]
-    is_in_box_place = is_box_place(before, links.is_empty(), first_or(rest, '\n'))
+    is_in_box_place = could_be_box(before, links.is_empty(), rest.get(0) else '\n')
     links.push(Link { before, title, is_doubled, is_in_box_place })
   }
 
@@ -129,8 +140,8 @@ fn first_link(text: Str, is_at_start: Bool) -> (Size, Size)? {
     if byte != ']' { continue }
     open = text.bytes[..close].find_last_where(ends_title) else continue
     if text[open] != '[' or not is_title(text[open + 1..close]) { continue }
-    is_box = is_tick(text.bytes[open + 1..close])
-      and is_box_place(text.bytes[..open], is_at_start, first_or(text.bytes[close + 1..], '\n'))
+    is_box = text[open + 1..close] is "x" | "X"
+      and could_be_box(text.bytes[..open], is_at_start, text.get(close + 1) else '\n')
     if not is_box { return (open, close) }
   }
 
@@ -152,7 +163,7 @@ pub spec fn relinked_text(body: Body, from: Title, to: Title) -> [u8] {
 
 spec fn respelled(link: Link, from: Title, to: Title) -> [u8] {
   title = if link.title.matches(from) { to } else { link.title }
-  link.before.bytes + link.retitled(title).written().bytes
+  link.before.bytes + bracketed(title.text, has_two_pairs(link, title))
 }
 
 pub spec fn joined(first: [u8], second: [u8]) -> [u8] {
@@ -236,6 +247,42 @@ pub proof fn reads_one_way(a: Body, b: Body) {
   same_parts(a.links, a.tail, b.links, b.tail, true)
 }
 
+// A body's claims look at one stretch of prose at a time. This says that what they take for a box,
+// or for a link, is the same when the whole text is looked at, as `tasks` does.
+pub proof fn is_link_unless_box(
+  earlier: [Link],
+  stretch: [u8],
+  later: [u8],
+  open: Int,
+  close: Int,
+) {
+  require 0 <= open < close < stretch.size and stretch[open] == '[' and stretch[close] == ']'
+  require can_be_title(stretch[open + 1..close])
+  claim is_link(stretch, open, close, earlier.is_empty(), first_or(later, '\n'))
+    == not is_box(spelled(earlier) + stretch + later, spelled(earlier).size + open)
+
+  ends_in_bracket(earlier)
+}
+
+// No link is a box.
+pub proof fn is_no_box(body: Body, index: Size) {
+  require index < body.links.size
+
+  spec open = spelled(body.links[..index]).size + body.links[index].before.size
+  claim body.text[open] == '[' and not is_box(body.text, open) and not is_box(body.text, open + 1)
+
+  spec link = body.links[index]
+  spec rest = spelled(body.links[index + 1..]) + body.tail
+  prove body.links == body.links[..index] + [link] + body.links[index + 1..]
+  prove body.text
+    == spelled(body.links[..index])
+      + link.before.bytes
+      + bracketed(link.title.text, link.is_doubled)
+      + rest
+  prove fits(link, index == 0, first_or(rest, '\n'))
+  ends_in_bracket(body.links[..index])
+}
+
 // There's only one way to relink a text, and it leaves each line where it was.
 pub proof fn relinks_one_way(was: Body, now: Body, from: Title, to: Title) {
   require is_relinked(was, now, from, to)
@@ -244,7 +291,7 @@ pub proof fn relinks_one_way(was: Body, now: Body, from: Title, to: Title) {
 
   flat_map_same(
     now.links,
-    link => link.before.bytes + link.written().bytes,
+    link => link.before.bytes + bracketed(link.title.text, link.is_doubled),
     was.links,
     link => respelled(link, from, to),
   )

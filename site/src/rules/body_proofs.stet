@@ -8,22 +8,47 @@ proof fn same_parts(a: [Link], a_tail: [u8], b: [Link], b_tail: [u8], is_at_star
 
   if a.size > 0 { begins_with_first_link(a, a_tail, is_at_start) }
   if b.size > 0 { begins_with_first_link(b, b_tail, is_at_start) }
-  if a.size > 0 and b.size > 0 { same_parts(a[1..], a_tail, b[1..], b_tail, false) }
+  if a.size > 0 and b.size > 0 {
+    prove a[0].before.size + a[0].title.text.size + (if a[0].is_doubled { 1 } else { 0 })
+      == b[0].before.size + b[0].title.text.size + (if b[0].is_doubled { 1 } else { 0 })
+    prove a[0].title.text.size == b[0].title.text.size
+    prove a[0].is_doubled == b[0].is_doubled
+    same_parts(a[1..], a_tail, b[1..], b_tail, false)
+  }
 }
 
 proof fn begins_with_first_link(links: [Link], tail: [u8], is_at_start: Bool) {
   require links.size > 0 and is_reading(links, tail, is_at_start)
 
   spec text = spelled(links) + tail
+  spec rest = spelled(links[1..]) + tail
   spec extra = if links[0].is_doubled { 1 } else { 0 }
   spec open = links[0].before.size + extra
   spec close = open + 1 + links[0].title.text.size
   claim is_link(text, open, close, is_at_start, '\n')
   claim has_no_link_before(text, close, is_at_start, '\n')
   claim text[..open - extra] == links[0].before and text[open + 1..close] == links[0].title.text
-  claim text[close + 1 + extra..] == spelled(links[1..]) + tail
+  claim text[close + 1 + extra..] == rest
+  claim links[0].is_doubled == (text.get(open - 1) == '[' and text.get(close + 1) == ']')
+  claim fits(links[0], is_at_start, first_or(rest, '\n')) and is_reading(links[1..], tail, false)
 
-  prove text == links[0].before.bytes + links[0].written().bytes + spelled(links[1..]) + tail
+  spec written = bracketed(links[0].title.text, links[0].is_doubled)
+  prove text == links[0].before.bytes + written + rest
+  prove fits(links[0], is_at_start, first_or(rest, '\n'))
+  has_no_link_in_prose(text, links[0].before, is_at_start)
+}
+
+proof fn has_no_link_in_prose(text: [u8], prose: [u8], is_at_start: Bool) {
+  require prose.size < text.size and text[..prose.size] == prose and text[prose.size] == '['
+  require is_prose(prose, is_at_start, '[')
+  claim has_no_link_before(text, prose.size, is_at_start, '\n')
+
+  prove every close in 0..prose.size {
+    every open in 0..close { not is_link(text, open, close, is_at_start, '\n') }
+  } by {
+    prove not is_link(prose, open, close, is_at_start, '[')
+    prove text[..open] == prose[..open] and text[open + 1..close] == prose[open + 1..close]
+  }
 }
 
 // A link can't span lines, so a line break between two runs of prose never completes one. Nor does
@@ -51,7 +76,10 @@ proof fn first_link_adds_no_break(links: [Link]) {
   claim spelled(links).count_of('\n')
     == links[0].before.bytes.count_of('\n') + spelled(links[1..]).count_of('\n')
 
-  prove spelled(links) == links[0].before.bytes + links[0].written().bytes + spelled(links[1..])
+  prove spelled(links)
+    == links[0].before.bytes
+      + bracketed(links[0].title.text, links[0].is_doubled)
+      + spelled(links[1..])
 }
 
 proof fn empty_alike(body: Body, from: Title, to: Title) {
@@ -72,4 +100,8 @@ proof fn relinks_across_seam(first: Body, second: Body, both: Body, from: Title,
 
   spec rest = second.links[1..].flat_map(link => respelled(link, from, to)) + second.tail
   prove relinked_text(second, from, to) == respelled(second.links[0], from, to) + rest
+}
+
+proof fn ends_in_bracket(links: [Link]) {
+  claim if links.is_empty() { spelled(links).is_empty() } else { spelled(links).last() == ']' }
 }

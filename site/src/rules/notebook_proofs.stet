@@ -44,6 +44,14 @@ proof fn leaves_no_link(was: Notebook, now: Notebook, from: Title, to: Title) {
   claim every _, note in now.notes {
     every link in note.body.links { not link.title.matches(from) }
   }
+
+  prove every id, note in now.notes {
+    every index, link in note.body.links { not link.title.matches(from) }
+  } by {
+    prove is_relinked(was.notes[id].body, note.body, from, to)
+    spec former = was.notes[id].body.links[index]
+    prove link.title == if former.title.matches(from) { to } else { former.title }
+  }
 }
 
 // Once they're one, each name is a name of the note that has taken over, or else is rewritten.

@@ -78,13 +78,23 @@ pub fn has_box_at(text: [u8], open: Size) -> Bool {
     and text[open] == '['
     and text[open + 1] is ' ' | 'x' | 'X'
     and text[open + 2] == ']'
-    and is_box_place(text[..open], true, text.get(open + 3) else '\n')
+    and could_be_box(text[..open], true, text.get(open + 3) else '\n')
 }
 
-// Whether brackets that come after `head`, and before the byte `next`, are where a task has its
-// box. `is_at_start` says that no text comes before `head`. The end of a text counts as a line
-// break.
-pub fn is_box_place(head: [u8], is_at_start: Bool, next: u8) -> Bool {
+// Says that brackets which come after `head`, and before the byte `next`, are where a task has its
+// box. `is_at_start` says that no text comes before `head`. A text's end counts as a line break.
+pub spec fn is_box_place(head: [u8], is_at_start: Bool, next: u8) -> Bool {
+  next is ' ' | '\n'
+    and head.size >= 2
+    and head[head.size - 2] is '-' | '*'
+    and head[head.size - 1] == ' '
+    and begins_line(head, head.size - 2)
+    and (is_at_start or any at in 0..head.size { head[at] == '\n' })
+}
+
+pub fn could_be_box(head: [u8], is_at_start: Bool, next: u8) -> Bool {
+  claim result == is_box_place(head, is_at_start, next)
+
   if next is not ' ' | '\n' or head.size < 2 { return false }
   bullet = head.size - 2
   if head[bullet] is not '-' | '*' or head[bullet + 1] != ' ' { return false }
@@ -92,5 +102,5 @@ pub fn is_box_place(head: [u8], is_at_start: Bool, next: u8) -> Bool {
   head[last] == '\n'
 }
 
-// Whether a ticked box could have this between its brackets.
-pub fn is_tick(text: [u8]) -> Bool { text.size == 1 and text[0] is 'x' | 'X' }
+// Says that a ticked box could have this between its brackets.
+pub spec fn is_tick(text: [u8]) -> Bool { text.size == 1 and text[0] is 'x' | 'X' }
