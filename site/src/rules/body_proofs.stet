@@ -8,13 +8,7 @@ proof fn same_parts(a: [Link], a_tail: [u8], b: [Link], b_tail: [u8], is_at_star
 
   if a.size > 0 { begins_with_first_link(a, a_tail, is_at_start) }
   if b.size > 0 { begins_with_first_link(b, b_tail, is_at_start) }
-  if a.size > 0 and b.size > 0 {
-    prove a[0].before.size + a[0].title.text.size + (if a[0].is_doubled { 1 } else { 0 })
-      == b[0].before.size + b[0].title.text.size + (if b[0].is_doubled { 1 } else { 0 })
-    prove a[0].title.text.size == b[0].title.text.size
-    prove a[0].is_doubled == b[0].is_doubled
-    same_parts(a[1..], a_tail, b[1..], b_tail, false)
-  }
+  if a.size > 0 and b.size > 0 { same_parts(a[1..], a_tail, b[1..], b_tail, false) }
 }
 
 proof fn begins_with_first_link(links: [Link], tail: [u8], is_at_start: Bool) {
@@ -42,13 +36,6 @@ proof fn has_no_link_in_prose(text: [u8], prose: [u8], is_at_start: Bool) {
   require prose.size < text.size and text[..prose.size] == prose and text[prose.size] == '['
   require is_prose(prose, is_at_start, '[')
   claim has_no_link_before(text, prose.size, is_at_start, '\n')
-
-  prove every close in 0..prose.size {
-    every open in 0..close { not is_link(text, open, close, is_at_start, '\n') }
-  } by {
-    prove not is_link(prose, open, close, is_at_start, '[')
-    prove text[..open] == prose[..open] and text[open + 1..close] == prose[open + 1..close]
-  }
 }
 
 // A link can't span lines, so a line break between two runs of prose never completes one. Nor does
