@@ -101,8 +101,9 @@ one title, and that's only tested.
 
 ### Renaming or merging a note updates every link to it, and changes no other text
 
-Links by the old title are rewritten, and those by other names keep their words. This is proved
-(notebook.stet, body.stet and preview.stet), and so are these:
+Links by the old title are rewritten, and those by other names keep their words. A link gains a
+second pair of brackets just where it would otherwise be a box. This is proved (notebook.stet,
+body.stet and preview.stet), and so are these:
 
 - A rename is refused only if another note has that name, and any two notes can be merged.
 - A renamed note has its new title, its other names and, if she keeps it, its old title. A merged
@@ -117,8 +118,8 @@ Links by the old title are rewritten, and those by other names keep their words.
 - The preview has every line whose links will be rewritten, as it is and as it will be, and no other.
 - A note that takes an unwritten title gains just the links to that title, which the preview counts.
 
-The order of the preview's lines, that none is repeated, and that other names keep their spelling
-are only tested.
+The order of the preview's lines, that none is repeated, its count of the links by other names, and
+that other names keep their spelling are only tested.
 
 The preview also counts the old title's mentions, which are left for her to reword. Those in the
 note's own text count, and so do dismissed ones, but not those that lose to an overlapping name.
@@ -128,7 +129,8 @@ That's proved of the mentions that were found in one text. Adding up the notes i
 
 These are proved (body.stet, notebook.stet, backlinks.stet and connections.stet):
 
-- Every name in brackets is read as a link. No name belongs to two notes, or to one note twice.
+- Every name in brackets is read as a link unless it's a task's box, and no box is. No name belongs
+  to two notes, or to one note twice.
 - Each link, by any name, is once among the backlinks of the note that it leads to, and among no
   other's.
 - The left margin is given one card for each note that links here, under that note's title, and the
@@ -148,11 +150,24 @@ suggestions.stet and connections.stet):
   only for an overlapping one that's longer, or that wins a tie.
 - Whatever a note lists under "Mentioned without a link" is under "Could link to" in the other note.
   The reverse is proved for the notes that a shortcut, `may_mention`, doesn't skip.
-- Taking a suggestion adds two brackets and nothing else.
+- Taking a suggestion adds two brackets and nothing else, or four just where two would make a box.
 
-It's only tested that every mention is found, once, as whole words or emoji and outside links,
-however it's spaced, that a name's length is counted rightly, and that the shortcut skips no note
-that has a mention.
+It's only tested that every mention is found, once, as whole words or emoji and outside links
+and boxes, however it's spaced, that a name's length is counted rightly, and that the shortcut skips
+no note that has a mention.
+
+### A tick changes one character, and a box is ticked just when its text says so
+
+These are proved (tasks.stet and notebook.stet):
+
+- Every box in a text is found, once, and nothing else is. It's found ticked just when it has an `x`
+  or an `X`. Nothing but the text is saved for it.
+- Ticking or unticking writes `x` or a space in that box, and changes nothing else but the note's
+  date. No box is made or lost. It's refused only if there's no such note or no box there.
+
+It's only tested that the page draws the boxes that were found and ticks the one that's pressed,
+where a task's words end, what a card quotes, that a tick leaves the links as they were, and that
+boxes last through a rename, a merge, an export and an import.
 
 ### The rest
 
@@ -168,10 +183,10 @@ These are proved too:
   those that the notebook lacks.
 - In such a note, a link by one of the import's names leads to the note that came under that name, or
   to one that's the same but for those changes. It's rewritten only if that note lacks the name, and
-  no other text changes. Cutting files into notes and their names, which number a note gets, that no
-  other ending is taken for one, that a note which the files have twice is added once, and the count
-  of names left off are only tested. So is that an export, imported into an empty notebook, gives
-  back every title, other name and text.
+  no other text changes, but for a second pair of brackets where it would be a box. Cutting files
+  into notes and their names, which number a note gets, that no other ending is taken for one, that a
+  note which the files have twice is added once, and the count of names left off are only tested. So
+  is that an export, imported into an empty notebook, gives back every title, other name and text.
 - If the saved notes load, each is back as it was saved, with its dismissals, including those that an
   earlier version saved by a note's id. Its title differs only if it was blank or another saved note
   has that title too. Each other name is back on a note that was saved with that name. That they do
@@ -182,14 +197,15 @@ These are proved too:
   tested.
 
 Everything else is only tested: that the buttons call these rules with the right notes, what each
-screen shows, the browser's storage, two tabs at once, undo, search, export and the map. One thing is
-checked at run time, which is that a suggestion is still there when it's taken.
+screen shows, the browser's storage, two tabs at once, undo, search, export and the map. Two things
+are checked at run time: that a suggestion is still there when it's taken, and that a box is.
 
-rules/plain.tests has slow versions of the three rules that share no code with the page. The rules
-are compared with them on drawn texts, which have accents, Japanese, emoji and odd spaces.
+rules/plain.tests has slow versions of the rules for links, suggestions and tasks that share no code
+with the page. The rules are compared with them on drawn texts, which have accents, Japanese, emoji,
+boxes and odd spaces.
 rules/markdown.tests checks drawn imports whose names clash, and exports each result.
 state/library.tests takes the page through twelve drawn runs of 32 steps, such as new names, renames,
-merges, undos and reloads, and then reads back every name, text, backlink and suggestion.
+merges, ticks, undos and reloads, and then reads back every name, text, box, backlink and suggestion.
 state/dialogs.tests leaves each dialog that creates, renames, merges or deletes a note open while
 another tab makes a change, and views/names.tests has two tabs give out one name. The largest
 notebook that's tested has 805 notes, and the longest note has 3,000 lines.
