@@ -96,8 +96,12 @@ or `[X]`, followed by a space or the line's end.
 The rules are in site/src/rules, which has no vars or views. site/src/state holds and saves the
 notebook, and site/src/views draws it.
 
-The proofs cover calls that return. They all rely on `fold` in title.stet to say which spellings are
-one title, and that's only tested.
+Three gaps go for every proof below:
+
+- It's about the notes in one tab. A late save from another tab replaces a whole note, so it can
+  take back a tick, or a note's new title while the links to it stay rewritten.
+- It relies on `fold` in title.stet to say which spellings are one title, and that's only tested.
+- It says nothing of a call that panics or never ends.
 
 ### Renaming or merging a note updates every link to it, and changes no other text
 
@@ -111,8 +115,8 @@ body.stet and preview.stet), and so are these:
 - A rename ends the dismissals of just the names that the note gains or loses.
 - A merge keeps both texts whole, with a blank line between them unless one is empty. No link is
   made or broken where they meet.
-- The names that are dismissed in a merged note are just those that were dismissed in either note,
-  apart from the names of those two. Other notes only lose their dismissals of a title that isn't kept.
+- A merged note has just the dismissals of both notes, apart from those of their own names. Other
+  notes keep theirs, except that a dismissal of the title that goes ends unless she keeps that title.
 - A link that led to a note, by any name, still leads to it, or to the note that it was merged into.
   That includes the links in the text that moves.
 - The preview has every line whose links will be rewritten, as it is and as it will be, and no other.
@@ -123,7 +127,8 @@ that other names keep their spelling are only tested.
 
 The preview also counts the old title's mentions, which are left for her to reword. Those in the
 note's own text count, and so do dismissed ones, but not those that lose to an overlapping name.
-That's proved of the mentions that were found in one text. Adding up the notes is only tested.
+The count is proved for one note at a time. Finding the mentions, and adding up the notes' counts,
+are only tested.
 
 ### Every link has exactly one matching backlink
 
@@ -149,25 +154,45 @@ suggestions.stet and connections.stet):
 - The note's own names and the dismissed ones are never suggested. Any other mention is passed over
   only for an overlapping one that's longer, or that wins a tie.
 - Whatever a note lists under "Mentioned without a link" is under "Could link to" in the other note.
-  The reverse is proved for the notes that a shortcut, `may_mention`, doesn't skip.
+  The reverse holds too, unless a quick first look (`may_mention`) skips the other note by mistake.
 - Taking a suggestion adds two brackets and nothing else, or four just where two would make a box.
 
-It's only tested that every mention is found, once, as whole words or emoji and outside links
-and boxes, however it's spaced, that a name's length is counted rightly, and that the shortcut skips
-no note that has a mention.
+Finding the mentions is only tested: that each is found once, however it's spaced, as whole words or
+emoji, and outside links, boxes and web addresses. So are counting a name's length, and that the
+quick look skips no note that has a mention.
 
 ### A tick changes one character, and a box is ticked just when its text says so
 
 These are proved (tasks.stet and notebook.stet):
 
 - Every box in a text is found, once, and nothing else is. It's found ticked just when it has an `x`
-  or an `X`. Nothing but the text is saved for it.
+  or an `X`.
 - Ticking or unticking writes `x` or a space in that box, and changes nothing else but the note's
   date. No box is made or lost. It's refused only if there's no such note or no box there.
 
 It's only tested that the page draws the boxes that were found and ticks the one that's pressed,
 where a task's words end, what a card quotes, that a tick leaves the links as they were, and that
 boxes last through a rename, a merge, an export and an import.
+
+### An import changes no note that was there, and repeating it adds nothing
+
+This is proved (markdown.stet), and so are these:
+
+- Afterward the notebook has the title and text of each note in the files. They differ only by a
+  number on a title or a link, by a link by another name that's written as the title, or by a second
+  pair of brackets where a link would be a box.
+- A note that's added gets each of its other names in the files that the notebook lacks, and never
+  a name that isn't its own there. A note that was there already gains none.
+- In a note that's added, a link to a note in the files leads to that note, or to one that's the
+  same but for those differences. It's rewritten only if that note lacks the link's name.
+- An import fails only if a random id that it chose for a note is in use.
+
+These are only tested:
+
+- Cutting files into notes and their names, and that a note which the files have twice is added once.
+- Which number a note gets, that no other ending of a title is taken for a number, and the count of
+  names that were left off.
+- That an export, imported into an empty notebook, gives back every title, other name and text.
 
 ### The rest
 
@@ -176,29 +201,18 @@ These are proved too:
 - Writing in a note changes only its text and its date. Dismissing changes only its dismissals.
 - Adding a name is refused just when a note has it, and changes nothing else. Removing one, or
   deleting a note, changes nothing else but the dismissals of the names that go.
-- An import leaves the notes that were there as they were, and repeating it adds nothing. Afterward
-  the notebook has each of its notes, exactly or but for numbers on the title and links, and for
-  links by other names that are written as titles. It fails only if one of its random ids is in use.
-- A note that an import adds has only other names that are its own in the files, and gets each of
-  those that the notebook lacks.
-- In such a note, a link by one of the import's names leads to the note that came under that name, or
-  to one that's the same but for those changes. It's rewritten only if that note lacks the name, and
-  no other text changes, but for a second pair of brackets where it would be a box. Cutting files
-  into notes and their names, which number a note gets, that no other ending is taken for one, that a
-  note which the files have twice is added once, and the count of names left off are only tested. So
-  is that an export, imported into an empty notebook, gives back every title, other name and text.
-- If the saved notes load, each is back as it was saved, with its dismissals, including those that an
-  earlier version saved by a note's id. Its title differs only if it was blank or another saved note
-  has that title too. Each other name is back on a note that was saved with that name. That they do
-  load, which of two notes keeps a name, and saving an old dismissal again before its note is renamed
-  are only tested.
-- A move ends on a step for the note that was asked for, and keeps the way back. Going the same way
-  again keeps the steps ahead too. That a step follows its note through a rename or a merge is only
-  tested.
+- If the saved notes load, each is back as it was saved, with its dismissals, even those that an
+  earlier version saved. Its title differs only if it was blank or another saved note has that title
+  too. Each other name is back on a note that was saved with that name. It's only tested that they do
+  load, which of two notes keeps a name, and that an earlier version's dismissal lasts through a
+  rename.
+- A move along the trail ends on a step for the note that was asked for, and keeps the way back.
+  Going the same way again keeps the steps ahead too. Working out which note a step stands for is
+  only tested, and that includes following it through a rename or a merge.
 
 Everything else is only tested: that the buttons call these rules with the right notes, what each
-screen shows, the browser's storage, two tabs at once, undo, search, export and the map. Two things
-are checked at run time: that a suggestion is still there when it's taken, and that a box is.
+screen shows, the browser's storage, two tabs at once, undo, search, export and the map. Each time
+that she takes a suggestion or ticks a box, the page first checks that it's still there.
 
 rules/plain.tests has slow versions of the rules for links, suggestions and tasks that share no code
 with the page. The rules are compared with them on drawn texts, which have accents, Japanese, emoji,
