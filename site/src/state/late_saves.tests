@@ -1,5 +1,5 @@
 // A change that the browser can't save waits in its tab, and goes out with that tab's next save.
-import test_tabs { BrowserTab, css, open_tab, wait }
+import test_tabs { BrowserTab, css, open_tab, role, wait }
 import ../helpers { add_name, box, open_note, open_with, other_names, text_of }
 
 with test_tabs
@@ -33,6 +33,14 @@ fn rename(tab: BrowserTab, title: Str, new_title: Str) {
   wait(1s)
 }
 
+fn merge(tab: BrowserTab, title: Str, into: Str) {
+  open_note(tab, title)
+  tab.click("Merge")
+  tab.click(role(:option, into))
+  tab.click("Merge notes")
+  wait(1s)
+}
+
 fn remove_name(tab: BrowserTab, name: Str) {
   tab.click("Remove the name {name}")
   tab.click("Remove name")
@@ -42,6 +50,14 @@ fn remove_name(tab: BrowserTab, name: Str) {
 fn titles(tab: BrowserTab) -> List<Text> {
   tab.click("All notes")
   tab.texts(css("td a"))
+}
+
+// Each note's names, written as "Title|Other name|Another".
+fn all_names(tab: BrowserTab) -> List<Text> {
+  titles(tab).map(title => {
+    open_note(tab, title)
+    ([title] + other_names(tab)).join("|")
+  })
 }
 
 // Checks what both tabs show, and then what was saved.
@@ -79,4 +95,78 @@ test "writing that's saved late leaves the other names as another tab saved them
     expect text_of(tab, "Fog") == "Thick." and other_names(tab) == ["Fret"]
     expect tab.texts(css(".backlinks h2")) == ["Backlinks 1"]
   })
+}
+
+// The ways to change Fog that leave its names alone, and its text after each.
+table Change | text: Str {
+  tick       | "- [x] Log the [Bell]"
+  write      | "Thick."
+  link       | "- [ ] [Log] the [Bell]"
+  dismiss    | "- [ ] Log the [Bell]"
+  undo       | "- [ ] Log the [Bell]"
+  relink     | "- [ ] Log the [BELL]"
+}
+
+fn make_change(tab: BrowserTab, change: Change) {
+  match change {
+    :tick => tab.click(box(1))
+    :write => write(tab, "Fog", change.text)
+    :link => tab.click("Link Log in Fog")
+    :dismiss => tab.click("Dismiss Log in Fog")
+    :undo => {
+      rename(tab, "Fog", "Haze")
+      tab.click("Undo")
+    }
+    :relink => rename(tab, "Bell", "BELL")
+  }
+}
+
+// The ways to change who has Fog's names. `holder` is the note that has Fog's text in the end, and
+// `names` are those of every note but Bell and Log.
+table Naming | holder: Str | names: Str {
+  rename     | "Mist"      | "Mist|Haar, Reef"
+  promote    | "Haar"      | "Haar, Reef"
+  add        | "Fog"       | "Fog|Fret|Haar, Reef"
+  remove     | "Fog"       | "Fog, Reef"
+  hand_on    | "Mist"      | "Fog, Mist|Haar"
+  merge_in   | "Fog"       | "Fog|Haar|Reef"
+  merge_away | "Fog (2)"   | "Fog (2), Reef|Fog|Haar"
+  supplant   | "Fog (2)"   | "Fog, Fog (2)|Haar"
+}
+
+fn change_names(tab: BrowserTab, naming: Naming) {
+  match naming {
+    :rename => rename(tab, "Fog", "Mist")
+    :promote => rename(tab, "Fog", "Haar")
+    :add => add_name(tab, "Fret")
+    :remove => remove_name(tab, "Haar")
+    :hand_on => {
+      rename(tab, "Fog", "Mist")
+      rename(tab, "Reef", "Fog")
+    }
+    :merge_in => merge(tab, "Reef", "Fog")
+    :merge_away => merge(tab, "Fog", "Reef")
+    :supplant => {
+      tab.click("Delete")
+      tab.click("Delete note")
+      rename(tab, "Reef", "Fog")
+    }
+  }
+}
+
+test "whatever is saved late, its text arrives, and each name stays where another tab put it" {
+  set_time_limit(5m)
+  change = Change.all[each(0..Change.all.size)]
+  naming = Naming.all[each(0..Naming.all.size)]
+  (first, second) =
+    open_twice([("Fog|Haar", "- [ ] Log the [Bell]"), ("Reef", ""), ("Bell", ""), ("Log", "")])
+  for tab in [first, second] { tab.set_frame_rate(4) }
+
+  while_full(second, () => make_change(second, change))
+  change_names(first, naming)
+  wait(1s)
+  write(second, "Log", "a")
+  expect all_names(first).filter(names => names is not "Bell" | "BELL" | "Log").join(", ")
+    == naming.names
+  expect text_of(first, naming.holder) == change.text
 }
