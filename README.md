@@ -32,7 +32,7 @@ The owner has settled these.
   note, and a heading that has brackets doesn't.
 - **Turkish capitals have no rule of their own,** so "IŞIK" isn't "Işık".
 - **Several tabs may write.** If one renames a note while another has writing that isn't saved yet,
-  as when storage is full, that writing keeps the old link.
+  as when storage is full, that writing may keep the old link.
 - **The sample's notice stays** until she has a note of her own, even if she has written in the
   sample. Its button deletes what she wrote, after asking.
 - **Back follows the browser's history,** so it can reach a note that has left the trail. That counts
@@ -63,7 +63,7 @@ A first visit opens a sample notebook. **Start your own notebook** clears it.
 A title is a name too, and every name follows the rules for titles. No name belongs to two notes.
 
 - **Adding or removing one** is one Undo step that changes no text. Each first says how many links it
-  affects. If two tabs give out one name, a title keeps it, or else one of the two notes does.
+  affects. If two tabs give out one name at once, a title keeps it, or else one of the two notes does.
 - **A link by any name** leads to the note, reads as it was typed and has one backlink. Cards, the
   trail, the map and the lists show the note by its title. Search and `[` offer other names too.
 - **Every name is found without brackets,** and an overlap goes by the names in the sentence. A
@@ -98,8 +98,8 @@ notebook, and site/src/views draws it.
 
 Three gaps go for every proof below:
 
-- It's about the notes in one tab. A late save from another tab replaces a whole note, so it can
-  take back a tick, or a note's new title while the links to it stay rewritten.
+- It's about the notes in one tab, unless it says otherwise. A late save from another tab replaces a
+  note's text, so it can take back a tick, a rewritten link or the text that a merge brought in.
 - It relies on `fold` in title.stet to say which spellings are one title, and that's only tested.
 - It says nothing of a call that panics or never ends.
 
@@ -193,6 +193,21 @@ These are only tested:
 - Which number a note gets, that no other ending of a title is taken for a number, and the count of
   names that were left off.
 - That an export, imported into an empty notebook, gives back every title, other name and text.
+
+### Saving a note's text never takes back a rename that another tab had already saved
+
+A change that can't be saved, as when storage is full, waits in its tab and goes out with that tab's
+next save. These are proved of the names that a waiting note is given (late_save.stet):
+
+- If the note is still there, it has the title and each other name as another tab has since saved
+  them, unless the waiting change changed that one itself. Nothing but its names is touched.
+- It takes no name that another tab has since given to a different note.
+- Apart from such a name, what the change did to its names stands.
+
+So a waiting note that another tab has deleted or merged away comes back with its text, and gets a
+number if its title has gone to another note. That, reading what the other tab saved, and keeping
+track of what's waiting are only tested (state/late_saves.tests). A tab takes a moment to hear of
+another's save, and the browser has no lock, so in that moment the later save still wins whole.
 
 ### The rest
 

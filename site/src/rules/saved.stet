@@ -224,8 +224,8 @@ fn dismissed_in(saved: SavedNote, notes: [SavedNote]) -> List<Title> {
   texts.filter_map(text => Title.of(text))
 }
 
-fn free_title(wanted: Title, notebook: Notebook, notes: [SavedNote]) -> Title {
-  claim not is_listed(result, notes)
+pub fn free_title(wanted: Title, notebook: Notebook, notes: [SavedNote]) -> Title {
+  claim notebook.find(result) is none and not is_listed(result, notes)
 
   var title = wanted, number = 1
   while notebook.find(title) is not none or is_listed(title, notes) {

@@ -1,6 +1,6 @@
 // A change that the browser can't save waits in its tab, and goes out with that tab's next save.
 import test_tabs { BrowserTab, css, open_tab, role, wait }
-import ../helpers { add_name, box, open_note, open_with, other_names, text_of }
+import ../helpers { add_name, box, heading, open_note, open_with, other_names, text_of, ticks }
 
 with test_tabs
 
@@ -94,6 +94,63 @@ test "writing that's saved late leaves the other names as another tab saved them
   check_everywhere(first, second, tab => {
     expect text_of(tab, "Fog") == "Thick." and other_names(tab) == ["Fret"]
     expect tab.texts(css(".backlinks h2")) == ["Backlinks 1"]
+  })
+}
+
+test "a waiting rename keeps a name that another tab added, and its text is the later save" {
+  (first, second) = open_twice([("Fog", ""), ("Log", "In [Fog]."), ("Other", "")])
+  while_full(second, () => {
+    write(second, "Fog", "Thick.")
+    rename(second, "Fog", "Mist")
+  })
+
+  add_name(first, "Fret")
+  write(first, "Fog", "Thin.")
+  write(second, "Other", "a")
+  check_everywhere(first, second, tab => {
+    expect all_names(tab) == ["Log", "Mist|Fret", "Other"]
+    expect ["Log", "Mist"].map(title => text_of(tab, title)) == ["In [Mist].", "Thick."]
+  })
+}
+
+test "a waiting note follows a rename and its Undo, and can be written in again" {
+  (first, second) = open_twice([("Fog", "- [ ] Look"), ("Log", "In [Fog].")])
+  while_full(second, () => second.click(box(1)))
+  rename(first, "Fog", "Mist")
+  expect heading(second) == "Mist" and ticks(second) == [true] and second.is_disabled("Undo")
+  first.click("Undo")
+  wait(1s)
+  expect heading(second) == "Fog"
+  rename(first, "Fog", "Haar")
+  while_full(second, () => write(second, "Haar", "Thick."))
+  rename(first, "Haar", "Fret")
+  write(second, "Fret", "Thicker.")
+  check_everywhere(first, second, tab => {
+    expect ["Fret", "Log"].map(title => text_of(tab, title)) == ["Thicker.", "In [Fret]."]
+  })
+}
+
+test "a number that a waiting note got in a clash isn't taken for a rename" {
+  (first, second) = open_twice([("Fog", ""), ("Fog", ""), ("Other", "")])
+  while_full(second, () => write(second, "Fog (2)", "Thick."))
+  rename(first, "Fog (2)", "Mist")
+  write(second, "Other", "a")
+  expect titles(first) == ["Fog", "Mist", "Other"] and text_of(first, "Mist") == "Thick."
+}
+
+test "a save that comes straight after another tab's rename leaves it whole" {
+  is_waiting = each(false, true)
+  (first, second) = open_twice([("Fog", "- [ ] Look\n- [ ] Row"), ("Log", "In [Fog].")])
+  if is_waiting { while_full(second, () => second.click(box(1))) }
+  first.click("Rename")
+  first.type("New title", "Mist")
+  first.press("enter")
+  second.click(box(2))
+  wait(1s)
+  check_everywhere(first, second, tab => {
+    expect text_of(tab, "Log") == "In [Mist]."
+    open_note(tab, "Mist")
+    expect ticks(tab) == [is_waiting, true]
   })
 }
 

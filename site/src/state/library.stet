@@ -1,7 +1,9 @@
 // The notebook that's open, which is saved in the browser as it changes.
+import json
 import storage
 import extra/undo { History }
 import ../rules/body { Body }
+import ../rules/late_save { with_saved_names }
 import ../rules/markdown { Section }
 import ../rules/notebook { Note, Notebook }
 import ../rules/overlaps { Mention }
@@ -23,6 +25,13 @@ var history = History<Version>.new(max_steps: 50)
 // The note that's being typed in. All of one spell of typing is undone together.
 var typing_in: Int? = none
 
+// The notes whose changes may not be on disk yet, and the notebook without those changes.
+var waiting = Set<Int>()
+var last_saved = Notebook()
+
+// Waiting records, with the names that other tabs have since saved. They go out with the next save.
+var corrected = Map<Text, SavedNote>()
+
 pub var is_ready = false
 pub live notebook = @present.notebook
 pub live titles = Titles(@notebook)
@@ -34,7 +43,7 @@ pub live is_incomplete = @records.is_unavailable or not @records.unreadable.is_e
 pub live can_undo = @history.can_undo()
 pub live can_redo = @history.can_redo()
 
-live records = storage.records<SavedNote>("notes", on.outside_change: load())
+live records = storage.records<SavedNote>("notes", on.outside_change: catch_up())
 
 // This tells a first visit from a notebook that has been emptied.
 live has_begun = storage.slot("has-begun", false)
@@ -176,15 +185,68 @@ fn quoted(id: Int) -> Text { "“{@notebook.notes[id].title.text}”" }
 
 fn new_id() -> Int { first_own_id + Random.below(1_000_000_000_000) }
 
+fn catch_up() {
+  load()
+  if not @records.is_saved { keep_saved_names() }
+}
+
+// A save that failed is tried again with the next one. Until then, `records` has the waiting notes
+// in place of what's on disk, so this reads that for itself.
+action keep_saved_names() {
+  queue if running
+
+  ids = copy @waiting
+  files = Map.of(await Storage.files("notes/") else return, file => file)
+  var on_disk = List<SavedNote>()
+  for id in ids {
+    text = await Files.read_text(files.get("notes/{id}") else continue) else return
+    if json.try_decode<SavedNote>(text) is some(saved) { on_disk.push(saved) }
+  }
+
+  latest = latest_records()
+  now = from_saved(on_disk + latest.filter(saved => not ids.has(saved.id)))
+  for saved in latest.filter(saved => ids.has(saved.id)) {
+    mine = from_saved([saved]).notes[saved.id]
+    kept = with_saved_names(mine, @last_saved, now)
+    if kept != mine { @corrected["{saved.id}"] = to_saved(kept) }
+  }
+
+  @last_saved = now
+  load()
+}
+
+// If the old names went out while the disk was being read, there may be no next save to wait for.
+task correct_now {
+  run while not @corrected.is_empty() and not @records.has_failed
+
+  save_corrected()
+}
+
+fn save_corrected() {
+  for key, saved in @corrected { @records.set(key, saved) }
+
+  @corrected.clear()
+}
+
+fn latest_records() -> List<SavedNote> {
+  @records.all.map((key, saved) => @corrected.get(key) else saved)
+}
+
 // The history goes, since undoing would erase another tab's work.
 fn load() {
-  @present = Version { notebook: from_saved(@records.all.values()) }
+  @present = Version { notebook: from_saved(latest_records()) }
   @history.clear()
   finish_typing()
 }
 
 // Only the notes that differ are written, and the browser stores all of them or none.
 fn save(take next: Version) {
+  if @records.is_saved and not keep_saved_names.running {
+    @waiting.clear()
+    @last_saved = @notebook
+  }
+
+  save_corrected()
   for id, _ in @notebook.notes {
     if not next.notebook.notes.has(id) { @records.remove("{id}") }
   }
@@ -192,7 +254,10 @@ fn save(take next: Version) {
   for id, note in next.notebook.notes {
     is_outdated =
       @records.all.get("{id}") is some(saved) and would_misread(saved, note, next.notebook)
-    if is_outdated or @notebook.notes.get(id) != note { @records.set("{id}", to_saved(note)) }
+    if is_outdated or @notebook.notes.get(id) != note {
+      @records.set("{id}", to_saved(note))
+      @waiting.add(id)
+    }
   }
 
   @present = next
