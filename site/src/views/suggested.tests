@@ -108,6 +108,21 @@ test "a whole emoji is suggested, and a part of one isn't" {
 
 fn suggested_words(tab: BrowserTab) -> List<Text> { tab.texts(css(".prose button")) }
 
+test "a title isn't suggested or counted inside a www or an e-mail address" {
+  addresses = "See www.example.org/weather/fog (WWW.FOG.COM) or fog@sea.org, me@fog.org."
+  tab = open_with([("Sources", "{addresses} Then fog came."), ("Fog", "")])
+  expect tab.texts(css(".outgoing .suggested .quote")) == ["Then fog came."]
+  open_note(tab, "Fog")
+  tab.click("Rename")
+  tab.type("New title", "Mist")
+  expect tab.is_visible("The old title stays in 1 mention without a link.")
+}
+
+test "what only looks like an address is prose" {
+  tab = open_with([("Sources", "Awww.Fog again. Ask @fog, or see fog.com."), ("Fog", "")])
+  expect suggested_words(tab) == ["Fog", "fog", "fog"]
+}
+
 test "a mention by another name is taken with its own words, and stays a backlink" {
   tab = open_with([
     ("Log", "[Ada] woke. [Ada Rae] rose. Miss Rae wrote."),
