@@ -77,6 +77,12 @@ pub table Scrap | text: Str {
   ticked_task   | "\n\t* [x] "
   cross         | "x "
   listed_link   | "\n- [Fog] "
+  www           | "wWw."
+  at            | "@"
+  dot           | "."
+  hyphen        | "-"
+  domain        | "@fog.bell"
+  email         | "don@fog.bell"
 }
 
 pub fn text_of(scraps: [Scrap]) -> Text { scraps.map(scrap => "{scrap.text}").join("") }

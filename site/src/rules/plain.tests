@@ -119,7 +119,8 @@ fn is_between_words(text: Str, linked: [Found], at: Int) -> Bool {
   if after.is_empty() or linked.any(link => link.start == at) { return true }
   not splits_word(before, after)
     and not splits_emoji(before, after)
-    and not is_in_address(before, after)
+    and not is_in_web_address(before, after)
+    and not is_in_email(before, after)
 }
 
 fn splits_emoji(before: Str, after: Str) -> Bool {
@@ -138,15 +139,58 @@ fn splits_word(before: Str, after: Str) -> Bool {
   is_spaced_letter(last) and is_spaced_letter(next)
 }
 
-fn is_in_address(before: Str, after: Str) -> Bool {
+fn is_in_web_address(before: Str, after: Str) -> Bool {
   for (start, _) in unicode.char_indices(before) {
     rest = (before[start..] + after).lower_ascii()
-    has_scheme = rest.starts_with("http://") or rest.starts_with("https://")
-    if has_scheme and not splits_word(before[..start], rest) { return true }
+    begins = rest.starts_with("http://") or rest.starts_with("https://") or rest.starts_with("www.")
+    if begins and not splits_word(before[..start], rest) { return true }
   }
 
   false
 }
+
+// Tries every stretch that begins before this place and ends after it.
+fn is_in_email(before: Str, after: Str) -> Bool {
+  run = before + after
+  if not run.has('@') { return false }
+
+  edges = List.filled_by(run.size + 1, at => Int(at)).filter(
+    at => run.is_boundary(at)
+      and (at == run.size
+        or not (splits_word(run[..at], run[at..]) or splits_emoji(run[..at], run[at..])))
+  )
+  for start in edges.filter(at => at < before.size) {
+    if edges.any(end => end > before.size and is_email(run[start..end])) { return true }
+  }
+
+  false
+}
+
+fn is_email(text: Str) -> Bool {
+  // An accent changes nothing, and nor does the apostrophe that's inside a word such as "don't".
+  bare = text.char_list().filter(char => not is_mark(char))
+  if text.char_list().first() != bare.first() { return false }
+  at = bare.find('@') else return false
+  (name, domain) = (bare[..at], bare[at + 1..])
+  signs = ".!#$%&'’*+-/=?^`\{|}~".char_list()
+  for index in 1..bare.size {
+    (a, b) = (bare[index - 1], bare[index])
+    if is_letter(a) and is_letter(b) and is_spaced_letter(a) != is_spaced_letter(b) { return false }
+  }
+
+  host = domain.map(char => "{char}").join("").replace("n’t", "nt")
+  labels = host.split('.').list()
+  name.first() is some(first)
+    and is_letter(first)
+    and name.all(char => is_letter(char) or signs.has(char))
+    and labels.size > 1
+    and labels.all(
+      label => not label.is_empty() and label.char_list().all(it => is_letter(it) or it == '-')
+    )
+    and is_letter(domain[domain.size - 1])
+}
+
+fn is_letter(char: Char) -> Bool { unicode.is_word_char(char) }
 
 fn is_mark(char: Char) -> Bool { char == '\u{ad}' or unicode.mark_category(char) is not none }
 

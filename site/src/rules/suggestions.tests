@@ -47,6 +47,44 @@ test "a web address may have capitals" {
     == "Https://example.com/fog HTTP://fog.org [fog]"
 }
 
+// Each of these may stand anywhere in an address's name, domain or path.
+table Word | text: Str {
+  fog      | "fog"
+  bell     | "BELL"
+  cafe     | "cafe\u{301}"
+  both     | "fog-bell"
+  numbered | "don_2"
+  www      | "www"
+  japanese | "灯台"
+}
+
+type Address =
+  | web(opening: u8, List<Word>, path: List<Word>)
+  | email(Word, List<Word>, sign: u8, List<Word>)
+
+fn written(address: Address) -> Text {
+  match address {
+    :web(opening, host, path) => {
+      scheme = ["http://", "Https://", "www.", "WWW.", "https://www."][opening % 5]
+      scheme + joined(host + [:fog], ".") + "/" + joined(path, "/")
+    }
+    :email(first, rest, sign, host) => {
+      name = joined([first] + rest, [".", "+", "-", "'", "’", "%", "=", "&"][sign % 8])
+      name + "@" + joined(host + [:fog, :bell], ".")
+    }
+  }
+}
+
+fn joined(words: [Word], sign: Str) -> Text { words.map(word => "{word.text}").join(sign) }
+
+test "taking every suggestion leaves an address whole, and links the names beside it" (
+  address: Address,
+) {
+  (open, close) = each(("", ""), ("(", ")."), ("<", ">,"), ("“", "”"), ("to:", "?"))
+  whole = open + written(address) + close
+  expect linked("Fog {whole} bell", scrap_titles) == "[Fog] {whole} [bell]"
+}
+
 test "an accent stays with its character, and doesn't join the next word" {
   expect linked("か\u{3099}か", ["か"]) == "か\u{3099}[か]"
   expect linked("か\u{3099}か", ["が"]) == "[か\u{3099}]か"
