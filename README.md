@@ -30,6 +30,8 @@ The owner has settled these.
 - **Markdown isn't understood.** Renaming Fog rewrites the label in `[fog](https://…)`, and a `[fog]`
   inside a web address, but not `[[Fog|mist]]`. In an import, a `# ` line in a block of code begins a
   note, and a heading that has brackets doesn't.
+- **A bare "fog.com" is prose,** so Fog is suggested there. A web address has to begin "http://",
+  "https://" or "www.", in any capitals.
 - **Turkish capitals have no rule of their own,** so "IŞIK" isn't "Işık".
 - **Several tabs may write.** If one renames a note while another has writing that isn't saved yet,
   as when storage is full, that writing may keep the old link.
@@ -158,8 +160,8 @@ suggestions.stet and connections.stet):
 - Taking a suggestion adds two brackets and nothing else, or four just where two would make a box.
 
 Finding the mentions is only tested: that each is found once, however it's spaced, as whole words or
-emoji, and outside links, boxes and web addresses. So are counting a name's length, and that the
-quick look skips no note that has a mention.
+emoji, and outside links, boxes, and web and e-mail addresses. So are counting a name's length, and
+that the quick look skips no note that has a mention.
 
 ### A tick changes one character, and a box is ticked just when its text says so
 
@@ -252,10 +254,13 @@ notebook that's tested has 805 notes, and the longest note has 3,000 lines.
 - A title's length is its number of characters, and é is one however it was typed. A title that loses
   an overlap still hides a shorter one that it overlaps, and so does the note's own title or a
   dismissed one.
-- Mentions are whole words outside links and web addresses, and an address ends at a space or a
-  link. In Chinese, Japanese and Thai they may begin at any character, but never part one from its
-  accents. "Don's" mentions Don, but "don't" doesn't. A mention never parts a joined emoji, an emoji
-  from its skin tone, or a flag.
+- Mentions are whole words outside links. In Chinese, Japanese and Thai they may begin at any
+  character, but never part one from its accents. "Don's" mentions Don, but "don't" doesn't. A
+  mention never parts a joined emoji, an emoji from its skin tone, or a flag.
+- No part of an address is a mention, though a name that's the whole of one is found. A web address
+  ends at a space or a link. An e-mail address is a name, "@" and a domain with a dot inside it. It
+  ends at a sign that it can't have, such as a comma, or where its letters change to or from
+  Chinese, Japanese or Thai.
 - A dismissal ends when its name leaves the notebook, so a name that comes back is suggested again.
 - Adding or removing a name doesn't change a note's date. Swapping the notes in a merge leaves the
   box as she set it.

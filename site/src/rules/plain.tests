@@ -90,8 +90,13 @@ pub fn suggestions(text: Str, own_names: [Text], titles: [Text]) -> List<Found> 
 // Tries every title on every stretch of whole words.
 pub fn mentions(text: Str, titles: [Text]) -> List<Found> {
   linked = links(text)
-  edges =
-    List.filled_by(text.size + 1, at => Int(at)).filter(at => is_between_words(text, linked, at))
+  mailed = emails(text)
+  edges = List
+    .filled_by(text.size + 1, at => Int(at))
+    .filter(
+      at => is_between_words(text, linked, at)
+        and not mailed.any(((start, end)) => start < at < end)
+    )
   spellings = Map.of(titles, title => (spelling(title), title))
   longest = spellings.keys().map(key => key.size).max() else 0
   boxed = boxes(text)
@@ -120,7 +125,6 @@ fn is_between_words(text: Str, linked: [Found], at: Int) -> Bool {
   not splits_word(before, after)
     and not splits_emoji(before, after)
     and not is_in_web_address(before, after)
-    and not is_in_email(before, after)
 }
 
 fn splits_emoji(before: Str, after: Str) -> Bool {
@@ -149,46 +153,64 @@ fn is_in_web_address(before: Str, after: Str) -> Bool {
   false
 }
 
-// Tries every stretch that begins before this place and ends after it.
-fn is_in_email(before: Str, after: Str) -> Bool {
-  run = before + after
-  if not run.has('@') { return false }
-
-  edges = List.filled_by(run.size + 1, at => Int(at)).filter(
-    at => run.is_boundary(at)
-      and (at == run.size
-        or not (splits_word(run[..at], run[at..]) or splits_emoji(run[..at], run[at..])))
-  )
-  for start in edges.filter(at => at < before.size) {
-    if edges.any(end => end > before.size and is_email(run[start..end])) { return true }
+// Where each e-mail address begins and ends. It has the longest name and domain that it can.
+fn emails(text: Str) -> List<(Int, Int)> {
+  var found = List<(Int, Int)>()
+  for at, byte in text.bytes {
+    if byte != '@' { continue }
+    (_, before) =
+      unicode.split_suffix_where(text[..at], char => char != '@' and not char.is_space())
+    (after, _) =
+      unicode.split_prefix_where(text[at + 1..], char => char != '@' and not char.is_space())
+    start = cuts(before).first_where(cut => is_name(before[cut..])) else continue
+    end = cuts(after).last_where(cut => is_domain(after[..cut])) else continue
+    found.push((at - before.size + start, at + 1 + end))
   }
 
-  false
+  found
 }
 
-fn is_email(text: Str) -> Bool {
-  // An accent changes nothing, and nor does the apostrophe that's inside a word such as "don't".
-  bare = text.char_list().filter(char => not is_mark(char))
-  if text.char_list().first() != bare.first() { return false }
-  at = bare.find('@') else return false
-  (name, domain) = (bare[..at], bare[at + 1..])
-  signs = ".!#$%&'’*+-/=?^`\{|}~".char_list()
-  for index in 1..bare.size {
-    (a, b) = (bare[index - 1], bare[index])
-    if is_letter(a) and is_letter(b) and is_spaced_letter(a) != is_spaced_letter(b) { return false }
-  }
+fn cuts(run: Str) -> List<Int> {
+  inside = List.filled_by(run.size, at => Int(at)).filter(at => run.is_boundary(at))
+  inside.filter(
+    at => not splits_word(run[..at], run[at..]) and not splits_emoji(run[..at], run[at..])
+  ) + [Int(run.size)]
+}
 
-  host = domain.map(char => "{char}").join("").replace("n’t", "nt")
-  labels = host.split('.').list()
-  name.first() is some(first)
+fn is_name(text: Str) -> Bool {
+  text.char_list().first() is some(first)
     and is_letter(first)
-    and name.all(char => is_letter(char) or signs.has(char))
-    and labels.size > 1
-    and labels.all(
-      label => not label.is_empty() and label.char_list().all(it => is_letter(it) or it == '-')
-    )
-    and is_letter(domain[domain.size - 1])
+    and not is_mark(first)
+    and has_only(text, ".!#$%&'’*+-/=?^_`\{|}~")
 }
+
+// The apostrophe in a word such as "don't" is a part of that word.
+fn is_domain(text: Str) -> Bool {
+  one_word = text.replace("’", "'").replace("n't", "nt")
+  bare = unaccented(one_word).map(char => "{char}").join("")
+  labels = bare.split('.').list()
+  labels.size > 1
+    and labels.all(label => not label.is_empty() and has_only(label, "-_"))
+    and bare.char_list().last() is some(last)
+    and is_letter(last)
+}
+
+// Whether it's just letters and these signs. No letter may touch one of a script that's spaced
+// differently.
+fn has_only(text: Str, signs: Str) -> Bool {
+  chars = unaccented(text)
+  for index, char in chars {
+    if not is_letter(char) {
+      if not signs.contains("{char}") { return false }
+    } else if chars.get(index + 1) is some(next) and is_letter(next) {
+      if is_spaced_letter(char) != is_spaced_letter(next) { return false }
+    }
+  }
+
+  true
+}
+
+fn unaccented(text: Str) -> List<Char> { text.char_list().filter(char => not is_mark(char)) }
 
 fn is_letter(char: Char) -> Bool { unicode.is_word_char(char) }
 

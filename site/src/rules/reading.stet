@@ -2,7 +2,7 @@
 import unicode
 import ./body { Body }
 import ./overlaps { Mention }
-import ./spans { Span, box_span, link_spans, marked_spans, tokens }
+import ./spans { Span, box_span, link_spans, marked_spans, pieces }
 import ./tasks { Task, tasks }
 import ./title { Title }
 
@@ -138,7 +138,7 @@ fn as_quoted(body: Body, start: Size, end: Size) -> Text {
 // Where each sentence after the first begins. None begins inside one of the `whole` spans.
 fn sentence_starts(text: Str, whole: [Span]) -> List<Size> {
   var starts = List<Size>(), previous = Span { start: 0, end: 0 }, has_stopped = false
-  for index, span in tokens(text) {
+  for index, span in pieces(text) {
     (last, gap) = (text[previous.start..previous.end], text[previous.end..span.start])
     token = text[span.start..span.end]
     follows_stop = has_stopped and not gap.is_empty() and not begins_in_lower_case(token)

@@ -30,6 +30,11 @@ test "not every stop ends a sentence" {
   expect quoted("In [Vol. Two] is a [map].", link: 1) == "In Vol. Two is a <map>."
 }
 
+test "a sentence may end straight after an address" {
+  expect quoted("(See www.fog.com.) [Ada] came. Ask me@fog.org. Go.") == "<Ada> came."
+  expect quoted("www.fog.comを見た。[灯台]が光る。朝だ。") == "<灯台>が光る。"
+}
+
 test "a box is quoted as a sign, and brackets that only look like one aren't" {
   expect quoted("To do:\n\t* [X] Ask [Tam]\n- [ ] Row") == "☑ Ask <Tam>"
   expect quoted("- [ ] [Tam] - [ ] rows - [x]") == "☐ <Tam> - [ ] rows - x"

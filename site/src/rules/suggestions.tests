@@ -47,6 +47,19 @@ test "a web address may have capitals" {
     == "Https://example.com/fog HTTP://fog.org [fog]"
 }
 
+test "an e-mail address has a name and a dot in its domain, and ends where they do" {
+  expect linked("fog@sea. @fog.org fog@.org fog@sea...fog", ["Fog"])
+    == "[fog]@sea. @[fog].org [fog]@.org [fog]@sea...[fog]"
+  expect linked("fog,me@sea.org,fog me@fog.org@fog.org", ["Fog"])
+    == "[fog],me@sea.org,[fog] me@fog.org@fog.org"
+  expect linked("灯台はme@fog.orgの灯台", ["灯台", "Fog"]) == "[灯台]はme@fog.orgの[灯台]"
+}
+
+test "a name that's a whole address is found, and one that's a part of it isn't" {
+  expect linked("me@fog.org you@fog.org www.fog.org fog.org", ["me@fog.org", "fog.org"])
+    == "[me@fog.org] you@fog.org www.fog.org [fog.org]"
+}
+
 // Each of these may stand anywhere in an address's name, domain or path.
 table Word | text: Str {
   fog      | "fog"
