@@ -123,3 +123,25 @@ test "two tabs that tick and write in one list keep each other's work" {
   wait(1s)
   expect ticks(first) == [false, true, true] and ticks(second) == [false, true, true]
 }
+
+// "Dan saw Ruth" and "Ali saw Layla".
+const hebrew = "דן ראה את רות"
+const arabic = "علي رأى ليلى"
+
+test "a marked name keeps its place in a right-to-left line, and still does once it's linked" {
+  (line, name, is_first) = each((hebrew, "דן", true), (hebrew, "רות", false), (arabic, "علي", true))
+  key = each("", "enter", "space")
+  tab = open_with([("Log", line), (name, "")])
+  tab.set_reduced_motion(true)
+  marked = tab.bounding_box(role(:button, name))
+  indent = marked.x - tab.bounding_box(css(".prose")).x
+  expect if is_first { indent > 40.0 } else { indent < 1.0 }
+  if key.is_empty() {
+    tab.click(role(:button, name))
+  } else {
+    tab.press_in(role(:button, name), key)
+  }
+
+  expect (tab.bounding_box(css(".prose a")).x - marked.x).abs() < 1.0
+  expect text_of(tab, "Log") == line.replace(name, "[{name}]")
+}
