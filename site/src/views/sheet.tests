@@ -145,3 +145,59 @@ test "a marked name keeps its place in a right-to-left line, and still does once
   expect (tab.bounding_box(css(".prose a")).x - marked.x).abs() < 1.0
   expect text_of(tab, "Log") == line.replace(name, "[{name}]")
 }
+
+table Word | text: Str  | is_right_to_left: Bool | is_name: Bool {
+  dan      | "דן"       | true                   | true
+  ali      | "علي بابا" | true                   | true
+  saw      | "ראה"      | true                   | false
+  fog      | "fog"      | false                  | true
+  met      | "met"      | false                  | false
+}
+
+// The positions of a line's names, from left to right. Each right-to-left run is turned round.
+fn names_from_left(line: [Word]) -> List<Int> {
+  var order = List<Int>(), run_start = 0
+  for at, word in line {
+    if word.is_right_to_left { order.insert(run_start, at) } else { order.push(at) }
+    if not word.is_right_to_left { run_start = order.size }
+  }
+
+  order.filter(at => line[at].is_name)
+}
+
+// Where each match begins, after checking that they're drawn in the order that the lines are read.
+fn left_edges(tab: BrowserTab, selector: Str, lines: [List<Word>]) -> List<F64> {
+  edges = tab.bounding_boxes(css(selector)).map(it => it.x)
+  var next = 0
+  for line in lines {
+    var drawn = List<(F64, Int)>()
+    for at, word in line {
+      if not word.is_name { continue }
+      drawn.push((edges[next], at))
+      next += 1
+    }
+
+    expect (line, drawn.sorted_by(it => it.0).map(it => it.1)) == (line, names_from_left(line))
+  }
+
+  expect next == edges.size
+  edges
+}
+
+test "every mix of directions is read in order, whether its names are marked, linked or quoted" {
+  first = Word.all[each(0..Word.all.size)]
+  opening = each("", "- [ ] ")
+  lines: List<List<Word>> =
+    Word.all.flat_map(second => Word.all.map(third => [first, second, third].list()))
+  marked = lines.map(line => opening + line.map(word => word.text).join(" ")).join("\n")
+  names = Word.all.filter(word => word.is_name).map(word => "{word.text}")
+  var linked = marked
+  for name in names { linked = linked.replace(name, "[{name}]") }
+
+  tab = open_with([("Marked", marked), ("Linked", linked)] + names.map(name => (name, "")))
+  tab.set_reduced_motion(true)
+  edges = left_edges(tab, ".prose [data-tip]", lines)
+  _ = left_edges(tab, ".outgoing .suggested mark", lines)
+  open_note(tab, "Linked")
+  for index, edge in left_edges(tab, ".prose a", lines) { expect (edge - edges[index]).abs() < 1.0 }
+}
