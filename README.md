@@ -52,7 +52,8 @@ A first visit opens a sample notebook. **Start your own notebook** clears it.
 - **Link** by typing a title in `[brackets]`. Titles are offered as you type. `[[Two pairs]]` work too.
 - **Follow** a link or a card, and the trail grows. Click a step, or press Back, to retrace it.
 - **Also called**, under a note's title, is where to add and remove its other names.
-- **A name without brackets** is marked in yellow. Link it with a click, or dismiss it.
+- **A name without brackets** is marked in yellow. Link it with a click, Enter or Space, or dismiss
+  it. Marking it never changes the words or their order, even in Hebrew or Arabic.
 - **Tick off** a line that begins `- [ ]`, with a click or with Space.
 - **Rename** or **Merge** a note. Each first shows the lines whose links will change.
 - **Map** draws the whole notebook with your trail across it, **All notes** is a table, and

@@ -171,7 +171,7 @@ fn take_first_suggestion(tab: BrowserTab, edit model: Model, note: PlainNote) {
   open_note(tab, note.title)
   task = plain.boxes(note.text).find_where(it => it.end <= start < it.end + it.words.size)
   parent = task.map(index => ".task:nth-of-type({index + 1})") else ".prose"
-  tab.click(css("{parent} > button:first-of-type"))
+  tab.click(css("{parent} > :nth-child(1 of [role=button])"))
   text = plain.with_link(note.text[..start], note.text[start..end], note.text[end..])
   model.change(replaced(model.notes, note, PlainNote { ..note, text }))
 }
@@ -287,7 +287,7 @@ fn read_back(tab: BrowserTab, notes: [PlainNote]) {
     expect text_of(tab, note.title).replace("\r", "") == note.text.replace("\r", "")
     expect other_names(tab) == note.others.sorted_by(name => name.lower_ascii())
     expect ticks(tab) == plain.boxes(note.text).map(it => it.is_ticked)
-    expect shown(tab, ".prose button")
+    expect shown(tab, ".prose [role=button]")
       == suggested_in(note, notes).map(found => squeezed(note.text[found.start..found.end]))
   }
 

@@ -252,7 +252,7 @@ test "a rename rewrites just the links by the old title, which she may keep as a
   expect other_names(tab) == if is_kept { ["Ada", "Ada Rae"] } else { ["Ada"] }
   expect tab.texts(css(".backlinks h2")) == ["Backlinks 2"]
   expect text_of(tab, "Log") == "[Ada] is [Ada Muir]. Ask Ada Rae."
-  expect tab.texts(css(".prose button")) == [if is_kept { "Ada Rae" } else { "Ada" }]
+  expect tab.texts(css(".prose [role=button]")) == [if is_kept { "Ada Rae" } else { "Ada" }]
 }
 
 test "a note can be renamed to one of its other names, which leaves the list" {

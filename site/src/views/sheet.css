@@ -12,17 +12,12 @@ header p { margin: 0.35rem 0 0; font-size: 0.8rem; }
 
 footer { margin-top: auto; padding-top: 1rem; border-top: 1px solid var(--rule); }
 
-.prose button {
-  display: inline;
-  width: auto;
-  padding: 0;
-  border-radius: 0;
-  background: linear-gradient(#e3b52d4d 0 0) 0 75% / 100% 0.5em no-repeat;
-  font: inherit;
-  user-select: text;
+.prose [role=button] {
+  background: linear-gradient(#e3b52d4d 0 0) 0 90% / 100% 0.5em no-repeat;
+  cursor: pointer;
 }
 
-.prose button:hover { background-size: 100% 1.3em; }
+.prose [role=button]:hover { background-size: 100% 100%; }
 
 .prose input { margin: 0 0.2em 0.15em 0; font-size: 1rem; vertical-align: middle; }
 .done, .prose .done a { color: var(--muted-foreground); }

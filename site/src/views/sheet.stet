@@ -83,9 +83,17 @@ view Passages(id: Int, shown: [Passage]) {
     match passage {
       :words(text) => "{text}"
       :suggestion(text, mention) => {
-        <button class="plain" data-tip="Make this a link" on.click={library.accept(id, mention)}>
+        // A <button> is a block with no direction, so it would reorder a right-to-left line.
+        <span
+          role="button"
+          tabindex="0"
+          data-tip="Make this a link"
+          on.click={library.accept(id, mention)}
+          on.keydown.enter.prevent={library.accept(id, mention)}
+          on.keydown.space.prevent={library.accept(id, mention)}
+        >
           {text}
-        </button>
+        </span>
       }
       :link(index, title) => {
         place = place_titled(library.notebook, title)

@@ -21,7 +21,7 @@ test "a task has a box that isn't a link, and the rest of its line is as usual" 
   expect tab.is_visible("Every link leads to a note.")
   expect tab.texts(css(".missing .quote")) == ["☐ Cut the fog scene"]
   open_note(tab, "Chapter 3")
-  tab.click(css(".prose button"))
+  tab.click(css(".prose [role=button]"))
   expect text_of(tab, "Chapter 3") == "To do:\n- [x] Ask [Tam]\n- [ ] Cut the [fog] scene"
 }
 

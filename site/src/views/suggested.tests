@@ -1,5 +1,5 @@
 import test_tabs { BrowserTab, css, role, wait }
-import ../helpers { import_file, open_note, open_notebook, open_with, text_of }
+import ../helpers { heading, import_file, open_note, open_notebook, open_with, text_of }
 
 with test_tabs
 
@@ -25,8 +25,14 @@ test "linking a mention turns it into a backlink, and adds only the brackets" {
 
 test "a suggestion can be taken from the text itself" {
   tab = open_notebook()
-  tab.click(css(".prose button", text: "fog bell"))
+  tab.click(css(".prose [role=button]", text: "fog bell"))
   expect tab.texts(css(".citations h3")) == ["Reef", "Tower", "Fog bell"]
+}
+
+test "a double click in the text takes the suggestion, and doesn't follow the new link" {
+  tab = open_notebook()
+  tab.double_click(role(:button, "fog bell"))
+  expect heading(tab) == "Fog" and tab.texts(css(".citations h3")) == ["Reef", "Tower", "Fog bell"]
 }
 
 test "a dismissed suggestion stays away until it's brought back" {
@@ -106,7 +112,7 @@ test "a whole emoji is suggested, and a part of one isn't" {
   expect tab.texts(css(".outgoing .suggested h3")) == ["👩", "🇸🇪"]
 }
 
-fn suggested_words(tab: BrowserTab) -> List<Text> { tab.texts(css(".prose button")) }
+fn suggested_words(tab: BrowserTab) -> List<Text> { tab.texts(css(".prose [role=button]")) }
 
 test "a title isn't suggested or counted inside a www or an e-mail address" {
   addresses = "See www.example.org/weather/fog (WWW.FOG.COM) or fog@sea.org, me@fog.org."
