@@ -37,3 +37,22 @@ test "a click on the count brings the mentions into view, and leaves the trail a
   expect tab.is_focused(css(".incoming .suggested"))
   expect trail(tab) == ["Fog"] and tab.address() == address
 }
+
+fn quotes(tab: BrowserTab) -> List<Text> { tab.texts(css(".incoming .quote")) }
+
+test "a backlink after “e.g.” has its whole sentence, whatever its title begins with" {
+  log = "It was cold. Bad weather, e.g. [fog], stops the boat. We wait."
+  tab = open_with([("Fog", ""), ("Log", log), ("Pause", "He paused... [mist] came.")])
+  expect quotes(tab) == ["Bad weather, e.g. fog, stops the boat."]
+  tab.click("Rename")
+  tab.type("New title", "Mist")
+  tab.press("enter")
+  expect quotes(tab) == ["Bad weather, e.g. Mist, stops the boat.", "He paused... mist came."]
+}
+
+test "a name after “p.m.” has its whole sentence, with or without brackets" {
+  name = each("[Ada]", "Ada")
+  log = "It was cold. At 5 p.m. {name} lit the lamp. She slept."
+  tab = open_with([("Ada", ""), ("Log", log), ("Night", "It was cold. {name} came.")])
+  expect quotes(tab) == ["At 5 p.m. Ada lit the lamp.", "Ada came."]
+}
