@@ -30,6 +30,62 @@ test "not every stop ends a sentence" {
   expect quoted("In [Vol. Two] is a [map].", link: 1) == "In Vol. Two is a <map>."
 }
 
+// No sentence begins inside one of these, so any of them can be a link.
+table Word | text: Str {
+  lower    | "fog"
+  capital  | "Ada"
+  spaced   | " Ada "
+  initial  | "J"
+  letter   | "m"
+  mister   | "Mr"
+  question | "Why?"
+  dotted   | "e.g."
+  number   | "5"
+  japanese | "灯台。"
+}
+
+table Gap | text: Str {
+  nothing | ""
+  space   | " "
+  dot     | "."
+  stop    | ". "
+  pause   | "... "
+  speech  | "!” "
+  opening | ". (“"
+  line    | "\n"
+}
+
+test "brackets make no difference to where a sentence begins" (words: List<(Word, Gap, u8)>) {
+  var bare = "So", linked = "So", places = List<Span>()
+  for (word, gap, number) in words {
+    pairs = number % 3
+    bare.add(gap.text)
+    linked.add(gap.text + "[".repeat(pairs) + word.text + "]".repeat(pairs))
+    if pairs > 0 {
+      places.push(Span { start: bare.size, end: bare.size + word.text.size })
+    }
+
+    bare.add(word.text)
+  }
+
+  expect quotations(linked).map(as_read)
+    == places.map(place => as_read(sentence_of_match(Body(bare), place)))
+  expect first_sentence(Body(linked)).trim() == first_sentence(Body(bare))
+}
+
+fn as_read(sentence: Sentence) -> Text {
+  "{sentence.before}{sentence.focus}{sentence.after}".trim()
+}
+
+test "the last stop of dotted letters never ends a sentence" (more: List<u8>, next: Word) {
+  alphabet = ["e", "M", "I", "т", "é", "e\u{301}", "ק"]
+  letters = ([u8(0)] + more + [u8(more.size % 7)]).map(at => "{alphabet[at % 7]}.").join("")
+  (open, close) = each(("", ""), ("(", ")"), ("5", ""), ("[", "]"))
+  sentence = "At {open}{letters}{close} [{next.text}] lit it."
+  expect quotations("It was cold. {sentence} She slept.").last() is some(last)
+    and last.before == "At {open}{letters}{close} ".replace("[", "").replace("]", "")
+}
+
 test "a sentence may end straight after an address" {
   expect quoted("(See www.fog.com.) [Ada] came. Ask me@fog.org. Go.") == "<Ada> came."
   expect quoted("www.fog.comを見た。[灯台]が光る。朝だ。") == "<灯台>が光る。"
