@@ -32,6 +32,9 @@ The owner has settled these.
   note, and a heading that has brackets doesn't.
 - **A bare "fog.com" is prose,** so Fog is suggested there. A web address has to begin "http://",
   "https://" or "www.", in any capitals.
+- **An abbreviation such as "Lt." may cut a quoted sentence short.** The last full stop of dotted
+  letters, such as "e.g." or "p.m.", never ends one, even if a card then quotes two. A link's brackets
+  make no difference to whether a sentence begins there.
 - **Turkish capitals have no rule of their own,** so "IŞIK" isn't "Işık".
 - **Several tabs may write.** If one renames a note while another has writing that isn't saved yet,
   as when storage is full, that writing may keep the old link.

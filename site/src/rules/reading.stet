@@ -90,7 +90,7 @@ pub fn sentence_of_match(body: Body, found: Span) -> Sentence {
 }
 
 pub fn first_sentence(body: Body) -> Text {
-  end = sentence_starts(body.text, link_spans(body)).first() else body.text.size
+  end = sentence_starts(body).first() else body.text.size
   sentence = unicode.trim(body.text[..end])
   start = body.text.find_bytes(sentence) else panic("it was cut from this text")
   as_quoted(body, start, start + sentence.size)
@@ -108,7 +108,7 @@ fn sentence_round(body: Body, focus: Span) -> Sentence {
 
 fn sentence_in_line(body: Body, focus: Span) -> Sentence {
   (indent, _) = unicode.split_prefix_where(body.text[..focus.start], char => char.is_space())
-  starts = sentence_starts(body.text, link_spans(body) + [focus])
+  starts = sentence_starts(body)
   start = starts.last_where(at => at <= focus.start) else indent.size
   end = starts.first_where(at => at >= focus.end) else body.text.size
   Sentence {
@@ -135,8 +135,32 @@ fn as_quoted(body: Body, start: Size, end: Size) -> Text {
   quoted + body.text[at..end]
 }
 
-// Where each sentence after the first begins. None begins inside one of the `whole` spans.
-fn sentence_starts(text: Str, whole: [Span]) -> List<Size> {
+// Where each sentence after the first begins. They're found in the text as it reads, so brackets
+// make no difference, except that none begins in the middle of a link.
+fn sentence_starts(body: Body) -> List<Size> {
+  prose = body.links.map(link => link.before + link.title.text).join("") + body.tail
+  spans = link_spans(body)
+  var starts = List<Size>(), next = 0, brackets = 0
+  for start in starts_in_prose(prose) {
+    // Each link that ends before this sentence has its brackets put back.
+    while next < spans.size
+        and spans[next].start + body.links[next].title.text.size <= start + brackets {
+      brackets += spans[next].end - spans[next].start - body.links[next].title.text.size
+      next += 1
+    }
+
+    at = start + brackets
+    if next == spans.size or at < spans[next].start {
+      starts.push(at)
+    } else if body.links[next].title.text[..at - spans[next].start].is_blank() {
+      starts.push(spans[next].start)
+    }
+  }
+
+  starts
+}
+
+fn starts_in_prose(text: Str) -> List<Size> {
   var starts = List<Size>(), previous = Span { start: 0, end: 0 }, has_stopped = false
   for index, span in pieces(text) {
     (last, gap) = (text[previous.start..previous.end], text[previous.end..span.start])
@@ -146,16 +170,34 @@ fn sentence_starts(text: Str, whole: [Span]) -> List<Size> {
       starts.push(span.start)
     }
 
-    has_stopped = is_stop(last, token) or (has_stopped and gap.is_empty() and closers.has(token))
+    has_stopped = (is_stop(last, token) and not ends_in_dotted_letters(text[..span.end]))
+      or (has_stopped and gap.is_empty() and closers.has(token))
     previous = span
   }
 
-  starts.filter(at => not whole.any(span => span.start < at < span.end))
+  starts
 }
 
 fn is_stop(word_before: Str, token: Str) -> Bool {
   if token == "." and (abbreviations.has(word_before) or is_initial(word_before)) { return false }
   stops.any(stop => token.ends_with(stop))
+}
+
+// As "e.g." and "5p.m." do.
+fn ends_in_dotted_letters(text: Str) -> Bool {
+  var rest = text
+  for _ in 0..2 {
+    (before, word) =
+      unicode.split_suffix_where(rest.strip_suffix(".") else return false, is_in_letter)
+    if unicode.grapheme_count(word) != 1 { return false }
+    rest = before
+  }
+
+  true
+}
+
+fn is_in_letter(char: Char) -> Bool {
+  unicode.is_letter(char) or unicode.mark_category(char) is not none
 }
 
 fn is_initial(word: Str) -> Bool { word.size == 1 and word[0] is 'A'..='Z' and word != "I" }

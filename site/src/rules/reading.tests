@@ -62,7 +62,8 @@ test "brackets make no difference to where a sentence begins" (words: List<(Word
     bare.add(gap.text)
     linked.add(gap.text + "[".repeat(pairs) + word.text + "]".repeat(pairs))
     if pairs > 0 {
-      places.push(Span { start: bare.size, end: bare.size + word.text.size })
+      start = bare.size + word.text.size - word.text.trim_start().size
+      places.push(Span { start, end: start + word.text.trim().size })
     }
 
     bare.add(word.text)
@@ -84,6 +85,11 @@ test "the last stop of dotted letters never ends a sentence" (more: List<u8>, ne
   sentence = "At {open}{letters}{close} [{next.text}] lit it."
   expect quotations("It was cold. {sentence} She slept.").last() is some(last)
     and last.before == "At {open}{letters}{close} ".replace("[", "").replace("]", "")
+}
+
+test "one letter, a number or a longer word before a stop isn't dotted letters" {
+  before = each("plan b.", "version 2.5.", "fog.c.", "a.out.", "5 p.m.?", "5 p.m.\n")
+  expect quoted("We had {before} [Ada] came.") == "<Ada> came."
 }
 
 test "a sentence may end straight after an address" {
