@@ -1,5 +1,5 @@
-import test_tabs { css, role, wait }
-import ../helpers { follow, heading, open_notebook, trail }
+import test_tabs { BoundingBox, BrowserTab, css, role, wait }
+import ../helpers { follow, heading, open_notebook, open_with, trail }
 
 with test_tabs
 
@@ -47,4 +47,50 @@ test "going the same way again keeps the steps ahead, even through a note that w
   tab.click(css(".trail a", text: "Fog"))
   follow(tab, "Words")
   expect trail(tab) == ["Fog", "Words", "Haar"] and heading(tab) == "Words"
+}
+
+// Opens 30 notes that each link to the next, and follows that many links from the first.
+fn walk(name: Str, width: Int, height: Int, links: Int) -> BrowserTab {
+  tab = open_with(List.filled_by(30, day => ("{name} {day}", "On to [{name} {day + 1}].")))
+  tab.set_reduced_motion(true)
+  tab.set_frame_rate(10)
+  tab.resize(width, height)
+  for day in 1..=links { follow(tab, "{name} {day}") }
+
+  tab
+}
+
+fn is_inside(inner: BoundingBox, outer: BoundingBox) -> Bool {
+  outer.x <= inner.x + 1.0
+    and outer.y <= inner.y + 1.0
+    and inner.x + inner.width <= outer.x + outer.width + 1.0
+    and inner.y + inner.height <= outer.y + outer.height + 1.0
+}
+
+fn check_in_sight(tab: BrowserTab, title: Str, width: Int, height: Int) {
+  wait(1s)
+  window = BoundingBox { x: 0.0, y: 0.0, width: F64(width), height: F64(height) }
+  present = css(".trail [aria-current]")
+  expect tab.texts(present) == [title] and heading(tab) == title
+  expect Set.of(tab.bounding_boxes(css(".trail a")).map(step => step.y.to_fixed(0))).size <= 2
+  expect is_inside(tab.bounding_box(present), tab.bounding_box(css(".trail ol")))
+  for target in [present, "Clear trail", css("h1"), css(".prose")] {
+    expect is_inside(tab.bounding_box(target), window)
+  }
+
+  expect not tab.overflows_horizontally(css("html"))
+}
+
+test "a long trail leaves the note in sight, and each end can be reached" {
+  set_time_limit(2m)
+  (width, height) = each((390, 800), (1400, 900))
+  tab = walk("Harbour day", width, height, 28)
+  check_in_sight(tab, "Harbour day 28", width, height)
+  for title in ["Harbour day 0", "Harbour day 28"] {
+    tab.click(css(".trail a", text: title))
+    check_in_sight(tab, title, width, height)
+  }
+
+  tab.click("Clear trail")
+  expect trail(tab) == ["Harbour day 28"]
 }
