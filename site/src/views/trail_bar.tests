@@ -94,3 +94,33 @@ test "a long trail leaves the note in sight, and each end can be reached" {
   tab.click("Clear trail")
   expect trail(tab) == ["Harbour day 28"]
 }
+
+test "at any width, the present step stays in sight however it's reached, and whatever it's called" {
+  set_time_limit(3m)
+  name = each("Day", "The long night that the harbour froze, part")
+  width = each(320, 700, 1400)
+  tab = walk(name, width, 900, 14)
+  check_in_sight(tab, "{name} 14", width, 900)
+  for key in [",", ",", ",", "."] { tab.press(key) }
+
+  check_in_sight(tab, "{name} 12", width, 900)
+  tab.focus(css(".trail a", text: "{name} 12"))
+  for _ in 0..11 { tab.press("shift+tab") }
+
+  tab.press("enter")
+  check_in_sight(tab, "{name} 1", width, 900)
+  tab.back()
+  check_in_sight(tab, "{name} 12", width, 900)
+  tab.reload()
+  check_in_sight(tab, "{name} 12", width, 900)
+  for screen in ["Loose ends", "Desk"] { tab.click(role(:link, screen)) }
+
+  check_in_sight(tab, "{name} 12", width, 900)
+  tab.click("Rename")
+  tab.type("New title", "The morning after the storm")
+  tab.press("enter")
+  for turned in [width, 390, 1000, 320] {
+    tab.resize(turned, 900)
+    check_in_sight(tab, "The morning after the storm", turned, 900)
+  }
+}
