@@ -53,7 +53,8 @@ The owner has settled these.
 A first visit opens a sample notebook. **Start your own notebook** clears it.
 
 - **Link** by typing a title in `[brackets]`. Titles are offered as you type. `[[Two pairs]]` work too.
-- **Follow** a link or a card, and the trail grows. Click a step, or press Back, to retrace it.
+- **Follow** a link or a card, and the trail grows. Click a step, or press Back, to retrace it. A
+  long trail is one row that scrolls sideways, and keeps the present step in sight.
 - **Also called**, under a note's title, is where to add and remove its other names.
 - **A name without brackets** is marked in yellow. Link it with a click, Enter or Space, or dismiss
   it. Marking it never changes the words or their order, even in Hebrew or Arabic.

@@ -5,10 +5,22 @@ import ../state/library
 import ../state/navigation
 
 pub view TrailBar() {
+  live titles = navigation.trail.steps.map(place => place.title_in(library.notebook).text)
+
   task show_present_step {
     restart on navigation.trail.position
 
     Window.scroll_into_view("step-{navigation.trail.position}")
+  }
+
+  // A longer title or a narrower window can push it out of the row.
+  task keep_present_step_in_row {
+    restart on @titles
+
+    loop {
+      Window.scroll_into_view("present-step")
+      await Window.wait_for(["resize"])
+    }
   }
 
   <nav class="trail" aria-label="Trail">
@@ -17,6 +29,7 @@ pub view TrailBar() {
       for step, place in navigation.trail.steps key step {
         <li id="step-{step}" class.ahead={step > navigation.trail.position}>
           <a
+            id={if step == navigation.trail.position { "present-step" }}
             href={address.href(place, step: step)}
             aria-current={if step == navigation.trail.position { "step" }}
           >

@@ -73,8 +73,9 @@ fn check_in_sight(tab: BrowserTab, title: Str, width: Int, height: Int) {
   present = css(".trail [aria-current]")
   expect tab.texts(present) == [title] and heading(tab) == title
   expect Set.of(tab.bounding_boxes(css(".trail a")).map(step => step.y.to_fixed(0))).size <= 2
+  expect tab.bounding_box(css(".trail")).height < 3.0 * tab.bounding_box(present).height
   expect is_inside(tab.bounding_box(present), tab.bounding_box(css(".trail ol")))
-  for target in [present, "Clear trail", css("h1"), css(".prose")] {
+  for target in [present, css(".trail > :last-child"), css("h1"), css(".prose")] {
     expect is_inside(tab.bounding_box(target), window)
   }
 
@@ -117,10 +118,41 @@ test "at any width, the present step stays in sight however it's reached, and wh
 
   check_in_sight(tab, "{name} 12", width, 900)
   tab.click("Rename")
-  tab.type("New title", "The morning after the storm")
+  tab.type("New title", "The morning after the great storm")
   tab.press("enter")
   for turned in [width, 390, 1000, 320] {
     tab.resize(turned, 900)
-    check_in_sight(tab, "The morning after the storm", turned, 900)
+    check_in_sight(tab, "The morning after the great storm", turned, 900)
   }
+
+  tab.click("Clear trail")
+  check_in_sight(tab, "The morning after the great storm", 320, 900)
+}
+
+test "the row can be scrolled to its first step, and the step beyond the present one shows" {
+  tab = walk("Harbour day", 700, 900, 8)
+  row = tab.bounding_box(css(".trail ol"))
+  first = css(".trail a", text: "Harbour day 0")
+  expect not tab.bounding_box(first).overlaps(row)
+  tab.scroll_by(css(".trail ol"), -5000.0, 0.0)
+  wait(1s)
+  expect is_inside(tab.bounding_box(first), row)
+  tab.click(first)
+  for day in 1..=8 {
+    wait(1s)
+    expect tab.bounding_box(css(".trail a", text: "Harbour day {day}")).overlaps(row)
+    tab.press(".")
+  }
+}
+
+test "keeping the present step in the row doesn't lose her place in a long note" {
+  tab = open_with([("Log", "Calm.\n".repeat(200))])
+  tab.set_reduced_motion(true)
+  tab.click("Rename")
+  tab.type("New title", "Diary")
+  tab.press("enter")
+  tab.focus("Edit")
+  tab.resize(700, 900)
+  wait(1s)
+  expect heading(tab) == "Diary" and tab.bounding_box(css(".trail")).y < -3000.0
 }
