@@ -11,14 +11,6 @@ It's written in Stet, whose pages are experimental. It has only been tried in Ch
     stet prove
     stet release        # writes site/dist, which works in any folder of any static host
 
-## A question for the owner
-
-**Is `[[x]]` right for a link that would otherwise turn into a tick box?** If Tam is renamed "x",
-then `- [Tam] rows` would become the ticked task `- [x] rows`, and the link would be lost. So just
-there, a link to "x" or "X" is written with two pairs of brackets, `- [[x]] rows`, which reads the
-same. That goes for a rename, a merge, an import, a suggestion that's taken and a title that's picked
-after `[`. The second pair stays if the note is renamed again.
-
 ## Limits
 
 The owner has settled these.
@@ -47,6 +39,13 @@ The owner has settled these.
 - **A tie between overlapping titles** goes to the mention that begins first, and then to the one
   that covers more.
 - **The trail may show a note twice,** as after a merge, or once it has taken an unwritten name.
+- **Only ' and ’ count as one apostrophe.**
+- **Picking a title** inside an existing `[[link]]` leaves the caret between its closing brackets, and
+  Ctrl+Z stops at a picked title.
+- **Edit scrolls a long note to its top.**
+- **A search shows eight notes at most.**
+- **An import skips an empty file.**
+- **Loose ends slows down** when hundreds of titles share a first word.
 
 ## Using it
 
@@ -97,6 +96,10 @@ or `[X]`, followed by a space or the line's end.
 - **Ticking or unticking** writes `x` or a space between the brackets, and changes no other text.
   It's one saved Undo step, and changes the note's date.
 - **A box is ticked just when its text says so,** also after a reload, an export and an import.
+- **A link never turns into a box.** Just where it would, a link to "x" or "X" is written with two
+  pairs of brackets, so renaming Tam to "x" makes `- [Tam] rows` into `- [[x]] rows`. That goes for a
+  rename, a merge, an import, a suggestion that's taken and a title that's picked after `[`. The
+  second pair stays after a later rename.
 
 ## The rules that it keeps
 
@@ -233,12 +236,14 @@ These are proved too:
   only tested, and that includes following it through a rename or a merge.
 
 Everything else is only tested: that the buttons call these rules with the right notes, what each
-screen shows, the browser's storage, two tabs at once, undo, search, export and the map. Each time
-that she takes a suggestion or ticks a box, the page first checks that it's still there.
+screen shows, the order of a line's words, the trail's layout, the browser's storage, two tabs at
+once, undo, search, export and the map. Each time that she takes a suggestion or ticks a box, the
+page first checks that it's still there.
 
 rules/plain.tests has slow versions of the rules for links, suggestions and tasks that share no code
 with the page. The rules are compared with them on drawn texts, which have accents, Japanese, emoji,
-boxes and odd spaces.
+boxes, addresses and odd spaces. rules/reading.tests compares drawn sentences with and without their
+brackets, and views/sheet.tests measures lines that mix Hebrew, Arabic and English.
 rules/markdown.tests checks drawn imports whose names clash, and exports each result.
 state/library.tests takes the page through twelve drawn runs of 32 steps, such as new names, renames,
 merges, ticks, undos and reloads, and then reads back every name, text, box, backlink and suggestion.
@@ -248,8 +253,8 @@ notebook that's tested has 805 notes, and the longest note has 3,000 lines.
 
 ## Where the brief was silent
 
-- Titles ignore case, outer spaces and the kind of apostrophe, but not accents. A title can't hold a
-  bracket or a line break.
+- Titles ignore case, outer spaces and the difference between ' and ’, but not accents. A title can't
+  hold a bracket or a line break.
 - Inside a title, any run of spaces, tabs or no-break spaces (U+00A0, U+2007 and U+202F) counts as one
   space: in links, in mentions, in whether it's taken, and in its length. If two saved notes thereby
   share a title, one gets a number, and links with either spacing lead to the other.
@@ -287,8 +292,9 @@ notebook that's tested has 805 notes, and the longest note has 3,000 lines.
   left off, and a name that a note repeats, or that's its own title, isn't one.
 - An export has names and texts, but no dates or dismissals. Markdown's formatting isn't drawn.
 - Tabs share one notebook. If two change the same note at the same moment, the later save wins.
-  If they give two notes one title, one of those gets a number. A delete is called off if another
-  tab changes what it would delete while the question is open.
+  If they give two notes one title, one of those gets a number, and that's the one whose save had to
+  wait, if either did. A delete is called off if another tab changes what it would delete while the
+  question is open.
 
 ## Stet's parts
 
