@@ -212,7 +212,7 @@ next save. These are proved of the names that a waiting note is given (late_save
 - If the note is still there, it has the title and each other name as another tab has since saved
   them, unless the waiting change changed that one itself. Nothing but its names is touched.
 - It takes no name that another tab has since given to a different note.
-- Apart from such a name, what the change did to its names stands.
+- Apart from such a name, what the change did to its names stands, and a new note keeps them all.
 
 So a waiting note that another tab has deleted or merged away comes back with its text, and gets a
 number if its title has gone to another note. That, reading what the other tab saved, and keeping

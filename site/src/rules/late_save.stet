@@ -7,6 +7,7 @@ import ./title { Title, together, without }
 // since saved as `now`.
 pub fn with_saved_names(waiting: Note, was: Notebook, now: Notebook) -> Note {
   spec id = waiting.id
+  spec began = was.notes.get(id) else waiting
   claim result == Note { ..waiting, title: result.title, other_names: result.other_names }
 
   // It takes no name from a note that another tab has given it to.
@@ -15,30 +16,32 @@ pub fn with_saved_names(waiting: Note, was: Notebook, now: Notebook) -> Note {
   }
 
   // It has the title and each other name as they were saved, unless it changed that one itself.
-  claim if was.notes.get(id) is some(before) and now.notes.get(id) is some(saved) {
-    (waiting.title != before.title or result.title == saved.title) and every name: Title {
-      if not result.title.matches(name) and is_left_alone(name, before, waiting) {
-        name.is_among(result.other_names) == name.is_among(saved.other_names)
+  claim if now.notes.get(id) is some(stored) {
+    (waiting.title != began.title or result.title == stored.title) and every name: Title {
+      if not result.title.matches(name) and is_left_alone(name, began, waiting) {
+        name.is_among(result.other_names) == name.is_among(stored.other_names)
       }
     }
   }
 
-  // What it did change stands, but for a name that has gone to another note.
-  claim if was.notes.get(id)?.title != waiting.title and not has_gone(waiting.title, id, was, now) {
-    result.title == waiting.title
+  // What it did change stands, but for a name that has gone to another note. So do all of its
+  // names, if it's new or has been deleted.
+  claim if waiting.title != began.title or not now.notes.has(id) {
+    result.title == waiting.title or has_gone(waiting.title, id, was, now)
   }
 
-  claim if was.notes.get(id) is some(before) {
-    every name: Title {
-      is_kept = name.is_among(waiting.other_names)
-      if is_kept != name.is_among(before.other_names) and not result.title.matches(name) {
-        name.is_among(result.other_names) == (is_kept and not has_gone(name, id, was, now))
-      }
+  claim every name: Title {
+    is_kept = name.is_among(waiting.other_names)
+    if is_kept != name.is_among(began.other_names) or not now.notes.has(id) {
+      name.is_among(result.other_names)
+        == (is_kept and not result.title.matches(name) and not has_gone(name, id, was, now))
     }
   }
 
   var title = waiting.title, others = waiting.other_names
-  if was.notes.get(waiting.id) is some(before) and now.notes.get(waiting.id) is some(saved) {
+  if now.notes.get(waiting.id) is some(saved) {
+    // If `was` lacks it, another tab has brought it back, and that tab's names stand.
+    before = was.notes.get(waiting.id) else waiting
     if title == before.title { title = saved.title }
     removed = before.other_names.filter(name => not waiting.other_names.has(name))
     added = waiting.other_names.filter(name => not before.other_names.has(name))

@@ -41,6 +41,12 @@ fn merge(tab: BrowserTab, title: Str, into: Str) {
   wait(1s)
 }
 
+fn delete(tab: BrowserTab) {
+  tab.click("Delete")
+  tab.click("Delete note")
+  wait(1s)
+}
+
 fn remove_name(tab: BrowserTab, name: Str) {
   tab.click("Remove the name {name}")
   tab.click("Remove name")
@@ -130,6 +136,22 @@ test "a waiting note follows a rename and its Undo, and can be written in again"
   })
 }
 
+test "a waiting note has its own names back if another tab undoes merging it away" {
+  (title, writes_again) = each(("Fog", false), ("Fog", true), ("Mist", false))
+  (first, second) = open_twice([("Fog|Haar", ""), ("Reef", ""), ("Other", "")])
+  while_full(second, () => {
+    write(second, "Fog", "Thick.")
+    if title != "Fog" { rename(second, "Fog", title) }
+  })
+
+  merge(first, "Fog", "Reef")
+  if writes_again { while_full(second, () => write(second, "Other", "a")) }
+  first.click("Undo")
+  wait(1s)
+  write(second, "Other", "b")
+  expect all_names(first) == ["{title}|Haar", "Other", "Reef"] and text_of(first, title) == "Thick."
+}
+
 test "a number that a waiting note got in a clash isn't taken for a rename" {
   (first, second) = open_twice([("Fog", ""), ("Fog", ""), ("Other", "")])
   while_full(second, () => write(second, "Fog (2)", "Thick."))
@@ -189,6 +211,7 @@ table Naming | holder: Str | names: Str {
   merge_in   | "Fog"       | "Fog|Haar|Reef"
   merge_away | "Fog (2)"   | "Fog (2), Reef|Fog|Haar"
   supplant   | "Fog (2)"   | "Fog, Fog (2)|Haar"
+  discard    | "Mist"      | "Mist|Haar, Reef"
 }
 
 fn change_names(tab: BrowserTab, naming: Naming) {
@@ -204,9 +227,12 @@ fn change_names(tab: BrowserTab, naming: Naming) {
     :merge_in => merge(tab, "Reef", "Fog")
     :merge_away => merge(tab, "Fog", "Reef")
     :supplant => {
-      tab.click("Delete")
-      tab.click("Delete note")
+      delete(tab)
       rename(tab, "Reef", "Fog")
+    }
+    :discard => {
+      rename(tab, "Fog", "Mist")
+      delete(tab)
     }
   }
 }

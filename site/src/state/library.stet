@@ -29,7 +29,9 @@ var typing_in: Int? = none
 var waiting = Set<Int>()
 var last_saved = Notebook()
 
-// Waiting records, with the names that other tabs have since saved. They go out with the next save.
+// What other tabs have saved since, and the waiting records that it gives different names. Those go
+// out with the next save.
+var saved_since: Notebook? = none
 var corrected = Map<Text, SavedNote>()
 
 pub var is_ready = false
@@ -203,15 +205,18 @@ action keep_saved_names() {
     if json.try_decode<SavedNote>(text) is some(saved) { on_disk.push(saved) }
   }
 
-  latest = latest_records()
-  now = from_saved(on_disk + latest.filter(saved => not ids.has(saved.id)))
-  for saved in latest.filter(saved => ids.has(saved.id)) {
-    mine = from_saved([saved]).notes[saved.id]
-    kept = with_saved_names(mine, @last_saved, now)
-    if kept != mine { @corrected["{saved.id}"] = to_saved(kept) }
+  now = from_saved(on_disk + @records.all.values().filter(saved => not ids.has(saved.id)))
+  for id in ids {
+    record = @records.all.get("{id}") else continue
+    earlier = @corrected.swap_remove("{id}") else record
+
+    // A note that another tab has deleted comes back with the names that it last had.
+    unsaved = from_saved([if now.notes.has(id) { record } else { earlier }]).notes[id]
+    kept = to_saved(with_saved_names(unsaved, @last_saved, now))
+    if kept != record { @corrected["{id}"] = kept }
   }
 
-  @last_saved = now
+  @saved_since = now
   load()
 }
 
@@ -226,27 +231,25 @@ fn save_corrected() {
   for key, saved in @corrected { @records.set(key, saved) }
 
   @corrected.clear()
-}
-
-fn latest_records() -> List<SavedNote> {
-  @records.all.map((key, saved) => @corrected.get(key) else saved)
+  if @saved_since.take() is some(now) { @last_saved = now }
 }
 
 // The history goes, since undoing would erase another tab's work.
 fn load() {
-  @present = Version { notebook: from_saved(latest_records()) }
+  latest = @records.all.map((key, saved) => @corrected.get(key) else saved)
+  @present = Version { notebook: from_saved(latest) }
   @history.clear()
   finish_typing()
 }
 
 // Only the notes that differ are written, and the browser stores all of them or none.
 fn save(take next: Version) {
+  save_corrected()
   if @records.is_saved and not keep_saved_names.running {
     @waiting.clear()
     @last_saved = @notebook
   }
 
-  save_corrected()
   for id, _ in @notebook.notes {
     if not next.notebook.notes.has(id) { @records.remove("{id}") }
   }
