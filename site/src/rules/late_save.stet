@@ -55,6 +55,10 @@ pub fn with_saved_names(waiting: Note, was: Notebook, now: Notebook) -> Note {
 
 // Whether another tab has given the name to some note other than this one.
 pub fn has_gone(name: Title, id: Int, was: Notebook, now: Notebook) -> Bool {
+  claim result == any other, note in now.notes {
+    other != id and note.is_called(name) and was.notes.get(other)?.is_called(name) != true
+  }
+
   now.find(name) is some(holder) and holder != id and was.find(name) != holder
 }
 
