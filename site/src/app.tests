@@ -1,5 +1,8 @@
 import test_tabs { css, open_tab, role, wait }
-import ./helpers { follow, heading, import_file, open_notebook, open_with, other_names, trail }
+import ./helpers {
+  follow, heading, import_file, listed_titles, open_notebook, open_with, other_names, rename,
+  start_writing, trail,
+}
 
 with test_tabs
 
@@ -60,8 +63,7 @@ test "a link by another name reads as it was typed, and every screen shows its n
 
 test "the table counts each note's backlinks and the notes that it cites" {
   tab = open_notebook()
-  tab.click("All notes")
-  expect tab.texts(css("td a")) == ["Fog", "Fog bell", "Haar", "Tower", "Words"]
+  expect listed_titles(tab) == ["Fog", "Fog bell", "Haar", "Tower", "Words"]
   expect tab.texts(css("td:nth-child(3)")) == ["3", "0", "1", "1", "0"]
   expect tab.texts(css("td:nth-child(4)")) == ["2", "1", "0", "2", "0"]
   tab.click(role(:link, "Haar"))
@@ -99,17 +101,13 @@ test "a notebook of 800 notes can be written in, searched, surveyed and renamed"
   tab = open_notebook()
   import_file(tab, "days.md", many_notes(800))
   expect tab.texts(css(".incoming .count")) == ["83", "41"]
-  tab.click("Edit")
-  tab.type("Text", "Thick.")
+  start_writing(tab, "Thick.")
   expect tab.value("Text") == "Thick."
   tab.type("Text", "Thick on [Day 799].")
   tab.click("Done")
-  tab.click("Rename")
-  tab.type("New title", "Mist")
-  tab.press("enter")
+  rename(tab, "Mist")
   expect tab.is_visible("Renamed to “Mist”, with 83 links updated.")
-  tab.click("All notes")
-  expect tab.texts(css("td a"))[..3] == ["Day 0", "Day 1", "Day 2"]
+  expect listed_titles(tab)[..3] == ["Day 0", "Day 1", "Day 2"]
   tab.click("Loose ends")
   expect tab.texts(css(".count")) == ["2", "0", "1"]
   tab.click("Map")

@@ -1,6 +1,6 @@
 // What the page's tests share.
 import json
-import test_tabs { BrowserTab, css, open_blank_tab, wait }
+import test_tabs { BrowserTab, css, open_blank_tab, open_tab, role, wait }
 import ./rules/saved { SavedNote }
 
 // A notebook that's small enough to work out by hand. It opens at Fog.
@@ -22,9 +22,23 @@ pub fn open_with(notes: [(Text, Text)]) -> BrowserTab {
   tab.visit("/")
   for index, (names, text) in notes { store_note(tab, index + 1, names, text) }
 
-  tab.reload()
+  reload(tab)
+  tab
+}
+
+pub fn open_another_tab(address: Str = "/") -> BrowserTab {
+  tab = open_tab(address)
   wait(1s)
   tab
+}
+
+pub fn open_twice(notes: [(Text, Text)]) -> (BrowserTab, BrowserTab) {
+  (open_with(notes), open_another_tab())
+}
+
+pub fn reload(tab: BrowserTab) {
+  tab.reload()
+  wait(1s)
 }
 
 // Saves a note as another tab would. Those with lower ids were edited later.
@@ -44,12 +58,6 @@ pub fn store_note(tab: BrowserTab, id: Int, names: Str, text: Str) {
 pub fn heading(tab: BrowserTab) -> Text { tab.texts(css("h1")).join("|") }
 
 pub fn other_names(tab: BrowserTab) -> List<Text> { tab.texts(css(".also-called .name > span")) }
-
-pub fn add_name(tab: BrowserTab, name: Str) {
-  tab.click("Add another name")
-  tab.type("Other name", name)
-  tab.press("enter")
-}
 
 pub fn follow(tab: BrowserTab, link: Str) { tab.click(css(".prose a", text: link)) }
 
@@ -75,6 +83,87 @@ pub fn text_of(tab: BrowserTab, title: Str) -> Text {
   text = tab.value("Text")
   tab.click("Done")
   text
+}
+
+// Goes to All notes.
+pub fn listed_titles(tab: BrowserTab) -> List<Text> {
+  tab.click("All notes")
+  tab.texts(css("td a"))
+}
+
+// Leaves the new note open for writing.
+pub fn begin_note(tab: BrowserTab, title: Str) {
+  tab.click("New note")
+  tab.type("Title", title)
+  tab.press("enter")
+}
+
+// The steps from here to `delete` act on the note that's open, and don't wait for it to be saved.
+pub fn start_writing(tab: BrowserTab, text: Str) {
+  tab.click("Edit")
+  tab.type("Text", text)
+}
+
+pub fn write(tab: BrowserTab, text: Str) {
+  start_writing(tab, text)
+  tab.click("Done")
+}
+
+pub fn add_name(tab: BrowserTab, name: Str) {
+  tab.click("Add another name")
+  tab.type("Other name", name)
+  tab.press("enter")
+}
+
+pub fn remove_name(tab: BrowserTab, name: Str) {
+  tab.click("Remove the name {name}")
+  tab.click("Remove name")
+}
+
+pub fn preview_rename(tab: BrowserTab, title: Str) {
+  tab.click("Rename")
+  tab.type("New title", title)
+}
+
+pub fn rename(tab: BrowserTab, title: Str) {
+  preview_rename(tab, title)
+  tab.press("enter")
+}
+
+pub fn preview_merge(tab: BrowserTab, into: Str) {
+  tab.click("Merge")
+  tab.click(role(:option, into))
+}
+
+pub fn merge(tab: BrowserTab, into: Str) {
+  preview_merge(tab, into)
+  tab.click("Merge notes")
+}
+
+pub fn delete(tab: BrowserTab) {
+  tab.click("Delete")
+  tab.click("Delete note")
+}
+
+// These three go to the note first, and then wait until other tabs have heard of the change.
+pub fn open_and_write(tab: BrowserTab, title: Str, text: Str) {
+  open_note(tab, title)
+  write(tab, text)
+  wait(1s)
+}
+
+pub fn open_and_rename(tab: BrowserTab, title: Str, new_title: Str) {
+  open_note(tab, title)
+  rename(tab, new_title)
+  wait(1s)
+}
+
+pub fn open_and_merge(tab: BrowserTab, title: Str, into: Str, keeps_old_title: Bool = true) {
+  open_note(tab, title)
+  preview_merge(tab, into)
+  if not keeps_old_title { tab.click("Keep “{title}” as another name") }
+  tab.click("Merge notes")
+  wait(1s)
 }
 
 pub fn import_file(tab: BrowserTab, name: Str, contents: [u8]) {

@@ -1,5 +1,7 @@
-import test_tabs { css, open_tab, wait }
-import ../helpers { follow, heading, open_notebook, text_of, trail }
+import test_tabs { css, wait }
+import ../helpers {
+  follow, heading, open_another_tab, open_notebook, start_writing, text_of, trail,
+}
 
 with test_tabs
 
@@ -54,10 +56,8 @@ test "Undo can't erase what another tab has written" {
   first = open_notebook()
   first.click("Link Fog in Haar")
   expect first.is_enabled("Undo")
-  second = open_tab("/")
-  wait(1s)
-  second.click("Edit")
-  second.type("Text", "Newer.")
+  second = open_another_tab()
+  start_writing(second, "Newer.")
   wait(1s)
   expect first.is_disabled("Undo")
 }

@@ -1,6 +1,6 @@
 // A dialog can stay open for as long as she likes, while she works in another tab.
 import test_tabs { BrowserTab, open_tab, role, wait }
-import ../helpers { open_notebook }
+import ../helpers { open_notebook, preview_merge, preview_rename, start_writing }
 
 with test_tabs
 
@@ -17,21 +17,14 @@ table Errand | button: Str {
 
 fn begin(tab: BrowserTab, errand: Errand, typed: Str) {
   match errand {
-    :write => {
-      tab.click("Edit")
-      tab.type("Text", typed)
-    }
+    :write => start_writing(tab, typed)
     :create => {
       tab.click("New note")
       tab.type("Title", typed)
     }
-    :rename => {
-      tab.click("Rename")
-      tab.type("New title", typed)
-    }
+    :rename => preview_rename(tab, typed)
     :merge_away | :merge_in => {
-      tab.click("Merge")
-      tab.click(role(:option, "Words"))
+      preview_merge(tab, "Words")
       if errand == :merge_in { tab.click("Swap them") }
     }
     :delete => tab.click("Delete")

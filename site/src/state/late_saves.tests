@@ -1,14 +1,11 @@
 // A change that the browser can't save waits in its tab, and goes out with that tab's next save.
-import test_tabs { BrowserTab, css, open_tab, role, wait }
-import ../helpers { add_name, box, heading, open_note, open_with, other_names, text_of, ticks }
+import test_tabs { BrowserTab, css, wait }
+import ../helpers {
+  add_name, box, delete, heading, listed_titles, open_and_merge, open_and_rename, open_and_write,
+  open_note, open_twice, other_names, reload, remove_name, rename, text_of, ticks,
+}
 
 with test_tabs
-
-fn open_twice(notes: [(Text, Text)]) -> (BrowserTab, BrowserTab) {
-  tabs = (open_with(notes), open_tab("/"))
-  wait(1s)
-  tabs
-}
 
 fn while_full(tab: BrowserTab, steps: fn()) {
   tab.set_storage_full(true)
@@ -17,50 +14,9 @@ fn while_full(tab: BrowserTab, steps: fn()) {
   tab.set_storage_full(false)
 }
 
-fn write(tab: BrowserTab, title: Str, text: Str) {
-  open_note(tab, title)
-  tab.click("Edit")
-  tab.type("Text", text)
-  tab.click("Done")
-  wait(1s)
-}
-
-fn rename(tab: BrowserTab, title: Str, new_title: Str) {
-  open_note(tab, title)
-  tab.click("Rename")
-  tab.type("New title", new_title)
-  tab.press("enter")
-  wait(1s)
-}
-
-fn merge(tab: BrowserTab, title: Str, into: Str) {
-  open_note(tab, title)
-  tab.click("Merge")
-  tab.click(role(:option, into))
-  tab.click("Merge notes")
-  wait(1s)
-}
-
-fn delete(tab: BrowserTab) {
-  tab.click("Delete")
-  tab.click("Delete note")
-  wait(1s)
-}
-
-fn remove_name(tab: BrowserTab, name: Str) {
-  tab.click("Remove the name {name}")
-  tab.click("Remove name")
-  wait(1s)
-}
-
-fn titles(tab: BrowserTab) -> List<Text> {
-  tab.click("All notes")
-  tab.texts(css("td a"))
-}
-
 // Each note's names, written as "Title|Other name|Another".
 fn all_names(tab: BrowserTab) -> List<Text> {
-  titles(tab).map(title => {
+  listed_titles(tab).map(title => {
     open_note(tab, title)
     ([title] + other_names(tab)).join("|")
   })
@@ -70,18 +26,17 @@ fn all_names(tab: BrowserTab) -> List<Text> {
 fn check_everywhere(first: BrowserTab, second: BrowserTab, check_tab: fn(BrowserTab)) {
   check_tab(first)
   check_tab(second)
-  second.reload()
-  wait(1s)
+  reload(second)
   check_tab(second)
 }
 
 test "a tick that's saved late leaves another tab's rename whole" {
   (first, second) = open_twice([("Fog", "- [ ] Look"), ("Log", "In [Fog]."), ("Other", "")])
   while_full(second, () => second.click(box(1)))
-  rename(first, "Fog", "Mist")
-  write(second, "Other", "a")
+  open_and_rename(first, "Fog", "Mist")
+  open_and_write(second, "Other", "a")
   check_everywhere(first, second, tab => {
-    expect titles(tab) == ["Log", "Mist", "Other"]
+    expect listed_titles(tab) == ["Log", "Mist", "Other"]
     expect ["Log", "Other", "Mist"].map(title => text_of(tab, title))
       == ["In [Mist].", "a", "- [x] Look"]
     expect tab.texts(css(".backlinks h2")) == ["Backlinks 1"]
@@ -92,11 +47,12 @@ test "a tick that's saved late leaves another tab's rename whole" {
 
 test "writing that's saved late leaves the other names as another tab saved them" {
   (first, second) = open_twice([("Fog|Haar", ""), ("Log", ""), ("Other", "")])
-  while_full(second, () => write(second, "Fog", "Thick."))
+  while_full(second, () => open_and_write(second, "Fog", "Thick."))
   remove_name(first, "Haar")
+  wait(1s)
   add_name(first, "Fret")
-  write(first, "Log", "In [Fret].")
-  write(second, "Other", "a")
+  open_and_write(first, "Log", "In [Fret].")
+  open_and_write(second, "Other", "a")
   check_everywhere(first, second, tab => {
     expect text_of(tab, "Fog") == "Thick." and other_names(tab) == ["Fret"]
     expect tab.texts(css(".backlinks h2")) == ["Backlinks 1"]
@@ -106,13 +62,13 @@ test "writing that's saved late leaves the other names as another tab saved them
 test "a waiting rename keeps a name that another tab added, and its text is the later save" {
   (first, second) = open_twice([("Fog", ""), ("Log", "In [Fog]."), ("Other", "")])
   while_full(second, () => {
-    write(second, "Fog", "Thick.")
-    rename(second, "Fog", "Mist")
+    open_and_write(second, "Fog", "Thick.")
+    open_and_rename(second, "Fog", "Mist")
   })
 
   add_name(first, "Fret")
-  write(first, "Fog", "Thin.")
-  write(second, "Other", "a")
+  open_and_write(first, "Fog", "Thin.")
+  open_and_write(second, "Other", "a")
   check_everywhere(first, second, tab => {
     expect all_names(tab) == ["Log", "Mist|Fret", "Other"]
     expect ["Log", "Mist"].map(title => text_of(tab, title)) == ["In [Mist].", "Thick."]
@@ -122,15 +78,15 @@ test "a waiting rename keeps a name that another tab added, and its text is the 
 test "a waiting note follows a rename and its Undo, and can be written in again" {
   (first, second) = open_twice([("Fog", "- [ ] Look"), ("Log", "In [Fog].")])
   while_full(second, () => second.click(box(1)))
-  rename(first, "Fog", "Mist")
+  open_and_rename(first, "Fog", "Mist")
   expect heading(second) == "Mist" and ticks(second) == [true] and second.is_disabled("Undo")
   first.click("Undo")
   wait(1s)
   expect heading(second) == "Fog"
-  rename(first, "Fog", "Haar")
-  while_full(second, () => write(second, "Haar", "Thick."))
-  rename(first, "Haar", "Fret")
-  write(second, "Fret", "Thicker.")
+  open_and_rename(first, "Fog", "Haar")
+  while_full(second, () => open_and_write(second, "Haar", "Thick."))
+  open_and_rename(first, "Haar", "Fret")
+  open_and_write(second, "Fret", "Thicker.")
   check_everywhere(first, second, tab => {
     expect ["Fret", "Log"].map(title => text_of(tab, title)) == ["Thicker.", "In [Fret]."]
   })
@@ -140,33 +96,34 @@ test "a waiting note has its own names back if another tab undoes merging it awa
   (title, writes_again) = each(("Fog", false), ("Fog", true), ("Mist", false))
   (first, second) = open_twice([("Fog|Haar", ""), ("Reef", ""), ("Other", "")])
   while_full(second, () => {
-    write(second, "Fog", "Thick.")
-    if title != "Fog" { rename(second, "Fog", title) }
+    open_and_write(second, "Fog", "Thick.")
+    if title != "Fog" { open_and_rename(second, "Fog", title) }
   })
 
-  merge(first, "Fog", "Reef")
-  if writes_again { while_full(second, () => write(second, "Other", "a")) }
+  open_and_merge(first, "Fog", "Reef")
+  if writes_again {
+    while_full(second, () => open_and_write(second, "Other", "a"))
+  }
+
   first.click("Undo")
   wait(1s)
-  write(second, "Other", "b")
+  open_and_write(second, "Other", "b")
   expect all_names(first) == ["{title}|Haar", "Other", "Reef"] and text_of(first, title) == "Thick."
 }
 
 test "a number that a waiting note got in a clash isn't taken for a rename" {
   (first, second) = open_twice([("Fog", ""), ("Fog", ""), ("Other", "")])
-  while_full(second, () => write(second, "Fog (2)", "Thick."))
-  rename(first, "Fog (2)", "Mist")
-  write(second, "Other", "a")
-  expect titles(first) == ["Fog", "Mist", "Other"] and text_of(first, "Mist") == "Thick."
+  while_full(second, () => open_and_write(second, "Fog (2)", "Thick."))
+  open_and_rename(first, "Fog (2)", "Mist")
+  open_and_write(second, "Other", "a")
+  expect listed_titles(first) == ["Fog", "Mist", "Other"] and text_of(first, "Mist") == "Thick."
 }
 
 test "a save that comes straight after another tab's rename leaves it whole" {
   is_waiting = each(false, true)
   (first, second) = open_twice([("Fog", "- [ ] Look\n- [ ] Row"), ("Log", "In [Fog].")])
   if is_waiting { while_full(second, () => second.click(box(1))) }
-  first.click("Rename")
-  first.type("New title", "Mist")
-  first.press("enter")
+  rename(first, "Mist")
   second.click(box(2))
   wait(1s)
   check_everywhere(first, second, tab => {
@@ -189,14 +146,14 @@ table Change | text: Str {
 fn make_change(tab: BrowserTab, change: Change) {
   match change {
     :tick => tab.click(box(1))
-    :write => write(tab, "Fog", change.text)
+    :write => open_and_write(tab, "Fog", change.text)
     :link => tab.click("Link Log in Fog")
     :dismiss => tab.click("Dismiss Log in Fog")
     :undo => {
-      rename(tab, "Fog", "Haze")
+      open_and_rename(tab, "Fog", "Haze")
       tab.click("Undo")
     }
-    :relink => rename(tab, "Bell", "BELL")
+    :relink => open_and_rename(tab, "Bell", "BELL")
   }
 }
 
@@ -216,22 +173,23 @@ table Naming | holder: Str | names: Str {
 
 fn change_names(tab: BrowserTab, naming: Naming) {
   match naming {
-    :rename => rename(tab, "Fog", "Mist")
-    :promote => rename(tab, "Fog", "Haar")
+    :rename => open_and_rename(tab, "Fog", "Mist")
+    :promote => open_and_rename(tab, "Fog", "Haar")
     :add => add_name(tab, "Fret")
     :remove => remove_name(tab, "Haar")
     :hand_on => {
-      rename(tab, "Fog", "Mist")
-      rename(tab, "Reef", "Fog")
+      open_and_rename(tab, "Fog", "Mist")
+      open_and_rename(tab, "Reef", "Fog")
     }
-    :merge_in => merge(tab, "Reef", "Fog")
-    :merge_away => merge(tab, "Fog", "Reef")
+    :merge_in => open_and_merge(tab, "Reef", "Fog")
+    :merge_away => open_and_merge(tab, "Fog", "Reef")
     :supplant => {
       delete(tab)
-      rename(tab, "Reef", "Fog")
+      wait(1s)
+      open_and_rename(tab, "Reef", "Fog")
     }
     :discard => {
-      rename(tab, "Fog", "Mist")
+      open_and_rename(tab, "Fog", "Mist")
       delete(tab)
     }
   }
@@ -248,7 +206,7 @@ test "whatever is saved late, its text arrives, and each name stays where anothe
   while_full(second, () => make_change(second, change))
   change_names(first, naming)
   wait(1s)
-  write(second, "Log", "a")
+  open_and_write(second, "Log", "a")
   expect all_names(first).filter(names => names is not "Bell" | "BELL" | "Log").join(", ")
     == naming.names
   expect text_of(first, naming.holder) == change.text

@@ -1,7 +1,10 @@
 // Runs of changes are made through the page, and to a plain list of names and texts beside it.
 import random
 import test_tabs { BrowserTab, css, role, wait }
-import ../helpers { box, open_note, open_with, other_names, text_of, ticks }
+import ../helpers {
+  begin_note, box, delete, listed_titles, open_note, open_with, other_names, preview_merge,
+  preview_rename, reload, text_of, ticks,
+}
 import ../rules/helpers as scraps { Scrap }
 import ../rules/plain
 
@@ -79,8 +82,7 @@ fn relinked(notes: [PlainNote], from: Str, to: Str) -> List<PlainNote> {
 
 fn rename_note(tab: BrowserTab, edit model: Model, note: PlainNote, title: Str, keeps: Bool) {
   open_note(tab, note.title)
-  tab.click("Rename")
-  tab.type("New title", title)
+  preview_rename(tab, title)
   is_taken = is_one_of(title, all_names(model.others(note)))
   if is_taken or title == note.title {
     expect tab.is_disabled(role(:button, "Rename note"))
@@ -103,8 +105,7 @@ fn rename_note(tab: BrowserTab, edit model: Model, note: PlainNote, title: Str, 
 fn merge_notes(tab: BrowserTab, edit model: Model, gone: PlainNote, kept: PlainNote, keeps: Bool) {
   if gone == kept { return }
   open_note(tab, gone.title)
-  tab.click("Merge")
-  tab.click(role(:option, kept.title))
+  preview_merge(tab, kept.title)
   check_preview(tab, model.notes, gone.title, kept.title)
   if not keeps { tab.click("Keep “{gone.title}” as another name") }
   tab.click("Merge notes")
@@ -159,9 +160,7 @@ fn write_in(tab: BrowserTab, edit model: Model, note: PlainNote, typed: Str) {
   text = typed.replace("\r", "") + "\n"
   if text == note.text.replace("\r", "") { return }
   open_note(tab, note.title)
-  tab.click("Edit")
-  tab.type("Text", text)
-  tab.click("Done")
+  helpers.write(tab, text)
   model.change(replaced(model.notes, note, PlainNote { ..note, text }))
 }
 
@@ -189,17 +188,14 @@ fn click_box(tab: BrowserTab, edit model: Model, note: PlainNote, number: u8) {
 
 fn create_note(tab: BrowserTab, edit model: Model, title: Str) {
   if is_one_of(title, all_names(model.notes)) { return }
-  tab.click("New note")
-  tab.type("Title", title)
-  tab.press("enter")
+  begin_note(tab, title)
   tab.click("Done")
   model.change(model.notes + [PlainNote { title, text: "" }])
 }
 
 fn delete_note(tab: BrowserTab, edit model: Model, note: PlainNote) {
   open_note(tab, note.title)
-  tab.click("Delete")
-  tab.click("Delete note")
+  delete(tab)
   model.change(model.others(note))
 }
 
@@ -281,8 +277,7 @@ fn check_warning(tab: BrowserTab, notes: [PlainNote], to: Str) {
 }
 
 fn read_back(tab: BrowserTab, notes: [PlainNote]) {
-  tab.click("All notes")
-  expect tab.texts(css("td a")) == in_order(notes).map(note => note.title)
+  expect listed_titles(tab) == in_order(notes).map(note => note.title)
   for note in notes {
     expect text_of(tab, note.title).replace("\r", "") == note.text.replace("\r", "")
     expect other_names(tab) == note.others.sorted_by(name => name.lower_ascii())
@@ -328,8 +323,7 @@ fn run(endings: [Text], steps: [Step]) {
   }
 
   read_back(tab, model.notes)
-  tab.reload()
-  wait(1s)
+  reload(tab)
   read_back(tab, model.notes)
 }
 

@@ -1,13 +1,14 @@
-import test_tabs { css, open_tab, role, wait }
-import ../helpers { follow, heading, open_note, open_notebook, open_with, text_of, trail }
+import test_tabs { css, role, wait }
+import ../helpers {
+  follow, heading, open_another_tab, open_note, open_notebook, open_with, reload, start_writing,
+  text_of, trail, write,
+}
 
 with test_tabs
 
 test "a link that's typed gets a backlink, and loses it when it's deleted" {
   tab = open_notebook()
-  tab.click("Edit")
-  tab.type("Text", "Thick. It needs better [words]. Later.")
-  tab.click("Done")
+  write(tab, "Thick. It needs better [words]. Later.")
   follow(tab, "words")
   expect tab.texts(css(".backlinks .quote")) == ["It needs better words."]
   open_note(tab, "Tower")
@@ -16,8 +17,7 @@ test "a link that's typed gets a backlink, and loses it when it's deleted" {
 
 test "a bracket offers titles, and Enter finishes the link" {
   tab = open_notebook()
-  tab.click("Edit")
-  tab.type("Text", "Écoute [fog b")
+  start_writing(tab, "Écoute [fog b")
   expect tab.texts(role(:option)) == ["Fog bell", "fog b (not written yet)"]
   tab.press("enter")
   expect tab.value("Text") == "Écoute [Fog bell]" and tab.count(role(:option)) == 0
@@ -25,8 +25,7 @@ test "a bracket offers titles, and Enter finishes the link" {
 
 test "a bracket offers other names too, and the link gets the one that she picks" {
   tab = open_with([("Tam Rae", ""), ("Ada Rae|Ada|Miss Rae", "")])
-  tab.click("Edit")
-  tab.type("Text", "[ada")
+  start_writing(tab, "[ada")
   expect tab.texts(role(:option)) == ["Ada (another name for Ada Rae)", "Ada Rae"]
   tab.type("Text", "[miss")
   tab.click(role(:option, "Miss Rae (another name for Ada Rae)"))
@@ -38,8 +37,7 @@ test "a bracket offers other names too, and the link gets the one that she picks
 
 test "a box isn't offered as a note to write, or tinted as a link" {
   tab = open_notebook()
-  tab.click("Edit")
-  tab.type("Text", "Then [x")
+  start_writing(tab, "Then [x")
   expect tab.texts(role(:option)) == ["x (not written yet)"]
   tab.type("Text", "- [x")
   expect tab.count(role(:option)) == 0
@@ -49,8 +47,7 @@ test "a box isn't offered as a note to write, or tinted as a link" {
 
 test "Escape closes the titles first, and then the editor" {
   tab = open_notebook()
-  tab.click("Edit")
-  tab.type("Text", "[to")
+  start_writing(tab, "[to")
   tab.press("escape")
   expect tab.is_visible("Done") and tab.count(role(:option)) == 0
   tab.press("escape")
@@ -59,13 +56,11 @@ test "Escape closes the titles first, and then the editor" {
 
 test "writing is kept if she leaves or reloads in the middle of it" {
   tab = open_notebook()
-  tab.click("Edit")
-  tab.type("Text", "Half a thou")
+  start_writing(tab, "Half a thou")
   tab.click(css(".backlinks a", text: "Tower"))
   tab.back()
   expect tab.is_visible("Edit")
-  tab.reload()
-  wait(1s)
+  reload(tab)
   expect text_of(tab, "Fog") == "Half a thou"
 }
 
@@ -82,8 +77,7 @@ test "a note that was only a link can be written" {
 
 test "two tabs that write at once keep each other's work" {
   first = open_notebook()
-  second = open_tab("/#note/-/-/Words")
-  wait(1s)
+  second = open_another_tab("/#note/-/-/Words")
   first.click("Edit")
   second.click("Edit")
   first.type("Text", "From the first.")

@@ -1,5 +1,5 @@
 import test_tabs { BrowserTab, css, wait }
-import ../helpers { open_note, open_with, trail }
+import ../helpers { delete, open_note, open_with, rename, trail }
 
 with test_tabs
 
@@ -13,8 +13,7 @@ test "mentions under more than eight backlink cards are counted at the top of th
   tab = open_fog(9, "[Fog] came. The fog went.")
   expect top_of_margin(tab) == ["9 mentions without a link"]
   open_note(tab, "Day 0")
-  tab.click("Delete")
-  tab.click("Delete note")
+  delete(tab)
   open_note(tab, "Fog")
   expect top_of_margin(tab) == [] and tab.texts(css(".incoming .count")) == ["8", "8"]
 }
@@ -44,9 +43,7 @@ test "a backlink after “e.g.” has its whole sentence, whatever its title beg
   log = "It was cold. Bad weather, e.g. [fog], stops the boat. We wait."
   tab = open_with([("Fog", ""), ("Log", log), ("Pause", "He paused... [mist] came.")])
   expect quotes(tab) == ["Bad weather, e.g. fog, stops the boat."]
-  tab.click("Rename")
-  tab.type("New title", "Mist")
-  tab.press("enter")
+  rename(tab, "Mist")
   expect quotes(tab) == ["Bad weather, e.g. Mist, stops the boat.", "He paused... mist came."]
 }
 

@@ -1,5 +1,8 @@
-import test_tabs { BrowserTab, css, open_tab, role, wait }
-import ../helpers { add_name, heading, open_note, open_with, other_names, store_note, text_of }
+import test_tabs { BrowserTab, css, role, wait }
+import ../helpers {
+  add_name, heading, open_another_tab, open_note, open_with, other_names, preview_rename,
+  remove_name, store_note, text_of,
+}
 
 with test_tabs
 
@@ -52,8 +55,7 @@ test "a name that's in use is refused, saying whose it is" {
 
 test "Rename and New note treat another note's name as they do its title" {
   tab = open_with([("Tam Rae", ""), ("Ada Rae|Ada|Miss Rae", "Thorough.")])
-  tab.click("Rename")
-  tab.type("New title", "Ada")
+  preview_rename(tab, "Ada")
   expect tab.is_disabled(role(:button, "Rename note"))
   tab.click("Merge with it")
   expect tab.is_visible("Merge “Tam Rae” into “Ada Rae”")
@@ -67,8 +69,7 @@ test "Rename and New note treat another note's name as they do its title" {
 
 test "a name that another tab gives out while she's typing it is refused" {
   first = open_with([("Ada Rae", ""), ("Tam Rae", "")])
-  second = open_tab("/#note/-/-/Tam%20Rae")
-  wait(1s)
+  second = open_another_tab("/#note/-/-/Tam%20Rae")
   first.click("Add another name")
   first.type("Other name", "Rae")
   add_name(second, "Rae")
@@ -83,8 +84,7 @@ test "if two tabs give out a name at once, one note keeps it, and the other does
   expect other_names(tab) == ["Tam"] and backlinks_heading(tab) == "Backlinks 0"
   open_note(tab, "Ada Rae")
   expect other_names(tab) == ["Rae"] and backlinks_heading(tab) == "Backlinks 1"
-  tab.click("Remove the name Rae")
-  tab.click("Remove name")
+  remove_name(tab, "Rae")
   wait(1s)
   tab.reload()
   open_note(tab, "Tam Rae")
@@ -93,8 +93,7 @@ test "if two tabs give out a name at once, one note keeps it, and the other does
 
 test "two tabs that add one name at the same moment agree on whose it is" {
   first = open_with([("Ada Rae", ""), ("Tam Rae", ""), ("Log", "[Rae]")])
-  second = open_tab("/#note/-/-/Tam%20Rae")
-  wait(1s)
+  second = open_another_tab("/#note/-/-/Tam%20Rae")
   for tab in [first, second] {
     tab.click("Add another name")
     tab.type("Other name", "Rae")

@@ -1,14 +1,15 @@
-import test_tabs { BrowserTab, css, open_tab, role, wait }
+import test_tabs { BrowserTab, css, role, wait }
 import ../helpers {
-  follow, heading, open_note, open_notebook, open_with, other_names, store_note, text_of, trail,
+  delete, follow, heading, listed_titles, merge, open_and_merge, open_another_tab, open_note,
+  open_notebook, open_with, other_names, preview_merge, preview_rename, reload, rename,
+  start_writing, store_note, text_of, trail, write,
 }
 
 with test_tabs
 
 test "a rename updates the links and the trail, and no other text" {
   tab = open_notebook()
-  tab.click("Rename")
-  tab.type("New title", " Mist ")
+  preview_rename(tab, " Mist ")
   expect tab.is_visible("3 links will be updated. No other text changes.")
   expect tab.is_visible("The old title stays in 1 mention without a link.")
   expect tab.texts(css(".changes del")) == ["fog", "Fog", "Fog"]
@@ -77,13 +78,9 @@ test "a merge can be turned round" {
 
 test "a tab that's writing in a note takes in another tab's rename" {
   writer = open_notebook()
-  writer.click("Edit")
-  writer.type("Text", "By the [tower].")
-  renamer = open_tab("/#note/-/-/Tower")
-  wait(1s)
-  renamer.click("Rename")
-  renamer.type("New title", "Lighthouse")
-  renamer.press("enter")
+  start_writing(writer, "By the [tower].")
+  renamer = open_another_tab("/#note/-/-/Tower")
+  rename(renamer, "Lighthouse")
   wait(1s)
   expect writer.value("Text") == "By the [Lighthouse]."
 }
@@ -92,32 +89,24 @@ test "a note is deleted only after a yes, and its backlinks stay" {
   tab = open_notebook()
   tab.click("Delete")
   tab.click("Cancel")
-  tab.click("Delete")
-  tab.click("Delete note")
+  delete(tab)
   expect tab.is_visible("Write this note") and tab.texts(css(".backlinks h2")) == ["Backlinks 3"]
 }
 
 test "a note that's renamed and then deleted leaves a page under its last title" {
   tab = open_notebook()
-  tab.click("Rename")
-  tab.type("New title", "Mist")
-  tab.press("enter")
-  tab.click("Delete")
-  tab.click("Delete note")
-  tab.reload()
-  wait(1s)
+  rename(tab, "Mist")
+  delete(tab)
+  reload(tab)
   expect trail(tab) == ["Mist"] and tab.texts(css(".backlinks h2")) == ["Backlinks 3"]
 }
 
 test "a note that was reached by its title alone stays open through a rename" {
   tab = open_notebook()
   open_note(tab, "Tower")
-  tab.click("Rename")
-  tab.type("New title", "100% light/dark? #2")
-  tab.press("enter")
+  rename(tab, "100% light/dark? #2")
   expect heading(tab) == "100% light/dark? #2"
-  tab.reload()
-  wait(1s)
+  reload(tab)
   expect trail(tab) == ["Fog", "100% light/dark? #2"]
 }
 
@@ -130,27 +119,19 @@ test "typing in the rename dialog replaces the old title" {
 
 test "a merge is still whole after a reload" {
   tab = open_notebook()
-  tab.click("Merge")
-  tab.click(role(:option, "Haar"))
-  tab.click("Merge notes")
+  merge(tab, "Haar")
   wait(1s)
-  tab.reload()
-  wait(1s)
+  reload(tab)
   expect heading(tab) == "Haar" and tab.texts(css(".backlinks h2")) == ["Backlinks 4"]
-  tab.click("All notes")
-  expect tab.texts(css("td a")) == ["Fog bell", "Haar", "Tower", "Words"]
+  expect listed_titles(tab) == ["Fog bell", "Haar", "Tower", "Words"]
 }
 
 test "a note that got a number in a clash between tabs keeps it, and so its links" {
   tab = open_notebook()
   store_note(tab, 6, "Fog", "From another tab.")
   wait(1s)
-  tab.click("Edit")
-  tab.type("Text", "See [Fog (2)].")
-  tab.click("Done")
-  tab.click("Rename")
-  tab.type("New title", "Mist")
-  tab.press("enter")
+  write(tab, "See [Fog (2)].")
+  rename(tab, "Mist")
   wait(1s)
   tab.reload()
   open_note(tab, "Fog (2)")
@@ -165,8 +146,7 @@ test "a note isn't deleted if another tab has written in it since she was asked"
   tab.click("Delete note")
   expect tab.texts(css(".prose")) == ["From another tab."]
   expect tab.is_visible("Another tab has changed “Fog”, so nothing was deleted here.")
-  tab.click("Delete")
-  tab.click("Delete note")
+  delete(tab)
   expect tab.is_visible("Write this note")
 }
 
@@ -188,15 +168,6 @@ test "a rename says which links to an unwritten title it will take over" {
   expect heading(tab) == "Reef" and tab.texts(css(".backlinks h2")) == ["Backlinks 3"]
 }
 
-fn merge(tab: BrowserTab, from: Str, into: Str, keeps_old_title: Bool = true) {
-  open_note(tab, from)
-  tab.click("Merge")
-  tab.click(role(:option, into))
-  if not keeps_old_title { tab.click("Keep “{from}” as another name") }
-  tab.click("Merge notes")
-  wait(1s)
-}
-
 test "a merge keeps what was dismissed in the note that goes, and dismisses no other title" {
   tab = open_with([
     ("Draft", "He will go."),
@@ -205,12 +176,11 @@ test "a merge keeps what was dismissed in the note that goes, and dismisses no o
     ("Bill", ""),
   ])
   tab.click("Dismiss Will in Draft")
-  merge(tab, "Draft", "Plan")
+  open_and_merge(tab, "Draft", "Plan")
   expect tab.texts(css(".outgoing .suggested h3")) == ["Bill"]
-  tab.reload()
-  wait(1s)
+  reload(tab)
   expect heading(tab) == "Plan" and tab.texts(css(".outgoing .suggested h3")) == ["Bill"]
-  merge(tab, "Will", "Bill", keeps_old_title: each(true, false))
+  open_and_merge(tab, "Will", "Bill", keeps_old_title: each(true, false))
   open_note(tab, "Plan")
   expect tab.texts(css(".outgoing .suggested h3")) == ["Bill"]
 }
@@ -221,13 +191,7 @@ test "a preview counts the old title in the note's own text, and where it was di
     ("Boat", "More fog. [Fog]."), ("Tower", "The fog bell rang."),
   ])
   tab.click("Dismiss Fog in Log")
-  if each(true, false) {
-    tab.click("Rename")
-    tab.type("New title", "Mist")
-  } else {
-    tab.click("Merge")
-    tab.click(role(:option, "Tower"))
-  }
+  if each(true, false) { preview_rename(tab, "Mist") } else { preview_merge(tab, "Tower") }
 
   expect tab.is_visible("1 link will be updated. No other text changes.")
   expect tab.is_visible("The old title stays in 3 mentions without a link.")
@@ -257,8 +221,7 @@ test "a rename rewrites just the links by the old title, which she may keep as a
 
 test "a note can be renamed to one of its other names, which leaves the list" {
   tab = open_with(ada_and_log)
-  tab.click("Rename")
-  tab.type("New title", "Ada")
+  preview_rename(tab, "Ada")
   expect tab.count(css("form .warning, form [role=alert]")) == 0
   tab.press("enter")
   expect heading(tab) == "Ada" and other_names(tab) == []
@@ -267,8 +230,7 @@ test "a note can be renamed to one of its other names, which leaves the list" {
 
 test "a respelling doesn't offer to keep the old title, or keep it" {
   tab = open_with(ada_and_log)
-  tab.click("Rename")
-  tab.type("New title", "Ada Muir")
+  preview_rename(tab, "Ada Muir")
   tab.click("Keep “Ada Rae” as another name")
   tab.type("New title", "ADA RAE")
   expect tab.count(role(:checkbox)) == 0
@@ -280,8 +242,7 @@ test "a merge keeps the title that goes unless she unticks it, and one Undo brin
   log = "[Haar], or [sea fret]. The haar came."
   tab = open_with([("Haar|Sea fret", "Cold."), ("Fog", "Thick."), ("Log", log)])
   is_kept = each(true, false)
-  tab.click("Merge")
-  tab.click(role(:option, "Fog"))
+  preview_merge(tab, "Fog")
   expect tab.is_visible("1 link will be updated. No other text changes.")
   expect tab.is_checked("Keep “Haar” as another name")
   if not is_kept { tab.click("Keep “Haar” as another name") }
@@ -306,18 +267,15 @@ test "a rename or a merge counts the links by other names, if there are any" {
     ("[Ada] is [Ada Rae].", "1 link by another name keeps its words."),
   )
   tab = open_with([("Ada Rae|Ada", ""), ("Log", log)])
-  tab.click("Rename")
-  tab.type("New title", "Ada Muir")
+  preview_rename(tab, "Ada Muir")
   expect link_counts(tab) == ["1 link will be updated. No other text changes.", kept]
   tab.click("Cancel")
-  tab.click("Merge")
-  tab.click(role(:option, "Log"))
+  preview_merge(tab, "Log")
   expect link_counts(tab) == ["1 link will be updated. No other text changes.", kept]
   tab.click("Swap them")
   expect link_counts(tab) == ["0 links will be updated. No other text changes."]
   tab.click("Cancel")
   open_note(tab, "Log")
-  tab.click("Rename")
-  tab.type("New title", "Diary")
+  preview_rename(tab, "Diary")
   expect link_counts(tab) == ["0 links will be updated. No other text changes."]
 }

@@ -1,5 +1,8 @@
-import test_tabs { BrowserTab, css, open_tab, role, wait }
-import ../helpers { box, import_file, open_note, open_with, text_of, ticks }
+import test_tabs { BrowserTab, css, role, wait }
+import ../helpers {
+  box, import_file, merge, open_another_tab, open_note, open_with, preview_rename, reload, rename,
+  text_of, ticks,
+}
 
 with test_tabs
 
@@ -33,8 +36,7 @@ test "a click ticks or unticks just that box, and is one saved Undo step" {
   expect text_of(tab, "Jobs") == "- [ ] Oil the lamp\n- [x] Oil the lamp\n- [ ] Wind the clock"
   tab.click("Undo")
   expect tab.is_visible("Undid unticking a task in “Jobs”.") and ticks(tab) == [false, true, true]
-  tab.reload()
-  wait(1s)
+  reload(tab)
   expect ticks(tab) == [false, true, true]
   expect text_of(tab, "Jobs") == "- [ ] Oil the lamp\n- [x] Oil the lamp\n- [X] Wind the clock"
 }
@@ -67,14 +69,11 @@ test "only a line that begins with a bullet and a box is a task" {
 
 test "boxes last through a rename, a merge, an export and an import" {
   tab = open_with([("Tam", ""), ("Jobs", "- [x] Ask [Tam]"), ("More", "- [ ] Pay [tam]")])
-  tab.click("Rename")
-  tab.type("New title", "Tom")
+  preview_rename(tab, "Tom")
   expect tab.is_visible("2 links will be updated. No other text changes.")
   tab.press("enter")
   open_note(tab, "More")
-  tab.click("Merge")
-  tab.click(role(:option, "Jobs"))
-  tab.click("Merge notes")
+  merge(tab, "Jobs")
   merged = "- [x] Ask [Tom]\n\n- [ ] Pay [Tom]"
   expect text_of(tab, "Jobs") == merged and ticks(tab) == [true, false]
   tab.click("More")
@@ -100,19 +99,15 @@ test "a box adds nothing to the lists or the map" {
 
 test "a link in a list still has its backlink once its note is called x" {
   tab = open_with([("Tam", ""), ("Crew", "- [Tam] rows\n- [x] Sweep")])
-  tab.click("Rename")
-  tab.type("New title", "x")
-  tab.press("enter")
-  tab.reload()
-  wait(1s)
+  rename(tab, "x")
+  reload(tab)
   expect tab.texts(css(".backlinks .quote")) == ["- x rows"]
   expect text_of(tab, "Crew") == "- [[x]] rows\n- [x] Sweep" and ticks(tab) == [true]
 }
 
 test "two tabs that tick and write in one list keep each other's work" {
   first = open_with([("Jobs", "- [ ] Oil\n- [ ] Wind")])
-  second = open_tab("/")
-  wait(1s)
+  second = open_another_tab()
   first.click("Oil")
   wait(1s)
   second.click("Edit")

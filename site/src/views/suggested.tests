@@ -1,5 +1,8 @@
 import test_tabs { BrowserTab, css, role, wait }
-import ../helpers { heading, import_file, open_note, open_notebook, open_with, text_of }
+import ../helpers {
+  heading, import_file, merge, open_note, open_notebook, open_with, preview_rename, reload, rename,
+  start_writing, text_of,
+}
 
 with test_tabs
 
@@ -46,8 +49,7 @@ test "a dismissed suggestion stays away until it's brought back" {
 
 test "a mention in capitals is found from the note that it names" {
   tab = open_notebook()
-  tab.click("Edit")
-  tab.type("Text", "WORDS fail.")
+  start_writing(tab, "WORDS fail.")
   open_note(tab, "Words")
   expect tab.texts(css(".incoming .suggested mark")) == ["WORDS"]
 }
@@ -72,9 +74,7 @@ test "a note is still drawn when two titles tie for the same words" {
 test "dismissing a title doesn't hide the mentions of the note's next one" {
   tab = open_notebook()
   tab.click("Dismiss Fog in Haar")
-  tab.click("Rename")
-  tab.type("New title", "Cold wind")
-  tab.press("enter")
+  rename(tab, "Cold wind")
   expect tab.texts(css(".incoming .suggested mark")) == ["cold wind"]
   tab.click("Undo")
   expect tab.count(css(".incoming .suggested")) == 0
@@ -89,9 +89,7 @@ test "the longer title is suggested, linked and renamed, however its words are s
   expect tab.texts(css(".backlinks h2")) == ["Backlinks 1"]
   expect text_of(tab, "Log") == "Ring the [{words}]."
   open_note(tab, "Fog bell")
-  tab.click("Rename")
-  tab.type("New title", "Gong")
-  tab.press("enter")
+  rename(tab, "Gong")
   expect text_of(tab, "Log") == "Ring the [Gong]."
 }
 
@@ -119,8 +117,7 @@ test "a title isn't suggested or counted inside a www or an e-mail address" {
   tab = open_with([("Sources", "{addresses} Then fog came."), ("Fog", "")])
   expect tab.texts(css(".outgoing .suggested .quote")) == ["Then fog came."]
   open_note(tab, "Fog")
-  tab.click("Rename")
-  tab.type("New title", "Mist")
+  preview_rename(tab, "Mist")
   expect tab.is_visible("The old title stays in 1 mention without a link.")
 }
 
@@ -170,8 +167,7 @@ test "a dismissal hides just that one name" {
   tab.click(css(".suggested .slip:first-of-type [aria-label='Dismiss Will in Log']"))
   expect suggested_words(tab) == ["Will Gunn"]
   wait(1s)
-  tab.reload()
-  wait(1s)
+  reload(tab)
   expect suggested_words(tab) == ["Will Gunn"]
 }
 
@@ -182,8 +178,7 @@ fn open_earlier_notebook() -> BrowserTab {
     "notes/1",
     `{"id":1,"title":"Log","text":"The haar and the fog.","edited":"2026-12-01T00:00:00Z","absorbed":[],"dismissed":[3]}`,
   )
-  tab.reload()
-  wait(1s)
+  reload(tab)
   tab
 }
 
@@ -191,9 +186,7 @@ test "a dismissal that an earlier version saved holds, and doesn't pass to the n
   tab = open_earlier_notebook()
   expect suggested_words(tab) == ["fog"]
   open_note(tab, "Haar")
-  tab.click("Rename")
-  tab.type("New title", "The haar")
-  tab.press("enter")
+  rename(tab, "The haar")
   wait(1s)
   tab.reload()
   open_note(tab, "Log")
@@ -203,13 +196,10 @@ test "a dismissal that an earlier version saved holds, and doesn't pass to the n
 test "a dismissal that an earlier version saved stays with a title that a merge keeps" {
   tab = open_earlier_notebook()
   open_note(tab, "Haar")
-  tab.click("Merge")
-  tab.click(role(:option, "Fog"))
-  tab.click("Merge notes")
+  merge(tab, "Fog")
   open_note(tab, "Log")
   expect suggested_words(tab) == ["fog"]
-  tab.reload()
-  wait(1s)
+  reload(tab)
   expect suggested_words(tab) == ["fog"]
   tab.click("Bring back dismissed suggestions")
   expect suggested_words(tab) == ["haar", "fog"]

@@ -1,5 +1,5 @@
 import test_tabs { BoundingBox, BrowserTab, css, role, wait }
-import ../helpers { follow, heading, open_notebook, open_with, trail }
+import ../helpers { follow, heading, merge, open_notebook, open_with, reload, rename, trail }
 
 with test_tabs
 
@@ -30,8 +30,7 @@ test "Back and Forward move along the trail, even where a note is on it twice" {
 test "the trail outlasts a reload, and can be cleared" {
   tab = open_notebook()
   follow(tab, "Tower")
-  tab.reload()
-  wait(1s)
+  reload(tab)
   expect trail(tab) == ["Fog", "Tower"]
   tab.click("Clear trail")
   expect trail(tab) == ["Tower"] and heading(tab) == "Tower"
@@ -40,9 +39,7 @@ test "the trail outlasts a reload, and can be cleared" {
 test "going the same way again keeps the steps ahead, even through a note that was merged" {
   tab = open_notebook()
   follow(tab, "Tower")
-  tab.click("Merge")
-  tab.click(role(:option, "Words"))
-  tab.click("Merge notes")
+  merge(tab, "Words")
   follow(tab, "Haar")
   tab.click(css(".trail a", text: "Fog"))
   follow(tab, "Words")
@@ -117,9 +114,7 @@ test "at any width, the present step stays in sight however it's reached, and wh
   for screen in ["Loose ends", "Desk"] { tab.click(role(:link, screen)) }
 
   check_in_sight(tab, "{name} 12", width, 900)
-  tab.click("Rename")
-  tab.type("New title", "The morning after the great storm")
-  tab.press("enter")
+  rename(tab, "The morning after the great storm")
   for turned in [width, 390, 1000, 320] {
     tab.resize(turned, 900)
     check_in_sight(tab, "The morning after the great storm", turned, 900)
@@ -148,9 +143,7 @@ test "the row can be scrolled to its first step, and the step beyond the present
 test "keeping the present step in the row doesn't lose her place in a long note" {
   tab = open_with([("Log", "Calm.\n".repeat(200))])
   tab.set_reduced_motion(true)
-  tab.click("Rename")
-  tab.type("New title", "Diary")
-  tab.press("enter")
+  rename(tab, "Diary")
   tab.focus("Edit")
   tab.resize(700, 900)
   wait(1s)

@@ -1,7 +1,7 @@
 import test_tabs { css, open_tab, wait }
 import ../helpers {
-  heading, import_file, import_together, open_note, open_notebook, open_with, other_names,
-  store_note, text_of,
+  heading, import_file, import_together, listed_titles, open_note, open_notebook, open_with,
+  other_names, reload, store_note, text_of,
 }
 
 with test_tabs
@@ -37,16 +37,14 @@ test "the sample comes back by Undo, and not by a reload" {
   expect heading(tab) == "Ada Rae"
   tab.click("Start your own notebook")
   tab.click("Delete all notes")
-  tab.reload()
-  wait(1s)
+  reload(tab)
   expect heading(tab) == "An empty notebook"
 }
 
 test "a saved note that's damaged is reported, and the rest still open" {
   tab = open_notebook()
   tab.store_file("notes/5", "not a note")
-  tab.reload()
-  wait(1s)
+  reload(tab)
   expect tab.is_visible("Some saved notes couldn't be read, and aren't shown.")
   expect heading(tab) == "Fog"
 }
@@ -110,8 +108,7 @@ test "an import's links follow the notes that get numbers, and repeating it adds
   expect text_of(tab, "Boat") == "Lost in [[Fog (2)]], says the [Log]. Thick fog."
   import_file(tab, "again.md", file)
   expect tab.is_visible("Imported 0 new notes.")
-  tab.reload()
-  wait(1s)
+  reload(tab)
   import_file(tab, "once more.md", file)
   expect tab.is_visible("Imported 0 new notes.")
 }
@@ -130,8 +127,7 @@ test "files that are chosen together are one import" {
   import_together(tab, ["Fog.md", "Boat.md"])
   expect text_of(tab, "Boat") == "In [Fog (2)]."
   tab.click("Undo")
-  tab.click("All notes")
-  expect tab.texts(css("td a")) == ["Fog"]
+  expect listed_titles(tab) == ["Fog"]
 }
 
 test "other names are exported after the heading and come back, and a text like that line stays text" {
@@ -162,8 +158,7 @@ test "an import leaves off a name that's taken, says so, and keeps the links by 
   expect text_of(tab, "Keeper (2)") == "A job."
   open_note(tab, "Ada Gunn")
   expect other_names(tab) == ["Mrs Gunn"]
-  tab.reload()
-  wait(1s)
+  reload(tab)
   import_file(tab, "again.md", file)
   expect tab.is_visible("Imported 0 new notes.") and not tab.screen().contains("left off")
 }
