@@ -16,6 +16,9 @@ pub fn open_notebook() -> BrowserTab { open_with(small_notebook) }
 
 // Takes each note's names and text, and opens at the first. The names are written as
 // "Title|Other name|Another".
+//
+// The ids count from 1, as the sample's do, so the page shows the sample's notice above these notes
+// too. That leaves the tests of layout the least room. A test of the notice opens the real sample.
 pub fn open_with(notes: [(Text, Text)]) -> BrowserTab {
   tab = open_blank_tab()
   tab.store(:local, "has-begun", "true")
@@ -164,6 +167,23 @@ pub fn open_and_merge(tab: BrowserTab, title: Str, into: Str, keeps_old_title: B
   if not keeps_old_title { tab.click("Keep “{title}” as another name") }
   tab.click("Merge notes")
   wait(1s)
+}
+
+pub fn ask_to_empty(tab: BrowserTab) {
+  tab.click("More")
+  tab.click("Start an empty notebook…")
+}
+
+pub fn empty_notebook(tab: BrowserTab) {
+  ask_to_empty(tab)
+  tab.click("Delete all notes")
+}
+
+// Returns the contents of the file.
+pub fn export_file(tab: BrowserTab) -> List<u8> {
+  tab.click("More")
+  tab.click("Export as Markdown")
+  (tab.downloads().last() else panic("an export is a download")).body
 }
 
 pub fn import_file(tab: BrowserTab, name: Str, contents: [u8]) {

@@ -1,6 +1,6 @@
 // A dialog can stay open for as long as she likes, while she works in another tab.
 import test_tabs { BrowserTab, open_tab, role, wait }
-import ../helpers { open_notebook, preview_merge, preview_rename, start_writing }
+import ../helpers { ask_to_empty, open_notebook, preview_merge, preview_rename, start_writing }
 
 with test_tabs
 
@@ -28,7 +28,7 @@ fn begin(tab: BrowserTab, errand: Errand, typed: Str) {
       if errand == :merge_in { tab.click("Swap them") }
     }
     :delete => tab.click("Delete")
-    :empty => tab.click("Start your own notebook")
+    :empty => ask_to_empty(tab)
   }
 }
 

@@ -1,7 +1,7 @@
 import test_tabs { BrowserTab, css, role, wait }
 import ../helpers {
-  box, import_file, merge, open_another_tab, open_note, open_with, preview_rename, reload, rename,
-  text_of, ticks,
+  box, empty_notebook, export_file, import_file, merge, open_another_tab, open_note, open_with,
+  preview_rename, reload, rename, text_of, ticks,
 }
 
 with test_tabs
@@ -76,12 +76,8 @@ test "boxes last through a rename, a merge, an export and an import" {
   merge(tab, "Jobs")
   merged = "- [x] Ask [Tom]\n\n- [ ] Pay [Tom]"
   expect text_of(tab, "Jobs") == merged and ticks(tab) == [true, false]
-  tab.click("More")
-  tab.click("Export as Markdown")
-  exported = tab.downloads()[0].body
-  tab.click("More")
-  tab.click("Start an empty notebook…")
-  tab.click("Delete all notes")
+  exported = export_file(tab)
+  empty_notebook(tab)
   import_file(tab, "notes.md", exported)
   expect text_of(tab, "Jobs") == merged and ticks(tab) == [true, false]
   open_note(tab, "Tom")

@@ -1,19 +1,15 @@
 import test_tabs { css, open_tab, wait }
 import ../helpers {
-  heading, import_file, import_together, listed_titles, open_note, open_notebook, open_with,
-  other_names, reload, store_note, text_of,
+  ask_to_empty, empty_notebook, export_file, heading, import_file, import_together, listed_titles,
+  open_note, open_notebook, open_with, other_names, reload, store_note, text_of,
 }
 
 with test_tabs
 
 test "an export restores a notebook that has been emptied" {
   tab = open_notebook()
-  tab.click("More")
-  tab.click("Export as Markdown")
-  exported = tab.downloads()[0].body
-  tab.click("More")
-  tab.click("Start an empty notebook…")
-  tab.click("Delete all notes")
+  exported = export_file(tab)
+  empty_notebook(tab)
   expect heading(tab) == "An empty notebook"
   import_file(tab, "notes.md", exported)
   expect tab.is_visible("Imported 5 new notes.") and heading(tab) == "Fog"
@@ -51,8 +47,7 @@ test "a saved note that's damaged is reported, and the rest still open" {
 
 test "an empty notebook has every screen, and a way to begin" {
   tab = open_notebook()
-  tab.click("Start your own notebook")
-  tab.click("Delete all notes")
+  empty_notebook(tab)
   for screen in ["Map", "All notes", "Loose ends"] {
     tab.click(screen)
     expect heading(tab) == screen
@@ -68,7 +63,7 @@ test "an empty notebook has every screen, and a way to begin" {
 
 test "emptying the notebook doesn't delete a note that arrived after she was asked" {
   tab = open_notebook()
-  tab.click("Start your own notebook")
+  ask_to_empty(tab)
   store_note(tab, 5000, "Chapter one", "From another tab.")
   wait(1s)
   tab.click("Delete all notes")
@@ -132,12 +127,9 @@ test "files that are chosen together are one import" {
 
 test "other names are exported after the heading and come back, and a text like that line stays text" {
   tab = open_with([("Ada Rae|Rae, Miss|Ada", ""), ("Card", "Also called: [Tam]")])
-  tab.click("More")
-  tab.click("Export as Markdown")
-  exported = tab.downloads()[0].body
+  exported = export_file(tab)
   expect exported.starts_with("# Ada Rae\nAlso called: [Ada] [Rae, Miss]\n")
-  tab.click("Start your own notebook")
-  tab.click("Delete all notes")
+  empty_notebook(tab)
   import_file(tab, "notes.md", exported)
   expect text_of(tab, "Ada Rae") == "" and other_names(tab) == ["Ada", "Rae, Miss"]
   expect text_of(tab, "Card") == "Also called: [Tam]" and other_names(tab) == []
