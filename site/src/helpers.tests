@@ -68,7 +68,7 @@ pub fn follow(tab: BrowserTab, link: Str) { tab.click(css(".prose a", text: link
 pub fn box(number: Int) -> Text { css(".prose input:nth-of-type({number})") }
 
 // Whether each of them is ticked.
-pub fn ticks(tab: BrowserTab) -> List<Bool> {
+pub fn shown_ticks(tab: BrowserTab) -> List<Bool> {
   List.filled_by(tab.count(css(".prose input")), index => tab.is_checked(box(index + 1)))
 }
 

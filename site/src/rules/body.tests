@@ -1,4 +1,4 @@
-import ./helpers { Scrap, text_of, titled }
+import ./helpers { Scrap, text_from, titled }
 import ./plain
 
 fn titles_in(text: Str) -> List<Text> { Body(text).links.map(link => link.title.text) }
@@ -42,7 +42,7 @@ test "a link that's rewritten stays a link, and gains brackets only where it wou
 test "the links are those that splitting at brackets finds, apart from boxes" (
   scraps: List<Scrap>,
 ) {
-  text = text_of(scraps)
+  text = text_from(scraps)
   var expected = List<Text>(), unboxed = copy text
   for box in reverse plain.boxes(text) { unboxed = unboxed[..box.start] + unboxed[box.end..] }
 

@@ -1,5 +1,5 @@
 import ./helpers {
-  Scrap, dealt_to, notebook_of, notebook_with, scrap_note_counts, scrap_titles, text_of, titled,
+  Scrap, dealt_to, notebook_of, notebook_with, scrap_note_counts, scrap_titles, text_from, titled,
 }
 import ./plain
 
@@ -20,8 +20,8 @@ test "each link is on one card in each margin, and both name the right notes" (
   scraps: List<Scrap>,
 ) {
   count = each(scrap_note_counts[0], scrap_note_counts[1])
-  notebook = notebook_with(text_of(scraps), count: count)
-  links = plain.links(text_of(scraps))
+  notebook = notebook_with(text_from(scraps), count: count)
+  links = plain.links(text_from(scraps))
   targets = cited(notebook, notebook.notes[1].body)
   expect targets.sum(target => target.links.size) == links.size
   for index, link in links {
@@ -51,7 +51,7 @@ test "a note is mentioned without a link just where another could link to it" (
   is_dismissed: Bool,
 ) {
   count = each(scrap_note_counts[0], scrap_note_counts[1])
-  var notebook = notebook_with(text_of(scraps), count: count)
+  var notebook = notebook_with(text_from(scraps), count: count)
   if is_dismissed {
     notebook.set_dismissed(1, [titled("Fog bell"), titled("Don")])
   }

@@ -85,7 +85,7 @@ pub table Scrap | text: Str {
   email         | "don@fog.bell"
 }
 
-pub fn text_of(scraps: [Scrap]) -> Text { scraps.map(scrap => "{scrap.text}").join("") }
+pub fn text_from(scraps: [Scrap]) -> Text { scraps.map(scrap => "{scrap.text}").join("") }
 
 // Titles that scraps can spell, often in another way, and often so that they overlap.
 pub const scrap_titles: List<Text> = [

@@ -1,4 +1,4 @@
-import ./helpers { Scrap, names_of, notebook_of, text_of, titled, today }
+import ./helpers { Scrap, names_of, notebook_of, text_from, titled, today }
 import ./plain
 
 test "a link finds its note, whatever its case" {
@@ -65,7 +65,7 @@ test "the links in the text that moves still lead to their notes" {
 }
 
 test "a rename does what replacing the bracketed title does" (scraps: List<Scrap>) {
-  text = text_of(scraps)
+  text = text_from(scraps)
   for title in ["Fog", "Café", "Fog bell", "x"] {
     for new_title in ["Sea fret", "X"] {
       var notebook = notebook_of([(title, ""), ("Other", text)])
@@ -75,16 +75,14 @@ test "a rename does what replacing the bracketed title does" (scraps: List<Scrap
   }
 }
 
-fn ticks(text: Str) -> List<Bool> { plain.boxes(text).map(box => box.is_ticked) }
-
 test "a merge neither makes, loses nor ticks a box" (first: List<Scrap>, second: List<Scrap>) {
   (from, into) = each((1, 2), (2, 1))
-  halves = [text_of(first), text_of(second)]
+  halves = [text_from(first), text_from(second)]
   var notebook = notebook_of([("Fog", halves[0]), ("x", halves[1])])
   notebook.merge(from, into, today)
   body = notebook.notes[into].body
   expect body == Body(body.text)
-  expect ticks(body.text) == ticks(halves[into - 1]) + ticks(halves[from - 1])
+  expect plain.ticks(body.text) == plain.ticks(halves[into - 1]) + plain.ticks(halves[from - 1])
 }
 
 test "a name that any note has can't be given out again, as a title or as another name" {
@@ -147,7 +145,7 @@ test "a title that's kept as another name stays dismissed, and a respelling keep
 test "a tick changes one character and the date, and leaves the links and the other boxes" (
   scraps: List<Scrap>,
 ) {
-  text = text_of(scraps)
+  text = text_from(scraps)
   for index, box in plain.boxes(text).first_items(5) {
     var notebook = notebook_of([("Jobs", text)])
     titles = notebook.notes[1].body.links.map(link => link.title)
@@ -157,9 +155,9 @@ test "a tick changes one character and the date, and leaves the links and the ot
     expect note.body.text == text[..box.start + 3] + mark + text[box.start + 4..]
     expect note.edited == today + 1h and note.body.links.map(link => link.title) == titles
 
-    var expected = ticks(text)
+    var expected = plain.ticks(text)
     expected[index] = not box.is_ticked
-    expect ticks(note.body.text) == expected
+    expect plain.ticks(note.body.text) == expected
   }
 }
 

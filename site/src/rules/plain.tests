@@ -45,6 +45,9 @@ pub fn boxes(text: Str) -> List<Box> {
   found
 }
 
+// Whether each of them is ticked.
+pub fn ticks(text: Str) -> List<Bool> { boxes(text).map(box => box.is_ticked) }
+
 // Each link's place includes one pair of brackets.
 pub fn links(text: Str) -> List<Found> {
   brackets_of_boxes = boxes(text).map(box => box.start + 2)

@@ -1,10 +1,10 @@
-import ./helpers { Scrap, notebook_of, text_of, titled }
+import ./helpers { Scrap, notebook_of, text_from, titled }
 import ./plain
 
 test "each line that will change is shown once, by its note's title and then in order" (
   scraps: List<Scrap>,
 ) {
-  text = text_of(scraps)
+  text = text_from(scraps)
   notebook = notebook_of([("Fog", text), ("Day 10", text), ("day 9", text)])
   var expected = List<ChangedLine>()
   for source_id in [3, 2, 1] {

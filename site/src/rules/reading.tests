@@ -1,4 +1,4 @@
-import ./helpers { Scrap, notebook_of, notebook_with, text_of, titled }
+import ./helpers { Scrap, notebook_of, notebook_with, text_from, titled }
 import ./suggestions { Titles, suggestions }
 
 fn quoted(text: Str, link: Size = 0) -> Text {
@@ -106,7 +106,7 @@ test "a box is quoted as a sign, and brackets that only look like one aren't" {
 }
 
 test "a link's quotation depends on no line but its own" (scraps: List<Scrap>) {
-  text = text_of(scraps)
+  text = text_from(scraps)
   expect quotations(text) == text.split('\n').list().flat_map(line => quotations(line))
 }
 
@@ -152,7 +152,7 @@ fn as_seen(body: Body, shown: [Passage]) -> Text {
 }
 
 test "a reader sees all of the text, apart from brackets" (scraps: List<Scrap>) {
-  notebook = notebook_with(text_of(scraps))
+  notebook = notebook_with(text_from(scraps))
   note = notebook.notes[1]
   shown = as_seen(note.body, passages(note.body, suggestions(note, Titles(notebook))))
   expect shown.replace("[", "").replace("]", "") == note.body.text.replace("[", "").replace("]", "")

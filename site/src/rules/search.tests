@@ -1,4 +1,4 @@
-import ./helpers { Scrap, notebook_of, text_of }
+import ./helpers { Scrap, notebook_of, text_from }
 import ./reading { passages, words_of }
 
 test "the closest title comes first" {
@@ -18,7 +18,7 @@ test "each name is offered, but a search shows a note once" {
 test "each line that a reader sees can be searched for, and so can what was typed" (
   scraps: List<Scrap>,
 ) {
-  notebook = notebook_of([("Draft", text_of(scraps))])
+  notebook = notebook_of([("Draft", text_from(scraps))])
   var shown = ""
   for passage in passages(notebook.notes[1].body, []) {
     match passage {
@@ -30,7 +30,7 @@ test "each line that a reader sees can be searched for, and so can what was type
 
   // A search that has a bracket is for the text as it was typed.
   seen = shown.replace("[", "\n").replace("]", "\n")
-  for line in "{seen}\n{text_of(scraps)}".lines() {
+  for line in "{seen}\n{text_from(scraps)}".lines() {
     if line.bytes.any(byte => byte is 'a'..='z') { expect hits(notebook, line, 8).size == 1 }
   }
 }

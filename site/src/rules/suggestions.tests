@@ -1,5 +1,5 @@
 import ./helpers {
-  Scrap, dealt_to, notebook_of, notebook_with, scrap_note_counts, scrap_titles, text_of, titled,
+  Scrap, dealt_to, notebook_of, notebook_with, scrap_note_counts, scrap_titles, text_from, titled,
 }
 import ./plain { Found }
 
@@ -167,9 +167,9 @@ fn as_found(mentions: [Mention], count: Int) -> List<Found> {
 
 test "the index finds what trying every title at every position does" (scraps: List<Scrap>) {
   set_time_limit(2m)
-  expected = plain.mentions(text_of(scraps), scrap_titles)
+  expected = plain.mentions(text_from(scraps), scrap_titles)
   for count in scrap_note_counts {
-    notebook = notebook_with(text_of(scraps), count: count)
+    notebook = notebook_with(text_from(scraps), count: count)
     found = as_found(mentions(notebook.notes[1].body, Titles(notebook)), count)
     expect found.sorted_by(it => (it.start, it.end)) == expected
   }
@@ -178,10 +178,10 @@ test "the index finds what trying every title at every position does" (scraps: L
 test "the suggestions are those that the plain rules give, in reading order" (scraps: List<Scrap>) {
   set_time_limit(2m)
   for count in scrap_note_counts {
-    notebook = notebook_with(text_of(scraps), count: count)
+    notebook = notebook_with(text_from(scraps), count: count)
     own_names = scrap_titles.filter(title => dealt_to(title, count) == 1)
     expect as_found(suggestions(notebook.notes[1], Titles(notebook)), count)
-      == plain.suggestions(text_of(scraps), own_names, scrap_titles)
+      == plain.suggestions(text_from(scraps), own_names, scrap_titles)
   }
 }
 
@@ -189,7 +189,7 @@ test "accepting a suggestion adds one link to its note, and keeps the others" (
   scraps: List<Scrap>,
 ) {
   for count in scrap_note_counts {
-    notebook = notebook_with(text_of(scraps), count: count)
+    notebook = notebook_with(text_from(scraps), count: count)
     body = notebook.notes[1].body
     for mention in suggestions(notebook.notes[1], Titles(notebook)) {
       expect notebook.find(mention.name) == mention.target

@@ -2,7 +2,7 @@
 import test_tabs { BrowserTab, css, wait }
 import ../helpers {
   add_name, box, delete, heading, listed_titles, open_and_merge, open_and_rename, open_and_write,
-  open_note, open_twice, other_names, reload, remove_name, rename, text_of, ticks,
+  open_note, open_twice, other_names, reload, remove_name, rename, shown_ticks, text_of,
 }
 
 with test_tabs
@@ -79,7 +79,7 @@ test "a waiting note follows a rename and its Undo, and can be written in again"
   (first, second) = open_twice([("Fog", "- [ ] Look"), ("Log", "In [Fog].")])
   while_full(second, () => second.click(box(1)))
   open_and_rename(first, "Fog", "Mist")
-  expect heading(second) == "Mist" and ticks(second) == [true] and second.is_disabled("Undo")
+  expect heading(second) == "Mist" and shown_ticks(second) == [true] and second.is_disabled("Undo")
   first.click("Undo")
   wait(1s)
   expect heading(second) == "Fog"
@@ -129,7 +129,7 @@ test "a save that comes straight after another tab's rename leaves it whole" {
   check_everywhere(first, second, tab => {
     expect text_of(tab, "Log") == "In [Mist]."
     open_note(tab, "Mist")
-    expect ticks(tab) == [is_waiting, true]
+    expect shown_ticks(tab) == [is_waiting, true]
   })
 }
 

@@ -3,7 +3,7 @@ import random
 import test_tabs { BrowserTab, css, role, wait }
 import ../helpers {
   begin_note, box, delete, listed_titles, open_note, open_with, other_names, preview_merge,
-  preview_rename, reload, text_of, ticks,
+  preview_rename, reload, shown_ticks, text_of,
 }
 import ../rules/helpers as scraps { Scrap }
 import ../rules/plain
@@ -281,7 +281,7 @@ fn read_back(tab: BrowserTab, notes: [PlainNote]) {
   for note in notes {
     expect text_of(tab, note.title).replace("\r", "") == note.text.replace("\r", "")
     expect other_names(tab) == note.others.sorted_by(name => name.lower_ascii())
-    expect ticks(tab) == plain.boxes(note.text).map(it => it.is_ticked)
+    expect shown_ticks(tab) == plain.ticks(note.text)
     expect shown(tab, ".prose [role=button]")
       == suggested_in(note, notes).map(found => squeezed(note.text[found.start..found.end]))
   }
@@ -328,7 +328,7 @@ fn run(endings: [Text], steps: [Step]) {
 }
 
 fn draw_text(edit dice: random.Rng) -> Text {
-  scraps.text_of(List.filled_by(12, _ => Scrap.all[dice.below(Scrap.all.size)]))
+  scraps.text_from(List.filled_by(12, _ => Scrap.all[dice.below(Scrap.all.size)]))
 }
 
 fn draw_step(edit dice: random.Rng) -> Step {

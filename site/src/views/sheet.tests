@@ -1,7 +1,7 @@
 import test_tabs { BrowserTab, css, role, wait }
 import ../helpers {
   box, empty_notebook, export_file, import_file, merge, open_another_tab, open_note, open_with,
-  preview_rename, reload, rename, text_of, ticks,
+  preview_rename, reload, rename, shown_ticks, text_of,
 }
 
 with test_tabs
@@ -14,7 +14,7 @@ test "a task has a box that isn't a link, and the rest of its line is as usual" 
     ("Tam", ""),
     ("Fog", ""),
   ])
-  expect ticks(tab) == [true, false] and tab.texts(css(".prose .done")) == ["Ask Tam"]
+  expect shown_ticks(tab) == [true, false] and tab.texts(css(".prose .done")) == ["Ask Tam"]
   expect tab.is_checked(role(:checkbox, "Ask Tam"))
   expect not tab.is_checked(role(:checkbox, "Cut the fog scene"))
   expect tab.texts(css(".citations h3")) == ["Tam"]
@@ -32,12 +32,13 @@ test "a click ticks or unticks just that box, and is one saved Undo step" {
   tab = open_with([("Jobs", jobs)])
   tab.click(box(2))
   tab.click(box(3))
-  expect ticks(tab) == [false, true, false] and tab.is_focused(box(3))
+  expect shown_ticks(tab) == [false, true, false] and tab.is_focused(box(3))
   expect text_of(tab, "Jobs") == "- [ ] Oil the lamp\n- [x] Oil the lamp\n- [ ] Wind the clock"
   tab.click("Undo")
-  expect tab.is_visible("Undid unticking a task in “Jobs”.") and ticks(tab) == [false, true, true]
+  expect tab.is_visible("Undid unticking a task in “Jobs”.")
+    and shown_ticks(tab) == [false, true, true]
   reload(tab)
-  expect ticks(tab) == [false, true, true]
+  expect shown_ticks(tab) == [false, true, true]
   expect text_of(tab, "Jobs") == "- [ ] Oil the lamp\n- [x] Oil the lamp\n- [X] Wind the clock"
 }
 
@@ -46,21 +47,21 @@ test "Space ticks and unticks a box, which keeps the focus, and the keys still w
   edited = tab.texts(css(".sheet header p"))
   tab.focus(box(1))
   tab.press("space")
-  expect ticks(tab) == [true, false, true] and tab.is_focused(box(1))
+  expect shown_ticks(tab) == [true, false, true] and tab.is_focused(box(1))
   expect tab.texts(css(".sheet header p")) != edited
   tab.press("space")
-  expect ticks(tab) == [false, false, true] and tab.is_focused(box(1))
+  expect shown_ticks(tab) == [false, false, true] and tab.is_focused(box(1))
   tab.press("control+z")
-  expect ticks(tab) == [true, false, true]
+  expect shown_ticks(tab) == [true, false, true]
   tab.press("control+z")
-  expect ticks(tab) == [false, false, true] and tab.texts(css(".sheet header p")) == edited
+  expect shown_ticks(tab) == [false, false, true] and tab.texts(css(".sheet header p")) == edited
   expect text_of(tab, "Jobs") == jobs
 }
 
 test "only a line that begins with a bullet and a box is a task" {
   others = "-[ ] b\n- [ ]c\n- [  ] d\nThen - [ ] e\n1. [ ] f"
   tab = open_with([("Forms", "  * [x] a\n- [ ]\n{others}\n- [Tam] rows"), ("Tam", "")])
-  expect ticks(tab) == [true, false] and tab.is_visible(role(:checkbox, "Empty task"))
+  expect shown_ticks(tab) == [true, false] and tab.is_visible(role(:checkbox, "Empty task"))
   expect tab.bounding_box(box(1)).x > tab.bounding_box(box(2)).x + 5.0
   expect tab.texts(css(".prose"))[0].words().list() == "a {others} - Tam rows".words().list()
   open_note(tab, "Tam")
@@ -75,11 +76,11 @@ test "boxes last through a rename, a merge, an export and an import" {
   open_note(tab, "More")
   merge(tab, "Jobs")
   merged = "- [x] Ask [Tom]\n\n- [ ] Pay [Tom]"
-  expect text_of(tab, "Jobs") == merged and ticks(tab) == [true, false]
+  expect text_of(tab, "Jobs") == merged and shown_ticks(tab) == [true, false]
   exported = export_file(tab)
   empty_notebook(tab)
   import_file(tab, "notes.md", exported)
-  expect text_of(tab, "Jobs") == merged and ticks(tab) == [true, false]
+  expect text_of(tab, "Jobs") == merged and shown_ticks(tab) == [true, false]
   open_note(tab, "Tom")
   expect tab.texts(css(".backlinks .quote")) == ["☑ Ask Tom", "☐ Pay Tom"]
 }
@@ -98,7 +99,7 @@ test "a link in a list still has its backlink once its note is called x" {
   rename(tab, "x")
   reload(tab)
   expect tab.texts(css(".backlinks .quote")) == ["- x rows"]
-  expect text_of(tab, "Crew") == "- [[x]] rows\n- [x] Sweep" and ticks(tab) == [true]
+  expect text_of(tab, "Crew") == "- [[x]] rows\n- [x] Sweep" and shown_ticks(tab) == [true]
 }
 
 test "two tabs that tick and write in one list keep each other's work" {
@@ -112,7 +113,7 @@ test "two tabs that tick and write in one list keep each other's work" {
   wait(1s)
   first.click("Wind")
   wait(1s)
-  expect ticks(first) == [false, true, true] and ticks(second) == [false, true, true]
+  expect shown_ticks(first) == [false, true, true] and shown_ticks(second) == [false, true, true]
 }
 
 // "Dan saw Ruth" and "Ali saw Layla".
