@@ -70,6 +70,20 @@ test "the table counts each note's backlinks and the notes that it cites" {
   expect heading(tab) == "Haar"
 }
 
+test "the table has each note's first sentence, and its filter reads that but not other names" {
+  tab = open_with([
+    ("Fog|Haar", "Thick. By the [Bell]."),
+    ("Bell", "Rung in [haar]."),
+    ("Log", "Calm. Then [Fog]."),
+  ])
+  expect listed_titles(tab) == ["Bell", "Fog", "Log"]
+  expect tab.texts(css("td:nth-child(2)")) == ["Rung in haar.", "Thick.", "Calm."]
+  expect tab.texts(css("td:nth-child(3)")) == ["1", "2", "0"]
+  tab.type("Filter these rows", "haar")
+  wait(1s)
+  expect tab.texts(css("td a")) == ["Bell"]
+}
+
 test "loose ends lists what's unlinked, unwritten and unconnected" {
   tab = open_notebook()
   tab.click("Loose ends")
@@ -82,6 +96,16 @@ test "loose ends lists what's unlinked, unwritten and unconnected" {
   expect tab.texts(css(".missing h3")) == ["Fog", "Fog bell"]
   tab.click("Desk")
   expect heading(tab) == "Fog" and tab.texts(css(".backlinks h2")) == ["Backlinks 4"]
+}
+
+test "loose ends counts every mention, and shows 40 at a time" {
+  days = List.filled_by(45, index => "Day {index + 1}")
+  tab = open_with([("Fog", "")] + days.map(day => (day, "The fog lay.")))
+  tab.click("Loose ends")
+  expect tab.texts(css(".missing h2")) == ["Mentioned without a link 45"]
+  expect tab.texts(css(".missing h3")) == days[..40]
+  tab.click("Show more")
+  expect tab.texts(css(".missing h3")) == days and not tab.is_visible("Show more")
 }
 
 // Each note links to the next and to a distant one. Every tenth links to Fog, and every twentieth

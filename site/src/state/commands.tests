@@ -1,6 +1,6 @@
 import test_tabs { css, wait }
 import ../helpers {
-  follow, heading, open_another_tab, open_notebook, start_writing, text_of, trail,
+  follow, heading, open_another_tab, open_notebook, open_with, start_writing, text_of, trail,
 }
 
 with test_tabs
@@ -35,6 +35,25 @@ test "each spell of typing is undone as one step" {
   expect tab.texts(css(".prose")) == ["One, at more length."]
   tab.click("Undo")
   expect tab.has_text(css(".prose"), "It hides the Reef") and tab.is_disabled("Undo")
+}
+
+test "Undo and Redo each name the change to the suggestions that they reverse or repeat" {
+  tab = open_with([("Log", "The fog lay."), ("Fog", "")])
+  for button in ["Dismiss Fog in Log", "Bring back dismissed suggestions", "Link Fog in Log"] {
+    tab.click(button)
+    wait(1s)
+  }
+
+  for change in ["linking to “Fog”", "bringing back suggestions", "dismissing “Fog”"] {
+    expect not tab.is_visible("Undid {change}.")
+    tab.press("ctrl+z")
+    expect tab.is_visible("Undid {change}.")
+  }
+
+  expect tab.texts(css(".prose [role=button]")) == ["fog"]
+  tab.press("ctrl+shift+z")
+  expect tab.is_visible("Redid dismissing “Fog”.")
+  expect tab.texts(css(".prose [role=button]")) == [] and text_of(tab, "Log") == "The fog lay."
 }
 
 test "Undo takes back the last 50 changes, and no more" {

@@ -1,8 +1,9 @@
 // A change that the browser can't save waits in its tab, and goes out with that tab's next save.
 import test_tabs { BrowserTab, css, wait }
 import ../helpers {
-  add_name, box, delete, heading, listed_titles, open_and_merge, open_and_rename, open_and_write,
-  open_note, open_twice, other_names, reload, remove_name, rename, shown_ticks, text_of,
+  add_name, begin_note, box, delete, heading, listed_titles, open_and_merge, open_and_rename,
+  open_and_write, open_note, open_twice, other_names, reload, remove_name, rename, shown_ticks,
+  text_of,
 }
 
 with test_tabs
@@ -117,6 +118,40 @@ test "a number that a waiting note got in a clash isn't taken for a rename" {
   open_and_rename(first, "Fog (2)", "Mist")
   open_and_write(second, "Other", "a")
   expect listed_titles(first) == ["Fog", "Mist", "Other"] and text_of(first, "Mist") == "Thick."
+}
+
+test "of two new notes with one title, the one that had to wait gets the number" {
+  (first, second) = open_twice([("Log", "On the [Reef].")])
+  while_full(second, () => {
+    begin_note(second, "Reef")
+    second.type("Text", "Second.")
+  })
+
+  begin_note(first, "Reef")
+  first.type("Text", "First.")
+  wait(1s)
+  open_and_write(second, "Log", "On the [Reef]. Calm.")
+  check_everywhere(first, second, tab => {
+    expect listed_titles(tab) == ["Log", "Reef", "Reef (2)"]
+    expect text_of(tab, "Log") == "On the [Reef]. Calm."
+    expect text_of(tab, "Reef") == "First." and tab.texts(css(".backlinks h3")) == ["Log"]
+    expect text_of(tab, "Reef (2)") == "Second." and tab.texts(css(".backlinks h3")) == []
+  })
+}
+
+test "a delete while storage is full lasts, and leaves another tab's rename whole" {
+  (first, second) =
+    open_twice([("Fog", "Thick."), ("Bell", ""), ("Log", "[Fog] and [Bell]."), ("Other", "")])
+  while_full(second, () => delete(second))
+  open_and_rename(first, "Bell", "Gong")
+  open_and_write(second, "Other", "a")
+
+  // The record goes even while storage is full, but the first tab isn't told, and still lists Fog.
+  reload(first)
+  check_everywhere(first, second, tab => {
+    expect listed_titles(tab) == ["Gong", "Log", "Other"]
+    expect ["Log", "Other"].map(title => text_of(tab, title)) == ["[Fog] and [Gong].", "a"]
+  })
 }
 
 test "a save that comes straight after another tab's rename leaves it whole" {

@@ -1,5 +1,5 @@
-import test_tabs { css }
-import ../helpers { heading, open_notebook, open_with, trail }
+import test_tabs { css, role }
+import ../helpers { heading, open_notebook, open_with, start_writing, trail }
 
 with test_tabs
 
@@ -43,4 +43,13 @@ test "a phrase is found as it reads, though a link is in it" {
   tab = open_notebook()
   tab.type("Search", "hides the reef and")
   expect tab.texts(css(".hit :is(b, mark)")) == ["Fog", "hides the Reef and"]
+}
+
+test "a search lists eight notes and a bracket offers seven, the latest to be edited first" {
+  days = List.filled_by(10, index => "Day {index + 1}")
+  tab = open_with([("Log", "")] + days.map(day => (day, "")))
+  tab.type("Search", "day")
+  expect tab.texts(css(".hit")) == days[..8]
+  start_writing(tab, "[day")
+  expect tab.texts(role(:option)) == days[..7] + ["day (not written yet)"]
 }

@@ -1,7 +1,8 @@
 import test_tabs { css, open_tab, wait }
 import ../helpers {
-  ask_to_empty, empty_notebook, export_file, heading, import_file, import_together, listed_titles,
-  open_note, open_notebook, open_with, other_names, reload, store_note, text_of,
+  ask_to_empty, begin_note, empty_notebook, export_file, heading, import_file, import_together,
+  listed_titles, open_note, open_notebook, open_with, other_names, reload, store_note, text_of,
+  write,
 }
 
 with test_tabs
@@ -35,6 +36,18 @@ test "the sample comes back by Undo, and not by a reload" {
   tab.click("Delete all notes")
   reload(tab)
   expect heading(tab) == "An empty notebook"
+}
+
+test "the sample's notice stays until there's a note of the writer's own, even an empty one" {
+  tab = open_tab("/")
+  wait(1s)
+  write(tab, "Mine.")
+  expect heading(tab) == "Ada Rae" and tab.is_visible("Start your own notebook")
+  begin_note(tab, "Chapter one")
+  tab.click("Done")
+  expect not tab.is_visible("Start your own notebook")
+  tab.click("Undo")
+  expect tab.is_visible("Start your own notebook") and text_of(tab, "Ada Rae") == "Mine."
 }
 
 test "a saved note that's damaged is reported, and the rest still open" {
