@@ -3,13 +3,13 @@ import json
 import storage
 import extra/undo { History }
 import ../rules/body { Body }
-import ../rules/late_save { with_saved_names }
 import ../rules/markdown { Section }
 import ../rules/notebook { Note, Notebook }
 import ../rules/overlaps { Mention }
 import ../rules/saved { SavedNote, from_saved, to_saved }
 import ../rules/suggestions { Titles, suggestions, with_link }
 import ../rules/title { Title }
+import ../rules/waiting { Waiting }
 
 const sample: Str = embed "sample.md"
 
@@ -25,14 +25,7 @@ var history = History<Version>.new(max_steps: 50)
 // The note that's being typed in. All of one spell of typing is undone together.
 var typing_in: Int? = none
 
-// The notes whose changes may not be on disk yet, and the notebook without those changes.
-var waiting = Set<Int>()
-var last_saved = Notebook()
-
-// What other tabs have saved since, and the waiting records that it gives different names. Those go
-// out with the next save.
-var saved_since: Notebook? = none
-var corrected = Map<Text, SavedNote>()
+var waiting = Waiting()
 
 pub var is_ready = false
 pub live notebook = @present.notebook
@@ -192,51 +185,44 @@ fn catch_up() {
   if not @records.is_saved { keep_saved_names() }
 }
 
-// A save that failed is tried again with the next one. Until then, `records` has the waiting notes
-// in place of what's on disk, so this reads that for itself.
 action keep_saved_names() {
   queue if running
 
-  ids = copy @waiting
-  files = Map.of(await Storage.files("notes/") else return, file => file)
-  var on_disk = List<SavedNote>()
-  for id in ids {
-    text = await Files.read_text(files.get("notes/{id}") else continue) else return
-    if json.try_decode<SavedNote>(text) is some(saved) { on_disk.push(saved) }
-  }
-
-  now = from_saved(on_disk + @records.all.values().filter(saved => not ids.has(saved.id)))
-  for id in ids {
-    record = @records.all.get("{id}") else continue
-    earlier = @corrected.swap_remove("{id}") else record
-
-    // A note that another tab has deleted comes back with the names that it last had.
-    unsaved = from_saved([if now.notes.has(id) { record } else { earlier }]).notes[id]
-    kept = to_saved(with_saved_names(unsaved, @last_saved, now))
-    if kept != record { @corrected["{id}"] = kept }
-  }
-
-  @saved_since = now
+  ids = copy @waiting.ids
+  stored = await read_from_disk(ids) else return
+  others = @records.all.values().filter(saved => not ids.has(saved.id))
+  unsaved = ids.keys().filter_map(id => @records.all.get("{id}"))
+  @waiting.correct(unsaved, from_saved(stored + others))
   load()
+}
+
+// `records` has the waiting notes in place of what's on disk, so this reads that for itself.
+// Returns none if the browser won't let it.
+fn read_from_disk(ids: Set<Int>) -> List<SavedNote>? {
+  files = Map.of(try await Storage.files("notes/"), file => file)
+  var stored = List<SavedNote>()
+  for id in ids {
+    text = try await Files.read_text(files.get("notes/{id}") else continue)
+    if json.try_decode<SavedNote>(text) is some(saved) { stored.push(saved) }
+  }
+
+  stored
 }
 
 // If the old names went out while the disk was being read, there may be no next save to wait for.
 task correct_now {
-  run while not @corrected.is_empty() and not @records.has_failed
+  run while @waiting.has_corrections() and not @records.has_failed
 
-  save_corrected()
+  save_corrections()
 }
 
-fn save_corrected() {
-  for key, saved in @corrected { @records.set(key, saved) }
-
-  @corrected.clear()
-  if @saved_since.take() is some(now) { @last_saved = now }
+fn save_corrections() {
+  for saved in @waiting.take_corrections() { @records.set("{saved.id}", saved) }
 }
 
 // The history goes, since undoing would erase another tab's work.
 fn load() {
-  latest = @records.all.map((key, saved) => @corrected.get(key) else saved)
+  latest = @records.all.map((_, saved) => @waiting.latest(saved))
   @present = Version { notebook: from_saved(latest) }
   @history.clear()
   finish_typing()
@@ -244,11 +230,8 @@ fn load() {
 
 // Only the notes that differ are written, and the browser stores all of them or none.
 fn save(take next: Version) {
-  save_corrected()
-  if @records.is_saved and not keep_saved_names.running {
-    @waiting.clear()
-    @last_saved = @notebook
-  }
+  save_corrections()
+  if @records.is_saved and not keep_saved_names.running { @waiting.start_over(@notebook) }
 
   for id, _ in @notebook.notes {
     if not next.notebook.notes.has(id) { @records.remove("{id}") }
