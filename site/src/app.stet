@@ -7,6 +7,7 @@ import ./state/commands
 import ./state/dialogs
 import ./state/library
 import ./state/navigation
+import ./state/saving
 import ./views/all_notes { AllNotes }
 import ./views/desk { Desk }
 import ./views/help { HelpDialog }
@@ -28,12 +29,12 @@ view Page() {
     class="shell"
     tabindex="-1"
     on.keydown={
-      if library.is_ready and @listener.press(event, commands.all) is some(command) {
+      if saving.is_ready and @listener.press(event, commands.all) is some(command) {
         commands.run(command)
       }
     }
   >
-    if library.is_ready {
+    if saving.is_ready {
       <TopBar/>
       <main>
         <Notices/>

@@ -1,8 +1,8 @@
 // What the keyboard's shortcuts and the top bar's buttons do.
 import widgets/shortcuts
 import widgets/toasts
+import ./changes
 import ./dialogs
-import ./library
 import ./navigation
 
 pub type Command = search | new_note | write | rename | merge | retrace | go_on | undo | redo | help
@@ -29,8 +29,8 @@ pub fn run(command: Command) {
     :merge => dialogs.open(:merge(navigation.open_note else return, none))
     :retrace => navigation.move_along_trail(-1)
     :go_on => navigation.move_along_trail(1)
-    :undo => if library.step_back() is some(change) { toasts.show("Undid {change}.") }
-    :redo => if library.step_forward() is some(change) { toasts.show("Redid {change}.") }
+    :undo => if changes.undo() is some(change) { toasts.show("Undid {change}.") }
+    :redo => if changes.redo() is some(change) { toasts.show("Redid {change}.") }
     :help => dialogs.open(:help)
   }
 }

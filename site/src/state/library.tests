@@ -3,7 +3,7 @@ import random
 import test_tabs { BrowserTab, css, role, wait }
 import ../helpers {
   begin_note, box, delete, listed_titles, open_note, open_with, other_names, preview_merge,
-  preview_rename, reload, shown_ticks, text_of,
+  preview_rename, reload, shown_ticks, text_of, write,
 }
 import ../rules/helpers as scraps { Scrap }
 import ../rules/plain
@@ -160,7 +160,7 @@ fn write_in(tab: BrowserTab, edit model: Model, note: PlainNote, typed: Str) {
   text = typed.replace("\r", "") + "\n"
   if text == note.text.replace("\r", "") { return }
   open_note(tab, note.title)
-  helpers.write(tab, text)
+  write(tab, text)
   model.change(replaced(model.notes, note, PlainNote { ..note, text }))
 }
 

@@ -4,7 +4,10 @@ import storage
 import ../rules/address
 import ../rules/title { Title }
 import ../rules/trail { Place, Trail, place_of }
+import ./changes
+import ./history
 import ./library
+import ./saving
 
 // Each tab has a trail of its own, which outlasts a reload.
 live kept = storage.slot("trail", Trail(), area: :session)
@@ -25,7 +28,7 @@ live open_title = @open_note.map(id => library.notebook.notes[id].title)
 pub var editing: Int? = none
 
 task follow_address {
-  run while library.is_ready
+  run while saving.is_ready
   restart on @screen, @open_title, library.notebook.notes.is_empty()
 
   match copy @screen {
@@ -52,12 +55,12 @@ pub fn start_editing(id: Int) { @editing = id }
 
 pub fn stop_editing() {
   @editing = none
-  library.finish_typing()
+  history.finish_typing()
 }
 
 // Opens the note that has this title for writing, and first creates it if there's none.
 pub fn write_note(title: Title) {
-  id = library.notebook.find(title) else library.create(title)
+  id = library.notebook.find(title) else changes.create(title)
   start_editing(id)
   go_to(place_of(library.notebook.notes[id]))
 }

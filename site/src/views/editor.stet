@@ -3,6 +3,7 @@ import widgets/combobox
 import ../rules/completion { OpenLink, open_link }
 import ../rules/notebook { Note }
 import ../rules/search { Hit }
+import ../state/changes
 import ../state/library
 
 const most_offered = 7
@@ -18,7 +19,7 @@ pub view Editor(note: Note, on.done) {
   fn finish_link(hit: Hit) {
     unfinished = copy (@link else return)
     head = unfinished.finished_with(hit.name())
-    library.write(note.id, head + unfinished.after)
+    changes.write(note.id, head + unfinished.after)
     @caret = head.size
     Window.place_caret("editor", head)
   }
@@ -54,7 +55,7 @@ pub view Editor(note: Note, on.done) {
       aria-controls={@list.id}
       aria-activedescendant={@list.active_id}
       on.input={
-        library.write(note.id, value)
+        changes.write(note.id, value)
         @caret = event.selection?.1 else 0
         @list.start_over()
       }

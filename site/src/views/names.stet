@@ -3,6 +3,7 @@ import icons { Icon }
 import widgets/dialog
 import ../rules/notebook { Note }
 import ../rules/title { Title }
+import ../state/changes
 import ../state/dialogs
 import ../state/library
 import ./parts { WaitingLinks, link_count, who_has }
@@ -36,7 +37,7 @@ pub view AddNameDialog(note: Note) {
   live new_name = if @holder is none { @name } else { none }
 
   fn add() {
-    library.add_name(note.id, copy (@new_name else return))
+    changes.add_name(note.id, copy (@new_name else return))
     dialogs.close()
   }
 
@@ -63,7 +64,7 @@ pub view AddNameDialog(note: Note) {
 
 pub view RemoveNameDialog(note: Note, name: Title) {
   fn remove() {
-    library.remove_name(note.id, name)
+    changes.remove_name(note.id, name)
     dialogs.close()
     Window.focus("add-name")
   }

@@ -11,6 +11,7 @@ import ../rules/notebook { Note }
 import ../rules/preview
 import ../rules/search
 import ../rules/title { Title }
+import ../state/changes
 import ../state/dialogs
 import ../state/library
 import ./parts { FoundAs, WaitingLinks, link_count, who_has }
@@ -32,7 +33,7 @@ pub view RenameDialog(note: Note) {
   fn rename() {
     chosen = copy (@new_title else return)
     links = link_count([note.title])
-    library.rename(note.id, chosen, @keeps_old_title)
+    changes.rename(note.id, chosen, @keeps_old_title)
     dialogs.close()
     toasts.show("Renamed to “{chosen.text}”, with {links} updated.", kind: :success)
   }
@@ -76,7 +77,7 @@ pub view MergeDialog(note: Note, into: Note?) {
 
   fn merge(kept: Note) {
     notice = "Merged into “{kept.title.text}”, with {link_count([note.title])} updated."
-    library.merge(note.id, kept.id, @keeps_old_title)
+    changes.merge(note.id, kept.id, @keeps_old_title)
     dialogs.close()
     toasts.show(notice, kind: :success)
   }
@@ -116,7 +117,7 @@ pub action ask_to_delete(note: Note) {
     accept: "Delete note",
     is_destructive: true,
   ) {
-    if not library.remove(note) {
+    if not changes.remove(note) {
       toasts.show("Another tab has changed “{note.title.text}”, so nothing was deleted here.")
     }
   }

@@ -8,6 +8,7 @@ import ../rules/suggestions { suggestions }
 import ../rules/tasks { Task }
 import ../rules/title { Title }
 import ../rules/trail { place_titled }
+import ../state/changes
 import ../state/dialogs
 import ../state/library
 import ../state/navigation
@@ -88,9 +89,9 @@ view Passages(id: Int, shown: [Passage]) {
           role="button"
           tabindex="0"
           data-tip="Make this a link"
-          on.click={library.accept(id, mention)}
-          on.keydown.enter.prevent={library.accept(id, mention)}
-          on.keydown.space.prevent={library.accept(id, mention)}
+          on.click={changes.accept(id, mention)}
+          on.keydown.enter.prevent={changes.accept(id, mention)}
+          on.keydown.space.prevent={changes.accept(id, mention)}
         >
           {text}
         </span>
@@ -121,7 +122,7 @@ view TaskLine(id: Int, task: Task, line: [Passage]) {
     type="checkbox"
     aria-label={if @words.is_blank() { "Empty task" } else { @words.trim() }}
     checked={task.is_ticked}
-    on.change={library.set_ticked(id, task.open, checked)}
+    on.change={changes.set_ticked(id, task.open, checked)}
   />
   <span class="task" class.done={task.is_ticked}><Passages id={id} shown={line}/></span>
 }

@@ -3,6 +3,7 @@ import icons { Icon }
 import ../rules/connections { Suggestion }
 import ../rules/notebook { Note }
 import ../rules/trail { Place }
+import ../state/changes
 import ../state/library
 import ./parts { NoteLink, Quote }
 
@@ -17,7 +18,7 @@ pub view SuggestedLinks(note: Note) {
         <SuggestionSlip suggestion={suggestion} heading={suggestion.target}/>
       }
       if not note.dismissed.is_empty() {
-        <button class="link hint" on.click={library.restore_dismissed(note.id)}>
+        <button class="link hint" on.click={changes.restore_dismissed(note.id)}>
           "Bring back dismissed suggestions"
         </button>
       }
@@ -44,7 +45,7 @@ pub view SuggestionSlip(suggestion: Suggestion, heading: Place) {
       <button
         class="small"
         aria-label="Link {@subject}"
-        on.click={library.accept(suggestion.source_id, suggestion.mention)}
+        on.click={changes.accept(suggestion.source_id, suggestion.mention)}
       >
         <Icon name={icons.brackets}/>"Link"
       </button>
@@ -52,7 +53,7 @@ pub view SuggestionSlip(suggestion: Suggestion, heading: Place) {
         class="small ghost icon"
         aria-label="Dismiss {@subject}"
         data-tip="Stop suggesting {@subject}"
-        on.click={library.dismiss(suggestion.source_id, suggestion.mention.name)}
+        on.click={changes.dismiss(suggestion.source_id, suggestion.mention.name)}
       >
         <Icon name={icons.x}/>
       </button>

@@ -5,6 +5,7 @@ import widgets/menus
 import ../rules/search
 import ../state/commands
 import ../state/dialogs
+import ../state/history
 import ../state/library
 import ../state/navigation
 import ./parts { FoundAs, Quote }
@@ -35,7 +36,7 @@ pub view TopBar() {
         class="ghost icon"
         aria-label="Undo"
         data-tip="Undo"
-        disabled={not library.can_undo}
+        disabled={not history.can_undo}
         on.click={commands.run(:undo)}
       >
         <Icon name={icons.undo_2}/>
@@ -44,7 +45,7 @@ pub view TopBar() {
         class="ghost icon"
         aria-label="Redo"
         data-tip="Redo"
-        disabled={not library.can_redo}
+        disabled={not history.can_redo}
         on.click={commands.run(:redo)}
       >
         <Icon name={icons.redo_2}/>

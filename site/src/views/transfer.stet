@@ -5,9 +5,12 @@ import widgets/dialog
 import widgets/toasts
 import ../rules/markdown { Section }
 import ../rules/overview
+import ../state/changes
 import ../state/dialogs
 import ../state/library
 import ../state/navigation
+import ../state/sample { is_sample }
+import ../state/saving
 
 pub fn export_notes() {
   Files.download(File([markdown.write(overview.alphabetical(library.notebook))], "notes.md"))
@@ -25,7 +28,7 @@ pub action ask_to_empty() {
     accept: "Delete all notes",
     is_destructive: true,
   ) {
-    if library.remove_all(seen) {
+    if changes.remove_all(seen) {
       navigation.start_over()
     } else {
       toasts.show("Another tab has changed the notes, so nothing was deleted.")
@@ -53,9 +56,9 @@ pub view ImportDialog() {
 
 // Says so if the notes that are showing aren't all of the writer's own.
 pub view Notices() {
-  if library.is_incomplete {
+  if saving.is_incomplete {
     <p role="alert" class="alert warning">"Some saved notes couldn't be read, and aren't shown."</p>
-  } else if library.is_sample {
+  } else if is_sample(library.notebook) {
     <p class="hint">
       "These sample notes are for a novel about a lighthouse. "
       <button class="link" on.click={ask_to_empty()}>"Start your own notebook"</button>
@@ -76,7 +79,7 @@ action import_files(files: List<File>) {
     }
   }
 
-  (added, left_off) = library.add_sections(sections)
+  (added, left_off) = changes.add_sections(sections)
   dialogs.close()
   toasts.show("Imported {added.with_noun("new note", "new notes")}.")
   if left_off > 0 {
