@@ -1,5 +1,6 @@
 // Every change that the writer can make to the open notebook. Each is saved, and can be undone.
 import ../rules/body { Body }
+import ../rules/importing
 import ../rules/markdown { Section }
 import ../rules/notebook { Note, Notebook }
 import ../rules/overlaps { Mention }
@@ -68,7 +69,7 @@ pub fn add_sections(sections: [Section]) -> (Int, Int) {
   var left_off = 0
   change(
     "importing",
-    (edit next) => left_off = markdown.add_sections(edit next, sections, new_id(), now),
+    (edit next) => left_off = importing.add_sections(edit next, sections, new_id(), now),
   )
 
   (library.notebook.notes.size - count, left_off)

@@ -1,5 +1,5 @@
 // What the steps of an import promise one another, which the claims of `add_sections` rest on.
-part of markdown
+part of importing
 
 // Says that each title suits its section, and that new notes only share one if they're twins.
 spec fn are_titles_for(titles: [Title], sections: [Section], notebook: Notebook) -> Bool {

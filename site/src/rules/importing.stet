@@ -1,0 +1,389 @@
+// Adds the sections that were read from files to a notebook, and changes no note that's there.
+import ./body { Body, is_respelled }
+import ./markdown { Section }
+import ./notebook { Note, Notebook }
+import ./title { Title, are_distinct, together }
+
+part importing_proofs
+
+// Adds each section that the notebook lacks. The new notes' ids count up from `first_id`. Returns
+// the number of their other names that were left off.
+pub fn add_sections(
+  edit notebook: Notebook,
+  sections: [Section],
+  first_id: Int,
+  now: Moment,
+) -> Int {
+  spec was = old notebook
+  claim every kept, note in was.notes { notebook.notes.get(kept) == note }
+  claim if fails {
+    any index in 0..sections.size { was.notes.has(first_id + index) }
+  }
+
+  // Together, these say that repeating an import adds nothing.
+  claim if succeeds { has_all(notebook, sections) }
+  claim if has_all(was, sections) { identical(notebook, was) }
+
+  // A new note is a section that wasn't there, and its links lead where they did in the files.
+  claim if succeeds {
+    every id, note in notebook.notes {
+      was.notes.has(id) or any section in sections {
+        not is_in(section, sections, was)
+          and holds(note, section, sections)
+          and keeps_links(section.body, note.body, sections, notebook)
+      }
+    }
+  }
+
+  // A new note gets its own title if that's free, so the links that were waiting for it work.
+  claim if succeeds {
+    every section in sections {
+      if keeps_its_title(section, sections, was) and not is_in(section, sections, was) {
+        is_under(section.title, section, sections, notebook)
+      }
+    }
+  }
+
+  // A new note only has other names that are its own in the files.
+  claim if succeeds {
+    every id, note in notebook.notes {
+      was.notes.has(id)
+        or every name in note.other_names { is_named_by_right(note, name, sections) }
+    }
+  }
+
+  // None of those is left off unless the notebook had it already.
+  claim if succeeds {
+    every name: Title {
+      if section_listing(name, sections) is some(owner)
+          and not is_in(sections[owner], sections, was)
+          and was.find(name) is none {
+        any _, note in notebook.notes {
+          note.is_called(name) and holds(note, sections[owner], sections)
+        }
+      }
+    }
+  }
+
+  titles = titles_for(sections, notebook)
+  names = titles.map(title => other_names_for(title, sections, titles, notebook))
+  left_off = count_left_off(sections, titles, names, notebook)
+  prove is_plan(sections, titles, names, was)
+  for index, section in sections {
+    invariant every id, note in was.notes { notebook.notes.get(id) == note }
+    invariant if has_all(was, sections) { identical(notebook, was) }
+    invariant every done in 0..index { has_arrived(done, sections, titles, names, notebook) }
+    invariant every id, note in notebook.notes {
+      from = id - first_id
+      was.notes.has(id)
+        or (0 <= from < index and comes_from(note, from, sections, titles, names, was))
+    }
+
+    proof is_there_or_free(index, sections, titles, names, was, notebook, first_id)
+    if notebook.find(titles[index]) is not none { continue }
+    note = Note {
+      id: first_id + index,
+      title: titles[index],
+      other_names: names[index],
+      body: body_for(section, sections, titles, names),
+      edited: now,
+    }
+
+    proof holds_its_section(note, index, sections, titles, was)
+    notebook.add(note)
+  }
+
+  proof all_have_arrived(sections, titles, names, was, notebook, first_id)
+  left_off
+}
+
+// Says that the note is the section, exactly or but for what an import does to a title and to
+// links. A note that's the files' Fog (2) isn't their Fog as well, even if those two read alike.
+pub spec fn holds(note: Note, section: Section, sections: [Section]) -> Bool {
+  is_spoken_for = any other in sections {
+    note.title.matches(other.title) and is_rewritten(other.body, note.body, sections)
+  }
+
+  is_rewritten(section.body, note.body, sections)
+    and (note.title.matches(section.title)
+      or (note.title.stem == section.title.folded and not is_spoken_for))
+}
+
+pub spec fn is_rewritten(was: Body, now: Body, sections: [Section]) -> Bool {
+  now.tail == was.tail and now.links.size == was.links.size and every index, link in was.links {
+    written = now.links[index]
+    is_respelled(link, written) and may_be_written(link.title, written.title, sections)
+  }
+}
+
+// An import only rewrites a link to one of its own notes, so any other difference is the writer's.
+// It puts a number on that note's title, or the title in place of another name.
+pub spec fn may_be_written(link: Title, written: Title, sections: [Section]) -> Bool {
+  written == link
+    or (section_named(link, sections) is some(meant) and {
+      title = sections[meant].title
+      written.stem == title.folded or (written.matches(title) and not link.matches(title))
+    })
+}
+
+pub spec fn is_named_by_right(note: Note, name: Title, sections: [Section]) -> Bool {
+  section_listing(name, sections) is some(owner) and holds(note, sections[owner], sections)
+}
+
+pub spec fn has_all(notebook: Notebook, sections: [Section]) -> Bool {
+  every section in sections { is_in(section, sections, notebook) }
+}
+
+pub spec fn is_in(section: Section, sections: [Section], notebook: Notebook) -> Bool {
+  any _, note in notebook.notes { holds(note, section, sections) }
+}
+
+pub spec fn keeps_its_title(section: Section, sections: [Section], notebook: Notebook) -> Bool {
+  notebook.find(section.title) is none
+    and section_titled(section.title, sections) is some(meant)
+    and sections[meant] == section
+}
+
+pub spec fn is_under(
+  title: Title,
+  section: Section,
+  sections: [Section],
+  notebook: Notebook,
+) -> Bool {
+  any _, note in notebook.notes { note.title == title and holds(note, section, sections) }
+}
+
+// Says that each link that led to a section leads to a note that holds it. It's only rewritten if
+// that note lacks its name, and then just as the note's title is spelled.
+pub spec fn keeps_links(was: Body, now: Body, sections: [Section], notebook: Notebook) -> Bool {
+  now.links.size == was.links.size and every index, link in was.links {
+    written = now.links[index].title
+    if section_named(link.title, sections) is some(meant) {
+      any _, target in notebook.notes {
+        holds(target, sections[meant], sections)
+          and written == if target.is_called(link.title) { link.title } else { target.title }
+      }
+    } else {
+      written == link.title
+    }
+  }
+}
+
+// The section that a link leads to in the files themselves.
+pub fn section_named(link: Title, sections: [Section]) -> Size? {
+  claim result == (section_titled(link, sections) else section_listing(link, sections))
+
+  section_titled(link, sections)
+    else sections.find_where(section => link.is_among(section.other_names))
+}
+
+// An other name belongs to the first section that lists it, unless it's a section's title.
+pub fn section_listing(name: Title, sections: [Section]) -> Size? {
+  spec is_a_title = any section in sections { section.title.matches(name) }
+  claim if result is some(index) {
+    not is_a_title
+      and index < sections.size
+      and name.is_among(sections[index].other_names)
+      and every earlier in 0..index { not name.is_among(sections[earlier].other_names) }
+  } else {
+    is_a_title or every section in sections { not name.is_among(section.other_names) }
+  }
+
+  if section_titled(name, sections) is not none { return none }
+  sections.find_where(section => name.is_among(section.other_names))
+}
+
+pub fn section_titled(link: Title, sections: [Section]) -> Size? {
+  claim if result is some(index) {
+    index < sections.size and sections[index].title.matches(link)
+  } else {
+    every section in sections { not section.title.matches(link) }
+  }
+
+  // A heading outranks a file's name, and among equals the first one wins.
+  claim if result is some(index) {
+    every at, rival in sections {
+      if rival.title.matches(link) {
+        if rival.has_heading == sections[index].has_heading {
+          index <= at
+        } else {
+          not rival.has_heading
+        }
+      }
+    }
+  }
+
+  sections.find_where(section => section.has_heading and section.title.matches(link))
+    else sections.find_where(section => section.title.matches(link))
+}
+
+fn is_copy(note: Note, section: Section, sections: [Section]) -> Bool {
+  claim result == holds(note, section, sections)
+
+  if note.title.matches(section.title) { return has_text(note, section, sections) }
+  note.title.stem == section.title.folded
+    and has_text(note, section, sections)
+    and not sections.any(it => note.title.matches(it.title) and has_text(note, it, sections))
+}
+
+fn has_text(note: Note, section: Section, sections: [Section]) -> Bool {
+  claim result == is_rewritten(section.body, note.body, sections)
+
+  if note.body.tail != section.body.tail or note.body.links.size != section.body.links.size {
+    return false
+  }
+
+  for index, link in section.body.links {
+    written = note.body.links[index]
+    if written == link { continue }
+    if written != link.retitled(written.title) { return false }
+    title = sections[section_named(link.title, sections) else return false].title
+    is_retitled = written.title.matches(title) and not link.title.matches(title)
+    if written.title.stem != title.folded and not is_retitled { return false }
+  }
+
+  true
+}
+
+// The title of each section's note, whether that's there already or has yet to be added.
+fn titles_for(sections: [Section], notebook: Notebook) -> List<Title> {
+  claim result.size == sections.size and are_titles_for(result, sections, notebook)
+
+  notes = notebook.notes.values()
+  var titles = List<Title>()
+  for index, section in sections {
+    invariant titles.size == index and are_titles_for(titles, sections, notebook)
+
+    if notebook.find(section.title) is some(id) and is_copy(notebook.notes[id], section, sections) {
+      titles.push(notebook.notes[id].title)
+    } else if notes.first_where(note => is_copy(note, section, sections)) is some(holder) {
+      titles.push(holder.title)
+    } else {
+      titles.push(new_title(sections, notebook, titles))
+    }
+  }
+
+  titles
+}
+
+// Returns the title for the next section, after those that have been `given` theirs.
+fn new_title(sections: [Section], notebook: Notebook, given: [Title]) -> Title {
+  proved require given.size < sections.size and are_titles_for(given, sections, notebook)
+  proved require not is_in(sections[given.size], sections, notebook)
+  claim is_new_title(result, sections[given.size], sections, notebook)
+  claim is_only_shared_by_twins(result, sections[given.size], sections, given)
+
+  section = sections[given.size]
+  meant = sections[section_titled(section.title, sections) else panic("a section has this title")]
+  if notebook.find(section.title) is none and are_twins(meant, section) { return meant.title }
+  if sections[..given.size].find_where(other => are_twins(other, section)) is some(twin) {
+    return given[twin]
+  }
+
+  // This passes over the files' own names too, since their notes may be still to come.
+  var number = 2
+  loop {
+    title = section.title.numbered(number)
+    is_taken = notebook.find(title) is not none
+      or given.any(other => other.matches(title))
+      or section_named(title, sections) is not none
+    if not is_taken { return title }
+    number += 1
+  }
+}
+
+// A note that the files have twice is only added once.
+fn are_twins(a: Section, b: Section) -> Bool { a.title.matches(b.title) and a.body == b.body }
+
+// The other names of the note that has this title once the import is done. One that's there already
+// gains none, and twins pool theirs.
+fn other_names_for(
+  title: Title,
+  sections: [Section],
+  titles: [Title],
+  notebook: Notebook,
+) -> List<Title> {
+  require titles.size == sections.size
+  claim are_names_for(result, title, sections, titles, notebook)
+
+  if notebook.find(title) is some(id) { return notebook.notes[id].other_names }
+
+  var names = List<Title>()
+  for index, _ in sections {
+    invariant are_distinct(names) and every name: Title {
+      name.is_among(names)
+        == (is_name_for(name, title, sections, titles, notebook)
+          and section_listing(name, sections) is some(owner)
+          and owner < index)
+    }
+
+    if titles[index].matches(title) {
+      names = together(names, free_names_of(index, sections, notebook))
+    }
+  }
+
+  names
+}
+
+// The other names that are this section's in the files, and that no note in the notebook has.
+fn free_names_of(index: Size, sections: [Section], notebook: Notebook) -> List<Title> {
+  proved require index < sections.size
+  claim are_distinct(result) and every name: Title {
+    name.is_among(result)
+      == (section_listing(name, sections) == index and notebook.find(name) is none)
+  }
+
+  listed = sections[index].other_names
+  var names = List<Title>()
+  for done, next in listed {
+    invariant are_distinct(names) and every name: Title {
+      name.is_among(names)
+        == (name.is_among(listed[..done])
+          and section_listing(name, sections) == index
+          and notebook.find(name) is none)
+    }
+
+    if next.is_among(names) or section_listing(next, sections) != index { continue }
+    if notebook.find(next) is none { names.push(next) }
+  }
+
+  names
+}
+
+// Counts each name that a new note lists and doesn't get, unless that's its own title in the files.
+fn count_left_off(
+  sections: [Section],
+  titles: [Title],
+  names: [List<Title>],
+  notebook: Notebook,
+) -> Int {
+  var left_off = Set<(Text, Text)>()
+  for index, section in sections {
+    for name in section.other_names {
+      if name.is_among(names[index]) or name.matches(section.title) { continue }
+      if notebook.find(titles[index]) is none {
+        _ = left_off.add((titles[index].folded, name.folded))
+      }
+    }
+  }
+
+  left_off.size
+}
+
+// `titles` and `names` have the title and the other names of each section's note.
+fn body_for(section: Section, sections: [Section], titles: [Title], names: [List<Title>]) -> Body {
+  proved require titles.size == sections.size and every index, title in titles {
+    title.matches(sections[index].title) or title.stem == sections[index].title.folded
+  }
+
+  claim is_rewritten(section.body, result, sections)
+  claim follows_titles(section.body, result, sections, titles, names)
+
+  body = section.body
+  body.retitled(body.links.map(link => link_for(link.title, sections, titles, names)))
+}
+
+fn link_for(link: Title, sections: [Section], titles: [Title], names: [List<Title>]) -> Title {
+  meant = section_named(link, sections) else return link
+  if titles[meant].matches(link) or link.is_among(names[meant]) { link } else { titles[meant] }
+}
