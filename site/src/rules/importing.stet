@@ -21,15 +21,15 @@ pub fn add_sections(
   }
 
   // Together, these say that repeating an import adds nothing.
-  claim if succeeds { has_all(notebook, sections) }
-  claim if has_all(was, sections) { identical(notebook, was) }
+  claim if succeeds { has_note_for_each(notebook, sections) }
+  claim if has_note_for_each(was, sections) { identical(notebook, was) }
 
   // A new note is a section that wasn't there, and its links lead where they did in the files.
   claim if succeeds {
     every id, note in notebook.notes {
       was.notes.has(id) or any section in sections {
-        not is_in(section, sections, was)
-          and holds(note, section, sections)
+        not has_note_for(was, section, sections)
+          and is_note_for(note, section, sections)
           and keeps_links(section.body, note.body, sections, notebook)
       }
     }
@@ -38,8 +38,8 @@ pub fn add_sections(
   // A new note gets its own title if that's free, so the links that were waiting for it work.
   claim if succeeds {
     every section in sections {
-      if keeps_its_title(section, sections, was) and not is_in(section, sections, was) {
-        is_under(section.title, section, sections, notebook)
+      if keeps_its_title(section, sections, was) and not has_note_for(was, section, sections) {
+        is_title_of_note_for(section.title, section, sections, notebook)
       }
     }
   }
@@ -56,10 +56,10 @@ pub fn add_sections(
   claim if succeeds {
     every name: Title {
       if section_listing(name, sections) is some(owner)
-          and not is_in(sections[owner], sections, was)
+          and not has_note_for(was, sections[owner], sections)
           and was.find(name) is none {
         any _, note in notebook.notes {
-          note.is_called(name) and holds(note, sections[owner], sections)
+          note.is_called(name) and is_note_for(note, sections[owner], sections)
         }
       }
     }
@@ -71,7 +71,7 @@ pub fn add_sections(
   prove is_plan(sections, titles, names, was)
   for index, section in sections {
     invariant every id, note in was.notes { notebook.notes.get(id) == note }
-    invariant if has_all(was, sections) { identical(notebook, was) }
+    invariant if has_note_for_each(was, sections) { identical(notebook, was) }
     invariant every done in 0..index { has_arrived(done, sections, titles, names, notebook) }
     invariant every id, note in notebook.notes {
       from = id - first_id
@@ -89,7 +89,7 @@ pub fn add_sections(
       edited: now,
     }
 
-    proof holds_its_section(note, index, sections, titles, was)
+    proof is_note_for_its_section(note, index, sections, titles, was)
     notebook.add(note)
   }
 
@@ -99,7 +99,7 @@ pub fn add_sections(
 
 // Says that the note is the section, exactly or but for what an import does to a title and to
 // links. A note that's the files' Fog (2) isn't their Fog as well, even if those two read alike.
-pub spec fn holds(note: Note, section: Section, sections: [Section]) -> Bool {
+pub spec fn is_note_for(note: Note, section: Section, sections: [Section]) -> Bool {
   is_spoken_for = any other in sections {
     note.title.matches(other.title) and is_rewritten(other.body, note.body, sections)
   }
@@ -127,15 +127,15 @@ pub spec fn may_be_written(link: Title, written: Title, sections: [Section]) -> 
 }
 
 pub spec fn is_named_by_right(note: Note, name: Title, sections: [Section]) -> Bool {
-  section_listing(name, sections) is some(owner) and holds(note, sections[owner], sections)
+  section_listing(name, sections) is some(owner) and is_note_for(note, sections[owner], sections)
 }
 
-pub spec fn has_all(notebook: Notebook, sections: [Section]) -> Bool {
-  every section in sections { is_in(section, sections, notebook) }
+pub spec fn has_note_for_each(notebook: Notebook, sections: [Section]) -> Bool {
+  every section in sections { has_note_for(notebook, section, sections) }
 }
 
-pub spec fn is_in(section: Section, sections: [Section], notebook: Notebook) -> Bool {
-  any _, note in notebook.notes { holds(note, section, sections) }
+pub spec fn has_note_for(notebook: Notebook, section: Section, sections: [Section]) -> Bool {
+  any _, note in notebook.notes { is_note_for(note, section, sections) }
 }
 
 pub spec fn keeps_its_title(section: Section, sections: [Section], notebook: Notebook) -> Bool {
@@ -144,23 +144,23 @@ pub spec fn keeps_its_title(section: Section, sections: [Section], notebook: Not
     and sections[meant] == section
 }
 
-pub spec fn is_under(
+pub spec fn is_title_of_note_for(
   title: Title,
   section: Section,
   sections: [Section],
   notebook: Notebook,
 ) -> Bool {
-  any _, note in notebook.notes { note.title == title and holds(note, section, sections) }
+  any _, note in notebook.notes { note.title == title and is_note_for(note, section, sections) }
 }
 
-// Says that each link that led to a section leads to a note that holds it. It's only rewritten if
-// that note lacks its name, and then just as the note's title is spelled.
+// Says that each link that led to a section leads to a note for it. It's only rewritten if that
+// note lacks its name, and then just as the note's title is spelled.
 pub spec fn keeps_links(was: Body, now: Body, sections: [Section], notebook: Notebook) -> Bool {
   now.links.size == was.links.size and every index, link in was.links {
     written = now.links[index].title
     if section_named(link.title, sections) is some(meant) {
       any _, target in notebook.notes {
-        holds(target, sections[meant], sections)
+        is_note_for(target, sections[meant], sections)
           and written == if target.is_called(link.title) { link.title } else { target.title }
       }
     } else {
@@ -217,16 +217,23 @@ pub fn section_titled(link: Title, sections: [Section]) -> Size? {
     else sections.find_where(section => section.title.matches(link))
 }
 
+// These two work out `is_note_for` and `is_rewritten` in their own way, so that one slip can't
+// change both the import and what's claimed of it.
 fn is_copy(note: Note, section: Section, sections: [Section]) -> Bool {
-  claim result == holds(note, section, sections)
+  claim result == is_note_for(note, section, sections)
 
-  if note.title.matches(section.title) { return has_text(note, section, sections) }
+  if note.title.matches(section.title) {
+    return has_same_text_but_for_links(note, section, sections)
+  }
+
   note.title.stem == section.title.folded
-    and has_text(note, section, sections)
-    and not sections.any(it => note.title.matches(it.title) and has_text(note, it, sections))
+    and has_same_text_but_for_links(note, section, sections)
+    and not sections.any(
+      it => note.title.matches(it.title) and has_same_text_but_for_links(note, it, sections)
+    )
 }
 
-fn has_text(note: Note, section: Section, sections: [Section]) -> Bool {
+fn has_same_text_but_for_links(note: Note, section: Section, sections: [Section]) -> Bool {
   claim result == is_rewritten(section.body, note.body, sections)
 
   if note.body.tail != section.body.tail or note.body.links.size != section.body.links.size {
@@ -269,7 +276,7 @@ fn titles_for(sections: [Section], notebook: Notebook) -> List<Title> {
 // Returns the title for the next section, after those that have been `given` theirs.
 fn new_title(sections: [Section], notebook: Notebook, given: [Title]) -> Title {
   proved require given.size < sections.size and are_titles_for(given, sections, notebook)
-  proved require not is_in(sections[given.size], sections, notebook)
+  proved require not has_note_for(notebook, sections[given.size], sections)
   claim is_new_title(result, sections[given.size], sections, notebook)
   claim is_only_shared_by_twins(result, sections[given.size], sections, given)
 

@@ -5,8 +5,8 @@ part of importing
 spec fn are_titles_for(titles: [Title], sections: [Section], notebook: Notebook) -> Bool {
   titles.size <= sections.size and every index, title in titles {
     section = sections[index]
-    if is_in(section, sections, notebook) {
-      is_under(title, section, sections, notebook)
+    if has_note_for(notebook, section, sections) {
+      is_title_of_note_for(title, section, sections, notebook)
     } else {
       is_new_title(title, section, sections, notebook)
         and is_only_shared_by_twins(title, section, sections, titles)
@@ -107,7 +107,7 @@ spec fn has_arrived(
   any _, note in notebook.notes {
     note.title == titles[index]
       and note.other_names == names[index]
-      and holds(note, sections[index], sections)
+      and is_note_for(note, sections[index], sections)
   }
 }
 
@@ -120,8 +120,8 @@ spec fn comes_from(
   names: [List<Title>],
   was: Notebook,
 ) -> Bool {
-  not is_in(sections[index], sections, was)
-    and holds(note, sections[index], sections)
+  not has_note_for(was, sections[index], sections)
+    and is_note_for(note, sections[index], sections)
     and note.title == titles[index]
     and note.other_names == names[index]
     and follows_titles(sections[index].body, note.body, sections, titles, names)
@@ -153,11 +153,11 @@ proof fn is_planned_as_it_is(
   was: Notebook,
 ) {
   require is_plan(sections, titles, names, was) and index < sections.size
-  claim is_in(sections[index], sections, was) == (was.find(titles[index]) is not none)
+  claim has_note_for(was, sections[index], sections) == (was.find(titles[index]) is not none)
   claim if was.find(titles[index]) is some(id) {
     was.notes[id].title == titles[index]
       and was.notes[id].other_names == names[index]
-      and holds(was.notes[id], sections[index], sections)
+      and is_note_for(was.notes[id], sections[index], sections)
   }
 }
 
@@ -170,7 +170,7 @@ proof fn has_free_names(
   was: Notebook,
 ) {
   require is_plan(sections, titles, names, was) and index < sections.size
-  require not is_in(sections[index], sections, was)
+  require not has_note_for(was, sections[index], sections)
   claim is_new_title(titles[index], sections[index], sections, was)
   claim are_distinct(names[index]) and not titles[index].is_among(names[index])
   claim every name: Title {
@@ -190,11 +190,11 @@ proof fn are_one_or_apart(
 ) {
   require is_plan(sections, titles, names, was) and index < sections.size and from < sections.size
   require comes_from(note, from, sections, titles, names, was)
-    and not is_in(sections[index], sections, was)
+    and not has_note_for(was, sections[index], sections)
   claim if note.title.matches(titles[index]) {
     note.title == titles[index]
       and note.other_names == names[index]
-      and holds(note, sections[index], sections)
+      and is_note_for(note, sections[index], sections)
   } else {
     every name: Title {
       not (note.is_called(name) and (titles[index].matches(name) or name.is_among(names[index])))
@@ -215,7 +215,7 @@ proof fn is_there_or_free(
   require is_plan(sections, titles, names, was) and index < sections.size
   require follows_plan(notebook, sections, titles, names, was, first_id)
   claim if notebook.find(titles[index]) is none {
-    not is_in(sections[index], sections, was)
+    not has_note_for(was, sections[index], sections)
       and are_distinct(names[index])
       and not titles[index].is_among(names[index])
       and every name: Title {
@@ -226,14 +226,14 @@ proof fn is_there_or_free(
   }
 
   is_planned_as_it_is(index, sections, titles, names, was)
-  if is_in(sections[index], sections, was) { return }
+  if has_note_for(was, sections[index], sections) { return }
   has_free_names(index, sections, titles, names, was)
   prove every id, note in notebook.notes {
     if not was.notes.has(id) {
       if note.title.matches(titles[index]) {
         note.title == titles[index]
           and note.other_names == names[index]
-          and holds(note, sections[index], sections)
+          and is_note_for(note, sections[index], sections)
       } else {
         every name: Title {
           not (note.is_called(name)
@@ -246,7 +246,7 @@ proof fn is_there_or_free(
   }
 }
 
-proof fn holds_its_section(
+proof fn is_note_for_its_section(
   note: Note,
   index: Size,
   sections: [Section],
@@ -256,9 +256,9 @@ proof fn holds_its_section(
   require titles.size == sections.size
     and index < sections.size
     and are_titles_for(titles, sections, was)
-  require not is_in(sections[index], sections, was)
+  require not has_note_for(was, sections[index], sections)
   require note.title == titles[index] and is_rewritten(sections[index].body, note.body, sections)
-  claim holds(note, sections[index], sections)
+  claim is_note_for(note, sections[index], sections)
 }
 
 proof fn links_follow_notes(
@@ -319,10 +319,10 @@ proof fn all_have_arrived(
 
   claim every name: Title {
     if section_listing(name, sections) is some(owner)
-        and not is_in(sections[owner], sections, was)
+        and not has_note_for(was, sections[owner], sections)
         and was.find(name) is none {
       any _, note in notebook.notes {
-        note.is_called(name) and holds(note, sections[owner], sections)
+        note.is_called(name) and is_note_for(note, sections[owner], sections)
       }
     }
   } by {
