@@ -6,6 +6,13 @@ import ./title { Title, are_distinct, together }
 
 part importing_proofs
 
+// The names of the note that a section ends up as, whether that's there already or is to be added.
+data Target { title: Title, other_names: List<Title> }
+
+// An import gives every section its target before it adds any, since their links need them all.
+type Plan { sections: [Section], targets: List<Target>, first_id: Int }
+  claim @targets.size == @sections.size
+
 // Adds each section that the notebook lacks. The new notes' ids count up from `first_id`. Returns
 // the number of their other names that were left off.
 pub fn add_sections(
@@ -65,35 +72,32 @@ pub fn add_sections(
     }
   }
 
-  titles = titles_for(sections, notebook)
-  names = titles.map(title => other_names_for(title, sections, titles, notebook))
-  left_off = count_left_off(sections, titles, names, notebook)
-  prove is_plan(sections, titles, names, was)
-  for index, section in sections {
+  plan = Plan(sections, notebook, first_id)
+  left_off = plan.count_left_off(notebook)
+  for index, target in plan.targets {
     invariant every id, note in was.notes { notebook.notes.get(id) == note }
     invariant if has_note_for_each(was, sections) { identical(notebook, was) }
-    invariant every done in 0..index { has_arrived(done, sections, titles, names, notebook) }
+    invariant every done in 0..index { plan.has_arrived(done, notebook) }
     invariant every id, note in notebook.notes {
       from = id - first_id
-      was.notes.has(id)
-        or (0 <= from < index and comes_from(note, from, sections, titles, names, was))
+      was.notes.has(id) or (0 <= from < index and plan.is_added_for(note, from, was))
     }
 
-    proof is_there_or_free(index, sections, titles, names, was, notebook, first_id)
-    if notebook.find(titles[index]) is not none { continue }
+    proof is_there_or_free(plan, index, was, notebook)
+    if notebook.find(target.title) is not none { continue }
     note = Note {
       id: first_id + index,
-      title: titles[index],
-      other_names: names[index],
-      body: body_for(section, sections, titles, names),
+      title: target.title,
+      other_names: target.other_names,
+      body: plan.relinked(sections[index].body),
       edited: now,
     }
 
-    proof is_note_for_its_section(note, index, sections, titles, was)
+    proof is_note_for_its_section(plan, note, index, was)
     notebook.add(note)
   }
 
-  proof all_have_arrived(sections, titles, names, was, notebook, first_id)
+  proof all_have_arrived(plan, was, notebook)
   left_off
 }
 
@@ -252,6 +256,23 @@ fn has_same_text_but_for_links(note: Note, section: Section, sections: [Section]
   true
 }
 
+// The titles are chosen first, since sections that share one pool their other names.
+fn Plan.new(sections: [Section], notebook: Notebook, first_id: Int) -> Plan {
+  from sections
+
+  claim result.sections == sections and result.first_id == first_id and result.suits(notebook)
+
+  titles = titles_for(sections, notebook)
+  targets = titles.map(title => Target {
+    title,
+    other_names: other_names_for(title, sections, titles, notebook),
+  })
+
+  plan = Plan { sections, targets, first_id }
+  prove plan.titles() == titles
+  plan
+}
+
 // The title of each section's note, whether that's there already or has yet to be added.
 fn titles_for(sections: [Section], notebook: Notebook) -> List<Title> {
   claim result.size == sections.size and are_titles_for(result, sections, notebook)
@@ -358,18 +379,14 @@ fn free_names_of(index: Size, sections: [Section], notebook: Notebook) -> List<T
 }
 
 // Counts each name that a new note lists and doesn't get, unless that's its own title in the files.
-fn count_left_off(
-  sections: [Section],
-  titles: [Title],
-  names: [List<Title>],
-  notebook: Notebook,
-) -> Int {
+fn Plan.count_left_off(self, notebook: Notebook) -> Int {
   var left_off = Set<(Text, Text)>()
-  for index, section in sections {
+  for index, section in @sections {
+    target = @targets[index]
     for name in section.other_names {
-      if name.is_among(names[index]) or name.matches(section.title) { continue }
-      if notebook.find(titles[index]) is none {
-        _ = left_off.add((titles[index].folded, name.folded))
+      if name.is_among(target.other_names) or name.matches(section.title) { continue }
+      if notebook.find(target.title) is none {
+        _ = left_off.add((target.title.folded, name.folded))
       }
     }
   }
@@ -377,20 +394,19 @@ fn count_left_off(
   left_off.size
 }
 
-// `titles` and `names` have the title and the other names of each section's note.
-fn body_for(section: Section, sections: [Section], titles: [Title], names: [List<Title>]) -> Body {
-  proved require titles.size == sections.size and every index, title in titles {
-    title.matches(sections[index].title) or title.stem == sections[index].title.folded
+// A section's text, with its links leading to the targets.
+fn Plan.relinked(self, body: Body) -> Body {
+  proved require every index, target in @targets {
+    title = @sections[index].title
+    target.title.matches(title) or target.title.stem == title.folded
   }
 
-  claim is_rewritten(section.body, result, sections)
-  claim follows_titles(section.body, result, sections, titles, names)
+  claim is_rewritten(body, result, @sections) and @is_relinked(body, result)
 
-  body = section.body
-  body.retitled(body.links.map(link => link_for(link.title, sections, titles, names)))
+  body.retitled(body.links.map(link => @link_for(link.title)))
 }
 
-fn link_for(link: Title, sections: [Section], titles: [Title], names: [List<Title>]) -> Title {
-  meant = section_named(link, sections) else return link
-  if titles[meant].matches(link) or link.is_among(names[meant]) { link } else { titles[meant] }
+fn Plan.link_for(self, link: Title) -> Title {
+  target = @targets[section_named(link, @sections) else return link]
+  if target.title.matches(link) or link.is_among(target.other_names) { link } else { target.title }
 }

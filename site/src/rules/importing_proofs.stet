@@ -73,240 +73,150 @@ spec fn is_name_for(
     and notebook.find(name) is none
 }
 
-spec fn follows_titles(
-  was: Body,
-  now: Body,
-  sections: [Section],
-  titles: [Title],
-  names: [List<Title>],
-) -> Bool {
-  now.links.size == was.links.size and every index, link in was.links {
-    now.links[index].title == link_for(link.title, sections, titles, names)
-  }
-}
+spec fn Plan.titles(self) -> [Title] { @targets.map(target => target.title) }
 
-// Says that `titles` and `names` have the title and the other names of each section's note.
-spec fn is_plan(sections: [Section], titles: [Title], names: [List<Title>], was: Notebook) -> Bool {
-  titles.size == sections.size
-    and names.size == sections.size
-    and (every a, title in titles {
-      every b, other in titles { title != other or names[a] == names[b] }
-    })
-    and are_titles_for(titles, sections, was)
-    and every index, title in titles { are_names_for(names[index], title, sections, titles, was) }
-}
-
-// Says that the notebook has the section's note, as it was planned.
-spec fn has_arrived(
-  index: Int,
-  sections: [Section],
-  titles: [Title],
-  names: [List<Title>],
-  notebook: Notebook,
-) -> Bool {
-  any _, note in notebook.notes {
-    note.title == titles[index]
-      and note.other_names == names[index]
-      and is_note_for(note, sections[index], sections)
-  }
-}
-
-// Says that the note was made for that section, as it was planned.
-spec fn comes_from(
-  note: Note,
-  index: Int,
-  sections: [Section],
-  titles: [Title],
-  names: [List<Title>],
-  was: Notebook,
-) -> Bool {
-  not has_note_for(was, sections[index], sections)
-    and is_note_for(note, sections[index], sections)
-    and note.title == titles[index]
-    and note.other_names == names[index]
-    and follows_titles(sections[index].body, note.body, sections, titles, names)
-}
-
-// Says that the notebook has its old notes, and otherwise just notes that were planned.
-spec fn follows_plan(
-  notebook: Notebook,
-  sections: [Section],
-  titles: [Title],
-  names: [List<Title>],
-  was: Notebook,
-  first_id: Int,
-) -> Bool {
-  (every id, note in was.notes { notebook.notes.get(id) == note })
-    and every id, note in notebook.notes {
-      from = id - first_id
-      was.notes.has(id)
-        or (0 <= from < sections.size and comes_from(note, from, sections, titles, names, was))
+// Says that each target has the right title and other names for an import into this notebook.
+spec fn Plan.suits(self, was: Notebook) -> Bool {
+  (every target in @targets {
+    every other in @targets { target.title != other.title or target == other }
+  })
+    and are_titles_for(@titles(), @sections, was)
+    and every target in @targets {
+      are_names_for(target.other_names, target.title, @sections, @titles(), was)
     }
 }
 
-// A section that's there already is planned as that note.
-proof fn is_planned_as_it_is(
-  index: Size,
-  sections: [Section],
-  titles: [Title],
-  names: [List<Title>],
-  was: Notebook,
-) {
-  require is_plan(sections, titles, names, was) and index < sections.size
-  claim has_note_for(was, sections[index], sections) == (was.find(titles[index]) is not none)
-  claim if was.find(titles[index]) is some(id) {
-    was.notes[id].title == titles[index]
-      and was.notes[id].other_names == names[index]
-      and is_note_for(was.notes[id], sections[index], sections)
+spec fn Plan.is_relinked(self, was: Body, now: Body) -> Bool {
+  now.links.size == was.links.size
+    and every index, link in was.links { now.links[index].title == @link_for(link.title) }
+}
+
+// Says that this is the note for that section, and has its target's names.
+spec fn Plan.is_target(self, note: Note, index: Int) -> Bool {
+  note.title == @targets[index].title
+    and note.other_names == @targets[index].other_names
+    and is_note_for(note, @sections[index], @sections)
+}
+
+spec fn Plan.has_arrived(self, index: Int, notebook: Notebook) -> Bool {
+  any _, note in notebook.notes { @is_target(note, index) }
+}
+
+// Says that the notebook lacked that section, and this note was made for it.
+spec fn Plan.is_added_for(self, note: Note, index: Int, was: Notebook) -> Bool {
+  not has_note_for(was, @sections[index], @sections)
+    and @is_target(note, index)
+    and @is_relinked(@sections[index].body, note.body)
+}
+
+// Says that the notebook has its old notes, and otherwise just notes that were planned.
+spec fn Plan.accounts_for(self, notebook: Notebook, was: Notebook) -> Bool {
+  (every id, note in was.notes { notebook.notes.get(id) == note })
+    and every id, note in notebook.notes {
+      from = id - @first_id
+      was.notes.has(id) or (0 <= from < @sections.size and @is_added_for(note, from, was))
+    }
+}
+
+// Says that the note is that section's target, or else has none of the target's names.
+spec fn Plan.is_target_or_apart(self, note: Note, index: Int) -> Bool {
+  target = @targets[index]
+  if note.title.matches(target.title) { return @is_target(note, index) }
+  every name: Title {
+    not (note.is_called(name) and (target.title.matches(name) or name.is_among(target.other_names)))
   }
 }
 
+// A section that's there already is planned as that note.
+proof fn is_planned_as_it_is(plan: Plan, index: Size, was: Notebook) {
+  require plan.suits(was) and index < plan.sections.size
+
+  spec holder = was.find(plan.targets[index].title)
+  claim has_note_for(was, plan.sections[index], plan.sections) == (holder is not none)
+  claim if holder is some(id) { plan.is_target(was.notes[id], index) }
+}
+
 // A new note's other names are free, and aren't any new note's title.
-proof fn has_free_names(
-  index: Size,
-  sections: [Section],
-  titles: [Title],
-  names: [List<Title>],
-  was: Notebook,
-) {
-  require is_plan(sections, titles, names, was) and index < sections.size
-  require not has_note_for(was, sections[index], sections)
-  claim is_new_title(titles[index], sections[index], sections, was)
-  claim are_distinct(names[index]) and not titles[index].is_among(names[index])
+proof fn has_free_names(plan: Plan, index: Size, was: Notebook) {
+  require plan.suits(was) and index < plan.sections.size
+  require not has_note_for(was, plan.sections[index], plan.sections)
+
+  spec target = plan.targets[index]
+  claim is_new_title(target.title, plan.sections[index], plan.sections, was)
+  claim are_distinct(target.other_names) and not target.title.is_among(target.other_names)
   claim every name: Title {
-    name.is_among(names[index]) == is_name_for(name, titles[index], sections, titles, was)
+    name.is_among(target.other_names)
+      == is_name_for(name, target.title, plan.sections, plan.titles(), was)
   }
 }
 
 // Two sections' new notes only share a name if they're one note.
-proof fn are_one_or_apart(
-  note: Note,
-  from: Size,
-  index: Size,
-  sections: [Section],
-  titles: [Title],
-  names: [List<Title>],
-  was: Notebook,
-) {
-  require is_plan(sections, titles, names, was) and index < sections.size and from < sections.size
-  require comes_from(note, from, sections, titles, names, was)
-    and not has_note_for(was, sections[index], sections)
-  claim if note.title.matches(titles[index]) {
-    note.title == titles[index]
-      and note.other_names == names[index]
-      and is_note_for(note, sections[index], sections)
-  } else {
-    every name: Title {
-      not (note.is_called(name) and (titles[index].matches(name) or name.is_among(names[index])))
-    }
-  }
+proof fn are_one_or_apart(plan: Plan, note: Note, from: Size, index: Size, was: Notebook) {
+  require plan.suits(was) and index < plan.sections.size and from < plan.sections.size
+  require plan.is_added_for(note, from, was)
+  require not has_note_for(was, plan.sections[index], plan.sections)
+  claim plan.is_target_or_apart(note, index)
 }
 
 // Either the notebook has the section's note by now, or it has none of that note's names.
-proof fn is_there_or_free(
-  index: Size,
-  sections: [Section],
-  titles: [Title],
-  names: [List<Title>],
-  was: Notebook,
-  notebook: Notebook,
-  first_id: Int,
-) {
-  require is_plan(sections, titles, names, was) and index < sections.size
-  require follows_plan(notebook, sections, titles, names, was, first_id)
-  claim if notebook.find(titles[index]) is none {
-    not has_note_for(was, sections[index], sections)
-      and are_distinct(names[index])
-      and not titles[index].is_among(names[index])
+proof fn is_there_or_free(plan: Plan, index: Size, was: Notebook, notebook: Notebook) {
+  require plan.suits(was) and index < plan.sections.size and plan.accounts_for(notebook, was)
+
+  spec target = plan.targets[index]
+  claim if notebook.find(target.title) is none {
+    not has_note_for(was, plan.sections[index], plan.sections)
+      and are_distinct(target.other_names)
+      and not target.title.is_among(target.other_names)
       and every name: Title {
-        not name.is_among(names[index]) or notebook.find(name) is none
+        not name.is_among(target.other_names) or notebook.find(name) is none
       }
   } else {
-    has_arrived(index, sections, titles, names, notebook)
+    plan.has_arrived(index, notebook)
   }
 
-  is_planned_as_it_is(index, sections, titles, names, was)
-  if has_note_for(was, sections[index], sections) { return }
-  has_free_names(index, sections, titles, names, was)
+  is_planned_as_it_is(plan, index, was)
+  if has_note_for(was, plan.sections[index], plan.sections) { return }
+  has_free_names(plan, index, was)
   prove every id, note in notebook.notes {
-    if not was.notes.has(id) {
-      if note.title.matches(titles[index]) {
-        note.title == titles[index]
-          and note.other_names == names[index]
-          and is_note_for(note, sections[index], sections)
-      } else {
-        every name: Title {
-          not (note.is_called(name)
-            and (titles[index].matches(name) or name.is_among(names[index])))
-        }
-      }
-    }
+    if not was.notes.has(id) { plan.is_target_or_apart(note, index) }
   } by {
-    are_one_or_apart(note, id - first_id, index, sections, titles, names, was)
+    are_one_or_apart(plan, note, id - plan.first_id, index, was)
   }
 }
 
-proof fn is_note_for_its_section(
-  note: Note,
-  index: Size,
-  sections: [Section],
-  titles: [Title],
-  was: Notebook,
-) {
-  require titles.size == sections.size
-    and index < sections.size
-    and are_titles_for(titles, sections, was)
-  require not has_note_for(was, sections[index], sections)
-  require note.title == titles[index] and is_rewritten(sections[index].body, note.body, sections)
-  claim is_note_for(note, sections[index], sections)
+proof fn is_note_for_its_section(plan: Plan, note: Note, index: Size, was: Notebook) {
+  require plan.suits(was) and index < plan.sections.size
+  require not has_note_for(was, plan.sections[index], plan.sections)
+  require note.title == plan.targets[index].title
+  require is_rewritten(plan.sections[index].body, note.body, plan.sections)
+  claim is_note_for(note, plan.sections[index], plan.sections)
 }
 
-proof fn links_follow_notes(
-  note: Note,
-  from: Size,
-  sections: [Section],
-  titles: [Title],
-  names: [List<Title>],
-  notebook: Notebook,
-) {
-  require titles.size == sections.size and names.size == sections.size and from < sections.size
-  require every index in 0..sections.size { has_arrived(index, sections, titles, names, notebook) }
-  require follows_titles(sections[from].body, note.body, sections, titles, names)
-  claim keeps_links(sections[from].body, note.body, sections, notebook)
+proof fn links_follow_notes(plan: Plan, note: Note, from: Size, notebook: Notebook) {
+  require from < plan.sections.size
+  require every index in 0..plan.sections.size { plan.has_arrived(index, notebook) }
+  require plan.is_relinked(plan.sections[from].body, note.body)
+  claim keeps_links(plan.sections[from].body, note.body, plan.sections, notebook)
 }
 
-proof fn has_its_own_names(
-  note: Note,
-  from: Size,
-  sections: [Section],
-  titles: [Title],
-  names: [List<Title>],
-  was: Notebook,
-) {
-  require is_plan(sections, titles, names, was) and from < sections.size
-  require comes_from(note, from, sections, titles, names, was)
-  claim every name in note.other_names { is_named_by_right(note, name, sections) }
+proof fn has_its_own_names(plan: Plan, note: Note, from: Size, was: Notebook) {
+  require plan.suits(was) and from < plan.sections.size and plan.is_added_for(note, from, was)
+  claim every name in note.other_names { is_named_by_right(note, name, plan.sections) }
 
-  has_free_names(from, sections, titles, names, was)
+  has_free_names(plan, from, was)
 }
 
-proof fn all_have_arrived(
-  sections: [Section],
-  titles: [Title],
-  names: [List<Title>],
-  was: Notebook,
-  notebook: Notebook,
-  first_id: Int,
-) {
-  require is_plan(sections, titles, names, was)
-  require follows_plan(notebook, sections, titles, names, was, first_id)
-  require every index in 0..sections.size { has_arrived(index, sections, titles, names, notebook) }
+proof fn all_have_arrived(plan: Plan, was: Notebook, notebook: Notebook) {
+  require plan.suits(was) and plan.accounts_for(notebook, was)
+  require every index in 0..plan.sections.size { plan.has_arrived(index, notebook) }
+
+  spec sections = plan.sections
   claim every id, note in notebook.notes {
     if not was.notes.has(id) {
-      keeps_links(sections[id - first_id].body, note.body, sections, notebook)
+      keeps_links(sections[id - plan.first_id].body, note.body, sections, notebook)
     }
   } by {
-    links_follow_notes(note, id - first_id, sections, titles, names, notebook)
+    links_follow_notes(plan, note, id - plan.first_id, notebook)
   }
 
   claim every id, note in notebook.notes {
@@ -314,7 +224,7 @@ proof fn all_have_arrived(
       every name in note.other_names { is_named_by_right(note, name, sections) }
     }
   } by {
-    has_its_own_names(note, id - first_id, sections, titles, names, was)
+    has_its_own_names(plan, note, id - plan.first_id, was)
   }
 
   claim every name: Title {
@@ -326,8 +236,6 @@ proof fn all_have_arrived(
       }
     }
   } by {
-    if section_listing(name, sections) is some(owner) {
-      has_free_names(owner, sections, titles, names, was)
-    }
+    if section_listing(name, sections) is some(owner) { has_free_names(plan, owner, was) }
   }
 }
