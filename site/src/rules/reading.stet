@@ -2,7 +2,8 @@
 import unicode
 import ./body { Body }
 import ./overlaps { Mention }
-import ./spans { Span, box_span, link_spans, marked_spans, pieces }
+import ./pieces { pieces }
+import ./spans { Span, box_span, link_spans, marked_spans }
 import ./tasks { Task, tasks }
 import ./title { Title }
 

@@ -2,11 +2,12 @@
 import ./body { Body }
 import ./notebook { Note, Notebook }
 import ./overlaps { Mention, longest, outranks, overlap }
-import ./spans { Span, prose_spans, tokens }
+import ./spans { Span, unmarked_spans }
 import ./tasks { has_box_at, is_box }
 import ./title { Title, fold }
+import ./web_and_mail { pieces_with_whole_addresses }
 
-type Entry { target: Int, name: Title, token_count: Size, length: Int }
+type Entry { target: Int, name: Title, piece_count: Size, length: Int }
 
 // The notebook's titles and other names by their first word, so that a search doesn't try each one
 // at each word.
@@ -18,9 +19,9 @@ pub fn Titles.new(notebook: Notebook) -> Titles {
   var by_first_word = Map<Text, List<Entry>>()
   for target, note in notebook.notes {
     for name in note.names() {
-      words = tokens(name.text)
-      first = words.first() else continue
-      entry = Entry { target, name, token_count: words.size, length: name.length() }
+      pieces = pieces_with_whole_addresses(name.text)
+      first = pieces.first() else continue
+      entry = Entry { target, name, piece_count: pieces.size, length: name.length() }
       by_first_word.get_or_insert(fold(name.text[first.start..first.end]), []).push(entry)
     }
   }
@@ -131,20 +132,20 @@ pub fn with_link(text: Str, mention: Mention) -> Text {
 fn mentions(body: Body, titles: Titles) -> List<Mention> {
   claim spell_their_targets(body.text, result, titles)
 
-  prose_spans(body).flat_map(span => mentions_in(body.text, span, titles))
+  unmarked_spans(body).flat_map(span => mentions_in(body.text, span, titles))
 }
 
-fn mentions_in(text: Str, prose: Span, titles: Titles) -> List<Mention> {
+fn mentions_in(text: Str, stretch: Span, titles: Titles) -> List<Mention> {
   claim spell_their_targets(text, result, titles)
 
-  words = tokens(text[prose.start..prose.end])
+  pieces = pieces_with_whole_addresses(text[stretch.start..stretch.end])
   var found = List<Mention>()
-  for index, first in words {
-    start = prose.start + first.start
-    entries = titles.by_first_word.get(fold(text[start..prose.start + first.end])) else continue
+  for index, first in pieces {
+    start = stretch.start + first.start
+    entries = titles.by_first_word.get(fold(text[start..stretch.start + first.end])) else continue
     for entry in entries {
-      last = words.get(index + entry.token_count - 1) else continue
-      end = prose.start + last.end
+      last = pieces.get(index + entry.piece_count - 1) else continue
+      end = stretch.start + last.end
       if fold(text[start..end]) != entry.name.folded { continue }
       found.push(Mention {
         start,
