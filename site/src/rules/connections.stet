@@ -4,7 +4,7 @@ import ./backlinks { Backlink, backlinks, cites, links_to, once_if }
 import ./body { Body }
 import ./notebook { Note, Notebook }
 import ./overlaps { Mention }
-import ./reading { Sentence, first_sentence, sentence_of_link, sentence_of_mention }
+import ./sentences { Sentence, first_sentence, sentence_of_link, sentence_of_mention }
 import ./suggestions { Titles, mention_count, spells_its_target, suggestions }
 import ./title { Title, fold }
 import ./trail { Place, place_of, place_titled }

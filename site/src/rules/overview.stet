@@ -4,7 +4,7 @@ import extra/text_order
 import ./backlinks { backlinks }
 import ./connections { Citing, Suggestion, citing, pages_cited, suggested_in }
 import ./notebook { Note, Notebook }
-import ./reading { first_sentence }
+import ./sentences { first_sentence }
 import ./suggestions { Titles }
 import ./trail { Place, place_titled }
 

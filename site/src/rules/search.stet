@@ -1,7 +1,7 @@
 // Finds notes by what someone has typed, ignoring case and accents.
 import text_search
 import ./notebook { Notebook }
-import ./reading { Sentence, sentence_of_match }
+import ./sentences { Sentence, sentence_of_match }
 import ./spans { Span }
 import ./tasks { tasks }
 import ./title { Title, fold }

@@ -1,5 +1,5 @@
 import ./helpers { Scrap, notebook_of, text_from }
-import ./reading { passages, words_of }
+import ./passages { passages, words_of }
 
 test "the closest title comes first" {
   notebook = notebook_of([("Sea fog", ""), ("Fög bell", ""), ("Tower", "fog"), ("Fog", "")])

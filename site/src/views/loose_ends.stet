@@ -1,6 +1,6 @@
 // What's still to be tied together, across the whole notebook.
 import ../rules/overview
-import ../rules/reading { first_sentence }
+import ../rules/sentences { first_sentence }
 import ../rules/trail { place_of }
 import ../state/library
 import ./parts { NoteLink, Quote }

@@ -3,8 +3,8 @@ import ../rules/address
 import ../rules/backlinks { backlinks }
 import ../rules/notebook { Note }
 import ../rules/preview
-import ../rules/reading { Sentence }
 import ../rules/search { Hit }
+import ../rules/sentences { Sentence }
 import ../rules/title { Title }
 import ../rules/trail { Place }
 import ../state/library

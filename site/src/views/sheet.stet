@@ -3,7 +3,7 @@ import icons { Icon }
 import widgets/relative_time { RelativeTime }
 import ../rules/address
 import ../rules/notebook { Note }
-import ../rules/reading { Passage, passages, words_of }
+import ../rules/passages { Passage, passages, words_of }
 import ../rules/suggestions { suggestions }
 import ../rules/tasks { Task }
 import ../rules/title { Title }
