@@ -14,6 +14,9 @@ const abbreviations: List<Text> = ["Mr", "Mrs", "Ms", "Dr", "St", "Prof", "Capt"
 // `focus` is the link or the mention that the sentence is quoted for.
 pub data Sentence { before: Text, focus: Text, after: Text }
 
+// Where a link is in the text as it's typed, brackets and all, and in the text as it reads.
+data LinkPlace { typed: Span, as_read: Span }
+
 pub fn sentence_of_link(body: Body, link: Size) -> Sentence {
   sentence_round(body, link_spans(body)[link])
 }
@@ -79,49 +82,52 @@ fn as_quoted(body: Body, start: Size, end: Size) -> Text {
 // Where each sentence after the first begins. They're found in the text as it reads, so brackets
 // make no difference, except that none begins in the middle of a link.
 fn sentence_starts(body: Body) -> List<Size> {
-  prose = body.links.map(link => link.before + link.title.text).join("") + body.tail
-  spans = link_spans(body)
-  var starts = List<Size>(), next = 0, brackets = 0
-  for start in starts_in_prose(prose) {
-    // Each link that ends before this sentence has its brackets put back.
-    while next < spans.size
-        and spans[next].start + body.links[next].title.text.size <= start + brackets {
-      brackets += spans[next].end - spans[next].start - body.links[next].title.text.size
-      next += 1
-    }
-
-    at = start + brackets
-    if next == spans.size or at < spans[next].start {
-      starts.push(at)
-    } else if body.links[next].title.text[..at - spans[next].start].is_blank() {
-      starts.push(spans[next].start)
-    }
+  var as_read = "", links = List<LinkPlace>()
+  for index, typed in link_spans(body) {
+    as_read.add(body.links[index].before)
+    start = as_read.size
+    as_read.add(body.links[index].title.text)
+    links.push(LinkPlace { typed, as_read: Span { start, end: as_read.size } })
   }
 
-  starts
+  as_read.add(body.tail)
+  starts_in(as_read).filter_map(start => typed_position(start, as_read, links))
 }
 
-fn starts_in_prose(text: Str) -> List<Size> {
+// Where a position in the text as it reads is in the typed text. The start of a link's words is its
+// opening bracket, and anywhere later in them has no position.
+fn typed_position(at: Size, as_read: Str, links: [LinkPlace]) -> Size? {
+  link = links[..links.partition_point(it => it.as_read.start <= at)].last() else return at
+  if at >= link.as_read.end { return link.typed.end + (at - link.as_read.end) }
+  if as_read[link.as_read.start..at].is_blank() { link.typed.start } else { none }
+}
+
+// Where each sentence after the first begins, in a text that has no brackets round its links.
+fn starts_in(text: Str) -> List<Size> {
   var starts = List<Size>(), previous = Span { start: 0, end: 0 }, has_stopped = false
   for index, span in pieces(text) {
     (last, gap) = (text[previous.start..previous.end], text[previous.end..span.start])
-    token = text[span.start..span.end]
-    follows_stop = has_stopped and not gap.is_empty() and not begins_in_lower_case(token)
+    piece = text[span.start..span.end]
+    follows_stop = has_stopped and not gap.is_empty() and not begins_in_lower_case(piece)
     if index > 0 and (follows_stop or gap.has('\n') or wide_stops.has(last)) {
       starts.push(span.start)
     }
 
-    has_stopped = (is_stop(last, token) and not ends_in_dotted_letters(text[..span.end]))
-      or (has_stopped and gap.is_empty() and closers.has(token))
+    has_stopped =
+      is_stop(text, previous, span) or (has_stopped and gap.is_empty() and closers.has(piece))
     previous = span
   }
 
   starts
 }
 
-fn is_stop(word_before: Str, token: Str) -> Bool {
-  if token == "." and (abbreviations.has(word_before) or is_initial(word_before)) { return false }
-  stops.any(stop => token.ends_with(stop))
+// Whether this piece may end a sentence. The full stop of "Mr.", "J." or "e.g." doesn't.
+fn is_stop(text: Str, previous: Span, span: Span) -> Bool {
+  (word_before, piece) = (text[previous.start..previous.end], text[span.start..span.end])
+  if piece != "." { return stops.any(stop => piece.ends_with(stop)) }
+  not abbreviations.has(word_before)
+    and not is_initial(word_before)
+    and not ends_in_dotted_letters(text[..span.end])
 }
 
 // As "e.g." and "5p.m." do.
