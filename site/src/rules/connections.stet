@@ -5,7 +5,7 @@ import ./body { Body }
 import ./notebook { Note, Notebook }
 import ./overlaps { Mention }
 import ./sentences { Sentence, first_sentence, sentence_of_link, sentence_of_mention }
-import ./suggestions { Titles, mention_count, spells_its_target, suggestions }
+import ./suggestions { NameIndex, mention_count, spells_its_target, suggestions }
 import ./title { Title, fold }
 import ./trail { Place, place_of, place_titled }
 
@@ -124,37 +124,42 @@ pub fn pages_cited(body: Body, titles_by_other_name: Map<Text, Text>) -> List<Te
   body.links.map(link => titles_by_other_name.get(link.title.folded) else link.title.folded)
 }
 
-pub fn suggested_in(notebook: Notebook, titles: Titles, source: Note) -> List<Suggestion> {
-  claim result.map(card => card.mention) == suggestions(source, titles)
+pub fn suggested_in(notebook: Notebook, name_index: NameIndex, source: Note) -> List<Suggestion> {
+  claim result.map(card => card.mention) == suggestions(source, name_index)
   claim every card in result {
     notebook.notes.get(card.mention.target) is some(target) and presents(card, source, target.title)
   }
 
   // The words that a card offers to link are a name of the note that it shows.
-  claim if titles.are_from(notebook) {
+  claim if name_index.are_from(notebook) {
     every card in result { spells_its_target(source.body.text, card.mention, notebook) }
   }
 
-  suggestions(source, titles)
+  suggestions(source, name_index)
     .map(mention => describe(source, notebook.notes[mention.target].title, mention))
 }
 
 // The suggestions in `sources` for the note that has this id and these names, its title first.
-pub fn suggested_for(sources: [Note], titles: Titles, id: Int, names: [Title]) -> List<Suggestion> {
+pub fn suggested_for(
+  sources: [Note],
+  name_index: NameIndex,
+  id: Int,
+  names: [Title],
+) -> List<Suggestion> {
   require names.size > 0
 
   // Each is a suggestion that its own note has too.
   claim every card in result { card.mention.target == id }
   claim every card in result {
     any source in sources {
-      suggestions(source, titles).has(card.mention) and presents(card, source, names[0])
+      suggestions(source, name_index).has(card.mention) and presents(card, source, names[0])
     }
   }
 
   // None is left out, unless `may_mention` rules out its note by mistake.
   claim every source in sources {
     if may_mention(source, names) {
-      every mention in suggestions(source, titles) {
+      every mention in suggestions(source, name_index) {
         mention.target != id
           or any card in result { card.source_id == source.id and card.mention == mention }
       }
@@ -165,7 +170,7 @@ pub fn suggested_for(sources: [Note], titles: Titles, id: Int, names: [Title]) -
   for done, source in sources {
     invariant every earlier in sources[..done] {
       if may_mention(earlier, names) {
-        every mention in suggestions(earlier, titles) {
+        every mention in suggestions(earlier, name_index) {
           mention.target != id
             or any card in found { card.source_id == earlier.id and card.mention == mention }
         }
@@ -173,28 +178,28 @@ pub fn suggested_for(sources: [Note], titles: Titles, id: Int, names: [Title]) -
     }
 
     if not may_mention(source, names) { continue }
-    found.append(cards_for(source, titles, id, names[0]))
+    found.append(cards_for(source, name_index, id, names[0]))
   }
 
   found.sort_by(card => text_order.sort_key(card.source.title))
   found
 }
 
-fn cards_for(source: Note, titles: Titles, id: Int, title: Title) -> List<Suggestion> {
+fn cards_for(source: Note, name_index: NameIndex, id: Int, title: Title) -> List<Suggestion> {
   claim result.map(card => card.mention)
-    == suggestions(source, titles).filter(mention => mention.target == id)
+    == suggestions(source, name_index).filter(mention => mention.target == id)
   claim every card in result { presents(card, source, title) }
 
-  suggestions(source, titles)
+  suggestions(source, name_index)
     .filter(mention => mention.target == id)
     .map(mention => describe(source, title, mention))
 }
 
 // How often the note's title appears without brackets, whether or not it's suggested there.
-pub fn times_mentioned(notebook: Notebook, titles: Titles, note: Note) -> Int {
+pub fn times_mentioned(notebook: Notebook, name_index: NameIndex, note: Note) -> Int {
   notebook.notes.values()
     .filter(source => may_mention(source, [note.title]))
-    .sum(source => mention_count(source.body, titles, note.title))
+    .sum(source => mention_count(source.body, name_index, note.title))
 }
 
 // Most notes can be ruled out without splitting them into words.

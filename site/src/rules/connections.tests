@@ -56,10 +56,10 @@ test "a note is mentioned without a link just where another could link to it" (
     notebook.set_dismissed(1, [titled("Fog bell"), titled("Don")])
   }
 
-  (titles, notes) = (Titles(notebook), notebook.notes.values())
-  could_link = suggested_in(notebook, titles, notebook.notes[1])
+  (name_index, notes) = (NameIndex(notebook), notebook.notes.values())
+  could_link = suggested_in(notebook, name_index, notebook.notes[1])
   for id, note in notebook.notes {
-    expect suggested_for(notes, titles, id, note.names())
+    expect suggested_for(notes, name_index, id, note.names())
       == could_link.filter(suggestion => suggestion.target.id == id)
   }
 }
@@ -68,12 +68,12 @@ test "a note is mentioned without a link just where another could link to it" (
 test "an index of 3,000 lines is quoted in every margin" {
   index = "The [fog] hid the bell. Nobody rang it.\n".repeat(3000)
   notebook = notebook_of([("Index", index), ("Fog", ""), ("Bell", "")])
-  (titles, notes) = (Titles(notebook), notebook.notes.values())
+  (name_index, notes) = (NameIndex(notebook), notebook.notes.values())
   link = Sentence { before: "The ", focus: "fog", after: " hid the bell." }
   expect citing(notebook, [titled("Fog")])[0].sentences == List.filled(3000, link)
 
   mention = Sentence { before: "The fog hid the ", focus: "bell", after: "." }
-  could_link = suggested_in(notebook, titles, notes[0])
+  could_link = suggested_in(notebook, name_index, notes[0])
   expect could_link.map(card => card.sentence) == List.filled(3000, mention)
-  expect suggested_for(notes, titles, 3, [titled("Bell")]) == could_link
+  expect suggested_for(notes, name_index, 3, [titled("Bell")]) == could_link
 }

@@ -5,7 +5,7 @@ import ./backlinks { backlinks }
 import ./connections { Citing, Suggestion, citing, pages_cited, suggested_in }
 import ./notebook { Note, Notebook }
 import ./sentences { first_sentence }
-import ./suggestions { Titles }
+import ./suggestions { NameIndex }
 import ./trail { Place, place_titled }
 
 pub data Row { id: Int, title: Text, opening: Text, backlinks: Int, cites: Int, edited: Moment }
@@ -32,8 +32,8 @@ pub fn rows(notebook: Notebook) -> List<Row> {
   })
 }
 
-pub fn missing_links(notebook: Notebook, titles: Titles) -> List<Suggestion> {
-  alphabetical(notebook).flat_map(note => suggested_in(notebook, titles, note))
+pub fn missing_links(notebook: Notebook, name_index: NameIndex) -> List<Suggestion> {
+  alphabetical(notebook).flat_map(note => suggested_in(notebook, name_index, note))
 }
 
 // Those that the most notes are waiting for come first.

@@ -1,6 +1,6 @@
 import ./helpers { Scrap, notebook_with, text_from, titled }
 import ./sentences { sentence_of_link, sentence_of_mention }
-import ./suggestions { Titles, suggestions }
+import ./suggestions { NameIndex, suggestions }
 
 test "passages mark the links and the suggestions" {
   mention = Mention { start: 2, end: 6, target: 1, name: titled("Bell"), length: 4 }
@@ -41,6 +41,6 @@ fn as_seen(body: Body, shown: [Passage]) -> Text {
 test "a reader sees all of the text, apart from brackets" (scraps: List<Scrap>) {
   notebook = notebook_with(text_from(scraps))
   note = notebook.notes[1]
-  shown = as_seen(note.body, passages(note.body, suggestions(note, Titles(notebook))))
+  shown = as_seen(note.body, passages(note.body, suggestions(note, NameIndex(notebook))))
   expect shown.replace("[", "").replace("]", "") == note.body.text.replace("[", "").replace("]", "")
 }

@@ -9,11 +9,11 @@ import ./web_and_mail { pieces_with_whole_addresses }
 
 type Entry { target: Int, name: Title, piece_count: Size, length: Int }
 
-// The notebook's titles and other names by their first word, so that a search doesn't try each one
-// at each word.
-pub type Titles { by_first_word: Map<Text, List<Entry>> }
+// All of the notebook's names by their first word, so that a search for mentions doesn't try each
+// one at each word.
+pub type NameIndex { by_first_word: Map<Text, List<Entry>> }
 
-pub fn Titles.new(notebook: Notebook) -> Titles {
+pub fn NameIndex.new(notebook: Notebook) -> NameIndex {
   claim result.are_from(notebook)
 
   var by_first_word = Map<Text, List<Entry>>()
@@ -26,11 +26,11 @@ pub fn Titles.new(notebook: Notebook) -> Titles {
     }
   }
 
-  Titles { by_first_word }
+  NameIndex { by_first_word }
 }
 
 // Says that each name here is that of one of the notebook's notes, and has the right length.
-pub spec fn Titles.are_from(self, notebook: Notebook) -> Bool {
+pub spec fn NameIndex.are_from(self, notebook: Notebook) -> Bool {
   every _, entries in @by_first_word {
     every entry in entries { entry.is_from(notebook) }
   }
@@ -51,20 +51,20 @@ pub spec fn spells_its_target(text: Str, mention: Mention, notebook: Notebook) -
     and mention.length == mention.name.length()
 }
 
-// Says that of each mention, for whichever notebook the titles came from.
-pub spec fn spell_their_targets(text: Str, found: [Mention], titles: Titles) -> Bool {
+// Says that of each mention, for whichever notebook the index came from.
+pub spec fn spell_their_targets(text: Str, found: [Mention], name_index: NameIndex) -> Bool {
   every notebook: Notebook {
     every mention in found {
-      if titles.are_from(notebook) { spells_its_target(text, mention, notebook) }
+      if name_index.are_from(notebook) { spells_its_target(text, mention, notebook) }
     }
   }
 }
 
 // The links that the note may be missing, in reading order. Its own names and those that have been
 // dismissed aren't suggested, but they still keep shorter names inside them from being so.
-pub fn suggestions(note: Note, titles: Titles) -> List<Mention> {
-  spec found = mentions(note.body, titles)
-  claim spell_their_targets(note.body.text, result, titles)
+pub fn suggestions(note: Note, name_index: NameIndex) -> List<Mention> {
+  spec found = mentions(note.body, name_index)
+  claim spell_their_targets(note.body.text, result, name_index)
   claim every kept in result { found.has(kept) and is_wanted(kept, note) }
 
   // No suggestion is overlapped by a longer name, or covers a part of another suggestion.
@@ -87,7 +87,7 @@ pub fn suggestions(note: Note, titles: Titles) -> List<Mention> {
     }
   }
 
-  longest(mentions(note.body, titles))
+  longest(mentions(note.body, name_index))
     .filter(mention => mention.target != note.id and not mention.name.is_among(note.dismissed))
 }
 
@@ -97,13 +97,13 @@ pub spec fn is_wanted(mention: Mention, note: Note) -> Bool {
 
 // How often a text mentions a name, apart from where another name outranks it. This isn't told
 // whose text it is, so it can't leave out a note's own name or a dismissed one.
-pub fn mention_count(body: Body, titles: Titles, name: Title) -> Int {
-  spec found = mentions(body, titles)
+pub fn mention_count(body: Body, name_index: NameIndex, name: Title) -> Int {
+  spec found = mentions(body, name_index)
   claim result == found.count(
     mention => mention.name.matches(name) and not any other in found { outranks(other, mention) }
   )
 
-  longest(mentions(body, titles)).count(mention => mention.name.matches(name))
+  longest(mentions(body, name_index)).count(mention => mention.name.matches(name))
 }
 
 // The text with brackets round a mention, which keeps its own spelling.
@@ -129,20 +129,21 @@ pub fn with_link(text: Str, mention: Mention) -> Text {
   if has_box_at(linked, mention.start) { "{before}[[{name}]]{after}" } else { linked }
 }
 
-fn mentions(body: Body, titles: Titles) -> List<Mention> {
-  claim spell_their_targets(body.text, result, titles)
+fn mentions(body: Body, name_index: NameIndex) -> List<Mention> {
+  claim spell_their_targets(body.text, result, name_index)
 
-  unmarked_spans(body).flat_map(span => mentions_in(body.text, span, titles))
+  unmarked_spans(body).flat_map(span => mentions_in(body.text, span, name_index))
 }
 
-fn mentions_in(text: Str, stretch: Span, titles: Titles) -> List<Mention> {
-  claim spell_their_targets(text, result, titles)
+fn mentions_in(text: Str, stretch: Span, name_index: NameIndex) -> List<Mention> {
+  claim spell_their_targets(text, result, name_index)
 
   pieces = pieces_with_whole_addresses(text[stretch.start..stretch.end])
   var found = List<Mention>()
   for index, first in pieces {
     start = stretch.start + first.start
-    entries = titles.by_first_word.get(fold(text[start..stretch.start + first.end])) else continue
+    entries =
+      name_index.by_first_word.get(fold(text[start..stretch.start + first.end])) else continue
     for entry in entries {
       last = pieces.get(index + entry.piece_count - 1) else continue
       end = stretch.start + last.end

@@ -7,7 +7,7 @@ import ./plain { Found }
 fn linked(text: Str, titles: [Str], own_title: Str = "Draft") -> Text {
   notebook = notebook_of([(own_title, text)] + titles.map(title => (title, "")))
   var result: Text = text
-  for mention in reverse suggestions(notebook.notes[1], Titles(notebook)) {
+  for mention in reverse suggestions(notebook.notes[1], NameIndex(notebook)) {
     result = with_link(result, mention)
   }
 
@@ -146,9 +146,9 @@ test "a note's own title isn't suggested, and nor is a shorter one inside it" {
 test "a dismissed title stays quiet until it's restored" {
   var notebook = notebook_of([("Draft", "fog bell"), ("Fog bell", ""), ("Fog", "")])
   notebook.set_dismissed(1, [titled("Fog bell")])
-  expect suggestions(notebook.notes[1], Titles(notebook)) == []
+  expect suggestions(notebook.notes[1], NameIndex(notebook)) == []
   notebook.set_dismissed(1, [])
-  expect suggestions(notebook.notes[1], Titles(notebook)).map(mention => mention.target) == [2]
+  expect suggestions(notebook.notes[1], NameIndex(notebook)).map(mention => mention.target) == [2]
 }
 
 test "an overlap goes by the names in the sentence, and a note's own names are never suggested" {
@@ -170,7 +170,7 @@ test "the index finds what trying every title at every position does" (scraps: L
   expected = plain.mentions(text_from(scraps), scrap_titles)
   for count in scrap_note_counts {
     notebook = notebook_with(text_from(scraps), count: count)
-    found = as_found(mentions(notebook.notes[1].body, Titles(notebook)), count)
+    found = as_found(mentions(notebook.notes[1].body, NameIndex(notebook)), count)
     expect found.sorted_by(it => (it.start, it.end)) == expected
   }
 }
@@ -180,7 +180,7 @@ test "the suggestions are those that the plain rules give, in reading order" (sc
   for count in scrap_note_counts {
     notebook = notebook_with(text_from(scraps), count: count)
     own_names = scrap_titles.filter(title => dealt_to(title, count) == 1)
-    expect as_found(suggestions(notebook.notes[1], Titles(notebook)), count)
+    expect as_found(suggestions(notebook.notes[1], NameIndex(notebook)), count)
       == plain.suggestions(text_from(scraps), own_names, scrap_titles)
   }
 }
@@ -191,7 +191,7 @@ test "accepting a suggestion adds one link to its note, and keeps the others" (
   for count in scrap_note_counts {
     notebook = notebook_with(text_from(scraps), count: count)
     body = notebook.notes[1].body
-    for mention in suggestions(notebook.notes[1], Titles(notebook)) {
+    for mention in suggestions(notebook.notes[1], NameIndex(notebook)) {
       expect notebook.find(mention.name) == mention.target
       expected = body.links.map(link => link.title.folded) + [mention.name.folded]
       found = Body(with_link(body.text, mention)).links.map(link => link.title.folded)

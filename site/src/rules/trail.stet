@@ -28,18 +28,19 @@ pub fn Place.find(self, notebook: Notebook) -> Int? {
     }
   }
 
-  notebook.find(@first_title())
+  notebook.find(@remembered_title())
 }
 
 pub fn Place.title_in(self, notebook: Notebook) -> Title {
-  if @find(notebook) is some(id) { notebook.notes[id].title } else { @first_title() }
+  if @find(notebook) is some(id) { notebook.notes[id].title } else { @remembered_title() }
 }
 
 pub fn Place.is_same(self, other: Place, notebook: Notebook) -> Bool {
   @title_in(notebook).matches(other.title_in(notebook))
 }
 
-fn Place.first_title(self) -> Title { Title.or_untitled(@title) }
+// The title that it had when it was visited, or when the trail was last refreshed.
+fn Place.remembered_title(self) -> Title { Title.or_untitled(@title) }
 
 pub type Trail { pub readonly steps: List<Place>, pub readonly position: Size }
   claim @position < max(@steps.size, 1)

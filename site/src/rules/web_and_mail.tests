@@ -1,7 +1,7 @@
 import ./title { fold }
 
-// The index of titles counts a title's pieces, and the search for a note's mentions skips any text
-// whose fold lacks the title's. Both would miss mentions if this weren't so.
+// The index of names counts a name's pieces, and the search for a note's mentions skips any text
+// whose fold lacks the name's. Both would miss mentions if this weren't so.
 test "every character splits alike however it's spelled, and its pieces fold as it does" {
   for code in 0..0x30000 {
     char = Char.of(u32(code)) else continue

@@ -79,7 +79,7 @@ pub fn accept(id: Int, mention: Mention) {
   source = library.note(id) else return
 
   // Another tab may have changed the text since the suggestion was drawn.
-  if not suggestions(source, library.titles).has(mention) { return }
+  if not suggestions(source, library.name_index).has(mention) { return }
   text = with_link(source.body.text, mention)
   change("linking to {quoted(mention.target)}", (edit next) => next.write(id, text, Clock.now()))
 }

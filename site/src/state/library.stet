@@ -1,10 +1,10 @@
 // The notebook that's open in this tab. To change it, use changes.stet.
 import ../rules/notebook { Note, Notebook }
-import ../rules/suggestions { Titles }
+import ../rules/suggestions { NameIndex }
 import ../rules/title { Title }
 
 pub var notebook = Notebook()
-pub live titles = Titles(@notebook)
+pub live name_index = NameIndex(@notebook)
 
 pub fn note(id: Int) -> Note? { @notebook.notes.get(id) }
 

@@ -27,7 +27,7 @@ pub view LooseEnds() {
 
 view MissingLinks() {
   var shown = shown_at_a_time
-  live found = overview.missing_links(library.notebook, library.titles)
+  live found = overview.missing_links(library.notebook, library.name_index)
 
   <section class="slips missing" tabindex="-1">
     <h2>"Mentioned without a link " <span class="count">{@found.size}</span></h2>

@@ -19,7 +19,7 @@ pub view LeftMargin(id: Int?, names: [Title]) {
   // keystroke.
   live others = library.notebook.notes.values().filter(other => other.id != id)
   live unlinked = if id is some(target) {
-    connections.suggested_for(@others, library.titles, target, names)
+    connections.suggested_for(@others, library.name_index, target, names)
   } else {
     []
   }

@@ -150,7 +150,7 @@ view KeepTitle(title: Title, edit is_kept: Bool) {
 // The lines that will change once the links by the note's title are written with this one.
 view Changes(note: Note, title: Title) {
   live lines = preview.relinked_lines(library.notebook, note.title, title)
-  live unlinked = connections.times_mentioned(library.notebook, library.titles, note)
+  live unlinked = connections.times_mentioned(library.notebook, library.name_index, note)
   live by_other_names = backlinks(library.notebook, note.other_names).size
 
   <p>

@@ -75,7 +75,7 @@ pub view BlankSheet(title: Title) {
 view Prose(note: Note) {
   <div class="prose">
     if note.body.text.is_blank() { <i class="muted">"This note is empty."</i> }
-    <Passages id={note.id} shown={passages(note.body, suggestions(note, library.titles))}/>
+    <Passages id={note.id} shown={passages(note.body, suggestions(note, library.name_index))}/>
   </div>
 }
 

@@ -9,7 +9,7 @@ import ./parts { NoteLink, Quote }
 
 // The names that this note mentions.
 pub view SuggestedLinks(note: Note) {
-  live found = connections.suggested_in(library.notebook, library.titles, note)
+  live found = connections.suggested_in(library.notebook, library.name_index, note)
 
   if not @found.is_empty() or not note.dismissed.is_empty() {
     <section class="slips suggested" tabindex="-1">
