@@ -1,4 +1,5 @@
 // The whole notebook as a picture, with a dot for each note and a line between each linked pair.
+import ./holders { Holders }
 import ./layout { Edge, Layout, arrange }
 import ./notebook { Notebook }
 import ./trail { Place, Trail, place_of }
@@ -13,15 +14,14 @@ pub data Chart {
 
 pub fn Chart.new(notebook: Notebook) -> Chart {
   notes = notebook.notes.values().sorted_by(note => note.id)
-  var nodes = Map<Text, Size>()
-  for node, note in notes {
-    for name in note.names() { nodes[name.folded] = node }
-  }
+  holders = Holders(notebook)
+  var node_by_id = Map<Int, Size>()
+  for node, note in notes { node_by_id[note.id] = node }
 
   var edges = List<Edge>(), neighbors = List.filled(notes.size, List<Size>())
   for from, note in notes {
     for link in note.body.links {
-      to = nodes.get(link.title.folded) else continue
+      to = node_by_id[holders.find(link.title) else continue]
       if to == from or neighbors[from].has(to) { continue }
       edges.push(Edge { from, to })
       neighbors[from].push(to)

@@ -2,6 +2,7 @@
 import extra/text_order
 import ./backlinks { Backlink, backlinks, cites, links_to, once_if }
 import ./body { Body }
+import ./holders { Holders }
 import ./notebook { Note, Notebook }
 import ./overlaps { Mention }
 import ./sentences { Sentence, first_sentence, sentence_of_link, sentence_of_mention }
@@ -110,7 +111,7 @@ proof fn grouping_keeps_counts(found: [Backlink], id: Int) {
 
 // In the order that they're first cited.
 pub fn cited(notebook: Notebook, body: Body) -> List<Cited> {
-  pages = pages_cited(body, notebook.titles_by_other_name())
+  pages = pages_cited(notebook, Holders(notebook), body)
   positions = List.filled_by(body.links.size, index => Int(index))
   positions.group_by(index => pages[index]).map((folded, links) => {
     place = place_titled(notebook, body.links[links[0]].title)
@@ -120,8 +121,11 @@ pub fn cited(notebook: Notebook, body: Body) -> List<Cited> {
 }
 
 // The folded title of the page that each link leads to, whether or not it's written.
-pub fn pages_cited(body: Body, titles_by_other_name: Map<Text, Text>) -> List<Text> {
-  body.links.map(link => titles_by_other_name.get(link.title.folded) else link.title.folded)
+pub fn pages_cited(notebook: Notebook, holders: Holders, body: Body) -> List<Text> {
+  body.links.map(link => {
+    id = holders.find(link.title) else return link.title.folded
+    notebook.notes[id].title.folded
+  })
 }
 
 pub fn suggested_in(notebook: Notebook, name_index: NameIndex, source: Note) -> List<Suggestion> {

@@ -76,16 +76,6 @@ pub fn Notebook.find(self, name: Title) -> Int? {
   none
 }
 
-// Gives each other name its note's title, both folded, for when there are many links to follow.
-pub fn Notebook.titles_by_other_name(self) -> Map<Text, Text> {
-  var titles = Map<Text, Text>()
-  for _, note in @notes {
-    for name in note.other_names { titles[name.folded] = note.title.folded }
-  }
-
-  titles
-}
-
 pub fn Notebook.add(edit self, note: Note) {
   proved require note.has_each_name_once()
   spec are_free = every name: Title { not note.is_called(name) or (old self).find(name) is none }

@@ -3,6 +3,7 @@ import fields
 import extra/text_order
 import ./backlinks { backlinks }
 import ./connections { Citing, Suggestion, citing, pages_cited, suggested_in }
+import ./holders { Holders }
 import ./notebook { Note, Notebook }
 import ./sentences { first_sentence }
 import ./suggestions { NameIndex }
@@ -21,13 +22,13 @@ pub fn alphabetical(notebook: Notebook) -> List<Note> {
 }
 
 pub fn rows(notebook: Notebook) -> List<Row> {
-  titles = notebook.titles_by_other_name()
+  holders = Holders(notebook)
   notebook.notes.map((id, note) => Row {
     id,
     title: note.title.text,
     opening: first_sentence(note.body),
     backlinks: backlinks(notebook, note.names()).size,
-    cites: Set.of(pages_cited(note.body, titles)).size,
+    cites: Set.of(pages_cited(notebook, holders, note.body)).size,
     edited: note.edited,
   })
 }
@@ -38,12 +39,11 @@ pub fn missing_links(notebook: Notebook, name_index: NameIndex) -> List<Suggesti
 
 // Those that the most notes are waiting for come first.
 pub fn unwritten(notebook: Notebook) -> List<Unwritten> {
-  var seen =
-    Set.of(notebook.notes.map((_, note) => note.names()).flatten().map(name => name.folded))
-  var found = List<Unwritten>()
+  holders = Holders(notebook)
+  var found = List<Unwritten>(), listed = Set<Text>()
   for note in alphabetical(notebook) {
     for link in note.body.links {
-      if not seen.add(link.title.folded) { continue }
+      if holders.find(link.title) is not none or not listed.add(link.title.folded) { continue }
       found.push(Unwritten {
         place: place_titled(notebook, link.title),
         sources: citing(notebook, [link.title]),
