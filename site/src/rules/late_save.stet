@@ -1,6 +1,5 @@
 // A note is saved whole, so a change that has had to wait would bring back the names that it had.
 import ./notebook { Note, Notebook }
-import ./saved { free_title }
 import ./title { Title, together, without }
 
 // What to save in place of `waiting`. It was changed from the notebook `was`, which other tabs have
@@ -48,7 +47,7 @@ pub fn with_saved_names(waiting: Note, was: Notebook, now: Notebook) -> Note {
     others = together(without(saved.other_names, removed), added)
   }
 
-  if has_gone(title, waiting.id, was, now) { title = free_title(title, now, []) }
+  if has_gone(title, waiting.id, was, now) { title = now.free_title(title) }
   others.retain(name => not name.matches(title) and not has_gone(name, waiting.id, was, now))
   Note { ..waiting, title, other_names: others }
 }

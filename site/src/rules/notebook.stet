@@ -2,7 +2,7 @@
 import extra/text_order
 import ./body { Body, is_relinked, joined, relinked_text }
 import ./tasks { has_box_at, is_box, is_ticked_as, with_tick }
-import ./title { Title, are_distinct, together, without }
+import ./title { Title, are_distinct, fold, together, without }
 
 part notebook_proofs
 
@@ -74,6 +74,19 @@ pub fn Notebook.find(self, name: Title) -> Int? {
   }
 
   none
+}
+
+// The wanted title, with a number if a note has that name or it's reserved for one that's to come.
+pub fn Notebook.free_title(self, wanted: Title, reserved: [Text] = []) -> Title {
+  claim @find(result) is none and every name in reserved { fold(name) != result.folded }
+
+  var title = wanted, number = 1
+  while @find(title) is not none or reserved.any(name => fold(name) == title.folded) {
+    number += 1
+    title = wanted.numbered(number)
+  }
+
+  title
 }
 
 pub fn Notebook.add(edit self, note: Note) {

@@ -121,7 +121,7 @@ pub spec fn are_named_as_saved(notebook: Notebook, notes: [SavedNote]) -> Bool {
   }
 }
 
-pub fn is_listed(name: Title, notes: [SavedNote]) -> Bool {
+pub spec fn is_listed(name: Title, notes: [SavedNote]) -> Bool {
   notes.any(saved => saved.other_names.any(text => fold(text) == name.folded))
 }
 
@@ -168,7 +168,14 @@ fn with_titles(notes: [SavedNote]) -> Notebook {
 
     invariant are_named_as_saved(notebook, notes)
 
-    notebook.add(to_note(next, free_title(Title.or_untitled(next.title), notebook, notes), notes))
+    to_come = notes.flat_map(saved => saved.other_names)
+    title = notebook.free_title(Title.or_untitled(next.title), reserved: to_come)
+    prove every saved in notes {
+      every name in saved.other_names { to_come.has(name) }
+    }
+
+    prove not is_listed(title, notes)
+    notebook.add(to_note(next, title, notes))
   }
 
   notebook
@@ -222,16 +229,4 @@ fn dismissed_in(saved: SavedNote, notes: [SavedNote]) -> List<Title> {
   }
 
   texts.filter_map(text => Title.of(text))
-}
-
-pub fn free_title(wanted: Title, notebook: Notebook, notes: [SavedNote]) -> Title {
-  claim notebook.find(result) is none and not is_listed(result, notes)
-
-  var title = wanted, number = 1
-  while notebook.find(title) is not none or is_listed(title, notes) {
-    number += 1
-    title = wanted.numbered(number)
-  }
-
-  title
 }
