@@ -3,6 +3,7 @@ import icons { Icon }
 import widgets/dialog
 import ../rules/notebook { Note }
 import ../rules/title { Title }
+import ../rules/typed_name { TypedName }
 import ../state/changes
 import ../state/dialogs
 import ../state/library
@@ -32,9 +33,8 @@ pub view OtherNames(note: Note) {
 
 pub view AddNameDialog(note: Note) {
   var typed = ""
-  live name = Title.typed(@typed)
-  live holder = if @name is some(name) { library.holder_of(name) } else { none }
-  live new_name = if @holder is none { @name } else { none }
+  live name = TypedName(@typed, library.notebook)
+  live new_name = if @name is :free(name) { name } else { none }
 
   fn add() {
     changes.add_name(note.id, copy (@new_name else return))
@@ -45,14 +45,11 @@ pub view AddNameDialog(note: Note) {
     <form on.submit={add()}>
       <h2>"What else is “{note.title.text}” called?"</h2>
       <label>"Other name" <input autofocus autocomplete="off" value={edit @typed}/></label>
-      if @name is some(name) {
-        if @holder is some(holder) {
-          <p role="alert">{who_has(name, holder)}</p>
-        } else {
-          <WaitingLinks name={name}/>
-        }
-      } else if not @typed.is_blank() {
-        <p role="alert" class="danger">"A name can't have square brackets."</p>
+      match @name {
+        :blank => {}
+        :has_brackets => <p role="alert" class="danger">"A name can't have square brackets."</p>
+        :taken(name, holder) => <p role="alert">{who_has(name, holder)}</p>
+        :free(name) => <WaitingLinks name={name}/>
       }
       <footer>
         <button type="button" on.click={dialogs.close()}>"Cancel"</button>

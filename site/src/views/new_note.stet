@@ -1,7 +1,7 @@
 // Beginning a note.
 import icons { Icon }
 import widgets/dialog
-import ../rules/title { Title }
+import ../rules/typed_name { TypedName }
 import ../state/dialogs
 import ../state/library
 import ../state/navigation
@@ -9,8 +9,8 @@ import ./parts { who_has }
 
 pub view NewNoteDialog() {
   var typed = ""
-  live title = Title.typed(@typed)
-  live holder = if @title is some(title) { library.holder_of(title) } else { none }
+  live name = TypedName(@typed, library.notebook)
+  live title = if @name is :free(title) | :taken(title, _) { title } else { none }
 
   fn begin() {
     chosen = copy (@title else return)
@@ -22,21 +22,21 @@ pub view NewNoteDialog() {
     <form on.submit={begin()}>
       <h2>"Begin a note"</h2>
       <label>"Title" <input autofocus autocomplete="off" value={edit @typed}/></label>
-      if @title is some(title) and @holder is some(holder) {
-        <p role="alert">
+      match @name {
+        :blank | :free(_) => {}
+        :has_brackets => <p role="alert" class="danger">"A title can't have square brackets."</p>
+        :taken(title, holder) => <p role="alert">
           if holder.title.matches(title) {
             "You already have a note with this title."
           } else {
             {who_has(title, holder)}
           }
         </p>
-      } else if @title is none and not @typed.is_blank() {
-        <p role="alert" class="danger">"A title can't have square brackets."</p>
       }
       <footer>
         <button type="button" on.click={dialogs.close()}>"Cancel"</button>
         <button class="primary" disabled={@title is none}>
-          if @holder is not none { "Open it" } else { "Start writing" }
+          if @name is :taken(_, _) { "Open it" } else { "Start writing" }
         </button>
       </footer>
     </form>

@@ -11,6 +11,7 @@ import ../rules/notebook { Note }
 import ../rules/preview
 import ../rules/search
 import ../rules/title { Title }
+import ../rules/typed_name { TypedName }
 import ../state/changes
 import ../state/dialogs
 import ../state/library
@@ -19,16 +20,8 @@ import ./parts { FoundAs, WaitingLinks, link_count, who_has }
 pub view RenameDialog(note: Note) {
   var typed = note.title.text
   var keeps_old_title = false
-  live title = Title.typed(@typed)
-  live rival = if @title is some(title)
-      and library.notebook.find(title) is some(id)
-      and id != note.id {
-    library.note(id)
-  } else {
-    none
-  }
-
-  live new_title = if @rival is none and @title != note.title { @title } else { none }
+  live name = TypedName(@typed, library.notebook, renaming: note.id)
+  live new_title = if @name is :free(title) and title != note.title { title } else { none }
 
   fn rename() {
     chosen = copy (@new_title else return)
@@ -45,24 +38,24 @@ pub view RenameDialog(note: Note) {
         "New title"
         <input autofocus autocomplete="off" value={edit @typed} on.mount={element.select()}/>
       </label>
-      if @title is some(title) and @rival is some(rival) {
-        <p role="alert">
-          "{who_has(title, rival)} "
-          <button type="button" class="link" on.click={dialogs.open(:merge(note.id, rival.id))}>
+      match @name {
+        :blank | :has_brackets => <p role="alert" class="danger">
+          "A title needs some text, and can't have square brackets."
+        </p>
+        :taken(title, holder) => <p role="alert">
+          "{who_has(title, holder)} "
+          <button type="button" class="link" on.click={dialogs.open(:merge(note.id, holder.id))}>
             "Merge with it"
           </button>
         </p>
-      } else if @title is none {
-        <p role="alert" class="danger">
-          "A title needs some text, and can't have square brackets."
-        </p>
-      } else if @new_title is some(title) {
-        if not title.matches(note.title) {
-          <KeepTitle title={note.title} is_kept={edit @keeps_old_title}/>
+        :free(title) => if title == note.title {
+          <p class="muted">"It has {link_count(note.names())} to keep working."</p>
+        } else {
+          if not title.matches(note.title) {
+            <KeepTitle title={note.title} is_kept={edit @keeps_old_title}/>
+          }
+          <Changes note={note} title={title}/>
         }
-        <Changes note={note} title={title}/>
-      } else {
-        <p class="muted">"It has {link_count(note.names())} to keep working."</p>
       }
       <footer>
         <button type="button" on.click={dialogs.close()}>"Cancel"</button>

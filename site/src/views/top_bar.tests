@@ -31,6 +31,21 @@ test "a new note opens for writing, with any backlinks that were waiting for it"
   expect tab.texts(css(".backlinks h2")) == ["Backlinks 2"]
 }
 
+test "New note warns of brackets and of a title that's taken, but not of a blank" {
+  tab = open_notebook()
+  tab.click("New note")
+  for (typed, warning, can_go_on) in [
+    (" ", "", false),
+    ("a[b", "A title can't have square brackets.", false),
+    ("Gull", "", true),
+    ("words", "You already have a note with this title.", true),
+  ] {
+    tab.type("Title", typed)
+    expect tab.texts(css("form [role=alert]")).join("|") == warning
+    expect tab.is_enabled(css("form .primary")) == can_go_on
+  }
+}
+
 test "a new note never replaces one that has its title" {
   tab = open_notebook()
   tab.click("New note")
