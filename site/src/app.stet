@@ -15,9 +15,10 @@ import ./views/loose_ends { LooseEnds }
 import ./views/names { AddNameDialog, RemoveNameDialog }
 import ./views/new_note { NewNoteDialog, Welcome }
 import ./views/note_map { NoteMap }
+import ./views/notices { Notices }
 import ./views/reshape { MergeDialog, RenameDialog }
 import ./views/top_bar { TopBar }
-import ./views/transfer { ImportDialog, Notices }
+import ./views/transfer { ImportDialog }
 
 const config = site.Config { base: "./" }
 

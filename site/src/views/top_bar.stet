@@ -8,6 +8,7 @@ import ../state/dialogs
 import ../state/history
 import ../state/library
 import ../state/navigation
+import ./emptying
 import ./parts { FoundAs, Quote }
 import ./transfer
 
@@ -64,7 +65,7 @@ view MoreMenu() {
     <menus.MenuItem on.click={dialogs.open(:help)}>"Help and keys"</menus.MenuItem>
     <menus.MenuItem on.click={dialogs.open(:import_notes)}>"Import…"</menus.MenuItem>
     <menus.MenuItem on.click={transfer.export_notes()}>"Export as Markdown"</menus.MenuItem>
-    <menus.MenuItem on.click={transfer.ask_to_empty()}>"Start an empty notebook…"</menus.MenuItem>
+    <menus.MenuItem on.click={emptying.ask_to_empty()}>"Start an empty notebook…"</menus.MenuItem>
   </menus.Menu>
 }
 

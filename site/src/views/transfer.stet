@@ -1,4 +1,4 @@
-// Getting notes into and out of the browser.
+// Importing notes from files, and exporting them to one.
 import browser
 import uploads
 import widgets/dialog
@@ -8,32 +8,9 @@ import ../rules/overview
 import ../state/changes
 import ../state/dialogs
 import ../state/library
-import ../state/navigation
-import ../state/sample { is_sample }
-import ../state/saving
 
 pub fn export_notes() {
   Files.download(File([markdown.write(overview.alphabetical(library.notebook))], "notes.md"))
-}
-
-pub action ask_to_empty() {
-  skip if running
-
-  seen = copy library.notebook
-  count = seen.notes.size.with_noun("note", "notes")
-  detail = "This deletes the {count} in this one. To keep a copy, export first."
-  if await dialog.confirm(
-    "Start an empty notebook?",
-    detail: detail,
-    accept: "Delete all notes",
-    is_destructive: true,
-  ) {
-    if changes.remove_all(seen) {
-      navigation.start_over()
-    } else {
-      toasts.show("Another tab has changed the notes, so nothing was deleted.")
-    }
-  }
 }
 
 pub view ImportDialog() {
@@ -52,18 +29,6 @@ pub view ImportDialog() {
     </uploads.DropZone>
     <footer><button on.click={dialogs.close()}>"Cancel"</button></footer>
   </dialog.Dialog>
-}
-
-// Says so if the notes that are showing aren't all of the writer's own.
-pub view Notices() {
-  if saving.is_incomplete {
-    <p role="alert" class="alert warning">"Some saved notes couldn't be read, and aren't shown."</p>
-  } else if is_sample(library.notebook) {
-    <p class="hint">
-      "These sample notes are for a novel about a lighthouse. "
-      <button class="link" on.click={ask_to_empty()}>"Start your own notebook"</button>
-    </p>
-  }
 }
 
 action import_files(files: List<File>) {

@@ -1,8 +1,7 @@
-import test_tabs { css, open_tab, wait }
+import test_tabs { css }
 import ../helpers {
-  ask_to_empty, begin_note, empty_notebook, export_file, heading, import_file, import_together,
-  listed_titles, open_note, open_notebook, open_with, other_names, reload, store_note, text_of,
-  write,
+  empty_notebook, export_file, heading, import_file, import_together, listed_titles, open_note,
+  open_notebook, open_with, other_names, reload, text_of,
 }
 
 with test_tabs
@@ -23,65 +22,6 @@ test "an import overwrites nothing, and says what it couldn't read" {
   expect tab.is_visible("photo.txt couldn't be read as text.")
   import_file(tab, "Words.txt", "Gloaming.")
   expect text_of(tab, "Words") == "Skerry and smirr." and text_of(tab, "Words (2)") == "Gloaming."
-}
-
-test "the sample comes back by Undo, and not by a reload" {
-  tab = open_tab("/")
-  wait(1s)
-  tab.click("Start your own notebook")
-  tab.click("Delete all notes")
-  tab.click("Undo")
-  expect heading(tab) == "Ada Rae"
-  tab.click("Start your own notebook")
-  tab.click("Delete all notes")
-  reload(tab)
-  expect heading(tab) == "An empty notebook"
-}
-
-test "the sample's notice stays until there's a note of the writer's own, even an empty one" {
-  tab = open_tab("/")
-  wait(1s)
-  write(tab, "Mine.")
-  expect heading(tab) == "Ada Rae" and tab.is_visible("Start your own notebook")
-  begin_note(tab, "Chapter one")
-  tab.click("Done")
-  expect not tab.is_visible("Start your own notebook")
-  tab.click("Undo")
-  expect tab.is_visible("Start your own notebook") and text_of(tab, "Ada Rae") == "Mine."
-}
-
-test "a saved note that's damaged is reported, and the rest still open" {
-  tab = open_notebook()
-  tab.store_file("notes/5", "not a note")
-  reload(tab)
-  expect tab.is_visible("Some saved notes couldn't be read, and aren't shown.")
-  expect heading(tab) == "Fog"
-}
-
-test "an empty notebook has every screen, and a way to begin" {
-  tab = open_notebook()
-  empty_notebook(tab)
-  for screen in ["Map", "All notes", "Loose ends"] {
-    tab.click(screen)
-    expect heading(tab) == screen
-  }
-
-  expect tab.texts(css(".count")) == ["0", "0", "0"]
-  tab.click("Desk")
-  tab.click("Write the first note")
-  tab.type("Title", "Beginning")
-  tab.press("enter")
-  expect heading(tab) == "Beginning" and tab.is_focused("Text")
-}
-
-test "emptying the notebook doesn't delete a note that arrived after she was asked" {
-  tab = open_notebook()
-  ask_to_empty(tab)
-  store_note(tab, 5000, "Chapter one", "From another tab.")
-  wait(1s)
-  tab.click("Delete all notes")
-  expect tab.is_visible("Another tab has changed the notes, so nothing was deleted.")
-  expect text_of(tab, "Chapter one") == "From another tab."
 }
 
 test "an imported note that gets a number doesn't take the title of a later one" {
