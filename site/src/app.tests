@@ -1,7 +1,7 @@
 import test_tabs { css, open_tab, role, wait }
 import ./helpers {
-  follow, heading, import_file, listed_titles, open_notebook, open_with, other_names, rename,
-  start_writing, trail,
+  begin_note, follow, heading, import_file, listed_titles, open_notebook, open_with, other_names,
+  rename, start_writing, text_of, trail,
 }
 
 with test_tabs
@@ -12,6 +12,37 @@ test "a first visit opens the sample notebook" {
   expect heading(tab) == "Ada Rae" and other_names(tab) == ["Ada", "Miss Rae"]
   expect tab.texts(css(".backlinks h2")) == ["Backlinks 5"]
   expect tab.texts(css(".incoming .suggested mark")) == ["Ada Rae", "Miss Rae"]
+}
+
+test "the README's example runs as shown" {
+  tab = open_tab("/")
+  wait(1s)
+  tab.click("Start your own notebook")
+  tab.click("Delete all notes")
+  for (title, text) in [
+    ("Fog", "It rolls in at dusk."),
+    ("Log", "We rowed out in [Fog]. By noon the fog had lifted."),
+  ] {
+    begin_note(tab, title)
+    tab.type("Text", text)
+    tab.click("Done")
+  }
+
+  expect tab.texts(css(".prose [role=button]")) == ["fog"]
+  follow(tab, "Fog")
+  expect heading(tab) == "Fog"
+  expect tab.texts(css(".incoming :is(h2, h3, p)")) == [
+    "Backlinks 1",
+    "Log",
+    "We rowed out in Fog.",
+    "Mentioned without a link 1",
+    "Log",
+    "By noon the fog had lifted.",
+  ]
+  tab.click("Link Fog in Log")
+  expect tab.texts(css(".incoming h2")) == ["Backlinks 2"]
+  rename(tab, "Mist")
+  expect text_of(tab, "Log") == "We rowed out in [Mist]. By noon the [Mist] had lifted."
 }
 
 test "a note lies between the sentences that cite it and the notes that it cites" {
