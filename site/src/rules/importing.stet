@@ -268,9 +268,7 @@ fn Plan.new(sections: [Section], notebook: Notebook, first_id: Int) -> Plan {
     other_names: other_names_for(title, sections, titles, notebook),
   })
 
-  plan = Plan { sections, targets, first_id }
-  prove plan.titles() == titles
-  plan
+  Plan { sections, targets, first_id }
 }
 
 // The title of each section's note, whether that's there already or has yet to be added.

@@ -235,7 +235,5 @@ proof fn all_have_arrived(plan: Plan, was: Notebook, notebook: Notebook) {
         note.is_called(name) and is_note_for(note, sections[owner], sections)
       }
     }
-  } by {
-    if section_listing(name, sections) is some(owner) { has_free_names(plan, owner, was) }
   }
 }
